@@ -1,0 +1,20 @@
+// The kinds of character that the rules tell apart.
+import unicode
+
+pub fn is_space(char: Char) -> Bool {
+  char is ' ' | '\t' | '\n' | '\r' | '\u{a0}' | '\u{2000}'..='\u{200b}' | '\u{202f}' | '\u{3000}'
+}
+
+pub fn is_in_word(char: Char) -> Bool { char.is_digit() or unicode.is_letter(char) }
+
+pub fn is_dash(char: Char) -> Bool { char is '-' | '–' | '—' | '―' }
+
+pub fn is_bullet(char: Char) -> Bool {
+  is_dash(char) or char is '*' | '•' | '·' | '◦' | '▪' | '●' | '○' | '■' | '‣' | '►' | '➤' | '→'
+}
+
+pub fn ends_sentence(char: Char) -> Bool { char is '.' | '!' | '?' | '。' | '！' | '？' }
+
+pub fn opens_quote(char: Char) -> Bool { char is '"' | '“' | '„' | '«' | '‘' }
+
+pub fn closes_quote(char: Char) -> Bool { char is '"' | '”' | '“' | '»' | '’' }

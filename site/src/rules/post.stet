@@ -1,0 +1,130 @@
+// A post is a list of blocks, and a block is a list of letters. Each letter carries its own style
+// and link, so "the wording and the destinations are the same" can be said letter by letter.
+import ./characters
+
+pub const max_indent = 4
+
+// The character that stands in the text for a picture, a table or the like.
+pub const embed_char: Char = '\u{fffc}'
+
+pub table TextSize | percent: Int | label: Str {
+  small            | 80           | "Small"
+  normal           | 100          | "Normal"
+  large            | 125          | "Large"
+  larger           | 150          | "Larger"
+  huge             | 200          | "Huge"
+}
+
+pub type Position = baseline | raised | lowered
+
+pub data Style {
+  is_bold: Bool = false,
+  is_italic: Bool = false,
+  is_underlined: Bool = false,
+  is_struck: Bool = false,
+  is_code: Bool = false,
+  size: TextSize = :normal,
+  position: Position = :baseline,
+}
+
+pub table EmbedKind | label: Str | announced: Str {
+  picture           | "Picture"  | "graphic"
+  grid              | "Table"    | "table"
+  listing           | "Code"     | "code"
+  media             | "Embedded" | "embedded object"
+  divider           | "Divider"  | "separator"
+}
+
+pub data EmbeddedLink { text: Text, destination: Text }
+
+// Something that can't be edited here. Its HTML is carried through just as it came.
+pub data Embed { kind: EmbedKind, description: Text, source: Text, links: List<EmbeddedLink> = [] }
+
+pub data Letter { char: Char, style: Style = Style {}, link: Text? = none, embed: Embed? = none }
+
+// A heading has a rank and not a level. The rank says how prominent it is, with 1 the most, and
+// outline.stet works out the levels from that.
+pub type Kind = paragraph | heading(rank: Int) | bullet | numbered(number: Int) | quote
+
+pub type Indent = Int where 0 <= it <= max_indent
+
+pub data Block {
+  kind: Kind = :paragraph,
+  letters: List<Letter> = [],
+  // For a list's item, this is how deeply it's nested.
+  indent: Indent = 0,
+  // Only a line break, and not a new paragraph, parts this from the block above.
+  follows_break: Bool = false,
+  // The author has turned down the repair that was offered here.
+  is_left_alone: Bool = false,
+  // The names by which a link such as "#method" leads here.
+  anchors: List<Text> = [],
+}
+
+pub data Post { title: Text = "", blocks: List<Block> = [Block {}] }
+
+// Some letters of one block, up to but not including `to`.
+pub data Span { from: Int, to: Int }
+
+// Neighboring letters that look the same and lead to the same place. An embed is a run by itself.
+pub data Run { text: Text, style: Style = Style {}, link: Text? = none, embed: Embed? = none }
+
+pub fn Letter.is_space(self) -> Bool { characters.is_space(@char) }
+
+pub fn Letter.is_in_word(self) -> Bool { characters.is_in_word(@char) }
+
+pub fn Kind.is_item(self) -> Bool { self is :bullet | :numbered(_) }
+
+pub fn Block.text(self) -> Text { text_of(@letters) }
+
+// A blank block is only spacing. It isn't announced or published.
+pub fn Block.is_blank(self) -> Bool { @letters.all(letter => letter.is_space()) }
+
+pub fn Block.word_count(self) -> Int { count_words(@letters) }
+
+// Whether the block has words, and all of them have a style. Spaces and punctuation don't count,
+// since nobody can see whether they were selected along with the words.
+pub fn Block.is_all(self, has: fn(Style) -> Bool) -> Bool {
+  @letters.all(letter => has(letter.style) or not letter.is_in_word())
+    and @letters.any(letter => letter.is_in_word())
+}
+
+pub fn Block.first_char(self) -> Char? { @letters.first_where(it => not it.is_space())?.char }
+
+pub fn Block.last_char(self) -> Char? { @letters.last_where(it => not it.is_space())?.char }
+
+pub fn written_before(blocks: [Block], index: Int) -> Int? {
+  blocks[..index].find_last_where(block => not block.is_blank())
+}
+
+pub fn written_after(blocks: [Block], index: Int) -> Int? {
+  index + 1 + (try blocks[index + 1..].find_where(block => not block.is_blank()))
+}
+
+pub fn text_of(letters: [Letter]) -> Text { Text.from_chars(letters.map(letter => letter.char)) }
+
+pub fn count_words(letters: [Letter]) -> Int {
+  letters.split_where(it => it.is_space()).count(word => word.any(it => it.is_in_word()))
+}
+
+pub fn Run.letters(self) -> List<Letter> {
+  @text.char_list().map(char => Letter { char, style: @style, link: @link, embed: @embed })
+}
+
+pub fn runs_of(letters: [Letter]) -> List<Run> {
+  var runs = List<Run>()
+  for letter in letters {
+    if edit runs.last() is some(run) and run.can_take(letter) {
+      run.text.push_char(letter.char)
+    } else {
+      text = Text.from_chars([letter.char])
+      runs.push(Run { text, style: letter.style, link: letter.link, embed: letter.embed })
+    }
+  }
+
+  runs
+}
+
+fn Run.can_take(self, letter: Letter) -> Bool {
+  @embed is none and letter.embed is none and @style == letter.style and @link == letter.link
+}
