@@ -1,0 +1,107 @@
+// What the elements round a piece of HTML text say about it.
+import html { Tag }
+import html/appearance { StyleSheet }
+import ./font_size
+import ../rules/post { Kind, Style }
+
+pub data Context {
+  tag: Text = "",
+  kind: Kind = :paragraph,
+  style: Style = Style {},
+  link: Text? = none,
+  indent: Int = 0,
+  list_depth: Int = 0,
+  // On an <ol>, this is the number of its next item.
+  next_number: Int? = none,
+  pixels: F64 = font_size.usual_pixels,
+  times_body: F64 = 1.0,
+  keeps_spaces: Bool = false,
+}
+
+// The context inside `tag`. A list item's kind is left to the caller, which counts the items.
+pub fn Context.inside(self, tag: Tag, sheet: StyleSheet, body_pixels: F64) -> Context {
+  var inner = Context { ..self, tag: tag.name, next_number: none }
+  inner.follow_name(tag)
+  inner.follow_css(css_of(tag, sheet))
+  inner.follow_size(tag, body_pixels)
+  if inner.kind is :paragraph and tag.name is "p" | "div" and is_indented(tag) { inner.indent += 1 }
+
+  // A heading is big and bold by nature, and a link is underlined, so those aren't the author's.
+  if inner.kind is :heading(_) {
+    inner.style = Style { ..inner.style, is_bold: false, size: :normal }
+  }
+
+  if inner.link is not none { inner.style.is_underlined = false }
+  inner
+}
+
+pub fn css_of(tag: Tag, sheet: StyleSheet) -> appearance.Style {
+  from_sheet = sheet.style_for(tag.name, tag.get("class") else "")
+  appearance.read_style(tag.get("style") else "", tag.get("hidden"), from_sheet: from_sheet)
+}
+
+fn Context.follow_name(edit self, tag: Tag) {
+  match tag.name {
+    "b" | "strong" => @style.is_bold = true
+    "i" | "em" | "cite" => @style.is_italic = true
+    "u" => @style.is_underlined = true
+    "s" | "strike" | "del" => @style.is_struck = true
+    "code" | "kbd" | "tt" => @style.is_code = true
+    "sup" => @style.position = :raised
+    "sub" => @style.position = :lowered
+    "a" => if tag.get("href") is some(destination) { @link = destination }
+    "h1" | "h2" | "h3" | "h4" | "h5" | "h6" => @kind = :heading(Int(tag.name[1] - '0'))
+    "blockquote" => @kind = :quote
+    "ul" => @list_depth += 1
+    "ol" => {
+      @list_depth += 1
+      @next_number = number_in(tag, "start") else 1
+    }
+    else => {}
+  }
+
+  if values_of(tag, "text-decoration").any(it => it.contains("underline")) {
+    @style.is_underlined = true
+  }
+}
+
+fn Context.follow_css(edit self, css: appearance.Style) {
+  @style.is_bold = css.is_bold else @style.is_bold
+  @style.is_italic = css.is_italic else @style.is_italic
+  @style.is_struck = css.is_struck or @style.is_struck
+  @keeps_spaces = css.keeps_line_breaks else @keeps_spaces
+  if css.position is some(:raised) { @style.position = :raised }
+  if css.position is some(:lowered) { @style.position = :lowered }
+}
+
+fn Context.follow_size(edit self, tag: Tag, body_pixels: F64) {
+  match font_size.read(tag) else return {
+    :pixels(pixels) => (@pixels, @times_body) = (pixels, pixels / body_pixels)
+    :times_parent(factor) => @times_body *= factor
+    :times_body(factor) => @times_body = factor
+  }
+
+  @style.size = font_size.nearest(@times_body)
+}
+
+// Browsers ignore a list's number unless it fits in 32 bits.
+pub fn number_in(tag: Tag, attribute: Str) -> Int? {
+  Int(try i32.of(try (try tag.get(attribute)).trim().to_int()))
+}
+
+fn is_indented(tag: Tag) -> Bool {
+  (values_of(tag, "margin-left") + values_of(tag, "padding-left")).any(length => {
+    not length.starts_with("-") and length.bytes.any(byte => byte is '1'..='9')
+  })
+}
+
+// The values in a tag's style attribute, for the properties whose names begin with `prefix`.
+fn values_of(tag: Tag, prefix: Str) -> List<Text> {
+  var values = List<Text>()
+  for declaration in (tag.get("style") else "").split(';') {
+    (name, some(value)) = declaration.cut(':') else continue
+    if name.trim().lower_ascii().starts_with(prefix) { values.push(value.trim()) }
+  }
+
+  values
+}

@@ -1,0 +1,173 @@
+// Turns HTML from a blog, a word processor or a web page into blocks. It keeps whatever the author
+// did by eye, since that's the evidence for what she meant.
+import html { Tag }
+import html/appearance { StyleSheet }
+import ./context { Context, css_of, number_in }
+import ./embeds
+import ./font_size
+import ../rules/post { Block, Embed, Kind, Letter, Run, embed_char, max_indent }
+
+pub fn from_text(text: Str) -> List<Block> {
+  lines = text.lines().map(line => Block { letters: Run { text: line }.letters() })
+  lines.filter(block => not block.is_blank())
+}
+
+// Sizes only mean something beside the body's, so the first reading is just to measure that.
+pub fn from_html(source: Str) -> List<Block> {
+  read_all(source, read_all(source, font_size.usual_pixels).commonest_pixels()).blocks
+}
+
+type Reader {
+  body_pixels: F64,
+  sheet: StyleSheet = StyleSheet(),
+  open: List<Context> = [],
+  blocks: List<Block> = [],
+  line: Block = Block {},
+  // A space waits here for the next letter, so that none is left at the end of a line.
+  space: Letter? = none,
+  letters_by_tenth_pixel: Map<Int, Int> = Map(),
+}
+
+table is_block_tag(name: Str) -> Bool {
+  "p" or "div" or "blockquote" or "ul" or "ol" or "li" or "dl" or "dt" or "dd" => true
+  "h1" or "h2" or "h3" or "h4" or "h5" or "h6" or "figure" or "figcaption" => true
+  "section" or "article" or "header" or "footer" or "aside" or "main" or "nav" => true
+  "center" or "address" or "details" or "summary" or "tr" or "td" or "th" => true
+  else => false
+}
+
+fn read_all(source: Str, body_pixels: F64) -> Reader {
+  var reader = Reader { body_pixels }, tokens = html.tokenizer(source)
+  loop {
+    start = tokens.position
+    match tokens.next() else break {
+      :start(tag) if reader.is_unseen(tag) => embeds.skip_element(edit tokens, tag)
+      :start(tag) => if embeds.kind_of(tag.name) is some(kind) {
+        embeds.skip_element(edit tokens, tag)
+        reader.add_embed(embeds.read(kind, tag, source[start..tokens.position]))
+      } else {
+        reader.open_element(tag)
+      }
+      :end(name) => reader.close_element(name)
+      :text(text) => reader.add_text(text)
+      :comment(_) => {}
+    }
+  }
+
+  reader.end_line()
+  reader
+}
+
+fn Reader.commonest_pixels(self) -> F64 {
+  sizes = @letters_by_tenth_pixel.keys()
+  tenths = sizes.max_by(size => @letters_by_tenth_pixel[size]) else return font_size.usual_pixels
+
+  // Anything outside this range is a pasted heading or footnote, and not a body.
+  if 120 <= tenths <= 220 { F64(tenths) / 10.0 } else { font_size.usual_pixels }
+}
+
+fn Reader.here(self) -> Context { @open.last() else Context {} }
+
+fn Reader.is_unseen(self, tag: Tag) -> Bool {
+  tag.name is "script" | "title" | "template" | "noscript"
+    or css_of(tag, @sheet).is_displayed is some(false)
+}
+
+fn Reader.open_element(edit self, tag: Tag) {
+  if tag.name == "br" { return @break_line() }
+  if embeds.is_empty_element(tag) { return }
+  if is_block_tag(tag.name) {
+    // HTML lets these two end tags be left out.
+    @close_element("p")
+    if tag.name == "li" and @here().tag == "li" { @close_element("li") }
+    @cross_edge_of(tag.name)
+  }
+
+  var inner = @here().inside(tag, @sheet, @body_pixels)
+  if tag.name == "li" {
+    (inner.kind, inner.indent) = (@next_item(tag), inner.list_depth - 1)
+  }
+
+  if anchor_of(tag) is some(anchor) { @line.anchors.push(anchor) }
+  @open.push(inner)
+}
+
+fn anchor_of(tag: Tag) -> Str? {
+  name = try if tag.name == "a" and tag.get("id") is none { tag.get("name") } else { tag.get("id") }
+  if name.starts_with("docs-internal-guid") { none } else { name }
+}
+
+fn Reader.next_item(edit self, tag: Tag) -> Kind {
+  at = @open.find_last_where(it => it.tag is "ul" | "ol") else return :bullet
+  counted = @open[at].next_number else return :bullet
+  number = number_in(tag, "value") else counted
+  @open[at].next_number = number + 1
+  :numbered(number)
+}
+
+fn Reader.close_element(edit self, name: Str) {
+  if is_block_tag(name) { @cross_edge_of(name) }
+  if @open.find_last_where(it => it.tag == name) is some(at) { @open.truncate(at) }
+}
+
+fn Reader.add_text(edit self, text: Str) {
+  here = @here()
+  if here.tag == "style" { return @sheet.add(text) }
+
+  for char in text.chars {
+    letter = Letter { char, style: here.style, link: here.link }
+    if here.keeps_spaces and char is '\n' | '\r' {
+      @break_line()
+    } else if here.keeps_spaces or not char.is_space() {
+      @add_letter(letter, here)
+    } else if @space is none and not @line.letters.is_empty() {
+      @space = Letter { ..letter, char: ' ' }
+    }
+  }
+
+  if here.kind is not :heading(_) {
+    tenths = (here.pixels * 10.0).to_int_clamped(0, 10_000)
+    @letters_by_tenth_pixel.get_or_insert(tenths, 0) += text.trim().size
+  }
+}
+
+fn Reader.add_letter(edit self, letter: Letter, here: Context) {
+  if @line.letters.is_empty() {
+    (@line.kind, @line.indent) = (here.kind, here.indent.clamp(0, max_indent))
+  }
+
+  if @space.take() is some(space) { @line.letters.push(space) }
+  @line.letters.push(letter)
+}
+
+fn Reader.add_embed(edit self, embed: Embed) {
+  here = @here()
+  if embed.kind != :picture { @cross_edge_of("div") }
+  @add_letter(Letter { char: embed_char, link: here.link, embed }, here)
+  if embed.kind != :picture { @cross_edge_of("div") }
+}
+
+// An item stays one block however many paragraphs it has, or its list would gain items.
+fn Reader.cross_edge_of(edit self, name: Str) {
+  if @is_inside_item() and name is not "li" | "ul" | "ol" { @add_space() } else { @end_line() }
+}
+
+// Two breaks in a row are how many blogs start a new paragraph.
+fn Reader.break_line(edit self) {
+  if @line.kind is :heading(_) or @is_inside_item() { return @add_space() }
+  had_words = not @line.is_blank()
+  @end_line()
+  @line.follows_break = had_words
+}
+
+fn Reader.is_inside_item(self) -> Bool { @line.kind.is_item() and @open.any(it => it.tag == "li") }
+
+fn Reader.add_space(edit self) {
+  if not @line.letters.is_empty() { @space = Letter { char: ' ', link: @here().link } }
+}
+
+fn Reader.end_line(edit self) {
+  @space = none
+  line = replace(edit @line, Block {})
+  if line.is_blank() { @line.anchors = line.anchors } else { @blocks.push(line) }
+}

@@ -1,0 +1,77 @@
+import ../rules/post { EmbeddedLink, Style, TextSize, runs_of }
+
+fn texts(source: Str) -> List<Text> { from_html(source).map(block => block.text()) }
+
+fn sizes(source: Str) -> List<TextSize> { from_html(source).map(it => it.letters[0].style.size) }
+
+expect texts("<p> One\n  two </p><p>&nbsp;</p><div>Fish &amp; chips") == ["One two", "Fish & chips"]
+expect texts("<p>a<script>b</script><span hidden>c</span><!-- d --><p>e") == ["a", "e"]
+expect texts("<h2>One<br>two</h2><ul><li><p>a</p><p>b<br>c</p></ul>d") == ["One two", "a b c", "d"]
+expect from_text("a\r\n\r\n  - b").map(block => block.text()) == ["a", "  - b"]
+
+test "one break joins two lines, and two start a paragraph" {
+  expect from_html("a<br>b<br><br>c").map(block => block.follows_break) == [false, true, false]
+}
+
+test "real structure is kept" {
+  blocks =
+    from_html(`<h3 id="top">H</h3><ol start="4"><li>a<ul><li>b</ul><li>c</ol><blockquote><p>q`)
+  expect blocks.map(it => it.kind) == [:heading(3), :numbered(4), :bullet, :numbered(5), :quote]
+  expect blocks.map(it => Int(it.indent)) == [0, 0, 1, 0, 0]
+  expect blocks[0].anchors == ["top"]
+}
+
+test "Google Docs' wrapper doesn't make everything bold" {
+  source = `<b style="font-weight:normal"><p>a <span style="font-weight:700">b</span><a href="/x?a&amp;b"><u>c</u></a></p></b>`
+  expect runs_of(from_html(source)[0].letters) == [
+    Run { text: "a " },
+    Run { text: "b", style: Style { is_bold: true } },
+    Run { text: "c", link: "/x?a&b" },
+  ]
+}
+
+test "sizes are measured against the body's" {
+  expect sizes(`<p style="font-size:30px">Big<p style="font-size:20px">A longer line`)
+    == [:larger, :normal]
+  expect sizes(`<p style="font-size:14pt">Big<p style="font-size:11pt">A longer line`)
+    == [:large, :normal]
+  expect sizes(`<p><font size=6>a</font><p class="has-large-font-size">b<p><small>c`)
+    == [:huge, :large, :small]
+}
+
+test "a margin is an indent, unless it's zero" {
+  source = `<p style="margin-left:.5in">a<p style="margin-left: 0px">b`
+  expect from_html(source).map(it => Int(it.indent)) == [1, 0]
+}
+
+test "pictures and tables are kept as they came, and a table's links are noted" {
+  picture = `<img src="a.png" alt="A loaf" class=wide>`
+  grid = `<table><tr><td>Rye<td><a href="/rye">Buy <b>it</b></a></table>`
+  found =
+    from_html("<p>See {picture}</p>{grid}").flat_map(it => it.letters.filter_map(l => l.embed))
+  links = [EmbeddedLink { text: "Buy it", destination: "/rye" }].list()
+  expect found == [
+    Embed { kind: :picture, description: "A loaf", source: picture },
+    Embed { kind: :grid, description: "Rye Buy it", source: grid, links },
+  ]
+}
+
+table Piece     | source: Str {
+  word          | "x"
+  space         | " "
+  paragraph     | "<p>"
+  paragraph_end | "</p>"
+  item          | "<li>"
+  list          | "<ol start=9223372036854775807>"
+  list_end      | "</ol>"
+  line_break    | "<br>"
+  heading       | "<h2>"
+  giant         | "<b style='font-size:1e999px'>"
+  bold_end      | "</b>"
+  divider       | "<hr>"
+}
+
+test "no word is lost, however badly the tags are nested" (pieces: List<Piece>) {
+  source = pieces.map(piece => "{piece.source}").join("")
+  expect texts(source).join("").count("x") == pieces.count(piece => piece == :word)
+}
