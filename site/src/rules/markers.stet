@@ -1,0 +1,84 @@
+// The dashes, numbers and angle brackets that people type at the start of a line.
+import ./characters { is_bullet }
+import ./post { Kind, Letter }
+
+const largest_number = 999
+
+// `size` counts the spaces on both sides too, and `spaces_before` is how far it was pushed in.
+pub data Marker { kind: Kind, size: Int, spaces_before: Int }
+
+// Whether some letters say nothing that a block of this kind doesn't say for itself.
+pub spec fn only_marks(typed: [Letter], kind: Kind) -> Bool {
+  match kind {
+    :bullet => every it in typed { it.is_space() or is_bullet(it.char) }
+    :quote => every it in typed { it.is_space() or it.char == '>' }
+    :numbered(number) => number_in(typed) == number
+      and every it in typed { it.is_space() or it.char is '0'..='9' | '.' | ')' }
+    else => false
+  }
+}
+
+spec fn number_in(typed: [Letter]) -> Int {
+  last = typed.last() else return 0
+  before = number_in(typed[..typed.size - 1])
+  if last.char.to_digit(10) is some(digit) { before * 10 + digit } else { before }
+}
+
+pub fn typed_marker(letters: [Letter]) -> Marker? {
+  claim if result is some(marker) {
+    0 < marker.size < letters.size and only_marks(letters[..marker.size], marker.kind)
+  }
+
+  // Taking it away loses no link.
+  claim if result is some(marker) {
+    every it in letters[..marker.size] { it.link is none or it.link == letters[marker.size].link }
+  }
+
+  start = skip_spaces(letters, 0)
+  (kind, sign_end) = try sign_at(letters, start)
+  size = skip_spaces(letters, sign_end)
+  first = try letters.get(size)
+
+  // With no space, "-flour" and "1.Mix" are items, but "-5°", "1.5 kg" and "*sighs*" aren't.
+  is_letter = first.is_in_word() and not first.char.is_digit()
+  if size == sign_end and (not is_letter or letters[start].char == '*') { return none }
+
+  // A line such as "* * *" is a divider.
+  if not letters[size..].any(it => it.is_in_word()) { return none }
+  if letters[..size].any(it => it.link is not none and it.link != first.link) { return none }
+  Marker { kind, size, spaces_before: start }
+}
+
+fn skip_spaces(letters: [Letter], from: Int) -> Int {
+  require 0 <= from <= letters.size
+  claim from <= result <= letters.size and every i in from..result { letters[i].is_space() }
+  claim number_in(letters[..result]) == number_in(letters[..from])
+
+  var at = from
+  while at < letters.size and letters[at].is_space() { at += 1 }
+  at
+}
+
+// The kind of block that the sign at `start` stands for, and where the sign ends.
+fn sign_at(letters: [Letter], start: Int) -> (Kind, Int)? {
+  proved require 0 <= start <= letters.size and number_in(letters[..start]) == 0
+  proved require every it in letters[..start] { it.is_space() }
+  claim if result is some((kind, end)) {
+    start < end <= letters.size and only_marks(letters[..end], kind)
+  }
+
+  sign = (try letters.get(start)).char
+  if is_bullet(sign) { return (:bullet, start + 1) }
+  if sign == '>' { return (:quote, start + 1) }
+
+  var at = start, number = 0
+  while (try letters.get(at)).char.to_digit(10) is some(digit) {
+    invariant number == number_in(letters[..at])
+
+    number = number * 10 + digit
+    if number > largest_number { return none }
+    at += 1
+  }
+
+  if at > start and letters[at].char is '.' | ')' { (:numbered(number), at + 1) } else { none }
+}

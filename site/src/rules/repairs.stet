@@ -1,0 +1,85 @@
+// Turns the structure that an author showed by eye into the real thing.
+import ./lists
+import ./markers { only_marks, typed_marker }
+import ./post { Block, Indent, Letter, Style }
+import ./quotations
+
+pub type Intent = item(depth: Indent) | quotation
+
+// What each block was meant to be, where that isn't what it is.
+pub fn intents(blocks: [Block]) -> List<Intent?> {
+  depths = lists.typed_depths(blocks)
+  List.filled_by(blocks.size, index => intent_at(blocks, index, depths[index]))
+}
+
+fn intent_at(blocks: [Block], index: Int, depth: Indent?) -> Intent? {
+  if blocks[index].kind != :paragraph or blocks[index].is_left_alone { return none }
+  if depth is some(known) { return :item(known) }
+  if quotations.is_fake_quotation(blocks, index) { :quotation } else { none }
+}
+
+// `after` has every character, link and picture of `before`, in order. All that it may lack is a
+// typed marker at the start, which says only what its new kind says, and has no link of its own.
+spec fn says_the_same(before: Block, after: Block) -> Bool {
+  dropped = before.letters.size - after.letters.size
+  if dropped == 0 { return differ_only_in_style(before.letters, after.letters) }
+  0 < dropped < before.letters.size
+    and differ_only_in_style(before.letters[dropped..], after.letters)
+    and only_marks(before.letters[..dropped], after.kind)
+    and every it in before.letters[..dropped] {
+      it.link is none or it.link == after.letters[0].link
+    }
+}
+
+spec fn differ_only_in_style(a: [Letter], b: [Letter]) -> Bool {
+  a.size == b.size and every i in 0..a.size {
+    a[i].char == b[i].char and a[i].link == b[i].link and a[i].embed == b[i].embed
+  }
+}
+
+// Makes every repair that's on offer in the blocks from `first` to `last`.
+pub fn repair(blocks: [Block], first: Int, last: Int) -> List<Block> {
+  // No repair changes the wording or a link's destination, or cuts a phrase out of its line.
+  claim result.size == blocks.size
+  claim every i in 0..blocks.size { says_the_same(blocks[i], result[i]) }
+  claim every i in 0..blocks.size {
+    if i < first or i > last or blocks[i].is_left_alone { identical(result[i], blocks[i]) }
+  }
+
+  meant = intents(blocks)
+  List.filled_by(blocks.size, index => {
+    if first <= index <= last and meant[index] is some(intent) {
+      repaired(blocks[index], intent)
+    } else {
+      blocks[index]
+    }
+  })
+}
+
+fn repaired(block: Block, intent: Intent) -> Block {
+  claim says_the_same(block, result)
+
+  match intent {
+    :item(depth) => Block { ..without_marker(block), indent: depth }
+    :quotation => as_quotation(block)
+  }
+}
+
+fn without_marker(block: Block) -> Block {
+  marker = typed_marker(block.letters) else return block
+  Block { ..block, kind: marker.kind, letters: block.letters[marker.size..] }
+}
+
+fn as_quotation(block: Block) -> Block {
+  unmarked = without_marker(block)
+  if unmarked.kind == :quote { return Block { ..unmarked, indent: 0 } }
+
+  // Italics on a word or two are emphasis, which stays.
+  keeps_italics = not block.is_all(style => style.is_italic)
+  letters = block.letters.map(it => Letter {
+    ..it,
+    style: Style { ..it.style, is_italic: it.style.is_italic and keeps_italics, size: :normal },
+  })
+
+  Block { ..block, kind: :quote, letters, indent: 0 }
+}
