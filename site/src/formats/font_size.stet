@@ -23,7 +23,7 @@ pub fn read(tag: Tag) -> FontSize? {
 
   match tag.name {
     "big" => from_keyword("larger")
-    "small" => from_keyword("smaller")
+    "small" | "figcaption" => from_keyword("smaller")
     "font" => from_keyword(try tag.get("size"))
     else => none
   }

@@ -1,20 +1,24 @@
 // Turns the structure that an author showed by eye into the real thing.
+import ./headings { FakeHeading, Habits }
 import ./lists
 import ./markers { only_marks, typed_marker }
 import ./post { Block, Indent, Letter, Style }
 import ./quotations
+import ./sentences
 
-pub type Intent = item(depth: Indent) | quotation
+pub type Intent = heading(FakeHeading) | item(depth: Indent) | quotation
 
 // What each block was meant to be, where that isn't what it is.
 pub fn intents(blocks: [Block]) -> List<Intent?> {
   depths = lists.typed_depths(blocks)
-  List.filled_by(blocks.size, index => intent_at(blocks, index, depths[index]))
+  habits = headings.habits_of(blocks)
+  List.filled_by(blocks.size, index => intent_at(blocks, index, depths[index], habits))
 }
 
-fn intent_at(blocks: [Block], index: Int, depth: Indent?) -> Intent? {
+fn intent_at(blocks: [Block], index: Int, depth: Indent?, habits: Habits) -> Intent? {
   if blocks[index].kind != :paragraph or blocks[index].is_left_alone { return none }
   if depth is some(known) { return :item(known) }
+  if headings.fake_heading(blocks, index, habits) is some(fake) { return :heading(fake) }
   if quotations.is_fake_quotation(blocks, index) { :quotation } else { none }
 }
 
@@ -37,6 +41,14 @@ spec fn differ_only_in_style(a: [Letter], b: [Letter]) -> Bool {
   }
 }
 
+spec fn is_evenly_bold(letters: [Letter]) -> Bool {
+  every a in letters {
+    every b in letters {
+      if a.is_in_word() and b.is_in_word() { a.style.is_bold == b.style.is_bold }
+    }
+  }
+}
+
 // Makes every repair that's on offer in the blocks from `first` to `last`.
 pub fn repair(blocks: [Block], first: Int, last: Int) -> List<Block> {
   // No repair changes the wording or a link's destination, or cuts a phrase out of its line.
@@ -44,6 +56,13 @@ pub fn repair(blocks: [Block], first: Int, last: Int) -> List<Block> {
   claim every i in 0..blocks.size { says_the_same(blocks[i], result[i]) }
   claim every i in 0..blocks.size {
     if i < first or i > last or blocks[i].is_left_alone { identical(result[i], blocks[i]) }
+  }
+
+  // A bold phrase inside a sentence is never made a heading.
+  claim every i in 0..blocks.size {
+    if result[i].kind is :heading(_) and blocks[i].kind is not :heading(_) {
+      is_evenly_bold(blocks[i].letters) and not sentences.is_mid_sentence(blocks, i)
+    }
   }
 
   meant = intents(blocks)
@@ -60,9 +79,20 @@ fn repaired(block: Block, intent: Intent) -> Block {
   claim says_the_same(block, result)
 
   match intent {
+    :heading(fake) => as_heading(block, fake.rank)
     :item(depth) => Block { ..without_marker(block), indent: depth }
     :quotation => as_quotation(block)
   }
+}
+
+// The blog's theme will make it big and bold, so the formatting that stood in for that goes.
+pub fn as_heading(block: Block, rank: Int) -> Block {
+  letters = block.letters.map(it => Letter {
+    ..it,
+    style: Style { ..it.style, is_bold: false, is_underlined: false, size: :normal },
+  })
+
+  Block { ..block, kind: :heading(rank), letters, indent: 0 }
 }
 
 fn without_marker(block: Block) -> Block {

@@ -66,3 +66,80 @@ test "a quotation loses the italics that stood in for it, and keeps its emphasis
   expect repair(blocks_of(["“<i>Do</i> wait.” - Gran"]), 0, 0)
     == blocks_of(["<blockquote>“<i>Do</i> wait.” - Gran"])
 }
+
+const prose = "Some words follow, and they come to an end."
+
+test "size and emphasis decide which headings sit under which" {
+  found = mended([
+    "<font size=5>The dough</font>",
+    "<b>Mixing</b>:",
+    prose,
+    "<u>By hand</u>",
+    prose,
+    "RESTING",
+    prose,
+    "<font size=5><b>The oven</b></font>",
+    prose,
+  ])
+  expect found.filter(line => line != prose)
+    == ["h2 The dough", "h3 Mixing:", "h4 By hand", "h3 RESTING", "h2 The oven"]
+}
+
+test "a small heading that comes first doesn't skip a level" {
+  expect mended(["<b>Before</b>", prose, "<font size=7>After</font>", prose])
+    == ["h2 Before", prose, "h2 After", prose]
+}
+
+test "headings end up the same whichever is repaired first" {
+  blocks = blocks_of(["<font size=5>The dough</font>", "<b>Mixing</b>", prose])
+  inner_first = repair(blocks, 1, 1)
+  expect described(inner_first) == ["The dough", "h2 Mixing", prose]
+  expect described(repair(inner_first, 0, 0)) == ["h2 The dough", "h3 Mixing", prose]
+}
+
+test "plain lines that repeat a pattern are headings, even once one has been repaired" {
+  blocks = blocks_of(["Day 1: Oban", prose, "Day 2: Mull", prose])
+  expect described(repair(repair(blocks, 0, 0), 2, 2))
+    == ["h2 Day 1: Oban", prose, "h2 Day 2: Mull", prose]
+  expect is_untouched(["Day 1: Oban", prose])
+  expect is_untouched(["Day 1: Oban", "Day 2: Mull", prose])
+}
+
+test "numbered bold lines are headings if there's prose between them, and keep their numbers" {
+  expect mended(["<b>1. Mix</b>", prose, "<b>2. Bake</b>", prose])
+    == ["h2 1. Mix", prose, "h2 2. Bake", prose]
+  expect mended(["<b>1. Mix</b>", "<b>2. Bake</b>", prose]) == ["#1 Mix", "#2 Bake", prose]
+}
+
+test "a bold phrase inside a sentence is never made a heading" {
+  expect is_untouched(["Use <b>cold water</b> only", prose])
+  expect is_untouched(["<b>Cold water</b> is best", prose])
+  expect is_untouched(["<font size=5>Use <b>cold</b> water</font>", prose])
+}
+
+test "nor is one that a line break has left on a line of its own" {
+  expect is_untouched(["I bought it from", "<b>Marriage’s Mill</b>", prose])
+  expect is_untouched([prose, "<b>Marriage’s Mill</b>", "", "sells the best."])
+  expect is_untouched([prose, "<b>Marriage’s Mill</b>", "(in Essex) sells the best."])
+  expect is_untouched(["And the winner is:", "<b>Marriage’s Mill</b>", prose])
+}
+
+test "warnings, sign-offs and buttons aren't headings" {
+  expect is_untouched([
+    "<b>Don’t skip this!</b>",
+    prose,
+    "<b><a href=/buy>Buy the book</a></b>",
+    prose,
+    "<b>Happy baking</b>",
+  ])
+}
+
+test "a look that the whole post has is no sign of a heading" {
+  expect is_untouched(["<b>A thought</b>", "<b>{prose}</b>"])
+  expect is_untouched(["<big>A thought</big>", "<big>{prose}</big>"])
+}
+
+test "a repaired heading loses its bold and its size, and keeps its italics and its links" {
+  blocks = blocks_of(["<big><b>On <i>rye</i> from <a href=/m>Mull</a></b></big>", prose])
+  expect repair(blocks, 0, 0) == blocks_of(["<h3>On <i>rye</i> from <a href=/m>Mull</a>", prose])
+}

@@ -1,0 +1,122 @@
+// Finds the lines that are dressed as headings, by their size, their emphasis and their repeats.
+import unicode
+import ./characters { opens_quote }
+import ./markers { typed_marker }
+import ./post { Block, TextSize, written_after, written_before }
+import ./sentences
+
+const most_words = 14
+const most_letters = 110
+const fewest_capitals = 4
+
+pub table Cue | label: Str {
+  large       | "large"
+  bold        | "bold"
+  capitals    | "in capitals"
+  underlined  | "underlined"
+  repeated    | "one of a series"
+}
+
+pub data FakeHeading { rank: Int, cues: List<Cue> }
+
+// What's ordinary in this post, and so isn't a sign of anything. `series` counts the short lines
+// that begin with each word and then a number, as "Day 1" and "Day 2" do.
+pub type Habits { size: TextSize, is_bold: Bool, series: Map<Text, Int> }
+
+pub fn habits_of(blocks: [Block]) -> Habits {
+  prose = blocks.filter(block => block.kind == :paragraph and sentences.is_finished(block))
+  weight_of_all = prose.sum(block => block.letters.size)
+  size =
+    TextSize.all.first_where(it => weight(prose, style => style.size == it) * 2 > weight_of_all)
+
+  var series = Map<Text, Int>()
+  for block in blocks {
+    if series_of(block) is some(word) { series.get_or_insert(word, 0) += 1 }
+  }
+
+  Habits {
+    size: size else :normal,
+    is_bold: weight(prose, style => style.is_bold) * 2 > weight_of_all,
+    series,
+  }
+}
+
+fn weight(blocks: [Block], has: fn(post.Style) -> Bool) -> Int {
+  blocks.sum(block => if block.is_all(has) { block.letters.size } else { 0 })
+}
+
+fn series_of(block: Block) -> Text? {
+  if not is_short(block) or sentences.is_finished(block) { return none }
+  text = block.text()
+  [word, number, ..] = text.words().list() else return none
+  if number[0].is_digit() and typed_marker(block.letters) is none {
+    unicode.lower(word)
+  } else {
+    none
+  }
+}
+
+pub fn fake_heading(blocks: [Block], index: Int, habits: Habits) -> FakeHeading? {
+  block = blocks[index]
+  if not has_shape_of_heading(block) or has_bold_phrase(block) { return none }
+  if sentences.is_mid_sentence(blocks, index) { return none }
+
+  // A last line has nothing under it to head. It's a sign-off.
+  below = blocks[try written_after(blocks, index)]
+  cues = Cue.all.filter(cue => shows(cue, block, below, habits))
+  if cues.is_empty() or is_only_emphatic(blocks, index, cues) { return none }
+  FakeHeading { rank: rank_of(block, cues), cues }
+}
+
+fn has_bold_phrase(block: Block) -> Bool {
+  block.letters.any(it => it.style.is_bold and it.is_in_word())
+    and block.letters.any(it => not it.style.is_bold and it.is_in_word())
+}
+
+fn is_short(block: Block) -> Bool {
+  block.letters.size <= most_letters and 1 <= block.word_count() <= most_words
+}
+
+fn has_shape_of_heading(block: Block) -> Bool {
+  is_short(block)
+    and block.letters.all(it => it.embed is none)
+    and block.letters.any(it => it.is_in_word() and it.link is none)
+    and typed_marker(block.letters)?.kind is not some(:bullet | :quote)
+    and sentences.closing_mark(block) is not some(',' | ';' | '…' | '—' | '-')
+    and not (block.first_char() is some(first)
+      and opens_quote(first)
+      and sentences.is_finished(block))
+}
+
+fn shows(cue: Cue, block: Block, below: Block, habits: Habits) -> Bool {
+  match cue {
+    :large => block.is_all(style => style.size.percent > habits.size.percent)
+    :bold => not habits.is_bold and block.is_all(style => style.is_bold)
+    :capitals => block.letters.count(it => unicode.is_upper(it.char)) >= fewest_capitals
+      and not block.letters.any(it => unicode.is_lower(it.char))
+    :underlined => block.is_all(style => style.is_underlined)
+    :repeated => series_of(block) is some(word)
+      and (habits.series.get(word) else 0) >= 2
+      and series_of(below) != word
+  }
+}
+
+// "Don't skip this!" is a raised voice, and so is the answer to "And the winner is:".
+fn is_only_emphatic(blocks: [Block], index: Int, cues: [Cue]) -> Bool {
+  if cues.has(:large) or cues.has(:repeated) { return false }
+  if typed_marker(blocks[index].letters) is not none { return false }
+  sentences.closing_mark(blocks[index]) is some('.' | '!' | '。' | '！')
+    or written_before(blocks, index) is some(above) and blocks[above].last_char() == ':'
+}
+
+// Ranks 1 to 3 are about the sizes of a browser's h1 to h3, so that a repaired heading takes its
+// place among any real ones that the post already has.
+fn rank_of(block: Block, cues: [Cue]) -> Int {
+  if cues.has(:large) {
+    if block.is_all(style => style.size == :huge) { return 1 }
+    return if block.is_all(style => style.size is :larger | :huge) { 2 } else { 3 }
+  }
+
+  if cues.has(:bold) and (cues.has(:capitals) or cues.has(:underlined)) { return 4 }
+  if cues.has(:bold) or cues.has(:capitals) { 5 } else { 6 }
+}
