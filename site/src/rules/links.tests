@@ -1,0 +1,33 @@
+import ../helpers { blocks_of }
+
+fn vague(lines: [Str]) -> List<Text> {
+  check(blocks_of(lines)).filter(it => it.is_vague).map(it => it.link.text)
+}
+
+fn rivals(lines: [Str]) -> List<Text> { check(blocks_of(lines)).map(it => it.rival else "") }
+
+test "links that could lead anywhere are vague" {
+  lines = [
+    "<a href=/a>Click HERE!</a> <a href=/b>read more</a> <a href=/c>this post</a>",
+    "<a href=/d>more about rye</a> <a href=/e>https://example.com/e</a> <a href=/f>Хлеб</a>",
+  ]
+  expect vague(lines) == ["Click HERE!", "read more", "this post", "https://example.com/e"]
+}
+
+test "a linked picture is as clear as its description" {
+  expect vague(["<a href=/a><img alt='Rye loaf'></a> <a href=/b><img></a>"]) == [""]
+}
+
+test "the same words for two places are flagged on both, whatever their case or style" {
+  lines = ["<a href=/rye>the recipe</a>", "<h2><a href=/spelt>The <i>Recipe</i>.</a>"]
+  expect rivals(lines) == ["/spelt", "/rye"]
+}
+
+test "the same words for one place, or different words, aren't flagged" {
+  expect rivals(["<a href=/a>rye</a> <a href=/a>rye</a><a href=/b>spelt</a>"]) == ["", "", ""]
+}
+
+test "twins are found side by side, and inside a table" {
+  expect rivals(["<a href=/a>rye</a><a href=/b>rye</a>"]) == ["/b", "/a"]
+  expect rivals(["<a href=/a>rye</a>", "<table><td><a href=/b>rye</a></table>"]) == ["/b", "/a"]
+}
