@@ -69,6 +69,10 @@ pub data Span { from: Int, to: Int }
 // Neighboring letters that look the same and lead to the same place. An embed is a run by itself.
 pub data Run { text: Text, style: Style = Style {}, link: Text? = none, embed: Embed? = none }
 
+pub fn Span.has(self, at: Int) -> Bool { @from <= at < @to }
+
+pub fn Span.overlaps(self, other: Span) -> Bool { @from < other.to and other.from < @to }
+
 pub fn Letter.is_space(self) -> Bool { characters.is_space(@char) }
 
 pub fn Letter.is_in_word(self) -> Bool { characters.is_in_word(@char) }

@@ -1,8 +1,10 @@
 // Where sentences begin and end, both inside a line and from one line to the next.
 import unicode
-import ./characters { closes_quote, ends_sentence, is_dash }
+import ./characters { closes_quote, ends_sentence, is_dash, is_space }
 import ./markers { typed_marker }
-import ./post { Block, written_after, written_before }
+import ./post { Block, Letter, Span, text_of, written_after, written_before }
+
+const abbreviations: List<Text> = ["mr", "mrs", "ms", "dr", "st", "prof", "vs", "e.g", "i.e"]
 
 // Whether a line is only part of a sentence, which begins above it or goes on below it. Text that
 // was wrapped by hand can leave a bold phrase alone on a line like that.
@@ -41,11 +43,42 @@ fn is_prose(block: Block) -> Bool {
 
 // The mark that a line ends on, looking inside any closing quotation marks and brackets.
 pub fn closing_mark(block: Block) -> Char? {
-  block.letters.last_where(
-    it => not it.is_space() and not closes_quote(it.char) and it.char != ')'
-  )?.char
+  block.letters.last_where(it => not is_trailing(it.char))?.char
 }
+
+fn is_trailing(char: Char) -> Bool { is_space(char) or closes_quote(char) or char == ')' }
 
 pub fn is_finished(block: Block) -> Bool {
   closing_mark(block) is some(mark) and ends_sentence(mark)
+}
+
+// The sentence that has the letter at `at`, with the spaces after it. Past the end, it's the last.
+pub fn around(letters: [Letter], at: Int) -> Span {
+  require 0 <= at
+  claim 0 <= result.from <= result.to <= letters.size
+  claim if at < letters.size { result.from <= at < result.to }
+
+  if letters.is_empty() { return Span { from: 0, to: 0 } }
+  var from = min(at, letters.size - 1), to = min(at + 1, letters.size)
+  while from > 0 and not starts_sentence(letters, from) { from -= 1 }
+  while to < letters.size and not starts_sentence(letters, to) { to += 1 }
+  Span { from, to }
+}
+
+fn starts_sentence(letters: [Letter], at: Int) -> Bool {
+  if letters[at].is_space() { return false }
+  if letters[at - 1].char is '。' | '！' | '？' { return true }
+  if not letters[at - 1].is_space() { return false }
+  mark = letters[..at].find_last_where(it => not is_trailing(it.char)) else return false
+  ends_sentence(letters[mark].char)
+    and not (letters[mark].char == '.' and ends_in_abbreviation(letters[..mark]))
+}
+
+fn ends_in_abbreviation(letters: [Letter]) -> Bool {
+  word = letters[(letters.find_last_where(it => it.is_space() or it.char == '(') else -1) + 1..]
+
+  // The dot after a line's number doesn't end a sentence either.
+  if word.size == letters.size and word.all(it => it.char.is_digit()) { return true }
+  if word is [initial] { return unicode.is_upper(initial.char) }
+  abbreviations.has(text_of(word).lower_ascii())
 }

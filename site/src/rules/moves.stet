@@ -1,0 +1,54 @@
+// Moves a link to other words. Choosing the words is guesswork, so that's kept in proposals.stet,
+// and this is proved to do no harm whatever it's asked.
+import ./post { Letter, Span }
+import ./sentences
+
+// Whether `from` has one destination, and `to` is part of its sentence that no other link has.
+pub fn can_move(letters: [Letter], from: Span, to: Span) -> Bool {
+  if not (0 <= from.from < from.to <= letters.size) { return false }
+  destination = letters[from.from].link else return false
+  sentence = sentences.around(letters, from.from)
+  sentence.from <= to.from < to.to <= sentence.to
+    and letters[from.from..from.to].all(it => it.link == destination)
+    and letters[to.from..to.to].all(it => it.link is none or it.link == destination)
+}
+
+// Takes a link off the span `from` and puts it on `to`. If it can't, nothing changes.
+pub fn move(letters: [Letter], from: Span, to: Span) -> List<Letter> {
+  // Not a word changes, or the way that it looks.
+  claim result.size == letters.size
+  claim every i in 0..letters.size { result[i] == Letter { ..letters[i], link: result[i].link } }
+
+  // Other links stay as they were, and no destination is lost or made up.
+  claim every i in 0..letters.size {
+    if letters[i].link is not none and not from.has(i) { result[i].link == letters[i].link }
+  }
+
+  claim every it in letters {
+    it.link is none or any kept in result { kept.link == it.link }
+  }
+
+  claim every it in result {
+    it.link is none or any had in letters { had.link == it.link }
+  }
+
+  // Only words of the same sentence become a link.
+  claim every i in 0..letters.size {
+    if letters[i].link is none and result[i].link is not none {
+      sentences.around(letters, from.from).has(i)
+    }
+  }
+
+  claim if can_move(letters, from, to) {
+    every i in to.from..to.to { result[i].link == letters[from.from].link }
+  }
+
+  if not can_move(letters, from, to) { return letters }
+  List.filled_by(letters.size, i => {
+    if to.has(i) {
+      return Letter { ..letters[i], link: letters[from.from].link }
+    }
+
+    if from.has(i) { Letter { ..letters[i], link: none } } else { letters[i] }
+  })
+}

@@ -1,0 +1,66 @@
+import ../helpers { blocks_of }
+import ./moves { move }
+
+// The proposals for the first link of the first line.
+fn proposed(lines: [Str]) -> List<Text> {
+  blocks = blocks_of(lines)
+  all = links.check(blocks).map(it => it.link)
+  propose(blocks[0].letters, all[0], all).map(it => it.text)
+}
+
+test "the words that the address shares come first" {
+  expect proposed([
+    "My guide to feeding a starter, with photos, is <a href=/feeding-starters>here</a>.",
+  ]) == ["guide to feeding a starter", "photos"]
+  expect proposed(["Click <a href=/p/123>here</a> for the ferry timetable."]) == ["ferry timetable"]
+}
+
+test "nothing is proposed from another sentence" {
+  expect proposed(["Rye flour is best. Get it <a href=/rye-flour>here</a>! Spelt works too."]) == []
+  expect proposed(["The rye study by Dr. Okafor is <a href=/rye>here</a>."])
+    == ["rye study", "Okafor"]
+}
+
+test "another link's words are never taken, or repeated" {
+  expect proposed(["It’s <a href=/a>here</a>, by the <a href=/b>old mill</a>."]) == []
+  expect proposed(["Rye is <a href=/a>here</a>.", "<a href=/b>rye</a>"]) == []
+}
+
+test "a twin grows to take in the words that set it apart" {
+  expect proposed(["Try my seeded rye <a href=/1>recipe</a>.", "<a href=/2>recipe</a>"])
+    == ["seeded rye recipe"]
+}
+
+test "a bare address hands its link to the words beside it" {
+  expect proposed(["Tide tables: <a href=/t>https://example.com/t</a>"]) == ["Tide tables"]
+}
+
+test "a move takes the link off the old words" {
+  letters = blocks_of(["<b>Rye</b> is <a href=/a>here</a>"])[0].letters
+  expect move(letters, Span { from: 7, to: 11 }, Span { from: 0, to: 3 })
+    == blocks_of(["<a href=/a><b>Rye</b></a> is here"])[0].letters
+}
+
+table Piece  | source: Str {
+  rye        | "rye "
+  flour      | "flour"
+  joiner     | " of "
+  stop       | ". "
+  address    | " https://example.com/rye "
+  picture    | "<img alt=rye>"
+  vague      | "<a href=/a>here</a>"
+  twin       | "<a href=/a>rye</a>"
+  other_twin | "<a href=/b>rye</a>"
+}
+
+test "taking any proposal clears the link's flag" (pieces: List<Piece>) {
+  blocks = blocks_of([pieces.first_items(12).map(it => "{it.source}").join("")])
+  all = links.check(blocks).map(it => it.link)
+  for link in all {
+    for proposal in propose(blocks[0].letters, link, all) {
+      moved = post.Block { letters: move(blocks[0].letters, link.span, proposal.span) }
+      checked = links.check([moved])
+      expect checked.first_where(it => it.link.span.has(proposal.span.from))?.is_flagged() == false
+    }
+  }
+}
