@@ -7,3 +7,26 @@ pub fn blocks_of(lines: [Str]) -> List<Block> {
     line => reading.from_html("<div style='white-space: pre-wrap'>{line}").first() else Block {}
   )
 }
+
+// The kinds of line that generated posts are made of.
+pub table Line | source: Str {
+  prose        | "It took <i>three</i> goes & a lot of <b>rye</b>."
+  unfinished   | "I bought it from"
+  carried_on   | "and it was good."
+  blank        | ""
+  bold         | "<b>The dough</b>"
+  large        | "<font size=5>The oven</font>"
+  underlined   | "<u>By hand</u>"
+  day          | "Day 1"
+  heading      | "<h4>Notes</h4>"
+  dash         | "- <a href=/rye>rye</a> 🍞"
+  inner_dash   | "    * <a href=/spelt>rye</a>"
+  first_step   | "1. Mix"
+  second_step  | "2) Bake"
+  item         | "<ul><li>salt"
+  quoted       | "<i>“Wait.”</i>"
+  vague        | "The ferry times are <a href=/ferry>here</a>."
+  picture      | "<a href=/big><img alt='A loaf'></a>"
+}
+
+pub fn drawn_blocks(lines: [Line]) -> List<Block> { blocks_of(lines.map(line => line.source)) }

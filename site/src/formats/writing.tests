@@ -1,0 +1,66 @@
+import ../helpers { Line, blocks_of, drawn_blocks }
+import ./reading
+import ../rules/repairs
+
+fn mended(lines: [Str]) -> Text { to_html(repairs.repair(blocks_of(lines), 0, lines.size)) }
+
+fn rewritten(source: Str) -> Text { to_html(reading.from_html(source)) }
+
+expect rewritten("<h4>a</h4><h6>b</h6><h4>c</h4>") == "<h2>a</h2>\n<h3>b</h3>\n<h2>c</h2>"
+expect rewritten("a<br>b &lt;c&gt;<br><br>d") == "<p>a<br>b &lt;c&gt;</p>\n<p>d</p>"
+
+expect rewritten("<a href='ftp://x/?a&b'>a<b>b</b></a>")
+  == `<p><a href="ftp://x/?a&amp;b">a<strong>b</strong></a></p>`
+
+expect rewritten("<p id=top><img src=a.png></p><hr>")
+  == "<p><span id=\"top\"></span><img src=a.png></p>\n<div><hr></div>"
+
+test "lists nest, pass over blank lines, and keep a number that jumps" {
+  expect mended(["1. Mix", "- rye", "", "2. Rest", "4. Bake"]) == """
+    <ol>
+      <li>Mix
+        <ul>
+          <li>rye</li>
+        </ul>
+      </li>
+      <li>Rest</li>
+    </ol>
+    <ol start="4">
+      <li>Bake</li>
+    </ol>
+    """
+}
+
+test "neighboring quotations are one" {
+  expect mended(["> a", "> b"]) == "<blockquote>\n  <p>a</p>\n  <p>b</p>\n</blockquote>"
+}
+
+fn visible_letters(blocks: [Block]) -> List<List<Letter>> {
+  blocks
+    .filter(it => not it.is_blank())
+    .map(it => it.letters.filter(letter => not letter.is_space()))
+}
+
+fn item_kinds(blocks: [Block]) -> List<post.Kind> {
+  blocks.map(it => it.kind).filter(it => it.is_item())
+}
+
+test "the published HTML keeps every word, link and number, and skips no level" (
+  lines: List<Line>,
+  first: u8,
+  last: u8,
+) {
+  blocks = repairs.repair(drawn_blocks(lines), first % 4, last)
+  published = reading.from_html(to_html(blocks))
+  expect visible_letters(published) == visible_letters(blocks)
+  expect item_kinds(published) == item_kinds(blocks)
+
+  // Reading gives an <h3> the rank 3.
+  var above = 1
+  for block in published {
+    if block.kind is :heading(level) {
+      expect 2 <= level <= above + 1
+      above = level
+    }
+  }
+}
