@@ -1,0 +1,153 @@
+// Roughly what a screen reader says. Each one has its own phrases, and these are closest to NVDA's.
+// Like most, this says nothing of bold, italics or size.
+import ./characters { is_dash }
+import ./markers { typed_marker }
+import ./post { Block, Embed, Letter, Span, text_of }
+import ./sentences
+import ./structure { Item }
+
+// How many letters of a long sentence are given round the cursor, before rounding to whole words.
+const excerpt_size = 48
+
+// A cue is the screen reader's own word for some structure. A symbol is a typed one, read by name.
+pub type Voice = words | link | cue | symbol
+
+pub data Phrase { voice: Voice, text: Text }
+
+// The cues that come before and after one block's words.
+pub data Frame { before: List<Text> = [], after: List<Text> = [] }
+
+pub fn frames_of(blocks: [Block]) -> List<Frame> {
+  var frames = List.filled(blocks.size, Frame {})
+  for part in structure.parts_of(blocks) {
+    match part {
+      :paragraph(_) => {}
+      :heading(block, level) => frames[block].before.push("heading level {level}")
+      :quotation(_) => enclose(edit frames, part.blocks(), "block quote", "out of block quote")
+      :list(items) => frame_list(edit frames, blocks, items)
+    }
+  }
+
+  frames
+}
+
+fn frame_list(edit frames: List<Frame>, blocks: [Block], items: [Item]) {
+  for item in items {
+    frames[item.block].before.push(
+      if blocks[item.block].kind is :numbered(n) { "{n}" } else { "bullet" }
+    )
+    for inner in item.sublists { frame_list(edit frames, blocks, inner) }
+  }
+
+  opening = "list with {items.size.with_noun("item", "items")}"
+  enclose(edit frames, structure.blocks_in(items), opening, "out of list")
+}
+
+fn enclose(edit frames: List<Frame>, inside: [Int], opening: Str, closing: Str) {
+  frames[inside[0]].before.insert(0, opening)
+  frames[inside[inside.size - 1]].after.push(closing)
+}
+
+pub fn announce_title(title: Str) -> List<Phrase> {
+  if title.is_blank() { return [] }
+  [cue("heading level 1"), Phrase { voice: :words, text: title.trim() }]
+}
+
+pub fn announce(block: Block, frame: Frame) -> List<Phrase> {
+  announce_span(block, frame, Span { from: 0, to: block.letters.size })
+}
+
+// What's heard of the sentence that the cursor is in.
+pub fn announce_near(block: Block, frame: Frame, at: Int) -> List<Phrase> {
+  if block.is_blank() { return [cue("blank")] }
+  sentence = sentences.around(block.letters, at)
+  span = excerpt(block.letters, sentence, at)
+  var phrases = announce_span(block, frame, span)
+  if span.from > sentence.from {
+    phrases.insert(frame.before.size, Phrase { voice: :words, text: "…" })
+  }
+
+  if span.to < sentence.to { phrases.push(Phrase { voice: :words, text: "…" }) }
+  phrases
+}
+
+fn excerpt(letters: [Letter], sentence: Span, at: Int) -> Span {
+  var from = max(sentence.from, min(at - excerpt_size / 2, sentence.to - excerpt_size))
+  var to = min(sentence.to, from + excerpt_size)
+  while from > sentence.from and not can_cut(letters, from) { from -= 1 }
+  while to < sentence.to and not can_cut(letters, to) { to += 1 }
+  Span { from, to }
+}
+
+// Neither a word nor a link is cut in two.
+fn can_cut(letters: [Letter], at: Int) -> Bool {
+  letters[at - 1].is_space() and letters[at - 1].link is none
+}
+
+fn announce_span(block: Block, frame: Frame, span: Span) -> List<Phrase> {
+  var phrases = frame.before.map(text => cue(text)), from = span.from
+  if from == 0 and typed_marker(block.letters) is some(marker) and marker.kind is not :numbered(_) {
+    phrases.push(Phrase {
+      voice: :symbol,
+      text: symbol_name(block.letters[marker.spaces_before].char),
+    })
+
+    from = min(marker.size, span.to)
+  }
+
+  for stretch in block.letters[from..span.to].chunks_by(letter => letter.link) {
+    phrases.append(announce_stretch(stretch))
+  }
+
+  if span.to == block.letters.size { phrases.append(frame.after.map(text => cue(text))) }
+  phrases.filter(phrase => not phrase.text.is_empty())
+}
+
+// The letters of a stretch are all in one link, or in none.
+fn announce_stretch(letters: [Letter]) -> List<Phrase> {
+  is_link = letters[0].link is not none
+  voice: Voice = if is_link { :link } else { :words }
+  var phrases: List<Phrase> = if is_link { [cue("link")] } else { [] }
+  for piece in letters.chunks_by(letter => letter.embed is none) {
+    if piece[0].embed is none { phrases.push(Phrase { voice, text: text_of(piece).trim() }) }
+    for embed in piece.filter_map(letter => letter.embed) {
+      phrases.append(announce_embed(embed, voice))
+    }
+  }
+
+  phrases
+}
+
+fn announce_embed(embed: Embed, voice: Voice) -> List<Phrase> {
+  [cue(embed.kind.announced), Phrase { voice, text: embed.description }]
+}
+
+fn symbol_name(symbol: Char) -> Text {
+  if is_dash(symbol) { return "dash" }
+  match symbol {
+    '*' => "star"
+    '>' => "greater than"
+    '→' | '➤' | '►' => "right arrow"
+    '·' => "middle dot"
+    '▪' | '■' => "black square"
+    else => "bullet"
+  }
+}
+
+fn cue(text: Str) -> Phrase { Phrase { voice: :cue, text } }
+
+// The phrases as one line for a voice to say, with a comma wherever it should pause.
+pub fn script(phrases: [Phrase]) -> Text {
+  var line = ""
+  for phrase in phrases {
+    if not line.is_empty() and not is_pause(phrase.text[0]) {
+      line.add(if is_pause(line[line.size - 1]) { " " } else { ", " })
+    }
+
+    line.add(phrase.text)
+  }
+
+  line
+}
+
+pub fn is_pause(byte: u8) -> Bool { byte is '.' | ',' | '!' | '?' | ';' | ':' | ')' }
