@@ -1,0 +1,40 @@
+import ../helpers { blocks_of }
+import ../sample { sample_post }
+
+fn summary(blocks: [Block]) -> List<Text> {
+  in_order(offers_in(blocks), flags_in(blocks, links.check(blocks))).map(finding => match finding {
+    :flag(flag) => "{flag.checked.link.text} → {flag.proposals.map(it => it.text).join(" / ")}"
+    :offer(offer) => match offer.intent {
+      :heading(_) => "heading at {offer.first}"
+      :item(_) => "list of {offer.lines} at {offer.first} to {offer.last}"
+      :quotation => "quotation at {offer.first} to {offer.last}"
+    }
+  })
+}
+
+test "the sample has one finding for each thing that was done by eye" {
+  expect summary(sample_post().blocks) == [
+    "here → guide to feeding a starter / new to sourdough",
+    "heading at 1",
+    "list of 4 at 2 to 5",
+    "heading at 6",
+    "heading at 7",
+    "list of 3 at 8 to 10",
+    "heading at 11",
+    "quotation at 13 to 13",
+    "heading at 14",
+    "recipe → honey spelt recipe / something lighter",
+    "recipe → brown bread ice cream recipe / stale ends",
+  ]
+}
+
+test "a blank line doesn't end a list, but a paragraph does" {
+  blocks = blocks_of(["- a", "", "- b", "And also:", "- c", "- d"])
+  expect summary(blocks) == ["list of 2 at 0 to 2", "list of 2 at 4 to 5"]
+}
+
+test "leaving a line alone withdraws its offer, but not its links' flags" {
+  blocks = blocks_of(["- <a href=/a>rye</a>", "- <a href=/b>rye</a>"])
+  expect summary(blocks.map(block => Block { ..block, is_left_alone: true }))
+    == ["rye → ", "rye → "]
+}
