@@ -1,0 +1,158 @@
+// A post with a cursor in it, and what typing does to the two.
+import ../rules/post { Block, Letter, Post, Run, Style }
+import ../rules/structure { kind_after }
+import ./selection { Point, Selection, caret }
+
+// What the next letter that's typed will be given.
+pub data Pen { style: Style = Style {}, link: Text? = none }
+
+pub data Draft {
+  title: Text = "",
+  blocks: List<Block> = [Block {}],
+  selection: Selection = Selection {},
+  // This overrides the letters round the cursor, until the cursor is moved.
+  held_pen: Pen? = none,
+}
+
+pub fn Draft.of(post: Post) -> Draft {
+  if post.blocks.is_empty() { return Draft { title: post.title } }
+  Draft { title: post.title, blocks: post.blocks }
+}
+
+pub fn Draft.post(self) -> Post { Post { title: @title, blocks: @blocks } }
+
+// The browser's positions can be past the end while it shows letters that aren't in the post yet.
+pub fn Draft.select(edit self, wanted: Selection) {
+  within = Selection { anchor: @nearest(wanted.anchor), focus: @nearest(wanted.focus) }
+  if within != @selection { (@selection, @held_pen) = (within, none) }
+}
+
+fn Draft.nearest(self, point: Point) -> Point {
+  block = point.block.clamp(0, @blocks.size - 1)
+  Point { block, offset: point.offset.clamp(0, @blocks[block].letters.size) }
+}
+
+// The selected blocks, with just their selected letters.
+pub fn Draft.selected(self) -> List<Block> {
+  first = @selection.start().block
+  List.filled_by(@selection.end().block - first + 1, i => {
+    span = @selection.span_in(@blocks, first + i)
+    Block { ..@blocks[first + i], letters: @blocks[first + i].letters[span.from..span.to] }
+  })
+}
+
+// Typing inside or over a link continues it, and typing just after one doesn't.
+pub fn Draft.pen(self) -> Pen {
+  if @held_pen is some(held) { return held }
+  (start, end) = (@selection.start(), @selection.end())
+  next = @blocks[start.block].letters.get(start.offset)
+  previous = @blocks[end.block].letters.get(end.offset - 1)
+  model = (if start == end and previous is not none { previous } else { next }) else return Pen {}
+  Pen { style: model.style, link: if previous?.link == next?.link { model.link } else { none } }
+}
+
+pub fn Draft.type_text(edit self, text: Str) {
+  pen = @pen()
+  @insert([Block { letters: Run { text, style: pen.style, link: pen.link }.letters() }])
+  @held_pen = pen
+}
+
+// Puts blocks in place of the selection. The first and the last join the words on either side.
+pub fn Draft.insert(edit self, added: [Block]) {
+  if added.is_empty() { return }
+  @selection = @selection.trimmed(@blocks)
+  @delete_selection()
+  at = @selection.focus
+  host = @blocks[at.block]
+
+  var lines = added.list()
+  if not host.letters.is_empty() or lines[0].kind == :paragraph and lines[0].indent == 0 {
+    lines[0] = Block { ..host, letters: host.letters[..at.offset] + added[0].letters }
+  }
+
+  last = lines.size - 1
+  cursor = caret(at.block + last, lines[last].letters.size)
+  lines[last].letters.extend(host.letters[at.offset..])
+  @blocks.replace_range(at.block, at.block + 1, lines)
+  @select(cursor)
+  if last > 0 { @renumber_from(at.block + last + 1) }
+}
+
+pub fn Draft.delete_selection(edit self) {
+  (start, end) = (@selection.start(), @selection.end())
+  if start == end { return }
+  (first, last) = (@blocks[start.block], @blocks[end.block])
+
+  // If nothing is left of the first block, then a heading that comes up to replace it stays one.
+  is_first_gone = start.offset == 0 and end.offset < last.letters.size
+  are_items = first.kind.is_item() and last.kind.is_item()
+  kept = if is_first_gone and not are_items { last } else { first }
+  joined = Block { ..kept, letters: first.letters[..start.offset] + last.letters[end.offset..] }
+  @blocks.replace_range(start.block, end.block + 1, [joined])
+  @select(caret(start.block, start.offset))
+  if end.block > start.block { @renumber_from(start.block + 1) }
+}
+
+// This is Enter, or with `is_line_break`, Shift and Enter.
+pub fn Draft.split(edit self, is_line_break: Bool = false) {
+  @delete_selection()
+  at = @selection.focus
+  block = @blocks[at.block]
+  if block.letters.is_empty() and @step_out(at.block) { return }
+
+  var above = Block { ..block, letters: block.letters[..at.offset] }
+  var below = Block {
+    kind: block.kind,
+    indent: block.indent,
+    letters: block.letters[at.offset..],
+    follows_break: is_line_break,
+  }
+
+  if at.offset == 0 { (above.anchors, below.anchors) = ([], block.anchors) }
+  if block.kind is :heading(_) {
+    if above.letters.is_empty() { above.kind = :paragraph }
+    if below.letters.is_empty() { below.kind = :paragraph }
+  }
+
+  @blocks.replace_range(at.block, at.block + 1, [above, below])
+  @select(caret(at.block + 1, 0))
+  @renumber_from(at.block + 1)
+}
+
+// At the start of a block, Backspace undoes its indent and its kind before it joins two lines.
+pub fn Draft.backspace_at_start(edit self) {
+  index = @selection.focus.block
+  if @blocks[index].kind is :heading(_) and @blocks.get(index - 1)?.is_blank() == true {
+    @selection = Selection { anchor: Point { block: index - 1 }, focus: Point { block: index } }
+  } else if @step_out(index) or index == 0 {
+    return
+  } else {
+    @selection.anchor = Point { block: index - 1, offset: @blocks[index - 1].letters.size }
+  }
+
+  @delete_selection()
+}
+
+// Takes a block one step toward being a plain paragraph. Returns false if it's one already.
+fn Draft.step_out(edit self, index: Int) -> Bool {
+  edit block = @blocks[index]
+  if block.kind == :paragraph and block.indent == 0 { return false }
+  if block.indent > 0 { block.indent -= 1 } else { block.kind = :paragraph }
+  @renumber_from(index)
+  true
+}
+
+// Counts on from the items above `index`, to the end of the list.
+pub fn Draft.renumber_from(edit self, index: Int) {
+  for at in index..@blocks.size {
+    if is_spacing(@blocks[at]) { continue }
+    if not @blocks[at].kind.is_item() { return }
+    indent = @blocks[at].indent
+    above = @blocks[..at].last_where(it => not is_spacing(it) and it.indent <= indent) else continue
+    if @blocks[at].kind is :numbered(_) and above.kind is :numbered(_) and above.indent == indent {
+      @blocks[at].kind = kind_after(above.kind)
+    }
+  }
+}
+
+fn is_spacing(block: Block) -> Bool { block.is_blank() and not block.kind.is_item() }

@@ -1,0 +1,48 @@
+import ../formats/reading
+import ./helpers { after }
+
+fn typing(edit draft: Draft, keys: Str) {
+  for key in keys.chars {
+    if key == '\n' { draft.split() } else { draft.type_text("{key}") }
+  }
+}
+
+fn typed(lines: [Str], keys: Str) -> Text { after(lines, it => typing(edit it, keys)) }
+
+test "typing carries on the style before it, and a link only from inside" {
+  expect typed(["<b>a</b>|b"], "x") == "<p><strong>ax</strong>b</p>"
+  expect typed(["<a href=/a>a|b</a>"], "x") == `<p><a href="/a">axb</a></p>`
+  expect typed(["<a href=/a>ab</a>|"], "x") == `<p><a href="/a">ab</a>x</p>`
+}
+
+test "typing over a whole link rewords it and keeps its destination" {
+  expect typed(["|<a href=/a>here</a>|."], "my rye") == `<p><a href="/a">my rye</a>.</p>`
+}
+
+test "typing over a triple-clicked line leaves the next line alone" {
+  expect typed(["|a", "<h2>|b"], "x") == "<p>x</p><h2>b</h2>"
+}
+
+test "Enter ends a heading, continues a list, and leaves it when pressed twice" {
+  expect typed(["<h2>a|"], "\nb") == "<h2>a</h2><p>b</p>"
+  expect typed(["<ol><li>a|", "<ol start=2><li>c"], "\nb")
+    == "<ol><li>a</li><li>b</li><li>c</li></ol>"
+  expect typed(["<ul><li>a|"], "\n\nb") == "<ul><li>a</li></ul><p>b</p>"
+}
+
+test "deleting an item renumbers the rest" {
+  lines = ["<ol><li>|a", "<ol start=2><li>|b", "<ol start=3><li>c"]
+  expect after(lines, it => it.delete_selection()) == "<ol><li>b</li><li>c</li></ol>"
+}
+
+test "Backspace unmakes an item, and then joins it to the line above" {
+  expect after(["a", "<ul><li>|b"], it => it.backspace_at_start()) == "<p>a</p><p>b</p>"
+  expect after(["a", "|b"], it => it.backspace_at_start()) == "<p>ab</p>"
+  expect after(["", "<h2>|b"], it => it.backspace_at_start()) == "<h2>b</h2>"
+}
+
+test "pasted blocks join the words on either side, and keep their kind on an empty line" {
+  pasted = reading.from_html("<h2>x</h2><p>y")
+  expect after(["a|b"], it => it.insert(pasted)) == "<p>ax</p><p>yb</p>"
+  expect after(["|"], it => it.insert(pasted)) == "<h2>x</h2><p>y</p>"
+}
