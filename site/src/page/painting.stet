@@ -1,0 +1,70 @@
+// Makes the elements of the editable text. A view can't, because the browser may change them.
+// Each block is one element, which holds one <span> for each run of its letters.
+import browser
+import ../formats/writing { tags_for }
+import ../rules/outline
+import ../rules/post { Block, Run, runs_of }
+
+// All that decides how a block is drawn.
+pub data Line { block: Block, level: Int }
+
+pub fn lines_of(blocks: [Block]) -> List<Line> {
+  levels = outline.levels(blocks)
+  List.filled_by(blocks.size, index => {
+    var line = Line { block: blocks[index], level: levels[index] }
+    if blocks[index].kind is :heading(rank) and blocks[index].is_blank() {
+      line.level = outline.level_for(blocks[..index], rank)
+    }
+
+    line
+  })
+}
+
+pub fn element_for(line: Line) -> HTMLElement {
+  block = line.block
+  element = bare_element(line)
+  element.style.set_property("--indent", "{block.indent}")
+  if block.kind.is_item() { element.class_list.add("item") }
+  if block.kind is :numbered(number) { element.set_attribute("data-number", number) }
+  if block.follows_break { element.class_list.add("joined") }
+  for run in runs_of(block.letters) { element.append(span_for(run)) }
+
+  // An empty element has no line for the cursor to be on.
+  if block.letters.is_empty() { element.append(document.create_element("br")) }
+  element
+}
+
+fn bare_element(line: Line) -> HTMLElement {
+  match (line.block.kind, line.level) {
+    (:heading(_), 2) => document.create_element("h2")
+    (:heading(_), 3) => document.create_element("h3")
+    (:heading(_), 4) => document.create_element("h4")
+    (:heading(_), 5) => document.create_element("h5")
+    (:heading(_), _) => document.create_element("h6")
+    (:quote, _) => document.create_element("blockquote")
+    else => document.create_element("p")
+  }
+}
+
+// A link has no href and a picture has no src here, so nothing that's pasted can load or run.
+fn span_for(run: Run) -> HTMLElement {
+  span = document.create_element("span")
+  span.append(run.text)
+  span.class_name = tags_for(run.style).join(" ")
+  if run.style.size != :normal {
+    span.style.set_property("font-size", "{run.style.size.percent}%")
+  }
+
+  if run.link is some(destination) {
+    span.set_attribute("role", "link")
+    span.title = destination
+  }
+
+  if run.embed is some(embed) {
+    span.content_editable = "false"
+    span.set_attribute("data-embed", embed.kind.label)
+    span.set_attribute("data-description", embed.description)
+  }
+
+  span
+}

@@ -1,0 +1,98 @@
+// Keeps the editable element in step with the post, and converts between their positions.
+import browser
+import ../editing/selection as places
+import ./painting { Line }
+
+var painted = List<Line>()
+
+fn root() -> HTMLElement { document.element("div#post") }
+
+fn text_in(node: Node) -> Text { node.text_content else "" }
+
+// Redraws only the lines between the first and the last that have changed.
+pub fn show(lines: [Line]) {
+  same_before = lines.common_prefix(@painted).size
+  same_after = lines[same_before..].common_suffix(@painted[same_before..]).size
+  elements = root().children
+  for stale in elements[same_before..elements.size - same_after] { stale.remove() }
+
+  next = root().child_nodes.get(same_before)
+  for line in lines[same_before..lines.size - same_after] {
+    _ = root().insert_before(painting.element_for(line), next)
+  }
+
+  @painted = lines
+}
+
+// Does nothing unless all of the browser's selection is in the post.
+pub fn read_selection() -> places.Selection? {
+  shown = try document.get_selection()
+  places.Selection {
+    anchor: try point_at(try shown.anchor_node, shown.anchor_offset),
+    focus: try point_at(try shown.focus_node, shown.focus_offset),
+  }
+}
+
+pub fn read_range(range: StaticRange) -> places.Selection? {
+  places.Selection {
+    anchor: try point_at(range.start_container, range.start_offset),
+    focus: try point_at(range.end_container, range.end_offset),
+  }
+}
+
+fn point_at(node: Node, offset: Int) -> places.Point? {
+  lines = root().child_nodes
+  if node.is_same_node(root()) {
+    if offset < lines.size { return places.Point { block: offset } }
+    return places.Point { block: lines.size - 1, offset: text_in(try lines.last()).char_count() }
+  }
+
+  block = try lines.find_where(line => line.contains(node))
+  before = Range()
+  before.set_start(lines[block], 0)
+  before.set_end(node, offset)
+  places.Point { block, offset: before.to_string().char_count() }
+}
+
+// Gives the post the focus, with this selection, and scrolls to it.
+pub fn place_cursor(selection: places.Selection) {
+  shown = document.get_selection() else return
+  (anchor, focus) = (node_at(selection.anchor), node_at(selection.focus))
+  root().focus(prevent_scroll: true)
+  shown.set_base_and_extent(anchor.0, anchor.1, focus.0, focus.1)
+  scroll_to(selection.focus)
+}
+
+fn node_at(point: places.Point) -> (Node, Int) {
+  line = root().children[point.block]
+  var rest = point.offset
+  for index, span in line.children {
+    text = text_in(span)
+    if rest > text.char_count() {
+      rest -= text.char_count()
+    } else if not span.has_attribute("data-embed") and span.first_child is some(letters) {
+      return (letters, text.first_chars(rest).utf16_size())
+    } else {
+      return (line, index + rest)
+    }
+  }
+
+  (line, line.children.size)
+}
+
+// This leaves room for the toolbar above the cursor, and for the strip below it.
+const clear_pixels = 130.0
+
+pub fn scroll_to(point: places.Point) {
+  (node, offset) = node_at(point)
+  range = Range()
+  range.set_start(node, offset)
+  box = range.get_client_rects().first()
+    else root().children[point.block].get_bounding_client_rect()
+  lowest = F64(window.inner_height) - clear_pixels
+  if box.top < clear_pixels {
+    window.scroll_by(0, box.top - clear_pixels)
+  } else if box.bottom > lowest {
+    window.scroll_by(0, box.bottom - lowest)
+  }
+}

@@ -1,0 +1,63 @@
+// Hears what the browser is about to do to the editable text, and does it to the draft instead.
+import browser
+import ../editing/draft { Draft }
+import ../editing/selection as places
+import ../formats/reading
+import ./surface
+import ./workspace
+
+pub fn attach(element: HTMLElement) {
+  element.content_editable = "true"
+  workspace.paint()
+  document.on_selectionchange(_ => follow_cursor())
+  element.on_beforeinput(event => intercept(event))
+}
+
+pub fn follow_cursor() {
+  if surface.read_selection() is some(selection) { workspace.follow(selection) }
+}
+
+fn intercept(event: InputEvent) {
+  event.prevent_default()
+  follow_cursor()
+
+  // The browser says which letters it means, so words and emoji are deleted as they are elsewhere.
+  target = target_of(event) else workspace.draft.selection
+  text = event.data else event.data_transfer?.get_data("text/plain") else ""
+  match event.input_type {
+    "insertParagraph" => workspace.change(it => it.split())
+    "insertLineBreak" => workspace.change(it => it.split(is_line_break: true))
+    "historyUndo" => workspace.undo()
+    "historyRedo" => workspace.redo()
+    kind if kind.starts_with("insert") => type_at(target, text)
+    kind if kind.starts_with("delete") => {
+      workspace.change(it => delete(edit it, target, kind.ends_with("Backward")), is_typing: true)
+    }
+    else => {}
+  }
+}
+
+fn target_of(event: InputEvent) -> places.Selection? {
+  surface.read_range(try event.get_target_ranges().first())
+}
+
+fn type_at(target: places.Selection, text: Str) {
+  workspace.follow(target)
+  if text.has('\n') { return paste(text, "") }
+  workspace.change(it => it.type_text(text), is_typing: text != " ")
+}
+
+fn delete(edit draft: Draft, target: places.Selection, is_backward: Bool) {
+  if draft.selection.is_caret() {
+    if is_backward and draft.selection.focus.offset == 0 { return draft.backspace_at_start() }
+    draft.select(target)
+  }
+
+  draft.delete_selection()
+}
+
+pub fn paste(text: Str, html: Str) {
+  if html.is_empty() and not text.has('\n') { return workspace.change(it => it.type_text(text)) }
+  blocks = if html.is_empty() { reading.from_text(text) } else { reading.from_html(html) }
+  workspace.change(it => it.insert(blocks))
+}

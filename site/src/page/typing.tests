@@ -1,0 +1,44 @@
+import test_tabs { css }
+import ./helpers { click_line, lines, open_with, write }
+
+with test_tabs
+
+test "typing, Enter and Backspace edit the post" {
+  tab = open_with("<p>One</p><p>Two</p>")
+  click_line(tab, "One")
+  write(tab, " a\nb")
+  expect lines(tab) == ["One a", "b", "Two"]
+  tab.press("backspace")
+  tab.press("backspace")
+  tab.press("delete")
+  write(tab, "-")
+  expect lines(tab) == ["One a-Two"]
+}
+
+test "a word and an emoji are each deleted whole" {
+  tab = open_with("<p>🍞 rye 👩‍👩‍👧 flour</p>")
+  tab.press("ctrl+backspace")
+  tab.press("backspace")
+  tab.press("backspace")
+  write(tab, "x")
+  expect lines(tab) == ["🍞 rye x"]
+}
+
+test "undo takes back a word at a time, and puts the cursor back" {
+  tab = open_with("<p>A</p>")
+  write(tab, " bc de")
+  tab.press("ctrl+z")
+  expect lines(tab) == ["A bc"]
+  tab.press("ctrl+shift+z")
+  write(tab, "f")
+  expect lines(tab) == ["A bc def"]
+}
+
+test "a picture is one letter, which can be typed beside and deleted" {
+  tab = open_with("<p>a<img alt=Loaf src=/loaf.png></p>")
+  write(tab, "b")
+  expect tab.attribute(css("[data-embed]"), "data-description") == "Loaf"
+  tab.press("left")
+  tab.press("backspace")
+  expect lines(tab) == ["ab"]
+}

@@ -1,0 +1,24 @@
+/* The masthead and the columns of the page. */
+body { background: var(--desk) }
+
+.masthead {
+  display: flex;
+  flex-wrap: wrap;
+  align-items: center;
+  gap: 0.5rem 0.75rem;
+  padding: 0.75rem 1.25rem;
+}
+
+.masthead h1 {
+  display: flex;
+  align-items: center;
+  gap: 0.4rem;
+  margin: 0;
+  font: 700 1.3rem var(--serif);
+  color: var(--primary-text);
+}
+
+.masthead > p { margin: 0; color: var(--muted-foreground) }
+
+.desk { min-width: 0; padding: 0 1.25rem 2rem }
+.masthead, .desk { width: 100%; max-width: 68rem; margin-inline: auto }
