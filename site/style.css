@@ -1,6 +1,7 @@
 @import "stet/look";
 @import "./styles/frame.css";
 @import "./styles/post.css";
+@import "./styles/margin.css";
 
 @palette { color: #0f6b66; gray: warm }
 

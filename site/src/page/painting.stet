@@ -2,22 +2,25 @@
 // Each block is one element, which holds one <span> for each run of its letters.
 import browser
 import ../formats/writing { tags_for }
+import ../rules/findings { LinkFlag, Offer }
 import ../rules/outline
-import ../rules/post { Block, Run, runs_of }
+import ../rules/post { Block, Run, Span, runs_of }
 
 // All that decides how a block is drawn.
-pub data Line { block: Block, level: Int }
+pub data Line { block: Block, level: Int, is_offered: Bool = false, flagged: List<Span> = [] }
 
-pub fn lines_of(blocks: [Block]) -> List<Line> {
-  levels = outline.levels(blocks)
-  List.filled_by(blocks.size, index => {
-    var line = Line { block: blocks[index], level: levels[index] }
-    if blocks[index].kind is :heading(rank) and blocks[index].is_blank() {
-      line.level = outline.level_for(blocks[..index], rank)
-    }
+pub fn lines_of(blocks: [Block], offers: [Offer], flags: [LinkFlag]) -> List<Line> {
+  levels = outline.levels_while_editing(blocks)
+  var lines = List.filled_by(blocks.size, i => Line { block: blocks[i], level: levels[i] })
+  for offer in offers {
+    for edit line in lines[offer.first..=offer.last] { line.is_offered = true }
+  }
 
-    line
-  })
+  for flag in flags {
+    lines[flag.checked.link.block].flagged.push(flag.checked.link.span)
+  }
+
+  lines
 }
 
 pub fn element_for(line: Line) -> HTMLElement {
@@ -27,7 +30,15 @@ pub fn element_for(line: Line) -> HTMLElement {
   if block.kind.is_item() { element.class_list.add("item") }
   if block.kind is :numbered(number) { element.set_attribute("data-number", number) }
   if block.follows_break { element.class_list.add("joined") }
-  for run in runs_of(block.letters) { element.append(span_for(run)) }
+  if line.is_offered { element.class_list.add("offered") }
+
+  var at = 0
+  for run in runs_of(block.letters) {
+    span = span_for(run)
+    if line.flagged.any(it => it.has(at)) { span.class_list.add("flagged") }
+    element.append(span)
+    at += run.text.char_count()
+  }
 
   // An empty element has no line for the cursor to be on.
   if block.letters.is_empty() { element.append(document.create_element("br")) }

@@ -1,5 +1,7 @@
 // The post as the author sees it.
 import browser
+import ./margin { Margin }
+import ./surface
 import ./typing
 import ./workspace
 
@@ -14,18 +16,25 @@ pub view Sheet() {
       on.input={workspace.set_title(value)}
       on.keydown.enter.prevent={Window.focus("post")}
     ></textarea>
-    <div
-      id="post"
-      role="textbox"
-      aria-multiline="true"
-      aria-label="Post"
-      on.mount={typing.attach(element)}
-      on.paste.prevent={
-        typing.follow_cursor()
-        typing.paste(event.text, event.html)
-      }
-    ></div>
+    <div class="lines" style.--rows={surface.row_of(workspace.blocks.size - 1)}>
+      <Editable/>
+      <Margin/>
+    </div>
   </article>
+}
+
+view Editable() {
+  <div
+    id="post"
+    role="textbox"
+    aria-multiline="true"
+    aria-label="Post"
+    on.mount={typing.attach(element)}
+    on.paste.prevent={
+      typing.follow_cursor()
+      typing.paste(event.text, event.html)
+    }
+  ></div>
 }
 
 // The browser has made none of the edits, so it has nothing to undo and sends no event for that.

@@ -11,6 +11,7 @@ fn text_in(node: Node) -> Text { node.text_content else "" }
 
 // Redraws only the lines between the first and the last that have changed.
 pub fn show(lines: [Line]) {
+  preview(none)
   same_before = lines.common_prefix(@painted).size
   same_after = lines[same_before..].common_suffix(@painted[same_before..]).size
   elements = root().children
@@ -21,7 +22,29 @@ pub fn show(lines: [Line]) {
     _ = root().insert_before(painting.element_for(line), next)
   }
 
+  // The lines after these only change rows if there are now more or fewer.
+  last_moved = if lines.size == @painted.size { lines.size - same_after } else { lines.size }
+  for at, element in root().children[same_before..last_moved] {
+    if element.as<HTMLElement>() is some(line) {
+      line.style.set_property("grid-row", "{row_of(same_before + at)}")
+    }
+  }
+
   @painted = lines
+}
+
+// The post and its margin share one grid. The odd rows are for the notes, on a narrow screen.
+pub fn row_of(block: Int) -> Int { 2 * block + 2 }
+
+// Tints some letters without redrawing them, which would disturb the cursor.
+pub fn preview(selection: places.Selection?) {
+  if not window.supports("Highlight") { return }
+  wanted = selection else return CSS.highlights.delete("preview")
+  (start, end) = (node_at(wanted.start()), node_at(wanted.end()))
+  range = Range()
+  range.set_start(start.0, start.1)
+  range.set_end(end.0, end.1)
+  CSS.highlights.set("preview", Highlight(range))
 }
 
 // Does nothing unless all of the browser's selection is in the post.

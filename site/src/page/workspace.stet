@@ -2,6 +2,8 @@
 import extra/undo as steps
 import ../editing/draft as drafts { Draft }
 import ../editing/selection { Selection }
+import ../rules/findings
+import ../rules/links
 import ../sample { sample_post }
 import ./painting
 import ./surface
@@ -11,6 +13,9 @@ var history = steps.History<Draft>.new(max_steps: 300)
 var is_mid_word = false
 
 pub live blocks = @draft.blocks
+pub live offers = findings.offers_in(@blocks)
+pub live checked_links = links.check(@blocks)
+pub live flags = findings.flags_in(@blocks, @checked_links)
 pub live can_undo = @history.can_undo()
 pub live can_redo = @history.can_redo()
 
@@ -42,6 +47,11 @@ pub fn follow(selection: Selection) {
   @is_mid_word = false
 }
 
+pub fn go_to(selection: Selection) {
+  follow(selection)
+  surface.place_cursor(@draft.selection)
+}
+
 pub fn undo() {
   @is_mid_word = false
   if @history.undo(edit @draft) { show() }
@@ -59,4 +69,4 @@ fn show() {
   surface.place_cursor(@draft.selection)
 }
 
-pub fn paint() { surface.show(painting.lines_of(@blocks)) }
+pub fn paint() { surface.show(painting.lines_of(@blocks, @offers, @flags)) }

@@ -47,8 +47,20 @@ fn ranks_open_after(blocks: [Block]) -> List<Int> {
   open_ranks
 }
 
+// Like `levels`, but a blank heading has the level that it'll get once something is typed in it.
+pub fn levels_while_editing(blocks: [Block]) -> List<Int> {
+  var found = levels(blocks)
+  for index, block in blocks {
+    if block.kind is :heading(rank) and block.is_blank() {
+      found[index] = level_for(blocks[..index], rank)
+    }
+  }
+
+  found
+}
+
 // The level that a heading of this rank would have, if it came after the blocks `above`.
-pub fn level_for(above: [Block], rank: Int) -> Int {
+fn level_for(above: [Block], rank: Int) -> Int {
   min(title_level + 1 + ranks_open_after(above).count(open => open < rank), deepest_level)
 }
 

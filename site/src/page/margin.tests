@@ -1,0 +1,69 @@
+import test_tabs { css, open_tab }
+import ./helpers { click_line, lines, open_with, write }
+
+with test_tabs
+
+test "the sample's notes say what's wrong, in the order of the post" {
+  tab = open_tab("/")
+  expect tab.texts(css(".note p")) == [
+    "“here” could lead anywhere. Link these words instead:",
+    "It’s large and bold, but sounds plain.",
+    "4 typed items, but no list is heard.",
+    "It’s large and bold, but sounds plain.",
+    "It’s bold, but sounds plain.",
+    "3 typed items, but no list is heard.",
+    "It’s bold, but sounds plain.",
+    "It’s set apart, but only for the eye.",
+    "It’s large and bold, but sounds plain.",
+    "“recipe” also links to example.com/ice-cream. Link these words instead:",
+    "“recipe” also links to example.com/spelt. Link these words instead:",
+  ]
+  expect tab.texts(css("#post .flagged")) == ["here", "recipe", "recipe"]
+}
+
+test "a note stays level with its line when lines are added above it" {
+  tab = open_with("<p>Intro.</p><p><b>Method</b></p><p>Mix it.</p>")
+  click_line(tab, "Intro.")
+  write(tab, "\nA.\nB.")
+  expect tab.bounding_box(css(".note")).y == tab.bounding_box(css(".offered", text: "Method")).y
+}
+
+test "each repair changes just its own lines, and can be undone" {
+  tab = open_with("<p><b>Method</b></p><p>3. Mix<br>4. Bake</p><p><i>“Wait.”</i></p>")
+  tab.click("Make a list")
+  expect lines(tab) == ["Method", "Mix", "Bake", "“Wait.”"]
+  expect tab.attribute(css("#post .item", text: "Bake"), "data-number") == "4"
+  expect tab.texts(css(".offered")) == ["Method", "“Wait.”"]
+  tab.click("Make a heading")
+  tab.click("Make a quotation")
+  expect tab.texts(css("#post h2, #post blockquote")) == ["Method", "“Wait.”"]
+  tab.press("ctrl+z")
+  expect tab.texts(css(".offered")) == ["“Wait.”"]
+}
+
+test "a list is offered as its second dash is typed, and can be turned down" {
+  tab = open_with("<p>- a</p>")
+  expect tab.count(css(".note")) == 0
+  write(tab, "\n- b")
+  tab.click("Leave it")
+  expect lines(tab) == ["- a", "- b"] and tab.count(css(".note")) == 0
+}
+
+test "a vague link moves to the proposed words, with its destination" {
+  tab = open_tab("/")
+  before = lines(tab)
+  tab.click("Link “guide to feeding a starter” instead")
+  moved = css("#post [role=link]", text: "guide to feeding a starter")
+  expect tab.attribute(moved, "title") == "https://example.com/feeding-a-starter"
+  expect tab.texts(css("#post .flagged")) == ["recipe", "recipe"]
+  tab.click("Link “honey spelt recipe” instead")
+  expect tab.count(css("#post .flagged")) == 0 and lines(tab) == before
+}
+
+test "a link with nothing better in its sentence can be typed over" {
+  tab = open_with("<p>Click <a href=/rye>here</a>.</p>")
+  tab.click("Type over it")
+  write(tab, "for rye")
+  expect tab.attribute(css("#post [role=link]", text: "for rye"), "title") == "/rye"
+  expect tab.count(css(".note")) == 0
+}

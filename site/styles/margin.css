@@ -1,0 +1,78 @@
+/* The post and its notes share one grid, which keeps each note level with its line. */
+.lines {
+  display: grid;
+  grid-template-columns: minmax(0, 1fr) 16.5rem;
+  grid-template-rows: repeat(var(--rows), auto);
+  column-gap: 1.5rem;
+}
+
+#post {
+  display: grid;
+  grid-area: 1 / 1 / -1;
+  grid-template-columns: minmax(0, 1fr);
+  grid-template-rows: subgrid;
+  align-items: start;
+}
+
+#post > .offered {
+  background: var(--amber-tint);
+  box-shadow: -0.5rem 0 var(--amber-tint), 1.9rem 0 var(--amber-tint);
+}
+
+#post .flagged[role="link"] {
+  background: var(--rose-tint);
+  color: var(--rose);
+  text-decoration-style: wavy;
+}
+
+::highlight(preview) { background: var(--night-cue); color: var(--night); text-decoration: underline }
+
+.notes {
+  position: relative;
+  display: grid;
+  grid-area: var(--row) / 2 / var(--next-row);
+  align-self: start;
+  gap: 0.3rem;
+  padding-bottom: 0.3rem;
+}
+
+.note {
+  padding: 0.3rem 0.6rem 0.4rem;
+  border-radius: 0 8px 8px 8px;
+  background: var(--tint);
+  font-size: 0.8rem;
+  line-height: 1.35;
+  overflow-wrap: anywhere;
+}
+
+.note.offer { --tint: var(--amber-tint); --ink: var(--amber) }
+.note.flag { --tint: var(--rose-tint); --ink: var(--rose); border-radius: 8px }
+.note p { margin: 0 0 0.25rem }
+.note .choices { display: flex; flex-wrap: wrap; gap: 0.25rem }
+
+.note button {
+  height: auto;
+  min-height: 1.6rem;
+  padding: 0.1rem 0.5rem;
+  font-size: inherit;
+  text-align: start;
+  white-space: normal;
+}
+
+.note .accept {
+  border-color: color-mix(in srgb, var(--ink) 45%, transparent);
+  background: var(--paper);
+  color: var(--ink);
+  font-weight: 600;
+}
+
+.note .accept:hover { background: var(--ink); color: var(--paper) }
+
+@media (width < 46rem) {
+  .paper { padding: 1rem 1rem 4rem 2.5rem }
+  .lines { grid-template-columns: minmax(0, 1fr) }
+  .notes { grid-area: calc(var(--row) - 1) / 1; margin-inline: -0.5rem; padding: 0 }
+  .note.offer { border-radius: 8px 8px 0 0 }
+  .note button { min-height: 2.1rem }
+  #post > .offered { box-shadow: -0.5rem 0 var(--amber-tint), 0.5rem 0 var(--amber-tint) }
+}
