@@ -2,6 +2,7 @@
 @import "./styles/frame.css";
 @import "./styles/post.css";
 @import "./styles/margin.css";
+@import "./styles/strip.css";
 
 @palette { color: #0f6b66; gray: warm }
 

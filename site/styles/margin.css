@@ -1,8 +1,9 @@
 /* The post and its notes share one grid, which keeps each note level with its line. */
 .lines {
+  position: relative;
   display: grid;
   grid-template-columns: minmax(0, 1fr) 16.5rem;
-  grid-template-rows: repeat(var(--rows), auto);
+  grid-template-rows: repeat(var(--rows), auto) 1fr;
   column-gap: 1.5rem;
 }
 
@@ -15,8 +16,8 @@
 }
 
 #post > .offered {
-  background: var(--amber-tint);
-  box-shadow: -0.5rem 0 var(--amber-tint), 1.9rem 0 var(--amber-tint);
+  background: linear-gradient(to right, var(--amber-tint), transparent);
+  box-shadow: -0.5rem 0 var(--amber-tint);
 }
 
 #post .flagged[role="link"] {
@@ -36,9 +37,18 @@
   padding-bottom: 0.3rem;
 }
 
+.notes::before {
+  content: "";
+  position: absolute;
+  top: 0.8rem;
+  right: 100%;
+  width: 1.25rem;
+  border-top: 2px dotted var(--input);
+}
+
 .note {
   padding: 0.3rem 0.6rem 0.4rem;
-  border-radius: 0 8px 8px 8px;
+  border-radius: 8px;
   background: var(--tint);
   font-size: 0.8rem;
   line-height: 1.35;
@@ -46,7 +56,7 @@
 }
 
 .note.offer { --tint: var(--amber-tint); --ink: var(--amber) }
-.note.flag { --tint: var(--rose-tint); --ink: var(--rose); border-radius: 8px }
+.note.flag { --tint: var(--rose-tint); --ink: var(--rose) }
 .note p { margin: 0 0 0.25rem }
 .note .choices { display: flex; flex-wrap: wrap; gap: 0.25rem }
 
@@ -74,5 +84,5 @@
   .notes { grid-area: calc(var(--row) - 1) / 1; margin-inline: -0.5rem; padding: 0 }
   .note.offer { border-radius: 8px 8px 0 0 }
   .note button { min-height: 2.1rem }
-  #post > .offered { box-shadow: -0.5rem 0 var(--amber-tint), 0.5rem 0 var(--amber-tint) }
+  .notes::before { display: none }
 }

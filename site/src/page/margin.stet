@@ -14,7 +14,7 @@ pub view Margin() {
 
   for at, block in @starts key block {
     // A line's notes may run on down the margin, as far as the next line that has any.
-    next = @starts.get(at + 1) else workspace.blocks.size
+    next = @starts.get(at + 1) else (workspace.blocks.size + 1)
     <div class="notes" style.--row={row_of(block)} style.--next-row={row_of(next) - 1}>
       for i, finding in @by_block.get(block) else [] key i {
         match finding {

@@ -1,6 +1,7 @@
 // The post as the author sees it.
 import browser
 import ./margin { Margin }
+import ./strip { Strip }
 import ./surface
 import ./typing
 import ./workspace
@@ -18,6 +19,7 @@ pub view Sheet() {
     ></textarea>
     <div class="lines" style.--rows={surface.row_of(workspace.blocks.size - 1)}>
       <Editable/>
+      <Strip/>
       <Margin/>
     </div>
   </article>

@@ -107,15 +107,26 @@ fn node_at(point: places.Point) -> (Node, Int) {
 const clear_pixels = 130.0
 
 pub fn scroll_to(point: places.Point) {
-  (node, offset) = node_at(point)
-  range = Range()
-  range.set_start(node, offset)
-  box = range.get_client_rects().first()
-    else root().children[point.block].get_bounding_client_rect()
+  box = box_at(point)
   lowest = F64(window.inner_height) - clear_pixels
   if box.top < clear_pixels {
     window.scroll_by(0, box.top - clear_pixels)
   } else if box.bottom > lowest {
     window.scroll_by(0, box.bottom - lowest)
   }
+}
+
+fn box_at(point: places.Point) -> DOMRect {
+  (node, offset) = node_at(point)
+  range = Range()
+  range.set_start(node, offset)
+  range.get_client_rects().first() else box_of(point.block)
+}
+
+fn box_of(block: Int) -> DOMRect { root().children[block].get_bounding_client_rect() }
+
+pub fn height_of(first: Int, last: Int) -> F64 { box_of(last).bottom - box_of(first).top }
+
+pub fn distance_across(point: places.Point) -> F64 {
+  box_at(point).left - root().get_bounding_client_rect().left
 }

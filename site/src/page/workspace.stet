@@ -4,6 +4,8 @@ import ../editing/draft as drafts { Draft }
 import ../editing/selection { Selection }
 import ../rules/findings
 import ../rules/links
+import ../rules/speech
+import ../rules/structure
 import ../sample { sample_post }
 import ./painting
 import ./surface
@@ -13,6 +15,8 @@ var history = steps.History<Draft>.new(max_steps: 300)
 var is_mid_word = false
 
 pub live blocks = @draft.blocks
+pub live parts = structure.parts_of(@blocks)
+pub live frames = speech.frames_of(@blocks)
 pub live offers = findings.offers_in(@blocks)
 pub live checked_links = links.check(@blocks)
 pub live flags = findings.flags_in(@blocks, @checked_links)
