@@ -3,6 +3,7 @@
 @import "./styles/post.css";
 @import "./styles/margin.css";
 @import "./styles/strip.css";
+@import "./styles/listener.css";
 
 @palette { color: #0f6b66; gray: warm }
 

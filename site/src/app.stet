@@ -1,4 +1,5 @@
 import icons { Icon }
+import ./page/listener { Listener }
 import ./page/sheet { Sheet }
 
 view Page() {
@@ -8,5 +9,6 @@ view Page() {
       <p>"Your post, as a screen reader gets it"</p>
     </header>
     <main class="desk"><Sheet/></main>
+    <Listener/>
   </div>
 }

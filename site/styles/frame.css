@@ -21,4 +21,15 @@ body { background: var(--desk) }
 .masthead > p { margin: 0; color: var(--muted-foreground) }
 
 .desk { min-width: 0; padding: 0 1.25rem 2rem }
-.masthead, .desk { width: 100%; max-width: 68rem; margin-inline: auto }
+.masthead, .desk { width: 100%; max-width: 64rem; margin-inline: auto }
+
+@media (width >= 70rem) {
+  .app { display: grid; grid-template: auto 1fr / minmax(0, 1fr) clamp(21rem, 27vw, 30rem) }
+  .app > .listener { position: sticky; top: 0; grid-area: 1 / 2 / span 2; height: 100dvh }
+}
+
+@media (width < 46rem) {
+  .masthead { padding-inline: 0.75rem }
+  .masthead > p { display: none }
+  .desk { padding: 0 0.4rem 1rem }
+}

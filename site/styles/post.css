@@ -8,7 +8,7 @@
   background: var(--paper);
 }
 
-.paper .title {
+#title {
   width: 100%;
   min-height: 0;
   margin-bottom: 1rem;

@@ -9,7 +9,7 @@ import ./workspace
 pub view Sheet() {
   <article class="paper" on.keydown={undo_by_key(event)}>
     <textarea
-      class="title"
+      id="title"
       aria-label="Title"
       placeholder="Title"
       rows="1"
