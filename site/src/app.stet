@@ -1,6 +1,10 @@
 import icons { Icon }
+import widgets/toasts
+import widgets/tooltips
+import ./page/link_dialog { LinkDialog }
 import ./page/listener { Listener }
 import ./page/sheet { Sheet }
+import ./page/toolbar { Toolbar }
 
 view Page() {
   <div class="app">
@@ -8,7 +12,10 @@ view Page() {
       <h1><Icon name={icons.ear}/>"Heard Aloud"</h1>
       <p>"Your post, as a screen reader gets it"</p>
     </header>
-    <main class="desk"><Sheet/></main>
+    <main class="desk"><Toolbar/><Sheet/></main>
     <Listener/>
+    <LinkDialog/>
+    <toasts.ToastList/>
+    <tooltips.Tooltips/>
   </div>
 }

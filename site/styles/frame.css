@@ -1,4 +1,4 @@
-/* The masthead and the columns of the page. */
+/* The masthead, the toolbar and the columns of the page. */
 body { background: var(--desk) }
 
 .masthead {
@@ -22,6 +22,26 @@ body { background: var(--desk) }
 
 .desk { min-width: 0; padding: 0 1.25rem 2rem }
 .masthead, .desk { width: 100%; max-width: 64rem; margin-inline: auto }
+
+.tools {
+  position: sticky;
+  top: 0;
+  z-index: 2;
+  display: flex;
+  align-items: center;
+  gap: 0.15rem;
+  padding: 0.4rem 0.6rem;
+  border: 1px solid var(--border);
+  border-radius: 12px 12px 0 0;
+  overflow-x: auto;
+  background: var(--paper);
+}
+
+.tools > * { flex: none }
+.tools :is(.kind, .size) { border-color: transparent; box-shadow: none; background-color: transparent }
+.tools .kind { width: 9rem }
+.tools .size { width: 6rem }
+.tools hr { height: 1.3rem; margin: 0 0.35rem; border: 0; border-left: 1px solid var(--border) }
 
 @media (width >= 70rem) {
   .app { display: grid; grid-template: auto 1fr / minmax(0, 1fr) clamp(21rem, 27vw, 30rem) }

@@ -4,7 +4,8 @@
   --line-gap: 2.1rem;
   padding: 1.5rem 1rem 3rem 3rem;
   border: 1px solid var(--border);
-  border-radius: 12px;
+  border-top: 0;
+  border-radius: 0 0 12px 12px;
   background: var(--paper);
 }
 

@@ -1,6 +1,7 @@
 // Hears what the browser is about to do to the editable text, and does it to the draft instead.
 import browser
 import ../editing/draft { Draft }
+import ../editing/formatting
 import ../editing/selection as places
 import ../formats/reading
 import ./surface
@@ -27,6 +28,9 @@ fn intercept(event: InputEvent) {
   match event.input_type {
     "insertParagraph" => workspace.change(it => it.split())
     "insertLineBreak" => workspace.change(it => it.split(is_line_break: true))
+    "formatBold" => workspace.change(it => formatting.toggle(edit it, :bold))
+    "formatItalic" => workspace.change(it => formatting.toggle(edit it, :italic))
+    "formatUnderline" => workspace.change(it => formatting.toggle(edit it, :underline))
     "historyUndo" => workspace.undo()
     "historyRedo" => workspace.redo()
     kind if kind.starts_with("insert") => type_at(target, text)
