@@ -3,6 +3,7 @@ import widgets/toasts
 import widgets/tooltips
 import ./page/link_dialog { LinkDialog }
 import ./page/listener { Listener }
+import ./page/progress { Progress }
 import ./page/sheet { Sheet }
 import ./page/toolbar { Toolbar }
 
@@ -12,7 +13,10 @@ view Page() {
       <h1><Icon name={icons.ear}/>"Heard Aloud"</h1>
       <p>"Your post, as a screen reader gets it"</p>
     </header>
-    <main class="desk"><Toolbar/><Sheet/></main>
+    <main class="desk">
+      <div class="bar"><Toolbar/><Progress/></div>
+      <Sheet/>
+    </main>
     <Listener/>
     <LinkDialog/>
     <toasts.ToastList/>

@@ -23,20 +23,27 @@ body { background: var(--desk) }
 .desk { min-width: 0; padding: 0 1.25rem 2rem }
 .masthead, .desk { width: 100%; max-width: 64rem; margin-inline: auto }
 
-.tools {
+.bar {
   position: sticky;
   top: 0;
   z-index: 2;
   display: flex;
-  align-items: center;
-  gap: 0.15rem;
+  flex-wrap: wrap;
+  justify-content: space-between;
+  gap: 0.25rem;
   padding: 0.4rem 0.6rem;
   border: 1px solid var(--border);
   border-radius: 12px 12px 0 0;
-  overflow-x: auto;
   background: var(--paper);
 }
 
+.to-do, .to-do p, .to-do .done { display: flex; align-items: center; gap: 0.4rem; margin: 0 }
+.to-do p > span { padding: 0.15rem 0.55rem; border-radius: 1rem; font-size: 0.8rem; font-weight: 600 }
+.to-do .offers { background: var(--amber-tint); color: var(--amber) }
+.to-do .flags { background: var(--rose-tint); color: var(--rose) }
+.to-do .done { color: var(--primary-text) }
+
+.tools { display: flex; align-items: center; gap: 0.1rem; overflow-x: auto }
 .tools > * { flex: none }
 .tools :is(.kind, .size) { border-color: transparent; box-shadow: none; background-color: transparent }
 .tools .kind { width: 9rem }

@@ -1,0 +1,52 @@
+// How much is left to mend, and the button that makes every repair at once.
+import icons { Icon }
+import widgets/toasts
+import ../editing/mending
+import ../editing/selection { across }
+import ./workspace
+
+pub view Progress() {
+  live offers = workspace.offers.size
+  live flags = workspace.flags.size
+  live left_alone = mending.count_left_alone(workspace.blocks)
+
+  <div class="to-do">
+    <p role="status">
+      if @offers > 0 {
+        <span class="offers">"{@offers.with_noun("repair", "repairs")} "</span>
+      }
+      if @flags > 0 {
+        <span class="flags">{@flags.with_noun("link", "links")}</span>
+      }
+      if @offers + @flags == 0 and not workspace.parts.is_empty() {
+        <span class="done"><Icon name={icons.circle_check}/>"Nothing left to mend"</span>
+      }
+    </p>
+    if @offers > 0 {
+      <button class="small primary" on.click={repair_all()}>
+        <Icon name={icons.wand_sparkles}/>"Repair all"
+      </button>
+    } else if workspace.flags.first() is some(flag) {
+      link = flag.checked.link
+      <button class="small" on.click={workspace.go_to(across(link.block, link.span))}>
+        "Next link"
+      </button>
+    }
+    if @left_alone > 0 {
+      <button class="small ghost" on.click={workspace.change(it => mending.offer_again(edit it))}>
+        "Review {@left_alone} left"
+      </button>
+    }
+  </div>
+}
+
+// Links aren't included, since only the author can say which words are right.
+fn repair_all() {
+  first = workspace.offers.first()?.first else return
+  count = workspace.offers.size
+  workspace.change(it => mending.repair(edit it, first, it.blocks.size - 1))
+  toasts.show(
+    "Made {count.with_noun("repair", "repairs")}, without changing a word.",
+    kind: :success,
+  )
+}

@@ -1,0 +1,29 @@
+import test_tabs { css, open_tab }
+import ./helpers { open_with }
+
+with test_tabs
+
+test "repairing all of the sample leaves just its links, and the bold phrases as they were" {
+  tab = open_tab("/")
+  expect tab.texts(css(".to-do p")) == ["8 repairs 3 links"]
+  tab.click("Repair all")
+  expect tab.is_visible("Made 8 repairs, without changing a word.")
+  expect tab.texts(css(".to-do p")) == ["3 links"]
+  expect tab.texts(css(".tally dd")) == ["5", "2", "1", "0 of 3"]
+  expect tab.texts(css("#post h2")) == ["What you’ll need", "How to make it", "What to bake next"]
+  expect tab.texts(css("#post h3")) == ["The night before", "In the morning"]
+  expect tab.texts(css("#post .strong")) == ["three ruined loaves", "leave it alone"]
+  tab.click("Next link")
+  expect tab.has_text(css(".strip"), "link here")
+  tab.click("Undo")
+  expect tab.texts(css(".to-do p")) == ["8 repairs 3 links"]
+}
+
+test "a repair that was turned down is left out of Repair all, until it's reviewed" {
+  tab = open_with("<p><b>Method</b></p><p>1. Mix<br>2. Bake</p>")
+  tab.click(css("[aria-label='Repair for Method'] button", text: "Leave it"))
+  tab.click("Repair all")
+  expect tab.count(css("#post h2")) == 0 and tab.is_visible("Nothing left to mend")
+  tab.click("Review 1 left")
+  expect tab.texts(css(".offered")) == ["Method"]
+}
