@@ -77,6 +77,8 @@ fn point_at(node: Node, offset: Int) -> places.Point? {
   places.Point { block, offset: before.to_string().char_count() }
 }
 
+pub fn has_focus() -> Bool { root().is_same_node(document.active_element) }
+
 // Gives the post the focus, with this selection, and scrolls to it.
 pub fn place_cursor(selection: places.Selection) {
   shown = document.get_selection() else return

@@ -1,7 +1,9 @@
 // The draft that's open, its history, and all that's worked out from it.
+import storage
 import extra/undo as steps
 import ../editing/draft as drafts { Draft }
 import ../editing/selection { Selection }
+import ../formats/saved { SavedPost }
 import ../rules/findings
 import ../rules/links
 import ../rules/speech
@@ -10,7 +12,10 @@ import ../sample { sample_post }
 import ./painting
 import ./surface
 
-pub var draft = Draft.of(sample_post())
+live kept =
+  storage.slot("post", SavedPost.of(sample_post()), area: :unsent, on.outside_change: take_saved())
+
+pub var draft = Draft.of(@kept.value.post())
 var history = steps.History<Draft>.new(max_steps: 300)
 var is_mid_word = false
 
@@ -36,12 +41,24 @@ pub fn set_title(title: Str) {
 fn record(make: fn(edit Draft), is_typing: Bool) {
   var changed = @draft
   make(edit changed)
-  if changed.post() != @draft.post() {
-    if not (is_typing and @is_mid_word) { @history.record(@draft) }
-    @is_mid_word = is_typing
-  }
+  before = replace(edit @draft, changed)
+  if before.post() == @draft.post() { return }
+  if not (is_typing and @is_mid_word) { @history.record(before) }
+  @is_mid_word = is_typing
+  save()
+}
 
-  @draft = changed
+fn save() { @kept.set(SavedPost.of(@draft.post())) }
+
+// Another tab has changed the post. Undoing past that would erase its work, so the history goes.
+fn take_saved() {
+  selection = @draft.selection
+  @draft = Draft.of(@kept.value.post())
+  @draft.select(selection)
+  @history.clear()
+  @is_mid_word = false
+  paint()
+  if surface.has_focus() { surface.place_cursor(@draft.selection) }
 }
 
 // Notes where the author has put the cursor.
@@ -57,13 +74,17 @@ pub fn go_to(selection: Selection) {
 }
 
 pub fn undo() {
-  @is_mid_word = false
-  if @history.undo(edit @draft) { show() }
+  if @history.undo(edit @draft) { show_restored() }
 }
 
 pub fn redo() {
+  if @history.redo(edit @draft) { show_restored() }
+}
+
+fn show_restored() {
   @is_mid_word = false
-  if @history.redo(edit @draft) { show() }
+  save()
+  show()
 }
 
 // This is done at once, and not at the next frame, so that a quick next key finds the cursor in
