@@ -1,6 +1,8 @@
 import icons { Icon }
 import widgets/toasts
 import widgets/tooltips
+import ./page/exporting { ExportButton }
+import ./page/opening { OpenButton }
 import ./page/link_dialog { LinkDialog }
 import ./page/listener { Listener }
 import ./page/progress { Progress }
@@ -12,6 +14,7 @@ view Page() {
     <header class="masthead">
       <h1><Icon name={icons.ear}/>"Heard Aloud"</h1>
       <p>"Your post, as a screen reader gets it"</p>
+      <div class="row end"><OpenButton/><ExportButton/></div>
     </header>
     <main class="desk">
       <div class="bar"><Toolbar/><Progress/></div>

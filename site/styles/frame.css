@@ -20,6 +20,11 @@ body { background: var(--desk) }
 
 .masthead > p { margin: 0; color: var(--muted-foreground) }
 
+.masthead > .end { margin-left: auto }
+
+dialog.roomy { --code-max-height: 45dvh; width: min(46rem, 100vw - 1.5rem); max-width: none }
+dialog.roomy form { max-width: none }
+
 .desk { min-width: 0; padding: 0 1.25rem 2rem }
 .masthead, .desk { width: 100%; max-width: 64rem; margin-inline: auto }
 

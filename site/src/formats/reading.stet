@@ -5,7 +5,27 @@ import html/appearance { StyleSheet }
 import ./context { Context, css_of, number_in }
 import ./embeds
 import ./font_size
-import ../rules/post { Block, Embed, Kind, Letter, Run, embed_char, max_indent }
+import ../rules/post { Block, Embed, Kind, Letter, Post, Run, embed_char, max_indent }
+
+// Reads a whole post, in HTML or plain text. An <h1> at the top is its title, unless it has a link
+// or a picture, which a title couldn't keep.
+pub fn post_from(source: Str) -> Post {
+  blocks = if is_html(source) { from_html(source) } else { from_text(source) }
+  if blocks.first() is some(top)
+      and top.kind == :heading(1)
+      and top.letters.all(it => it.link is none and it.embed is none) {
+    return Post { title: top.text(), blocks: blocks[1..] }
+  }
+
+  Post { blocks }
+}
+
+// Plain text can have something like a tag in it, such as "<ann@example.com>".
+fn is_html(source: Str) -> Bool {
+  html.tokens(source).any(token => {
+    token is :end(_) or token is :start(tag) and (is_block_tag(tag.name) or html.is_void(tag.name))
+  })
+}
 
 pub fn from_text(text: Str) -> List<Block> {
   lines = text.lines().map(line => Block { letters: Run { text: line }.letters() })

@@ -8,6 +8,7 @@ expect texts("<p> One\n  two </p><p>&nbsp;</p><div>Fish &amp; chips") == ["One t
 expect texts("<p>a<script>b</script><span hidden>c</span><!-- d --><p>e") == ["a", "e"]
 expect texts("<h2>One<br>two</h2><ul><li><p>a</p><p>b<br>c</p></ul>d") == ["One two", "a b c", "d"]
 expect from_text("a\r\n\r\n  - b").map(block => block.text()) == ["a", "  - b"]
+expect post_from("Ask <ann@example.com>").blocks[0].text() == "Ask <ann@example.com>"
 
 test "one break joins two lines, and two start a paragraph" {
   expect from_html("a<br>b<br><br>c").map(block => block.follows_break) == [false, true, false]

@@ -7,6 +7,12 @@ pub fn to_html(blocks: [Block]) -> Text {
   structure.parts_of(blocks).map(part => part_html(blocks, part)).join("\n")
 }
 
+// Some words from one line keep the spaces at their ends, which HTML would otherwise drop.
+pub fn to_fragment(blocks: [Block]) -> Text {
+  [line] = blocks else return to_html(blocks)
+  "<span style=\"white-space: pre-wrap\">{line_html(Block { ..line, anchors: [] })}</span>"
+}
+
 pub fn to_document(post: Post) -> Text {
   title = escaped(post.title)
   heading: Text = if post.title.is_blank() { "" } else { "<h1>{title}</h1>\n" }

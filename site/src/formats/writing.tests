@@ -64,3 +64,8 @@ test "the published HTML keeps every word, link and number, and skips no level" 
     }
   }
 }
+
+test "copied words are pasted with their spaces" {
+  copied = blocks_of([" dark <a href=/rye>rye</a> "])
+  expect reading.from_html(to_fragment(copied)) == copied
+}

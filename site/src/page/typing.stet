@@ -4,6 +4,7 @@ import ../editing/draft { Draft }
 import ../editing/formatting
 import ../editing/selection as places
 import ../formats/reading
+import ./clipboard
 import ./surface
 import ./workspace
 
@@ -12,6 +13,19 @@ pub fn attach(element: HTMLElement) {
   workspace.paint()
   document.on_selectionchange(_ => follow_cursor())
   element.on_beforeinput(event => intercept(event))
+  element.on_copy(event => {
+    follow_cursor()
+    clipboard.copy_selection(event)
+  })
+
+  element.on_cut(event => {
+    follow_cursor()
+    clipboard.copy_selection(event)
+    workspace.change(it => it.delete_selection())
+  })
+
+  // A drag would carry what's drawn, and so lose its links.
+  element.on_dragstart(event => event.prevent_default())
 }
 
 pub fn follow_cursor() {

@@ -1,0 +1,30 @@
+import test_tabs { css }
+import ./helpers { lines, open_with }
+
+with test_tabs
+
+test "what's copied and downloaded has the repairs, and the destinations that it came with" {
+  tab = open_with("<p><b>Ferries</b></p><p>Times are <a href='/t?a=1&b=2'>here</a>.</p>")
+  tab.type("Title", "Mull & Iona")
+  tab.click("Repair all")
+  tab.click("Export")
+  expect tab.is_visible("The margin still has 1 note.")
+  body = "<h2>Ferries</h2>\n<p>Times are <a href=\"/t?a=1&amp;b=2\">here</a>.</p>"
+  tab.click("Copy code")
+  expect tab.copied() == body
+  tab.click("Copy formatted text")
+  expect tab.copied() == "Ferries\nTimes are here."
+  tab.click("Download")
+  expect tab.downloads()[0].name == "mull-iona.html"
+  expect tab.downloads()[0].text().ends_with("<h1>Mull &amp; Iona</h1>\n{body}\n")
+}
+
+test "words that are cut and pasted keep their link" {
+  tab = open_with("<p>dark <a href=/rye>rye</a></p>")
+  tab.press("ctrl+shift+left")
+  tab.press("ctrl+x")
+  tab.press("home")
+  tab.press("ctrl+v")
+  expect lines(tab) == ["ryedark"]
+  expect tab.attribute(css("#post [role=link]", text: "rye"), "title") == "/rye"
+}
