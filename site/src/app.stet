@@ -7,7 +7,10 @@ import ./page/link_dialog { LinkDialog }
 import ./page/listener { Listener }
 import ./page/progress { Progress }
 import ./page/sheet { Sheet }
+import ./page/speaker { BrowserSpeaker, Speaker }
 import ./page/toolbar { Toolbar }
+
+with Speaker = BrowserSpeaker {}
 
 view Page() {
   <div class="app">

@@ -17,6 +17,22 @@
 .listener h2 { margin: 0; font: 700 1.2rem var(--serif) }
 .listener .hint { margin: 0 0 0.75rem; color: var(--night-muted) }
 
+.listen, .listen:hover {
+  min-width: 6rem;
+  border: 0;
+  border-radius: 2rem;
+  background: var(--night-cue);
+  color: var(--night);
+  font-weight: 700;
+}
+
+.listen svg { color: inherit; fill: currentColor }
+
+/* Here the listener's side is below the post, and a reading scrolls away from it. */
+@media (width < 70rem) {
+  .listen.playing { position: fixed; z-index: 3; bottom: 1rem; left: 1rem }
+}
+
 .tally { display: flex; justify-content: space-between; gap: 0.5rem; margin: 0 }
 .tally > div { display: flex; flex-direction: column-reverse; color: var(--night-muted) }
 .tally dt { font-size: 0.78rem }

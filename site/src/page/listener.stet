@@ -5,6 +5,7 @@ import widgets/tabs
 import ../editing/selection { across, caret }
 import ../rules/links { CheckedLink, wording }
 import ../rules/structure { Part }
+import ./aloud { ListenButton }
 import ./margin { short_address }
 import ./transcript { Transcript }
 import ./workspace
@@ -19,7 +20,7 @@ pub view Listener() {
   var way = Way.transcript
 
   <aside class="listener dark" aria-labelledby="listener-title">
-    <header><h2 id="listener-title">"What a listener gets"</h2></header>
+    <header><h2 id="listener-title">"What a listener gets"</h2><ListenButton/></header>
     <Tally/>
     <tabs.Tabs
       id="ways"

@@ -3,11 +3,12 @@ import browser
 import ../editing/selection { caret }
 import ../rules/speech { Frame }
 import ../rules/post { Block }
+import ./aloud
 import ./strip { Phrases }
 import ./workspace
 
 pub view Transcript() {
-  live current = workspace.draft.selection.focus.block
+  live current = aloud.place else workspace.draft.selection.focus.block
 
   task keep_in_view {
     restart on @current

@@ -65,6 +65,17 @@ pub fn around(letters: [Letter], at: Int) -> Span {
   Span { from, to }
 }
 
+pub fn all_in(letters: [Letter]) -> List<Span> {
+  var found = List<Span>(), at = 0
+  while at < letters.size {
+    sentence = around(letters, at)
+    found.push(sentence)
+    at = sentence.to
+  }
+
+  found
+}
+
 fn starts_sentence(letters: [Letter], at: Int) -> Bool {
   if letters[at].is_space() { return false }
   if letters[at - 1].char is '。' | '！' | '？' { return true }

@@ -63,12 +63,11 @@ pub fn announce_near(block: Block, frame: Frame, at: Int) -> List<Phrase> {
   sentence = sentences.around(block.letters, at)
   span = excerpt(block.letters, sentence, at)
   var phrases = announce_span(block, frame, span)
-  if span.from > sentence.from {
-    phrases.insert(frame.before.size, Phrase { voice: :words, text: "…" })
-  }
-
+  if span.from > sentence.from { phrases.insert(0, Phrase { voice: :words, text: "…" }) }
   if span.to < sentence.to { phrases.push(Phrase { voice: :words, text: "…" }) }
-  phrases
+
+  // A listener who lands in the middle of a block is still told what kind it is.
+  if span.from > 0 { frame.before.map(text => cue(text)) + phrases } else { phrases }
 }
 
 fn excerpt(letters: [Letter], sentence: Span, at: Int) -> Span {
@@ -84,8 +83,9 @@ fn can_cut(letters: [Letter], at: Int) -> Bool {
   letters[at - 1].is_space() and letters[at - 1].link is none
 }
 
-fn announce_span(block: Block, frame: Frame, span: Span) -> List<Phrase> {
-  var phrases = frame.before.map(text => cue(text)), from = span.from
+pub fn announce_span(block: Block, frame: Frame, span: Span) -> List<Phrase> {
+  var phrases = List<Phrase>(), from = span.from
+  if from == 0 { phrases = frame.before.map(text => cue(text)) }
   if from == 0 and typed_marker(block.letters) is some(marker) and marker.kind is not :numbered(_) {
     phrases.push(Phrase {
       voice: :symbol,
