@@ -4,6 +4,7 @@ import ../editing/selection as places
 import ./painting { Line }
 
 var painted = List<Line>()
+var is_as_painted = true
 
 fn root() -> HTMLElement { document.element("div#post") }
 
@@ -12,6 +13,11 @@ fn text_in(node: Node) -> Text { node.text_content else "" }
 // Redraws only the lines between the first and the last that have changed.
 pub fn show(lines: [Line]) {
   preview(none)
+  if not @is_as_painted {
+    root().replace_children()
+    (@painted, @is_as_painted) = ([], true)
+  }
+
   same_before = lines.common_prefix(@painted).size
   same_after = lines[same_before..].common_suffix(@painted[same_before..]).size
   elements = root().children
@@ -32,6 +38,11 @@ pub fn show(lines: [Line]) {
 
   @painted = lines
 }
+
+// The browser has changed the elements itself, so the next `show` redraws them all.
+pub fn distrust() { @is_as_painted = false }
+
+pub fn read_lines() -> List<Text> { root().child_nodes.map(line => text_in(line)) }
 
 // The post and its margin share one grid. The odd rows are for the notes, on a narrow screen.
 pub fn row_of(block: Int) -> Int { 2 * block + 2 }

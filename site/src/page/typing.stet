@@ -1,5 +1,6 @@
 // Hears what the browser is about to do to the editable text, and does it to the draft instead.
 import browser
+import ../editing/catching_up
 import ../editing/draft { Draft }
 import ../editing/formatting
 import ../editing/selection as places
@@ -8,11 +9,20 @@ import ./clipboard
 import ./surface
 import ./workspace
 
+var is_composing = false
+
 pub fn attach(element: HTMLElement) {
   element.content_editable = "true"
   workspace.paint()
   document.on_selectionchange(_ => follow_cursor())
   element.on_beforeinput(event => intercept(event))
+  element.on_input(_ => if not @is_composing { catch_up() })
+  element.on_compositionstart(_ => {
+    follow_cursor()
+    @is_composing = true
+  })
+
+  element.on_compositionend(_ => catch_up())
   element.on_copy(event => {
     follow_cursor()
     clipboard.copy_selection(event)
@@ -29,12 +39,27 @@ pub fn attach(element: HTMLElement) {
 }
 
 pub fn follow_cursor() {
-  if surface.read_selection() is some(selection) { workspace.follow(selection) }
+  if not @is_composing and surface.read_selection() is some(selection) {
+    workspace.follow(selection)
+  }
+}
+
+fn catch_up() {
+  @is_composing = false
+  (lines, selection) = (surface.read_lines(), surface.read_selection())
+  surface.distrust()
+  workspace.change(is_typing: true, it => {
+    catching_up.catch_up(edit it, lines)
+    it.select(selection else it.selection)
+  })
 }
 
 fn intercept(event: InputEvent) {
-  event.prevent_default()
+  // A composition gets no ending if its line is redrawn, so each event says whether one goes on.
+  @is_composing = event.is_composing
   follow_cursor()
+  if @is_composing or not event.cancelable { return }
+  event.prevent_default()
 
   // The browser says which letters it means, so words and emoji are deleted as they are elsewhere.
   target = target_of(event) else workspace.draft.selection
