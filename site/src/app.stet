@@ -1,6 +1,7 @@
 import icons { Icon }
 import widgets/toasts
 import widgets/tooltips
+import ./page/commands { Help }
 import ./page/exporting { ExportButton }
 import ./page/opening { OpenButton }
 import ./page/link_dialog { LinkDialog }
@@ -13,11 +14,11 @@ import ./page/toolbar { Toolbar }
 with Speaker = BrowserSpeaker {}
 
 view Page() {
-  <div class="app">
+  <div class="app" on.keydown={commands.press(event)}>
     <header class="masthead">
       <h1><Icon name={icons.ear}/>"Heard Aloud"</h1>
       <p>"Your post, as a screen reader gets it"</p>
-      <div class="row end"><OpenButton/><ExportButton/></div>
+      <div class="row end"><Help/><OpenButton/><ExportButton/></div>
     </header>
     <main class="desk">
       <div class="bar"><Toolbar/><Progress/></div>

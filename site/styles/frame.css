@@ -22,6 +22,9 @@ body { background: var(--desk) }
 
 .masthead > .end { margin-left: auto }
 
+.help { --popover-width: min(25rem, 100vw - 1rem) }
+.help p { margin: 0 0 0.75rem }
+
 dialog.roomy { --code-max-height: 45dvh; width: min(46rem, 100vw - 1.5rem); max-width: none }
 dialog.roomy form { max-width: none }
 

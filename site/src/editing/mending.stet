@@ -1,11 +1,11 @@
 // What accepting or turning down a finding does to a draft.
-import ../rules/findings { Offer }
+import ../rules/findings { Finding, Offer }
 import ../rules/links { Link }
 import ../rules/moves
 import ../rules/post { Block, Span }
 import ../rules/repairs
 import ./draft { Draft }
-import ./selection { caret }
+import ./selection { Point, Selection, across, caret }
 
 pub fn repair(edit draft: Draft, first: Int, last: Int) {
   draft.blocks = repairs.repair(draft.blocks, first, last)
@@ -36,4 +36,27 @@ pub fn move_link(edit draft: Draft, link: Link, to: Span) {
   edit block = draft.blocks[link.block]
   block.letters = moves.move(block.letters, link.span, to)
   draft.select(caret(link.block, to.to))
+}
+
+pub fn place_of(finding: Finding) -> Selection {
+  match finding {
+    :offer(offer) => caret(offer.first, 0)
+    :flag(flag) => across(flag.checked.link.block, flag.checked.link.span)
+  }
+}
+
+pub fn can_accept_at(finding: Finding, cursor: Point) -> Bool {
+  match finding {
+    :offer(offer) => offer.first <= cursor.block <= offer.last
+    :flag(flag) => not flag.proposals.is_empty()
+      and place_of(finding).start() <= cursor <= place_of(finding).end()
+  }
+}
+
+// A link goes to the first of its proposals.
+pub fn accept(edit draft: Draft, finding: Finding) {
+  match finding {
+    :offer(offer) => repair(edit draft, offer.first, offer.last)
+    :flag(flag) => move_link(edit draft, flag.checked.link, flag.proposals[0].span)
+  }
 }

@@ -63,12 +63,12 @@ task stop_at_any_edit {
   stop()
 }
 
+pub fn toggle(first: Int) {
+  if read_from.running { stop() } else { read_from(first) }
+}
+
 pub view ListenButton() {
-  <button
-    class="listen"
-    class.playing={read_from.running}
-    on.click={if read_from.running { stop() } else { read_from(0) }}
-  >
+  <button class="listen" class.playing={read_from.running} on.click={toggle(0)}>
     <Icon name={if read_from.running { icons.square } else { icons.play }}/>
     if read_from.running { "Stop" } else { "Listen" }
   </button>

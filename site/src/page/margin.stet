@@ -9,7 +9,7 @@ import ./surface { row_of }
 import ./workspace
 
 pub view Margin() {
-  live by_block = findings.in_order(workspace.offers, workspace.flags).group_by(it => it.block())
+  live by_block = workspace.notes.group_by(it => it.block())
   live starts = @by_block.keys()
 
   for at, block in @starts key block {

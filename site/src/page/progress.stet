@@ -2,7 +2,7 @@
 import icons { Icon }
 import widgets/toasts
 import ../editing/mending
-import ../editing/selection { across }
+import ./commands
 import ./workspace
 
 pub view Progress() {
@@ -26,11 +26,8 @@ pub view Progress() {
       <button class="small primary" on.click={repair_all()}>
         <Icon name={icons.wand_sparkles}/>"Repair all"
       </button>
-    } else if workspace.flags.first() is some(flag) {
-      link = flag.checked.link
-      <button class="small" on.click={workspace.go_to(across(link.block, link.span))}>
-        "Next link"
-      </button>
+    } else if @flags > 0 {
+      <button class="small" on.click={commands.go_to_next_note()}>"Next link"</button>
     }
     if @left_alone > 0 {
       <button class="small ghost" on.click={workspace.change(it => mending.offer_again(edit it))}>

@@ -13,8 +13,11 @@ test "repairing all of the sample leaves just its links, and the bold phrases as
   expect tab.texts(css("#post h2")) == ["What you’ll need", "How to make it", "What to bake next"]
   expect tab.texts(css("#post h3")) == ["The night before", "In the morning"]
   expect tab.texts(css("#post .strong")) == ["three ruined loaves", "leave it alone"]
-  tab.click("Next link")
-  expect tab.has_text(css(".strip"), "link here")
+  for heard in ["spelt link recipe", "cream link recipe", "link here"] {
+    tab.click("Next link")
+    expect tab.has_text(css(".strip"), heard)
+  }
+
   tab.click("Undo")
   expect tab.texts(css(".to-do p")) == ["8 repairs 3 links"]
 }
