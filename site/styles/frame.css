@@ -21,12 +21,14 @@ body { background: var(--desk) }
 .masthead > p { margin: 0; color: var(--muted-foreground) }
 
 .masthead > .end { margin-left: auto }
+.masthead > .end > button:not(.ghost, :hover) { background: var(--paper); box-shadow: 0 0 0 1px var(--border) }
 
 .help { --popover-width: min(25rem, 100vw - 1rem) }
 .help p { margin: 0 0 0.75rem }
 
 dialog.roomy { --code-max-height: 45dvh; width: min(46rem, 100vw - 1.5rem); max-width: none }
-dialog.roomy form { max-width: none }
+dialog.roomy form { max-width: none; grid-template-columns: minmax(0, 1fr) }
+dialog.roomy form > p { margin: 0 }
 
 .desk { min-width: 0; padding: 0 1.25rem 2rem }
 .masthead, .desk { width: 100%; max-width: 64rem; margin-inline: auto }
@@ -51,7 +53,7 @@ dialog.roomy form { max-width: none }
 .to-do .flags { background: var(--rose-tint); color: var(--rose) }
 .to-do .done { color: var(--primary-text) }
 
-.tools { display: flex; align-items: center; gap: 0.1rem; overflow-x: auto }
+.tools { display: flex; flex-wrap: wrap; align-items: center; gap: 0.1rem }
 .tools > * { flex: none }
 .tools :is(.kind, .size) { border-color: transparent; box-shadow: none; background-color: transparent }
 .tools .kind { width: 9rem }
@@ -67,4 +69,10 @@ dialog.roomy form { max-width: none }
   .masthead { padding-inline: 0.75rem }
   .masthead > p { display: none }
   .desk { padding: 0 0.4rem 1rem }
+  .bar { justify-content: start; gap: 0.25rem 0; padding-inline: 0.3rem }
+  .tools { display: contents }
+  .tools hr { display: none }
+  .tools .icon { width: 1.8rem; min-width: 0 }
+  .to-do { margin-left: auto }
+  .to-do, .to-do p { gap: 0.2rem }
 }

@@ -5,6 +5,7 @@
   grid-template-columns: minmax(0, 1fr) 16.5rem;
   grid-template-rows: repeat(var(--rows), auto) 1fr;
   column-gap: 1.5rem;
+  min-height: 60dvh;
 }
 
 #post {
@@ -85,4 +86,9 @@
   .note.offer { border-radius: 8px 8px 0 0 }
   .note button { min-height: 2.1rem }
   .notes::before { display: none }
+
+  #post > .offered {
+    background: var(--amber-tint);
+    box-shadow: -0.5rem 0 var(--amber-tint), 0.5rem 0 var(--amber-tint);
+  }
 }

@@ -42,6 +42,14 @@
 #post > :has(+ .joined), #post > .item:has(+ .item) { margin-bottom: 0 }
 #post > blockquote:has(+ blockquote:not(.joined)) { margin-bottom: 0; padding-bottom: 0.8rem }
 
+#post > p:only-child:has(> br)::after {
+  content: "Write here, or paste a post with its formatting.";
+  position: absolute;
+  top: 0;
+  color: var(--muted-foreground);
+  pointer-events: none;
+}
+
 #post h2 { --badge: "H2"; font-size: 1.55rem }
 #post h3 { --badge: "H3"; font-size: 1.22rem }
 #post h4 { --badge: "H4"; font-size: 1.1rem }

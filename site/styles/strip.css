@@ -41,6 +41,7 @@
 .strip svg { flex: none; margin-top: 0.2rem; color: var(--night-cue) }
 
 .said-cue {
+  margin-right: 0.1rem;
   padding: 0.05rem 0.35rem;
   border-radius: 4px;
   background: rgb(127 227 205 / 0.16);

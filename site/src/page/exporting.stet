@@ -29,7 +29,6 @@ view ExportDialog(on.close) {
       }
       <code_view.Code
         text={writing.to_html(workspace.blocks)}
-        language="html"
         title="HTML"
         line_numbers={false}
         wrap

@@ -52,8 +52,8 @@ view OpenDialog() {
   <dialog.Dialog class="roomy" aria-label="Open a post" on.close={@is_open = false}>
     <form on.submit={open_source(@source)}>
       <h2>"Open a post"</h2>
-      <p class="muted">
-        "Paste the HTML from your blog’s code view below. To bring formatted text from a document or a web page, start a blank post and paste straight into it."
+      <p>
+        "To bring formatted text from a document or a web page, start a blank post and paste into it."
       </p>
       <div class="row">
         <button type="button" on.click={open(Post {})}>"Start a blank post"</button>
@@ -66,10 +66,10 @@ view OpenDialog() {
         </uploads.FileButton>
         <button type="button" on.click={open(sample_post())}>"Use the sample"</button>
       </div>
+      <p>"Or paste the HTML from your blog’s code view:"</p>
       <code_view.CodeField
         aria-label="HTML or plain text"
-        language="html"
-        rows="8"
+        line_numbers={false}
         autofocus
         value={edit @source}
       />

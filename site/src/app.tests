@@ -1,0 +1,18 @@
+import test_tabs { css, open_tab }
+
+with test_tabs
+
+test "the page fits a phone, a tablet and a laptop, and no note covers the post" {
+  tab = open_tab("/")
+  for width in [360, 800, 1130] {
+    tab.resize(width, 800)
+    expect not tab.overflows_horizontally(css("html"))
+    lines = tab.bounding_boxes(css("#post > *"))
+    for note in tab.bounding_boxes(css(".note")) { expect not lines.any(it => it.overlaps(note)) }
+  }
+}
+
+test "nothing that someone does at random breaks the page" {
+  set_time_limit(3m)
+  open_tab("/").run_random_steps(120)
+}
