@@ -11,7 +11,9 @@ pub fn is_fake_quotation(blocks: [Block], index: Int) -> Bool {
   block = blocks[index]
   if block.kind != :paragraph or not block.letters.any(it => it.is_in_word()) { return false }
   if typed_marker(block.letters) is some(marker) { return marker.kind == :quote }
-  if block.indent > 0 { return true }
+
+  // An indent means nothing if the whole post has it.
+  if block.indent > 0 and blocks.any(it => is_less_indented(it, block)) { return true }
 
   after = after_quotation(block.letters) else return false
   if is_credit(after) { return true }
@@ -19,6 +21,10 @@ pub fn is_fake_quotation(blocks: [Block], index: Int) -> Bool {
   block.is_all(style => style.is_italic or style.size.percent > 100)
     or block.word_count() >= fewest_words_alone
     or written_after(blocks, index) is some(next) and is_credit(blocks[next].letters)
+}
+
+fn is_less_indented(other: Block, block: Block) -> Bool {
+  other.kind == :paragraph and other.indent < block.indent and not other.is_blank()
 }
 
 // If the letters begin with a quotation, gives what follows its closing mark.

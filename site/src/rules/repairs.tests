@@ -61,6 +61,10 @@ test "dialogue and asides aren't quotations" {
   ])
 }
 
+test "an indent that the whole post has is no sign of a quotation" {
+  expect is_untouched(["<p style='padding-left: 2em'>One.", "<p style='padding-left: 2em'>Two."])
+}
+
 test "a quotation loses the italics that stood in for it, and keeps its emphasis" {
   expect repair(blocks_of(["<i>“Wait.”</i>"]), 0, 0) == blocks_of(["<blockquote>“Wait.”"])
   expect repair(blocks_of(["“<i>Do</i> wait.” - Gran"]), 0, 0)
@@ -121,6 +125,8 @@ test "nor is one that a line break has left on a line of its own" {
   expect is_untouched(["I bought it from", "<b>Marriage’s Mill</b>", prose])
   expect is_untouched([prose, "<b>Marriage’s Mill</b>", "", "sells the best."])
   expect is_untouched([prose, "<b>Marriage’s Mill</b>", "(in Essex) sells the best."])
+  expect is_untouched(["I got it (at last)", "<b>From Marriage’s Mill</b>", prose])
+  expect is_untouched(["<big>I bought it from", "<big><b>Marriage’s Mill</b>", "<big>{prose}"])
   expect is_untouched(["And the winner is:", "<b>Marriage’s Mill</b>", prose])
 }
 

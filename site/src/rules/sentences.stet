@@ -1,6 +1,6 @@
 // Where sentences begin and end, both inside a line and from one line to the next.
 import unicode
-import ./characters { closes_quote, ends_sentence, is_dash, is_space }
+import ./characters { closes_quote, ends_sentence, is_dash, is_in_word, is_space }
 import ./markers { typed_marker }
 import ./post { Block, Letter, Span, text_of, written_after, written_before }
 
@@ -11,19 +11,25 @@ const abbreviations: List<Text> = ["mr", "mrs", "ms", "dr", "st", "prof", "vs", 
 pub fn is_mid_sentence(blocks: [Block], index: Int) -> Bool {
   line = blocks[index]
   if written_before(blocks, index) is some(above) {
-    if is_unfinished(blocks[above]) or carries_on(blocks[above], line) { return true }
+    if is_unfinished(blocks[above]) and not stands_apart(blocks[above], line) { return true }
+    if carries_on(blocks[above], line) { return true }
   }
 
   written_after(blocks, index) is some(below) and carries_on(line, blocks[below])
 }
 
-// Ordinary prose that stops on a word, a comma or a dash. Titles and list items often do that
-// without being unfinished, and so do captions.
+// Prose that stops on a word, a comma or a dash.
 fn is_unfinished(block: Block) -> Bool {
-  last = block.letters.last_where(it => not it.is_space()) else return false
-  is_prose(block)
-    and not block.is_all(style => style.is_bold or style.is_underlined or style.size != :normal)
-    and (last.is_in_word() or is_dash(last.char) or last.char is ',' | ';' | '(' | '…')
+  last = closing_mark(block) else return false
+  is_prose(block) and (is_in_word(last) or is_dash(last) or last is ',' | ';' | '(' | '…' | '&')
+}
+
+// A title or a caption has no full stop either, but its look shows that it stands by itself.
+fn stands_apart(block: Block, next: Block) -> Bool {
+  block.is_all(style => {
+    has_own_size = style.size != :normal and not next.is_all(it => it.size == style.size)
+    style.is_bold or style.is_underlined or has_own_size
+  })
 }
 
 fn carries_on(above: Block, below: Block) -> Bool {
