@@ -10,7 +10,7 @@ import ../rules/post { Block, Embed, Kind, Letter, Post, Run, embed_char, max_in
 // Reads a whole post, in HTML or plain text. An <h1> at the top is its title, unless it has a link
 // or a picture, which a title couldn't keep.
 pub fn post_from(source: Str) -> Post {
-  blocks = if is_html(source) { from_html(source) } else { from_text(source) }
+  blocks = if is_html(source) { from_html(with_line_breaks(source)) } else { from_text(source) }
   if blocks.first() is some(top)
       and top.kind == :heading(1)
       and top.letters.all(it => it.link is none and it.embed is none) {
@@ -18,6 +18,17 @@ pub fn post_from(source: Str) -> Post {
   }
 
   Post { blocks }
+}
+
+// WordPress's classic editor leaves out nearly every <p> and <br>, and means its newlines instead.
+fn with_line_breaks(source: Str) -> Text {
+  tags = html.tokens(source).count(token => token is :start(tag) and tag.name is "p" | "div" | "br")
+  blank_lines = source.trim().lines().count(line => line.is_blank())
+  if tags * 4 > blank_lines {
+    source
+  } else {
+    "<div style='white-space: pre-wrap'>{source.replace("\r", "")}"
+  }
 }
 
 // Plain text can have something like a tag in it, such as "<ann@example.com>".

@@ -14,6 +14,13 @@ test "one break joins two lines, and two start a paragraph" {
   expect from_html("a<br>b<br><br>c").map(block => block.follows_break) == [false, true, false]
 }
 
+test "a post with no paragraph tags is divided at its newlines" {
+  blocks =
+    post_from("<strong>Flour</strong>\r\n\r\n- rye\r\n- spelt\n<ul>\n\t<li>salt</li>\n</ul>").blocks
+  expect blocks.map(it => it.text()) == ["Flour", "- rye", "- spelt", "salt"]
+  expect blocks.map(it => it.follows_break) == [false, false, true, false]
+}
+
 test "real structure is kept" {
   blocks =
     from_html(`<h3 id="top">H</h3><ol start="4"><li>a<ul><li>b</ul><li>c</ol><blockquote><p>q`)
