@@ -45,8 +45,8 @@ pub fn Draft.selected(self) -> List<Block> {
 pub fn Draft.pen(self) -> Pen {
   if @held_pen is some(held) { return held }
   (start, end) = (@selection.start(), @selection.end())
-  next = @blocks[start.block].letters.get(start.offset)
-  previous = @blocks[end.block].letters.get(end.offset - 1)
+  next: read Letter? = @blocks[start.block].letters.get(start.offset)
+  previous: read Letter? = @blocks[end.block].letters.get(end.offset - 1)
   model = (if start == end and previous is not none { previous } else { next }) else return Pen {}
   Pen { style: model.style, link: if previous?.link == next?.link { model.link } else { none } }
 }
@@ -65,9 +65,11 @@ pub fn Draft.insert(edit self, added: [Block]) {
   at = @selection.focus
   host = @blocks[at.block]
 
-  var lines = added.list()
-  if not host.letters.is_empty() or lines[0].kind == :paragraph and lines[0].indent == 0 {
-    lines[0] = Block { ..host, letters: host.letters[..at.offset] + added[0].letters }
+  var lines = padded(added, host, at.offset)
+  is_plain = lines[0].kind == :paragraph and lines[0].indent == 0
+  keeps_own_kind = host.letters.is_empty() or at.offset == 0 and lines.size > 1
+  if is_plain or not keeps_own_kind {
+    lines[0] = Block { ..host, letters: host.letters[..at.offset] + lines[0].letters }
   }
 
   last = lines.size - 1
@@ -76,6 +78,19 @@ pub fn Draft.insert(edit self, added: [Block]) {
   @blocks.replace_range(at.block, at.block + 1, lines)
   @select(cursor)
   if last > 0 { @renumber_from(at.block + last + 1) }
+}
+
+// A heading or an item at either end of several blocks keeps a line to itself, so an empty block
+// is added there to take the host's words.
+fn padded(added: [Block], host: Block, offset: Int) -> List<Block> {
+  var lines = added.list()
+  if added.size == 1 { return lines }
+  if offset > 0 and added[0].kind != :paragraph { lines.insert(0, Block {}) }
+  if offset < host.letters.size and added[added.size - 1].kind != :paragraph {
+    lines.push(Block { kind: host.kind, indent: host.indent })
+  }
+
+  lines
 }
 
 pub fn Draft.delete_selection(edit self) {
@@ -87,7 +102,14 @@ pub fn Draft.delete_selection(edit self) {
   is_first_gone = start.offset == 0 and end.offset < last.letters.size
   are_items = first.kind.is_item() and last.kind.is_item()
   kept = if is_first_gone and not are_items { last } else { first }
-  joined = Block { ..kept, letters: first.letters[..start.offset] + last.letters[end.offset..] }
+  var joined = Block { ..kept, letters: first.letters[..start.offset] + last.letters[end.offset..] }
+  if joined.letters.is_empty() {
+    joined.is_left_alone = false
+    if end.block > start.block and not are_items and not last.letters.is_empty() {
+      joined = Block {}
+    }
+  }
+
   @blocks.replace_range(start.block, end.block + 1, [joined])
   @select(caret(start.block, start.offset))
   if end.block > start.block { @renumber_from(start.block + 1) }

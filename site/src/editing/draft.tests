@@ -41,8 +41,14 @@ test "Backspace unmakes an item, and then joins it to the line above" {
   expect after(["", "<h2>|b"], it => it.backspace_at_start()) == "<h2>b</h2>"
 }
 
-test "pasted blocks join the words on either side, and keep their kind on an empty line" {
-  pasted = reading.from_html("<h2>x</h2><p>y")
-  expect after(["a|b"], it => it.insert(pasted)) == "<p>ax</p><p>yb</p>"
-  expect after(["|"], it => it.insert(pasted)) == "<h2>x</h2><p>y</p>"
+test "pasted paragraphs join the words on either side, and headings and items keep their kind" {
+  expect after(["a|b"], it => it.insert(reading.from_text("x\ny"))) == "<p>ax</p><p>yb</p>"
+  pasted = reading.from_html("<h2>x</h2><ul><li>y")
+  expect after(["a|b"], it => it.insert(pasted)) == "<p>a</p><h2>x</h2><ul><li>y</li></ul><p>b</p>"
+  expect after(["|b"], it => it.insert(pasted)) == "<h2>x</h2><ul><li>y</li></ul><p>b</p>"
+  expect after(["|"], it => it.insert(pasted)) == "<h2>x</h2><ul><li>y</li></ul>"
+}
+
+test "what replaces a whole post doesn't inherit its first heading" {
+  expect typed(["<h2>|a", "b|"], "x") == "<p>x</p>"
 }

@@ -100,7 +100,12 @@ fn delete(edit draft: Draft, target: places.Selection, is_backward: Bool) {
 }
 
 pub fn paste(text: Str, html: Str) {
-  if html.is_empty() and not text.has('\n') { return workspace.change(it => it.type_text(text)) }
-  blocks = if html.is_empty() { reading.from_text(text) } else { reading.from_html(html) }
-  workspace.change(it => it.insert(blocks))
+  blocks = reading.from_html(html)
+  if not blocks.is_empty() {
+    workspace.change(it => it.insert(blocks))
+  } else if text.has('\n') {
+    workspace.change(it => it.insert(reading.from_text(text)))
+  } else if not text.is_empty() {
+    workspace.change(it => it.type_text(text))
+  }
 }

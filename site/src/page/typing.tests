@@ -42,3 +42,12 @@ test "a picture is one letter, which can be typed beside and deleted" {
   tab.press("backspace")
   expect lines(tab) == ["ab"]
 }
+
+test "pasting something that isn't text leaves the selected words" {
+  tab = open_with("<p>rye</p>")
+  tab.press("ctrl+a")
+  tab.paste(css("#post"), "")
+  expect lines(tab) == ["rye"]
+  tab.paste(css("#post"), "a\nb")
+  expect lines(tab) == ["a", "b"]
+}
