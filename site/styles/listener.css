@@ -51,7 +51,9 @@
 
 .transcript, .links { display: block; margin: 0 -0.6rem; padding: 0; list-style: none }
 
-.transcript li, .links button {
+.transcript li, .links li { margin: 0 }
+
+.transcript button, .links button {
   display: block;
   width: 100%;
   margin: 0;
@@ -63,7 +65,7 @@
   cursor: pointer;
 }
 
-.transcript li:hover, .transcript .current, .links button:hover { background: var(--wash) }
+.transcript button:hover, .transcript .current button, .links button:hover { background: var(--wash) }
 
 .links button { padding-block: 0.5rem }
 .links small { display: block; color: var(--night-muted) }

@@ -29,6 +29,13 @@ test "the tally and the transcript count only what's real" {
   ]
 }
 
+test "a line of the transcript leads to its place in the post, from the keyboard too" {
+  tab = open_with(mixed)
+  tab.press_in(css(".transcript button", text: "Heat"), "enter")
+  write(tab, "Re")
+  expect lines(tab)[5] == "ReHeat"
+}
+
 test "the headings are nested, and lead to their lines" {
   tab = open_with(mixed)
   tab.click("By heading")

@@ -23,14 +23,18 @@ pub view Transcript() {
 
   <ol class="transcript">
     if not workspace.draft.title.is_blank() {
-      <li on.click={Window.focus("title")}>
-        <Phrases phrases={speech.announce_title(workspace.draft.title)}/>
+      <li>
+        <button class="plain" on.click={Window.focus("title")}>
+          <Phrases phrases={speech.announce_title(workspace.draft.title)}/>
+        </button>
       </li>
     }
     for index, block in workspace.blocks key index {
       if block.is_blank() { continue }
-      <li class.current={index == @current} on.click={workspace.go_to(caret(index, 0))}>
-        <Announcement block={block} frame={workspace.frames[index]}/>
+      <li class.current={index == @current}>
+        <button class="plain" on.click={workspace.go_to(caret(index, 0))}>
+          <Announcement block={block} frame={workspace.frames[index]}/>
+        </button>
       </li>
     }
   </ol>

@@ -139,9 +139,10 @@ fn cue(text: Str) -> Phrase { Phrase { voice: :cue, text } }
 // The phrases as one line for a voice to say, with a comma wherever it should pause.
 pub fn script(phrases: [Phrase]) -> Text {
   var line = ""
-  for phrase in phrases {
-    if not line.is_empty() and not is_pause(phrase.text[0]) {
-      line.add(if is_pause(line[line.size - 1]) { " " } else { ", " })
+  for at, phrase in phrases {
+    if at > 0 and not is_pause(phrase.text[0]) {
+      before = phrases[at - 1].text
+      line.add(if is_pause(before[before.size - 1]) { " " } else { ", " })
     }
 
     line.add(phrase.text)
