@@ -69,7 +69,8 @@ pub fn Draft.insert(edit self, added: [Block]) {
   is_plain = lines[0].kind == :paragraph and lines[0].indent == 0
   keeps_own_kind = host.letters.is_empty() or at.offset == 0 and lines.size > 1
   if is_plain or not keeps_own_kind {
-    lines[0] = Block { ..host, letters: host.letters[..at.offset] + lines[0].letters }
+    letters = host.letters[..at.offset] + lines[0].letters
+    lines[0] = Block { ..host, letters }
   }
 
   last = lines.size - 1

@@ -149,7 +149,7 @@ fn Reader.add_text(edit self, text: Str) {
     letter = Letter { char, style: here.style, link: here.link }
     if here.keeps_spaces and char is '\n' | '\r' {
       @break_line()
-    } else if here.keeps_spaces or not char.is_space() {
+    } else if here.keeps_spaces or char is not ' ' | '\t' | '\n' | '\r' {
       @add_letter(letter, here)
     } else if @space is none and not @line.letters.is_empty() {
       @space = Letter { ..letter, char: ' ' }

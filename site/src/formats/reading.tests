@@ -7,6 +7,7 @@ fn sizes(source: Str) -> List<TextSize> { from_html(source).map(it => it.letters
 expect texts("<p> One\n  two </p><p>&nbsp;</p><div>Fish &amp; chips") == ["One two", "Fish & chips"]
 expect texts("<p>a<script>b</script><span hidden>c</span><!-- d --><p>e") == ["a", "e"]
 expect texts("<h2>One<br>two</h2><ul><li><p>a</p><p>b<br>c</p></ul>d") == ["One two", "a b c", "d"]
+expect texts("<p>&nbsp;&nbsp;- 5&nbsp;g") == ["\u{a0}\u{a0}- 5\u{a0}g"]
 expect from_text("a\r\n\r\n  - b").map(block => block.text()) == ["a", "  - b"]
 expect post_from("Ask <ann@example.com>").blocks[0].text() == "Ask <ann@example.com>"
 

@@ -15,6 +15,10 @@ test "the words that the address shares come first" {
   expect proposed(["Click <a href=/p/123>here</a> for the ferry timetable."]) == ["ferry timetable"]
 }
 
+test "a proposal stops where the next clause begins" {
+  expect proposed(["Check the tide tables before you go, <a href=/t>here</a>."]) == ["tide tables"]
+}
+
 test "nothing is proposed from another sentence" {
   expect proposed(["Rye flour is best. Get it <a href=/rye-flour>here</a>! Spelt works too."]) == []
   expect proposed(["The rye study by Dr. Okafor is <a href=/rye>here</a>."])

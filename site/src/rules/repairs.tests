@@ -130,6 +130,10 @@ test "nor is one that a line break has left on a line of its own" {
   expect is_untouched(["And the winner is:", "<b>Marriage’s Mill</b>", prose])
 }
 
+test "a link at the end of a paragraph doesn't run on into the heading below" {
+  expect mended(["It rained. <a href=/a>Read more</a>", "<b>Iona</b>", prose])[1] == "h2 Iona"
+}
+
 test "warnings, sign-offs and buttons aren't headings" {
   expect is_untouched([
     "<b>Don’t skip this!</b>",

@@ -21,6 +21,10 @@ pub fn is_mid_sentence(blocks: [Block], index: Int) -> Bool {
 // Prose that stops on a word, a comma or a dash.
 fn is_unfinished(block: Block) -> Bool {
   last = closing_mark(block) else return false
+
+  // A link such as "Read more" can stand alone, with no full stop.
+  ending = block.letters[around(block.letters, block.letters.size).from..]
+  if ending.size < block.letters.size and ending.all(it => it.link is not none) { return false }
   is_prose(block) and (is_in_word(last) or is_dash(last) or last is ',' | ';' | '(' | '…' | '&')
 }
 

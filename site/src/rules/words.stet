@@ -16,7 +16,9 @@ const small_words = """
   then when where which who what how why while because not no also just very really too all any
   some now still again get got use used want like please i'm i've i'd i'll it's that's there's
   here's you'll you're you've you'd we've we're don't can't wrote written made put keep posted
-  bought buy found shared recommend try explains explained mr mrs ms dr
+  bought buy found shared recommend try explains explained mr mrs ms dr before after until
+  since though although through without between under below above during via each every such both
+  only even already always never well much many other own lots plenty
   """
 
 const weak_words = Set.of("{pointing_words} {small_words}".words().list().map(word => "{word}"))
