@@ -30,6 +30,7 @@ test "a note stays level with its line when lines are added above it" {
 
 test "each repair changes just its own lines, and can be undone" {
   tab = open_with("<p><b>Method</b></p><p>3. Mix<br>4. Bake</p><p><i>“Wait.”</i></p>")
+  expect tab.texts(css(".offered")) == ["Method", "3. Mix", "4. Bake", "“Wait.”"]
   tab.click("Make a list")
   expect lines(tab) == ["Method", "Mix", "Bake", "“Wait.”"]
   expect tab.attribute(css("#post .item", text: "Bake"), "data-number") == "4"

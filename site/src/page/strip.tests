@@ -34,3 +34,15 @@ test "the strip is just under the cursor's line, and covers no words" {
   boxes = tab.bounding_boxes(css("#post > p"))
   expect boxes[1].y < strip.y < boxes[2].y and not boxes.any(box => box.overlaps(strip))
 }
+
+test "in a list the strip goes under the last item, but never out of the window" {
+  short = open_with("<ul><li>rye<li>spelt<li>oats</ul><p>The end.</p>")
+  click_line(short, "rye")
+  strip = short.bounding_box(css(".strip"))
+  expect not short.bounding_boxes(css("#post > *")).any(box => box.overlaps(strip))
+  short.close()
+
+  long = open_with("<ul><li>rye{"<li>spelt".repeat(60)}</ul>")
+  click_line(long, "rye")
+  expect 0.0 < long.bounding_box(css(".strip")).y < 800.0 - strip.height
+}
