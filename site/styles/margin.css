@@ -27,7 +27,7 @@
   text-decoration-style: wavy;
 }
 
-::highlight(preview) { background: var(--night-cue); color: var(--night); text-decoration: underline }
+::highlight(preview) { background: var(--night-cue); color: var(--night) }
 
 .notes {
   position: relative;
