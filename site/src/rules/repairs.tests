@@ -153,3 +153,36 @@ test "a repaired heading loses its bold and its size, and keeps its italics and 
   blocks = blocks_of(["<big><b>On <i>rye</i> from <a href=/m>Mull</a></b></big>", prose])
   expect repair(blocks, 0, 0) == blocks_of(["<h3>On <i>rye</i> from <a href=/m>Mull</a>", prose])
 }
+
+// Like `mended`, for a longer post. A slash parts its lines, and P stands for a paragraph.
+fn mended_post(source: Str) -> Text {
+  paragraph = "We walked along the shore for an hour."
+  lines = source.split_text(" / ").list().map(line => if line == "P" { paragraph } else { line })
+  mended(lines).join(" / ").replace(paragraph, "P")
+}
+
+test "a bold or large numbered title is a heading, under a typed list or a real one" {
+  look = each("<b>", "<big>")
+  dash = each("- ", "<ul><li>")
+  clothes = "{look}1. Clothes / P / {dash}socks / {dash}hat"
+  food = "{look}2. Food / P / {dash}bread / {dash}jam"
+  expect mended_post("P / {clothes} / {food} / {look}3. Maps / P")
+    == "P / h2 1. Clothes / P / bullet socks / bullet hat"
+      + " / h2 2. Food / P / bullet bread / bullet jam / h2 3. Maps / P"
+}
+
+test "a numbered title is a heading when a list starts straight under it" {
+  expect mended_post("P / <b>1. Clothes / - socks / - hat / <b>2. Food / - bread / - jam / P")
+    == "P / h2 1. Clothes / bullet socks / bullet hat / h2 2. Food / bullet bread / bullet jam / P"
+  expect mended_post("P / <b>1. Dough / 1. Mix / 2. Knead / <b>2. Baking / 1. Heat / 2. Bake")
+    == "P / h2 1. Dough / #1 Mix / #2 Knead / h2 2. Baking / #1 Heat / #2 Bake"
+}
+
+test "a bold line that's counted among steps stays an item" {
+  expect mended_post("P / <b>1. Mix / <b>2. Bake / <b>3. Eat / P")
+    == "P / #1 Mix / #2 Bake / #3 Eat / P"
+  expect mended_post("P / 1. Mix / 2. Bake / <b>3. Wait / P")
+    == "P / #1 Mix / #2 Bake / #3 Wait / P"
+  expect mended_post("P / 1. Mix / - flour / <b>2. Wait / - an hour / 3. Eat / P")
+    == "P / #1 Mix / .bullet flour / #2 Wait / .bullet an hour / #3 Eat / P"
+}
