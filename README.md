@@ -42,6 +42,13 @@ Nobody has compared the announcements with a real screen reader.
   that skip are closed up too, and repairing one heading can change the level of those after it.
 - A doubtful line isn't offered as a heading, such as one after a paragraph with no full stop. The
   toolbar can make any whole line one.
+- A numbered line that's dressed as a heading, such as a bold "2. Food", is a title. It ends the list
+  above it, keeps its number as wording, and gets the offer that it would with no list beside it.
+  For a doubtful line, or the post's last, that's none.
+- But it stays an item if it's counted among steps: the item just above has the number before, or
+  the item just below has the number after. Blank lines between them don't matter, and nor do
+  bullets, unless the other step is dressed as a heading too. **So a title "3. Cooling" straight
+  after step 2 is still taken for a step.**
 - An offer can be turned down, but a link's flag stays until it's mended. Destinations are compared
   exactly as they're written. The words that count as vague are English.
 - Blank lines are spacing. They aren't exported, and don't end a list.

@@ -38,3 +38,18 @@ test "leaving a line alone withdraws its offer, but not its links' flags" {
   expect summary(blocks.map(block => Block { ..block, is_left_alone: true }))
     == ["rye → ", "rye → "]
 }
+
+test "among numbered titles, taking or turning down one offer leaves the others as they were" {
+  blocks = blocks_of(["<b>1. Clothes", "- socks", "- hat", "<b>2. Food", "1. Shop", "2. Cook"])
+  offers = offers_in(blocks)
+  expect summary(blocks)
+    == ["heading at 0", "list of 2 at 1 to 2", "heading at 3", "list of 2 at 4 to 5"]
+  for offer in offers {
+    others = offers.filter(it => it != offer)
+    expect offers_in(repairs.repair(blocks, offer.first, offer.last)) == others
+
+    var declined = copy blocks
+    for edit block in declined[offer.first..=offer.last] { block.is_left_alone = true }
+    expect offers_in(declined) == others
+  }
+}

@@ -68,6 +68,13 @@ pub fn fake_heading(blocks: [Block], index: Int, habits: Habits) -> FakeHeading?
   FakeHeading { rank: rank_of(block, cues), cues }
 }
 
+// Whether a line has a heading's size or emphasis, whatever is round it.
+pub fn is_dressed(block: Block, habits: Habits) -> Bool {
+  Cue.all.any(cue => cue != :repeated and shows(cue, block, Block {}, habits))
+    and has_shape_of_heading(block)
+    and not has_bold_phrase(block)
+}
+
 fn has_bold_phrase(block: Block) -> Bool {
   block.letters.any(it => it.style.is_bold and it.is_in_word())
     and block.letters.any(it => not it.style.is_bold and it.is_in_word())

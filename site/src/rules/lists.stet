@@ -1,15 +1,19 @@
 // Finds the lists that were made by hand.
+import ./headings { Habits, is_dressed }
 import ./markers { typed_marker }
-import ./post { Block, Indent, max_indent }
+import ./post { Block, Indent, Kind, max_indent }
+import ./structure { kind_after }
 
 const spaces_in_indent = 4
 
-data Line { index: Int, is_numbered: Bool, is_real: Bool, offset: Int }
+data Line { index: Int, kind: Kind, is_real: Bool, offset: Int }
+
+fn Line.is_numbered(self) -> Bool { @kind is :numbered(_) }
 
 // For each block that's an item in all but name, gives how deeply it's nested.
-pub fn typed_depths(blocks: [Block]) -> List<Indent?> {
+pub fn typed_depths(blocks: [Block], habits: Habits) -> List<Indent?> {
   var depths = List<Indent?>.filled(blocks.size, none)
-  for run in runs_of_items(blocks) {
+  for run in runs_of_items(blocks).flat_map(it => split_at_titles(blocks, it, habits)) {
     // One dash is more likely a signature or an aside.
     if run.size < 2 { continue }
     for at, depth in depths_in(run) {
@@ -37,7 +41,7 @@ fn runs_of_items(blocks: [Block]) -> List<List<Line>> {
 fn as_item(block: Block, index: Int) -> Line? {
   offset = block.indent * spaces_in_indent
   if block.kind.is_item() and not block.is_blank() {
-    return Line { index, is_numbered: block.kind != :bullet, is_real: true, offset }
+    return Line { index, kind: block.kind, is_real: true, offset }
   }
 
   marker = try typed_marker(block.letters)
@@ -50,20 +54,42 @@ fn as_item(block: Block, index: Int) -> Line? {
     1
   })
 
-  Line {
-    index,
-    is_numbered: marker.kind != :bullet,
-    is_real: false,
-    offset: offset + spaces / 2 * 2,
+  Line { index, kind: marker.kind, is_real: false, offset: offset + spaces / 2 * 2 }
+}
+
+// A title such as a bold "2. Food" begins as an item does, but it ends the list above it.
+fn split_at_titles(blocks: [Block], run: [Line], habits: Habits) -> List<List<Line>> {
+  var lists = List<List<Line>>(), list = List<Line>()
+  for at, line in run {
+    is_title = line.is_numbered()
+      and not line.is_real
+      and is_dressed(blocks[line.index], habits)
+      and not is_among_steps(blocks, run, at, habits)
+    if is_title { lists.push(list.take()) } else { list.push(line) }
   }
+
+  lists + [list]
+}
+
+// Whether a numbered line counts on from the one above it, or up to the one below.
+fn is_among_steps(blocks: [Block], run: [Line], at: Int, habits: Habits) -> Bool {
+  above = run[..at].find_last_where(it => it.is_numbered())
+  below = run[at + 1..].find_where(it => it.is_numbered()).map(it => at + 1 + it)
+  [above, below].any(found => {
+    other = found else return false
+
+    // If bullets part it from a line that's dressed too, they're the titles of two sections.
+    kind_after(run[min(at, other)].kind) == run[max(at, other)].kind
+      and ((at - other).abs() == 1 or not is_dressed(blocks[run[other].index], habits))
+  })
 }
 
 fn depths_in(run: [Line]) -> List<Int> {
-  last_number = run.find_last_where(line => line.is_numbered) else 0
+  last_number = run.find_last_where(line => line.is_numbered()) else 0
   var depths = List<Int>(), open_offsets = List<Int>()
   for at, line in run {
     // Dashes between two numbered steps belong to the first, even if they aren't pushed in.
-    is_between_steps = run[0].is_numbered and not line.is_numbered and at < last_number
+    is_between_steps = run[0].is_numbered() and not line.is_numbered() and at < last_number
     offset = line.offset + if is_between_steps { 1 } else { 0 }
     open_offsets.retain(open => open < offset)
     depths.push(open_offsets.size)

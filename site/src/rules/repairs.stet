@@ -10,8 +10,8 @@ pub type Intent = heading(FakeHeading) | item(depth: Indent) | quotation
 
 // What each block was meant to be, where that isn't what it is.
 pub fn intents(blocks: [Block]) -> List<Intent?> {
-  depths = lists.typed_depths(blocks)
   habits = headings.habits_of(blocks)
+  depths = lists.typed_depths(blocks, habits)
   List.filled_by(blocks.size, index => intent_at(blocks, index, depths[index], habits))
 }
 

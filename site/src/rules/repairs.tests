@@ -186,3 +186,13 @@ test "a bold line that's counted among steps stays an item" {
   expect mended_post("P / 1. Mix / - flour / <b>2. Wait / - an hour / 3. Eat / P")
     == "P / #1 Mix / .bullet flour / #2 Wait / .bullet an hour / #3 Eat / P"
 }
+
+test "a numbered title that's in doubt isn't made an item, and the next is still a heading" {
+  expect mended_post("We took / <b>1. Clothes / - socks / - hat / <b>2. Food / P")
+    == "We took / 1. Clothes / bullet socks / bullet hat / h2 2. Food / P"
+}
+
+test "a numbered line with only a bold phrase is an item" {
+  expect mended_post("- socks / - hat / <big>2. Pack <b>food</b> / P")
+    == "bullet socks / bullet hat / #2 Pack food / P"
+}
