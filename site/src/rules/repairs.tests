@@ -196,3 +196,9 @@ test "a numbered line with only a bold phrase is an item" {
   expect mended_post("- socks / - hat / <big>2. Pack <b>food</b> / P")
     == "bullet socks / bullet hat / #2 Pack food / P"
 }
+
+test "a bold typed list doesn't make a bold numbered title look ordinary" {
+  (socks, hat) = ("Take warm socks for the evenings.", "Take a hat for the boat.")
+  expect mended_post("P / <b>1. Clothes / <b>- {socks} / <b>- {hat}")
+    == "P / h2 1. Clothes / bullet {socks} / bullet {hat}"
+}
