@@ -87,3 +87,35 @@ test "titles are told from steps, whichever two lines are above or below them" {
     }
   }
 }
+
+fn offer_between(above: [Block], title: Str, below: [Block]) -> repairs.Intent? {
+  repairs.intents(above + blocks_of([title]) + below)[above.size]
+}
+
+test "a numbered title gets the same offer whether the list beside it is typed, real or absent" (
+  prose_dress: Dress,
+  title_dress: Dress,
+  item_dress: Dress,
+  has_full_stop: Bool,
+) {
+  prose = blocks_of(["{prose_dress.tag}We walked."])
+  ending = if has_full_stop { "." } else { "" }
+  title = "{title_dress.tag}7. {title_dress.word} {title_dress.word}{ending}"
+  alone = offer_between(prose, title, prose)
+  starts = [
+    ["- ", "- "],
+    ["1. ", "2. "],
+    ["<ul><li>", "<ul><li>"],
+    ["<ol><li>", "<ol start=2><li>"],
+  ]
+  for pair in starts {
+    list = pair.flat_map(start => blocks_of(["{item_dress.tag}{start}Take warm socks."]))
+    for offer in [
+      offer_between(prose + list, title, prose),
+      offer_between(prose, title, list + prose),
+    ] {
+      // A line that's no title by itself joins the list.
+      expect if alone is none { offer is some(:item(_)) } else { offer == alone }
+    }
+  }
+}
