@@ -24,25 +24,31 @@ pub data FakeHeading { rank: Int, cues: List<Cue> }
 pub type Habits { size: TextSize, is_bold: Bool, series: Map<Text, Int> }
 
 pub fn habits_of(blocks: [Block]) -> Habits {
-  prose = blocks.filter(block => block.kind == :paragraph and sentences.is_finished(block))
-  weight_of_all = prose.sum(block => block.letters.size)
-  size =
-    TextSize.all.first_where(it => weight(prose, style => style.size == it) * 2 > weight_of_all)
-
   var series = Map<Text, Int>()
   for block in blocks {
     if series_of(block) is some(word) { series.get_or_insert(word, 0) += 1 }
   }
 
-  Habits {
-    size: size else :normal,
-    is_bold: weight(prose, style => style.is_bold) * 2 > weight_of_all,
-    series,
-  }
+  Habits { ..look_of(blocks, _ => true), series }
 }
 
-fn weight(blocks: [Block], has: fn(post.Style) -> Bool) -> Int {
-  blocks.sum(block => if block.is_all(has) { block.letters.size } else { 0 })
+// Just the size and the boldness, going by the blocks whose indexes count.
+pub fn look_of(blocks: [Block], counts: fn(Int) -> Bool) -> Habits {
+  var prose = List<Int>()
+  for index, block in blocks {
+    if counts(index) and block.kind == :paragraph and sentences.is_finished(block) {
+      prose.push(index)
+    }
+  }
+
+  size = TextSize.all.first_where(it => is_mostly(blocks, prose, style => style.size == it))
+  is_bold = is_mostly(blocks, prose, style => style.is_bold)
+  Habits { size: size else :normal, is_bold, series: Map() }
+}
+
+fn is_mostly(blocks: [Block], indexes: [Int], has: fn(post.Style) -> Bool) -> Bool {
+  weight = indexes.sum(at => if blocks[at].is_all(has) { blocks[at].letters.size } else { 0 })
+  weight * 2 > indexes.sum(at => blocks[at].letters.size)
 }
 
 fn series_of(block: Block) -> Text? {

@@ -11,8 +11,19 @@ pub type Intent = heading(FakeHeading) | item(depth: Indent) | quotation
 // What each block was meant to be, where that isn't what it is.
 pub fn intents(blocks: [Block]) -> List<Intent?> {
   habits = headings.habits_of(blocks)
-  depths = lists.typed_depths(blocks, habits)
-  List.filled_by(blocks.size, index => intent_at(blocks, index, depths[index], habits))
+  outside_lists = habits_outside_lists(blocks)
+  depths = lists.typed_depths(blocks, outside_lists)
+  List.filled_by(blocks.size, index => {
+    is_marked = typed_marker(blocks[index].letters) is not none
+    intent_at(blocks, index, depths[index], if is_marked { outside_lists } else { habits })
+  })
+}
+
+// A numbered title is judged by these, so that a typed list sways its offer no more than a real
+// one does. Finding the lists takes some habits to start from, and an empty post's will do.
+fn habits_outside_lists(blocks: [Block]) -> Habits {
+  depths = lists.typed_depths(blocks, headings.habits_of([]))
+  headings.look_of(blocks, index => depths[index] is none)
 }
 
 fn intent_at(blocks: [Block], index: Int, depth: Indent?, habits: Habits) -> Intent? {
