@@ -202,3 +202,21 @@ test "a bold typed list doesn't make a bold numbered title look ordinary" {
   expect mended_post("P / <b>1. Clothes / <b>- {socks} / <b>- {hat}")
     == "P / h2 1. Clothes / bullet {socks} / bullet {hat}"
 }
+
+test "dashes under the last step belong to it" {
+  expect mended_post("P / 1. Mix / - flour / - salt / 2. Add / - water / - oil / P")
+    == "P / #1 Mix / .bullet flour / .bullet salt / #2 Add / .bullet water / .bullet oil / P"
+}
+
+test "dashes belong to a step that follows a bullet, or is pushed in further than they are" {
+  expect mended_post("- bowl / 1. Mix / - flour / 2. Bake")
+    == "bullet bowl / #1 Mix / .bullet flour / #2 Bake"
+  expect mended_post("  1. Mix / - flour /   2. Bake") == "#1 Mix / .bullet flour / #2 Bake"
+}
+
+test "a dash that lines up with an outer or a real bullet stays beside it" {
+  expect mended_post("- bread /    1. Mix /    2. Bake / - jam")
+    == "bullet bread / .#1 Mix / .#2 Bake / bullet jam"
+  expect mended_post("1. Mix / 2. Bake / <ul><li>bread / - jam")
+    == "#1 Mix / #2 Bake / bullet bread / bullet jam"
+}
