@@ -119,3 +119,19 @@ test "a numbered title gets the same offer whether the list beside it is typed, 
     }
   }
 }
+
+test "typed dashes are nested just when they come straight after a step" (rows: List<Row>) {
+  after = repairs.repair(post_of(rows), 0, rows.size)
+  for at, row in rows {
+    above = rows[..at].find_last_where(it => it is not :dash | :blank)
+    if row == :dash
+        and above is some(step)
+        and rows[step].number() is not none
+        and not should_be_title(rows, step) {
+      expect after[step].kind is :numbered(_)
+      expect after[at].kind == :bullet and after[at].indent == 1
+    } else {
+      expect after[at].indent == 0
+    }
+  }
+}
