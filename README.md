@@ -49,6 +49,9 @@ Nobody has compared the announcements with a real screen reader.
   the item just below has the number after. Blank lines between them don't matter, and nor do
   bullets, unless the other step is dressed as a heading too. **So a title "3. Cooling" straight
   after step 2 is still taken for a step.**
+- Typed dashes straight after a step belong to it, the last step included, unless they go back out to
+  line up with an item that the step is nested in. **So a separate list that follows the steps, with
+  no line of prose or heading between, can't be told apart,** and is nested too.
 - An offer can be turned down, but a link's flag stays until it's mended. Destinations are compared
   exactly as they're written. The words that count as vague are English.
 - Blank lines are spacing. They aren't exported, and don't end a list.

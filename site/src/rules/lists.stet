@@ -8,6 +8,9 @@ const spaces_in_indent = 4
 
 data Line { index: Int, kind: Kind, is_real: Bool, offset: Int }
 
+// An item that the next line could be nested in.
+data OpenItem { line: Line, depth: Int }
+
 fn Line.is_numbered(self) -> Bool { @kind is :numbered(_) }
 
 // For each block that's an item in all but name, gives how deeply it's nested.
@@ -85,16 +88,30 @@ fn is_among_steps(blocks: [Block], run: [Line], at: Int, habits: Habits) -> Bool
 }
 
 fn depths_in(run: [Line]) -> List<Int> {
-  last_number = run.find_last_where(line => line.is_numbered()) else 0
-  var depths = List<Int>(), open_offsets = List<Int>()
-  for at, line in run {
-    // Dashes between two numbered steps belong to the first, even if they aren't pushed in.
-    is_between_steps = run[0].is_numbered() and not line.is_numbered() and at < last_number
-    offset = line.offset + if is_between_steps { 1 } else { 0 }
-    open_offsets.retain(open => open < offset)
-    depths.push(open_offsets.size)
-    open_offsets.push(offset)
+  var depths = List<Int>(), open = List<OpenItem>()
+  for line in run {
+    var kept = count_outside(open, line)
+
+    // Typed dashes belong to the step above them, even if they aren't pushed in.
+    if line.kind == :bullet and not line.is_real and open.get(kept)?.line.is_numbered() == true {
+      kept += 1 + count_outside(open[kept + 1..], line)
+    }
+
+    open.truncate(kept)
+    depth = if line.is_real {
+      line.offset / spaces_in_indent
+    } else {
+      (open.last()?.depth else -1) + 1
+    }
+
+    depths.push(depth)
+    open.push(OpenItem { line, depth })
   }
 
   depths
+}
+
+// How many of the open items, from the outermost, a line is pushed in further than.
+fn count_outside(open: [OpenItem], line: Line) -> Int {
+  open.find_where(it => it.line.offset >= line.offset) else open.size
 }

@@ -220,3 +220,9 @@ test "a dash that lines up with an outer or a real bullet stays beside it" {
   expect mended_post("1. Mix / 2. Bake / <ul><li>bread / - jam")
     == "#1 Mix / #2 Bake / bullet bread / bullet jam"
 }
+
+test "dashes belong to a real step that has been indented" {
+  var blocks = blocks_of(["<ol><li>Mix", "- flour"])
+  blocks[0].indent = 1
+  expect described(repair(blocks, 0, 1)) == [".#1 Mix", "..bullet flour"]
+}
