@@ -68,3 +68,14 @@ test "a link with nothing better in its sentence can be typed over" {
   expect tab.attribute(css("#post [role=link]", text: "for rye"), "title") == "/rye"
   expect tab.count(css(".note")) == 0
 }
+
+test "a twin whose sentence adds nothing to it stays flagged, and can be typed over" {
+  tab = open_with(
+    "<p>Try <a href=/a>this recipe</a> for plum jam.<p>Or <a href=/b>this recipe</a>."
+  )
+  expect tab.texts(css(".note p")) == [
+    "“this recipe” also links to /b. Link these words instead:",
+    "“this recipe” also links to /a. Its sentence has no better words.",
+  ]
+  expect tab.texts(css(".note button")) == ["recipe for plum jam", "Type over it"]
+}

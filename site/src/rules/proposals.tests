@@ -68,3 +68,21 @@ test "taking any proposal clears the link's flag" (pieces: List<Piece>) {
     }
   }
 }
+
+test "a link isn't offered the words that it already has" {
+  (jam, other) = ("Try <a href=/a>this recipe</a> for plum jam.", "Or <a href=/b>this recipe</a>.")
+  expect proposed([jam, other]) == ["recipe for plum jam"]
+  expect proposed([other, jam]) == []
+}
+
+test "nor the same words in another case or order, or with a vague one joined on" {
+  expect proposed(["Jam of plum, or <a href=/a>plum jam</a>."]) == []
+  expect proposed(["The recipe-page is <a href=/a>this recipe</a>."]) == []
+  expect proposed(["Or <a href=/a>this C++ guide</a>."]) == []
+  expect proposed(["Rye is <a href=/a><img alt=rye></a>."]) == []
+}
+
+test "a bare address has no telling words, whatever it spells out" {
+  expect proposed(["Tide tables: <a href=/t>https://example.com/tide-tables</a>"])
+    == ["Tide tables"]
+}
