@@ -16,6 +16,13 @@ data Word { span: Span, text: Text, is_telling: Bool }
 // The best spans for `link`, best first. None of them sounds like a link in `all` that leads
 // somewhere else, so taking one doesn't raise another flag.
 pub fn propose(letters: [Letter], link: Link, all: [Link]) -> List<Proposal> {
+  // Every proposal gives the link a telling word that it didn't have.
+  claim every proposal in result {
+    any word in telling_words(letters, proposal.span) {
+      not telling_words(letters, link.span).has(word)
+    }
+  }
+
   if link.is_embedded { return [] }
   taken = all.filter(it => it.destination != link.destination).map(it => words.as_heard(it.text))
   hints = words.split(link.destination).filter(word => not words.is_weak(word))
@@ -31,6 +38,13 @@ pub fn propose(letters: [Letter], link: Link, all: [Link]) -> List<Proposal> {
   }
 
   chosen
+}
+
+// The words that aren't vague. A picture has those of its description, and an address has none.
+fn telling_words(letters: [Letter], span: Span) -> List<Text> {
+  written = words_in(letters, span).filter(it => it.is_telling).map(it => it.text)
+  described = letters[span.from..span.to].filter_map(it => it.embed?.description)
+  (written + described).flat_map(text => words.split(text)).filter(word => not words.is_weak(word))
 }
 
 fn span_of(phrase: [Word]) -> Span {

@@ -86,3 +86,33 @@ test "a bare address has no telling words, whatever it spells out" {
   expect proposed(["Tide tables: <a href=/t>https://example.com/tide-tables</a>"])
     == ["Tide tables"]
 }
+
+// `tells` has the telling words that a listener gets from each.
+table Phrase | source: Str               | tells: Str {
+  rye        | "rye"                     | "rye"
+  shouted    | "“RYE”"                   | "rye"
+  flour      | "flour"                   | "flour"
+  compound   | "rye-flour"               | "rye flour"
+  padded     | "rye-page"                | "rye"
+  language   | "C++"                     | "c"
+  joiner     | "of"                      | ""
+  vague      | "this"                    | ""
+  address    | "https://example.com/rye" | ""
+  picture    | "<img alt=rye>"           | "rye"
+}
+
+fn source_of(phrases: [Phrase]) -> Text { phrases.map(it => "{it.source}").join(" ") }
+
+fn told_by(phrases: [Phrase]) -> List<Text> { phrases.flat_map(it => words.split(it.tells)) }
+
+test "every proposal adds a telling word, and there's one if the sentence has any to add" (
+  before: List<Phrase>,
+  linked: (Phrase, Phrase),
+  after: List<Phrase>,
+) {
+  link = [linked.0, linked.1]
+  found = proposed(["{source_of(before)} <a href=/a>{source_of(link)}</a> {source_of(after)}"])
+  lacking = told_by(before + after).filter(word => not told_by(link).has(word))
+  expect found.is_empty() == lacking.is_empty()
+  for text in found { expect words.split(text).any(word => lacking.has(word)) }
+}
