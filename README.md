@@ -29,6 +29,7 @@ stet release        # writes the site to site/dist
 | Links with identical text and different destinations are always flagged. | Both links are flagged, wherever they are in the editable text. | Links inside a table, ignoring case and punctuation, and drawing the flags. |
 | A bold phrase inside a sentence is never made a heading. | No repair splits a line, or makes a heading of one that mixes bold and plain words, or of one that's found to be in the middle of a sentence. | Finding that a sentence runs on across a line break. That goes by punctuation and capitals, so it can be wrong. |
 | A link only moves within its sentence. | Moving it changes no word and no other link, loses or adds no destination, and stays in the sentence that was found. | Finding where sentences end, which links are vague, and which words to propose. |
+| Every proposal gives the link a telling word that it didn't have. | Of the telling words that are found in each proposal, at least one isn't among those found in the link. | Finding the telling words, and that anything is proposed at all. |
 
 That the right repairs are offered at all is only tested, as are the announcements, editing and
 saving. The claims are in site/src/rules/. Input methods are tested as a function, and were tried
@@ -54,6 +55,9 @@ Nobody has compared the announcements with a real screen reader.
   no line of prose or heading between, can't be told apart,** and is nested too.
 - An offer can be turned down, but a link's flag stays until it's mended. Destinations are compared
   exactly as they're written. The words that count as vague are English.
+- A telling word is one that isn't vague, whatever its case or the punctuation round it. A linked
+  picture has those of its description, a bare address has none, and a plural is another word. If the
+  sentence has none to add, the note says so, and offers to type over the link.
 - Blank lines are spacing. They aren't exported, and don't end a list.
 - Pictures, tables, code and embedded media show as labels, and are exported just as they came, so
   the export isn't a sanitizer. Colors, fonts, alignment, comments, scripts, hidden text and a

@@ -27,13 +27,16 @@ pub fn propose(letters: [Letter], link: Link, all: [Link]) -> List<Proposal> {
   taken = all.filter(it => it.destination != link.destination).map(it => words.as_heard(it.text))
   hints = words.split(link.destination).filter(word => not words.is_weak(word))
   sentence = words_in(letters, sentences.around(letters, link.span.from))
+  had = telling_words(letters, link.span)
 
   var chosen = List<Proposal>()
   scored = phrases_in(letters, sentence).map(it => (score(it, link.span, hints), span_of(it)))
   for (_, span) in scored.sorted_by(it => -it.0) {
     text = links.wording(letters[span.from..span.to])
     if taken.has(words.as_heard(text)) or not can_move(letters, link.span, span) { continue }
-    if not chosen.any(it => it.span.overlaps(span)) { chosen.push(Proposal { span, text }) }
+    if chosen.any(it => it.span.overlaps(span)) { continue }
+    if telling_words(letters, span).all(word => had.has(word)) { continue }
+    chosen.push(Proposal { span, text })
     if chosen.size == most_proposals { break }
   }
 

@@ -112,7 +112,10 @@ test "every proposal adds a telling word, and there's one if the sentence has an
 ) {
   link = [linked.0, linked.1]
   found = proposed(["{source_of(before)} <a href=/a>{source_of(link)}</a> {source_of(after)}"])
-  lacking = told_by(before + after).filter(word => not told_by(link).has(word))
+
+  // A link is never moved on to a picture.
+  written = (before + after).filter(it => it != :picture)
+  lacking = told_by(written).filter(word => not told_by(link).has(word))
   expect found.is_empty() == lacking.is_empty()
   for text in found { expect words.split(text).any(word => lacking.has(word)) }
 }
