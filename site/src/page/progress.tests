@@ -30,3 +30,17 @@ test "a repair that was turned down is left out of Repair all, until it's review
   tab.click("Review 1 left")
   expect tab.texts(css(".offered")) == ["Method"]
 }
+
+test "numbered titles all become headings, and the last step keeps its dashes" {
+  tab = open_with("""
+    <p><b>1. Clothes</b><p>- socks<p>- hat
+    <p><b>2. Food</b><p>1. Mix<p>- flour<p>2. Add<p>- water<p>- oil
+    """)
+  expect tab.texts(css(".note .accept"))
+    == ["Make a heading", "Make a list", "Make a heading", "Make a list"]
+  tab.click("Repair all")
+  expect tab.texts(css("#post h2")) == ["1. Clothes", "2. Food"]
+  expect tab.texts(css("#post .item")) == ["socks", "hat", "Mix", "flour", "Add", "water", "oil"]
+  expect tab.texts(css(".tally dd"))[..2] == ["2", "2"]
+  expect tab.is_visible("Nothing left to mend")
+}
