@@ -8,12 +8,22 @@ import ./draft { Draft }
 import ./selection { Point, Selection, across, caret }
 
 pub fn repair(edit draft: Draft, first: Int, last: Int) {
+  // The post changes only by the proved repair, so its claims hold of the draft too.
+  claim draft.blocks == repairs.repair(old draft.blocks, first, last)
+  claim draft.title == old draft.title
+
   draft.blocks = repairs.repair(draft.blocks, first, last)
   draft.select(caret(first, draft.blocks[first].letters.size))
   draft.held_pen = none
 }
 
 pub fn leave_alone(edit draft: Draft, offer: Offer) {
+  claim draft.blocks.size == old draft.blocks.size
+  claim every i, before in old draft.blocks {
+    is_left_alone = before.is_left_alone or offer.first <= i <= offer.last
+    draft.blocks[i] == Block { ..before, is_left_alone }
+  }
+
   for edit block in draft.blocks[offer.first..=offer.last] { block.is_left_alone = true }
   draft.select(caret(offer.first, draft.blocks[offer.first].letters.size))
 }
@@ -33,6 +43,15 @@ fn reconsidered(blocks: [Block]) -> List<Block> {
 }
 
 pub fn move_link(edit draft: Draft, link: Link, to: Span) {
+  claim draft.blocks.size == old draft.blocks.size
+  claim every i, before in old draft.blocks {
+    if i == link.block {
+      draft.blocks[i] == Block { ..before, letters: moves.move(before.letters, link.span, to) }
+    } else {
+      draft.blocks[i] == before
+    }
+  }
+
   edit block = draft.blocks[link.block]
   block.letters = moves.move(block.letters, link.span, to)
   draft.select(caret(link.block, to.to))
@@ -55,6 +74,10 @@ pub fn can_accept_at(finding: Finding, cursor: Point) -> Bool {
 
 // A link goes to the first of its proposals.
 pub fn accept(edit draft: Draft, finding: Finding) {
+  claim if finding is :offer(offer) {
+    draft.blocks == repairs.repair(old draft.blocks, offer.first, offer.last)
+  }
+
   match finding {
     :offer(offer) => repair(edit draft, offer.first, offer.last)
     :flag(flag) => move_link(edit draft, flag.checked.link, flag.proposals[0].span)

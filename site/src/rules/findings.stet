@@ -23,7 +23,30 @@ pub fn in_order(offers: [Offer], flags: [LinkFlag]) -> List<Finding> {
   all.sorted_by(finding => finding.block())
 }
 
+// Whether an offer names the right repair for each written block that it covers.
+spec fn is_true_of(offer: Offer, blocks: [Block], meant: [Intent?]) -> Bool {
+  0 <= offer.first <= offer.last < blocks.size
+    and meant.size == blocks.size
+    and meant[offer.first] == offer.intent
+    and every i in offer.first..=offer.last {
+      if meant[i] is some(intent) {
+        is_same_sort(offer.intent, intent)
+      } else {
+        blocks[i].is_blank()
+      }
+    }
+}
+
+spec fn is_same_sort(a: Intent, b: Intent) -> Bool { a == b or a is :item(_) and b is :item(_) }
+
 pub fn offers_in(blocks: [Block]) -> List<Offer> {
+  claim every offer in result { is_true_of(offer, blocks, repairs.intents(blocks)) }
+
+  // No repair is left without an offer.
+  claim every i, meant in repairs.intents(blocks) {
+    meant is none or any offer in result { offer.first <= i <= offer.last }
+  }
+
   var offers = List<Offer>()
   for index, meant in repairs.intents(blocks) {
     intent = meant else continue
@@ -38,6 +61,21 @@ pub fn offers_in(blocks: [Block]) -> List<Offer> {
   }
 
   offers
+}
+
+// Taking an offer makes the heading, list or quotation that it names, of all its written lines.
+pub proof fn offers_are_kept(blocks: [Block], offer: Offer) {
+  require offers_in(blocks).has(offer)
+
+  claim if repairs.repair(blocks, offer.first, offer.last) returns after {
+    repairs.is_made(after[offer.first], offer.intent) and every i in offer.first..=offer.last {
+      blocks[i].is_blank() or match offer.intent {
+        :heading(_) => after[i].kind is :heading(_)
+        :item(_) => after[i].kind is :bullet | :numbered(_)
+        :quotation => after[i].kind == :quote
+      }
+    }
+  }
 }
 
 table go_together(above: Intent, below: Intent) -> Bool {

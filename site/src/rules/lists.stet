@@ -13,8 +13,21 @@ data OpenItem { line: Line, depth: Int }
 
 fn Line.is_numbered(self) -> Bool { @kind is :numbered(_) }
 
+pub spec fn has_item_marker(block: Block) -> Bool {
+  typed_marker(block.letters) is some(marker) and marker.kind is :bullet | :numbered(_)
+}
+
+spec fn are_items(run: [Line], blocks: [Block]) -> Bool {
+  every line in run {
+    0 <= line.index < blocks.size and (line.is_real or has_item_marker(blocks[line.index]))
+  }
+}
+
 // For each block that's an item in all but name, gives how deeply it's nested.
 pub fn typed_depths(blocks: [Block], habits: Habits) -> List<Indent?> {
+  claim result.size == blocks.size
+  claim every i in 0..blocks.size { result[i] is none or has_item_marker(blocks[i]) }
+
   var depths = List<Indent?>.filled(blocks.size, none)
   for run in runs_of_items(blocks).flat_map(it => split_at_titles(blocks, it, habits)) {
     // One dash is more likely a signature or an aside.
@@ -29,6 +42,8 @@ pub fn typed_depths(blocks: [Block], habits: Habits) -> List<Indent?> {
 
 // Real items count too, so that a line typed on to the end of a real list can join it.
 fn runs_of_items(blocks: [Block]) -> List<List<Line>> {
+  claim every found in result { are_items(found, blocks) }
+
   var runs = List<List<Line>>(), run = List<Line>()
   for index, block in blocks {
     if as_item(block, index) is some(line) {
@@ -62,6 +77,10 @@ fn as_item(block: Block, index: Int) -> Line? {
 
 // A title such as a bold "2. Food" begins as an item does, but it ends the list above it.
 fn split_at_titles(blocks: [Block], run: [Line], habits: Habits) -> List<List<Line>> {
+  claim if are_items(run, blocks) {
+    every found in result { are_items(found, blocks) }
+  }
+
   var lists = List<List<Line>>(), list = List<Line>()
   for at, line in run {
     is_title = line.is_numbered()

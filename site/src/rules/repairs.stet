@@ -10,6 +10,11 @@ pub type Intent = heading(FakeHeading) | item(depth: Indent) | quotation
 
 // What each block was meant to be, where that isn't what it is.
 pub fn intents(blocks: [Block]) -> List<Intent?> {
+  claim result.size == blocks.size
+  claim every i in 0..blocks.size {
+    if result[i] is some(intent) { can_become(blocks[i], intent) }
+  }
+
   habits = headings.habits_of(blocks)
   outside_lists = habits_outside_lists(blocks)
   depths = lists.typed_depths(blocks, outside_lists)
@@ -31,6 +36,23 @@ fn intent_at(blocks: [Block], index: Int, depth: Indent?, habits: Habits) -> Int
   if depth is some(known) { return :item(known) }
   if headings.fake_heading(blocks, index, habits) is some(fake) { return :heading(fake) }
   if quotations.is_fake_quotation(blocks, index) { :quotation } else { none }
+}
+
+// Only a written paragraph is offered a repair, and only one with a typed marker can be an item.
+spec fn can_become(block: Block, intent: Intent) -> Bool {
+  block.kind == :paragraph
+    and not block.is_blank()
+    and not block.is_left_alone
+    and if intent is :item(_) { lists.has_item_marker(block) }
+}
+
+// Whether a block is the real thing that was offered. A blank one wouldn't be published.
+pub spec fn is_made(block: Block, intent: Intent) -> Bool {
+  not block.is_blank() and match intent {
+    :heading(fake) => block.kind == :heading(fake.rank) and block.indent == 0
+    :item(depth) => block.kind is :bullet | :numbered(_) and block.indent == depth
+    :quotation => block.kind == :quote and block.indent == 0
+  }
 }
 
 // `after` has every character, link and picture of `before`, in order. All that it may lack is a
@@ -69,6 +91,15 @@ pub fn repair(blocks: [Block], first: Int, last: Int) -> List<Block> {
     if i < first or i > last or blocks[i].is_left_alone { identical(result[i], blocks[i]) }
   }
 
+  // Each repair that's on offer is made, and no other.
+  claim every i, offered in intents(blocks) {
+    if first <= i <= last and offered is some(intent) {
+      is_made(result[i], intent)
+    } else {
+      identical(result[i], blocks[i])
+    }
+  }
+
   // A bold phrase inside a sentence is never made a heading.
   claim every i in 0..blocks.size {
     if result[i].kind is :heading(_) and blocks[i].kind is not :heading(_) {
@@ -88,6 +119,7 @@ pub fn repair(blocks: [Block], first: Int, last: Int) -> List<Block> {
 
 fn repaired(block: Block, intent: Intent) -> Block {
   claim says_the_same(block, result)
+  claim if can_become(block, intent) { is_made(result, intent) }
 
   match intent {
     :heading(fake) => as_heading(block, fake.rank)
