@@ -1,12 +1,29 @@
 // What the toolbar does to a draft.
 import ../rules/links
 import ../rules/outline
-import ../rules/post { Kind, Letter, Style, max_indent }
-import ../rules/repairs
+import ../rules/post { Block, Kind, Letter, Style, max_indent }
+import ../rules/repairs { differ_only_in_style }
 import ./draft { Draft }
 import ./selection { Selection, across }
 
 pub type Emphasis = bold | italic | underline
+
+// Every line has the same characters, links and pictures, and the same anchors for links to lead
+// to.
+spec fn say_the_same(before: [Block], after: [Block]) -> Bool {
+  before.size == after.size and every i in 0..before.size {
+    differ_only_in_style(before[i].letters, after[i].letters)
+      and before[i].anchors == after[i].anchors
+  }
+}
+
+// A selection that stops at the very start of a line, as a triple click's does, leaves it out.
+spec fn covers(selection: Selection, line: Int) -> Bool {
+  (start, end) = (selection.start(), selection.end())
+  line == start.block
+    or start.block < line < end.block
+    or line == end.block and (start.offset > 0 or end.offset > 0)
+}
 
 fn has(style: Style, emphasis: Emphasis) -> Bool {
   match emphasis {
@@ -22,6 +39,8 @@ pub fn is_on(draft: Draft, emphasis: Emphasis) -> Bool {
 }
 
 pub fn toggle(edit draft: Draft, emphasis: Emphasis) {
+  claim say_the_same(old draft.blocks, draft.blocks)
+
   turns_on = not is_on(draft, emphasis)
   restyle(edit draft, style => match emphasis {
     :bold => style.is_bold = turns_on
@@ -63,19 +82,42 @@ pub fn set_link(edit draft: Draft, destination: Text?) {
 }
 
 fn selected_lines(draft: Draft) -> (Int, Int) {
+  claim every line: Int {
+    (result.0 <= line <= result.1) == covers(draft.selection, line)
+  }
+
   selection = draft.selection.trimmed(draft.blocks)
   (selection.start().block, selection.end().block)
 }
 
 pub fn set_heading(edit draft: Draft, level: Int) {
+  claim say_the_same(old draft.blocks, draft.blocks)
+  claim every i, before in old draft.blocks {
+    if covers(old draft.selection, i) {
+      draft.blocks[i].kind is :heading(_)
+    } else {
+      draft.blocks[i] == before
+    }
+  }
+
   (first, last) = selected_lines(draft)
   for index in first..=last {
+    invariant every i, before in old draft.blocks {
+      if first <= i < index {
+        draft.blocks[i].kind is :heading(_)
+      } else {
+        draft.blocks[i] == before
+      }
+    }
+
     rank = outline.rank_for(draft.blocks, index, level)
     draft.blocks[index] = repairs.as_heading(draft.blocks[index], rank)
   }
 }
 
 pub fn set_kind(edit draft: Draft, kind: Kind) {
+  claim say_the_same(old draft.blocks, draft.blocks)
+
   (first, last) = selected_lines(draft)
   for edit block in draft.blocks[first..=last] {
     if not (block.kind.is_item() and kind.is_item()) { block.indent = 0 }
@@ -86,6 +128,8 @@ pub fn set_kind(edit draft: Draft, kind: Kind) {
 }
 
 pub fn indent(edit draft: Draft, steps: Int) {
+  claim say_the_same(old draft.blocks, draft.blocks)
+
   (first, last) = selected_lines(draft)
   for edit block in draft.blocks[first..=last] {
     wanted = block.indent + steps

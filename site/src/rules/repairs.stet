@@ -68,7 +68,7 @@ spec fn says_the_same(before: Block, after: Block) -> Bool {
     }
 }
 
-spec fn differ_only_in_style(a: [Letter], b: [Letter]) -> Bool {
+pub spec fn differ_only_in_style(a: [Letter], b: [Letter]) -> Bool {
   a.size == b.size and every i in 0..a.size {
     a[i].char == b[i].char and a[i].link == b[i].link and a[i].embed == b[i].embed
   }
