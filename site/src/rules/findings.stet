@@ -19,6 +19,9 @@ pub fn Finding.block(self) -> Int {
 }
 
 pub fn in_order(offers: [Offer], flags: [LinkFlag]) -> List<Finding> {
+  claim every offer in offers { result.has(:offer(offer)) }
+  claim every flag in flags { result.has(:flag(flag)) }
+
   all = offers.map(offer => Finding.offer(offer)) + flags.map(flag => Finding.flag(flag))
   all.sorted_by(finding => finding.block())
 }

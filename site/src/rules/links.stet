@@ -15,6 +15,8 @@ pub fn CheckedLink.is_flagged(self) -> Bool { @is_vague or @rival is not none }
 pub fn wording(letters: [Letter]) -> Text { letters.map(sound_of).join("") }
 
 fn sound_of(letter: Letter) -> Text {
+  claim if letter.embed is none { utf8_chars(result) == [Int(u32(letter.char))] }
+
   if letter.embed is some(embed) { embed.description } else { Text.from_chars([letter.char]) }
 }
 
@@ -32,35 +34,30 @@ spec fn is_link(letters: [Letter], span: Span) -> Bool {
     and (to == letters.size or letters[to].link != letters[from].link)
 }
 
-spec fn describes(link: Link, letters: [Letter], block: Int, span: Span) -> Bool {
-  link.block == block
-    and link.span == span
-    and link.text == text_at(letters, span)
-    and link.destination == letters[span.from].link
+// Whether a link is one of those inside a table or the like.
+spec fn is_inside(link: Link, letters: [Letter]) -> Bool {
+  letters.get(link.span.from)?.embed is some(embed)
+    and link.span.to == link.span.from + 1
+    and any it in embed.links { it.text == link.text and it.destination == link.destination }
 }
 
-spec fn misses_none(found: [Link], letters: [Letter], block: Int) -> Bool {
-  every span: Span {
-    if is_link(letters, span) {
-      any link in found { describes(link, letters, block, span) }
-    }
-  }
+// Whether a line really has this link, in its own words or in a table.
+spec fn has_link(letters: [Letter], link: Link) -> Bool {
+  if link.is_embedded { return is_inside(link, letters) }
+  is_link(letters, link.span)
+    and link.text == text_at(letters, link.span)
+    and link.destination == letters[link.span.from].link
 }
 
-// Two links with identical text and different destinations.
-spec fn are_twins(these: [Letter], a: Span, those: [Letter], b: Span) -> Bool {
-  is_link(these, a)
-    and is_link(those, b)
-    and text_at(these, a) == text_at(those, b)
-    and these[a.from].link != those[b.from].link
+spec fn is_in_post(link: Link, blocks: [Block]) -> Bool {
+  0 <= link.block < blocks.size and has_link(blocks[link.block].letters, link)
 }
 
 fn link_starting_at(letters: [Letter], block: Int, from: Int) -> Link? {
   require 0 <= from < letters.size
-  claim every span: Span {
-    if span.from == from and is_link(letters, span) {
-      result is some(link) and describes(link, letters, block, span)
-    }
+  claim every link: Link {
+    starts_here = link.block == block and link.span.from == from and not link.is_embedded
+    (result == link) == (starts_here and has_link(letters, link))
   }
 
   destination = try letters[from].link
@@ -78,14 +75,14 @@ fn links_inside(embed: Embed, block: Int, at: Int) -> List<Link> {
 }
 
 pub fn links_of(letters: [Letter], block: Int) -> List<Link> {
-  claim misses_none(result, letters, block)
+  claim every link: Link {
+    result.has(link) == (link.block == block and has_link(letters, link))
+  }
 
   var found = List<Link>()
   for at in 0..letters.size {
-    invariant every span: Span {
-      if span.from < at and is_link(letters, span) {
-        any link in found { describes(link, letters, block, span) }
-      }
+    invariant every link: Link {
+      found.has(link) == (link.block == block and link.span.from < at and has_link(letters, link))
     }
 
     if link_starting_at(letters, block, at) is some(link) { found.push(link) }
@@ -96,24 +93,35 @@ pub fn links_of(letters: [Letter], block: Int) -> List<Link> {
 }
 
 fn all_links(blocks: [Block]) -> List<Link> {
-  claim every i in 0..blocks.size { misses_none(result, blocks[i].letters, i) }
+  claim every link: Link { result.has(link) == is_in_post(link, blocks) }
 
   var found = List<Link>()
   for index, block in blocks { found.append(links_of(block.letters, index)) }
   found
 }
 
+spec fn sound_like_twins(a: Link, b: Link) -> Bool {
+  words.as_heard(a.text) == words.as_heard(b.text) and a.destination != b.destination
+}
+
 // Every link in the post, in order.
 pub fn check(blocks: [Block]) -> List<CheckedLink> {
   // Links with identical text and different destinations are always flagged.
-  claim every i in 0..blocks.size {
-    every j in 0..blocks.size {
-      every a: Span, b: Span {
-        if are_twins(blocks[i].letters, a, blocks[j].letters, b) {
-          any it in result { it.link.block == i and it.link.span == a and it.is_flagged() }
-        }
-      }
+  claim every a: Link, b: Link {
+    if is_in_post(a, blocks)
+        and is_in_post(b, blocks)
+        and a.text == b.text
+        and a.destination != b.destination {
+      any it in result { it.link == a and it.is_flagged() }
     }
+  }
+
+  // No link is made up, and one is only said to have a twin if another really sounds the same.
+  claim every it in result {
+    is_in_post(it.link, blocks)
+      and if it.rival is not none {
+        any other in result { sound_like_twins(other.link, it.link) }
+      }
   }
 
   compare(all_links(blocks))
@@ -122,10 +130,7 @@ pub fn check(blocks: [Block]) -> List<CheckedLink> {
 fn compare(links: [Link]) -> List<CheckedLink> {
   claim result.size == links.size and every i in 0..links.size { result[i].link == links[i] }
   claim every i in 0..links.size {
-    (result[i].rival is not none) == any other in links {
-      words.as_heard(other.text) == words.as_heard(links[i].text)
-        and other.destination != links[i].destination
-    }
+    (result[i].rival is not none) == any other in links { sound_like_twins(other, links[i]) }
   }
 
   heard = links.map(link => (words.as_heard(link.text), link))
