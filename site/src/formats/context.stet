@@ -35,7 +35,20 @@ pub fn Context.inside(self, tag: Tag, sheet: StyleSheet, body_pixels: F64) -> Co
   inner
 }
 
-pub fn css_of(tag: Tag, sheet: StyleSheet) -> appearance.Style {
+pub table is_block_tag(name: Str) -> Bool {
+  "p" or "div" or "blockquote" or "ul" or "ol" or "li" or "dl" or "dt" or "dd" => true
+  "h1" or "h2" or "h3" or "h4" or "h5" or "h6" or "figure" or "figcaption" => true
+  "section" or "article" or "header" or "footer" or "aside" or "main" or "nav" => true
+  "center" or "address" or "details" or "summary" or "tr" or "td" or "th" => true
+  else => false
+}
+
+pub fn is_unseen(tag: Tag, sheet: StyleSheet) -> Bool {
+  tag.name is "script" | "title" | "template" | "noscript"
+    or css_of(tag, sheet).is_displayed is some(false)
+}
+
+fn css_of(tag: Tag, sheet: StyleSheet) -> appearance.Style {
   from_sheet = sheet.style_for(tag.name, tag.get("class") else "")
   appearance.read_style(tag.get("style") else "", tag.get("hidden"), from_sheet: from_sheet)
 }

@@ -1,5 +1,7 @@
 // Lifts pictures, tables and the like out of HTML, so that they can be put back untouched.
 import html { Tag, Tokenizer }
+import html/appearance { StyleSheet }
+import ./context { is_block_tag, is_unseen }
 import ../rules/post { Embed, EmbeddedLink, EmbedKind }
 
 pub table kind_of(tag: Str) -> EmbedKind? {
@@ -27,19 +29,35 @@ pub fn is_empty_element(tag: Tag) -> Bool {
   html.is_void(tag.name) or tag.is_self_closing and (tag.foreign or tag.name is "svg" | "math")
 }
 
-pub fn read(kind: EmbedKind, tag: Tag, source: Str) -> Embed {
-  var text = "", links = List<EmbeddedLink>(), is_in_link = false
-  for token in html.tokens(source) {
-    words = match token {
+// A link's words are read as they would be outside the embed, or its twin there would be missed.
+pub fn read(kind: EmbedKind, tag: Tag, source: Str, sheet: StyleSheet) -> Embed {
+  var text = "", links = List<EmbeddedLink>(), is_in_link = false, tokens = html.tokenizer(source)
+  loop {
+    start = tokens.position
+    token = tokens.next() else break
+    if token is :end("a") or token is :start(inner) and inner.name is "a" | "tr" | "td" | "th" {
+      is_in_link = false
+    }
+
+    is_in_text_link = is_in_link and kind != :picture
+    words: Text = match token {
       :text(piece) => piece
+      :start(inner) if is_in_text_link and (inner.name == "style" or is_unseen(inner, sheet)) => {
+        skip_element(edit tokens, inner)
+        continue
+      }
+      :start(inner) if is_in_text_link and kind_of(inner.name) == :picture => {
+        skip_element(edit tokens, inner)
+        read(:picture, inner, source[start..tokens.position], sheet).description
+      }
       :start(inner) if inner.name == "img" => inner.get("alt") else ""
-      :start(inner) if inner.name is "td" | "th" | "br" | "p" => " "
+      :start(inner) if inner.name == "br" or is_block_tag(inner.name) => " "
+      :end(name) if is_block_tag(name) => " "
       else => ""
     }
 
     text.add(words)
     if is_in_link and edit links.last() is some(link) { link.text.add(words) }
-    if token is :end("a") { is_in_link = false }
     if token is :start(inner) and inner.name == "a" and inner.get("href") is some(destination) {
       links.push(EmbeddedLink { text: "", destination })
       is_in_link = true

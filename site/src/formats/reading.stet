@@ -2,7 +2,7 @@
 // did by eye, since that's the evidence for what she meant.
 import html { Tag }
 import html/appearance { StyleSheet }
-import ./context { Context, css_of, number_in }
+import ./context { Context, is_block_tag, is_unseen, number_in }
 import ./embeds
 import ./font_size
 import ../rules/post { Block, Embed, Kind, Letter, Post, Run, embed_char, max_indent }
@@ -59,23 +59,15 @@ type Reader {
   letters_by_tenth_pixel: Map<Int, Int> = Map(),
 }
 
-table is_block_tag(name: Str) -> Bool {
-  "p" or "div" or "blockquote" or "ul" or "ol" or "li" or "dl" or "dt" or "dd" => true
-  "h1" or "h2" or "h3" or "h4" or "h5" or "h6" or "figure" or "figcaption" => true
-  "section" or "article" or "header" or "footer" or "aside" or "main" or "nav" => true
-  "center" or "address" or "details" or "summary" or "tr" or "td" or "th" => true
-  else => false
-}
-
 fn read_all(source: Str, body_pixels: F64) -> Reader {
   var reader = Reader { body_pixels }, tokens = html.tokenizer(source)
   loop {
     start = tokens.position
     match tokens.next() else break {
-      :start(tag) if reader.is_unseen(tag) => embeds.skip_element(edit tokens, tag)
+      :start(tag) if is_unseen(tag, reader.sheet) => embeds.skip_element(edit tokens, tag)
       :start(tag) => if embeds.kind_of(tag.name) is some(kind) {
         embeds.skip_element(edit tokens, tag)
-        reader.add_embed(embeds.read(kind, tag, source[start..tokens.position]))
+        reader.add_embed(embeds.read(kind, tag, source[start..tokens.position], reader.sheet))
       } else {
         reader.open_element(tag)
       }
@@ -98,11 +90,6 @@ fn Reader.commonest_pixels(self) -> F64 {
 }
 
 fn Reader.here(self) -> Context { @open.last() else Context {} }
-
-fn Reader.is_unseen(self, tag: Tag) -> Bool {
-  tag.name is "script" | "title" | "template" | "noscript"
-    or css_of(tag, @sheet).is_displayed is some(false)
-}
 
 fn Reader.open_element(edit self, tag: Tag) {
   if tag.name == "br" { return @break_line() }

@@ -31,3 +31,41 @@ test "twins are found side by side, and inside a table" {
   expect rivals(["<a href=/a>rye</a><a href=/b>rye</a>"]) == ["/b", "/a"]
   expect rivals(["<a href=/a>rye</a>", "<table><td><a href=/b>rye</a></table>"]) == ["/b", "/a"]
 }
+
+test "twins are found within one table, and in two" {
+  expect rivals(["<table><td><a href=/a>rye</a><td><a href=/b>rye</a></table>"]) == ["/b", "/a"]
+  expect rivals(["<table><td><a href=/a>rye</a></table>", "<pre><a href=/b>rye</a></pre>"])
+    == ["/b", "/a"]
+}
+
+test "a link that's left open ends with its cell" {
+  cells = each("<td>spelt", "</td><th>spelt", "<tr><td>spelt")
+  expect rivals(["<a href=/a>rye</a>", "<table><td><a href=/b>rye{cells}</table>"]) == ["/b", "/a"]
+}
+
+test "the lines of a link in a table don't run together" {
+  grid = "<table><td><a href=/b><h3>Dark</h3>rye</a></table>"
+  expect rivals(["<a href=/a>dark rye</a>", grid]) == ["/b", "/a"]
+}
+
+// What a link can be made of.
+table Piece      | source: Str {
+  word           | "rye"
+  space          | " "
+  entity         | "caf&eacute;&nbsp;"
+  bold           | "<b>dark</b>"
+  picture        | "<img alt='A loaf'>"
+  titled_picture | "<img title=Oven>"
+  icon           | "<svg aria-label=Home><path/></svg>"
+  titled_icon    | "<svg><title>Print</title></svg>"
+  hidden         | "<span hidden>sale</span>"
+  script         | "<script>track()</script>"
+  style          | "<style>b \{ color: red }</style>"
+  comment        | "<!-- more -->"
+}
+
+test "a link in a table sounds as it would outside one" (pieces: List<Piece>) {
+  inside = pieces.map(piece => "{piece.source}").join("")
+  grid = "<table><td>Buy <a href=/b>{inside} bread</a> now</table>"
+  expect rivals(["<a href=/a>{inside} bread</a>", grid]) == ["/b", "/a"]
+}
