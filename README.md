@@ -43,8 +43,9 @@ Nobody has compared the announcements with a real screen reader.
 - A typed bullet or number is formatting, and quotation marks are wording, so those stay.
 - The title is level 1. Levels are worked out from how prominent the headings are, so real headings
   that skip are closed up too, and repairing one heading can change the level of those after it.
-- A doubtful line isn't offered as a heading, such as one after a paragraph with no full stop. The
-  toolbar can make any whole line one.
+- A doubtful line isn't offered as a heading, such as one after a paragraph that has no full stop or
+  stops on "Mr.". Nor are the lines under it that are bold and the same size, up to eight in all, as
+  they may be one phrase that was wrapped. The toolbar can make any whole line a heading.
 - A numbered line that's dressed as a heading, such as a bold "2. Food", is a title. It ends the list
   above it, keeps its number as wording, and gets the offer that it would with no list beside it.
   For a doubtful line, or the post's last, that's none.

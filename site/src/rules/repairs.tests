@@ -130,6 +130,24 @@ test "nor is one that a line break has left on a line of its own" {
   expect is_untouched(["And the winner is:", "<b>Marriage’s Mill</b>", prose])
 }
 
+test "nor is the second line of a bold phrase that was wrapped" {
+  expect is_untouched(["I bought it from", "<b>Marriage’s", "<b>Flour Mill", "Chelmsford, in May."])
+  expect is_untouched(["I bought it from", "<b>Marriage’s", "", "<b>Flour", "<b>Mill", "Essex."])
+  expect is_untouched(["<b>Strong flour,", "<b>Maldon salt and", "Essex water are all you need."])
+}
+
+test "nor is one after an abbreviation, or before the rest of its sentence in any form" {
+  expect is_untouched(["I bought it from Mr.", "<b>Sam Marriage", "Junior, last week."])
+  rest = each("“sells the best”, they say.", "’s flour is best.", "?", "!", ", in Essex, is best.")
+  expect is_untouched([prose, "<b>Marriage’s Mill", rest])
+}
+
+test "a heading can still follow another, or a sentence that ends in one letter" {
+  expect mended([prose, "<b>Dough", "<b>Mixing", prose])[1..3] == ["h2 Dough", "h2 Mixing"]
+  expect mended(["No full stop", "<big><b>Dough", "<b>Mixing", prose])[2] == "h2 Mixing"
+  expect mended(["It has vitamin B.", "<b>Mixing", "“Gently,” she said."])[1] == "h2 Mixing"
+}
+
 test "a link at the end of a paragraph doesn't run on into the heading below" {
   expect mended(["It rained. <a href=/a>Read more</a>", "<b>Iona</b>", prose])[1] == "h2 Iona"
 }

@@ -1,31 +1,61 @@
 // Where sentences begin and end, both inside a line and from one line to the next.
 import unicode
-import ./characters { closes_quote, ends_sentence, is_dash, is_in_word, is_space }
+import ./characters { closes_quote, ends_sentence, is_dash, is_in_word, is_space, opens_quote }
 import ./markers { typed_marker }
-import ./post { Block, Letter, Span, text_of, written_after, written_before }
+import ./post { Block, Letter, Span, TextSize, text_of, written_after, written_before }
 
 const abbreviations: List<Text> = ["mr", "mrs", "ms", "dr", "st", "prof", "vs", "e.g", "i.e"]
+
+// How far up a bold phrase is followed. With no limit, a long post that's all bold would be slow.
+const most_wrapped_lines = 8
 
 // Whether a line is only part of a sentence, which begins above it or goes on below it. Text that
 // was wrapped by hand can leave a bold phrase alone on a line like that.
 pub fn is_mid_sentence(blocks: [Block], index: Int) -> Bool {
   line = blocks[index]
-  if written_before(blocks, index) is some(above) {
-    if is_unfinished(blocks[above]) and not stands_apart(blocks[above], line) { return true }
-    if carries_on(blocks[above], line) { return true }
+  if is_begun_above(blocks, index, most_wrapped_lines) { return true }
+  if written_before(blocks, index) is some(above) and carries_on(blocks[above], line) {
+    return true
   }
 
   written_after(blocks, index) is some(below) and carries_on(line, blocks[below])
 }
 
-// Prose that stops on a word, a comma or a dash.
+// A bold phrase can be wrapped too, so this looks up through the lines that are dressed alike.
+fn is_begun_above(blocks: [Block], index: Int, lines_left: Int) -> Bool {
+  at = written_before(blocks, index) else return false
+  (above, line) = (blocks[at], blocks[index])
+  if not is_unfinished(above) { return false }
+  if not stands_apart(above, line) { return true }
+  if lines_left <= 1 or not are_bold_alike(above, line) { return false }
+  closing_mark(above) is some(',' | ';') or is_begun_above(blocks, at, lines_left - 1)
+}
+
+fn are_bold_alike(a: Block, b: Block) -> Bool {
+  TextSize.all.any(size => {
+    a.is_all(it => it.is_bold and it.size == size)
+      and b.is_all(it => it.is_bold and it.size == size)
+  })
+}
+
+// Prose that stops on a word, a comma, a dash or an abbreviation such as "Mr.".
 fn is_unfinished(block: Block) -> Bool {
   last = closing_mark(block) else return false
 
   // A link such as "Read more" can stand alone, with no full stop.
   ending = block.letters[around(block.letters, block.letters.size).from..]
   if ending.size < block.letters.size and ending.all(it => it.link is not none) { return false }
+  if last == '.' {
+    return is_prose(block) and stops_on_abbreviation(block.letters)
+  }
+
   is_prose(block) and (is_in_word(last) or is_dash(last) or last is ',' | ';' | '(' | '…' | '&')
+}
+
+// An initial doesn't count here, since a paragraph is more likely to end on "plan B.".
+fn stops_on_abbreviation(letters: [Letter]) -> Bool {
+  letters.find_last_where(it => it.char == '.') is some(dot)
+    and is_abbreviation(last_word(letters[..dot]))
 }
 
 // A title or a caption has no full stop either, but its look shows that it stands by itself.
@@ -37,10 +67,14 @@ fn stands_apart(block: Block, next: Block) -> Bool {
 }
 
 fn carries_on(above: Block, below: Block) -> Bool {
-  first = below.letters.first_where(it => not it.is_space() and it.char != '(') else return false
+  first = below.letters.first_where(it => not is_leading(it.char)) else return false
   is_prose(above)
     and is_prose(below)
-    and (unicode.is_lower(first.char) or first.char is ',' | ';' | '.' | ')' | '…')
+    and (unicode.is_lower(first.char) or first.char is ',' | ';' | '.' | '?' | '!' | ')' | '…')
+}
+
+fn is_leading(char: Char) -> Bool {
+  is_space(char) or opens_quote(char) or char is '(' | '’' | '\''
 }
 
 fn is_prose(block: Block) -> Bool {
@@ -96,10 +130,16 @@ fn starts_sentence(letters: [Letter], at: Int) -> Bool {
 }
 
 fn ends_in_abbreviation(letters: [Letter]) -> Bool {
-  word = letters[(letters.find_last_where(it => it.is_space() or it.char == '(') else -1) + 1..]
+  word = last_word(letters)
 
   // The dot after a line's number doesn't end a sentence either.
   if word.size == letters.size and word.all(it => it.char.is_digit()) { return true }
   if word is [initial] { return unicode.is_upper(initial.char) }
-  abbreviations.has(text_of(word).lower_ascii())
+  is_abbreviation(word)
 }
+
+fn last_word(letters: [Letter]) -> [Letter] {
+  letters[(letters.find_last_where(it => it.is_space() or it.char == '(') else -1) + 1..]
+}
+
+fn is_abbreviation(word: [Letter]) -> Bool { abbreviations.has(text_of(word).lower_ascii()) }
