@@ -29,7 +29,7 @@ stet release        # writes the site to site/dist
 | The toolbar's formatting never changes the wording or a destination. | Choosing a heading or another kind of line, indenting, and bold, italic and underline keep every character, link, picture and anchor. Choosing a heading makes one of each selected line, and changes no other. | That it gets the level that was chosen. Text size, and the link dialog. |
 | Repaired headings never skip a level. | Each heading's level is 2 to 6, and at most one deeper than the heading before it, or than the title. | That the editor, the transcript and the exported HTML use those levels, and that bigger lines come out above smaller ones. |
 | Links with identical text and different destinations are always flagged. | Both links are flagged, whether they're in the editable text or among those that were read from a table, and each flag is among the notes. No link is said to have a twin unless another sounds the same. | Reading a table's links from its HTML, ignoring case and punctuation, and drawing the flags. |
-| A bold phrase inside a sentence is never made a heading. | No repair splits a line, or makes a heading of one that mixes bold and plain words, or of one that's found to be in the middle of a sentence. | Finding that a sentence runs on across a line break. That goes by punctuation and capitals, so it can be wrong. |
+| A bold phrase inside a sentence is never made a heading. | No repair splits a line, or makes a heading of one that mixes bold and plain words, or of one that's found to be in the middle of a sentence. It's always found to be if ordinary prose above it stops on an unlinked word or comma, or if it's one of two lines of prose and the second starts with a small letter or a stop. It's never found to be between two whole sentences. | The other run-ons: after a dash, a link, an abbreviation or another bold line. Which words are abbreviations. It all goes by punctuation and capitals, so it can be wrong. |
 | A link only moves within its sentence. | Moving it changes no word and no other link, loses or adds no destination, and stays in the sentence that was found. | Finding where sentences end, which links are vague, and which words to propose. |
 | Every proposal gives the link a telling word that it didn't have. | Of the telling words that are found in each proposal, at least one isn't among those found in the link. | Finding the telling words, and that anything is proposed at all. |
 

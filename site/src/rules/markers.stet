@@ -29,6 +29,11 @@ pub fn typed_marker(letters: [Letter]) -> Marker? {
     0 < marker.size < letters.size and only_marks(letters[..marker.size], marker.kind)
   }
 
+  // Spaces alone are no marker.
+  claim if result is some(marker) {
+    any it in letters[..marker.size] { not it.is_space() }
+  }
+
   // Taking it away loses no link.
   claim if result is some(marker) {
     every it in letters[..marker.size] { it.link is none or it.link == letters[marker.size].link }

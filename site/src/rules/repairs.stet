@@ -103,7 +103,9 @@ pub fn repair(blocks: [Block], first: Int, last: Int) -> List<Block> {
   // A bold phrase inside a sentence is never made a heading.
   claim every i in 0..blocks.size {
     if result[i].kind is :heading(_) and blocks[i].kind is not :heading(_) {
-      is_evenly_bold(blocks[i].letters) and not sentences.is_mid_sentence(blocks, i)
+      is_evenly_bold(blocks[i].letters)
+        and not sentences.is_mid_sentence(blocks, i)
+        and not sentences.is_plainly_mid_sentence(blocks, i)
     }
   }
 
