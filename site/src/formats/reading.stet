@@ -7,6 +7,8 @@ import ./embeds
 import ./font_size
 import ../rules/post { Block, Embed, Kind, Letter, Post, Run, embed_char, max_indent }
 
+const doctype = "<!doctype"
+
 // Reads a whole post, in HTML or plain text. An <h1> at the top is its title, unless it has a link
 // or a picture, which a title couldn't keep.
 pub fn post_from(source: Str) -> Post {
@@ -24,7 +26,8 @@ pub fn post_from(source: Str) -> Post {
 fn with_line_breaks(source: Str) -> Text {
   tags = html.tokens(source).count(token => token is :start(tag) and tag.name is "p" | "div" | "br")
   blank_lines = source.trim().lines().count(line => line.is_blank())
-  if tags * 4 > blank_lines {
+  is_whole_page = source.trim().first_bytes(doctype.size).equals_no_case_ascii(doctype)
+  if is_whole_page or tags * 4 > blank_lines {
     source
   } else {
     "<div style='white-space: pre-wrap'>{source.replace("\r", "")}"

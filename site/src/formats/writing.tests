@@ -1,5 +1,7 @@
 import ../helpers { Line, blocks_of, drawn_blocks }
 import ./reading
+import ../rules/outline
+import ../rules/post { Indent, Kind }
 import ../rules/repairs
 
 fn mended(lines: [Str]) -> Text { to_html(repairs.repair(blocks_of(lines), 0, lines.size)) }
@@ -41,7 +43,7 @@ fn visible_letters(blocks: [Block]) -> List<List<Letter>> {
     .map(it => it.letters.filter(letter => not letter.is_space()))
 }
 
-fn item_kinds(blocks: [Block]) -> List<post.Kind> {
+fn item_kinds(blocks: [Block]) -> List<Kind> {
   blocks.map(it => it.kind).filter(it => it.is_item())
 }
 
@@ -63,6 +65,78 @@ test "the published HTML keeps every word, link and number, and skips no level" 
       above = level
     }
   }
+}
+
+// Words and addresses that HTML could take for its own.
+table Awkward | text: Str {
+  plain       | "rye"
+  spaced      | "dark rye"
+  tag         | "</a><b>"
+  reference   | "&amp;&copy=1"
+  quotes      | `"'`
+  comment     | "<!--"
+  wide        | "麦🍞"
+}
+
+type Sort = paragraph | heading(rank: u8) | bullet | numbered(i8) | next_number | quote
+data Phrase { words: Awkward, style: Style, link: Awkward?, is_picture: Bool }
+
+data Row { sort: Sort, indent: Indent, follows_break: Bool, phrases: List<Phrase> }
+  where phrases.size <= 4
+
+fn Phrase.letters(self) -> List<Letter> {
+  link: Text? = @link.map(it => "{it.text}")
+  if not @is_picture {
+    return Run { text: @words.text, style: @style, link }.letters()
+  }
+
+  [Letter { ..reading.from_html("<img src=a.png alt='a > b'>")[0].letters[0], link }]
+}
+
+fn post_of(rows: [Row]) -> List<Block> {
+  var blocks = List<Block>(), number = 0
+  for row in rows {
+    if row.sort is :numbered(chosen) { number = chosen }
+    if row.sort == :next_number { number += 1 }
+    kind: Kind = match row.sort {
+      :paragraph => :paragraph
+      :heading(rank) => :heading(rank)
+      :bullet => :bullet
+      :numbered(_) | :next_number => :numbered(number)
+      :quote => :quote
+    }
+
+    letters = row.phrases.flat_map(phrase => phrase.letters())
+    blocks.push(Block { kind, letters, indent: row.indent, follows_break: row.follows_break })
+  }
+
+  blocks
+}
+
+fn unstyled(block: Block) -> List<Run> {
+  runs_of(block.letters.map(it => Letter { ..it, style: Style {} }))
+}
+
+test "any post reads back from its HTML, with its words, links, numbers and levels" (
+  rows: List<Row>,
+) {
+  blocks = post_of(rows)
+  levels = outline.levels(blocks)
+  var expected = List<(Kind, List<Run>)>()
+  for at, block in blocks {
+    kind: Kind = if block.kind is :heading(_) { :heading(levels[at]) } else { block.kind }
+    if not block.letters.is_empty() { expected.push((kind, unstyled(block))) }
+  }
+
+  expect reading.from_html(to_html(blocks)).map(it => (it.kind, unstyled(it))) == expected
+  opened = reading.post_from(to_document(Post { title: "Rye & <spelt>", blocks }))
+  expect opened.title == "Rye & <spelt>"
+  expect opened.blocks.map(it => (it.kind, unstyled(it))) == expected
+}
+
+test "every style reads back from its HTML" (style: Style) {
+  blocks = [Block { letters: Run { text: "rye", style }.letters() }].list()
+  expect reading.from_html(to_html(blocks)) == blocks
 }
 
 test "copied words are pasted with their spaces" {
