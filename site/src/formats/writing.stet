@@ -1,16 +1,27 @@
 // Writes blocks as the HTML that the author takes back to her blog. It's plain Text and not Html,
 // which would rewrite any destination that it didn't recognize. The page never draws it.
+import ./markup { Markup, escaped }
 import ../rules/post { Block, Letter, Post, Run, Style, runs_of }
 import ../rules/structure { Item, Part }
 
 pub fn to_html(blocks: [Block]) -> Text {
-  structure.parts_of(blocks).map(part => part_html(blocks, part)).join("\n")
+  var out = Markup()
+  for at, part in structure.parts_of(blocks) {
+    if at > 0 { out.new_line() }
+    write_part(edit out, blocks, part)
+  }
+
+  out.text
 }
 
 // Some words from one line keep the spaces at their ends, which HTML would otherwise drop.
 pub fn to_fragment(blocks: [Block]) -> Text {
   [line] = blocks else return to_html(blocks)
-  "<span style=\"white-space: pre-wrap\">{line_html(Block { ..line, anchors: [] })}</span>"
+  var out = Markup()
+  out.open_with("span", "style", "white-space: pre-wrap")
+  write_letters(edit out, line.letters)
+  out.close("span")
+  out.text
 }
 
 pub fn to_document(post: Post) -> Text {
@@ -19,70 +30,111 @@ pub fn to_document(post: Post) -> Text {
   "<!doctype html>\n<meta charset=\"utf-8\">\n<title>{title}</title>\n{heading}{to_html(post.blocks)}\n"
 }
 
-fn part_html(blocks: [Block], part: Part) -> Text {
+fn write_part(edit out: Markup, blocks: [Block], part: Part) {
   match part {
-    :paragraph(lines) => paragraph_html(blocks, lines)
-    :heading(block, level) => "<h{level}>{line_html(blocks[block])}</h{level}>"
-    :quotation(paragraphs) => {
-      inner = paragraphs.map(lines => "  {paragraph_html(blocks, lines)}\n").join("")
-      "<blockquote>\n{inner}</blockquote>"
-    }
-    :list(items) => list_html(blocks, items, "")
+    :paragraph(lines) => write_paragraph(edit out, blocks, lines)
+    :heading(block, level) => write_heading(edit out, blocks[block], level)
+    :quotation(paragraphs) => write_quotation(edit out, blocks, paragraphs)
+    :list(items) => write_list(edit out, blocks, items, 0)
   }
 }
 
-fn paragraph_html(blocks: [Block], lines: [Int]) -> Text {
-  inner = lines.map(line => line_html(blocks[line])).join("<br>")
+fn write_heading(edit out: Markup, block: Block, level: Int) {
+  tag = "h{level}"
+  out.open(tag)
+  write_line(edit out, block)
+  out.close(tag)
+}
 
+fn write_quotation(edit out: Markup, blocks: [Block], paragraphs: [List<Int>]) {
+  out.open("blockquote")
+  for lines in paragraphs {
+    out.new_line(margin: 2)
+    write_paragraph(edit out, blocks, lines)
+  }
+
+  out.new_line()
+  out.close("blockquote")
+}
+
+fn write_paragraph(edit out: Markup, blocks: [Block], lines: [Int]) {
   // HTML doesn't allow a table or the like inside a <p>.
-  if lines.any(
-    line => blocks[line].letters.any(it => it.embed is some(embed) and embed.kind != :picture)
-  ) {
-    return "<div>{inner}</div>"
+  tag = if lines.any(line => has_block_embed(blocks[line])) { "div" } else { "p" }
+  indent = blocks[lines[0]].indent
+  if tag == "p" and indent > 0 {
+    out.open_with(tag, "style", "margin-left: {indent * 2}em")
+  } else {
+    out.open(tag)
   }
 
-  indent = blocks[lines[0]].indent
-  if indent == 0 {
-    "<p>{inner}</p>"
-  } else {
-    "<p style=\"margin-left: {indent * 2}em\">{inner}</p>"
+  for at, line in lines {
+    if at > 0 { out.open("br") }
+    write_line(edit out, blocks[line])
   }
+
+  out.close(tag)
 }
 
-fn list_html(blocks: [Block], items: [Item], margin: Str) -> Text {
+fn has_block_embed(block: Block) -> Bool {
+  block.letters.any(it => it.embed is some(embed) and embed.kind != :picture)
+}
+
+fn write_list(edit out: Markup, blocks: [Block], items: [Item], margin: Int) {
   kind = blocks[items[0].block].kind
   tag = if kind == :bullet { "ul" } else { "ol" }
-  start: Text = if kind is :numbered(number) and number != 1 { " start=\"{number}\"" } else { "" }
-
-  var out = "{margin}<{tag}{start}>\n"
-  for item in items {
-    out.add("{margin}  <li>{line_html(blocks[item.block])}")
-    for inner in item.sublists { out.add("\n{list_html(blocks, inner, "{margin}    ")}") }
-    out.add(if item.sublists.is_empty() { "</li>\n" } else { "\n{margin}  </li>\n" })
+  if kind is :numbered(number) and number != 1 {
+    out.open_with(tag, "start", "{number}")
+  } else {
+    out.open(tag)
   }
 
-  "{out}{margin}</{tag}>"
+  for item in items { write_item(edit out, blocks, item, margin + 2) }
+  out.new_line(margin: margin)
+  out.close(tag)
 }
 
-fn line_html(block: Block) -> Text {
-  anchors = block.anchors.map(name => "<span id=\"{escaped(name)}\"></span>")
-  stretches = block.letters.chunks_by(letter => letter.link).map(it => stretch_html(it))
-  (anchors + stretches).join("")
+fn write_item(edit out: Markup, blocks: [Block], item: Item, margin: Int) {
+  out.new_line(margin: margin)
+  out.open("li")
+  write_line(edit out, blocks[item.block])
+  for inner in item.sublists {
+    out.new_line(margin: margin + 2)
+    write_list(edit out, blocks, inner, margin + 2)
+  }
+
+  if not item.sublists.is_empty() { out.new_line(margin: margin) }
+  out.close("li")
+}
+
+fn write_line(edit out: Markup, block: Block) {
+  for anchor in block.anchors {
+    out.open_with("span", "id", anchor)
+    out.close("span")
+  }
+
+  write_letters(edit out, block.letters)
+}
+
+fn write_letters(edit out: Markup, letters: [Letter]) {
+  for stretch in letters.chunks_by(letter => letter.link) { write_stretch(edit out, stretch) }
 }
 
 // A link stays one link, however many styles are in it.
-fn stretch_html(letters: [Letter]) -> Text {
-  inner = runs_of(letters).map(run_html).join("")
-  destination = letters[0].link else return inner
-  "<a href=\"{escaped(destination)}\">{inner}</a>"
+fn write_stretch(edit out: Markup, letters: [Letter]) {
+  link = letters[0].link
+  if link is some(destination) { out.open_with("a", "href", destination) }
+  for run in runs_of(letters) { write_run(edit out, run) }
+  if link is not none { out.close("a") }
 }
 
-fn run_html(run: Run) -> Text {
-  if run.embed is some(embed) { return embed.source }
-  var out = escaped(run.text)
-  for tag in tags_for(run.style) { out = "<{tag}>{out}</{tag}>" }
-  if run.style.size == :normal { return out }
-  "<span style=\"font-size: {run.style.size.percent}%\">{out}</span>"
+fn write_run(edit out: Markup, run: Run) {
+  if run.embed is some(embed) { return out.add_embed(embed) }
+  (size, tags) = (run.style.size, tags_for(run.style))
+  if size != :normal { out.open_with("span", "style", "font-size: {size.percent}%") }
+  for tag in reverse tags { out.open(tag) }
+  out.add_words(run.text)
+  for tag in tags { out.close(tag) }
+  if size != :normal { out.close("span") }
 }
 
 pub fn tags_for(style: Style) -> List<Text> {
@@ -96,10 +148,4 @@ pub fn tags_for(style: Style) -> List<Text> {
     ("strong", style.is_bold),
   ]
   tags.filter(it => it.1).map(it => "{it.0}")
-}
-
-fn escaped(text: Str) -> Text {
-  var out = ""
-  out.add_html_escaped(text)
-  out
 }
