@@ -1,29 +1,137 @@
-// HTML that's being written. Every tag is spelled, and all text escaped, here.
+// HTML that's being written. Every tag is spelled, and all text escaped, here. Each method claims
+// what a browser makes of the bytes that it adds.
 import ../rules/post { Embed }
+import ./shown { Page, Piece, element_of, pieces_of, read, signs_of, spelled }
 
-pub type Markup { pub readonly text: Text = "" }
+pub type Markup { pub readonly text: Text = "", pieces: ProofOnly<List<Piece>> = proof_only([]) }
+  claim @text == @pieces.flat_map(piece => spelled(piece))
+  claim read(@pieces).tag is none
 
-pub fn Markup.new() -> Markup { Markup {} }
+// What a browser has made of the text so far.
+pub spec fn Markup.page(self) -> Page { read(@pieces) }
 
-pub fn Markup.open(edit self, name: Str) { @add_tag(name) }
+pub spec fn is_name(name: [u8]) -> Bool {
+  name.size > 0 and every byte in name { byte is 'a'..='z' | '0'..='9' }
+}
+
+pub fn Markup.new() -> Markup {
+  claim result.page() == Page {}
+
+  Markup {}
+}
+
+pub fn Markup.open(edit self, name: Str) {
+  proved require is_name(name)
+  claim @page() == (old self).page().opening(element_of(name), "", "")
+
+  @add_tag(name)
+}
 
 pub fn Markup.open_with(edit self, name: Str, attribute: Str, value: Str) {
+  proved require is_name(name) and is_name(attribute)
+  claim @page() == (old self).page().opening(element_of(name), "{attribute}=", value.html_escaped())
+
+  proof html_reads_back(value)
+  proof reads_attribute(@page(), name, "{attribute}=", value.html_escaped())
   @add_tag("{name} {attribute}=\"{escaped(value)}\"")
 }
 
-pub fn Markup.close(edit self, name: Str) { @add_tag("/{name}") }
+pub fn Markup.close(edit self, name: Str) {
+  proved require is_name(name)
+  claim @page() == (old self).page().closing(element_of(name))
 
-pub fn Markup.add_words(edit self, words: Str) { @text.add_html_escaped(words) }
+  @add_tag("/{name}")
+}
 
-pub fn Markup.add_embed(edit self, embed: Embed) { @text.add(embed.source) }
+pub fn Markup.add_words(edit self, words: Str) {
+  proved require not @page().has_gap
+  claim @page() == (old self).page().showing(signs_of(words.html_escaped(), (old self).page().link))
+
+  proof html_reads_back(words)
+  proof reads_words(@pieces, words.html_escaped())
+  proof spells_bytes(words.html_escaped())
+  @text.add_html_escaped(words)
+  @pieces = proof_only(@pieces + pieces_of(words.html_escaped()))
+}
+
+pub fn Markup.add_embed(edit self, embed: Embed) {
+  claim @page() == (old self).page().after(:embed(embed))
+
+  @text.add(embed.source)
+  @pieces = proof_only(@pieces + [Piece.embed(embed)])
+}
 
 // This only lays the HTML out, for someone who reads it.
-pub fn Markup.new_line(edit self, margin: Int = 0) { @text.add("\n{" ".repeat(margin)}") }
+pub fn Markup.new_line(edit self, margin: Int = 0) {
+  claim @page() == (old self).page().after(:new_line(margin))
 
-fn Markup.add_tag(edit self, inside: Str) { @text.add("<{inside}>") }
+  @text.add("\n{" ".repeat(margin)}")
+  @pieces = proof_only(@pieces + [Piece.new_line(margin)])
+}
+
+fn Markup.add_tag(edit self, inside: Str) {
+  proved require not inside.has('>')
+  claim @page() == (old self).page().after_tag(inside)
+
+  proof reads_tag(@pieces, inside)
+  proof spells_bytes("<{inside}>")
+  @text.add("<{inside}>")
+  @pieces = proof_only(@pieces + pieces_of("<{inside}>"))
+}
 
 pub fn escaped(text: Str) -> Text {
+  claim result == text.html_escaped()
+
   var out = ""
   out.add_html_escaped(text)
   out
+}
+
+proof fn spells_bytes(bytes: [u8]) {
+  claim pieces_of(bytes).flat_map(piece => spelled(piece)) == bytes
+}
+
+proof fn reads_last_byte(before: [Piece], bytes: [u8], last: u8) {
+  claim read(before + pieces_of(bytes + [last]))
+    == read(before + pieces_of(bytes)).after(:byte(last))
+}
+
+proof fn reads_words(before: [Piece], words: [u8]) {
+  require read(before).tag is none and not read(before).has_gap and not words.has('<')
+  claim read(before + pieces_of(words)) == read(before).showing(signs_of(words, read(before).link))
+
+  if words.last() is some(last) {
+    reads_words(before, words[..words.size - 1])
+    reads_last_byte(before, words[..words.size - 1], last)
+  }
+}
+
+proof fn reads_into_tag(before: [Piece], inside: [u8]) {
+  require read(before).tag is none and not inside.has('>')
+  claim read(before + pieces_of("<" + inside)) == Page { ..read(before), tag: some(inside) }
+
+  if inside.last() is some(last) {
+    reads_into_tag(before, inside[..inside.size - 1])
+    reads_last_byte(before, "<" + inside[..inside.size - 1], last)
+  } else {
+    reads_last_byte(before, [], '<')
+  }
+}
+
+proof fn reads_tag(before: [Piece], inside: [u8]) {
+  require read(before).tag is none and not inside.has('>')
+  claim read(before + pieces_of("<" + inside + ">")) == read(before).after_tag(inside)
+
+  reads_into_tag(before, inside)
+  reads_last_byte(before, "<" + inside, '>')
+}
+
+proof fn reads_attribute(page: Page, name: [u8], attribute: [u8], value: [u8]) {
+  require is_name(name) and not attribute.has('"') and not value.has('"')
+  claim page.after_tag(name + " " + attribute + "\"" + value + "\"")
+    == page.opening(element_of(name), attribute, value)
+
+  cut_join(name, ' ', attribute + "\"" + value + "\"")
+  cut_join(attribute, '"', value + "\"")
+  cut_join(value, '"', [])
 }

@@ -1,14 +1,30 @@
 // Writes blocks as the HTML that the author takes back to her blog. It's plain Text and not Html,
 // which would rewrite any destination that it didn't recognize. The page never draws it.
-import ./markup { Markup, escaped }
+import ../rules/outline
 import ../rules/post { Block, Letter, Post, Run, Style, runs_of }
-import ../rules/structure { Item, Part }
+import ../rules/structure { Item, Part, are_all, held_by, held_by_list, is_one_list, suits }
+import ./expected { as_written, line_for, lines_for, page_for, signs_in, signs_of_run }
+import ./markup { Markup, escaped, is_name }
+import ./shown { Page, Role, ShownLine, element_of }
+
+type Levels = ProofOnly<List<Int>>
 
 pub fn to_html(blocks: [Block]) -> Text {
+  // A browser shows each written block once, in order, and nothing else. Each has all its words,
+  // links and pictures, and its kind, level or number. Nothing is left open at the end.
+  claim any html: Markup {
+    html.text == result and html.page() == page_for(blocks, outline.levels(blocks))
+  }
+
+  levels: Levels = proof_only(outline.levels(blocks))
+  parts = structure.parts_of(blocks)
   var out = Markup()
-  for at, part in structure.parts_of(blocks) {
+  for at, part in parts {
+    invariant out.page()
+      == Page { lines: lines_for(blocks, levels, parts[..at].flat_map(it => held_by(it))) }
+
     if at > 0 { out.new_line() }
-    write_part(edit out, blocks, part)
+    write_part(edit out, blocks, levels, part)
   }
 
   out.text
@@ -16,6 +32,12 @@ pub fn to_html(blocks: [Block]) -> Text {
 
 // Some words from one line keep the spaces at their ends, which HTML would otherwise drop.
 pub fn to_fragment(blocks: [Block]) -> Text {
+  claim if blocks is [only] {
+    any html: Markup {
+      html.text == result and html.page() == Page { line: signs_in(only.letters) }
+    }
+  }
+
   [line] = blocks else return to_html(blocks)
   var out = Markup()
   out.open_with("span", "style", "white-space: pre-wrap")
@@ -25,39 +47,63 @@ pub fn to_fragment(blocks: [Block]) -> Text {
 }
 
 pub fn to_document(post: Post) -> Text {
+  claim result.ends_with("\n{to_html(post.blocks)}\n")
+
   title = escaped(post.title)
   heading: Text = if post.title.is_blank() { "" } else { "<h1>{title}</h1>\n" }
   "<!doctype html>\n<meta charset=\"utf-8\">\n<title>{title}</title>\n{heading}{to_html(post.blocks)}\n"
 }
 
-fn write_part(edit out: Markup, blocks: [Block], part: Part) {
+fn write_part(edit out: Markup, blocks: [Block], levels: Levels, part: Part) {
+  proved require suits(part, blocks, levels)
+  proved require out.page().is_between_lines() and out.page().role() == :paragraph
+  claim out.page() == (old out).page().with_lines(lines_for(blocks, levels, held_by(part)))
+
   match part {
-    :paragraph(lines) => write_paragraph(edit out, blocks, lines)
+    :paragraph(lines) => write_paragraph(edit out, blocks, levels, lines)
     :heading(block, level) => write_heading(edit out, blocks[block], level)
-    :quotation(paragraphs) => write_quotation(edit out, blocks, paragraphs)
-    :list(items) => write_list(edit out, blocks, items, 0)
+    :quotation(paragraphs) => write_quotation(edit out, blocks, levels, paragraphs)
+    :list(items) => write_list(edit out, blocks, levels, items, 0)
   }
 }
 
 fn write_heading(edit out: Markup, block: Block, level: Int) {
+  proved require out.page().is_between_lines() and 2 <= level <= 6 and not block.is_blank()
+  claim out.page() == (old out).page()
+    .with_lines([ShownLine { role: :heading(level), signs: signs_in(block.letters) }])
+
   tag = "h{level}"
   out.open(tag)
   write_line(edit out, block)
   out.close(tag)
 }
 
-fn write_quotation(edit out: Markup, blocks: [Block], paragraphs: [List<Int>]) {
+fn write_quotation(edit out: Markup, blocks: [Block], levels: Levels, paragraphs: [List<Int>]) {
+  proved require out.page().is_between_lines()
+    and every lines in paragraphs { are_all(lines, blocks, :quote) }
+  claim out.page()
+    == (old out).page().with_lines(lines_for(blocks, levels, paragraphs.flat_map(it => it)))
+
   out.open("blockquote")
-  for lines in paragraphs {
+  spec inside = out.page()
+  for at, lines in paragraphs {
+    invariant out.page()
+      == inside.with_lines(lines_for(blocks, levels, paragraphs[..at].flat_map(it => it)))
+
     out.new_line(margin: 2)
-    write_paragraph(edit out, blocks, lines)
+    write_paragraph(edit out, blocks, levels, lines)
   }
 
   out.new_line()
   out.close("blockquote")
 }
 
-fn write_paragraph(edit out: Markup, blocks: [Block], lines: [Int]) {
+fn write_paragraph(edit out: Markup, blocks: [Block], levels: Levels, lines: [Int]) {
+  proved require out.page().is_between_lines()
+  proved require out.page().role() == :paragraph and are_all(lines, blocks, :paragraph)
+    or out.page().role() == :quote and are_all(lines, blocks, :quote)
+  claim out.page() == (old out).page().with_lines(lines_for(blocks, levels, lines))
+
   // HTML doesn't allow a table or the like inside a <p>.
   tag = if lines.any(line => has_block_embed(blocks[line])) { "div" } else { "p" }
   indent = blocks[lines[0]].indent
@@ -68,6 +114,10 @@ fn write_paragraph(edit out: Markup, blocks: [Block], lines: [Int]) {
   }
 
   for at, line in lines {
+    invariant out.page().ending_line()
+      == (old out).page().with_lines(lines_for(blocks, levels, lines[..at]))
+    invariant at > 0 or out.page().is_between_lines()
+
     if at > 0 { out.open("br") }
     write_line(edit out, blocks[line])
   }
@@ -79,7 +129,11 @@ fn has_block_embed(block: Block) -> Bool {
   block.letters.any(it => it.embed is some(embed) and embed.kind != :picture)
 }
 
-fn write_list(edit out: Markup, blocks: [Block], items: [Item], margin: Int) {
+fn write_list(edit out: Markup, blocks: [Block], levels: Levels, items: [Item], margin: Int) {
+  proved require out.page().link is none and is_one_list(items, blocks)
+  claim out.page()
+    == (old out).page().ending_line().with_lines(lines_for(blocks, levels, held_by_list(items)))
+
   kind = blocks[items[0].block].kind
   tag = if kind == :bullet { "ul" } else { "ol" }
   if kind is :numbered(number) and number != 1 {
@@ -88,18 +142,41 @@ fn write_list(edit out: Markup, blocks: [Block], items: [Item], margin: Int) {
     out.open(tag)
   }
 
-  for item in items { write_item(edit out, blocks, item, margin + 2) }
+  spec outside = (old out).page().ending_line()
+  for at, item in items {
+    spec latest = if kind is :numbered(first) { Role.numbered(first + at - 1) } else { Role.bullet }
+
+    invariant out.page() == Page {
+      ..outside.with_lines(lines_for(blocks, levels, held_by_list(items[..at]))),
+      open: outside.open + [latest],
+    }
+
+    write_item(edit out, blocks, levels, item, margin + 2)
+  }
+
   out.new_line(margin: margin)
   out.close(tag)
 }
 
-fn write_item(edit out: Markup, blocks: [Block], item: Item, margin: Int) {
+fn write_item(edit out: Markup, blocks: [Block], levels: Levels, item: Item, margin: Int) {
+  spec inside = (old out).page().ending_line().at_next_item()
+  proved require inside.link is none and inside.role() == line_for(blocks, levels, item.block).role
+  proved require blocks.get(item.block)?.is_blank() == false
+  proved require every inner in item.sublists { is_one_list(inner, blocks) }
+  claim out.page() == inside.with_lines(
+    lines_for(blocks, levels, [item.block] + item.sublists.flat_map(it => held_by_list(it)))
+  )
+
   out.new_line(margin: margin)
   out.open("li")
   write_line(edit out, blocks[item.block])
-  for inner in item.sublists {
+  for at, inner in item.sublists {
+    invariant out.page().ending_line() == inside.with_lines(
+      lines_for(blocks, levels, [item.block] + item.sublists[..at].flat_map(it => held_by_list(it)))
+    )
+
     out.new_line(margin: margin + 2)
-    write_list(edit out, blocks, inner, margin + 2)
+    write_list(edit out, blocks, levels, inner, margin + 2)
   }
 
   if not item.sublists.is_empty() { out.new_line(margin: margin) }
@@ -107,6 +184,10 @@ fn write_item(edit out: Markup, blocks: [Block], item: Item, margin: Int) {
 }
 
 fn write_line(edit out: Markup, block: Block) {
+  proved require out.page().is_between_lines() and not block.is_blank()
+  claim out.page() == (old out).page().showing(signs_in(block.letters))
+  claim out.page().line.size > 0
+
   for anchor in block.anchors {
     out.open_with("span", "id", anchor)
     out.close("span")
@@ -116,28 +197,64 @@ fn write_line(edit out: Markup, block: Block) {
 }
 
 fn write_letters(edit out: Markup, letters: [Letter]) {
-  for stretch in letters.chunks_by(letter => letter.link) { write_stretch(edit out, stretch) }
+  proved require not out.page().has_gap and out.page().link is none
+  claim out.page() == (old out).page().showing(signs_in(letters))
+
+  stretches = letters.chunks_by(letter => letter.link)
+  for at, stretch in stretches {
+    invariant out.page() == (old out).page().showing(signs_in(stretches[..at].flat_map(it => it)))
+
+    write_stretch(edit out, stretch)
+  }
 }
 
 // A link stays one link, however many styles are in it.
 fn write_stretch(edit out: Markup, letters: [Letter]) {
+  proved require not out.page().has_gap and out.page().link is none
+  proved require every letter in letters { letter.link == letters[0].link }
+  claim out.page() == (old out).page().showing(signs_in(letters))
+
   link = letters[0].link
   if link is some(destination) { out.open_with("a", "href", destination) }
-  for run in runs_of(letters) { write_run(edit out, run) }
+  spec inside = out.page()
+  runs = runs_of(letters)
+  for at, run in runs {
+    invariant out.page() == inside.showing(signs_in(runs[..at].flat_map(it => it.spelled_out())))
+
+    write_run(edit out, run)
+  }
+
   if link is not none { out.close("a") }
 }
 
 fn write_run(edit out: Markup, run: Run) {
+  proved require not out.page().has_gap and out.page().link == as_written(run.link)
+  proved require run.embed is none or run.spelled_out().size == 1
+  claim out.page() == (old out).page().showing(signs_in(run.spelled_out()))
+
   if run.embed is some(embed) { return out.add_embed(embed) }
+  proof signs_of_run(run)
   (size, tags) = (run.style.size, tags_for(run.style))
   if size != :normal { out.open_with("span", "style", "font-size: {size.percent}%") }
-  for tag in reverse tags { out.open(tag) }
+  for tag in reverse tags {
+    invariant out.page() == (old out).page()
+
+    out.open(tag)
+  }
+
   out.add_words(run.text)
-  for tag in tags { out.close(tag) }
+  for tag in tags {
+    invariant out.page() == (old out).page().showing(signs_in(run.spelled_out()))
+
+    out.close(tag)
+  }
+
   if size != :normal { out.close("span") }
 }
 
 pub fn tags_for(style: Style) -> List<Text> {
+  claim every tag in result { is_name(tag) and element_of(tag) == :look }
+
   tags = [
     ("code", style.is_code),
     ("sup", style.position == :raised),

@@ -20,12 +20,15 @@ spec fn skips_nothing(block: Block, level: Int, above: Int) -> Bool {
 // Gives each heading its level, and each other block the level of the heading that it's under.
 pub fn levels(blocks: [Block]) -> List<Int> {
   claim result.size == blocks.size
+  claim never panics
 
   // A heading is at most one level deeper than the heading before it, or than the title.
   claim every i in 0..blocks.size { skips_nothing(blocks[i], result[i], level_above(result, i)) }
 
   var found = List<Int>(), open_ranks = List<Int>()
-  for block in blocks {
+  for at, block in blocks {
+    invariant open_ranks.size <= at and found.size == at
+
     enter(edit open_ranks, block)
     found.push(min(title_level + open_ranks.size, deepest_level))
   }

@@ -111,13 +111,27 @@ pub fn count_words(letters: [Letter]) -> Int {
   letters.split_where(it => it.is_space()).count(word => word.any(it => it.is_in_word()))
 }
 
+pub spec fn Run.spelled_out(self) -> [Letter] {
+  @text.chars.remaining().map(char => Letter { char, style: @style, link: @link, embed: @embed })
+}
+
 pub fn Run.letters(self) -> List<Letter> {
+  claim result == @spelled_out()
+
   @text.char_list().map(char => Letter { char, style: @style, link: @link, embed: @embed })
 }
 
 pub fn runs_of(letters: [Letter]) -> List<Run> {
+  claim result.flat_map(run => run.spelled_out()) == letters
+  claim every run in result { run.embed is none or run.spelled_out().size == 1 }
+  claim every run in result {
+    any letter in letters { letter.link == run.link }
+  }
+
   var runs = List<Run>()
-  for letter in letters {
+  for at, letter in letters {
+    invariant runs.flat_map(run => run.spelled_out()) == letters[..at]
+
     if edit runs.last() is some(run) and run.can_take(letter) {
       run.text.push_char(letter.char)
     } else {

@@ -34,15 +34,19 @@ pub spec fn held_by_list(items: [Item]) -> [Int] {
 pub spec fn suits(part: Part, blocks: [Block], levels: [Int]) -> Bool {
   match part {
     :paragraph(lines) => are_all(lines, blocks, :paragraph)
-    :heading(block, level) =>
-      blocks.get(block)?.kind is some(:heading(_)) and levels.get(block) == level
+    :heading(block, level) => blocks.get(block) is some(heading)
+      and outline.is_heading(heading)
+      and 2 <= level <= 6
+      and levels.get(block) == level
     :quotation(paragraphs) => every lines in paragraphs { are_all(lines, blocks, :quote) }
     :list(items) => is_one_list(items, blocks)
   }
 }
 
 pub spec fn are_all(lines: [Int], blocks: [Block], kind: Kind) -> Bool {
-  lines.size > 0 and every line in lines { blocks.get(line)?.kind == kind }
+  lines.size > 0 and every line in lines {
+    blocks.get(line) is some(block) and block.kind == kind and not block.is_blank()
+  }
 }
 
 // A browser is only told a list's first number, so the rest have to count on from it.
@@ -51,6 +55,7 @@ pub spec fn is_one_list(items: [Item], blocks: [Block]) -> Bool {
   first = blocks.get(items[0].block) else return false
   every at, item in items {
     blocks.get(item.block) is some(block)
+      and not block.is_blank()
       and counts_on(first.kind, at, block.kind)
       and block.indent == first.indent
       and every inner in item.sublists { is_one_list(inner, blocks) }
