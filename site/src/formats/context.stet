@@ -8,17 +8,18 @@ pub data Context {
   tag: Text = "",
   kind: Kind = :paragraph,
   style: Style = Style {},
-  link: Text? = none,
   indent: Int = 0,
   list_depth: Int = 0,
   // On an <ol>, this is the number of its next item.
   next_number: Int? = none,
+  counts_down: Bool = false,
   pixels: F64 = font_size.usual_pixels,
   times_body: F64 = 1.0,
   keeps_spaces: Bool = false,
 }
 
-// The context inside `tag`. A list item's kind is left to the caller, which counts the items.
+// The context inside `tag`. A list's numbers and its items' kinds are left to the caller, which
+// counts them.
 pub fn Context.inside(self, tag: Tag, sheet: StyleSheet, body_pixels: F64) -> Context {
   var inner = Context { ..self, tag: tag.name, next_number: none }
   inner.follow_name(tag)
@@ -26,12 +27,11 @@ pub fn Context.inside(self, tag: Tag, sheet: StyleSheet, body_pixels: F64) -> Co
   inner.follow_size(tag, body_pixels)
   if inner.kind is :paragraph and tag.name is "p" | "div" and is_indented(tag) { inner.indent += 1 }
 
-  // A heading is big and bold by nature, and a link is underlined, so those aren't the author's.
+  // A heading is big and bold by nature, so those aren't the author's.
   if inner.kind is :heading(_) {
     inner.style = Style { ..inner.style, is_bold: false, size: :normal }
   }
 
-  if inner.link is not none { inner.style.is_underlined = false }
   inner
 }
 
@@ -40,8 +40,11 @@ pub table is_block_tag(name: Str) -> Bool {
   "h1" or "h2" or "h3" or "h4" or "h5" or "h6" or "figure" or "figcaption" => true
   "section" or "article" or "header" or "footer" or "aside" or "main" or "nav" => true
   "center" or "address" or "details" or "summary" or "tr" or "td" or "th" => true
+  "form" or "fieldset" or "legend" or "hgroup" or "dialog" or "option" => true
   else => false
 }
+
+pub fn is_heading_tag(name: Str) -> Bool { name is "h1" | "h2" | "h3" | "h4" | "h5" | "h6" }
 
 pub fn is_unseen(tag: Tag, sheet: StyleSheet) -> Bool {
   tag.name is "script" | "title" | "template" | "noscript"
@@ -62,14 +65,9 @@ fn Context.follow_name(edit self, tag: Tag) {
     "code" | "kbd" | "tt" => @style.is_code = true
     "sup" => @style.position = :raised
     "sub" => @style.position = :lowered
-    "a" => if tag.get("href") is some(destination) { @link = destination }
     "h1" | "h2" | "h3" | "h4" | "h5" | "h6" => @kind = :heading(Int(tag.name[1] - '0'))
     "blockquote" => @kind = :quote
-    "ul" => @list_depth += 1
-    "ol" => {
-      @list_depth += 1
-      @next_number = number_in(tag, "start") else 1
-    }
+    "ul" | "ol" => @list_depth += 1
     else => {}
   }
 
@@ -99,7 +97,7 @@ fn Context.follow_size(edit self, tag: Tag, body_pixels: F64) {
 
 // Browsers ignore a list's number unless it fits in 32 bits.
 pub fn number_in(tag: Tag, attribute: Str) -> Int? {
-  Int(try i32.of(try (try tag.get(attribute)).trim().to_int()))
+  Int(try i32.of(try appearance.parse_integer(try tag.get(attribute))))
 }
 
 fn is_indented(tag: Tag) -> Bool {

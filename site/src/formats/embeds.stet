@@ -13,8 +13,8 @@ pub table kind_of(tag: Str) -> EmbedKind? {
   else           => none
 }
 
-// Moves past the end of the element that `tag` has just opened.
-pub fn skip_element(edit tokens: Tokenizer, tag: Tag) {
+// Moves past the end of the element that `tag` has just opened. Returns how many end tags it lacks.
+pub fn skip_element(edit tokens: Tokenizer, tag: Tag) -> Int {
   var depth = if is_empty_element(tag) { 0 } else { 1 }
   while depth > 0 and tokens.next() is some(token) {
     match token {
@@ -23,6 +23,8 @@ pub fn skip_element(edit tokens: Tokenizer, tag: Tag) {
       else => {}
     }
   }
+
+  depth
 }
 
 pub fn is_empty_element(tag: Tag) -> Bool {
@@ -43,11 +45,11 @@ pub fn read(kind: EmbedKind, tag: Tag, source: Str, sheet: StyleSheet) -> Embed 
     words: Text = match token {
       :text(piece) => piece
       :start(inner) if is_in_text_link and (inner.name == "style" or is_unseen(inner, sheet)) => {
-        skip_element(edit tokens, inner)
+        _ = skip_element(edit tokens, inner)
         continue
       }
       :start(inner) if is_in_text_link and kind_of(inner.name) == :picture => {
-        skip_element(edit tokens, inner)
+        _ = skip_element(edit tokens, inner)
         read(:picture, inner, source[start..tokens.position], sheet).description
       }
       :start(inner) if inner.name == "img" => inner.get("alt") else ""

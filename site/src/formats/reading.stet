@@ -2,10 +2,11 @@
 // did by eye, since that's the evidence for what she meant.
 import html { Tag }
 import html/appearance { StyleSheet }
-import ./context { Context, is_block_tag, is_unseen, number_in }
+import ./context { Context, is_block_tag, is_heading_tag, number_in }
 import ./embeds
 import ./font_size
-import ../rules/post { Block, Embed, Kind, Letter, Post, Run, embed_char, max_indent }
+import ../rules/post { Block, Embed, Kind, Letter, Post, Run, Style, embed_char, max_indent }
+import ./steps { Step, count_items, steps_in }
 
 const doctype = "<!doctype"
 
@@ -48,13 +49,16 @@ pub fn from_text(text: Str) -> List<Block> {
 
 // Sizes only mean something beside the body's, so the first reading is just to measure that.
 pub fn from_html(source: Str) -> List<Block> {
-  read_all(source, read_all(source, font_size.usual_pixels).commonest_pixels()).blocks
+  steps = steps_in(source)
+  read_all(steps, read_all(steps, font_size.usual_pixels).commonest_pixels()).blocks
 }
 
 type Reader {
   body_pixels: F64,
   sheet: StyleSheet = StyleSheet(),
   open: List<Context> = [],
+  // As in a browser, a link outlasts the elements that it began in.
+  link: Text? = none,
   blocks: List<Block> = [],
   line: Block = Block {},
   // A space waits here for the next letter, so that none is left at the end of a line.
@@ -62,21 +66,15 @@ type Reader {
   letters_by_tenth_pixel: Map<Int, Int> = Map(),
 }
 
-fn read_all(source: Str, body_pixels: F64) -> Reader {
-  var reader = Reader { body_pixels }, tokens = html.tokenizer(source)
-  loop {
-    start = tokens.position
-    match tokens.next() else break {
-      :start(tag) if is_unseen(tag, reader.sheet) => embeds.skip_element(edit tokens, tag)
-      :start(tag) => if embeds.kind_of(tag.name) is some(kind) {
-        embeds.skip_element(edit tokens, tag)
-        reader.add_embed(embeds.read(kind, tag, source[start..tokens.position], reader.sheet))
-      } else {
-        reader.open_element(tag)
-      }
+fn read_all(steps: [Step], body_pixels: F64) -> Reader {
+  var reader = Reader { body_pixels }
+  for at, step in steps {
+    match step {
+      :start(tag) => reader.open_element(tag, steps[at + 1..])
       :end(name) => reader.close_element(name)
       :text(text) => reader.add_text(text)
-      :comment(_) => {}
+      :embed(embed) => reader.add_embed(embed)
+      :css(css) => reader.sheet.add(css)
     }
   }
 
@@ -94,17 +92,25 @@ fn Reader.commonest_pixels(self) -> F64 {
 
 fn Reader.here(self) -> Context { @open.last() else Context {} }
 
-fn Reader.open_element(edit self, tag: Tag) {
+fn Reader.open_element(edit self, tag: Tag, rest: [Step]) {
+  if tag.name == "a" { @link = tag.get("href") }
   if tag.name == "br" { return @break_line() }
   if embeds.is_empty_element(tag) { return }
   if is_block_tag(tag.name) {
-    // HTML lets these two end tags be left out.
+    // HTML lets these end tags be left out.
     @close_element("p")
     if tag.name == "li" and @here().tag == "li" { @close_element("li") }
+    if is_heading_tag(tag.name) and is_heading_tag(@here().tag) { @close_element(tag.name) }
     @cross_edge_of(tag.name)
   }
 
   var inner = @here().inside(tag, @sheet, @body_pixels)
+  if tag.name == "ol" {
+    inner.counts_down = tag.get("reversed") is not none
+    inner.next_number = number_in(tag, "start")
+      else if inner.counts_down { count_items(rest) } else { 1 }
+  }
+
   if tag.name == "li" {
     (inner.kind, inner.indent) = (@next_item(tag), inner.list_depth - 1)
   }
@@ -122,21 +128,25 @@ fn Reader.next_item(edit self, tag: Tag) -> Kind {
   at = @open.find_last_where(it => it.tag is "ul" | "ol") else return :bullet
   counted = @open[at].next_number else return :bullet
   number = number_in(tag, "value") else counted
-  @open[at].next_number = number + 1
+  @open[at].next_number = if @open[at].counts_down { number - 1 } else { number + 1 }
   :numbered(number)
 }
 
 fn Reader.close_element(edit self, name: Str) {
   if is_block_tag(name) { @cross_edge_of(name) }
-  if @open.find_last_where(it => it.tag == name) is some(at) { @open.truncate(at) }
+  if name == "a" { @link = none }
+  opened =
+    @open.find_last_where(it => it.tag == name or is_heading_tag(name) and is_heading_tag(it.tag))
+  if opened is some(at) { @open.truncate(at) }
 }
 
 fn Reader.add_text(edit self, text: Str) {
   here = @here()
-  if here.tag == "style" { return @sheet.add(text) }
 
+  // A link is underlined by nature, so that isn't the author's.
+  style = Style { ..here.style, is_underlined: here.style.is_underlined and @link is none }
   for char in text.chars {
-    letter = Letter { char, style: here.style, link: here.link }
+    letter = Letter { char, style, link: @link }
     if here.keeps_spaces and char is '\n' | '\r' {
       @break_line()
     } else if here.keeps_spaces or char is not ' ' | '\t' | '\n' | '\r' {
@@ -164,7 +174,7 @@ fn Reader.add_letter(edit self, letter: Letter, here: Context) {
 fn Reader.add_embed(edit self, embed: Embed) {
   here = @here()
   if embed.kind != :picture { @cross_edge_of("div") }
-  @add_letter(Letter { char: embed_char, link: here.link, embed }, here)
+  @add_letter(Letter { char: embed_char, link: @link, embed }, here)
   if embed.kind != :picture { @cross_edge_of("div") }
 }
 
@@ -184,11 +194,22 @@ fn Reader.break_line(edit self) {
 fn Reader.is_inside_item(self) -> Bool { @line.kind.is_item() and @open.any(it => it.tag == "li") }
 
 fn Reader.add_space(edit self) {
-  if not @line.letters.is_empty() { @space = Letter { char: ' ', link: @here().link } }
+  if not @line.letters.is_empty() { @space = Letter { char: ' ', link: @link } }
 }
 
 fn Reader.end_line(edit self) {
   @space = none
   line = replace(edit @line, Block {})
-  if line.is_blank() { @line.anchors = line.anchors } else { @blocks.push(line) }
+  if line.is_blank() { @line.anchors = line.anchors } else { @add_block(line) }
+}
+
+fn Reader.add_block(edit self, take block: Block) {
+  // Whatever an item has after a nested list is a paragraph, or its number would come twice.
+  if block.kind.is_item() {
+    for edit outer in @open {
+      if outer.kind == block.kind and outer.indent >= block.indent { outer.kind = :paragraph }
+    }
+  }
+
+  @blocks.push(block)
 }

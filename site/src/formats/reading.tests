@@ -65,6 +65,42 @@ test "pictures and tables are kept as they came, and a table's links are noted" 
   ]
 }
 
+fn linked(source: Str) -> List<Text> {
+  from_html(source).flat_map(it => runs_of(it.letters)).map(run => "{run.text}{run.link else ""}")
+}
+
+// As in a browser, a link lasts until its end tag or the next <a>, whatever else ends meanwhile.
+expect linked("<p><a href=/x><div>a</div></a></p>b") == ["a/x", "b"]
+expect linked("<b><a href=/x>a</b>b</a>c") == ["a/x", "b/x", "c"]
+expect linked("<a href=/x>a<a href=/y>b</a>c") == ["a/x", "b/y", "c"]
+expect linked("<a href=/x>a<a name=top>b</a>") == ["a/x", "b"]
+
+fn kinds(source: Str) -> List<Kind> { from_html(source).map(block => block.kind) }
+
+test "any heading's tag ends a heading" {
+  expect kinds("<h2>a</h3><p>b") == [:heading(2), :paragraph]
+  expect kinds("<h2>a<h3>b</h3>c") == [:heading(2), :heading(3), :paragraph]
+}
+
+test "items have the numbers that a browser gives them" {
+  expect kinds("<ol start='3rd'><li>a<li value=7>b<li>c")
+    == [:numbered(3), :numbered(7), :numbered(8)]
+  expect kinds("<ol reversed start=10><li>a<li>b") == [:numbered(10), :numbered(9)]
+  expect kinds("<ol reversed><li>a<ol><li>b</ol><li hidden>c</li><li>d</ol><ul><li>e")
+    == [:numbered(2), :numbered(1), :numbered(1), :bullet]
+}
+
+test "words after a nested list don't make a second item with the same number" {
+  expect kinds("<ol><li>a<ul><li>b</ul>c<li>d") == [:numbered(1), :bullet, :paragraph, :numbered(2)]
+}
+
+test "a table that's left open is closed, or it would swallow what's written after it" {
+  embed = from_html("<table><td><table><td>x")[0].letters[0].embed
+  expect embed?.source == "<table><td><table><td>x</table></table>"
+}
+
+expect texts("<form>a<fieldset><legend>b</legend>c</fieldset></form>d") == ["a", "b", "c", "d"]
+
 table Piece     | source: Str {
   word          | "x"
   space         | " "
@@ -83,4 +119,17 @@ table Piece     | source: Str {
 test "no word is lost, however badly the tags are nested" (pieces: List<Piece>) {
   source = pieces.map(piece => "{piece.source}").join("")
   expect texts(source).join("").count("x") == pieces.count(piece => piece == :word)
+}
+
+test "no two words run together, and none is cut in two" (pieces: List<Piece>) {
+  source = pieces.map(piece => "{piece.source}").join("")
+  plain = pieces
+    .map(piece => match piece {
+      :word => "x"
+      :giant | :bold_end => ""
+      else => " "
+    })
+    .join("")
+
+  expect texts(source).join(" ").replace("{embed_char}", "").words().list() == plain.words().list()
 }

@@ -1,0 +1,49 @@
+// Cuts HTML into the steps that reading.stet takes, leaving out whatever nobody would see.
+import html { Tag }
+import html/appearance { StyleSheet }
+import ./context { is_unseen }
+import ./embeds
+import ../rules/post { Embed }
+
+pub type Step = start(Tag) | end(name: Text) | text(Text) | embed(Embed) | css(Text)
+
+pub fn steps_in(source: Str) -> List<Step> {
+  var steps = List<Step>(), sheet = StyleSheet(), tokens = html.tokenizer(source)
+  loop {
+    start = tokens.position
+    match tokens.next() else break {
+      :start(tag) if is_unseen(tag, sheet) => _ = embeds.skip_element(edit tokens, tag)
+      :start(tag) => if embeds.kind_of(tag.name) is some(kind) {
+        // One that was left open would swallow whatever is exported after it.
+        ending = "</{tag.name}>".repeat(embeds.skip_element(edit tokens, tag))
+        steps.push(:embed(embeds.read(kind, tag, source[start..tokens.position] + ending, sheet)))
+      } else {
+        steps.push(:start(tag))
+      }
+      :end(name) => steps.push(:end(name))
+      :text(css) if steps.last() is some(:start(tag)) and tag.name == "style" => {
+        sheet.add(css)
+        steps.push(:css(css))
+      }
+      :text(text) => steps.push(:text(text))
+      :comment(_) => {}
+    }
+  }
+
+  steps
+}
+
+// How many items a list has, given the steps after its start tag.
+pub fn count_items(inside: [Step]) -> Int {
+  var count = 0, depth = 0
+  for step in inside {
+    match step {
+      :start(tag) if tag.name == "li" and depth == 0 => count += 1
+      :start(tag) if tag.name is "ul" | "ol" => depth += 1
+      :end("ul" | "ol") => if depth == 0 { break } else { depth -= 1 }
+      else => {}
+    }
+  }
+
+  count
+}
