@@ -5,6 +5,7 @@ import html/appearance { StyleSheet }
 import ./context { Context, is_block_tag, is_heading_tag, number_in }
 import ./embeds
 import ./font_size
+import ../rules/characters { is_space }
 import ../rules/post { Block, Embed, Kind, Letter, Post, Run, Style, embed_char, max_indent }
 import ./steps { Step, count_items, steps_in }
 
@@ -47,8 +48,47 @@ pub fn from_text(text: Str) -> List<Block> {
   lines.filter(block => not block.is_blank())
 }
 
+// What has to be kept of each letter that isn't a space.
+spec data Kept { char: Char, link: Text?, embed: Embed? = none }
+
+spec fn kept_of(letters: [Letter]) -> [Kept] {
+  letters.flat_map(it => unless_space(Kept { char: it.char, link: it.link, embed: it.embed }))
+}
+
+spec fn unless_space(kept: Kept) -> [Kept] {
+  if is_space(kept.char) { [] } else { [kept] }
+}
+
+spec fn kept_in(blocks: [Block]) -> [Kept] { blocks.flat_map(block => kept_of(block.letters)) }
+
+spec fn given_by(steps: [Step]) -> [Kept] {
+  last = steps.last() else return []
+  before = steps[..steps.size - 1]
+  given_by(before) + match last {
+    :text(text) => given_in(text.chars.remaining(), link_after(before))
+    :embed(embed) => [Kept { char: embed_char, link: link_after(before), embed }]
+    else => []
+  }
+}
+
+spec fn given_in(chars: [Char], link: Text?) -> [Kept] {
+  chars.flat_map(char => unless_space(Kept { char, link }))
+}
+
+spec fn link_after(steps: [Step]) -> Text? {
+  last = steps.last() else return none
+  match last {
+    :start(tag) if tag.name == "a" => tag.get("href")
+    :end("a") => none
+    else => link_after(steps[..steps.size - 1])
+  }
+}
+
 // Sizes only mean something beside the body's, so the first reading is just to measure that.
 pub fn from_html(source: Str) -> List<Block> {
+  // Every character and picture is kept, in order, with the destination of the <a> that it's in.
+  claim kept_in(result) == given_by(steps_in(source))
+
   steps = steps_in(source)
   read_all(steps, read_all(steps, font_size.usual_pixels).commonest_pixels()).blocks
 }
@@ -65,10 +105,21 @@ type Reader {
   space: Letter? = none,
   letters_by_tenth_pixel: Map<Int, Int> = Map(),
 }
+  claim if @space is some(space) { space.is_space() }
+
+spec fn Reader.kept(self) -> [Kept] { kept_in(@blocks) + kept_of(@line.letters) }
+
+spec fn Reader.has_added(self, before: Reader, added: [Kept]) -> Bool {
+  @kept() == before.kept() + added and @link == before.link
+}
 
 fn read_all(steps: [Step], body_pixels: F64) -> Reader {
+  claim kept_in(result.blocks) == given_by(steps)
+
   var reader = Reader { body_pixels }
   for at, step in steps {
+    invariant reader.kept() == given_by(steps[..at]) and reader.link == link_after(steps[..at])
+
     match step {
       :start(tag) => reader.open_element(tag, steps[at + 1..])
       :end(name) => reader.close_element(name)
@@ -93,6 +144,9 @@ fn Reader.commonest_pixels(self) -> F64 {
 fn Reader.here(self) -> Context { @open.last() else Context {} }
 
 fn Reader.open_element(edit self, tag: Tag, rest: [Step]) {
+  claim @kept() == (old self).kept()
+  claim if tag.name == "a" { @link == tag.get("href") } else { @link == old @link }
+
   if tag.name == "a" { @link = tag.get("href") }
   if tag.name == "br" { return @break_line() }
   if embeds.is_empty_element(tag) { return }
@@ -133,6 +187,9 @@ fn Reader.next_item(edit self, tag: Tag) -> Kind {
 }
 
 fn Reader.close_element(edit self, name: Str) {
+  claim @kept() == (old self).kept()
+  claim if name == "a" { @link is none } else { @link == old @link }
+
   if is_block_tag(name) { @cross_edge_of(name) }
   if name == "a" { @link = none }
   opened =
@@ -141,11 +198,16 @@ fn Reader.close_element(edit self, name: Str) {
 }
 
 fn Reader.add_text(edit self, text: Str) {
+  claim @has_added(old self, given_in(text.chars.remaining(), @link))
+
   here = @here()
 
   // A link is underlined by nature, so that isn't the author's.
   style = Style { ..here.style, is_underlined: here.style.is_underlined and @link is none }
-  for char in text.chars {
+  chars = text.char_list()
+  for at, char in chars {
+    invariant @has_added(old self, given_in(chars[..at], @link))
+
     letter = Letter { char, style, link: @link }
     if here.keeps_spaces and char is '\n' | '\r' {
       @break_line()
@@ -163,6 +225,8 @@ fn Reader.add_text(edit self, text: Str) {
 }
 
 fn Reader.add_letter(edit self, letter: Letter, here: Context) {
+  claim @has_added(old self, kept_of([letter]))
+
   if @line.letters.is_empty() {
     (@line.kind, @line.indent) = (here.kind, here.indent.clamp(0, max_indent))
   }
@@ -172,6 +236,8 @@ fn Reader.add_letter(edit self, letter: Letter, here: Context) {
 }
 
 fn Reader.add_embed(edit self, embed: Embed) {
+  claim @has_added(old self, [Kept { char: embed_char, link: @link, embed }])
+
   here = @here()
   if embed.kind != :picture { @cross_edge_of("div") }
   @add_letter(Letter { char: embed_char, link: @link, embed }, here)
@@ -180,11 +246,15 @@ fn Reader.add_embed(edit self, embed: Embed) {
 
 // An item stays one block however many paragraphs it has, or its list would gain items.
 fn Reader.cross_edge_of(edit self, name: Str) {
+  claim @has_added(old self, [])
+
   if @is_inside_item() and name is not "li" | "ul" | "ol" { @add_space() } else { @end_line() }
 }
 
 // Two breaks in a row are how many blogs start a new paragraph.
 fn Reader.break_line(edit self) {
+  claim @has_added(old self, [])
+
   if @line.kind is :heading(_) or @is_inside_item() { return @add_space() }
   had_words = not @line.is_blank()
   @end_line()
@@ -198,6 +268,8 @@ fn Reader.add_space(edit self) {
 }
 
 fn Reader.end_line(edit self) {
+  claim @has_added(old self, []) and @line.letters.is_empty()
+
   @space = none
   line = replace(edit @line, Block {})
   if line.is_blank() { @line.anchors = line.anchors } else { @add_block(line) }
