@@ -21,6 +21,12 @@ pub data Context {
 // The context inside `tag`. A list's numbers and its items' kinds are left to the caller, which
 // counts them.
 pub fn Context.inside(self, tag: Tag, sheet: StyleSheet, body_pixels: F64) -> Context {
+  claim every level in 1..=6 {
+    if tag.name == "h{level}" { result.kind == :heading(level) }
+  }
+
+  claim is_heading_tag(tag.name) or tag.name == "blockquote" or result.kind == @kind
+
   var inner = Context { ..self, tag: tag.name, next_number: none }
   inner.follow_name(tag)
   inner.follow_css(css_of(tag, sheet))

@@ -147,6 +147,18 @@ fn Reader.open_element(edit self, tag: Tag, rest: [Step]) {
   claim @kept() == (old self).kept()
   claim if tag.name == "a" { @link == tag.get("href") } else { @link == old @link }
 
+  // What's inside an <h3> is a heading of rank 3, and an <ol> counts from its start.
+  spec is_entered = not embeds.is_empty_element(tag)
+  claim every level in 1..=6 {
+    if is_entered and tag.name == "h{level}" { @open.last()?.kind == :heading(level) }
+  }
+
+  claim if is_entered and tag.name == "ol" and tag.get("reversed") is none {
+    @open.last() is some(list)
+      and not list.counts_down
+      and list.next_number == (number_in(tag, "start") else 1)
+  }
+
   if tag.name == "a" { @link = tag.get("href") }
   if tag.name == "br" { return @break_line() }
   if embeds.is_empty_element(tag) { return }
@@ -179,6 +191,18 @@ fn anchor_of(tag: Tag) -> Str? {
 }
 
 fn Reader.next_item(edit self, tag: Tag) -> Kind {
+  // An item has its own value, or else its list's next number, and the list counts on from that.
+  spec innermost = (old @open).find_last_where(it => it.tag is "ul" | "ol")
+  claim if innermost is some(list) and (old @open)[list].next_number is some(next) {
+    given = number_in(tag, "value") else next
+    step = if (old @open)[list].counts_down { -1 } else { 1 }
+    result == :numbered(given)
+      and @open.get(list)?.next_number is some(after)
+      and after == given + step
+  } else {
+    result == :bullet
+  }
+
   at = @open.find_last_where(it => it.tag is "ul" | "ol") else return :bullet
   counted = @open[at].next_number else return :bullet
   number = number_in(tag, "value") else counted
@@ -226,6 +250,7 @@ fn Reader.add_text(edit self, text: Str) {
 
 fn Reader.add_letter(edit self, letter: Letter, here: Context) {
   claim @has_added(old self, kept_of([letter]))
+  claim @line.kind == if (old @line).letters.is_empty() { here.kind } else { old @line.kind }
 
   if @line.letters.is_empty() {
     (@line.kind, @line.indent) = (here.kind, here.indent.clamp(0, max_indent))
@@ -269,6 +294,7 @@ fn Reader.add_space(edit self) {
 
 fn Reader.end_line(edit self) {
   claim @has_added(old self, []) and @line.letters.is_empty()
+  claim if not (old @line).is_blank() { @blocks == old @blocks + [old @line] }
 
   @space = none
   line = replace(edit @line, Block {})

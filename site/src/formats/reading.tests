@@ -90,6 +90,38 @@ test "items have the numbers that a browser gives them" {
     == [:numbered(2), :numbered(1), :numbered(1), :bullet]
 }
 
+data DrawnItem { value: i8?, has_sublist: Bool, is_closed: Bool }
+
+test "each item of any list has its value, or counts on from the one before" (
+  start: i8?,
+  is_reversed: Bool,
+  items: List<DrawnItem>,
+) {
+  var source = "<ol", expected = List<Kind>()
+  var number = if is_reversed { items.size } else { 1 }
+  if is_reversed { source.add(" reversed") }
+  if start is some(first) {
+    source.add(" start={first}")
+    number = first
+  }
+
+  source.add(">")
+  for item in items {
+    if item.value is some(value) { number = value }
+    source.add(if item.value is none { "<li>a" } else { "<li value={number}>a" })
+    expected.push(:numbered(number))
+    number += if is_reversed { -1 } else { 1 }
+    if item.has_sublist {
+      source.add("<ol><li>b<li>c</ol>")
+      expected.extend([:numbered(1), :numbered(2)])
+    }
+
+    if item.is_closed { source.add("</li>") }
+  }
+
+  expect kinds(source) == expected
+}
+
 test "words after a nested list don't make a second item with the same number" {
   expect kinds("<ol><li>a<ul><li>b</ul>c<li>d") == [:numbered(1), :bullet, :paragraph, :numbered(2)]
 }
