@@ -33,6 +33,8 @@ pub fn SavedPost.post(self) -> Post {
   Post { title: @title, blocks }
 }
 
+pub proof fn saving_loses_nothing(post: Post) { claim SavedPost.of(post).post() == post }
+
 test "a saved post reads back the same" (post: Post) {
   expect json.decode<SavedPost>(json.encode(SavedPost.of(post))).post() == post
 }
