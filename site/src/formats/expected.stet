@@ -57,7 +57,6 @@ proof fn chars_spell_text(text: Str) {
   chars = text.chars.remaining()
   decodes(chars)
   prove text.char_list() == chars
-  prove chars.map(it => Int(u32(it))) == utf8_chars(text)
   utf8_back(bytes_of(chars), text)
 }
 

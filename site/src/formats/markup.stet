@@ -123,7 +123,6 @@ proof fn reads_tag(before: [Piece], inside: [u8]) {
   claim read(before + pieces_of("<" + inside + ">")) == read(before).after_tag(inside)
 
   reads_into_tag(before, inside)
-  reads_last_byte(before, "<" + inside, '>')
 }
 
 proof fn reads_attribute(page: Page, name: [u8], attribute: [u8], value: [u8]) {

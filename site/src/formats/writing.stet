@@ -7,6 +7,7 @@ import ./expected { as_written, line_for, lines_for, page_for, signs_in, signs_o
 import ./markup { Markup, escaped, is_name }
 import ./shown { Page, Role, ShownLine, element_of }
 
+// Each block's heading level, which is passed down only for the claims.
 type Levels = ProofOnly<List<Int>>
 
 pub fn to_html(blocks: [Block]) -> Text {
@@ -243,11 +244,7 @@ fn write_run(edit out: Markup, run: Run) {
   }
 
   out.add_words(run.text)
-  for tag in tags {
-    invariant out.page() == (old out).page().showing(signs_in(run.spelled_out()))
-
-    out.close(tag)
-  }
+  for tag in tags { out.close(tag) }
 
   if size != :normal { out.close("span") }
 }

@@ -34,6 +34,12 @@ pub fn typed_marker(letters: [Letter]) -> Marker? {
     any it in letters[..marker.size] { not it.is_space() }
   }
 
+  // The line starts with its sign.
+  claim if result is not none {
+    letters.first_where(it => not it.is_space()) is some(sign)
+      and (is_bullet(sign.char) or sign.char is '>' | '0'..='9')
+  }
+
   // Taking it away loses no link.
   claim if result is some(marker) {
     every it in letters[..marker.size] { it.link is none or it.link == letters[marker.size].link }
@@ -57,6 +63,7 @@ pub fn typed_marker(letters: [Letter]) -> Marker? {
 fn skip_spaces(letters: [Letter], from: Int) -> Int {
   require 0 <= from <= letters.size
   claim from <= result <= letters.size and every i in from..result { letters[i].is_space() }
+  claim result == letters.size or not letters[result].is_space()
   claim number_in(letters[..result]) == number_in(letters[..from])
 
   var at = from
@@ -71,6 +78,8 @@ fn sign_at(letters: [Letter], start: Int) -> (Kind, Int)? {
   claim if result is some((kind, end)) {
     start < end <= letters.size and only_marks(letters[..end], kind)
   }
+
+  claim result is none or is_bullet(letters[start].char) or letters[start].char is '>' | '0'..='9'
 
   sign = (try letters.get(start)).char
   if is_bullet(sign) { return (:bullet, start + 1) }

@@ -80,7 +80,6 @@ pub fn parts_of(blocks: [Block]) -> List<Part> {
   var walk = Walk { blocks }, parts = List<Part>()
   while walk.peek() is some(index) {
     decreases blocks.size - walk.at
-    invariant walk.blocks == blocks
     invariant parts.flat_map(part => held_by(part)) == written(blocks, walk.at)
 
     parts.push(match blocks[index].kind {
@@ -165,8 +164,6 @@ fn Walk.take_quotation(edit self) -> List<List<Int>> {
 
   var paragraphs = List<List<Int>>()
   while @peek() is some(next) and @blocks[next].kind == :quote {
-    invariant @has_taken(old self, paragraphs.flat_map(lines => lines))
-
     paragraphs.push(@take_paragraph())
   }
 
@@ -186,6 +183,7 @@ fn Walk.take_list(edit self) -> List<Item> {
   while @peek() is some(next)
       and @blocks[next].kind == expected
       and @blocks[next].indent == indent {
+    // The items so far hold just the written blocks that have been passed.
     invariant @has_taken(old self, held_by_list(items))
     invariant counts_on(@blocks[old @at].kind, items.size, expected)
     invariant if items.is_empty() {
@@ -209,7 +207,6 @@ fn Walk.take_lists_deeper_than(edit self, indent: Int) -> List<List<Item>> {
   var lists = List<List<Item>>()
   while @peek() is some(next) and @blocks[next].kind.is_item() and @blocks[next].indent > indent {
     decreases @blocks.size - @at
-    invariant @has_taken(old self, lists.flat_map(inner => held_by_list(inner)))
 
     lists.push(@take_list())
   }
