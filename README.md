@@ -24,19 +24,31 @@ stet release        # writes the site to site/dist
 
 | Rule | Proved, for every post | Only tested |
 |-|-|-|
-| Structural repairs never change the wording or a link's destination. | Each line keeps every character, link and picture, in order. It can lose only a typed marker at its start, such as `- `, `> ` or `3. `. The item then has the number that was typed, and no link goes with the marker. | Telling a marker from a minus sign or a decimal. Reading and writing HTML. |
+| Structural repairs never change the wording or a link's destination. | Each line keeps every character, link and picture, in order. It can lose only a typed marker at its start, such as `- `, `> ` or `3. `. The item then has the number that was typed, and no link goes with the marker. | Telling a marker from a minus sign or a decimal. Which characters beyond ASCII are spaces and bullets. |
 | Taking an offer makes what was offered. | Each written line that the offer covers becomes the heading, item or quotation that it names, and no other line changes. Every repair that's found has an offer. | Which lines get which offer, and that the buttons take the right one. |
 | The toolbar's formatting never changes the wording or a destination. | Choosing a heading or another kind of line, indenting, and bold, italic and underline keep every character, link, picture and anchor. Choosing a heading makes one of each selected line, and changes no other. | That it gets the level that was chosen. Text size, and the link dialog. |
-| Repaired headings never skip a level. | Each heading's level is 2 to 6, and at most one deeper than the heading before it, or than the title. | That the editor, the transcript and the exported HTML use those levels, and that bigger lines come out above smaller ones. |
+| Repaired headings never skip a level. | Each heading's level is 2 to 6, and at most one deeper than the heading before it, or than the title. The exported HTML uses those levels. | That the editor and the transcript use those levels, and that bigger lines come out above smaller ones. |
 | Links with identical text and different destinations are always flagged. | Both links are flagged, whether they're in the editable text or among those that were read from a table, and each flag is among the notes. No link is said to have a twin unless another sounds the same. | Reading a table's links from its HTML, ignoring case and punctuation, and drawing the flags. |
-| A bold phrase inside a sentence is never made a heading. | No repair splits a line, or makes a heading of one that mixes bold and plain words, or of one that's found to be in the middle of a sentence. It's always found to be if ordinary prose above it stops on an unlinked word or comma, or if it's one of two lines of prose and the second starts with a small letter or a stop. It's never found to be between two whole sentences. | The other run-ons: after a dash, a link, an abbreviation or another bold line. Which words are abbreviations. It all goes by punctuation and capitals, so it can be wrong. |
+| A bold phrase inside a sentence is never made a heading. | No repair splits a line, or makes a heading of one that mixes bold and plain words, or of one that's found to be in the middle of a sentence. | Which characters make up words. |
+| A sentence is followed across a line break. | A line is always found to be mid-sentence if ordinary prose above it stops on an unlinked word or comma, or if it's one of two lines of prose and the second starts with a small letter or a stop. It never is if the line above ends a sentence, and neither it nor the next starts that way. | Run-ons after a dash, a link, an abbreviation or another bold line, and which words are abbreviations. It all goes by punctuation and capitals, so it can be wrong. |
+| The export has the whole post. | The HTML shows each written line once, in order, and nothing else. Each has every character, picture and destination, is the kind of line that it was, and has its heading level or item number. No link, heading, list or quotation is left open. The download ends with the same HTML. | Styles, anchors, how deeply lists nest, the title, and that a real HTML parser agrees. |
+| Opening or pasting HTML keeps its words and destinations. | Once the HTML is cut into tags and text, every character but the spaces is kept, and every picture, in order, with the destination of the link that it's in. | Cutting it up, which includes leaving out what's hidden. The spaces between words, the title, plain text, and putting a paste into the post. |
+| It keeps heading levels and item numbers too. | Only the single steps: `<h1>` to `<h6>` give ranks 1 to 6, a list counts from its start, an item has its value or the next number, and a line keeps the kind that it began with. | That those steps add up over a whole post, reading the numbers in a tag, and where a reversed list starts. |
 | A link only moves within its sentence. | Moving it changes no word and no other link, loses or adds no destination, and stays in the sentence that was found. | Finding where sentences end, which links are vague, and which words to propose. |
 | Every proposal gives the link a telling word that it didn't have. | Of the telling words that are found in each proposal, at least one isn't among those found in the link. | Finding the telling words, and that anything is proposed at all. |
 
-That the right repairs are offered at all is only tested, as are the announcements, editing and
-saving. The claims are in site/src/rules/. Input methods are tested as a function, and were tried
-with simulated input in Chromium, but not on a real phone. The voice is tested with a fake one.
-Nobody has compared the announcements with a real screen reader.
+The export's proof is about its bytes, as they're read by a small model of a browser in
+formats/shown.stet. The model takes each picture or table as a sealed whole, and doesn't apply CSS or
+squeeze runs of spaces. It compares text in its escaped form, which a browser undoes for every
+character but NUL.
+
+Every proof is about calls that return, and none rules out a panic. Gathering the lines into lists
+and quotations is also proved to end, and packing a post for saving to lose nothing.
+
+That the right repairs are offered at all is only tested, as are the announcements, typing, and
+storing the packed post. Each claim is beside its code. Input methods are tested as a function, and
+were tried with simulated input in Chromium, but not on a real phone. The voice is tested with a fake
+one. Nobody has compared the announcements with a real screen reader.
 
 ## Where the brief was silent
 
@@ -46,6 +58,8 @@ Nobody has compared the announcements with a real screen reader.
 - A doubtful line isn't offered as a heading, such as one after a paragraph that has no full stop or
   stops on "Mr.". Nor are the lines under it that are bold and the same size, up to eight in all, as
   they may be one phrase that was wrapped. The toolbar can make any whole line a heading.
+- A line that starts with a dash is taken for an item or a credit, and never for the rest of a
+  sentence, so a bold line just above one can still be offered as a heading.
 - A numbered line that's dressed as a heading, such as a bold "2. Food", is a title. It ends the list
   above it, keeps its number as wording, and gets the offer that it would with no list beside it.
   For a doubtful line, or the post's last, that's none.
@@ -65,6 +79,11 @@ Nobody has compared the announcements with a real screen reader.
 - Pictures, tables, code and embedded media show as labels, and are exported just as they came, so
   the export isn't a sanitizer. Colors, fonts, alignment, comments, scripts, hidden text and a
   link's other attributes are dropped. A list or heading inside a quotation comes out of it.
+- Loose HTML is read much as a browser reads it. A link lasts until its `</a>` or the next `<a>`, any
+  heading's end tag ends a heading, and a table or the like that's never closed gets its end tag.
+- A reversed list keeps its numbers, so each of its items is exported as a list of one. Lettered
+  lists become numbered. Words after an item's nested list become a paragraph. An item that's only a
+  heading or a quotation becomes just that, and loses its number.
 - One post is kept, in this browser, and every tab shows it. Undo doesn't outlast a reload.
 
 ## The code
