@@ -165,3 +165,9 @@ test "no two words run together, and none is cut in two" (pieces: List<Piece>) {
 
   expect texts(source).join(" ").replace("{embed_char}", "").words().list() == plain.words().list()
 }
+
+test "a hidden element with no end tag doesn't take the rest of the post with it" {
+  expect texts("<p>a<p hidden>b<p>c<p>d") == ["a", "c", "d"]
+  expect texts("<ul><li>a<li hidden>b<li>c</ul><p>d") == ["a", "c", "d"]
+  expect texts("<div><span hidden>a</div><p>b") == ["b"]
+}

@@ -43,6 +43,11 @@ test "a link that's left open ends with its cell" {
   expect rivals(["<a href=/a>rye</a>", "<table><td><a href=/b>rye{cells}</table>"]) == ["/b", "/a"]
 }
 
+test "hidden words that are left open in a link don't hide the table's other links" {
+  grid = "<table><td><a href=/a>rye<span hidden>sale</a><td><a href=/b>rye</a></table>"
+  expect rivals([grid]) == ["/b", "/a"]
+}
+
 test "the lines of a link in a table don't run together" {
   grid = "<table><td><a href=/b><h3>Dark</h3>rye</a></table>"
   expect rivals(["<a href=/a>dark rye</a>", grid]) == ["/b", "/a"]
