@@ -171,3 +171,37 @@ test "a hidden element with no end tag doesn't take the rest of the post with it
   expect texts("<ul><li>a<li hidden>b<li>c</ul><p>d") == ["a", "c", "d"]
   expect texts("<div><span hidden>a</div><p>b") == ["b"]
 }
+
+// Ways to write one of several neighbors. The last tag of each may be left out.
+table Shape      | around: Str | opening: Str   | inside: Str                      | closing: Str {
+  paragraph      | "div"       | "<p"           | "@"                              | "</p>"
+  phrase         | "div"       | "<p><span"     | "@"                              | "</span>"
+  item           | "ul"        | "<li"          | "<p>@"                           | "</li>"
+  nesting_item   | "ol"        | "<li"          | "<ul><li>@</ul>"                 | "</li>"
+  term           | "dl"        | "<dd></dd><dt" | "@"                              | "</dt>"
+  choice         | "select"    | "<option"      | "@"                              | "</option>"
+  with_stray_tag | "ul"        | "<li"          | "</p></i>@"                      | "</li>"
+  with_template  | "div"       | "<p"           | "<template><p>never</template>@" | "</p>"
+}
+
+data Neighbor { is_hidden: Bool, is_closed: Bool }
+
+test "just the hidden words are left out, whichever end tags are" (
+  groups: List<(Shape, List<Neighbor>)>,
+) {
+  var source = "", expected = List<Text>()
+  for (shape, neighbors) in groups {
+    source.add("<{shape.around}>")
+    for neighbor in neighbors {
+      word = "w{source.size}"
+      source.add("{shape.opening}{if neighbor.is_hidden { " hidden" } else { "" }}>")
+      source.add(shape.inside.replace("@", word))
+      if neighbor.is_closed { source.add(shape.closing) }
+      if not neighbor.is_hidden { expected.push(word) }
+    }
+
+    source.add("</{shape.around}>")
+  }
+
+  expect texts(source) == expected
+}
