@@ -52,6 +52,10 @@ pub table is_block_tag(name: Str) -> Bool {
 
 pub fn is_heading_tag(name: Str) -> Bool { name is "h1" | "h2" | "h3" | "h4" | "h5" | "h6" }
 
+pub fn is_empty_element(tag: Tag) -> Bool {
+  html.is_void(tag.name) or tag.is_self_closing and (tag.foreign or tag.name is "svg" | "math")
+}
+
 pub fn is_unseen(tag: Tag, sheet: StyleSheet) -> Bool {
   tag.name is "script" | "title" | "template" | "noscript"
     or css_of(tag, sheet).is_displayed is some(false)

@@ -1,7 +1,8 @@
 // Lifts pictures, tables and the like out of HTML, so that they can be put back untouched.
 import html { Tag, Tokenizer }
 import html/appearance { StyleSheet }
-import ./context { is_block_tag, is_unseen }
+import ./context { is_block_tag, is_empty_element }
+import ./hiding { Hiding }
 import ../rules/post { Embed, EmbeddedLink, EmbedKind }
 
 pub table kind_of(tag: Str) -> EmbedKind? {
@@ -27,13 +28,10 @@ pub fn skip_element(edit tokens: Tokenizer, tag: Tag) -> Int {
   depth
 }
 
-pub fn is_empty_element(tag: Tag) -> Bool {
-  html.is_void(tag.name) or tag.is_self_closing and (tag.foreign or tag.name is "svg" | "math")
-}
-
 // A link's words are read as they would be outside the embed, or its twin there would be missed.
 pub fn read(kind: EmbedKind, tag: Tag, source: Str, sheet: StyleSheet) -> Embed {
   var text = "", links = List<EmbeddedLink>(), is_in_link = false, tokens = html.tokenizer(source)
+  var in_link = Hiding()
   loop {
     start = tokens.position
     token = tokens.next() else break
@@ -42,9 +40,10 @@ pub fn read(kind: EmbedKind, tag: Tag, source: Str, sheet: StyleSheet) -> Embed 
     }
 
     is_in_text_link = is_in_link and kind != :picture
+    if is_in_text_link and in_link.hides(token, sheet) { continue }
     words: Text = match token {
       :text(piece) => piece
-      :start(inner) if is_in_text_link and (inner.name == "style" or is_unseen(inner, sheet)) => {
+      :start(inner) if is_in_text_link and inner.name == "style" => {
         _ = skip_element(edit tokens, inner)
         continue
       }
@@ -62,7 +61,7 @@ pub fn read(kind: EmbedKind, tag: Tag, source: Str, sheet: StyleSheet) -> Embed 
     if is_in_link and edit links.last() is some(link) { link.text.add(words) }
     if token is :start(inner) and inner.name == "a" and inner.get("href") is some(destination) {
       links.push(EmbeddedLink { text: "", destination })
-      is_in_link = true
+      (is_in_link, in_link) = (true, Hiding())
     }
   }
 

@@ -2,8 +2,7 @@
 // did by eye, since that's the evidence for what she meant.
 import html { Tag }
 import html/appearance { StyleSheet }
-import ./context { Context, is_block_tag, is_heading_tag, number_in }
-import ./embeds
+import ./context { Context, is_block_tag, is_empty_element, is_heading_tag, number_in }
 import ./font_size
 import ../rules/characters { is_space }
 import ../rules/post { Block, Embed, Kind, Letter, Post, Run, Style, embed_char, max_indent }
@@ -148,7 +147,7 @@ fn Reader.open_element(edit self, tag: Tag, rest: [Step]) {
   claim if tag.name == "a" { @link == tag.get("href") } else { @link == old @link }
 
   // What's inside an <h3> is a heading of rank 3, and an <ol> counts from its start.
-  spec is_entered = not embeds.is_empty_element(tag)
+  spec is_entered = not is_empty_element(tag)
   claim every level in 1..=6 {
     if is_entered and tag.name == "h{level}" { @open.last()?.kind == :heading(level) }
   }
@@ -161,7 +160,7 @@ fn Reader.open_element(edit self, tag: Tag, rest: [Step]) {
 
   if tag.name == "a" { @link = tag.get("href") }
   if tag.name == "br" { return @break_line() }
-  if embeds.is_empty_element(tag) { return }
+  if is_empty_element(tag) { return }
   if is_block_tag(tag.name) {
     // HTML lets these end tags be left out.
     @close_element("p")

@@ -1,21 +1,24 @@
 // Cuts HTML into the steps that reading.stet takes, leaving out whatever nobody would see.
 import html { Tag }
 import html/appearance { StyleSheet }
-import ./context { is_unseen }
 import ./embeds
+import ./hiding { Hiding }
 import ../rules/post { Embed }
 
 pub type Step = start(Tag) | end(name: Text) | text(Text) | embed(Embed) | css(Text)
 
 pub fn steps_in(source: Str) -> List<Step> {
   var steps = List<Step>(), sheet = StyleSheet(), tokens = html.tokenizer(source)
+  var hidden = Hiding()
   loop {
     start = tokens.position
-    match tokens.next() else break {
-      :start(tag) if is_unseen(tag, sheet) => _ = embeds.skip_element(edit tokens, tag)
+    token = tokens.next() else break
+    if hidden.hides(token, sheet) { continue }
+    match token {
       :start(tag) => if embeds.kind_of(tag.name) is some(kind) {
         // One that was left open would swallow whatever is exported after it.
         ending = "</{tag.name}>".repeat(embeds.skip_element(edit tokens, tag))
+        hidden.leave(tag.name)
         steps.push(:embed(embeds.read(kind, tag, source[start..tokens.position] + ending, sheet)))
       } else {
         steps.push(:start(tag))
