@@ -142,6 +142,20 @@ test "nor is one after an abbreviation, or before the rest of its sentence in an
   expect is_untouched([prose, "<b>Marriage’s Mill", rest])
 }
 
+test "nor is the first line of a wrapped phrase that begins its sentence" {
+  expect is_untouched([prose, "<b>Marriage’s", "<b>Flour Mill", "sells the best."])
+  expect is_untouched([prose, "<b>Maldon salt and", "Essex water are all you need."])
+}
+
+test "nor is one whose sentence goes on after a dash" {
+  expect is_untouched([prose, "<b>Marriage’s Mill", "— the one in Essex — sells the best."])
+}
+
+test "nor is one after a sign, a vowel mark, or a link that stops short" {
+  above = each("The loaf is 100%", "मैंने आटा खरीदा", "It rained. <a href=/s>Sam and</a>")
+  expect is_untouched([above, "<b>Essex Rye", "Flour, and no more."])
+}
+
 test "a heading can still follow another, or a sentence that ends in one letter" {
   expect mended([prose, "<b>Dough", "<b>Mixing", prose])[1..3] == ["h2 Dough", "h2 Mixing"]
   expect mended(["No full stop", "<big><b>Dough", "<b>Mixing", prose])[2] == "h2 Mixing"
