@@ -1,0 +1,64 @@
+import ../helpers { blocks_of }
+import ./repairs
+
+const prose = "Some words follow, and they come to an end."
+
+fn headings_made(lines: [Str]) -> List<Text> {
+  blocks = repairs.repair(blocks_of(lines), 0, lines.size)
+  blocks.filter(it => it.kind is :heading(_)).map(it => it.text())
+}
+
+// Ways for a sentence to lead up to a bold phrase, and to go on from one.
+const leads: List<Text> = [
+  "I bought it from",
+  "The loaf is 100%",
+  "It costs £",
+  "I like rye/",
+  "I bought the millers'",
+  "I bought it from...",
+  "I asked Mr.",
+  "I went to the cafe\u{301}",
+  "I saw <img alt=logo>",
+  "It rained. <a href=/s>Sam and</a>",
+  "- I bought it from",
+  "> I like spelt,",
+  "<ul><li>I bought the",
+  "<u>Maldon salt and",
+]
+
+const sequels: List<Text> = [
+  "sells the best.",
+  ", in Essex, is best.",
+  "& Sons sell the best.",
+  ": the best in Essex.",
+  "— the one in Essex —",
+  "– Essex’s oldest – is best.",
+  "- the one in Essex - is best.",
+]
+
+test "no line of a bold phrase becomes a heading, however its sentence is wrapped" {
+  phrase = List.filled(each(1, 2, 3, 8, 9, 20), "<b>Flour Mill"[..])
+  for lead in leads {
+    expect headings_made([prose, lead].list() + phrase + ["Ltd, in May."]) == []
+  }
+
+  for sequel in sequels {
+    expect headings_made([prose].list() + phrase + [sequel, prose]) == []
+  }
+
+  for last in ["<b>Salt and", "<b>Salt &", "<b>Salt,", "<b>Salt of the"] {
+    expect headings_made([prose].list() + phrase + [last, "Essex water will do."]) == []
+  }
+}
+
+test "a line that stops on any dash is no heading" {
+  expect headings_made(["<b>Maldon salt {each("-", "–", "—")}", "Essex’s best – will do."]) == []
+}
+
+test "a heading is still found beside a list, a picture or an emoji" {
+  above = each(prose, "- sea salt", "<img alt=Loaf>", "It was lovely ❤️", "She said 'Go.'")
+  title = each("What to look for", "Plan A")
+  for below in [[prose, prose], ["- a tin", prose], ["— mix it.", "— bake it."]] {
+    expect headings_made([above, "<b>{title}", below[0], below[1]]) == [title]
+  }
+}
