@@ -7,7 +7,16 @@ pub fn is_space(char: Char) -> Bool {
   char is ' ' | '\t' | '\n' | '\r' | '\u{a0}' | '\u{2000}'..='\u{200b}' | '\u{202f}' | '\u{3000}'
 }
 
-pub fn is_in_word(char: Char) -> Bool { char.is_digit() or unicode.is_letter(char) }
+pub fn is_in_word(char: Char) -> Bool {
+  char.is_digit() or unicode.is_letter(char) or is_mark(char)
+}
+
+// An accent or a vowel sign. The invisible mark that follows many an emoji doesn't count.
+fn is_mark(char: Char) -> Bool {
+  not is_space(char)
+    and unicode.mark_category(char) is not none
+    and not unicode.is_default_ignorable(char)
+}
 
 pub fn is_dash(char: Char) -> Bool { char is '-' | '–' | '—' | '―' }
 

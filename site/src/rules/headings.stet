@@ -95,7 +95,7 @@ fn has_shape_of_heading(block: Block) -> Bool {
     and block.letters.all(it => it.embed is none)
     and block.letters.any(it => it.is_in_word() and it.link is none)
     and typed_marker(block.letters)?.kind is not some(:bullet | :quote)
-    and sentences.closing_mark(block) is not some(',' | ';' | '…' | '—' | '-')
+    and sentences.closing_mark(block) is not some(',' | ';' | '…' | '-' | '–' | '—' | '―')
     and not (block.first_char() is some(first)
       and opens_quote(first)
       and sentences.is_finished(block))

@@ -4,15 +4,25 @@ import ./characters {
   closes_quote, ends_sentence, is_bullet, is_dash, is_in_word, is_space, opens_quote,
 }
 import ./markers { typed_marker }
-import ./post { Block, Letter, Span, Style, TextSize, text_of, written_after, written_before }
+import ./post {
+  Block, Letter, Span, Style, TextSize, embed_char, text_of, written_after, written_before,
+}
 
 const abbreviations: List<Text> = ["mr", "mrs", "ms", "dr", "st", "prof", "vs", "e.g", "i.e"]
 
-// How far up a bold phrase is followed. With no limit, a long post that's all bold would be slow.
+const linking_words: List<Text> = [
+  "and", "or", "but", "a", "an", "the", "my", "our", "your", "their",
+]
+
+// A title can stop on one of these, as "What to look for" does.
+const prepositions: List<Text> = ["of", "to", "from", "with", "for", "at", "by"]
+
+// How far a bold phrase is followed. With no limit, a long post that's all bold would be slow. A
+// phrase that goes on further is in doubt, so it counts as part of a sentence.
 const most_wrapped_lines = 8
 
-// The plain cases of a line that's inside a sentence, or isn't. They're told from the letters, and
-// not by the helpers of `is_mid_sentence`, so that a slip in one of those can't change them too.
+// The plain cases of a line that's inside a sentence. They're told from the letters, and not by the
+// helpers of `is_mid_sentence`, so that a slip in one of those can't change them too.
 pub spec fn is_plainly_mid_sentence(blocks: [Block], index: Int) -> Bool {
   any other in 0..blocks.size {
     if are_neighbors(blocks, other, index) {
@@ -23,12 +33,19 @@ pub spec fn is_plainly_mid_sentence(blocks: [Block], index: Int) -> Bool {
   }
 }
 
-spec fn plainly_stands_alone(blocks: [Block], index: Int) -> Bool {
+spec fn plainly_begins(blocks: [Block], index: Int) -> Bool {
   blocks.get(index)?.is_blank() == false and every other in 0..blocks.size {
     if are_neighbors(blocks, other, index) {
       comes_to_an_end(blocks[other]) and not starts_late(blocks[index])
-    } else {
-      not (are_neighbors(blocks, index, other) and starts_late(blocks[other]))
+    }
+  }
+}
+
+spec fn plainly_ends(blocks: [Block], index: Int) -> Bool {
+  blocks.get(index)?.is_blank() == false and every other in 0..blocks.size {
+    if are_neighbors(blocks, index, other) {
+      not (dangles(blocks[index]) or starts_late(blocks[other]) or is_aside(blocks, other))
+        and not blocks[other].is_all(style => style.is_bold)
     }
   }
 }
@@ -61,7 +78,7 @@ spec fn is_ordinary(style: Style) -> Bool {
 // A line that starts, inside any bracket or quotation mark, with a small letter or a stop.
 spec fn starts_late(block: Block) -> Bool {
   first = opening(block) else return false
-  unicode.is_lower(first) or first is ',' | ';' | '.' | '?' | '!' | ')' | '…'
+  unicode.is_lower(first) or first is ',' | ';' | ':' | '&' | '.' | '?' | '!' | ')' | '…'
 }
 
 spec fn opening(block: Block) -> Char? {
@@ -78,46 +95,85 @@ spec fn are_neighbors(blocks: [Block], above: Int, below: Int) -> Bool {
     and every i in above + 1..below { blocks[i].is_blank() }
 }
 
-// A line that's no paragraph, or whose last mark ends a sentence and isn't an abbreviation's dot.
+// A line that's no paragraph and doesn't dangle, or whose last mark ends a sentence and isn't part
+// of an abbreviation or an ellipsis.
 spec fn comes_to_an_end(block: Block) -> Bool {
   at = block.letters.find_last_where(it => not it.is_space()) else return true
   mark = block.letters[at].char
-  block.kind != :paragraph
+  block.kind != :paragraph and not dangles(block)
     or mark is '?' | '!'
-    or mark == '.' and not is_abbreviation(last_word(block.letters[..at]))
+    or mark == '.'
+      and block.letters.get(at - 1)?.char != '.'
+      and not is_abbreviation(last_word(block.letters[..at]))
 }
 
 // Whether a line is only part of a sentence, which begins above it or goes on below it. Text that
 // was wrapped by hand can leave a bold phrase alone on a line like that.
 pub fn is_mid_sentence(blocks: [Block], index: Int) -> Bool {
   claim if is_plainly_mid_sentence(blocks, index) { result }
-  claim if plainly_stands_alone(blocks, index) { not result }
+  claim if plainly_begins(blocks, index) and plainly_ends(blocks, index) { not result }
 
-  line = blocks[index]
-  if is_begun_above(blocks, index, most_wrapped_lines) { return true }
-  if written_before(blocks, index) is some(above) and carries_on(blocks[above], line) {
-    return true
-  }
-
-  written_after(blocks, index) is some(below) and carries_on(line, blocks[below])
+  is_begun_above(blocks, index, most_wrapped_lines)
+    or goes_on_below(blocks, index, most_wrapped_lines)
 }
 
-// A bold phrase can be wrapped too, so this looks up through the lines that are dressed alike.
+// A bold phrase can be wrapped too, so these look on through the lines that are dressed alike.
 fn is_begun_above(blocks: [Block], index: Int, lines_left: Int) -> Bool {
   claim every other in 0..blocks.size {
-    if are_neighbors(blocks, other, index) and stops_short(blocks[other]) { result }
+    if are_neighbors(blocks, other, index)
+        and (stops_short(blocks[other]) or runs_on(blocks[other], blocks[index])) {
+      result
+    }
   }
 
-  claim every other in 0..blocks.size {
-    if are_neighbors(blocks, other, index) and comes_to_an_end(blocks[other]) { not result }
-  }
+  claim if plainly_begins(blocks, index) { not result }
 
   at = written_before(blocks, index) else return false
   (above, line) = (blocks[at], blocks[index])
+  if carries_on(above, line) { return true }
   if not is_unfinished(above) { return false }
   if not stands_apart(above, line) { return true }
-  if lines_left <= 1 or not are_bold_alike(above, line) { return false }
-  closing_mark(above) is some(',' | ';') or is_begun_above(blocks, at, lines_left - 1)
+  are_bold_alike(above, line)
+    and (lines_left <= 1 or dangles(above) or is_begun_above(blocks, at, lines_left - 1))
+}
+
+fn goes_on_below(blocks: [Block], index: Int, lines_left: Int) -> Bool {
+  claim every other in 0..blocks.size {
+    if are_neighbors(blocks, index, other) and runs_on(blocks[index], blocks[other]) { result }
+  }
+
+  claim if plainly_ends(blocks, index) { not result }
+
+  at = written_after(blocks, index) else return false
+  (line, below) = (blocks[index], blocks[at])
+  if carries_on(line, below) or is_prose(line) and is_aside(blocks, at) { return true }
+  are_bold_alike(line, below)
+    and is_unfinished(line)
+    and (lines_left <= 1 or goes_on_below(blocks, at, lines_left - 1))
+}
+
+// A line that starts with a dash, and begins no list. "- a tin" is taken for a list of one.
+fn is_aside(blocks: [Block], index: Int) -> Bool {
+  claim if result { blocks[index].first_char() is some('-' | '–' | '—' | '―') }
+
+  line = blocks[index]
+  first = line.first_char() else return false
+  if line.kind != :paragraph or not is_dash(first) { return false }
+  if first == '-' and not is_finished(line) { return false }
+  next = blocks[written_after(blocks, index) else return true]
+  not next.kind.is_item() and typed_marker(next.letters) is none
+}
+
+// Whether a line stops where not even a title or an item could.
+fn dangles(block: Block) -> Bool {
+  claim if result { block.kind is not :heading(_) and not is_finished(block) }
+
+  if block.kind is :heading(_) or is_finished(block) { return false }
+  end = block.letters.find_last_where(it => not it.is_space()) else return false
+  word = text_of(last_word(block.letters[..=end]))
+  closing_mark(block) is some(',' | ';' | '&')
+    or linking_words.has(word)
+    or prepositions.has(word) and not stands_apart(block, Block {})
 }
 
 fn are_bold_alike(a: Block, b: Block) -> Bool {
@@ -127,24 +183,26 @@ fn are_bold_alike(a: Block, b: Block) -> Bool {
   })
 }
 
-// Prose that stops on a word, a comma, a dash or an abbreviation such as "Mr.".
+// Prose that stops on a word, a comma, a dash, a sign such as "%" or an abbreviation such as "Mr.".
 fn is_unfinished(block: Block) -> Bool {
   last = closing_mark(block) else return false
 
   // A link such as "Read more" can stand alone, with no full stop.
   ending = block.letters[around(block.letters, block.letters.size).from..]
   if ending.size < block.letters.size and ending.all(it => it.link is not none) { return false }
-  if last == '.' {
-    return is_prose(block) and stops_on_abbreviation(block.letters)
-  }
+  if last == '.' { return is_prose(block) and trails_off(block.letters) }
 
-  is_prose(block) and (is_in_word(last) or is_dash(last) or last is ',' | ';' | '(' | '…' | '&')
+  is_prose(block)
+    and (is_in_word(last) or is_dash(last) or last is ',' | ';' | '(' | '[' | '…' or is_sign(last))
 }
 
-// An initial doesn't count here, since a paragraph is more likely to end on "plan B.".
-fn stops_on_abbreviation(letters: [Letter]) -> Bool {
+fn is_sign(char: Char) -> Bool { char is '&' | '%' | '/' | '+' | '=' | '°' | '$' | '£' | '€' }
+
+// Whether the last dot belongs to "..." or an abbreviation. An initial doesn't count here, since a
+// paragraph is more likely to end on "plan B.".
+fn trails_off(letters: [Letter]) -> Bool {
   letters.find_last_where(it => it.char == '.') is some(dot)
-    and is_abbreviation(last_word(letters[..dot]))
+    and (letters.get(dot - 1)?.char == '.' or is_abbreviation(last_word(letters[..dot])))
 }
 
 // A title or a caption has no full stop either, but its look shows that it stands by itself.
@@ -157,9 +215,9 @@ fn stands_apart(block: Block, next: Block) -> Bool {
 
 fn carries_on(above: Block, below: Block) -> Bool {
   first = below.letters.first_where(it => not is_leading(it.char)) else return false
-  is_prose(above)
-    and is_prose(below)
-    and (unicode.is_lower(first.char) or first.char is ',' | ';' | '.' | '?' | '!' | ')' | '…')
+  is_late = unicode.is_lower(first.char)
+    or first.char is ',' | ';' | ':' | '&' | '.' | '?' | '!' | ')' | '…'
+  is_prose(below) and (is_late and is_prose(above) or dangles(above))
 }
 
 fn is_leading(char: Char) -> Bool {
@@ -177,12 +235,14 @@ fn is_prose(block: Block) -> Bool {
   typed_marker(block.letters) is none
 }
 
-// The mark that a line ends on, looking inside any closing quotation marks and brackets.
+// The mark that a line ends on, looking past any closing quotation marks, brackets and pictures.
 pub fn closing_mark(block: Block) -> Char? {
   block.letters.last_where(it => not is_trailing(it.char))?.char
 }
 
-fn is_trailing(char: Char) -> Bool { is_space(char) or closes_quote(char) or char == ')' }
+fn is_trailing(char: Char) -> Bool {
+  is_space(char) or closes_quote(char) or char is ')' | '\'' or char == embed_char
+}
 
 pub fn is_finished(block: Block) -> Bool {
   closing_mark(block) is some(mark) and ends_sentence(mark)
