@@ -45,6 +45,15 @@ test "signs and numbers that are part of the wording aren't markers" {
   expect is_untouched(["<a href=#r1>1.</a> A note", "<a href=#r2>2.</a> Another"])
 }
 
+test "nor is a sign that means more than, or is part of a name" {
+  expect is_untouched(["> 50% of the loaves failed."])
+  expect is_untouched(["<code>-name</code> finds it", "<code>-print</code> shows it"])
+  expect is_untouched(["-v says more", "-h gives help"])
+  expect is_untouched(["2.x is old", "3.x is new"])
+  expect mended(["-a hat", "-I pack", "- <code>x</code>"])
+    == ["bullet a hat", "bullet I pack", "bullet x"]
+}
+
 test "a quotation is known by its marks, its italics, its credit or its indent" {
   expect mended(["<i>“Don’t rush.”</i>"]) == ["quote “Don’t rush.”"]
   expect mended(["“Wait.”", "— Gran"]) == ["quote “Wait.”", "— Gran"]
