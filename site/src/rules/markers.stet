@@ -18,6 +18,13 @@ pub spec fn only_marks(typed: [Letter], kind: Kind) -> Bool {
   }
 }
 
+// Whether the start of a line means something with what follows it: code, "> 50%", "-5" or "1.5".
+pub spec fn is_wording(typed: [Letter], next: Letter) -> Bool {
+  (any it in typed { it.style.is_code and not it.is_space() })
+    or next.char is '0'..='9'
+      and (typed.last()?.is_space() == false or any it in typed { it.char == '>' })
+}
+
 spec fn number_in(typed: [Letter]) -> Int {
   last = typed.last() else return 0
   before = number_in(typed[..typed.size - 1])
@@ -28,6 +35,8 @@ pub fn typed_marker(letters: [Letter]) -> Marker? {
   claim if result is some(marker) {
     0 < marker.size < letters.size and only_marks(letters[..marker.size], marker.kind)
   }
+
+  claim if result is some(marker) { not is_wording(letters[..marker.size], letters[marker.size]) }
 
   // Spaces alone are no marker.
   claim if result is some(marker) {

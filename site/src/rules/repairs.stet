@@ -1,7 +1,7 @@
 // Turns the structure that an author showed by eye into the real thing.
 import ./headings { FakeHeading, Habits }
 import ./lists
-import ./markers { only_marks, typed_marker }
+import ./markers { is_wording, only_marks, typed_marker }
 import ./post { Block, Indent, Letter, Style }
 import ./quotations
 import ./sentences
@@ -63,6 +63,7 @@ spec fn says_the_same(before: Block, after: Block) -> Bool {
   0 < dropped < before.letters.size
     and differ_only_in_style(before.letters[dropped..], after.letters)
     and only_marks(before.letters[..dropped], after.kind)
+    and not is_wording(before.letters[..dropped], before.letters[dropped])
     and every it in before.letters[..dropped] {
       it.link is none or it.link == after.letters[0].link
     }
