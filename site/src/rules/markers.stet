@@ -59,14 +59,27 @@ pub fn typed_marker(letters: [Letter]) -> Marker? {
   size = skip_spaces(letters, sign_end)
   first = try letters.get(size)
 
-  // With no space, "-flour" and "1.Mix" are items, but "-5°", "1.5 kg" and "*sighs*" aren't.
+  // With no space, "-flour" and "1.Mix" are items, but "-5°", "1.5", "*sighs*" and "-v" aren't.
   is_letter = first.is_in_word() and not first.char.is_digit()
   if size == sign_end and (not is_letter or letters[start].char == '*') { return none }
+  if letters[size - 1].char is '-' | '.' and starts_with_lone_letter(letters[size..]) {
+    return none
+  }
+
+  if kind == :quote and first.char is '0'..='9' | '$' | '£' | '€' { return none }
+  if letters[..size].any(it => it.style.is_code and not it.is_space()) { return none }
 
   // A line such as "* * *" is a divider.
   if not letters[size..].any(it => it.is_in_word()) { return none }
   if letters[..size].any(it => it.link is not none and it.link != first.link) { return none }
   Marker { kind, size, spaces_before: start }
+}
+
+// "A" and "I" are words, so they don't count.
+fn starts_with_lone_letter(letters: [Letter]) -> Bool {
+  first = letters[0].char
+  first is 'b'..='z' | 'B'..='H' | 'J'..='Z'
+    and not (letters.get(1) is some(second) and second.is_in_word())
 }
 
 fn skip_spaces(letters: [Letter], from: Int) -> Int {
