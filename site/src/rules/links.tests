@@ -23,6 +23,13 @@ test "the same words for two places are flagged on both, whatever their case or 
   expect rivals(lines) == ["/spelt", "/rye"]
 }
 
+test "words that look the same are twins, however they're encoded" {
+  expect rivals(["<a href=/a>caf\u{e9}</a> <a href=/b>cafe\u{301}</a>"]) == ["/b", "/a"]
+  expect rivals(["<a href=/a>sourdough</a> <a href=/b>sour&shy;dough</a>"]) == ["/b", "/a"]
+  expect rivals(["<a href=/a>sourdough</a> <a href=/b>sour\u{200b}dough</a>"]) == ["/b", "/a"]
+  expect rivals(["<a href=/a>दिल</a> <a href=/b>दाल</a>"]) == ["", ""]
+}
+
 test "the same words for one place, or different words, aren't flagged" {
   expect rivals(["<a href=/a>rye</a> <a href=/a>rye</a><a href=/b>spelt</a>"]) == ["", "", ""]
 }
