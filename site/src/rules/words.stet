@@ -23,9 +23,10 @@ const small_words = """
 
 const weak_words = Set.of("{pointing_words} {small_words}".words().list().map(word => "{word}"))
 
-// The words of a text as a listener gets them, without capitals or punctuation.
+// The words of a text as a listener gets them, without capitals, punctuation or soft hyphens.
 pub fn split(text: Str) -> List<Text> {
-  lower = unicode.lower(text).replace("’", "'")
+  visible = Text.from_chars(text.char_list().filter(char => not unicode.is_default_ignorable(char)))
+  lower = unicode.nfc(unicode.lower(visible)).replace("’", "'")
   parts = unicode.split_where(lower, char => not is_in_word(char) and char is not '\'' | '+' | '#')
   parts.map(part => "{part.trim_prefix("'").trim_suffix("'")}").filter(word => not word.is_empty())
 }
