@@ -25,6 +25,11 @@ test "nothing is proposed from another sentence" {
     == ["rye study", "Okafor"]
 }
 
+test "nor from one that ends in a footnote or a capital" {
+  expect proposed(["Rye is best.<sup>1</sup> Click <a href=/a>here</a>."]) == []
+  expect proposed(["Rye has vitamin B. Click <a href=/a>here</a>."]) == []
+}
+
 test "another link's words are never taken, or repeated" {
   expect proposed(["It’s <a href=/a>here</a>, by the <a href=/b>old mill</a>."]) == []
   expect proposed(["Rye is <a href=/a>here</a>.", "<a href=/b>rye</a>"]) == []
