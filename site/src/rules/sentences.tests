@@ -62,3 +62,23 @@ test "a heading is still found beside a list, a picture or an emoji" {
     expect headings_made([above, "<b>{title}", below[0], below[1]]) == [title]
   }
 }
+
+fn sentences_in(line: Str) -> List<Text> {
+  letters = blocks_of([line])[0].letters
+  all_in(letters).map(span => text_of(letters[span.from..span.to]))
+}
+
+test "a sentence ends at any stop, whatever closes it" {
+  for stop in ["best.", "best!", "best?", "best…", "best...", "vitamin B.", "as I.", "अच्छा।"] {
+    for closing in ["", "”", "'", ")", "]", "*", "[12]", "<sup>1</sup>", "”<sup>[a]</sup>"] {
+      found = sentences_in("Rye is {stop}{closing} Click here.")
+      expect found.size == 2 and found[1] == "Click here."
+    }
+  }
+}
+
+test "a sentence goes on past an initial, an abbreviation, a decimal or a pause" {
+  middle =
+    each("J. Okafor", "J. A. Okafor", "Dr. Who", "2.5 kg", "well… maybe", "x<sup>2</sup> [sic]")
+  expect sentences_in("The rye of {middle} is here.").size == 1
+}
