@@ -26,7 +26,9 @@ pub fn is_bullet(char: Char) -> Bool {
   is_dash(char) or char is '*' | '•' | '·' | '◦' | '▪' | '●' | '○' | '■' | '‣' | '►' | '➤' | '→'
 }
 
-pub fn ends_sentence(char: Char) -> Bool { char is '.' | '!' | '?' | '。' | '！' | '？' }
+pub fn ends_sentence(char: Char) -> Bool {
+  char is '.' | '!' | '?' | '。' | '！' | '？' | '।' | '؟'
+}
 
 pub fn opens_quote(char: Char) -> Bool { char is '"' | '“' | '„' | '«' | '‘' }
 

@@ -7,6 +7,7 @@ import ./markers { typed_marker }
 import ./post {
   Block, Letter, Span, Style, TextSize, embed_char, text_of, written_after, written_before,
 }
+import ./words
 
 const abbreviations: List<Text> = ["mr", "mrs", "ms", "dr", "st", "prof", "vs", "e.g", "i.e"]
 
@@ -277,17 +278,43 @@ fn starts_sentence(letters: [Letter], at: Int) -> Bool {
   if letters[at].is_space() { return false }
   if letters[at - 1].char is '。' | '！' | '？' { return true }
   if not letters[at - 1].is_space() { return false }
-  mark = letters[..at].find_last_where(it => not is_trailing(it.char)) else return false
-  ends_sentence(letters[mark].char)
-    and not (letters[mark].char == '.' and ends_in_abbreviation(letters[..mark]))
+  end = letters[..at].find_last_where(it => not is_trailing(it.char)) else return false
+  word = last_word(letters[..=end])
+  stop = word.find_last_where(it => ends_sentence(it.char) or it.char == '…') else return false
+  if not is_footnote(word[stop + 1..]) { return false }
+  match word[stop].char {
+    '…' => unicode.is_upper(letters[at].char)
+    '.' => not ends_in_abbreviation(letters[..end + 1 - word.size + stop], letters[at..])
+    else => true
+  }
 }
 
-fn ends_in_abbreviation(letters: [Letter]) -> Bool {
+// Whether all that follows a stop is a mark such as "[12]", and any closing ones.
+fn is_footnote(letters: [Letter]) -> Bool {
+  is_bracketed = letters.any(it => it.char == '[')
+  letters.all(it => {
+    is_trailing(it.char)
+      or it.char is '[' | ']' | '*'
+      or it.style.position == :raised
+      or is_bracketed and it.char.is_digit()
+  })
+}
+
+// A word such as "The" or "Click" is no surname, so the capital before it was no initial.
+fn starts_with_weak_word(letters: [Letter]) -> Bool {
+  word = letters[..letters.find_where(it => not it.is_in_word()) else letters.size]
+  word.size > 1 and unicode.is_upper(word[0].char) and words.is_vague(text_of(word))
+}
+
+fn ends_in_abbreviation(letters: [Letter], rest: [Letter]) -> Bool {
   word = last_word(letters)
 
   // The dot after a line's number doesn't end a sentence either.
   if word.size == letters.size and word.all(it => it.char.is_digit()) { return true }
-  if word is [initial] { return unicode.is_upper(initial.char) }
+  if word is [initial] {
+    return unicode.is_upper(initial.char) and not starts_with_weak_word(rest)
+  }
+
   is_abbreviation(word)
 }
 
