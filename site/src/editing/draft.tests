@@ -35,6 +35,16 @@ test "deleting an item renumbers the rest" {
   expect after(lines, it => it.delete_selection()) == "<ol><li>b</li><li>c</li></ol>"
 }
 
+test "a countdown keeps its numbers when Enter is pressed above it" {
+  lines = ["Top|", "<ol start=2><li>a", "<ol><li>b"]
+  expect typed(lines, "\n") == `<p>Top</p><ol start="2"><li>a</li></ol><ol><li>b</li></ol>`
+}
+
+test "a new item doesn't renumber the next list" {
+  expect typed(["<ol><li>a|", "<ol><li>c"], "\nb")
+    == "<ol><li>a</li><li>b</li></ol><ol><li>c</li></ol>"
+}
+
 test "Backspace unmakes an item, and then joins it to the line above" {
   expect after(["a", "<ul><li>|b"], it => it.backspace_at_start()) == "<p>a</p><p>b</p>"
   expect after(["a", "|b"], it => it.backspace_at_start()) == "<p>ab</p>"
