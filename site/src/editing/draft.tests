@@ -1,4 +1,6 @@
 import ../formats/reading
+import ../rules/post { Kind }
+import ./formatting
 import ./helpers { after }
 
 fn typing(edit draft: Draft, keys: Str) {
@@ -61,4 +63,53 @@ test "pasted paragraphs join the words on either side, and headings and items ke
 
 test "what replaces a whole post doesn't inherit its first heading" {
   expect typed(["<h2>|a", "b|"], "x") == "<p>x</p>"
+}
+
+type Number = Int where 1 <= it <= 4
+type Edit = enter | backspace | delete | paste | indent | outdent | make_item | make_paragraph
+
+fn block_of(kind: Kind) -> Block { Block { kind, letters: Run { text: "rye" }.letters() } }
+
+fn make(edit draft: Draft, change: Edit) {
+  match change {
+    :enter => draft.split()
+    :backspace => draft.backspace_at_start()
+    :delete => draft.delete_selection()
+    :paste => draft.insert([block_of(:paragraph), block_of(:numbered(7))])
+    :indent => formatting.indent(edit draft, 1)
+    :outdent => formatting.indent(edit draft, -1)
+    :make_item => formatting.set_kind(edit draft, :numbered(1))
+    :make_paragraph => formatting.set_kind(edit draft, :paragraph)
+  }
+}
+
+test "below any edit, an item that counted on still does, and any other keeps its number" (
+  edited: (Number?, Number?),
+  below: List<Number>,
+  anchor: (Bool, Bool),
+  focus: (Bool, Bool),
+  change: Edit,
+) {
+  top = [edited.0, edited.1].map(
+    it => block_of(if it is some(n) { :numbered(n) } else { :paragraph })
+  )
+  points = [anchor, focus].map(((is_second, is_at_end)) => {
+    Point { block: if is_second { 1 } else { 0 }, offset: if is_at_end { 3 } else { 0 } }
+  })
+
+  var changed = Draft {
+    blocks: top + below.map(number => block_of(:numbered(number))),
+    selection: Selection { anchor: points[0], focus: points[1] },
+  }
+
+  make(edit changed, change)
+  after = changed.blocks[changed.blocks.size - below.size..].map(it => it.kind)
+  for at, number in below {
+    above: Number? = if at == 0 { edited.1 } else { below[at - 1] }
+    if above is some(previous) and number != previous + 1 {
+      expect after[at] == :numbered(number)
+    } else if at > 0 {
+      expect after[at - 1] is :numbered(now) and after[at] == :numbered(now + 1)
+    }
+  }
 }
