@@ -1,5 +1,5 @@
 // A post with a cursor in it, and what typing does to the two.
-import ../rules/post { Block, Letter, Post, Run, Style }
+import ../rules/post { Block, Kind, Letter, Post, Run, Style }
 import ../rules/structure { kind_after }
 import ./selection { Point, Selection, caret }
 
@@ -61,6 +61,7 @@ pub fn Draft.type_text(edit self, text: Str) {
 pub fn Draft.insert(edit self, added: [Block]) {
   if added.is_empty() { return }
   @selection = @selection.trimmed(@blocks)
+  jumps = @jumps_below(@selection.end().block)
   @delete_selection()
   at = @selection.focus
   host = @blocks[at.block]
@@ -78,7 +79,7 @@ pub fn Draft.insert(edit self, added: [Block]) {
   lines[last].letters.extend(host.letters[at.offset..])
   @blocks.replace_range(at.block, at.block + 1, lines)
   @select(cursor)
-  if last > 0 { @renumber_from(at.block + last + 1) }
+  if last > 0 { @renumber_from(at.block + last + 1, jumps) }
 }
 
 // A heading or an item at either end of several blocks keeps a line to itself, so an empty block
@@ -111,17 +112,19 @@ pub fn Draft.delete_selection(edit self) {
     }
   }
 
+  jumps = @jumps_below(end.block)
   @blocks.replace_range(start.block, end.block + 1, [joined])
   @select(caret(start.block, start.offset))
-  if end.block > start.block { @renumber_from(start.block + 1) }
+  if end.block > start.block { @renumber_from(start.block + 1, jumps) }
 }
 
 // This is Enter, or with `is_line_break`, Shift and Enter.
 pub fn Draft.split(edit self, is_line_break: Bool = false) {
+  jumps = @jumps_below(@selection.end().block)
   @delete_selection()
   at = @selection.focus
   block = @blocks[at.block]
-  if block.letters.is_empty() and @step_out(at.block) { return }
+  if block.letters.is_empty() and @step_out(at.block, jumps) { return }
 
   var above = Block { ..block, letters: block.letters[..at.offset] }
   var below = Block {
@@ -139,7 +142,7 @@ pub fn Draft.split(edit self, is_line_break: Bool = false) {
 
   @blocks.replace_range(at.block, at.block + 1, [above, below])
   @select(caret(at.block + 1, 0))
-  @renumber_from(at.block + 1)
+  @renumber_from(at.block + 1, jumps)
 }
 
 // At the start of a block, Backspace undoes its indent and its kind before it joins two lines.
@@ -147,7 +150,7 @@ pub fn Draft.backspace_at_start(edit self) {
   index = @selection.focus.block
   if @blocks[index].kind is :heading(_) and @blocks.get(index - 1)?.is_blank() == true {
     @selection = Selection { anchor: Point { block: index - 1 }, focus: Point { block: index } }
-  } else if @step_out(index) or index == 0 {
+  } else if @step_out(index, @jumps_below(index)) or index == 0 {
     return
   } else {
     @selection.anchor = Point { block: index - 1, offset: @blocks[index - 1].letters.size }
@@ -157,25 +160,45 @@ pub fn Draft.backspace_at_start(edit self) {
 }
 
 // Takes a block one step toward being a plain paragraph. Returns false if it's one already.
-fn Draft.step_out(edit self, index: Int) -> Bool {
+fn Draft.step_out(edit self, index: Int, jumps: Jumps) -> Bool {
   edit block = @blocks[index]
   if block.kind == :paragraph and block.indent == 0 { return false }
   if block.indent > 0 { block.indent -= 1 } else { block.kind = :paragraph }
-  @renumber_from(index)
+  @renumber_from(index, jumps)
   true
 }
 
-// Counts on from the items above `index`, to the end of the list.
-pub fn Draft.renumber_from(edit self, index: Int) {
-  for at in index..@blocks.size {
-    if is_spacing(@blocks[at]) { continue }
-    if not @blocks[at].kind.is_item() { return }
-    indent = @blocks[at].indent
-    above = @blocks[..at].last_where(it => not is_spacing(it) and it.indent <= indent) else continue
-    if @blocks[at].kind is :numbered(_) and above.kind is :numbered(_) and above.indent == indent {
-      @blocks[at].kind = kind_after(above.kind)
+// The items that don't count on from the one above, as in a countdown or a list that starts again.
+// Their places are counted from the end of the post, so an edit above doesn't move them.
+pub type Jumps { from_end: Set<Int> }
+
+// Call this before an edit, and pass its answer to `renumber_from` afterward.
+pub fn Draft.jumps_below(self, index: Int) -> Jumps {
+  var from_end = Set<Int>()
+  for at in index + 1..@blocks.size {
+    if counted_on(@blocks, at) is some(kind) and kind != @blocks[at].kind {
+      _ = from_end.add(@blocks.size - at)
     }
   }
+
+  Jumps { from_end }
+}
+
+// Counts on from the items above `index`, to the end of the list.
+pub fn Draft.renumber_from(edit self, index: Int, kept: Jumps) {
+  for at in index..@blocks.size {
+    if is_spacing(@blocks[at]) or kept.from_end.has(@blocks.size - at) { continue }
+    if not @blocks[at].kind.is_item() { return }
+    if counted_on(@blocks, at) is some(kind) { @blocks[at].kind = kind }
+  }
+}
+
+// For a numbered item that follows another, gives the number after that one's.
+fn counted_on(blocks: [Block], at: Int) -> Kind? {
+  if blocks[at].kind is not :numbered(_) { return none }
+  indent = blocks[at].indent
+  above = try blocks[..at].last_where(it => not is_spacing(it) and it.indent <= indent)
+  if above.kind is :numbered(_) and above.indent == indent { kind_after(above.kind) } else { none }
 }
 
 fn is_spacing(block: Block) -> Bool { block.is_blank() and not block.kind.is_item() }

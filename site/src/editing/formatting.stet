@@ -119,18 +119,21 @@ pub fn set_kind(edit draft: Draft, kind: Kind) {
   claim say_the_same(old draft.blocks, draft.blocks)
 
   (first, last) = selected_lines(draft)
+  jumps = draft.jumps_below(last)
   for edit block in draft.blocks[first..=last] {
     if not (block.kind.is_item() and kind.is_item()) { block.indent = 0 }
     block.kind = kind
   }
 
-  draft.renumber_from(first)
+  draft.renumber_from(first, jumps)
 }
 
 pub fn indent(edit draft: Draft, steps: Int) {
   claim say_the_same(old draft.blocks, draft.blocks)
 
   (first, last) = selected_lines(draft)
+  if not draft.blocks[first..=last].any(it => 0 <= it.indent + steps <= max_indent) { return }
+  jumps = draft.jumps_below(last)
   for edit block in draft.blocks[first..=last] {
     wanted = block.indent + steps
     if block.kind is :heading(_) or not (0 <= wanted <= max_indent) { continue }
@@ -138,5 +141,5 @@ pub fn indent(edit draft: Draft, steps: Int) {
     if block.kind is :numbered(_) { block.kind = :numbered(1) }
   }
 
-  draft.renumber_from(first)
+  draft.renumber_from(first, jumps)
 }

@@ -16,6 +16,11 @@ test "a triple click makes a heading of one line, and a drag of each line that i
   expect after(["a|", "b|", "c"], it => set_heading(edit it, 2)) == "<h2>a</h2><h2>b</h2><p>c</p>"
 }
 
+test "an indent that can't be changed leaves the item's number too" {
+  expect after(["<ol start=2><li>a", "<ol><li>b|"], it => indent(edit it, -1))
+    == `<ol start="2"><li>a</li></ol><ol><li>b</li></ol>`
+}
+
 test "each selected line gets the level that was chosen, unless that would skip one" (
   lines: List<Line>,
   from: u8,
