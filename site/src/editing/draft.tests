@@ -65,6 +65,13 @@ test "what replaces a whole post doesn't inherit its first heading" {
   expect typed(["<h2>|a", "b|"], "x") == "<p>x</p>"
 }
 
+test "a line keeps its anchor when it's joined to another, or pasted" {
+  expect after(["a", "<p id=x>|b"], it => it.backspace_at_start())
+    == `<p><span id="x"></span>ab</p>`
+  expect after(["|"], it => it.insert(reading.from_html("<p id=x>b")))
+    == `<p><span id="x"></span>b</p>`
+}
+
 type Number = Int where 1 <= it <= 4
 type Edit = enter | backspace | delete | paste | indent | outdent | make_item | make_paragraph
 

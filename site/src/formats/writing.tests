@@ -143,3 +143,10 @@ test "copied words are pasted with their spaces" {
   copied = blocks_of([" dark <a href=/rye>rye</a> "])
   expect reading.from_html(to_fragment(copied)) == copied
 }
+
+test "an anchor on the title, at the very end or on an emptied line is exported" {
+  opened = reading.post_from("<h1 id=top>Rye</h1><p>a</p><a id=end></a>")
+  expect to_html(opened.blocks) == `<p><span id="top"></span><span id="end"></span>a</p>`
+  expect to_html([Block { anchors: ["rye"] }].list() + blocks_of(["a"]))
+    == `<p><span id="rye"></span>a</p>`
+}
