@@ -120,3 +120,27 @@ test "below any edit, an item that counted on still does, and any other keeps it
     }
   }
 }
+
+type Place = Int where 0 <= it <= 3
+
+test "after any edit, a line that still has a letter has its anchor, and no anchor comes twice" (
+  anchor: (Place, Place),
+  focus: (Place, Place),
+  change: Edit?,
+) {
+  blocks = List.filled_by(4, at => Block { ..block_of(:paragraph), anchors: ["a{at}"] })
+  var changed = Draft { blocks }
+  changed.select(Selection {
+    anchor: Point { block: anchor.0, offset: anchor.1 },
+    focus: Point { block: focus.0, offset: focus.1 },
+  })
+
+  if change == :backspace { changed.select(caret(focus.0, 0)) }
+  replaced = changed.selected().filter(it => it.letters.size == 3)
+  if change is some(known) { make(edit changed, known) } else { changed.insert(blocks) }
+  found = changed.blocks.flat_map(it => it.anchors)
+  for block in blocks {
+    count = found.count(it => it == block.anchors[0])
+    expect count == 1 or count == 0 and change is not none and replaced.has(block)
+  }
+}

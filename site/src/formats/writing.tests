@@ -150,3 +150,12 @@ test "an anchor on the title, at the very end or on an emptied line is exported"
   expect to_html([Block { anchors: ["rye"] }].list() + blocks_of(["a"]))
     == `<p><span id="rye"></span>a</p>`
 }
+
+test "every anchor of an opened post is exported once, in order" (lines: List<Line>, emptied: u8) {
+  var source = "<h1 id=a0>Rye</h1><p>Words.</p>"
+  for at, line in lines { source.add("<div id=a{at + 1}>{line.source}</div>") }
+  var blocks = reading.post_from(source).blocks
+  if 0 < emptied < blocks.size { blocks[emptied].letters = [] }
+  expect reading.from_html(to_html(blocks)).flat_map(it => it.anchors)
+    == List.filled_by(lines.size + 1, at => "a{at}")
+}
