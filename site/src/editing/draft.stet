@@ -67,14 +67,19 @@ pub fn Draft.insert(edit self, added: [Block]) {
   host = @blocks[at.block]
 
   var lines = padded(added, host, at.offset)
+  taken = Set.of(@blocks.flat_map(block => block.anchors))
+  for edit line in lines { line.anchors.retain(anchor => not taken.has(anchor)) }
+
   is_plain = lines[0].kind == :paragraph and lines[0].indent == 0
   keeps_own_kind = host.letters.is_empty() or at.offset == 0 and lines.size > 1
   if is_plain or not keeps_own_kind {
     letters = host.letters[..at.offset] + lines[0].letters
-    lines[0] = Block { ..host, letters }
+    lines[0] = Block { ..host, letters, anchors: copy lines[0].anchors }
   }
 
   last = lines.size - 1
+  host_starts_in = if at.offset == 0 and not host.letters.is_empty() { last } else { 0 }
+  lines[host_starts_in].anchors.extend(host.anchors)
   cursor = caret(at.block + last, lines[last].letters.size)
   lines[last].letters.extend(host.letters[at.offset..])
   @blocks.replace_range(at.block, at.block + 1, lines)
@@ -109,6 +114,15 @@ pub fn Draft.delete_selection(edit self) {
     joined.is_left_alone = false
     if end.block > start.block and not are_items and not last.letters.is_empty() {
       joined = Block {}
+    }
+  }
+
+  // An anchor only goes when its whole line does.
+  if end.block > start.block {
+    joined.anchors = []
+    if start.offset > 0 or first.letters.is_empty() { joined.anchors.extend(first.anchors) }
+    if end.offset < last.letters.size or last.letters.is_empty() {
+      joined.anchors.extend(last.anchors)
     }
   }
 

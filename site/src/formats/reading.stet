@@ -17,7 +17,9 @@ pub fn post_from(source: Str) -> Post {
   if blocks.first() is some(top)
       and top.kind == :heading(1)
       and top.letters.all(it => it.link is none and it.embed is none) {
-    return Post { title: top.text(), blocks: blocks[1..] }
+    var body = blocks[1..].list()
+    if edit body.first() is some(first) { first.anchors = top.anchors + first.anchors }
+    return Post { title: top.text(), blocks: body }
   }
 
   Post { blocks }
@@ -129,6 +131,8 @@ fn read_all(steps: [Step], body_pixels: F64) -> Reader {
   }
 
   reader.end_line()
+  unplaced = reader.line.anchors.take()
+  if edit reader.blocks.last() is some(last) { last.anchors.append(unplaced) }
   reader
 }
 

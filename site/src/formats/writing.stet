@@ -1,7 +1,7 @@
 // Writes blocks as the HTML that the author takes back to her blog. It's plain Text and not Html,
 // which would rewrite any destination that it didn't recognize. The page never draws it.
 import ../rules/outline
-import ../rules/post { Block, Letter, Post, Run, Style, runs_of }
+import ../rules/post { Block, Letter, Post, Run, Style, runs_of, written_after, written_before }
 import ../rules/structure { Item, Part, are_all, held_by, held_by_list, is_one_list, suits }
 import ./expected { as_written, line_for, lines_for, page_for, signs_in, signs_of_run }
 import ./markup { Markup, escaped, is_name }
@@ -62,20 +62,21 @@ fn write_part(edit out: Markup, blocks: [Block], levels: Levels, part: Part) {
 
   match part {
     :paragraph(lines) => write_paragraph(edit out, blocks, levels, lines)
-    :heading(block, level) => write_heading(edit out, blocks[block], level)
+    :heading(block, level) =>
+      write_heading(edit out, blocks[block], anchors_at(blocks, block), level)
     :quotation(paragraphs) => write_quotation(edit out, blocks, levels, paragraphs)
     :list(items) => write_list(edit out, blocks, levels, items, 0)
   }
 }
 
-fn write_heading(edit out: Markup, block: Block, level: Int) {
+fn write_heading(edit out: Markup, block: Block, anchors: [Text], level: Int) {
   proved require out.page().is_between_lines() and 2 <= level <= 6 and not block.is_blank()
   claim out.page() == (old out).page()
     .with_lines([ShownLine { role: :heading(level), signs: signs_in(block.letters) }])
 
   tag = "h{level}"
   out.open(tag)
-  write_line(edit out, block)
+  write_line(edit out, block, anchors)
   out.close(tag)
 }
 
@@ -120,7 +121,7 @@ fn write_paragraph(edit out: Markup, blocks: [Block], levels: Levels, lines: [In
     invariant at > 0 or out.page().is_between_lines()
 
     if at > 0 { out.open("br") }
-    write_line(edit out, blocks[line])
+    write_line(edit out, blocks[line], anchors_at(blocks, line))
   }
 
   out.close(tag)
@@ -170,7 +171,7 @@ fn write_item(edit out: Markup, blocks: [Block], levels: Levels, item: Item, mar
 
   out.new_line(margin: margin)
   out.open("li")
-  write_line(edit out, blocks[item.block])
+  write_line(edit out, blocks[item.block], anchors_at(blocks, item.block))
   for at, inner in item.sublists {
     invariant out.page().ending_line() == inside.with_lines(
       lines_for(blocks, levels, [item.block] + item.sublists[..at].flat_map(it => held_by_list(it)))
@@ -184,12 +185,19 @@ fn write_item(edit out: Markup, blocks: [Block], levels: Levels, item: Item, mar
   out.close("li")
 }
 
-fn write_line(edit out: Markup, block: Block) {
+// A blank line isn't written, so its anchors go to the next line that is, or else the last.
+fn anchors_at(blocks: [Block], index: Int) -> List<Text> {
+  from = (written_before(blocks, index) else -1) + 1
+  to = if written_after(blocks, index) is none { blocks.size } else { index + 1 }
+  blocks[from..to].flat_map(block => block.anchors)
+}
+
+fn write_line(edit out: Markup, block: Block, anchors: [Text]) {
   proved require out.page().is_between_lines() and not block.is_blank()
   claim out.page() == (old out).page().showing(signs_in(block.letters))
   claim out.page().line.size > 0
 
-  for anchor in block.anchors {
+  for anchor in anchors {
     out.open_with("span", "id", anchor)
     out.close("span")
   }
