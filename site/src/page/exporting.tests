@@ -28,3 +28,19 @@ test "words that are cut and pasted keep their link" {
   expect lines(tab) == ["ryedark"]
   expect tab.attribute(css("#post [role=link]", text: "rye"), "title") == "/rye"
 }
+
+test "a section that's cut and pasted keeps its level, and so do the others" {
+  tab = open_with("<p><b>Dough</b><p>Mix.<p><b>Oven</b><p>Bake.")
+  tab.click("Repair all")
+  for key in ["ctrl+home", "shift+down", "shift+end", "ctrl+x", "ctrl+v"] { tab.press(key) }
+  expect tab.texts(css("#post h2")) == ["Dough", "Oven"]
+}
+
+test "words that are cut across two lines are pasted with their spaces" {
+  tab = open_with("<p>a b<p>c d")
+  for key in ["ctrl+home", "right", "ctrl+shift+end", "shift+left", "ctrl+x", "ctrl+v"] {
+    tab.press(key)
+  }
+
+  expect lines(tab) == ["a b", "c d"]
+}
