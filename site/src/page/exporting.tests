@@ -44,3 +44,20 @@ test "words that are cut across two lines are pasted with their spaces" {
 
   expect lines(tab) == ["a b", "c d"]
 }
+
+test "whichever lines are cut and pasted back, a listener gets the same post" {
+  set_time_limit(3m)
+  tab = open_with("<h3>A</h3><h5>B</h5><ol start=3><li>C<ul><li>D</ul></ol><h5>E</h5>")
+  heard = tab.texts(css(".transcript li"))
+  for first in 0..4 {
+    for last in first + 1..5 {
+      tab.press("ctrl+home")
+      for _ in 0..first { tab.press("down") }
+      for _ in first..last { tab.press("shift+down") }
+      for key in ["shift+end", "ctrl+x"] { tab.press(key) }
+      expect lines(tab).size == 5 - (last - first)
+      tab.press("ctrl+v")
+      expect tab.texts(css(".transcript li")) == heard
+    }
+  }
+}
