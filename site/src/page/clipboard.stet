@@ -1,10 +1,16 @@
 // Copies from the post itself. The browser would copy what's drawn, whose links lead nowhere.
 import browser
+import json
 import widgets/toasts
+import ../formats/saved { SavedPost }
 import ../formats/writing
 import ../rules/links { wording }
-import ../rules/post { Block }
+import ../rules/post { Block, Post }
 import ./workspace
+
+// HTML has no ranks, and drops the spaces at a line's ends, so lines are also copied as they're
+// saved.
+const own_format = "application/x-heard-aloud"
 
 fn plain_text(blocks: [Block]) -> Text { blocks.map(block => wording(block.letters)).join("\n") }
 
@@ -15,6 +21,20 @@ pub fn copy_selection(event: ClipboardEvent) {
   blocks = workspace.draft.selected()
   board.set_data("text/plain", plain_text(blocks))
   board.set_data("text/html", writing.to_fragment(blocks))
+  if blocks.size > 1 {
+    board.set_data(own_format, json.encode(SavedPost.of(Post { blocks })))
+  }
+}
+
+// The lines that this page put on the clipboard, if it did, without any blank ones at their ends.
+pub fn own_lines(board: DataTransfer) -> List<Block>? {
+  blocks = (try json.try_decode<SavedPost>(board.get_data(own_format))).post().blocks
+
+  // Any site can write this format, and counting on from a huge number would overflow.
+  if blocks.any(it => it.kind is :heading(n) | :numbered(n) and i32.of(n) is none) { return none }
+  first = try blocks.find_where(it => not it.is_blank())
+  last = try blocks.find_last_where(it => not it.is_blank())
+  blocks[first..=last].list()
 }
 
 pub fn copy_post() {

@@ -32,10 +32,6 @@ view Editable() {
     aria-multiline="true"
     aria-label="Post"
     on.mount={typing.attach(element)}
-    on.paste.prevent={
-      typing.follow_cursor()
-      typing.paste(event.text, event.html)
-    }
   ></div>
 }
 

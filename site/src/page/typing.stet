@@ -34,6 +34,12 @@ pub fn attach(element: HTMLElement) {
     workspace.change(it => it.delete_selection())
   })
 
+  element.on_paste(event => {
+    event.prevent_default()
+    follow_cursor()
+    if event.clipboard_data is some(board) { paste(board) }
+  })
+
   // A drag would carry what's drawn, and so lose its links.
   element.on_dragstart(event => event.prevent_default())
 }
@@ -86,7 +92,7 @@ fn target_of(event: InputEvent) -> places.Selection? {
 
 fn type_at(target: places.Selection, text: Str) {
   workspace.follow(target)
-  if text.has('\n') { return paste(text, "") }
+  if text.has('\n') { return paste_text(text) }
   workspace.change(it => it.type_text(text), is_typing: text != " ")
 }
 
@@ -99,11 +105,14 @@ fn delete(edit draft: Draft, target: places.Selection, is_backward: Bool) {
   draft.delete_selection()
 }
 
-pub fn paste(text: Str, html: Str) {
-  blocks = reading.from_html(html)
-  if not blocks.is_empty() {
-    workspace.change(it => it.insert(blocks))
-  } else if text.has('\n') {
+fn paste(board: DataTransfer) {
+  blocks = clipboard.own_lines(board) else reading.from_html(board.get_data("text/html"))
+  if blocks.is_empty() { return paste_text(board.get_data("text/plain")) }
+  workspace.change(it => it.insert(blocks))
+}
+
+fn paste_text(text: Str) {
+  if text.has('\n') {
     workspace.change(it => it.insert(reading.from_text(text)))
   } else if not text.is_empty() {
     workspace.change(it => it.type_text(text))
