@@ -159,3 +159,8 @@ test "every anchor of an opened post is exported once, in order" (lines: List<Li
   expect reading.from_html(to_html(blocks)).flat_map(it => it.anchors)
     == List.filled_by(lines.size + 1, at => "a{at}")
 }
+
+test "a repaired heading doesn't skip a level after a heading in a table" {
+  lines = ["<h2>A", "<h3>B", "<table><td><h2>C</h2></table>", "<b>Oven", "Bake it."]
+  expect mended(lines).contains("<h3>Oven</h3>")
+}
