@@ -1,3 +1,4 @@
+import html
 import ../helpers { Line, blocks_of, drawn_blocks }
 import ./reading
 import ../rules/outline
@@ -163,4 +164,25 @@ test "every anchor of an opened post is exported once, in order" (lines: List<Li
 test "a repaired heading doesn't skip a level after a heading in a table" {
   lines = ["<h2>A", "<h3>B", "<table><td><h2>C</h2></table>", "<b>Oven", "Bake it."]
   expect mended(lines).contains("<h3>Oven</h3>")
+}
+
+type Level = Int where 1 <= it <= 6
+
+test "in the exported HTML, only a heading that's sealed in a table can skip a level" (
+  headings: List<(Level, Bool)>,
+) {
+  lines = headings.map(((level, is_sealed)) => {
+    heading = "<h{level}>Rye</h{level}>"
+    if is_sealed { "<table><td>{heading}</table>" } else { heading }
+  })
+
+  levels = html.tokens(rewritten(lines.join(""))).filter_map(token => {
+    :start(tag) = token else return none
+    (try tag.name.strip_prefix("h")).to_int()
+  })
+
+  expect levels.size == headings.size
+  for at, level in levels {
+    expect headings[at].1 or level <= (levels.get(at - 1) else 1) + 1
+  }
 }
