@@ -1,9 +1,9 @@
 // Lifts pictures, tables and the like out of HTML, so that they can be put back untouched.
 import html { Tag, Tokenizer }
 import html/appearance { StyleSheet }
-import ./context { is_block_tag, is_empty_element }
+import ./context { is_block_tag, is_empty_element, is_heading_tag }
 import ./hiding { Hiding }
-import ../rules/post { Embed, EmbeddedLink, EmbedKind }
+import ../rules/post { Embed, EmbeddedLevel, EmbeddedLink, EmbedKind }
 
 pub table kind_of(tag: Str) -> EmbedKind? {
   "img" or "svg" => :picture
@@ -31,7 +31,7 @@ pub fn skip_element(edit tokens: Tokenizer, tag: Tag) -> Int {
 // A link's words are read as they would be outside the embed, or its twin there would be missed.
 pub fn read(kind: EmbedKind, tag: Tag, source: Str, sheet: StyleSheet) -> Embed {
   var text = "", links = List<EmbeddedLink>(), is_in_link = false, tokens = html.tokenizer(source)
-  var in_link = Hiding()
+  var in_link = Hiding(), last_heading: EmbeddedLevel? = none
   loop {
     start = tokens.position
     token = tokens.next() else break
@@ -57,6 +57,10 @@ pub fn read(kind: EmbedKind, tag: Tag, source: Str, sheet: StyleSheet) -> Embed 
       else => ""
     }
 
+    if token is :start(inner) and is_heading_tag(inner.name) {
+      last_heading = EmbeddedLevel.of(Int(inner.name[1] - '0'))
+    }
+
     text.add(words)
     if is_in_link and edit links.last() is some(link) { link.text.add(words) }
     if token is :start(inner) and inner.name == "a" and inner.get("href") is some(destination) {
@@ -66,5 +70,5 @@ pub fn read(kind: EmbedKind, tag: Tag, source: Str, sheet: StyleSheet) -> Embed 
   }
 
   label = tag.get("alt") else tag.get("aria-label") else tag.get("title") else text
-  Embed { kind, description: label.words().list().join(" "), source, links }
+  Embed { kind, description: label.words().list().join(" "), source, links, last_heading }
 }

@@ -1,6 +1,6 @@
 // Heading levels are never stored. They're worked out from the ranks whenever they're needed, so
 // no repair, edit or import can leave a gap, and the order of the repairs makes no difference.
-import ./post { Block }
+import ./post { Block, EmbeddedLevel }
 
 // The post's title is the one heading at level 1.
 pub const title_level = 1
@@ -14,7 +14,16 @@ spec fn level_above(levels: [Int], index: Int) -> Int {
 }
 
 spec fn skips_nothing(block: Block, level: Int, above: Int) -> Bool {
-  if is_heading(block) { 2 <= level <= 6 and level <= above + 1 } else { level == above }
+  if is_heading(block) { return 2 <= level <= 6 and level <= above + 1 }
+  if sealed_level(block) is some(sealed) { level == min(above, sealed) } else { level == above }
+}
+
+// The level of the last heading in a block's tables. That can't be changed, but a listener hears
+// it.
+fn sealed_level(block: Block) -> EmbeddedLevel? {
+  letter =
+    try block.letters.last_where(it => it.embed is some(embed) and embed.last_heading is not none)
+  (try letter.embed).last_heading
 }
 
 // Gives each heading its level, and each other block the level of the heading that it's under.
@@ -41,6 +50,8 @@ fn enter(edit open_ranks: List<Int>, block: Block) {
   if block.kind is :heading(rank) and not block.is_blank() {
     open_ranks.retain(open => open < rank)
     open_ranks.push(rank)
+  } else if sealed_level(block) is some(level) {
+    open_ranks.truncate(min(level - title_level, open_ranks.size))
   }
 }
 

@@ -37,8 +37,16 @@ pub table EmbedKind | label: Str | announced: Str {
 
 pub data EmbeddedLink { text: Text, destination: Text }
 
+pub type EmbeddedLevel = Int where 1 <= it <= 6
+
 // Something that can't be edited here. Its HTML is carried through just as it came.
-pub data Embed { kind: EmbedKind, description: Text, source: Text, links: List<EmbeddedLink> = [] }
+pub data Embed {
+  kind: EmbedKind,
+  description: Text,
+  source: Text,
+  links: List<EmbeddedLink> = [],
+  last_heading: EmbeddedLevel? = none,
+}
 
 pub data Letter { char: Char, style: Style = Style {}, link: Text? = none, embed: Embed? = none }
 
