@@ -43,6 +43,11 @@ pub fn move(letters: [Letter], from: Span, to: Span) -> List<Letter> {
     every i in to.from..to.to { result[i].link == letters[from.from].link }
   }
 
+  // The vague words stop being a link.
+  claim if can_move(letters, from, to) {
+    every i in from.from..from.to { to.has(i) or result[i].link is none }
+  }
+
   if not can_move(letters, from, to) { return letters }
   List.filled_by(letters.size, i => {
     if to.has(i) {
