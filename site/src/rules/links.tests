@@ -45,6 +45,11 @@ test "twins are found within one table, and in two" {
     == ["/b", "/a"]
 }
 
+test "a twin is found in a drawing, which may spell its link the older way" {
+  drawing = "<svg><a {each("href", "xlink:href")}=/b><text>rye</text></a></svg>"
+  expect rivals(["<a href=/a>rye</a>", drawing]) == ["/b", "/a"]
+}
+
 test "a link that's left open ends with its cell" {
   cells = each("<td>spelt", "</td><th>spelt", "<tr><td>spelt")
   expect rivals(["<a href=/a>rye</a>", "<table><td><a href=/b>rye{cells}</table>"]) == ["/b", "/a"]
