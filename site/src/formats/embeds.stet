@@ -28,6 +28,10 @@ pub fn skip_element(edit tokens: Tokenizer, tag: Tag) -> Int {
   depth
 }
 
+fn destination_of(link: Tag) -> Str? {
+  link.get(if link.foreign and link.get("href") is none { "xlink:href" } else { "href" })
+}
+
 // A link's words are read as they would be outside the embed, or its twin there would be missed.
 pub fn read(kind: EmbedKind, tag: Tag, source: Str, sheet: StyleSheet) -> Embed {
   var text = "", links = List<EmbeddedLink>(), is_in_link = false, tokens = html.tokenizer(source)
@@ -63,7 +67,7 @@ pub fn read(kind: EmbedKind, tag: Tag, source: Str, sheet: StyleSheet) -> Embed 
 
     text.add(words)
     if is_in_link and edit links.last() is some(link) { link.text.add(words) }
-    if token is :start(inner) and inner.name == "a" and inner.get("href") is some(destination) {
+    if token is :start(inner) and inner.name == "a" and destination_of(inner) is some(destination) {
       links.push(EmbeddedLink { text: "", destination })
       (is_in_link, in_link) = (true, Hiding())
     }
