@@ -4,6 +4,23 @@ A blog post editor that shows what someone using a screen reader would get, and 
 headings, hand-made lists and vague links. It runs in the browser, with no server. It's written in
 Stet, whose pages are experimental, and it has only been tried in Chromium.
 
+## Open questions for the owner
+
+Each of these does harm in some post, and the other choice would do harm in another.
+
+- **Should more bold lines be in doubt?** One is still offered as a heading if it starts a sentence
+  that goes on with a capital or "[" ("**Last summer**" / "I went to Mull."), follows an initial
+  ("from J."), a picture's own line or a line that looks like a title, or is large and follows a colon.
+  Refusing those would lose many real headings.
+- **Should an unclear marker stay?** Runs of lines such as "-ing", "- 5 °C", "1.e4" or dialogue with
+  dashes are offered as lists, and Repair all drops the markers. It could leave those to the author.
+- **Should Open keep more of a list's labels?** Lettered lists become numbered. An item that starts with
+  a heading, a quotation or a sublist loses its number, or passes it to its next words. Keeping those
+  means adding them as wording, or sealing the list as a table is.
+- **Should Open keep more of the blog's markup?** It drops comments such as WordPress's `<!--more-->`,
+  and links with nothing in them, such as an icon that CSS draws. A formula or a player in a sentence
+  gets its own paragraph. Each could be a sealed label in its line.
+
 ## Using it
 
 - **Write or paste** a post, or use **Open** for your blog's HTML. It starts with a sample.
@@ -24,13 +41,13 @@ stet release        # writes the site to site/dist
 
 | Rule | Proved, for every post | Only tested |
 |-|-|-|
-| Structural repairs never change the wording or a link's destination. | Each line keeps every character, link and picture, in order. It can lose only a typed marker at its start, such as `- `, `> ` or `3. `. The item then has the number that was typed, and no link goes with the marker. | Telling a marker from a minus sign or a decimal. Which characters beyond ASCII are spaces and bullets. |
+| Structural repairs never change the wording or a link's destination. | Each line keeps every character, link and picture, in order. It can lose only a typed marker at its start, such as `- `, `> ` or `3. `. The item then has the number that was typed, and no link goes with the marker. A marker is never code, a sign that touches a digit, or a ">" before one. | Telling a marker from "-v" or "2.x". Which characters beyond ASCII are spaces and bullets. |
 | Taking an offer makes what was offered. | Each written line that the offer covers becomes the heading, item or quotation that it names, and no other line changes. Every repair that's found has an offer. | Which lines get which offer, and that the buttons take the right one. |
 | The toolbar's formatting never changes the wording or a destination. | Choosing a heading or another kind of line, indenting, and bold, italic and underline keep every character, link, picture and anchor. Choosing a heading makes one of each selected line, and changes no other. | That it gets the level that was chosen. Text size, and the link dialog. |
-| Repaired headings never skip a level. | Each heading's level is 2 to 6, and at most one deeper than the heading before it, or than the title. The exported HTML uses those levels. | That the editor and the transcript use those levels, and that bigger lines come out above smaller ones. |
-| Links with identical text and different destinations are always flagged. | Both links are flagged, whether they're in the editable text or among those that were read from a table, and each flag is among the notes. No link is said to have a twin unless another sounds the same. | Reading a table's links from its HTML, ignoring case and punctuation, and drawing the flags. |
+| Repaired headings never skip a level. | Each heading's level is 2 to 6, and at most one deeper than the heading before it, the last that was found in a table, or the title. The exported HTML uses those levels. | Finding a table's headings, whose own levels aren't mended. That the editor and the transcript use those levels, and that bigger lines come out above smaller ones. |
+| Links with identical text and different destinations are always flagged. | Both links are flagged, whether they're in the editable text or among those that were read from a table, and each flag is among the notes. No link is said to have a twin unless another sounds the same. | Reading a table's links from its HTML, ignoring case, punctuation and how accents are encoded, and drawing the flags. |
 | A bold phrase inside a sentence is never made a heading. | No repair splits a line, or makes a heading of one that mixes bold and plain words, or of one that's found to be in the middle of a sentence. | Which characters make up words. |
-| A sentence is followed across a line break. | A line is always found to be mid-sentence if ordinary prose above it stops on an unlinked word or comma, or if it's one of two lines of prose and the second starts with a small letter or a stop. It never is if the line above ends a sentence, and neither it nor the next starts that way. | Run-ons after a dash, a link, an abbreviation or another bold line, and which words are abbreviations. It all goes by punctuation and capitals, so it can be wrong. |
+| A sentence is followed across a line break. | A line is always found to be mid-sentence if ordinary prose above it stops on an unlinked word or comma, or if it's one of two lines of prose and the second starts with a small letter or a stop. It never is if the line above ends a sentence, neither it nor the next starts that way, the next isn't bold, and no dangling word or lone dash is found. | Run-ons at a dash, a sign, a link, an abbreviation, a word such as "and" or another bold line, and which words those are. It all goes by punctuation and capitals, so it can be wrong. |
 | The export has the whole post. | The HTML shows each written line once, in order, and nothing else. Each has every character, picture and destination, is the kind of line that it was, and has its heading level or item number. No link, heading, list or quotation is left open. The download ends with the same HTML. | Styles, anchors, how deeply lists nest, the title, and that a real HTML parser agrees. |
 | Opening or pasting HTML keeps its words and destinations. | Once the HTML is cut into tags and text, every character but the spaces is kept, and every picture, in order, with the destination of the link that it's in. | Cutting it up, which includes leaving out what's hidden. The spaces between words, the title, plain text, and putting a paste into the post. |
 | It keeps heading levels and item numbers too. | Only the single steps: `<h1>` to `<h6>` give ranks 1 to 6, a list counts from its start, an item has its value or the next number, and a line keeps the kind that it began with. | That those steps add up over a whole post, reading the numbers in a tag, and where a reversed list starts. |
@@ -56,10 +73,11 @@ one. Nobody has compared the announcements with a real screen reader.
 - The title is level 1. Levels are worked out from how prominent the headings are, so real headings
   that skip are closed up too, and repairing one heading can change the level of those after it.
 - A doubtful line isn't offered as a heading, such as one after a paragraph that has no full stop or
-  stops on "Mr.". Nor are the lines under it that are bold and the same size, up to eight in all, as
-  they may be one phrase that was wrapped. The toolbar can make any whole line a heading.
-- A line that starts with a dash is taken for an item or a credit, and never for the rest of a
-  sentence, so a bold line just above one can still be offered as a heading.
+  stops on "Mr.", or one that stops on "and". Nor are the lines beside it that are bold and the same
+  size, as they may be one phrase that was wrapped, or a line with eight of those on one side. The
+  toolbar can make any whole line a heading.
+- A line that starts with a dash and begins no list may be the rest of a sentence, so the line above
+  it is doubtful. One such as "- a tin", with a hyphen and no full stop, is taken for an item.
 - A numbered line that's dressed as a heading, such as a bold "2. Food", is a title. It ends the list
   above it, keeps its number as wording, and gets the offer that it would with no list beside it.
   For a doubtful line, or the post's last, that's none.
@@ -77,13 +95,16 @@ one. Nobody has compared the announcements with a real screen reader.
   sentence has none to add, the note says so, and offers to type over the link.
 - Blank lines are spacing. They aren't exported, and don't end a list.
 - Pictures, tables, code and embedded media show as labels, and are exported just as they came, so
-  the export isn't a sanitizer. Colors, fonts, alignment, comments, scripts, hidden text and a
+  the export isn't a sanitizer, and a link or comment that's left open inside one stays open.
+  Colors, fonts, alignment, comments, scripts, hidden text and a
   link's other attributes are dropped. A list or heading inside a quotation comes out of it.
 - Loose HTML is read much as a browser reads it. A link lasts until its `</a>` or the next `<a>`, any
   heading's end tag ends a heading, and a table or the like that's never closed gets its end tag.
-- A reversed list keeps its numbers, so each of its items is exported as a list of one. Lettered
-  lists become numbered. Words after an item's nested list become a paragraph. An item that's only a
-  heading or a quotation becomes just that, and loses its number.
+- A reversed list keeps its numbers, so each of its items is exported as a list of one. Words after an
+  item's nested list become a paragraph. Below an edit, only items that were counting on are renumbered.
+- An anchor lasts until its whole line is deleted along with a line break. One on the title, on a blank
+  line or at the very end moves to the next written line, or else the last. A pasted copy doesn't repeat it.
+- A paste leaves out any line break at either end. Lines that were copied here keep their headings' ranks.
 - One post is kept, in this browser, and every tab shows it. Undo doesn't outlast a reload.
 
 ## The code
