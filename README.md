@@ -4,29 +4,13 @@ A blog post editor that shows what someone using a screen reader would get, and 
 headings, hand-made lists and vague links. It runs in the browser, with no server. It's written in
 Stet, whose pages are experimental, and it has only been tried in Chromium.
 
-## Open questions for the owner
-
-Each of these does harm in some post, and the other choice would do harm in another.
-
-- **Should more bold lines be in doubt?** One is still offered as a heading if it starts a sentence
-  that goes on with a capital or "[" ("**Last summer**" / "I went to Mull."), follows an initial
-  ("from J."), a picture's own line or a line that looks like a title, or is large and follows a colon.
-  Refusing those would lose many real headings.
-- **Should an unclear marker stay?** Runs of lines such as "-ing", "- 5 °C", "1.e4" or dialogue with
-  dashes are offered as lists, and Repair all drops the markers. It could leave those to the author.
-- **Should Open keep more of a list's labels?** Lettered lists become numbered. An item that starts with
-  a heading, a quotation or a sublist loses its number, or passes it to its next words. Keeping those
-  means adding them as wording, or sealing the list as a table is.
-- **Should Open keep more of the blog's markup?** It drops comments such as WordPress's `<!--more-->`,
-  and links with nothing in them, such as an icon that CSS draws. A formula or a player in a sentence
-  gets its own paragraph. Each could be a sealed label in its line.
-
 ## Using it
 
 - **Write or paste** a post, or use **Open** for your blog's HTML. It starts with a sample.
 - **The strip under the cursor** shows roughly what would be announced there.
 - **The notes in the margin** offer a real heading, list or quotation, or better words for a link.
-  **Repair all** takes every offer but the links, which you choose. Each step can be undone.
+  **Repair all** takes every offer but the links, and lists whose markers are unclear, which you choose.
+  Each step can be undone.
 - **What a listener gets** has the whole post as it's heard, and its headings and links alone.
   **Listen** reads it in the browser's voice.
 - **Export** gives you the HTML. The question mark lists the keyboard shortcuts.
@@ -46,11 +30,11 @@ stet release        # writes the site to site/dist
 | The toolbar's formatting never changes the wording or a destination. | Choosing a heading or another kind of line, indenting, and bold, italic and underline keep every character, link, picture and anchor. Choosing a heading makes one of each selected line, and changes no other. | That it gets the level that was chosen. Text size, and the link dialog. |
 | Repaired headings never skip a level. | Each heading's level is 2 to 6, and at most one deeper than the heading before it, the last that was found in a table, or the title. The exported HTML uses those levels. | Finding a table's headings, whose own levels aren't mended. That the editor and the transcript use those levels, and that bigger lines come out above smaller ones. |
 | Links with identical text and different destinations are always flagged. | Both links are flagged, whether they're in the editable text or among those that were read from a table, and each flag is among the notes. No link is said to have a twin unless another sounds the same. | Reading a table's links from its HTML, ignoring case, punctuation and how accents are encoded, and drawing the flags. |
-| A bold phrase inside a sentence is never made a heading. | No repair splits a line, or makes a heading of one that mixes bold and plain words, or of one that's found to be in the middle of a sentence. | Which characters make up words. |
+| A bold phrase inside a sentence is never made a heading. **But "Last summer" in bold above "I went to Mull." can't be told from a real heading,** and is offered as one. | No repair splits a line, or makes a heading of one that mixes bold and plain words, or of one that's found to be in the middle of a sentence. | Which characters make up words. |
 | A sentence is followed across a line break. | A line is always found to be mid-sentence if ordinary prose above it stops on an unlinked word or comma, or if it's one of two lines of prose and the second starts with a small letter or a stop. It never is if the line above ends a sentence, neither it nor the next starts that way, the next isn't bold, and no dangling word or lone dash is found. | Run-ons at a dash, a sign, a link, an abbreviation, a word such as "and" or another bold line, and which words those are. It all goes by punctuation and capitals, so it can be wrong. |
 | The export has the whole post. | The HTML shows each written line once, in order, and nothing else. Each has every character, picture and destination, is the kind of line that it was, and has its heading level or item number. No link, heading, list or quotation is left open. The download ends with the same HTML. | Styles, anchors, how deeply lists nest, the title, and that a real HTML parser agrees. |
 | Opening or pasting HTML keeps its words and destinations. | Once the HTML is cut into tags and text, every character but the spaces is kept, and every picture, in order, with the destination of the link that it's in. | Cutting it up, which includes leaving out what's hidden. The spaces between words, the title, plain text, and putting a paste into the post. |
-| It keeps heading levels and item numbers too. | Only the single steps: `<h1>` to `<h6>` give ranks 1 to 6, a list counts from its start, an item has its value or the next number, and a line keeps the kind that it began with. | That those steps add up over a whole post, reading the numbers in a tag, and where a reversed list starts. |
+| It keeps heading levels and item numbers too. | Only the single steps: `<h1>` to `<h6>` give ranks 1 to 6, a list counts from its start, an item has its value or the next number, and a line keeps the kind that it began with. | That those steps add up over a whole post, for which tests are enough. Reading the numbers in a tag, and where a reversed list starts. |
 | A link only moves within its sentence. | Moving it changes no word and no other link, loses or adds no destination, and stays in the sentence that was found. | Finding where sentences end, which links are vague, and which words to propose. |
 | Every proposal gives the link a telling word that it didn't have. | Of the telling words that are found in each proposal, at least one isn't among those found in the link. | Finding the telling words, and that anything is proposed at all. |
 
@@ -76,6 +60,8 @@ one. Nobody has compared the announcements with a real screen reader.
   stops on "Mr.", or one that stops on "and". Nor are the lines beside it that are bold and the same
   size, as they may be one phrase that was wrapped, or a line with eight of those on one side. The
   toolbar can make any whole line a heading.
+- A bold line is still offered if its sentence goes on with a capital or "[", if it follows an initial
+  ("from J."), a picture's own line or a line that looks like a title, or if it's large and follows a colon.
 - A line that starts with a dash and begins no list may be the rest of a sentence, so the line above
   it is doubtful. One such as "- a tin", with a hyphen and no full stop, is taken for an item.
 - A numbered line that's dressed as a heading, such as a bold "2. Food", is a title. It ends the list
@@ -88,6 +74,8 @@ one. Nobody has compared the announcements with a real screen reader.
 - Typed dashes straight after a step belong to it, the last step included, unless they go back out to
   line up with an item that the step is nested in. **So a separate list that follows the steps, with
   no line of prose or heading between, can't be told apart,** and is nested too.
+- Repair all skips a list if every typed marker in it is a "—", or is a hyphen or number with no space
+  after it. Its note says so, and still works. **"- 5 °C" can't be told from "- 2 eggs", so it's taken.**
 - An offer can be turned down, but a link's flag stays until it's mended. Destinations are compared
   exactly as they're written. The words that count as vague are English.
 - A telling word is one that isn't vague, whatever its case or the punctuation round it. A linked
@@ -96,12 +84,19 @@ one. Nobody has compared the announcements with a real screen reader.
 - Blank lines are spacing. They aren't exported, and don't end a list.
 - Pictures, tables, code and embedded media show as labels, and are exported just as they came, so
   the export isn't a sanitizer, and a link or comment that's left open inside one stays open.
-  Colors, fonts, alignment, comments, scripts, hidden text and a
+  Colors, fonts, alignment, other comments, scripts, hidden text and a
   link's other attributes are dropped. A list or heading inside a quotation comes out of it.
+- `<!--more-->` and a link with no words, such as an icon, are labels too. The mark is silent, and changes
+  no offer. The link is named by its aria-label, and flagged if it has none. A formula or a player
+  stays in its line.
 - Loose HTML is read much as a browser reads it. A link lasts until its `</a>` or the next `<a>`, any
   heading's end tag ends a heading, and a table or the like that's never closed gets its end tag.
-- A reversed list keeps its numbers, so each of its items is exported as a list of one. Words after an
-  item's nested list become a paragraph. Below an edit, only items that were counting on are renumbered.
+- A list keeps its letters or Roman numerals, and a countdown, reversed or typed, is one list. A new item
+  follows its list.
+- A numbered item that starts with a heading becomes a heading that begins with its label, and its other
+  words become paragraphs. **One that starts with a quotation or a sublist loses its number,** or passes
+  it to its next words.
+- Words after an item's nested list become a paragraph. Below an edit, only items that were counting on are renumbered.
 - An anchor lasts until its whole line is deleted along with a line break. One on the title, on a blank
   line or at the very end moves to the next written line, or else the last. A pasted copy doesn't repeat it.
 - A paste leaves out any line break at either end. Lines that were copied here keep their headings' ranks.
