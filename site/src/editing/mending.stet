@@ -13,7 +13,20 @@ pub fn repair(edit draft: Draft, first: Int, last: Int) {
   claim draft.title == old draft.title
 
   draft.blocks = repairs.repair(draft.blocks, first, last)
-  draft.select(caret(first, draft.blocks[first].letters.size))
+  go_to_end_of(edit draft, first)
+}
+
+// The cursor is left on the block at `first`.
+pub fn repair_all(edit draft: Draft, first: Int) {
+  claim draft.blocks == findings.repair_all(old draft.blocks)
+  claim draft.title == old draft.title
+
+  draft.blocks = findings.repair_all(draft.blocks)
+  go_to_end_of(edit draft, first)
+}
+
+fn go_to_end_of(edit draft: Draft, block: Int) {
+  draft.select(caret(block, draft.blocks[block].letters.size))
   draft.held_pen = none
 }
 

@@ -4,6 +4,7 @@ import widgets/menus
 import widgets/shortcuts { Command }
 import widgets/toasts
 import ../editing/mending
+import ../rules/findings { Finding }
 import ./aloud
 import ./link_dialog
 import ./typing
@@ -24,15 +25,17 @@ pub fn press(event: KeyEvent) {
   errand = @keys.press(event, @commands) else return
   typing.follow_cursor()
   match errand {
-    :next_note => go_to_next_note()
+    :next_note => go_to_next(workspace.notes)
     :accept => accept_at_cursor()
     :listen => aloud.toggle(workspace.draft.selection.focus.block)
     :link => link_dialog.open()
   }
 }
 
-pub fn go_to_next_note() {
-  places = workspace.notes.map(mending.place_of).sorted_by(place => place.start())
+pub fn go_to_next_link() { go_to_next(workspace.notes.filter(it => it is :flag(_))) }
+
+fn go_to_next(notes: [Finding]) {
+  places = notes.map(mending.place_of).sorted_by(place => place.start())
   next = places.first_where(place => place.start() > workspace.draft.selection.start())
   workspace.go_to(next else places.first() else return)
 }

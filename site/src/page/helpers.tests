@@ -1,5 +1,7 @@
 import test_tabs { BrowserTab, css, open_tab }
 
+pub const shore = "We walked along the shore for an hour."
+
 pub fn lines(tab: BrowserTab) -> List<Text> { tab.texts(css("#post > *")) }
 
 // Puts the cursor at the end of the line with this text.

@@ -30,7 +30,10 @@ view OfferNote(offer: Offer) {
   opening = workspace.blocks.get(offer.first)?.text() else ""
 
   <div class="note offer" role="group" aria-label="Repair for {opening.first_chars(40)}">
-    <p>{reason_for(offer)}</p>
+    <p>
+      {reason_for(offer)}
+      if offer.is_unclear { " The markers may be wording, so Repair all leaves it to you." }
+    </p>
     <div class="choices">
       <button
         class="small accept"

@@ -22,12 +22,12 @@ pub view Progress() {
         <span class="done"><Icon name={icons.circle_check}/>"Nothing left to mend"</span>
       }
     </p>
-    if @offers > 0 {
+    if workspace.offers.any(offer => not offer.is_unclear) {
       <button class="small primary" on.click={repair_all()}>
         <Icon name={icons.wand_sparkles}/>"Repair all"
       </button>
     } else if @flags > 0 {
-      <button class="small" on.click={commands.go_to_next_note()}>"Next link"</button>
+      <button class="small" on.click={commands.go_to_next_link()}>"Next link"</button>
     }
     if @left_alone > 0 {
       <button class="small ghost" on.click={workspace.change(it => mending.offer_again(edit it))}>
@@ -39,11 +39,11 @@ pub view Progress() {
 
 // Links aren't included, since only the author can say which words are right.
 fn repair_all() {
-  first = workspace.offers.first()?.first else return
-  count = workspace.offers.size
-  workspace.change(it => mending.repair(edit it, first, it.blocks.size - 1))
+  taken = workspace.offers.filter(offer => not offer.is_unclear)
+  first = taken.first()?.first else return
+  workspace.change(it => mending.repair_all(edit it, first))
   toasts.show(
-    "Made {count.with_noun("repair", "repairs")}, without changing a word.",
+    "Made {taken.size.with_noun("repair", "repairs")}, without changing a word.",
     kind: :success,
   )
 }

@@ -1,5 +1,5 @@
 import test_tabs { css, open_tab }
-import ./helpers { open_with }
+import ./helpers { lines, open_with, shore }
 
 with test_tabs
 
@@ -43,4 +43,25 @@ test "numbered titles all become headings, and the last step keeps its dashes" {
   expect tab.texts(css("#post .item")) == ["socks", "hat", "Mix", "flour", "Add", "water", "oil"]
   expect tab.texts(css(".tally dd"))[..2] == ["2", "2"]
   expect tab.is_visible("Nothing left to mend")
+}
+
+test "Repair all leaves a list whose markers are all unclear, and its note still works" {
+  source = "P/-ing/-ed/P/— Where are you going?/— Home./P/1.e4 e5/2.Nf3 Nc6/P/- socks/-hat/P"
+  typed = source.replace("P", shore).split('/').list().map(line => "{line}")
+  tab = open_with("<p>{typed.join("<p>")}")
+  expect tab.count(css(".note")) == 4
+  tab.click("Repair all")
+  expect tab.is_visible("Made 1 repair, without changing a word.")
+  expect tab.texts(css("#post .item")) == ["socks", "hat"] and lines(tab)[..10] == typed[..10]
+  expect tab.count(css(".to-do button")) == 0 and tab.texts(css(".to-do p")) == ["3 repairs"]
+  note = "2 typed items, but no list is heard. The markers may be wording, so Repair all leaves it to you."
+  expect tab.texts(css(".note p")) == [note, note, note]
+  tab.click(css("[aria-label='Repair for -ing'] button", text: "Make a list"))
+  expect tab.texts(css("#post .item")) == ["ing", "ed", "socks", "hat"]
+}
+
+test "Next link passes over the lists that Repair all has left" {
+  tab = open_with("<p>-ing<p>-ed<p>Times are <a href=/t>here</a>.")
+  tab.click("Next link")
+  expect tab.has_text(css(".strip"), "link here")
 }

@@ -1,11 +1,13 @@
 // Everything that the page has to tell the author, in the order of her post.
 import ./links { CheckedLink }
+import ./markers { typed_marker }
 import ./post { Block, written_before }
 import ./proposals { Proposal }
 import ./repairs { Intent }
 
-// One repair, which covers `lines` written blocks from `first` to `last`.
-pub data Offer { intent: Intent, first: Int, last: Int, lines: Int = 1 }
+// One repair, which covers `lines` written blocks from `first` to `last`. It's unclear if it's for
+// a list whose typed markers all are, and then Repair all leaves it to the author.
+pub data Offer { intent: Intent, first: Int, last: Int, lines: Int = 1, is_unclear: Bool }
 
 pub data LinkFlag { checked: CheckedLink, proposals: List<Proposal> }
 
@@ -50,20 +52,51 @@ pub fn offers_in(blocks: [Block]) -> List<Offer> {
     meant is none or any offer in result { offer.first <= i <= offer.last }
   }
 
+  claim every offer in result {
+    offer.is_unclear
+      == (offer.intent is :item(_) and every i in offer.first..=offer.last {
+        blocks[i].is_blank() or has_unclear_marker(blocks[i])
+      })
+  }
+
   var offers = List<Offer>()
   for index, meant in repairs.intents(blocks) {
     intent = meant else continue
+    is_unclear = intent is :item(_) and has_unclear_marker(blocks[index])
     if edit offers.last() is some(offer)
         and written_before(blocks, index) == offer.last
         and go_together(offer.intent, intent) {
       offer.last = index
       offer.lines += 1
+      offer.is_unclear = offer.is_unclear and is_unclear
     } else {
-      offers.push(Offer { intent, first: index, last: index })
+      offers.push(Offer { intent, first: index, last: index, is_unclear })
     }
   }
 
   offers
+}
+
+fn has_unclear_marker(block: Block) -> Bool { typed_marker(block.letters)?.is_unclear == true }
+
+// Takes every offer but the unclear ones.
+pub fn repair_all(blocks: [Block]) -> List<Block> {
+  claim result.size == blocks.size
+
+  // No marker is dropped from a list that's skipped, and nothing else is skipped.
+  claim every i in 0..blocks.size {
+    if any offer in offers_in(blocks) { offer.is_unclear and offer.first <= i <= offer.last } {
+      identical(result[i], blocks[i])
+    } else {
+      identical(result[i], repairs.repair(blocks, 0, blocks.size)[i])
+    }
+  }
+
+  skipped = offers_in(blocks).filter(offer => offer.is_unclear)
+  repaired = repairs.repair(blocks, 0, blocks.size)
+  List.filled_by(blocks.size, i => {
+    if skipped.any(offer => offer.first <= i <= offer.last) { blocks[i] } else { repaired[i] }
+  })
 }
 
 // Taking an offer makes the heading, list or quotation that it names, of all its written lines.

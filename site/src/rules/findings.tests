@@ -53,3 +53,34 @@ test "among numbered titles, taking or turning down one offer leaves the others 
     expect offers_in(declined) == others
   }
 }
+
+table Typed      | source: Str  | is_unclear: Bool {
+  dialogue       | "— Home."    | true
+  tight_dialogue | "—Home."     | true
+  ending         | "  -ing"     | true
+  chess          | "1.e4 e5"    | true
+  tight_bracket  | "2)Bake"     | true
+  hyphen         | "- socks"    | false
+  frost          | "- 5 °C"     | false
+  hard_space     | "-&nbsp;hat" | false
+  short_dash     | "–salt"      | false
+  dot            | "•salt"      | false
+  step           | "3. Eat"     | false
+}
+
+test "Repair all skips just the lists whose markers are all unclear" (
+  drawn: List<(Typed, Typed, Typed?)>,
+) {
+  posts = drawn.map(((first, second, third)) => {
+    var items: List<Typed> = [first, second]
+    if third is some(last) { items.push(last) }
+    lines = items.map(it => it.source) + ["", "We walked along the shore."]
+    (blocks_of(lines), items.all(it => it.is_unclear))
+  })
+
+  expect repair_all(posts.flat_map(it => it.0)) == posts.flat_map(((blocks, is_skipped)) => {
+    repaired = repairs.repair(blocks, 0, blocks.size)
+    expect repaired[0].kind.is_item()
+    if is_skipped { blocks } else { repaired }
+  })
+}

@@ -5,7 +5,8 @@ import ./post { Kind, Letter }
 const largest_number = 999
 
 // `size` counts the spaces on both sides too, and `spaces_before` is how far it was pushed in.
-pub data Marker { kind: Kind, size: Int, spaces_before: Int }
+// One that's unclear may well be wording, as in "-ing", "1.e4" or a line of dialogue.
+pub data Marker { kind: Kind, size: Int, spaces_before: Int, is_unclear: Bool }
 
 // Whether some letters say nothing that a block of this kind doesn't say for itself.
 pub spec fn only_marks(typed: [Letter], kind: Kind) -> Bool {
@@ -54,6 +55,13 @@ pub fn typed_marker(letters: [Letter]) -> Marker? {
     every it in letters[..marker.size] { it.link is none or it.link == letters[marker.size].link }
   }
 
+  // It's unclear just if it's a "—", or a hyphen or a number with no space after it.
+  claim if result is some(marker) {
+    sign = letters[marker.spaces_before].char
+    is_tight = not letters[marker.size - 1].is_space()
+    marker.is_unclear == (sign == '—' or is_tight and (sign == '-' or marker.kind is :numbered(_)))
+  }
+
   start = skip_spaces(letters, 0)
   (kind, sign_end) = try sign_at(letters, start)
   size = skip_spaces(letters, sign_end)
@@ -72,7 +80,9 @@ pub fn typed_marker(letters: [Letter]) -> Marker? {
   // A line such as "* * *" is a divider.
   if not letters[size..].any(it => it.is_in_word()) { return none }
   if letters[..size].any(it => it.link is not none and it.link != first.link) { return none }
-  Marker { kind, size, spaces_before: start }
+  sign = letters[start].char
+  is_unclear = sign == '—' or size == sign_end and sign is '-' | '0'..='9'
+  Marker { kind, size, spaces_before: start, is_unclear }
 }
 
 // "A" and "I" are words, so they don't count.
