@@ -182,7 +182,7 @@ fn Draft.step_out(edit self, index: Int, jumps: Jumps) -> Bool {
   true
 }
 
-// The items that don't count on from the one above, as in a countdown or a list that starts again.
+// The items that don't count on from the one above, as in a list that starts again.
 // Their places are counted from the end of the post, so an edit above doesn't move them.
 pub type Jumps { from_end: Set<Int> }
 
@@ -207,12 +207,13 @@ pub fn Draft.renumber_from(edit self, index: Int, kept: Jumps) {
   }
 }
 
-// For a numbered item that follows another, gives the number after that one's.
+// For a numbered item that follows another, which counts as it does, gives the next number.
 fn counted_on(blocks: [Block], at: Int) -> Kind? {
-  if blocks[at].kind is not :numbered(_) { return none }
+  :numbered(_, counting) = blocks[at].kind else return none
   indent = blocks[at].indent
   above = try blocks[..at].last_where(it => not is_spacing(it) and it.indent <= indent)
-  if above.kind is :numbered(_) and above.indent == indent { kind_after(above.kind) } else { none }
+  is_alike = above.kind is :numbered(_, other) and other == counting and above.indent == indent
+  if is_alike { kind_after(above.kind) } else { none }
 }
 
 fn is_spacing(block: Block) -> Bool { block.is_blank() and not block.kind.is_item() }

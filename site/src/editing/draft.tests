@@ -1,5 +1,5 @@
 import ../formats/reading
-import ../rules/post { Kind }
+import ../rules/post { Kind, plainly_numbered }
 import ./formatting
 import ./helpers { after }
 
@@ -82,10 +82,10 @@ fn make(edit draft: Draft, change: Edit) {
     :enter => draft.split()
     :backspace => draft.backspace_at_start()
     :delete => draft.delete_selection()
-    :paste => draft.insert([block_of(:paragraph), block_of(:numbered(7))])
+    :paste => draft.insert([block_of(:paragraph), block_of(plainly_numbered(7))])
     :indent => formatting.indent(edit draft, 1)
     :outdent => formatting.indent(edit draft, -1)
-    :make_item => formatting.set_kind(edit draft, :numbered(1))
+    :make_item => formatting.set_kind(edit draft, plainly_numbered(1))
     :make_paragraph => formatting.set_kind(edit draft, :paragraph)
   }
 }
@@ -98,14 +98,14 @@ test "below any edit, an item that counted on still does, and any other keeps it
   change: Edit,
 ) {
   top = [edited.0, edited.1].map(
-    it => block_of(if it is some(n) { :numbered(n) } else { :paragraph })
+    it => block_of(if it is some(n) { plainly_numbered(n) } else { :paragraph })
   )
   points = [anchor, focus].map(((is_second, is_at_end)) => {
     Point { block: if is_second { 1 } else { 0 }, offset: if is_at_end { 3 } else { 0 } }
   })
 
   var changed = Draft {
-    blocks: top + below.map(number => block_of(:numbered(number))),
+    blocks: top + below.map(number => block_of(plainly_numbered(number))),
     selection: Selection { anchor: points[0], focus: points[1] },
   }
 
@@ -114,9 +114,9 @@ test "below any edit, an item that counted on still does, and any other keeps it
   for at, number in below {
     above: Number? = if at == 0 { edited.1 } else { below[at - 1] }
     if above is some(previous) and number != previous + 1 {
-      expect after[at] == :numbered(number)
+      expect after[at] == plainly_numbered(number)
     } else if at > 0 {
-      expect after[at - 1] is :numbered(now) and after[at] == :numbered(now + 1)
+      expect after[at - 1] is :numbered(now, _) and after[at] == plainly_numbered(now + 1)
     }
   }
 }

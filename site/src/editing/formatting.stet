@@ -1,7 +1,7 @@
 // What the toolbar does to a draft.
 import ../rules/links
 import ../rules/outline
-import ../rules/post { Block, Kind, Letter, Style, max_indent }
+import ../rules/post { Block, Kind, Letter, Style, max_indent, plainly_numbered }
 import ../rules/repairs { differ_only_in_style }
 import ./draft { Draft }
 import ./selection { Selection, across }
@@ -138,7 +138,7 @@ pub fn indent(edit draft: Draft, steps: Int) {
     wanted = block.indent + steps
     if block.kind is :heading(_) or not (0 <= wanted <= max_indent) { continue }
     block.indent = wanted
-    if block.kind is :numbered(_) { block.kind = :numbered(1) }
+    if block.kind is :numbered(_, _) { block.kind = plainly_numbered(1) }
   }
 
   draft.renumber_from(first, jumps)

@@ -2,6 +2,7 @@
 import html { Tag }
 import html/appearance { StyleSheet }
 import ./font_size
+import ../rules/counting { Numerals }
 import ../rules/post { Kind, Style }
 
 pub data Context {
@@ -10,8 +11,9 @@ pub data Context {
   style: Style = Style {},
   indent: Int = 0,
   list_depth: Int = 0,
-  // On an <ol>, this is the number of its next item.
-  next_number: Int? = none,
+  // On a list, these give its next item's label. One with bullets has no numerals.
+  next_number: Int = 1,
+  numerals: Numerals? = none,
   counts_down: Bool = false,
   pixels: F64 = font_size.usual_pixels,
   times_body: F64 = 1.0,
@@ -27,7 +29,7 @@ pub fn Context.inside(self, tag: Tag, sheet: StyleSheet, body_pixels: F64) -> Co
 
   claim is_heading_tag(tag.name) or tag.name == "blockquote" or result.kind == @kind
 
-  var inner = Context { ..self, tag: tag.name, next_number: none }
+  var inner = Context { ..self, tag: tag.name }
   inner.follow_name(tag)
   inner.follow_css(css_of(tag, sheet))
   inner.follow_size(tag, body_pixels)
@@ -108,6 +110,13 @@ fn Context.follow_size(edit self, tag: Tag, body_pixels: F64) {
 // Browsers ignore a list's number unless it fits in 32 bits.
 pub fn number_in(tag: Tag, attribute: Str) -> Int? {
   Int(try i32.of(try appearance.parse_integer(try tag.get(attribute))))
+}
+
+// The numerals that a list or an item asks for. Its style comes before its `type`.
+pub fn numerals_of(tag: Tag, sheet: StyleSheet) -> Numerals? {
+  typed = if tag.name == "ul" { none } else { tag.get("type") }
+  wanted = try (css_of(tag, sheet).numbering?.attribute else typed)
+  Numerals.all.first_where(it => it.attribute == wanted)
 }
 
 fn is_indented(tag: Tag) -> Bool {

@@ -22,7 +22,7 @@ spec fn role_for(kind: Kind, level: Int) -> Role {
     :paragraph => :paragraph
     :heading(_) => :heading(level)
     :bullet => :bullet
-    :numbered(number) => :numbered(number)
+    :numbered(number, counting) => :numbered(number, counting)
     :quote => :quote
   }
 }

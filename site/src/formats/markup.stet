@@ -22,18 +22,20 @@ pub fn Markup.new() -> Markup {
 
 pub fn Markup.open(edit self, name: Str) {
   proved require is_name(name)
-  claim @page() == (old self).page().opening(element_of(name), "", "")
+  claim @page() == (old self).page().opening(element_of(name), "", "", "")
 
   @add_tag(name)
 }
 
-pub fn Markup.open_with(edit self, name: Str, attribute: Str, value: Str) {
-  proved require is_name(name) and is_name(attribute)
-  claim @page() == (old self).page().opening(element_of(name), "{attribute}=", value.html_escaped())
+// `more` has any further attributes, as they're written.
+pub fn Markup.open_with(edit self, name: Str, attribute: Str, value: Str, more: Str = "") {
+  proved require is_name(name) and is_name(attribute) and not more.has('>')
+  claim @page()
+    == (old self).page().opening(element_of(name), "{attribute}=", value.html_escaped(), more)
 
   proof html_reads_back(value)
-  proof reads_attribute(@page(), name, "{attribute}=", value.html_escaped())
-  @add_tag("{name} {attribute}=\"{escaped(value)}\"")
+  proof reads_attribute(@page(), name, "{attribute}=", value.html_escaped(), more)
+  @add_tag("{name} {attribute}=\"{escaped(value)}\"{more}")
 }
 
 pub fn Markup.close(edit self, name: Str) {
@@ -125,12 +127,12 @@ proof fn reads_tag(before: [Piece], inside: [u8]) {
   reads_into_tag(before, inside)
 }
 
-proof fn reads_attribute(page: Page, name: [u8], attribute: [u8], value: [u8]) {
+proof fn reads_attribute(page: Page, name: [u8], attribute: [u8], value: [u8], more: [u8]) {
   require is_name(name) and not attribute.has('"') and not value.has('"')
-  claim page.after_tag(name + " " + attribute + "\"" + value + "\"")
-    == page.opening(element_of(name), attribute, value)
+  claim page.after_tag(name + " " + attribute + "\"" + value + "\"" + more)
+    == page.opening(element_of(name), attribute, value, more)
 
-  cut_join(name, ' ', attribute + "\"" + value + "\"")
-  cut_join(attribute, '"', value + "\"")
-  cut_join(value, '"', [])
+  cut_join(name, ' ', attribute + "\"" + value + "\"" + more)
+  cut_join(attribute, '"', value + "\"" + more)
+  cut_join(value, '"', more)
 }

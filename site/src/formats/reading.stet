@@ -2,9 +2,10 @@
 // did by eye, since that's the evidence for what she meant.
 import html { Tag }
 import html/appearance { StyleSheet }
-import ./context { Context, is_block_tag, is_empty_element, is_heading_tag, number_in }
+import ./context { Context, is_block_tag, is_empty_element, is_heading_tag, number_in, numerals_of }
 import ./font_size
 import ../rules/characters { is_space }
+import ../rules/counting { Counting }
 import ../rules/post { Block, Embed, Kind, Letter, Post, Run, Style, embed_char, max_indent }
 import ./steps { Step, count_items, steps_in }
 
@@ -158,6 +159,7 @@ fn Reader.open_element(edit self, tag: Tag, rest: [Step]) {
 
   claim if is_entered and tag.name == "ol" and tag.get("reversed") is none {
     @open.last() is some(list)
+      and list.numerals is not none
       and not list.counts_down
       and list.next_number == (number_in(tag, "start") else 1)
   }
@@ -174,7 +176,12 @@ fn Reader.open_element(edit self, tag: Tag, rest: [Step]) {
   }
 
   var inner = @here().inside(tag, @sheet, @body_pixels)
+  if tag.name == "ul" {
+    (inner.next_number, inner.counts_down, inner.numerals) = (1, false, numerals_of(tag, @sheet))
+  }
+
   if tag.name == "ol" {
+    inner.numerals = numerals_of(tag, @sheet) else :digits
     inner.counts_down = tag.get("reversed") is not none
     inner.next_number = number_in(tag, "start")
       else if inner.counts_down { count_items(rest) } else { 1 }
@@ -196,21 +203,34 @@ fn anchor_of(tag: Tag) -> Str? {
 fn Reader.next_item(edit self, tag: Tag) -> Kind {
   // An item has its own value, or else its list's next number, and the list counts on from that.
   spec innermost = (old @open).find_last_where(it => it.tag is "ul" | "ol")
-  claim if innermost is some(list) and (old @open)[list].next_number is some(next) {
-    given = number_in(tag, "value") else next
-    step = if (old @open)[list].counts_down { -1 } else { 1 }
-    result == :numbered(given)
-      and @open.get(list)?.next_number is some(after)
-      and after == given + step
+  claim if innermost is some(at) {
+    list = (old @open)[at]
+    given = number_in(tag, "value") else list.next_number
+    numerals = numerals_of(tag, old @sheet) else list.numerals
+    is_numbered = numerals is not none and (list.tag == "ol" or numerals != :digits)
+    @open.get(at)?.next_number is some(after)
+      and after == given + (if list.counts_down { -1 } else { 1 })
+      and if result is :numbered(number, counting) {
+        is_numbered
+          and number == given
+          and counting.numerals == numerals
+          and counting.is_reversed == list.counts_down
+      } else {
+        result == :bullet and not is_numbered
+      }
   } else {
     result == :bullet
   }
 
   at = @open.find_last_where(it => it.tag is "ul" | "ol") else return :bullet
-  counted = @open[at].next_number else return :bullet
-  number = number_in(tag, "value") else counted
-  @open[at].next_number = if @open[at].counts_down { number - 1 } else { number + 1 }
-  :numbered(number)
+  edit list = @open[at]
+  number = number_in(tag, "value") else list.next_number
+  list.next_number = if list.counts_down { number - 1 } else { number + 1 }
+  numerals = numerals_of(tag, @sheet) else list.numerals else return :bullet
+
+  // A <ul> has bullets, unless it's given letters or Roman numerals.
+  if list.tag == "ul" and numerals == :digits { return :bullet }
+  :numbered(number, Counting { numerals, is_reversed: list.counts_down })
 }
 
 fn Reader.close_element(edit self, name: Str) {

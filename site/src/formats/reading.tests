@@ -1,4 +1,4 @@
-import ../rules/post { EmbeddedLink, Style, TextSize, runs_of }
+import ../rules/post { EmbeddedLink, Style, TextSize, plainly_numbered, runs_of }
 
 fn texts(source: Str) -> List<Text> { from_html(source).map(block => block.text()) }
 
@@ -25,7 +25,8 @@ test "a post with no paragraph tags is divided at its newlines" {
 test "real structure is kept" {
   blocks =
     from_html(`<h3 id="top">H</h3><ol start="4"><li>a<ul><li>b</ul><li>c</ol><blockquote><p>q`)
-  expect blocks.map(it => it.kind) == [:heading(3), :numbered(4), :bullet, :numbered(5), :quote]
+  expect blocks.map(it => it.kind)
+    == [:heading(3), plainly_numbered(4), :bullet, plainly_numbered(5), :quote]
   expect blocks.map(it => Int(it.indent)) == [0, 0, 1, 0, 0]
   expect blocks[0].anchors == ["top"]
 }
@@ -82,12 +83,30 @@ test "any heading's tag ends a heading" {
   expect kinds("<h2>a<h3>b</h3>c") == [:heading(2), :heading(3), :paragraph]
 }
 
+fn counted_down(number: Int) -> Kind { :numbered(number, Counting { is_reversed: true }) }
+
 test "items have the numbers that a browser gives them" {
   expect kinds("<ol start='3rd'><li>a<li value=7>b<li>c")
-    == [:numbered(3), :numbered(7), :numbered(8)]
-  expect kinds("<ol reversed start=10><li>a<li>b") == [:numbered(10), :numbered(9)]
+    == [plainly_numbered(3), plainly_numbered(7), plainly_numbered(8)]
+  expect kinds("<ol reversed start=10><li>a<li>b") == [counted_down(10), counted_down(9)]
   expect kinds("<ol reversed><li>a<ol><li>b</ol><li hidden>c</li><li>d</ol><ul><li>e")
-    == [:numbered(2), :numbered(1), :numbered(1), :bullet]
+    == [counted_down(2), plainly_numbered(1), counted_down(1), :bullet]
+}
+
+fn labels(source: Str) -> Text {
+  kinds(source)
+    .map(it => if it is :numbered(n, counting) { counting.label(n) } else { "•" })
+    .join(" ")
+}
+
+test "items have the letters or Roman numerals that a browser gives them" {
+  expect labels("<ol type=a><li>x<ol><li>x</ol><li>x<ol type=I start=4><li>x") == "a 1 b IV"
+  expect labels("<ol type=A reversed><li>x<li type=i>x<li>x") == "C ii A"
+  expect labels("<ol type=a style='list-style-type: upper-roman'><li>x") == "I"
+  expect labels("<ol type=a style='list-style: decimal inside'><li>x") == "1"
+  expect labels("<ol><li style='list-style-type: lower-alpha'>x<li type=disc>x") == "a 2"
+  expect labels("<style>.c \{ list-style-type: upper-latin }</style><ol class=c><li>x") == "A"
+  expect labels("<ul style='list-style-type: lower-roman'><li>x<ul><li>x</ul><li>x") == "i • ii"
 }
 
 data DrawnItem { value: i8?, has_sublist: Bool, is_closed: Bool }
@@ -109,11 +128,11 @@ test "each item of any list has its value, or counts on from the one before" (
   for item in items {
     if item.value is some(value) { number = value }
     source.add(if item.value is none { "<li>a" } else { "<li value={number}>a" })
-    expected.push(:numbered(number))
+    expected.push(:numbered(number, Counting { is_reversed }))
     number += if is_reversed { -1 } else { 1 }
     if item.has_sublist {
       source.add("<ol><li>b<li>c</ol>")
-      expected.extend([:numbered(1), :numbered(2)])
+      expected.extend([plainly_numbered(1), plainly_numbered(2)])
     }
 
     if item.is_closed { source.add("</li>") }
@@ -123,7 +142,8 @@ test "each item of any list has its value, or counts on from the one before" (
 }
 
 test "words after a nested list don't make a second item with the same number" {
-  expect kinds("<ol><li>a<ul><li>b</ul>c<li>d") == [:numbered(1), :bullet, :paragraph, :numbered(2)]
+  expect kinds("<ol><li>a<ul><li>b</ul>c<li>d")
+    == [plainly_numbered(1), :bullet, :paragraph, plainly_numbered(2)]
 }
 
 test "a table that's left open is closed, or it would swallow what's written after it" {

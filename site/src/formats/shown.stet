@@ -1,5 +1,6 @@
 // What a browser makes of the HTML that this page writes, read a byte at a time. It's only for the
 // claims about the export, and shares no code with writing.stet or reading.stet.
+import ../rules/counting { Counting, Numerals }
 import ../rules/post { Embed }
 
 // A picture or a table is carried through sealed, so its own HTML isn't looked into.
@@ -22,7 +23,12 @@ pub spec fn signs_of(bytes: [u8], link: List<u8>?) -> [Sign] {
   bytes.map(byte => Sign { piece: :byte(byte), link })
 }
 
-pub spec type Role = paragraph | heading(level: Int) | bullet | numbered(number: Int) | quote
+pub spec type Role =
+  | paragraph
+  | heading(level: Int)
+  | bullet
+  | numbered(number: Int, counting: Counting)
+  | quote
 
 pub spec data ShownLine { role: Role, signs: List<Sign> }
 
@@ -64,13 +70,13 @@ pub spec fn Page.showing(self, signs: [Sign]) -> Page {
   Page { ..self, line: line + signs, has_gap: false }
 }
 
-// A tag is `/name`, `name` or `name attribute="value"`.
+// A tag is `/name`, `name` or `name attribute="value"`. Only an <ol> has more after that.
 pub spec fn Page.after_tag(self, inside: [u8]) -> Page {
   if inside.first() == '/' { return @closing(element_of(inside[1..])) }
-  (name, some(rest)) = inside.cut(' ') else return @opening(element_of(inside), "", "")
+  (name, some(rest)) = inside.cut(' ') else return @opening(element_of(inside), "", "", "")
   (attribute, some(quoted)) = rest.cut('"') else return Page { ..self, is_lost: true }
-  (value, some([])) = quoted.cut('"') else return Page { ..self, is_lost: true }
-  @opening(element_of(name), attribute, value)
+  (value, some(more)) = quoted.cut('"') else return Page { ..self, is_lost: true }
+  @opening(element_of(name), attribute, value, more)
 }
 
 pub spec type Element = look | link | edge | item | numbers | section(Role) | unknown
@@ -92,8 +98,8 @@ pub spec fn element_of(name: [u8]) -> Element {
   }
 }
 
-pub spec fn Page.opening(self, element: Element, attribute: [u8], value: [u8]) -> Page {
-  if attribute is not "" | "href=" | "start=" | "id=" | "style=" {
+pub spec fn Page.opening(self, element: Element, attribute: [u8], value: [u8], more: [u8]) -> Page {
+  if element != :numbers and (attribute is not "" | "href=" | "id=" | "style=" or more.size > 0) {
     return Page { ..self, is_lost: true }
   }
 
@@ -104,10 +110,37 @@ pub spec fn Page.opening(self, element: Element, attribute: [u8], value: [u8]) -
     :item => @ending_line().at_next_item()
     :numbers => {
       start = if attribute == "start=" { parsed_int(value) else 1 } else { 1 }
-      Page { ..@ending_line(), open: @open + [Role.numbered(start - 1)] }
+      counting = counting_in(attribute, value, more) else return Page { ..self, is_lost: true }
+      before = if counting.is_reversed { start + 1 } else { start - 1 }
+      Page { ..@ending_line(), open: @open + [Role.numbered(before, counting)] }
     }
     :section(role) => Page { ..@ending_line(), open: @open + [role] }
     :unknown => Page { ..self, is_lost: true }
+  }
+}
+
+// A reversed list is only modeled if it says where it starts.
+pub spec fn counting_in(attribute: [u8], value: [u8], more: [u8]) -> Counting? {
+  match attribute {
+    "" => Counting {}
+    "type=" if more.size == 0 => Counting { numerals: try numerals_in(` type="` + value + `"`) }
+    "start=" => if more.strip_suffix(" reversed") is some(rest) {
+      Counting { numerals: try numerals_in(rest), is_reversed: true }
+    } else {
+      Counting { numerals: try numerals_in(more) }
+    }
+    else => none
+  }
+}
+
+spec fn numerals_in(attribute: [u8]) -> Numerals? {
+  match attribute {
+    "" => :digits
+    ` type="a"` => :small_letters
+    ` type="A"` => :capital_letters
+    ` type="i"` => :small_roman
+    ` type="I"` => :capital_roman
+    else => none
   }
 }
 
@@ -116,7 +149,7 @@ pub spec fn Page.closing(self, element: Element) -> Page {
     :look => self
     :link => Page { ..self, link: none }
     :edge | :item => @ending_line()
-    :numbers if @open.last() is some(:numbered(_)) => @leaving()
+    :numbers if @open.last() is some(:numbered(_, _)) => @leaving()
     :section(role) if @open.last() == role => @leaving()
     else => Page { ..self, is_lost: true }
   }
@@ -129,9 +162,10 @@ pub spec fn Page.leaving(self) -> Page {
 pub spec fn Page.at_next_item(self) -> Page {
   match @open.last() {
     some(:bullet) => self
-    some(:numbered(last)) => Page {
+    some(:numbered(last, counting)) => Page {
       ..self,
-      open: @open[..@open.size - 1] + [Role.numbered(last + 1)],
+      open: @open[..@open.size - 1]
+        + [Role.numbered(if counting.is_reversed { last - 1 } else { last + 1 }, counting)],
     }
     else => Page { ..self, is_lost: true }
   }

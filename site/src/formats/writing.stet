@@ -1,5 +1,6 @@
 // Writes blocks as the HTML that the author takes back to her blog. It's plain Text and not Html,
 // which would rewrite any destination that it didn't recognize. The page never draws it.
+import ../rules/counting { Counting }
 import ../rules/outline
 import ../rules/post { Block, Letter, Post, Run, Style, runs_of, written_after, written_before }
 import ../rules/structure { Item, Part, are_all, held_by, held_by_list, is_one_list, suits }
@@ -138,15 +139,19 @@ fn write_list(edit out: Markup, blocks: [Block], levels: Levels, items: [Item], 
 
   kind = blocks[items[0].block].kind
   tag = if kind == :bullet { "ul" } else { "ol" }
-  if kind is :numbered(number) and number != 1 {
-    out.open_with(tag, "start", "{number}")
+  if kind is :numbered(start, counting) {
+    open_numbered_list(edit out, start, counting)
   } else {
     out.open(tag)
   }
 
   spec outside = (old out).page().ending_line()
   for at, item in items {
-    spec latest = if kind is :numbered(first) { Role.numbered(first + at - 1) } else { Role.bullet }
+    spec latest = if kind is :numbered(first, counting) {
+      Role.numbered(if counting.is_reversed { first - at + 1 } else { first + at - 1 }, counting)
+    } else {
+      Role.bullet
+    }
 
     invariant out.page() == Page {
       ..outside.with_lines(lines_for(blocks, levels, held_by_list(items[..at]))),
@@ -158,6 +163,25 @@ fn write_list(edit out: Markup, blocks: [Block], levels: Levels, items: [Item], 
 
   out.new_line(margin: margin)
   out.close(tag)
+}
+
+fn open_numbered_list(edit out: Markup, start: Int, counting: Counting) {
+  spec before_first = if counting.is_reversed { start + 1 } else { start - 1 }
+  claim out.page() == Page {
+    ..(old out).page().ending_line(),
+    open: (old out).page().open + [Role.numbered(before_first, counting)],
+  }
+
+  numerals = counting.numerals
+  if start != 1 or counting.is_reversed {
+    lettering: Text = if numerals == :digits { "" } else { " type=\"{numerals.attribute}\"" }
+    direction = if counting.is_reversed { " reversed" } else { "" }
+    out.open_with("ol", "start", "{start}", more: "{lettering}{direction}")
+  } else if numerals != :digits {
+    out.open_with("ol", "type", numerals.attribute)
+  } else {
+    out.open("ol")
+  }
 }
 
 fn write_item(edit out: Markup, blocks: [Block], levels: Levels, item: Item, margin: Int) {

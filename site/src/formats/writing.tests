@@ -34,6 +34,12 @@ test "lists nest, pass over blank lines, and keep a number that jumps" {
     """
 }
 
+test "a list's letters and direction are exported" {
+  for opening in [`<ol type="a">`, `<ol start="3" type="I">`, `<ol start="1" type="i" reversed>`] {
+    expect rewritten("{opening}<li>x<li>y") == "{opening}\n  <li>x</li>\n  <li>y</li>\n</ol>"
+  }
+}
+
 test "neighboring quotations are one" {
   expect mended(["> a", "> b"]) == "<blockquote>\n  <p>a</p>\n  <p>b</p>\n</blockquote>"
 }
@@ -79,7 +85,7 @@ table Awkward | text: Str {
   wide        | "麦🍞"
 }
 
-type Sort = paragraph | heading(rank: u8) | bullet | numbered(i8) | next_number | quote
+type Sort = paragraph | heading(rank: u8) | bullet | numbered(i8, Counting) | next_number | quote
 data Phrase { words: Awkward, style: Style, link: Awkward?, is_picture: Bool }
 
 data Row { sort: Sort, indent: Indent, follows_break: Bool, phrases: List<Phrase> }
@@ -95,15 +101,15 @@ fn Phrase.letters(self) -> List<Letter> {
 }
 
 fn post_of(rows: [Row]) -> List<Block> {
-  var blocks = List<Block>(), number = 0
+  var blocks = List<Block>(), number = 0, counting = Counting {}
   for row in rows {
-    if row.sort is :numbered(chosen) { number = chosen }
-    if row.sort == :next_number { number += 1 }
+    if row.sort is :numbered(chosen, way) { (number, counting) = (chosen, way) }
+    if row.sort == :next_number { number += counting.step() }
     kind: Kind = match row.sort {
       :paragraph => :paragraph
       :heading(rank) => :heading(rank)
       :bullet => :bullet
-      :numbered(_) | :next_number => :numbered(number)
+      :numbered(_, _) | :next_number => :numbered(number, counting)
       :quote => :quote
     }
 

@@ -31,7 +31,10 @@ pub fn own_lines(board: DataTransfer) -> List<Block>? {
   blocks = (try json.try_decode<SavedPost>(board.get_data(own_format))).post().blocks
 
   // Any site can write this format, and counting on from a huge number would overflow.
-  if blocks.any(it => it.kind is :heading(n) | :numbered(n) and i32.of(n) is none) { return none }
+  if blocks.any(it => it.kind is :heading(n) | :numbered(n, _) and i32.of(n) is none) {
+    return none
+  }
+
   first = try blocks.find_where(it => not it.is_blank())
   last = try blocks.find_last_where(it => not it.is_blank())
   blocks[first..=last].list()

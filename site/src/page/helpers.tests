@@ -20,6 +20,27 @@ pub fn write(tab: BrowserTab, keys: Str) {
   }
 }
 
+// Opens the page, and then some HTML by the Open button.
+pub fn open_html(html: Str) -> BrowserTab {
+  tab = open_tab("/")
+  tab.click("Open")
+  tab.type("HTML or plain text", html)
+  tab.click("Open this post")
+  tab
+}
+
+pub fn exported(tab: BrowserTab) -> Text {
+  tab.click("Export")
+  tab.click("Copy code")
+  tab.click("Done")
+  tab.copied() else ""
+}
+
+// What's heard after the title.
+pub fn transcript(tab: BrowserTab) -> List<Text> {
+  tab.texts(css(".transcript li")).filter(line => not line.starts_with("heading level 1"))
+}
+
 // Opens the page, and pastes over the whole of the sample.
 pub fn open_with(html: Str) -> BrowserTab {
   tab = open_tab("/")

@@ -32,7 +32,9 @@ view OfferNote(offer: Offer) {
   <div class="note offer" role="group" aria-label="Repair for {opening.first_chars(40)}">
     <p>
       {reason_for(offer)}
-      if offer.is_unclear { " The markers may be wording, so Repair all leaves it to you." }
+      if offer.is_unclear {
+        " The markers may be wording, so Repair all leaves it to you."
+      }
     </p>
     <div class="choices">
       <button

@@ -1,5 +1,5 @@
-import test_tabs { css, open_tab }
-import ./helpers { lines }
+import test_tabs { BrowserTab, css, open_tab }
+import ./helpers { click_line, exported, lines, open_html, open_with, shore, transcript, write }
 
 with test_tabs
 
@@ -25,4 +25,38 @@ test "a file with no post in it is refused, and leaves the post as it was" {
   expect tab.is_visible("There’s no post in that.") and tab.count(css("#post > *")) == 16
   tab.type(css("input[type=file]"), "list.txt")
   expect lines(tab) == ["- a", "- b"]
+}
+
+// Opening some HTML and pasting it come to the same.
+fn open_or_paste(html: Str) -> BrowserTab {
+  if each(true, false) { open_html(html) } else { open_with(html) }
+}
+
+test "letters and a countdown are shown, heard, saved and exported, and a new item follows" {
+  tab = open_or_paste(
+    `<ol type="a"><li>Bus</li><li>Ferry</li></ol>`
+      + "<p>{shore}</p>"
+      + "<ol reversed><li>Mull</li><li>Skye</li><li>Harris</li></ol>"
+  )
+  click_line(tab, "Ferry")
+  write(tab, "\nTaxi")
+  tab.reload()
+  expect tab.attribute(css("#post .item", text: "Taxi"), "data-number") == "c"
+  expect transcript(tab) == [
+    "list with 3 items a Bus", "b Ferry", "c Taxi out of list", shore,
+    "list with 3 items 3 Mull", "2 Skye", "1 Harris out of list",
+  ]
+  expect exported(tab) == """
+    <ol type="a">
+      <li>Bus</li>
+      <li>Ferry</li>
+      <li>Taxi</li>
+    </ol>
+    <p>{shore}</p>
+    <ol start="3" reversed>
+      <li>Mull</li>
+      <li>Skye</li>
+      <li>Harris</li>
+    </ol>
+    """
 }

@@ -28,7 +28,10 @@ pub fn element_for(line: Line) -> HTMLElement {
   element = bare_element(line)
   element.style.set_property("--indent", "{block.indent}")
   if block.kind.is_item() { element.class_list.add("item") }
-  if block.kind is :numbered(number) { element.set_attribute("data-number", number) }
+  if block.kind is :numbered(number, counting) {
+    element.set_attribute("data-number", counting.label(number))
+  }
+
   if block.follows_break { element.class_list.add("joined") }
   if line.is_offered { element.class_list.add("offered") }
 

@@ -4,11 +4,11 @@ import icons { Icon }
 import widgets/menus
 import ../editing/formatting { Emphasis }
 import ../rules/outline { deepest_level, title_level }
-import ../rules/post { Kind, TextSize }
+import ../rules/post { Kind, TextSize, plainly_numbered }
 import ./link_dialog
 import ./workspace
 
-const other_kinds: List<Kind> = [:bullet, :numbered(1), :quote]
+const other_kinds: List<Kind> = [:bullet, plainly_numbered(1), :quote]
 
 pub view Toolbar() {
   <div class="tools" role="group" aria-label="Formatting">
@@ -55,7 +55,7 @@ fn name_of(kind: Kind, level: Int) -> Text {
     :paragraph => "Paragraph"
     :heading(_) => "Heading {level}"
     :bullet => "Bulleted list"
-    :numbered(_) => "Numbered list"
+    :numbered(_, _) => "Numbered list"
     :quote => "Quotation"
   }
 }

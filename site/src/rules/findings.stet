@@ -107,7 +107,7 @@ pub proof fn offers_are_kept(blocks: [Block], offer: Offer) {
     repairs.is_made(after[offer.first], offer.intent) and every i in offer.first..=offer.last {
       blocks[i].is_blank() or match offer.intent {
         :heading(_) => after[i].kind is :heading(_)
-        :item(_) => after[i].kind is :bullet | :numbered(_)
+        :item(_) => after[i].kind is :bullet | :numbered(_, _)
         :quotation => after[i].kind == :quote
       }
     }

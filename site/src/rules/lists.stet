@@ -2,7 +2,6 @@
 import ./headings { Habits, is_dressed }
 import ./markers { typed_marker }
 import ./post { Block, Indent, Kind, max_indent }
-import ./structure { kind_after }
 
 const spaces_in_indent = 4
 
@@ -11,10 +10,14 @@ data Line { index: Int, kind: Kind, is_real: Bool, offset: Int }
 // An item that the next line could be nested in.
 data OpenItem { line: Line, depth: Int }
 
-fn Line.is_numbered(self) -> Bool { @kind is :numbered(_) }
+fn Line.is_numbered(self) -> Bool { @kind is :numbered(_, _) }
+
+fn Line.number(self) -> Int? {
+  if @kind is :numbered(number, _) { number } else { none }
+}
 
 pub spec fn has_item_marker(block: Block) -> Bool {
-  typed_marker(block.letters) is some(marker) and marker.kind is :bullet | :numbered(_)
+  typed_marker(block.letters) is some(marker) and marker.kind is :bullet | :numbered(_, _)
 }
 
 spec fn are_items(run: [Line], blocks: [Block]) -> Bool {
@@ -101,7 +104,7 @@ fn is_among_steps(blocks: [Block], run: [Line], at: Int, habits: Habits) -> Bool
     other = found else return false
 
     // If bullets part it from a line that's dressed too, they're the titles of two sections.
-    kind_after(run[min(at, other)].kind) == run[max(at, other)].kind
+    run[min(at, other)].number().map(it => it + 1) == run[max(at, other)].number()
       and ((at - other).abs() == 1 or not is_dressed(blocks[run[other].index], habits))
   })
 }

@@ -1,4 +1,5 @@
 import ../helpers { blocks_of }
+import ./post { plainly_numbered }
 import ./repairs
 
 table Dress  | tag: Str | word: Str {
@@ -61,7 +62,7 @@ fn expect_titles_and_steps(rows: [Row]) {
       expect (after[at].kind is :heading(_)) == (at != written.last())
       expect after[at].text() == before[at].text()
     } else if near.count(it => rows[it] != :prose and not should_be_title(rows, it)) >= 2 {
-      expect after[at].kind == :numbered(number)
+      expect after[at].kind == plainly_numbered(number)
     } else {
       expect after[at].kind == :paragraph
     }
@@ -128,7 +129,7 @@ test "typed dashes are nested just when they come straight after a step" (rows: 
         and above is some(step)
         and rows[step].number() is not none
         and not should_be_title(rows, step) {
-      expect after[step].kind is :numbered(_)
+      expect after[step].kind is :numbered(_, _)
       expect after[at].kind == :bullet and after[at].indent == 1
     } else {
       expect after[at].indent == 0

@@ -1,6 +1,6 @@
 // The dashes, numbers and angle brackets that people type at the start of a line.
 import ./characters { is_bullet }
-import ./post { Kind, Letter }
+import ./post { Kind, Letter, plainly_numbered }
 
 const largest_number = 999
 
@@ -13,7 +13,8 @@ pub spec fn only_marks(typed: [Letter], kind: Kind) -> Bool {
   match kind {
     :bullet => every it in typed { it.is_space() or is_bullet(it.char) }
     :quote => every it in typed { it.is_space() or it.char == '>' }
-    :numbered(number) => number_in(typed) == number
+    :numbered(number, counting) => number_in(typed) == number
+      and counting.numerals == :digits
       and every it in typed { it.is_space() or it.char is '0'..='9' | '.' | ')' }
     else => false
   }
@@ -59,7 +60,8 @@ pub fn typed_marker(letters: [Letter]) -> Marker? {
   claim if result is some(marker) {
     sign = letters[marker.spaces_before].char
     is_tight = not letters[marker.size - 1].is_space()
-    marker.is_unclear == (sign == '—' or is_tight and (sign == '-' or marker.kind is :numbered(_)))
+    marker.is_unclear
+      == (sign == '—' or is_tight and (sign == '-' or marker.kind is :numbered(_, _)))
   }
 
   start = skip_spaces(letters, 0)
@@ -126,5 +128,9 @@ fn sign_at(letters: [Letter], start: Int) -> (Kind, Int)? {
     at += 1
   }
 
-  if at > start and letters[at].char is '.' | ')' { (:numbered(number), at + 1) } else { none }
+  if at > start and letters[at].char is '.' | ')' {
+    (plainly_numbered(number), at + 1)
+  } else {
+    none
+  }
 }

@@ -1,6 +1,7 @@
 // A post is a list of blocks, and a block is a list of letters. Each letter carries its own style
 // and link, so "the wording and the destinations are the same" can be said letter by letter.
 import ./characters
+import ./counting { Counting }
 
 pub const max_indent = 4
 
@@ -52,7 +53,12 @@ pub data Letter { char: Char, style: Style = Style {}, link: Text? = none, embed
 
 // A heading has a rank and not a level. The rank says how prominent it is, with 1 the most, and
 // outline.stet works out the levels from that.
-pub type Kind = paragraph | heading(rank: Int) | bullet | numbered(number: Int) | quote
+pub type Kind =
+  | paragraph
+  | heading(rank: Int)
+  | bullet
+  | numbered(number: Int, counting: Counting)
+  | quote
 
 pub type Indent = Int where 0 <= it <= max_indent
 
@@ -85,7 +91,10 @@ pub fn Letter.is_space(self) -> Bool { characters.is_space(@char) }
 
 pub fn Letter.is_in_word(self) -> Bool { characters.is_in_word(@char) }
 
-pub fn Kind.is_item(self) -> Bool { self is :bullet | :numbered(_) }
+// An item of a list that counts up in digits.
+pub fn plainly_numbered(number: Int) -> Kind { :numbered(number, Counting {}) }
+
+pub fn Kind.is_item(self) -> Bool { self is :bullet | :numbered(_, _) }
 
 pub fn Block.text(self) -> Text { text_of(@letters) }
 

@@ -50,7 +50,7 @@ spec fn can_become(block: Block, intent: Intent) -> Bool {
 pub spec fn is_made(block: Block, intent: Intent) -> Bool {
   not block.is_blank() and match intent {
     :heading(fake) => block.kind == :heading(fake.rank) and block.indent == 0
-    :item(depth) => block.kind is :bullet | :numbered(_) and block.indent == depth
+    :item(depth) => block.kind is :bullet | :numbered(_, _) and block.indent == depth
     :quotation => block.kind == :quote and block.indent == 0
   }
 }

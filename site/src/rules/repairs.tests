@@ -11,7 +11,7 @@ fn described(blocks: [Block]) -> List<Text> {
       :paragraph => return blocks[i].text()
       :heading(_) => "h{levels[i]}"
       :bullet => "bullet"
-      :numbered(number) => "#{number}"
+      :numbered(number, _) => "#{number}"
       :quote => "quote"
     }
 

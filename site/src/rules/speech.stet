@@ -34,7 +34,7 @@ pub fn frames_of(blocks: [Block]) -> List<Frame> {
 fn frame_list(edit frames: List<Frame>, blocks: [Block], items: [Item]) {
   for item in items {
     frames[item.block].before.push(
-      if blocks[item.block].kind is :numbered(n) { "{n}" } else { "bullet" }
+      if blocks[item.block].kind is :numbered(n, counting) { counting.label(n) } else { "bullet" }
     )
     for inner in item.sublists { frame_list(edit frames, blocks, inner) }
   }
@@ -86,7 +86,9 @@ fn can_cut(letters: [Letter], at: Int) -> Bool {
 pub fn announce_span(block: Block, frame: Frame, span: Span) -> List<Phrase> {
   var phrases = List<Phrase>(), from = span.from
   if from == 0 { phrases = frame.before.map(text => cue(text)) }
-  if from == 0 and typed_marker(block.letters) is some(marker) and marker.kind is not :numbered(_) {
+  if from == 0
+      and typed_marker(block.letters) is some(marker)
+      and marker.kind is not :numbered(_, _) {
     phrases.push(Phrase {
       voice: :symbol,
       text: symbol_name(block.letters[marker.spaces_before].char),

@@ -49,7 +49,8 @@ pub spec fn are_all(lines: [Int], blocks: [Block], kind: Kind) -> Bool {
   }
 }
 
-// A browser is only told a list's first number, so the rest have to count on from it.
+// A browser is only told a list's first number and how it counts, so the rest have to count on from
+// it.
 pub spec fn is_one_list(items: [Item], blocks: [Block]) -> Bool {
   if items.is_empty() { return false }
   first = blocks.get(items[0].block) else return false
@@ -65,7 +66,9 @@ pub spec fn is_one_list(items: [Item], blocks: [Block]) -> Bool {
 pub spec fn counts_on(first: Kind, steps: Int, later: Kind) -> Bool {
   match first {
     :bullet => later == :bullet
-    :numbered(start) => later is :numbered(number) and number == start + steps
+    :numbered(start, counting) => later is :numbered(number, same)
+      and same == counting
+      and number == if counting.is_reversed { start - steps } else { start + steps }
     else => false
   }
 }
@@ -86,7 +89,7 @@ pub fn parts_of(blocks: [Block]) -> List<Part> {
       :paragraph => :paragraph(walk.take_paragraph())
       :heading(_) => :heading(walk.take_block(), levels[index])
       :quote => :quotation(walk.take_quotation())
-      :bullet | :numbered(_) => :list(walk.take_list())
+      :bullet | :numbered(_, _) => :list(walk.take_list())
     })
   }
 
@@ -215,5 +218,6 @@ fn Walk.take_lists_deeper_than(edit self, indent: Int) -> List<List<Item>> {
 }
 
 pub fn kind_after(kind: Kind) -> Kind {
-  if kind is :numbered(number) { :numbered(number + 1) } else { kind }
+  :numbered(number, counting) = kind else return kind
+  :numbered(number + counting.step(), counting)
 }
