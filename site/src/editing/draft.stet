@@ -178,6 +178,7 @@ fn Draft.step_out(edit self, index: Int, jumps: Jumps) -> Bool {
   edit block = @blocks[index]
   if block.kind == :paragraph and block.indent == 0 { return false }
   if block.indent > 0 { block.indent -= 1 } else { block.kind = :paragraph }
+  @join_list(index, index)
   @renumber_from(index, jumps)
   true
 }
@@ -207,13 +208,42 @@ pub fn Draft.renumber_from(edit self, index: Int, kept: Jumps) {
   }
 }
 
+// Numbered lines that have just come to a list count as its items do, above them or else below.
+pub fn Draft.join_list(edit self, first: Int, last: Int) {
+  for at in first..=last {
+    if @blocks[at].kind is not :numbered(_, _) { continue }
+    indent = @blocks[at].indent
+    if item_above(@blocks, at, indent) is some(above) {
+      @blocks[at].kind = kind_after(above)
+    } else if item_below(@blocks, last, indent) is some(:numbered(next, counting)) {
+      @blocks[at].kind = :numbered(if counting.is_reversed { next + 1 } else { 1 }, counting)
+    }
+  }
+}
+
+pub fn Draft.starts_list(self, index: Int) -> Bool { counted_on(@blocks, index) is none }
+
 // For a numbered item that follows another, which counts as it does, gives the next number.
 fn counted_on(blocks: [Block], at: Int) -> Kind? {
   :numbered(_, counting) = blocks[at].kind else return none
-  indent = blocks[at].indent
-  above = try blocks[..at].last_where(it => not is_spacing(it) and it.indent <= indent)
-  is_alike = above.kind is :numbered(_, other) and other == counting and above.indent == indent
-  if is_alike { kind_after(above.kind) } else { none }
+  above = try item_above(blocks, at, blocks[at].indent)
+  if above is :numbered(_, other) and other == counting { kind_after(above) } else { none }
 }
+
+// These give the numbered item that's next to a line, in a list at this indent.
+fn item_above(blocks: [Block], at: Int, indent: Int) -> Kind? {
+  numbered_at(try blocks[..at].last_where(it => not is_passed_over(it, indent)), indent)
+}
+
+fn item_below(blocks: [Block], at: Int, indent: Int) -> Kind? {
+  numbered_at(try blocks[at + 1..].first_where(it => not is_passed_over(it, indent)), indent)
+}
+
+fn numbered_at(block: Block, indent: Int) -> Kind? {
+  if block.kind is :numbered(_, _) and block.indent == indent { block.kind } else { none }
+}
+
+// Whether a list at this indent goes on past a block that's none of its items.
+fn is_passed_over(block: Block, indent: Int) -> Bool { is_spacing(block) or block.indent > indent }
 
 fn is_spacing(block: Block) -> Bool { block.is_blank() and not block.kind.is_item() }

@@ -144,3 +144,34 @@ test "after any edit, a line that still has a letter has its anchor, and no anch
     expect count == 1 or count == 0 and change is not none and replaced.has(block)
   }
 }
+
+// Opens some HTML in which a | marks the cursor, or two a selection, and gives each line's label
+// after an edit.
+fn labels_after(source: Str, changes: [Edit]) -> Text {
+  var changed = helpers.draft_from(reading.from_html(source))
+  for change in changes { make(edit changed, change) }
+  changed.blocks
+    .map(it => match it.kind {
+      :numbered(number, counting) => "{".".repeat(it.indent)}{counting.label(number)}"
+      else => "-"
+    })
+    .join(" ")
+}
+
+test "a new item follows its list, however it comes there" {
+  expect labels_after("<ol type=I><li>x|<li>y", [:enter]) == "I II III"
+  expect labels_after("<ol type=a><li>x</ol>|y", [:make_item]) == "a b"
+  expect labels_after("|x<ol type=a><li>y<li>z", [:make_item]) == "a b c"
+  expect labels_after("<ol type=a><li>x<ol><li>|y</ol><li>z", [each(Edit.outdent, :backspace)])
+    == "a b c"
+  expect labels_after("<ol><li>x<ol type=i><li>y</ol><li>|z", [:indent]) == "1 .i .ii"
+  expect labels_after("<ol reversed start=10><li>x<li>y|", [:enter]) == "10 9 8"
+}
+
+test "a list keeps its labels when it's indented, numbered again, or brought up to another" {
+  expect labels_after("<ol type=a><li>|x<li>y|", [:indent]) == ".a .b"
+  expect labels_after("<ol reversed><li>|x<li>y|", [:indent]) == ".2 .1"
+  expect labels_after("<ol reversed type=a><li>|x<li>y|", [:make_item]) == "b a"
+  expect labels_after("<ol><li>x|</ol>y|<ol type=a><li>z", [:delete]) == "1 a"
+  expect labels_after("<ol><li>x|</ol>y|<ol reversed><li>z<li>z", [:delete]) == "1 2 1"
+}

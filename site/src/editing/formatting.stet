@@ -1,7 +1,8 @@
 // What the toolbar does to a draft.
+import ../rules/counting { Counting }
 import ../rules/links
 import ../rules/outline
-import ../rules/post { Block, Kind, Letter, Style, max_indent, plainly_numbered }
+import ../rules/post { Block, Kind, Letter, Style, max_indent }
 import ../rules/repairs { differ_only_in_style }
 import ./draft { Draft }
 import ./selection { Selection, across }
@@ -122,9 +123,16 @@ pub fn set_kind(edit draft: Draft, kind: Kind) {
   jumps = draft.jumps_below(last)
   for edit block in draft.blocks[first..=last] {
     if not (block.kind.is_item() and kind.is_item()) { block.indent = 0 }
-    block.kind = kind
+
+    // An item that's numbered already keeps its labels.
+    block.kind = if kind is :numbered(_, _) and block.kind is :numbered(own, counting) {
+      :numbered(if counting.is_reversed { own } else { 1 }, counting)
+    } else {
+      kind
+    }
   }
 
+  draft.join_list(first, last)
   draft.renumber_from(first, jumps)
 }
 
@@ -134,12 +142,18 @@ pub fn indent(edit draft: Draft, steps: Int) {
   (first, last) = selected_lines(draft)
   if not draft.blocks[first..=last].any(it => 0 <= it.indent + steps <= max_indent) { return }
   jumps = draft.jumps_below(last)
+  is_from_top = draft.starts_list(first)
   for edit block in draft.blocks[first..=last] {
     wanted = block.indent + steps
     if block.kind is :heading(_) or not (0 <= wanted <= max_indent) { continue }
     block.indent = wanted
-    if block.kind is :numbered(_, _) { block.kind = plainly_numbered(1) }
+
+    // It starts a list with the numerals that it had. Only a countdown's top takes that along.
+    if block.kind is :numbered(_, counting) and not (counting.is_reversed and is_from_top) {
+      block.kind = :numbered(1, Counting { numerals: counting.numerals })
+    }
   }
 
+  draft.join_list(first, last)
   draft.renumber_from(first, jumps)
 }
