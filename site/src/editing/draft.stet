@@ -1,6 +1,7 @@
 // A post with a cursor in it, and what typing does to the two.
-import ../rules/post { Block, Kind, Letter, Post, Run, Style }
+import ../rules/post { Block, Kind, Letter, Post, Run, Span, Style }
 import ../rules/structure { kind_after }
+import ./countdowns { Countdown }
 import ./selection { Point, Selection, caret }
 
 // What the next letter that's typed will be given.
@@ -84,7 +85,10 @@ pub fn Draft.insert(edit self, added: [Block]) {
   lines[last].letters.extend(host.letters[at.offset..])
   @blocks.replace_range(at.block, at.block + 1, lines)
   @select(cursor)
-  if last > 0 { @renumber_from(at.block + last + 1, jumps) }
+  below = at.block + last + 1
+  if last > 0 {
+    @renumber_from(below, jumps, pasted: Span { from: at.block, to: below })
+  }
 }
 
 // A heading or an item at either end of several blocks keeps a line to itself, so an empty block
@@ -185,7 +189,7 @@ fn Draft.step_out(edit self, index: Int, jumps: Jumps) -> Bool {
 
 // The items that don't count on from the one above, as in a list that starts again.
 // Their places are counted from the end of the post, so an edit above doesn't move them.
-pub type Jumps { from_end: Set<Int> }
+pub type Jumps { from_end: Set<Int>, countdowns: List<Countdown> }
 
 // Call this before an edit, and pass its answer to `renumber_from` afterward.
 pub fn Draft.jumps_below(self, index: Int) -> Jumps {
@@ -196,16 +200,23 @@ pub fn Draft.jumps_below(self, index: Int) -> Jumps {
     }
   }
 
-  Jumps { from_end }
+  Jumps { from_end, countdowns: countdowns.touched(@blocks, @selection.start().block, index) }
 }
 
 // Counts on from the items above `index`, to the end of the list.
-pub fn Draft.renumber_from(edit self, index: Int, kept: Jumps) {
+pub fn Draft.renumber_from(
+  edit self,
+  index: Int,
+  kept: Jumps,
+  pasted: Span = Span { from: 0, to: 0 },
+) {
   for at in index..@blocks.size {
     if is_spacing(@blocks[at]) or kept.from_end.has(@blocks.size - at) { continue }
-    if not @blocks[at].kind.is_item() { return }
+    if not @blocks[at].kind.is_item() { break }
     if counted_on(@blocks, at) is some(kind) { @blocks[at].kind = kind }
   }
+
+  for countdown in kept.countdowns { countdown.renumber(edit @blocks, pasted) }
 }
 
 // Numbered lines that have just come to a list count as its items do, above them or else below.
@@ -224,7 +235,7 @@ pub fn Draft.join_list(edit self, first: Int, last: Int) {
 pub fn Draft.starts_list(self, index: Int) -> Bool { counted_on(@blocks, index) is none }
 
 // For a numbered item that follows another, which counts as it does, gives the next number.
-fn counted_on(blocks: [Block], at: Int) -> Kind? {
+pub fn counted_on(blocks: [Block], at: Int) -> Kind? {
   :numbered(_, counting) = blocks[at].kind else return none
   above = try item_above(blocks, at, blocks[at].indent)
   if above is :numbered(_, other) and other == counting { kind_after(above) } else { none }
@@ -235,7 +246,7 @@ fn item_above(blocks: [Block], at: Int, indent: Int) -> Kind? {
   numbered_at(try blocks[..at].last_where(it => not is_passed_over(it, indent)), indent)
 }
 
-fn item_below(blocks: [Block], at: Int, indent: Int) -> Kind? {
+pub fn item_below(blocks: [Block], at: Int, indent: Int) -> Kind? {
   numbered_at(try blocks[at + 1..].first_where(it => not is_passed_over(it, indent)), indent)
 }
 
@@ -244,6 +255,8 @@ fn numbered_at(block: Block, indent: Int) -> Kind? {
 }
 
 // Whether a list at this indent goes on past a block that's none of its items.
-fn is_passed_over(block: Block, indent: Int) -> Bool { is_spacing(block) or block.indent > indent }
+pub fn is_passed_over(block: Block, indent: Int) -> Bool {
+  is_spacing(block) or block.indent > indent
+}
 
 fn is_spacing(block: Block) -> Bool { block.is_blank() and not block.kind.is_item() }

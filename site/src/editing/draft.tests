@@ -1,4 +1,5 @@
 import ../formats/reading
+import ../rules/counting { Counting }
 import ../rules/post { Kind, plainly_numbered }
 import ./formatting
 import ./helpers { after }
@@ -174,4 +175,57 @@ test "a list keeps its labels when it's indented, numbered again, or brought up 
   expect labels_after("<ol reversed type=a><li>|x<li>y|", [:make_item]) == "b a"
   expect labels_after("<ol><li>x|</ol>y|<ol type=a><li>z", [:delete]) == "1 a"
   expect labels_after("<ol><li>x|</ol>y|<ol reversed><li>z<li>z", [:delete]) == "1 2 1"
+}
+
+test "a countdown to 1 grows and shrinks at the top" {
+  expect labels_after("<ol reversed><li>x<li>y|<li>z", [:enter]) == "4 3 2 1"
+  expect labels_after("<ol reversed type=a><li>x<li>y|", [:enter]) == "c b a"
+  expect labels_after("<ol reversed><li>x<li>y|", [:enter, :enter]) == "2 1 -"
+  expect labels_after("<ol reversed><li>x|<li>y|<li>z", [:delete]) == "2 1"
+  expect labels_after("<ol reversed><li>x<li>|y<li>z", [:indent]) == "2 .1 1"
+  expect labels_after("<ol reversed><li>x<ol><li>|y", [:outdent]) == "2 1"
+  expect labels_after("<ol reversed><li>x</ol>|y", [:make_item]) == "2 1"
+  expect labels_after("<p>|x<p>y|<ol reversed><li>z", [:make_item]) == "3 2 1"
+}
+
+test "no other numbers change with it" {
+  expect labels_after("<ol reversed start=2><li>x|<li>y<li>z", [:enter]) == "2 1 0 -1"
+  expect labels_after("<ol reversed><li>x<li>|y<li>z", [:make_paragraph]) == "3 - 1"
+  (short, long) = ("<ol reversed><li>x<li>y</ol>", "<ol reversed start=9><li>z|</ol>")
+  expect labels_after(short + long, [:enter]) == "2 1 9 8"
+  expect labels_after(long + short, [:enter]) == "9 8 2 1"
+  expect after(
+    ["<ol reversed><li>|x|"],
+    it => it.insert(reading.from_html("<ol reversed start=9><li>y<li>z")),
+  ) == `<ol start="9" reversed><li>y</li><li>z</li></ol>`
+}
+
+type ItemEdit = Edit where it is :enter | :delete | :make_item
+
+test "as items come and go, a list stays one list, with its labels, and starts or ends at 1" (
+  counting: Counting,
+  changes: List<(ItemEdit, (Place, Place), (Place, Place))>,
+) {
+  var changed = Draft {
+    blocks: List.filled_by(
+      4,
+      at => block_of(:numbered(if counting.is_reversed { 4 - at } else { at + 1 }, counting)),
+    ),
+  }
+
+  for (change, anchor, focus) in changes {
+    changed.select(Selection {
+      anchor: Point { block: anchor.0, offset: anchor.1 },
+      focus: Point { block: focus.0, offset: focus.1 },
+    })
+
+    // Enter on an empty item would leave the list.
+    if change == :enter { changed.type_text("x") }
+    make(edit changed, change)
+    size = changed.blocks.size
+    for at, block in changed.blocks {
+      expect block.kind
+        == :numbered(if counting.is_reversed { size - at } else { at + 1 }, counting)
+    }
+  }
 }
