@@ -1,9 +1,13 @@
 // A post as it's kept in the browser. It's saved in runs, which take far less room than letters.
 import json { Json }
 import ../rules/counting { Counting }
+import ../rules/lists
 import ../rules/post { Block, Indent, Kind, Post, Run, runs_of }
 
-pub data SavedPost { title: Text, blocks: List<SavedBlock> }
+// The first edition kept a countdown as lists of one item.
+const current_edition = 2
+
+pub data SavedPost { title: Text, blocks: List<SavedBlock>, edition: Int = 1 }
 pub SavedPost is Json
 
 // How an item counts is kept beside this, so that posts which were saved without it still open.
@@ -34,7 +38,7 @@ pub fn SavedPost.of(post: Post) -> SavedPost {
     }
   })
 
-  SavedPost { title: post.title, blocks }
+  SavedPost { title: post.title, blocks, edition: current_edition }
 }
 
 pub fn SavedPost.post(self) -> Post {
@@ -51,7 +55,10 @@ pub fn SavedPost.post(self) -> Post {
     }
   })
 
-  Post { title: @title, blocks }
+  Post {
+    title: @title,
+    blocks: if @edition < current_edition { lists.with_countdowns(blocks) } else { blocks },
+  }
 }
 
 fn taken_apart(kind: Kind) -> (SavedKind, Counting) {
@@ -78,4 +85,18 @@ pub proof fn saving_loses_nothing(post: Post) { claim SavedPost.of(post).post() 
 
 test "a saved post reads back the same" (post: Post) {
   expect json.decode<SavedPost>(json.encode(SavedPost.of(post))).post() == post
+}
+
+test "a countdown that the first edition saved opens as one" {
+  items =
+    [3, 2, 1, 1, 2].map(number => `{"kind":{"numbered":` + "{number}" + `},"runs":[{"text":"x"}]}`)
+  opened = json.decode<SavedPost>(`{"title":"","blocks":[` + items.join(",") + "]}").post()
+  (down, up) = (Counting { is_reversed: true }, Counting {})
+  expect opened.blocks.map(it => it.kind) == [
+    :numbered(3, down),
+    :numbered(2, down),
+    :numbered(1, down),
+    :numbered(1, up),
+    :numbered(2, up),
+  ]
 }

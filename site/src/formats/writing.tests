@@ -40,6 +40,17 @@ test "a list's letters and direction are exported" {
   }
 }
 
+test "a typed countdown is the same list as a reversed one" {
+  reversed = rewritten("<ol reversed><li>Mull<ul><li>wet</ul><li>Skye<li>Harris</ol>")
+  expect mended(["3. Mull", "- wet", "2. Skye", "", "1. Harris"]) == reversed
+  expect mended(["<ol reversed start=3><li>Mull", "- wet", "2. Skye", "1. Harris"]) == reversed
+}
+
+test "a typed list that starts again is no countdown" {
+  expect mended(["1. a", "2. b", "1. c", "2. d"]) == rewritten("<ol><li>a<li>b</ol><ol><li>c<li>d")
+  expect mended(["1. a", "2. b", "1. c"]) == rewritten("<ol><li>a<li>b</ol><ol><li>c")
+}
+
 test "neighboring quotations are one" {
   expect mended(["> a", "> b"]) == "<blockquote>\n  <p>a</p>\n  <p>b</p>\n</blockquote>"
 }

@@ -5,16 +5,14 @@ import ./post { Block, Indent, Kind, max_indent }
 
 const spaces_in_indent = 4
 
+pub data TypedItem { depth: Indent, counts_down: Bool }
+
 data Line { index: Int, kind: Kind, is_real: Bool, offset: Int }
 
 // An item that the next line could be nested in.
 data OpenItem { line: Line, depth: Int }
 
 fn Line.is_numbered(self) -> Bool { @kind is :numbered(_, _) }
-
-fn Line.number(self) -> Int? {
-  if @kind is :numbered(number, _) { number } else { none }
-}
 
 pub spec fn has_item_marker(block: Block) -> Bool {
   typed_marker(block.letters) is some(marker) and marker.kind is :bullet | :numbered(_, _)
@@ -26,21 +24,66 @@ spec fn are_items(run: [Line], blocks: [Block]) -> Bool {
   }
 }
 
-// For each block that's an item in all but name, gives how deeply it's nested.
-pub fn typed_depths(blocks: [Block], habits: Habits) -> List<Indent?> {
+// For each block that's an item in all but name, gives its place in its list.
+pub fn typed_items(blocks: [Block], habits: Habits) -> List<TypedItem?> {
   claim result.size == blocks.size
   claim every i in 0..blocks.size { result[i] is none or has_item_marker(blocks[i]) }
 
-  var depths = List<Indent?>.filled(blocks.size, none)
+  var items = List<TypedItem?>.filled(blocks.size, none)
   for run in runs_of_items(blocks).flat_map(it => split_at_titles(blocks, it, habits)) {
     // One dash is more likely a signature or an aside.
     if run.size < 2 { continue }
-    for at, depth in depths_in(run) {
-      if not run[at].is_real { depths[run[at].index] = min(depth, max_indent) }
+    depths = depths_in(run)
+    for at, line in run {
+      if line.is_real { continue }
+      items[line.index] = TypedItem {
+        depth: min(depths[at], max_indent),
+        counts_down: is_in_countdown(run, depths, at),
+      }
     }
   }
 
-  depths
+  items
+}
+
+// Makes a countdown of any real items whose numbers fall by one.
+pub fn with_countdowns(blocks: [Block]) -> List<Block> {
+  var found = blocks.list()
+  for run in runs_of_items(blocks) {
+    depths = depths_in(run)
+    for at, line in run {
+      if line.is_real and is_in_countdown(run, depths, at) {
+        found[line.index].kind = line.kind.counting_down()
+      }
+    }
+  }
+
+  found
+}
+
+// A number that counts up is in no countdown, so 1, 2, 1, 2 is two lists.
+fn is_in_countdown(run: [Line], depths: [Int], at: Int) -> Bool {
+  falling = neighbors_that_count(run, depths, at, -1)
+  not counts_up(run, depths, at) and falling.any(other => not counts_up(run, depths, other))
+}
+
+fn counts_up(run: [Line], depths: [Int], at: Int) -> Bool {
+  not neighbors_that_count(run, depths, at, 1).is_empty()
+}
+
+// Of the two items beside a line in its list, those whose numbers go with its own by this step.
+fn neighbors_that_count(run: [Line], depths: [Int], at: Int, step: Int) -> List<Int> {
+  above = depths[..at].find_last_where(it => it <= depths[at])
+  below = depths[at + 1..].find_where(it => it <= depths[at]).map(it => at + 1 + it)
+  [above, below].filter_map(it => it).filter(other => {
+    depths[other] == depths[at] and are_numbered_by(run[min(at, other)], run[max(at, other)], step)
+  })
+}
+
+fn are_numbered_by(above: Line, below: Line, step: Int) -> Bool {
+  above.kind is :numbered(first, _)
+    and below.kind is :numbered(second, _)
+    and second == first + step
 }
 
 // Real items count too, so that a line typed on to the end of a real list can join it.
@@ -104,7 +147,7 @@ fn is_among_steps(blocks: [Block], run: [Line], at: Int, habits: Habits) -> Bool
     other = found else return false
 
     // If bullets part it from a line that's dressed too, they're the titles of two sections.
-    run[min(at, other)].number().map(it => it + 1) == run[max(at, other)].number()
+    are_numbered_by(run[min(at, other)], run[max(at, other)], 1)
       and ((at - other).abs() == 1 or not is_dressed(blocks[run[other].index], habits))
   })
 }

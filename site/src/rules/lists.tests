@@ -1,6 +1,6 @@
 import ../helpers { blocks_of }
-import ./post { plainly_numbered }
 import ./repairs
+import ./structure
 
 table Dress  | tag: Str | word: Str {
   plain      | ""       | "Mix"
@@ -62,7 +62,7 @@ fn expect_titles_and_steps(rows: [Row]) {
       expect (after[at].kind is :heading(_)) == (at != written.last())
       expect after[at].text() == before[at].text()
     } else if near.count(it => rows[it] != :prose and not should_be_title(rows, it)) >= 2 {
-      expect after[at].kind == plainly_numbered(number)
+      expect after[at].kind is :numbered(kept, _) and kept == number
     } else {
       expect after[at].kind == :paragraph
     }
@@ -135,4 +135,17 @@ test "typed dashes are nested just when they come straight after a step" (rows: 
       expect after[at].indent == 0
     }
   }
+}
+
+test "typed numbers that fall by one are heard as one list" (
+  top: Number,
+  more: Number,
+  is_spaced: Bool,
+) {
+  rows = List.filled_by(1 + more, at => "{top + more - at}. Mull").flat_map(line => {
+    blocks_of([line]) + if is_spaced { blocks_of([""]) } else { [] }
+  })
+
+  expect structure.parts_of(repairs.repair(rows, 0, rows.size)) is [:list(items)]
+    and items.size == 1 + more
 }

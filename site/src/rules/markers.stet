@@ -40,6 +40,8 @@ pub fn typed_marker(letters: [Letter]) -> Marker? {
 
   claim if result is some(marker) { not is_wording(letters[..marker.size], letters[marker.size]) }
 
+  claim if result?.kind is some(:numbered(_, counting)) { not counting.is_reversed }
+
   // Spaces alone are no marker.
   claim if result is some(marker) {
     any it in letters[..marker.size] { not it.is_space() }

@@ -94,6 +94,11 @@ pub fn Letter.is_in_word(self) -> Bool { characters.is_in_word(@char) }
 // An item of a list that counts up in digits.
 pub fn plainly_numbered(number: Int) -> Kind { :numbered(number, Counting {}) }
 
+pub fn Kind.counting_down(self) -> Kind {
+  :numbered(number, counting) = self else return self
+  :numbered(number, Counting { ..counting, is_reversed: true })
+}
+
 pub fn Kind.is_item(self) -> Bool { self is :bullet | :numbered(_, _) }
 
 pub fn Block.text(self) -> Text { text_of(@letters) }

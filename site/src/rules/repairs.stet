@@ -1,12 +1,12 @@
 // Turns the structure that an author showed by eye into the real thing.
 import ./headings { FakeHeading, Habits }
-import ./lists
+import ./lists { TypedItem }
 import ./markers { is_wording, only_marks, typed_marker }
-import ./post { Block, Indent, Letter, Style }
+import ./post { Block, Letter, Style }
 import ./quotations
 import ./sentences
 
-pub type Intent = heading(FakeHeading) | item(depth: Indent) | quotation
+pub type Intent = heading(FakeHeading) | item(TypedItem) | quotation
 
 // What each block was meant to be, where that isn't what it is.
 pub fn intents(blocks: [Block]) -> List<Intent?> {
@@ -17,23 +17,23 @@ pub fn intents(blocks: [Block]) -> List<Intent?> {
 
   habits = headings.habits_of(blocks)
   outside_lists = habits_outside_lists(blocks)
-  depths = lists.typed_depths(blocks, outside_lists)
+  items = lists.typed_items(blocks, outside_lists)
   List.filled_by(blocks.size, index => {
     is_marked = typed_marker(blocks[index].letters) is not none
-    intent_at(blocks, index, depths[index], if is_marked { outside_lists } else { habits })
+    intent_at(blocks, index, items[index], if is_marked { outside_lists } else { habits })
   })
 }
 
 // A numbered title is judged by these, so that a typed list sways its offer no more than a real
 // one does. Finding the lists takes some habits to start from, and an empty post's will do.
 fn habits_outside_lists(blocks: [Block]) -> Habits {
-  depths = lists.typed_depths(blocks, headings.habits_of([]))
-  headings.look_of(blocks, index => depths[index] is none)
+  items = lists.typed_items(blocks, headings.habits_of([]))
+  headings.look_of(blocks, index => items[index] is none)
 }
 
-fn intent_at(blocks: [Block], index: Int, depth: Indent?, habits: Habits) -> Intent? {
+fn intent_at(blocks: [Block], index: Int, item: TypedItem?, habits: Habits) -> Intent? {
   if blocks[index].kind != :paragraph or blocks[index].is_left_alone { return none }
-  if depth is some(known) { return :item(known) }
+  if item is some(known) { return :item(known) }
   if headings.fake_heading(blocks, index, habits) is some(fake) { return :heading(fake) }
   if quotations.is_fake_quotation(blocks, index) { :quotation } else { none }
 }
@@ -50,7 +50,9 @@ spec fn can_become(block: Block, intent: Intent) -> Bool {
 pub spec fn is_made(block: Block, intent: Intent) -> Bool {
   not block.is_blank() and match intent {
     :heading(fake) => block.kind == :heading(fake.rank) and block.indent == 0
-    :item(depth) => block.kind is :bullet | :numbered(_, _) and block.indent == depth
+    :item(item) => block.indent == item.depth
+      and (block.kind == :bullet
+        or block.kind is :numbered(_, counting) and counting.is_reversed == item.counts_down)
     :quotation => block.kind == :quote and block.indent == 0
   }
 }
@@ -126,7 +128,7 @@ fn repaired(block: Block, intent: Intent) -> Block {
 
   match intent {
     :heading(fake) => as_heading(block, fake.rank)
-    :item(depth) => Block { ..without_marker(block), indent: depth }
+    :item(item) => as_item(block, item)
     :quotation => as_quotation(block)
   }
 }
@@ -144,6 +146,12 @@ pub fn as_heading(block: Block, rank: Int) -> Block {
 fn without_marker(block: Block) -> Block {
   marker = typed_marker(block.letters) else return block
   Block { ..block, kind: marker.kind, letters: block.letters[marker.size..] }
+}
+
+fn as_item(block: Block, item: TypedItem) -> Block {
+  bare = without_marker(block)
+  kind = if item.counts_down { bare.kind.counting_down() } else { bare.kind }
+  Block { ..bare, kind, indent: item.depth }
 }
 
 fn as_quotation(block: Block) -> Block {
