@@ -7,7 +7,7 @@ import ./font_size
 import ../rules/characters { is_space }
 import ../rules/counting { Counting }
 import ../rules/post { Block, Embed, Kind, Letter, Post, Run, Style, embed_char, max_indent }
-import ./steps { Step, count_items, steps_in }
+import ./steps { Step, count_items, starts_with_heading, steps_in }
 
 const doctype = "<!doctype"
 
@@ -89,10 +89,27 @@ spec fn link_after(steps: [Step]) -> Text? {
 // Sizes only mean something beside the body's, so the first reading is just to measure that.
 pub fn from_html(source: Str) -> List<Block> {
   // Every character and picture is kept, in order, with the destination of the <a> that it's in.
-  claim kept_in(result) == given_by(steps_in(source))
+  // Nothing is added but an item's label, at the start of the heading that the item began with.
+  claim any reader: Reader {
+    kept_in(reader.blocks) == given_by(steps_in(source))
+      and result.size == reader.blocks.size
+      and every at, block in reader.blocks {
+        result[at] == with_label(block, reader.labels.get(at))
+      }
+  }
 
   steps = steps_in(source)
-  read_all(steps, read_all(steps, font_size.usual_pixels).commonest_pixels()).blocks
+  reader = read_all(steps, read_all(steps, font_size.usual_pixels).commonest_pixels())
+  List.filled_by(reader.blocks.size, at => with_label(reader.blocks[at], reader.labels.get(at)))
+}
+
+fn with_label(block: Block, label: Text?) -> Block {
+  claim result.letters.ends_with(block.letters)
+    and result == Block { ..block, letters: result.letters }
+  claim label is not none or result == block
+
+  text = label else return block
+  Block { ..block, letters: Run { text: "{text}. " }.letters() + block.letters }
 }
 
 type Reader {
@@ -105,6 +122,10 @@ type Reader {
   line: Block = Block {},
   // A space waits here for the next letter, so that none is left at the end of a line.
   space: Letter? = none,
+  // The label of an item that starts with a heading waits for that heading, and then goes by its
+  // index.
+  label: Text? = none,
+  labels: Map<Int, Text> = Map(),
   letters_by_tenth_pixel: Map<Int, Int> = Map(),
 }
   claim if @space is some(space) { space.is_space() }
@@ -189,6 +210,10 @@ fn Reader.open_element(edit self, tag: Tag, rest: [Step]) {
 
   if tag.name == "li" {
     (inner.kind, inner.indent) = (@next_item(tag), inner.list_depth - 1)
+    if inner.kind is :numbered(number, counting) and starts_with_heading(rest) {
+      @label = counting.label(number)
+      (inner.kind, inner.indent) = (:paragraph, 0)
+    }
   }
 
   if anchor_of(tag) is some(anchor) { @line.anchors.push(anchor) }
@@ -332,5 +357,6 @@ fn Reader.add_block(edit self, take block: Block) {
     }
   }
 
+  if @label.take() is some(label) { @labels[@blocks.size] = label }
   @blocks.push(block)
 }

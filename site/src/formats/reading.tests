@@ -183,7 +183,9 @@ test "no two words run together, and none is cut in two" (pieces: List<Piece>) {
     })
     .join("")
 
-  expect texts(source).join(" ").replace("{embed_char}", "").words().list() == plain.words().list()
+  // An item that starts with a heading adds its label, such as "1.".
+  read = texts(source).join(" ").replace("{embed_char}", "")
+  expect read.words().list().filter(word => not word.ends_with(".")) == plain.words().list()
 }
 
 test "a hidden element with no end tag doesn't take the rest of the post with it" {
@@ -224,4 +226,49 @@ test "just the hidden words are left out, whichever end tags are" (
   }
 
   expect texts(source) == expected
+}
+
+test "a numbered item that starts with a heading gives it its label, and its other words are paragraphs" {
+  source = "<ol type=a><li>x<li> <div><h3><a href=/m>Mull</a></h3></div>wet<p>cold<p>far<ul><li>y</ul><li>z"
+  expect texts(source) == ["x", "b. Mull", "wet", "cold", "far", "y", "z"]
+  expect labels(source) == "a • • • • • c"
+  expect kinds(source)[1..6] == [:heading(3), :paragraph, :paragraph, :paragraph, :bullet]
+  expect linked(source)[1..3] == ["b. ", "Mull/m"]
+}
+
+test "so does one that's nested, or laid out with newlines and tabs" {
+  nested = from_html("<ol><li>x<ol reversed><li><h4>Mull</h4>wet<li><h4>Skye</h4>")
+  expect nested.map(it => (it.text(), Int(it.indent)))
+    == [("x", 0), ("2. Mull", 0), ("wet", 0), ("1. Skye", 0)]
+  expect post_from("<ol>\n\t<li>\n\t\t<h3>Mull</h3>\n\t</li>\n</ol>").blocks
+      .map(it => (it.kind, it.text()))
+    == [(:heading(3), "1. Mull")]
+}
+
+test "no other item's label becomes wording" {
+  expect texts("<ul><li><h3>Mull</h3>wet") == ["Mull", "wet"]
+  expect texts("<ol><li>On <h3>Mull</h3><li><h3> </h3>Skye<li></ol><h3>Harris")
+    == ["On Mull", "Skye", "Harris"]
+  expect texts("<ol><li><blockquote>Go.</blockquote><h3>Mull</h3>") == ["Go.", "Mull"]
+}
+
+type Opening = words | heading | heading_and_words | empty_heading
+
+test "whichever items start with headings, each has its own number, once" (
+  items: List<Opening>,
+  start: i8,
+) {
+  source = "<ol start={start}>"
+    + items
+      .map(it => match it {
+        :words => "<li>x"
+        :heading => "<li><h3>x</h3>"
+        :heading_and_words => "<li><h3>x</h3>y<h4>y</h4><p>y"
+        :empty_heading => "<li><h3></h3>x"
+      })
+      .join("")
+
+  shown = from_html(source)
+    .map(it => if it.kind is :numbered(n, _) { "{n}. {it.text()}" } else { it.text() })
+  expect shown.filter(it => it != "y") == List.filled_by(items.size, at => "{Int(start) + at}. x")
 }

@@ -1,8 +1,10 @@
 // Cuts HTML into the steps that reading.stet takes, leaving out whatever nobody would see.
 import html { Tag }
 import html/appearance { StyleSheet }
+import ./context { is_heading_tag }
 import ./embeds
 import ./hiding { Hiding }
+import ../rules/characters { is_space }
 import ../rules/post { Embed }
 
 pub type Step = start(Tag) | end(name: Text) | text(Text) | embed(Embed) | css(Text)
@@ -49,4 +51,22 @@ pub fn count_items(inside: [Step]) -> Int {
   }
 
   count
+}
+
+// Whether an item's first words or picture are in a heading, given the steps after its start tag.
+pub fn starts_with_heading(inside: [Step]) -> Bool {
+  var is_in_heading = false
+  for step in inside {
+    match step {
+      :start(tag) if tag.name is "li" | "ul" | "ol" | "blockquote" => return false
+      :end("li" | "ul" | "ol") => return false
+      :start(tag) if is_heading_tag(tag.name) => is_in_heading = true
+      :end(name) if is_heading_tag(name) => is_in_heading = false
+      :text(text) if not text.char_list().all(is_space) => return is_in_heading
+      :embed(_) => return is_in_heading
+      else => {}
+    }
+  }
+
+  false
 }

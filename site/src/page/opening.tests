@@ -60,3 +60,8 @@ test "letters and a countdown are shown, heard, saved and exported, and a new it
     </ol>
     """
 }
+
+test "items that start with headings become numbered titles" {
+  tab = open_or_paste("<ol><li><h3>Mull</h3><p>It is wet.</p></li><li><h3>Skye</h3></li></ol>")
+  expect exported(tab) == "<h2>1. Mull</h2>\n<p>It is wet.</p>\n<h2>2. Skye</h2>"
+}
