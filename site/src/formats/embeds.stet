@@ -28,6 +28,13 @@ pub fn skip_element(edit tokens: Tokenizer, tag: Tag) -> Int {
   depth
 }
 
+// A browser ends a <p> at a table or the like, and at one in a player's fallback.
+pub fn ends_paragraph(embed: Embed) -> Bool {
+  embed.kind.has_own_line() or embed.kind != :picture and html.tokens(embed.source).any(token => {
+    token is :start(tag) and (is_block_tag(tag.name) or kind_of(tag.name)?.has_own_line() == true)
+  })
+}
+
 fn destination_of(link: Tag) -> Str? {
   link.get(if link.foreign and link.get("href") is none { "xlink:href" } else { "href" })
 }

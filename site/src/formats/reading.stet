@@ -312,9 +312,9 @@ fn Reader.add_embed(edit self, embed: Embed) {
   claim @has_added(old self, [Kept { char: embed_char, link: @link, embed }])
 
   here = @here()
-  if embed.kind != :picture { @cross_edge_of("div") }
+  if embed.kind.has_own_line() { @cross_edge_of("div") }
   @add_letter(Letter { char: embed_char, link: @link, embed }, here)
-  if embed.kind != :picture { @cross_edge_of("div") }
+  if embed.kind.has_own_line() { @cross_edge_of("div") }
 }
 
 // An item stays one block however many paragraphs it has, or its list would gain items.

@@ -4,6 +4,7 @@ import ../rules/counting { Counting }
 import ../rules/outline
 import ../rules/post { Block, Letter, Post, Run, Style, runs_of, written_after, written_before }
 import ../rules/structure { Item, Part, are_all, held_by, held_by_list, is_one_list, suits }
+import ./embeds
 import ./expected { as_written, line_for, lines_for, page_for, signs_in, signs_of_run }
 import ./markup { Markup, escaped, is_name }
 import ./shown { Page, Role, ShownLine, element_of }
@@ -107,8 +108,7 @@ fn write_paragraph(edit out: Markup, blocks: [Block], levels: Levels, lines: [In
     or out.page().role() == :quote and are_all(lines, blocks, :quote)
   claim out.page() == (old out).page().with_lines(lines_for(blocks, levels, lines))
 
-  // HTML doesn't allow a table or the like inside a <p>.
-  tag = if lines.any(line => has_block_embed(blocks[line])) { "div" } else { "p" }
+  tag = if is_prose(blocks, lines) { "p" } else { "div" }
   indent = blocks[lines[0]].indent
   if tag == "p" and indent > 0 {
     out.open_with(tag, "style", "margin-left: {indent * 2}em")
@@ -128,8 +128,14 @@ fn write_paragraph(edit out: Markup, blocks: [Block], levels: Levels, lines: [In
   out.close(tag)
 }
 
-fn has_block_embed(block: Block) -> Bool {
-  block.letters.any(it => it.embed is some(embed) and embed.kind != :picture)
+// HTML doesn't allow a table or the like inside a <p>, and a player by itself is no paragraph.
+fn is_prose(blocks: [Block], lines: [Int]) -> Bool {
+  lines.any(line => blocks[line].letters.any(it => not it.is_space() and it.embed?.kind != :media))
+    and not lines.any(
+      line => blocks[line].letters.any(
+        it => it.embed is some(embed) and embeds.ends_paragraph(embed)
+      )
+    )
 }
 
 fn write_list(edit out: Markup, blocks: [Block], levels: Levels, items: [Item], margin: Int) {

@@ -18,6 +18,26 @@ expect rewritten("<a href='ftp://x/?a&b'>a<b>b</b></a>")
 expect rewritten("<p id=top><img src=a.png></p><hr>")
   == "<p><span id=\"top\"></span><img src=a.png></p>\n<div><hr></div>"
 
+test "a formula or a player stays in its line" {
+  sealed =
+    each("<math><mi>x</mi></math>", "<audio src=a.mp3></audio>", "<iframe src=/map></iframe>")
+  for source in [
+    "<p>It is {sealed} wide.</p>",
+    "<p>It is:<br>{sealed}</p>",
+    "<h2>({sealed})</h2>",
+  ] {
+    expect rewritten(source) == source
+  }
+
+  expect rewritten("<ul><li>({sealed})").contains("<li>({sealed})</li>")
+  expect rewritten("<p>a</p>{sealed}<p>b</p>") == "<p>a</p>\n<div>{sealed}</div>\n<p>b</p>"
+}
+
+test "a player whose fallback has paragraphs isn't put in one" {
+  source = "<div>See <video><p>No video.</p></video> now.</div>"
+  expect rewritten(source) == source
+}
+
 test "lists nest, pass over blank lines, and keep a number that jumps" {
   expect mended(["1. Mix", "- rye", "", "2. Rest", "4. Bake"]) == """
     <ol>

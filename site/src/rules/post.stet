@@ -36,6 +36,8 @@ pub table EmbedKind | label: Str | announced: Str {
   divider           | "Divider"  | "separator"
 }
 
+pub fn EmbedKind.has_own_line(self) -> Bool { self is :grid | :listing | :divider }
+
 pub data EmbeddedLink { text: Text, destination: Text }
 
 pub type EmbeddedLevel = Int where 1 <= it <= 6
