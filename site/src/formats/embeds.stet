@@ -14,6 +14,12 @@ pub table kind_of(tag: Str) -> EmbedKind? {
   else           => none
 }
 
+// `comment` is as it was written. WordPress lets the mark have words after "more".
+pub fn is_more(comment: Str) -> Bool {
+  inside = comment.strip_prefix("<!--")?.strip_suffix("-->") else return false
+  inside.trim().equals_no_case_ascii("more") or inside.starts_with("more ")
+}
+
 // Moves past the end of the element that `tag` has just opened. Returns how many end tags it lacks.
 pub fn skip_element(edit tokens: Tokenizer, tag: Tag) -> Int {
   var depth = if is_empty_element(tag) { 0 } else { 1 }

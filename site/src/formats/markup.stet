@@ -63,6 +63,14 @@ pub fn Markup.add_embed(edit self, embed: Embed) {
   @pieces = proof_only(@pieces + [Piece.embed(embed)])
 }
 
+pub fn Markup.add_comment(edit self, embed: Embed) {
+  proved require embed.kind == :more
+  claim @page() == (old self).page()
+
+  @text.add(embed.source)
+  @pieces = proof_only(@pieces + [Piece.comment(embed)])
+}
+
 // This only lays the HTML out, for someone who reads it.
 pub fn Markup.new_line(edit self, margin: Int = 0) {
   claim @page() == (old self).page().after(:new_line(margin))

@@ -3,10 +3,13 @@
 import html { Tag }
 import html/appearance { StyleSheet }
 import ./context { Context, is_block_tag, is_empty_element, is_heading_tag, number_in, numerals_of }
+import ./embeds
 import ./font_size
 import ../rules/characters { is_space }
 import ../rules/counting { Counting }
-import ../rules/post { Block, Embed, Kind, Letter, Post, Run, Style, embed_char, max_indent }
+import ../rules/post {
+  Block, Embed, Kind, Letter, Post, Run, Style, embed_char, max_indent, only_more,
+}
 import ./steps { Step, count_items, starts_with_heading, steps_in }
 
 const doctype = "<!doctype"
@@ -41,7 +44,12 @@ fn with_line_breaks(source: Str) -> Text {
 // Plain text can have something like a tag in it, such as "<ann@example.com>".
 fn is_html(source: Str) -> Bool {
   html.tokens(source).any(token => {
-    token is :end(_) or token is :start(tag) and (is_block_tag(tag.name) or html.is_void(tag.name))
+    match token {
+      :start(tag) => is_block_tag(tag.name) or html.is_void(tag.name)
+      :end(_) => true
+      :comment(text) => embeds.is_more("<!--{text}-->")
+      :text(_) => false
+    }
   })
 }
 
@@ -54,7 +62,12 @@ pub fn from_text(text: Str) -> List<Block> {
 spec data Kept { char: Char, link: Text?, embed: Embed? = none }
 
 spec fn kept_of(letters: [Letter]) -> [Kept] {
-  letters.flat_map(it => unless_space(Kept { char: it.char, link: it.link, embed: it.embed }))
+  letters.flat_map(it => unless_space(kept_as(it.char, it.link, it.embed)))
+}
+
+// A "more" mark is nothing to follow, so its link doesn't matter.
+spec fn kept_as(char: Char, link: Text?, embed: Embed?) -> Kept {
+  Kept { char, link: if embed?.kind == :more { none } else { link }, embed }
 }
 
 spec fn unless_space(kept: Kept) -> [Kept] {
@@ -68,7 +81,7 @@ spec fn given_by(steps: [Step]) -> [Kept] {
   before = steps[..steps.size - 1]
   given_by(before) + match last {
     :text(text) => given_in(text.chars.remaining(), link_after(before))
-    :embed(embed) => [Kept { char: embed_char, link: link_after(before), embed }]
+    :embed(embed) => [kept_as(embed_char, link_after(before), embed)]
     else => []
   }
 }
@@ -120,17 +133,20 @@ type Reader {
   link: Text? = none,
   blocks: List<Block> = [],
   line: Block = Block {},
-  // A space waits here for the next letter, so that none is left at the end of a line.
-  space: Letter? = none,
+  // A space waits here for the next letter, so that none is left at the end of a line. So does a
+  // "more" mark, so that the line is read just as it would be without one.
+  waiting: List<Letter> = [],
   // The label of an item that starts with a heading waits for that heading, and then goes by its
   // index.
   label: Text? = none,
   labels: Map<Int, Text> = Map(),
   letters_by_tenth_pixel: Map<Int, Int> = Map(),
 }
-  claim if @space is some(space) { space.is_space() }
+  claim every it in @waiting { it.is_space() and it.embed is none or it.is_more() }
 
-spec fn Reader.kept(self) -> [Kept] { kept_in(@blocks) + kept_of(@line.letters) }
+spec fn Reader.kept(self) -> [Kept] {
+  kept_in(@blocks) + kept_of(@line.letters) + kept_of(@waiting)
+}
 
 spec fn Reader.has_added(self, before: Reader, added: [Kept]) -> Bool {
   @kept() == before.kept() + added and @link == before.link
@@ -285,8 +301,8 @@ fn Reader.add_text(edit self, text: Str) {
       @break_line()
     } else if here.keeps_spaces or char is not ' ' | '\t' | '\n' | '\r' {
       @add_letter(letter, here)
-    } else if @space is none and not @line.letters.is_empty() {
-      @space = Letter { ..letter, char: ' ' }
+    } else if not @line.letters.is_empty() and not @waiting.any(it => it.is_space()) {
+      @waiting.push(Letter { ..letter, char: ' ' })
     }
   }
 
@@ -304,16 +320,18 @@ fn Reader.add_letter(edit self, letter: Letter, here: Context) {
     (@line.kind, @line.indent) = (here.kind, here.indent.clamp(0, max_indent))
   }
 
-  if @space.take() is some(space) { @line.letters.push(space) }
+  @line.letters.append(@waiting.take())
   @line.letters.push(letter)
 }
 
 fn Reader.add_embed(edit self, embed: Embed) {
-  claim @has_added(old self, [Kept { char: embed_char, link: @link, embed }])
+  claim @has_added(old self, [kept_as(embed_char, @link, embed)])
 
+  letter = Letter { char: embed_char, link: @link, embed }
+  if letter.is_more() { return @waiting.push(letter) }
   here = @here()
   if embed.kind.has_own_line() { @cross_edge_of("div") }
-  @add_letter(Letter { char: embed_char, link: @link, embed }, here)
+  @add_letter(letter, here)
   if embed.kind.has_own_line() { @cross_edge_of("div") }
 }
 
@@ -337,16 +355,27 @@ fn Reader.break_line(edit self) {
 fn Reader.is_inside_item(self) -> Bool { @line.kind.is_item() and @open.any(it => it.tag == "li") }
 
 fn Reader.add_space(edit self) {
-  if not @line.letters.is_empty() { @space = Letter { char: ' ', link: @link } }
+  if not @line.letters.is_empty() {
+    @waiting = only_more(@waiting) + [Letter { char: ' ', link: @link }]
+  }
 }
 
 fn Reader.end_line(edit self) {
-  claim @has_added(old self, []) and @line.letters.is_empty()
-  claim if not (old @line).is_blank() { @blocks == old @blocks + [old @line] }
+  claim @has_added(old self, []) and @line.letters.is_empty() and @waiting.is_empty()
+  claim if not (old @line).is_blank() {
+    @blocks.size == (old @blocks).size + 1
+      and @blocks[..@blocks.size - 1] == old @blocks
+      and @blocks.last() is some(added)
+      and added == Block { ..old @line, letters: added.letters }
+      and added.letters == (old @line).letters + (old @waiting).filter(it => it.is_more())
+  }
 
-  @space = none
-  line = replace(edit @line, Block {})
-  if line.is_blank() { @line.anchors = line.anchors } else { @add_block(line) }
+  var line = replace(edit @line, Block {})
+  line.letters.append(only_more(@waiting.take()))
+  if not line.is_blank() { return @add_block(line) }
+  @line.anchors = line.anchors
+  marks = only_more(line.letters).map(it => Letter { ..it, link: none })
+  if not marks.is_empty() { @blocks.push(Block { letters: marks }) }
 }
 
 fn Reader.add_block(edit self, take block: Block) {

@@ -3,13 +3,14 @@
 import ../rules/counting { Counting, Numerals }
 import ../rules/post { Embed }
 
-// A picture or a table is carried through sealed, so its own HTML isn't looked into.
-pub spec type Piece = byte(u8) | embed(Embed) | new_line(margin: Int)
+// A picture or a table is carried through sealed, so its own HTML isn't looked into. A comment
+// is one that has a line to itself.
+pub spec type Piece = byte(u8) | embed(Embed) | comment(Embed) | new_line(margin: Int)
 
 pub spec fn spelled(piece: Piece) -> [u8] {
   match piece {
     :byte(byte) => [byte]
-    :embed(embed) => embed.source
+    :embed(embed) | :comment(embed) => embed.source
     :new_line(margin) => "\n" + repeated_byte(' ', margin)
   }
 }
@@ -60,6 +61,7 @@ pub spec fn Page.after(self, piece: Piece) -> Page {
 
   match piece {
     :byte('<') => Page { ..self, tag: some([]) }
+    :comment(_) => self
     :new_line(_) => Page { ..self, has_gap: @line.size > 0 }
     else => @showing([Sign { piece, link: @link }])
   }

@@ -31,7 +31,10 @@ pub fn steps_in(source: Str) -> List<Step> {
         steps.push(:css(css))
       }
       :text(text) => steps.push(:text(text))
-      :comment(_) => {}
+      :comment(_) => {
+        comment = source[start..tokens.position]
+        if embeds.is_more(comment) { steps.push(:embed(Embed { kind: :more, description: "", source: comment })) }
+      }
     }
   }
 
@@ -63,7 +66,7 @@ pub fn starts_with_heading(inside: [Step]) -> Bool {
       :start(tag) if is_heading_tag(tag.name) => is_in_heading = true
       :end(name) if is_heading_tag(name) => is_in_heading = false
       :text(text) if not text.char_list().all(is_space) => return is_in_heading
-      :embed(_) => return is_in_heading
+      :embed(embed) if embed.kind != :more => return is_in_heading
       else => {}
     }
   }

@@ -26,10 +26,12 @@ pub fn to_html(blocks: [Block]) -> Text {
     invariant out.page()
       == Page { lines: lines_for(blocks, levels, parts[..at].flat_map(it => held_by(it))) }
 
-    if at > 0 { out.new_line() }
+    write_more_above(edit out, blocks, part.blocks()[0], 0)
+    if not out.text.is_empty() { out.new_line() }
     write_part(edit out, blocks, levels, part)
   }
 
+  write_more_above(edit out, blocks, blocks.size, 0)
   out.text
 }
 
@@ -94,6 +96,7 @@ fn write_quotation(edit out: Markup, blocks: [Block], levels: Levels, paragraphs
     invariant out.page()
       == inside.with_lines(lines_for(blocks, levels, paragraphs[..at].flat_map(it => it)))
 
+    if at > 0 { write_more_above(edit out, blocks, lines[0], 2) }
     out.new_line(margin: 2)
     write_paragraph(edit out, blocks, levels, lines)
   }
@@ -164,6 +167,7 @@ fn write_list(edit out: Markup, blocks: [Block], levels: Levels, items: [Item], 
       open: outside.open + [latest],
     }
 
+    if at > 0 or margin > 0 { write_more_above(edit out, blocks, item.block, margin + 2) }
     write_item(edit out, blocks, levels, item, margin + 2)
   }
 
@@ -213,6 +217,22 @@ fn write_item(edit out: Markup, blocks: [Block], levels: Levels, item: Item, mar
 
   if not item.sublists.is_empty() { out.new_line(margin: margin) }
   out.close("li")
+}
+
+// A "more" mark on a line of its own goes between the elements, so that it ends no list or
+// quotation.
+fn write_more_above(edit out: Markup, blocks: [Block], index: Int, margin: Int) {
+  proved require out.page().is_between_lines()
+  claim out.page() == (old out).page()
+
+  for block in blocks[(written_before(blocks, index) else -1) + 1..index] {
+    for letter in block.letters {
+      if letter.embed is some(embed) and embed.kind == :more {
+        if not out.text.is_empty() { out.new_line(margin: margin) }
+        out.add_comment(embed)
+      }
+    }
+  }
 }
 
 // A blank line isn't written, so its anchors go to the next line that is, or else the last.

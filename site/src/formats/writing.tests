@@ -38,6 +38,27 @@ test "a player whose fallback has paragraphs isn't put in one" {
   expect rewritten(source) == source
 }
 
+test "the more mark is exported where it was, as it came" {
+  more = each("<!--more-->", "<!-- More -->", "<!--more Read on-->")
+  for source in [
+    "<p>a</p>\n{more}\n<p>b</p>",
+    "{more}\n<h2>a</h2>\n{more}",
+    "<p>a {more}b{more} c{more}<br>{more}d</p>",
+    "<p><a href=\"/a\">a{more}b</a></p>",
+    "{more}\n<ol>\n  <li>a</li>\n  {more}\n  <li>b{more}</li>\n</ol>",
+    "<blockquote>\n  <p>a</p>\n  {more}\n  <p>b</p>\n</blockquote>",
+  ] {
+    expect rewritten(source) == source
+  }
+}
+
+expect rewritten("<p>a<!-- more to come --><!--moreover--><!more>b<!--more") == "<p>ab</p>"
+
+test "a post whose only markup is the more mark is HTML" {
+  expect to_html(reading.post_from("a\n\n<!--more-->\n\nb").blocks)
+    == "<p>a</p>\n<!--more-->\n<p>b</p>"
+}
+
 test "lists nest, pass over blank lines, and keep a number that jumps" {
   expect mended(["1. Mix", "- rye", "", "2. Rest", "4. Bake"]) == """
     <ol>

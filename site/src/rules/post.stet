@@ -34,6 +34,7 @@ pub table EmbedKind | label: Str | announced: Str {
   listing           | "Code"     | "code"
   media             | "Embedded" | "embedded object"
   divider           | "Divider"  | "separator"
+  more | "More" | ""
 }
 
 pub fn EmbedKind.has_own_line(self) -> Bool { self is :grid | :listing | :divider }
@@ -91,6 +92,9 @@ pub fn Span.overlaps(self, other: Span) -> Bool { @from < other.to and other.fro
 
 pub fn Letter.is_space(self) -> Bool { characters.is_space(@char) }
 
+// The <!--more--> at which a blog's front page cuts the post short. No reader sees or hears it.
+pub fn Letter.is_more(self) -> Bool { @embed?.kind == :more }
+
 pub fn Letter.is_in_word(self) -> Bool { characters.is_in_word(@char) }
 
 // An item of a list that counts up in digits.
@@ -105,8 +109,8 @@ pub fn Kind.is_item(self) -> Bool { self is :bullet | :numbered(_, _) }
 
 pub fn Block.text(self) -> Text { text_of(@letters) }
 
-// A blank block is only spacing. It isn't announced or published.
-pub fn Block.is_blank(self) -> Bool { @letters.all(letter => letter.is_space()) }
+// A blank block is only spacing. It isn't announced, and only its "more" marks are published.
+pub fn Block.is_blank(self) -> Bool { @letters.all(letter => letter.is_space() or letter.is_more()) }
 
 pub fn Block.word_count(self) -> Int { count_words(@letters) }
 
@@ -128,6 +132,10 @@ pub fn written_before(blocks: [Block], index: Int) -> Int? {
 pub fn written_after(blocks: [Block], index: Int) -> Int? {
   index + 1 + (try blocks[index + 1..].find_where(block => not block.is_blank()))
 }
+
+pub fn without_more(letters: [Letter]) -> List<Letter> { letters.filter(it => not it.is_more()) }
+
+pub fn only_more(letters: [Letter]) -> List<Letter> { letters.filter(it => it.is_more()) }
 
 pub fn text_of(letters: [Letter]) -> Text { Text.from_chars(letters.map(letter => letter.char)) }
 

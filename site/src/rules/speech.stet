@@ -2,7 +2,7 @@
 // Like most, this says nothing of bold, italics or size.
 import ./characters { is_dash }
 import ./markers { typed_marker }
-import ./post { Block, Embed, Letter, Span, text_of }
+import ./post { Block, Embed, Letter, Span, text_of, without_more }
 import ./sentences
 import ./structure { Item }
 
@@ -84,20 +84,19 @@ fn can_cut(letters: [Letter], at: Int) -> Bool {
 }
 
 pub fn announce_span(block: Block, frame: Frame, span: Span) -> List<Phrase> {
-  var phrases = List<Phrase>(), from = span.from
-  if from == 0 { phrases = frame.before.map(text => cue(text)) }
-  if from == 0
-      and typed_marker(block.letters) is some(marker)
+  letters = without_more(block.letters)
+  to = block.letters[..span.to].count(it => not it.is_more())
+  var phrases = List<Phrase>(), from = block.letters[..span.from].count(it => not it.is_more())
+  if span.from == 0 { phrases = frame.before.map(text => cue(text)) }
+  if span.from == 0
+      and typed_marker(letters) is some(marker)
       and marker.kind is not :numbered(_, _) {
-    phrases.push(Phrase {
-      voice: :symbol,
-      text: symbol_name(block.letters[marker.spaces_before].char),
-    })
+    phrases.push(Phrase { voice: :symbol, text: symbol_name(letters[marker.spaces_before].char) })
 
-    from = min(marker.size, span.to)
+    from = min(marker.size, to)
   }
 
-  for stretch in block.letters[from..span.to].chunks_by(letter => letter.link) {
+  for stretch in letters[from..to].chunks_by(letter => letter.link) {
     phrases.append(announce_stretch(stretch))
   }
 
