@@ -65,3 +65,14 @@ test "items that start with headings become numbered titles" {
   tab = open_or_paste("<ol><li><h3>Mull</h3><p>It is wet.</p></li><li><h3>Skye</h3></li></ol>")
   expect exported(tab) == "<h2>1. Mull</h2>\n<p>It is wet.</p>\n<h2>2. Skye</h2>"
 }
+
+test "the more mark and a formula stay in place, and the mark isn't heard" {
+  area = "<p>The area is <math><mi>x</mi></math> square metres.</p>"
+  tab = open_or_paste("<p>One.</p><!--more--><p><b>Getting there</b></p>{area}")
+  tab.click("Repair all")
+  tab.reload()
+  expect tab.count(css("#post [data-embed=More]")) == 1
+  expect transcript(tab)
+    == ["One.", "heading level 2 Getting there", "The area is embedded object x square metres."]
+  expect exported(tab) == "<p>One.</p>\n<!--more-->\n<h2>Getting there</h2>\n{area}"
+}

@@ -77,7 +77,9 @@ pub fn offers_in(blocks: [Block]) -> List<Offer> {
   offers
 }
 
-fn has_unclear_marker(block: Block) -> Bool { typed_marker(block.letters)?.is_unclear == true }
+fn has_unclear_marker(block: Block) -> Bool {
+  typed_marker(block.without_more().letters)?.is_unclear == true
+}
 
 // Takes every offer but the unclear ones.
 pub fn repair_all(blocks: [Block]) -> List<Block> {

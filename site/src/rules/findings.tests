@@ -1,5 +1,8 @@
-import ../helpers { blocks_of }
+import ../formats/reading
+import ../formats/writing
+import ../helpers { Line, blocks_of }
 import ../sample { sample_post }
+import ./speech
 
 fn summary(blocks: [Block]) -> List<Text> {
   in_order(offers_in(blocks), flags_in(blocks, links.check(blocks))).map(finding => match finding {
@@ -83,4 +86,55 @@ test "Repair all skips just the lists whose markers are all unclear" (
     expect repaired[0].kind.is_item()
     if is_skipped { blocks } else { repaired }
   })
+}
+
+const more = "<!--more-->"
+
+test "a more mark stays in a line that loses its marker, and doesn't part a list" {
+  blocks = blocks_of(["{more}- a", more, "-{more} b {more}c"])
+  expect writing.to_html(repair_all(blocks))
+    == "<ul>\n  <li>{more}a</li>\n  {more}\n  <li>{more}b {more}c</li>\n</ul>"
+}
+
+test "nor does it change a proposal, or become a link" {
+  expect summary(blocks_of(["Book the {more}ferry to Mull <a href=/f>here</a>."]))
+    == summary(blocks_of(["Book the ferry to Mull <a href=/f>here</a>."]))
+  expect links.check(reading.from_html("<a href=/a><p>rye</p>{more}</a>")).size == 1
+}
+
+// What's offered, and then what's heard before and after Repair all.
+fn offered_and_heard(blocks: [Block]) -> (List<(Intent, Int, Bool)>, List<Text>) {
+  heard = [blocks.list(), repair_all(blocks)].flat_map(post => {
+    frames = speech.frames_of(post)
+    List.filled_by(post.size, i => speech.script(speech.announce(post[i], frames[i])))
+  })
+
+  (
+    offers_in(blocks).map(it => (it.intent, it.lines, it.is_unclear)),
+    heard.filter(it => not it.is_empty()),
+  )
+}
+
+test "wherever more marks are, the same is offered and heard, and each is exported" (
+  lines: List<Line>,
+  places: List<u16>,
+) {
+  source = lines.map(line => "<div>{line.source}</div>\n").join("")
+  var marked = copy source
+  for place in places {
+    // The mark goes before a tag or a space, or after a tag.
+    edges = List.filled_by(marked.size + 1, at => at).filter(at => {
+      is_in_tag =
+        (marked.bytes[..at].find_last('<') else -1) > (marked.bytes[..at].find_last('>') else -1)
+      not is_in_tag
+        and (at == marked.size or marked[at] is '<' | ' ' or marked.bytes.get(at - 1) == '>')
+    })
+
+    at = edges[Int(place) % edges.size]
+    marked = "{marked[..at]}{more}{marked[at..]}"
+  }
+
+  blocks = reading.from_html(marked)
+  expect offered_and_heard(blocks) == offered_and_heard(reading.from_html(source))
+  expect writing.to_html(repair_all(blocks)).count(more) == places.size
 }

@@ -112,6 +112,8 @@ pub fn Block.text(self) -> Text { text_of(@letters) }
 // A blank block is only spacing. It isn't announced, and only its "more" marks are published.
 pub fn Block.is_blank(self) -> Bool { @letters.all(letter => letter.is_space() or letter.is_more()) }
 
+pub fn Block.without_more(self) -> Block { Block { ..self, letters: without_more(@letters) } }
+
 pub fn Block.word_count(self) -> Int { count_words(@letters) }
 
 // Whether the block has words, and all of them have a style. Spaces and punctuation don't count,

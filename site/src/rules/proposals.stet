@@ -1,7 +1,7 @@
 // Proposes better words to carry a link, from those that its sentence already has.
 import ./links { Link }
 import ./moves { can_move }
-import ./post { Letter, Span, text_of }
+import ./post { Letter, Span, text_of, without_more }
 import ./sentences
 import ./words
 
@@ -66,13 +66,13 @@ fn words_in(letters: [Letter], sentence: Span) -> List<Word> {
 }
 
 fn parts_words(letter: Letter) -> Bool {
-  letter.is_space() or letter.char == '—' or letter.embed is not none
+  letter.is_space() or letter.char == '—' or letter.embed is not none and not letter.is_more()
 }
 
 fn word_in(piece: [Letter], start: Int) -> Word? {
   first = try piece.find_where(it => it.is_in_word())
   last = try piece.find_last_where(it => it.is_in_word())
-  text = text_of(piece[first..=last])
+  text = text_of(without_more(piece[first..=last]))
   span = Span { from: start + first, to: start + last + 1 }
   Word { span, text: words.as_heard(text), is_telling: not words.is_vague(text) }
 }
@@ -92,7 +92,7 @@ fn phrases_in(letters: [Letter], sentence: [Word]) -> List<List<Word>> {
 }
 
 fn follows_on(letters: [Letter], previous: Word, word: Word) -> Bool {
-  letters[previous.span.to..word.span.from].all(it => it.is_space())
+  letters[previous.span.to..word.span.from].all(it => it.is_space() or it.is_more())
     and (word.is_telling or joining_words.has(word.text))
 }
 

@@ -2,7 +2,7 @@
 import ./headings { FakeHeading, Habits }
 import ./lists { TypedItem }
 import ./markers { is_wording, only_marks, typed_marker }
-import ./post { Block, Letter, Style }
+import ./post { Block, Letter, Style, only_more }
 import ./quotations
 import ./sentences
 
@@ -10,6 +10,18 @@ pub type Intent = heading(FakeHeading) | item(TypedItem) | quotation
 
 // What each block was meant to be, where that isn't what it is.
 pub fn intents(blocks: [Block]) -> List<Intent?> {
+  claim result.size == blocks.size
+  claim every i in 0..blocks.size {
+    if result[i] is some(intent) { can_become(blocks[i].without_more(), intent) }
+  }
+
+  intents_in(as_seen(blocks))
+}
+
+// Repairs are judged on this, so that a "more" mark can sway none of them.
+fn as_seen(blocks: [Block]) -> List<Block> { blocks.map(block => block.without_more()) }
+
+fn intents_in(blocks: [Block]) -> List<Intent?> {
   claim result.size == blocks.size
   claim every i in 0..blocks.size {
     if result[i] is some(intent) { can_become(blocks[i], intent) }
@@ -60,8 +72,13 @@ pub spec fn is_made(block: Block, intent: Intent) -> Bool {
 // `after` has every character, link and picture of `before`, in order. All that it may lack is a
 // typed marker at the start, which says only what its new kind says, and has no link of its own.
 spec fn says_the_same(before: Block, after: Block) -> Bool {
+  differ_only_in_style(before.letters, after.letters)
+    or lacks_only_marker(before.without_more(), after.without_more())
+      and only_more(before.letters) == only_more(after.letters)
+}
+
+spec fn lacks_only_marker(before: Block, after: Block) -> Bool {
   dropped = before.letters.size - after.letters.size
-  if dropped == 0 { return differ_only_in_style(before.letters, after.letters) }
   0 < dropped < before.letters.size
     and differ_only_in_style(before.letters[dropped..], after.letters)
     and only_marks(before.letters[..dropped], after.kind)
@@ -106,9 +123,9 @@ pub fn repair(blocks: [Block], first: Int, last: Int) -> List<Block> {
   // A bold phrase inside a sentence is never made a heading.
   claim every i in 0..blocks.size {
     if result[i].kind is :heading(_) and blocks[i].kind is not :heading(_) {
-      is_evenly_bold(blocks[i].letters)
-        and not sentences.is_mid_sentence(blocks, i)
-        and not sentences.is_plainly_mid_sentence(blocks, i)
+      is_evenly_bold(blocks[i].without_more().letters)
+        and not sentences.is_mid_sentence(as_seen(blocks), i)
+        and not sentences.is_plainly_mid_sentence(as_seen(blocks), i)
     }
   }
 
@@ -124,7 +141,7 @@ pub fn repair(blocks: [Block], first: Int, last: Int) -> List<Block> {
 
 fn repaired(block: Block, intent: Intent) -> Block {
   claim says_the_same(block, result)
-  claim if can_become(block, intent) { is_made(result, intent) }
+  claim if can_become(block.without_more(), intent) { is_made(result, intent) }
 
   match intent {
     :heading(fake) => as_heading(block, fake.rank)
@@ -144,8 +161,22 @@ pub fn as_heading(block: Block, rank: Int) -> Block {
 }
 
 fn without_marker(block: Block) -> Block {
-  marker = typed_marker(block.letters) else return block
-  Block { ..block, kind: marker.kind, letters: block.letters[marker.size..] }
+  marker = typed_marker(block.without_more().letters) else return block
+  Block { ..block, kind: marker.kind, letters: without_first(block.letters, marker.size) }
+}
+
+// Drops so many letters from the start, and keeps any "more" mark that's among them.
+fn without_first(letters: [Letter], count: Int) -> List<Letter> {
+  proved require 0 <= count <= post.without_more(letters).size
+  claim post.without_more(result) == post.without_more(letters)[count..]
+  claim only_more(result) == only_more(letters)
+
+  var kept = List<Letter>(), left = count
+  for letter in letters {
+    if left > 0 and not letter.is_more() { left -= 1 } else { kept.push(letter) }
+  }
+
+  kept
 }
 
 fn as_item(block: Block, item: TypedItem) -> Block {
