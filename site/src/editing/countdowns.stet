@@ -13,7 +13,9 @@ pub fn touched(blocks: [Block], start: Int, end: Int) -> List<Countdown> {
   for last, block in blocks {
     :numbered(1, counting) = block.kind else continue
     indent = block.indent
-    if not counting.is_reversed or item_below(blocks, last, indent) == :numbered(0, counting) { continue }
+    if not counting.is_reversed or item_below(blocks, last, indent) == :numbered(0, counting) {
+      continue
+    }
 
     countdown = Countdown { counting, indent, blocks_above: 0, blocks_below: 0 }
     first = top_of(blocks, last)
@@ -48,7 +50,8 @@ fn Countdown.number_of(self, block: Block) -> Int? {
   if counting == @counting and block.indent == @indent { number } else { none }
 }
 
-// Numbers the items from the last one up. If that was just pasted, it keeps the number that it came with.
+// Numbers the items from the last one up. If that was just pasted, it keeps the number that it came
+// with.
 pub fn Countdown.renumber(self, edit blocks: List<Block>, pasted: Span) {
   var count = 0
   for at in reverse @blocks_above..blocks.size - @blocks_below {

@@ -78,8 +78,11 @@ pub fn words_to_link(draft: Draft) -> Selection? {
   across(at.block, touched.span)
 }
 
+// A sealed link has its own destination, and HTML can't put one link inside another.
 pub fn set_link(edit draft: Draft, destination: Text?) {
-  change_letters(edit draft, letter => letter.link = destination)
+  change_letters(edit draft, letter => if letter.embed?.kind != :bare_link {
+    letter.link = destination
+  })
 }
 
 fn selected_lines(draft: Draft) -> (Int, Int) {

@@ -41,3 +41,8 @@ test "each selected line gets the level that was chosen, unless that would skip 
     expect levels[at] == min(level, (levels.get(at - 1) else 1) + 1)
   }
 }
+
+test "words round a sealed link can be linked, and it keeps its own destination" {
+  expect after(["|a<a href=/feed></a>b|"], it => set_link(edit it, "/x"))
+    == `<p><a href="/x">a</a><a href=/feed></a><a href="/x">b</a></p>`
+}

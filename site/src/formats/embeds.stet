@@ -3,13 +3,14 @@ import html { Tag, Tokenizer }
 import html/appearance { StyleSheet }
 import ./context { is_block_tag, is_empty_element, is_heading_tag }
 import ./hiding { Hiding }
+import ../rules/characters { is_all_space }
 import ../rules/post { Embed, EmbeddedLevel, EmbeddedLink, EmbedKind }
 
 pub table kind_of(tag: Str) -> EmbedKind? {
   "img" or "svg" => :picture
   "table"        => :grid
   "pre"          => :listing
-  "iframe" or "video" or "audio" or "object" or "embed" or "math" => :media
+  "iframe" or "video" or "audio" or "object" or "embed" or "math" or "map" => :media
   "hr"           => :divider
   else           => none
 }
@@ -36,19 +37,26 @@ pub fn skip_element(edit tokens: Tokenizer, tag: Tag) -> Int {
 
 // A browser ends a <p> at a table or the like, and at one in a player's fallback.
 pub fn ends_paragraph(embed: Embed) -> Bool {
-  embed.kind.has_own_line() or embed.kind != :picture and html.tokens(embed.source).any(token => {
-    token is :start(tag) and (is_block_tag(tag.name) or kind_of(tag.name)?.has_own_line() == true)
-  })
+  embed.kind.has_own_line()
+    or embed.kind != :picture and html.tokens(embed.source).any(token => {
+      token is :start(tag) and (is_block_tag(tag.name) or kind_of(tag.name)?.has_own_line() == true)
+    })
 }
 
 fn destination_of(link: Tag) -> Str? {
   link.get(if link.foreign and link.get("href") is none { "xlink:href" } else { "href" })
 }
 
+// What a link with no words is called.
+pub fn label_of(link: Tag) -> Text {
+  alt = if link.name == "area" { link.get("alt") } else { none }
+  (link.get("aria-label") else alt else "").words().list().join(" ")
+}
+
 // A link's words are read as they would be outside the embed, or its twin there would be missed.
 pub fn read(kind: EmbedKind, tag: Tag, source: Str, sheet: StyleSheet) -> Embed {
   var text = "", links = List<EmbeddedLink>(), is_in_link = false, tokens = html.tokenizer(source)
-  var in_link = Hiding(), last_heading: EmbeddedLevel? = none
+  var in_link = Hiding(), last_heading: EmbeddedLevel? = none, labels = List<Text>()
   loop {
     start = tokens.position
     token = tokens.next() else break
@@ -80,12 +88,24 @@ pub fn read(kind: EmbedKind, tag: Tag, source: Str, sheet: StyleSheet) -> Embed 
 
     text.add(words)
     if is_in_link and edit links.last() is some(link) { link.text.add(words) }
-    if token is :start(inner) and inner.name == "a" and destination_of(inner) is some(destination) {
+    if token is :start(inner)
+        and inner.name is "a" | "area"
+        and destination_of(inner) is some(destination) {
       links.push(EmbeddedLink { text: "", destination })
-      (is_in_link, in_link) = (true, Hiding())
+      labels.push(label_of(inner))
+      (is_in_link, in_link) = (inner.name == "a", Hiding())
     }
   }
 
-  label = tag.get("alt") else tag.get("aria-label") else tag.get("title") else text
+  for at, label in labels {
+    if is_all_space(links[at].text) { links[at].text = label }
+  }
+
+  label: Text = if kind == :bare_link {
+    label_of(tag)
+  } else {
+    tag.get("alt") else tag.get("aria-label") else tag.get("title") else text
+  }
+
   Embed { kind, description: label.words().list().join(" "), source, links, last_heading }
 }

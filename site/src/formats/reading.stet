@@ -45,7 +45,7 @@ fn with_line_breaks(source: Str) -> Text {
 fn is_html(source: Str) -> Bool {
   html.tokens(source).any(token => {
     match token {
-      :start(tag) => is_block_tag(tag.name) or html.is_void(tag.name)
+      :start(tag) => is_block_tag(tag.name) or html.is_void(tag.name) or tag.get("href") is not none
       :end(_) => true
       :comment(text) => embeds.is_more("<!--{text}-->")
       :text(_) => false

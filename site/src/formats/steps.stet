@@ -1,10 +1,11 @@
 // Cuts HTML into the steps that reading.stet takes, leaving out whatever nobody would see.
 import html { Tag }
 import html/appearance { StyleSheet }
+import ./bare_links
 import ./context { is_heading_tag }
 import ./embeds
 import ./hiding { Hiding }
-import ../rules/characters { is_space }
+import ../rules/characters { is_all_space }
 import ../rules/post { Embed }
 
 pub type Step = start(Tag) | end(name: Text) | text(Text) | embed(Embed) | css(Text)
@@ -22,6 +23,16 @@ pub fn steps_in(source: Str) -> List<Step> {
         ending = "</{tag.name}>".repeat(embeds.skip_element(edit tokens, tag))
         hidden.leave(tag.name)
         steps.push(:embed(embeds.read(kind, tag, source[start..tokens.position] + ending, sheet)))
+      } else if tag.name == "a"
+          and bare_links.take_link(edit tokens, source, start, tag, sheet, just_ended(steps))
+            is some(link) {
+        // Like any <a>, it ends the link before it.
+        hidden.leave("a")
+        steps.extend([
+          :start(Tag { name: "a" }),
+          :end("a"),
+          :embed(embeds.read(:bare_link, tag, link, sheet)),
+        ])
       } else {
         steps.push(:start(tag))
       }
@@ -33,12 +44,21 @@ pub fn steps_in(source: Str) -> List<Step> {
       :text(text) => steps.push(:text(text))
       :comment(_) => {
         comment = source[start..tokens.position]
-        if embeds.is_more(comment) { steps.push(:embed(Embed { kind: :more, description: "", source: comment })) }
+        if embeds.is_more(comment) {
+          steps.push(:embed(Embed { kind: :more, description: "", source: comment }))
+        }
       }
     }
   }
 
   steps
+}
+
+// The destination of the link that the last step ended.
+fn just_ended(steps: [Step]) -> Text? {
+  if steps.last() is not some(:end("a")) { return none }
+  :start(link) = try steps.last_where(it => it is :start(tag) and tag.name == "a") else return none
+  try link.get("href")
 }
 
 // How many items a list has, given the steps after its start tag.
@@ -65,7 +85,7 @@ pub fn starts_with_heading(inside: [Step]) -> Bool {
       :end("li" | "ul" | "ol") => return false
       :start(tag) if is_heading_tag(tag.name) => is_in_heading = true
       :end(name) if is_heading_tag(name) => is_in_heading = false
-      :text(text) if not text.char_list().all(is_space) => return is_in_heading
+      :text(text) if not is_all_space(text) => return is_in_heading
       :embed(embed) if embed.kind != :more => return is_in_heading
       else => {}
     }

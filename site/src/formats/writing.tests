@@ -244,3 +244,71 @@ test "in the exported HTML, only a heading that's sealed in a table can skip a l
     expect headings[at].1 or level <= (levels.get(at - 1) else 1) + 1
   }
 }
+
+test "a link with no words is exported as it came" {
+  for link in [
+    "<a href=/a class=icon></A >",
+    "<a href=/a> <i class=icon></i> </a>",
+    "<a href=/a>&nbsp;</a>",
+    "<a href=/a><span hidden>Feed</span></a>",
+    "<a href=/a aria-label=Feed><svg><path/></svg></a>",
+    "<img usemap=#m><map name=m><area href=/a alt=Mull></map>",
+  ] {
+    expect rewritten("<p>a {link} b</p><p>{link}</p>") == "<p>a {link} b</p>\n<p>{link}</p>"
+  }
+
+  expect rewritten("a<a href=/a><div></div></a>") == "<div>a<a href=/a><div></div></a></div>"
+}
+
+test "one that's left open is closed, and takes nothing with it" {
+  expect rewritten("<p><a href=/a><i class=icon/></a>b")
+    == "<p><a href=/a><i class=icon/></i></a>b</p>"
+  expect rewritten("<ul><li><a href=/a><i></i>{each("", "</li>")}<li><a href=/b>b</ul>")
+    == "<ul>\n  <li><a href=/a><i></i></a></li>\n  <li><a href=\"/b\">b</a></li>\n</ul>"
+  expect rewritten("<a href=/a>a<a href=/b></a>c") == `<p><a href="/a">a</a><a href=/b></a>c</p>`
+}
+
+test "a link that a word processor cut up at its spaces is still one link" {
+  pieces = [" ", "dark", " ", "rye"].map(it => "<a href=/a><span>{it}</span></a>").join("")
+  expect rewritten("Buy{pieces}") == `<p>Buy<a href="/a"> dark rye</a></p>`
+}
+
+table Scrap     | source: Str {
+  link          | "<a href=@>"
+  labeled_link  | "<a href=@ aria-label=Feed>"
+  link_end      | "</a>"
+  anchor        | "<a name=top>"
+  word          | "rye"
+  space         | " "
+  hard_space    | "&nbsp;"
+  icon          | "<i class=icon></i>"
+  picture       | "<img src=a.png>"
+  hidden        | "<span hidden>sale</span>"
+  style         | "<style></style>"
+  more          | "<!--more-->"
+  line_break    | "<br>"
+  paragraph     | "<p>"
+  paragraph_end | "</p>"
+  title         | "<h1>"
+  item          | "<ol><li>"
+  dash          | "<p>- "
+  grid          | "<table><td><a href=@></a></table>"
+  map           | "<map><area href=@></map>"
+}
+
+fn destinations(source: Str) -> List<Text> {
+  found = html.tokens(source).filter_map(token => {
+    :start(tag) = token else return none
+    "{try tag.get("href")}"
+  })
+
+  Set.of(found).keys().sorted()
+}
+
+test "every link that was opened is exported with its destination, whatever it holds" (
+  scraps: List<Scrap>,
+) {
+  source = List.filled_by(scraps.size, at => scraps[at].source.replace("@", "/{at}")).join("")
+  blocks = reading.post_from(source).blocks
+  expect destinations(to_html(repairs.repair(blocks, 0, blocks.size))) == destinations(source)
+}

@@ -76,3 +76,16 @@ test "the more mark and a formula stay in place, and the mark isn't heard" {
     == ["One.", "heading level 2 Getting there", "The area is embedded object x square metres."]
   expect exported(tab) == "<p>One.</p>\n<!--more-->\n<h2>Getting there</h2>\n{area}"
 }
+
+test "links that hold only an icon are kept, listed, and flagged if they have no label" {
+  follow_me = `<p>Follow me: <a href="/ann" aria-label="Ann’s photos"><i class="icon-a"></i></a> <a href="/feed"><i class="icon-b"></i></a></p>`
+  tab = open_or_paste(follow_me)
+  tab.reload()
+  expect exported(tab) == follow_me
+  expect transcript(tab) == ["Follow me: link Ann’s photos link"]
+  expect tab.texts(css(".note p"))
+    == ["A link with no words could lead anywhere. Reword it where the post came from."]
+  expect tab.attribute(css("#post .flagged"), "title") == "/feed"
+  tab.click("By link")
+  expect tab.texts(css(".links li")) == ["Ann’s photos /ann", "(no words) vague /feed"]
+}

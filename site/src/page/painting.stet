@@ -69,7 +69,7 @@ fn span_for(run: Run) -> HTMLElement {
     span.style.set_property("font-size", "{run.style.size.percent}%")
   }
 
-  if run.link is some(destination) {
+  if destination_of(run) is some(destination) {
     span.set_attribute("role", "link")
     span.title = destination
   }
@@ -81,4 +81,12 @@ fn span_for(run: Run) -> HTMLElement {
   }
 
   span
+}
+
+fn destination_of(run: Run) -> Text? {
+  if run.embed is some(embed) and embed.kind == :bare_link {
+    embed.links.first()?.destination
+  } else {
+    run.link
+  }
 }

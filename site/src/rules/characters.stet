@@ -7,6 +7,8 @@ pub fn is_space(char: Char) -> Bool {
   char is ' ' | '\t' | '\n' | '\r' | '\u{a0}' | '\u{2000}'..='\u{200b}' | '\u{202f}' | '\u{3000}'
 }
 
+pub fn is_all_space(text: Str) -> Bool { text.char_list().all(is_space) }
+
 pub fn is_in_word(char: Char) -> Bool {
   char.is_digit() or unicode.is_letter(char) or is_mark(char)
 }

@@ -86,3 +86,15 @@ test "a link in a table sounds as it would outside one" (pieces: List<Piece>) {
   grid = "<table><td>Buy <a href=/b>{inside} bread</a> now</table>"
   expect rivals(["<a href=/a>{inside} bread</a>", grid]) == ["/b", "/a"]
 }
+
+test "a link with no words goes by its label, in a table or out of one" {
+  around = each("<p>", "<table><td>")
+  icons = "{around}<a href=/a aria-label=' My  rye'><i></i></a><a href=/b title=Feed><i></i></a>"
+  expect check(blocks_of([icons])).map(it => (it.link.text, it.is_flagged()))
+    == [("My rye", false), ("", true)]
+  expect rivals([icons, "<a href=/c>my rye</a>"]) == ["/c", "", "/a"]
+}
+
+test "so does an area of a picture" {
+  expect rivals(["<map><area href=/a alt=Mull></map> <a href=/b>Mull</a>"]) == ["/b", "/a"]
+}

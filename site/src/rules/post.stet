@@ -34,7 +34,8 @@ pub table EmbedKind | label: Str | announced: Str {
   listing           | "Code"     | "code"
   media             | "Embedded" | "embedded object"
   divider           | "Divider"  | "separator"
-  more | "More" | ""
+  more              | "More"     | ""
+  bare_link         | "Link"     | "link"
 }
 
 pub fn EmbedKind.has_own_line(self) -> Bool { self is :grid | :listing | :divider }
@@ -110,7 +111,9 @@ pub fn Kind.is_item(self) -> Bool { self is :bullet | :numbered(_, _) }
 pub fn Block.text(self) -> Text { text_of(@letters) }
 
 // A blank block is only spacing. It isn't announced, and only its "more" marks are published.
-pub fn Block.is_blank(self) -> Bool { @letters.all(letter => letter.is_space() or letter.is_more()) }
+pub fn Block.is_blank(self) -> Bool {
+  @letters.all(letter => letter.is_space() or letter.is_more())
+}
 
 pub fn Block.without_more(self) -> Block { Block { ..self, letters: without_more(@letters) } }
 

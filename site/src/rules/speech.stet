@@ -120,7 +120,10 @@ fn announce_stretch(letters: [Letter]) -> List<Phrase> {
 }
 
 fn announce_embed(embed: Embed, voice: Voice) -> List<Phrase> {
-  [cue(embed.kind.announced), Phrase { voice, text: embed.description }]
+  [
+    cue(embed.kind.announced),
+    Phrase { voice: if embed.kind == :bare_link { :link } else { voice }, text: embed.description },
+  ]
 }
 
 fn symbol_name(symbol: Char) -> Text {
