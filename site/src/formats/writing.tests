@@ -312,3 +312,10 @@ test "every link that was opened is exported with its destination, whatever it h
   blocks = reading.post_from(source).blocks
   expect destinations(to_html(repairs.repair(blocks, 0, blocks.size))) == destinations(source)
 }
+
+test "a link or a comment that's left open in something sealed is closed at its end" {
+  expect rewritten(`<pre><a href="/x">code</pre><p>Shore.</p>`)
+    == `<div><pre><a href="/x">code</a></pre></div>` + "\n<p>Shore.</p>"
+  expect rewritten("<pre>code<!-- note</pre><p>Shore.</p>")
+    == "<div><pre>code<!-- note--></pre></div>\n<p>Shore.</p>"
+}
