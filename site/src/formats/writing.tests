@@ -319,3 +319,52 @@ test "a link or a comment that's left open in something sealed is closed at its 
   expect rewritten("<pre>code<!-- note</pre><p>Shore.</p>")
     == "<div><pre>code<!-- note--></pre></div>\n<p>Shore.</p>"
 }
+
+table Sealed | opening: Str    | closing: Str {
+  listing    | "<pre>"         | "</pre>"
+  grid       | "<table><td>"   | "</table>"
+  player     | "<video>"       | "</video>"
+  plugin     | "<object>"      | "</object>"
+  drawing    | "<svg>"         | "</svg>"
+  formula    | "<math><mtext>" | "</mtext></math>"
+}
+
+table Loose     | source: Str {
+  word          | "code"
+  link          | "<a href=/x>"
+  link_end      | "</a>"
+  comment       | "<!-- note"
+  whole_comment | "<!-- </pre> -->"
+  grid          | "<table><td><a href=/y>rye</a></table>"
+  stray_end     | "<table><td></a></table>"
+  half_tag      | "<a href='/z"
+}
+
+// The words that a browser shows outside any link. A link ends with its cell.
+fn unlinked_words(source: Str) -> Text {
+  var is_linked: List<Bool> = [false], words = ""
+  for token in html.tokens(source) {
+    match token {
+      :start(tag) if tag.name == "td" => is_linked.push(false)
+      :end("table") if is_linked.size > 1 => _ = is_linked.pop()
+      :start(tag) if tag.name == "a" => is_linked[is_linked.size - 1] = true
+      :end("a") => is_linked[is_linked.size - 1] = false
+      :text(text) if not is_linked.has(true) => words.add(text)
+      else => {}
+    }
+  }
+
+  words
+}
+
+test "whatever is left open in something sealed, the paragraph after it is shown, and unlinked" (
+  sealed: Sealed,
+  inside: List<Loose>,
+  is_closed: Bool,
+) {
+  source = sealed.opening
+    + inside.map(it => "{it.source}").join("")
+    + if is_closed { sealed.closing } else { "" }
+  expect unlinked_words(to_html(reading.from_html(source) + blocks_of(["Shore."])))
+    .ends_with("Shore.")
+}
