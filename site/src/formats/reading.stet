@@ -2,6 +2,7 @@
 // did by eye, since that's the evidence for what she meant.
 import html { Tag }
 import html/appearance { StyleSheet }
+import ./closing
 import ./context { Context, is_block_tag, is_empty_element, is_heading_tag, number_in, numerals_of }
 import ./embeds
 import ./font_size
@@ -17,7 +18,8 @@ const doctype = "<!doctype"
 // Reads a whole post, in HTML or plain text. An <h1> at the top is its title, unless it has a link
 // or a picture, which a title couldn't keep.
 pub fn post_from(source: Str) -> Post {
-  blocks = if is_html(source) { from_html(with_line_breaks(source)) } else { from_text(source) }
+  closed = closing.with_comments_closed(source)
+  blocks = if is_html(closed) { from_html(with_line_breaks(closed)) } else { from_text(source) }
   if blocks.first() is some(top)
       and top.kind == :heading(1)
       and top.letters.all(it => it.link is none and it.embed is none) {

@@ -1,10 +1,12 @@
 // A post as it's kept in the browser. It's saved in runs, which take far less room than letters.
 import json { Json }
+import ./closing
 import ../rules/counting { Counting }
 import ../rules/lists
 import ../rules/post { Block, Indent, Kind, Post, Run, runs_of }
 
-// The first edition kept a countdown as lists of one item.
+// The first edition kept a countdown as lists of one item, and closed nothing inside a sealed
+// label.
 const current_edition = 2
 
 pub data SavedPost { title: Text, blocks: List<SavedBlock>, edition: Int = 1 }
@@ -57,8 +59,21 @@ pub fn SavedPost.post(self) -> Post {
 
   Post {
     title: @title,
-    blocks: if @edition < current_edition { lists.with_countdowns(blocks) } else { blocks },
+    blocks: if @edition < current_edition { brought_up_to_date(blocks) } else { blocks },
   }
+}
+
+fn brought_up_to_date(blocks: [Block]) -> List<Block> {
+  var updated = lists.with_countdowns(blocks)
+  for edit block in updated {
+    for edit letter in block.letters {
+      if edit letter.embed is some(embed) {
+        embed.source = closing.with_links_closed(closing.with_comments_closed(embed.source))
+      }
+    }
+  }
+
+  updated
 }
 
 fn taken_apart(kind: Kind) -> (SavedKind, Counting) {
@@ -99,4 +114,11 @@ test "a countdown that the first edition saved opens as one" {
     :numbered(1, up),
     :numbered(2, up),
   ]
+}
+
+test "a link that the first edition left open is closed" {
+  run = `{"text":"\ufffc","embed":{"kind":"listing","description":"","source":"<pre><a href=/x>code</pre>"}}`
+  saved = `{"title":"","blocks":[{"kind":"paragraph","runs":[` + run + "]}]}"
+  expect json.decode<SavedPost>(saved).post().blocks[0].letters[0].embed?.source
+    == "<pre><a href=/x>code</a></pre>"
 }

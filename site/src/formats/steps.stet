@@ -2,6 +2,7 @@
 import html { Tag }
 import html/appearance { StyleSheet }
 import ./bare_links
+import ./closing
 import ./context { is_heading_tag }
 import ./embeds
 import ./hiding { Hiding }
@@ -10,7 +11,8 @@ import ../rules/post { Embed }
 
 pub type Step = start(Tag) | end(name: Text) | text(Text) | embed(Embed) | css(Text)
 
-pub fn steps_in(source: Str) -> List<Step> {
+pub fn steps_in(html_text: Str) -> List<Step> {
+  source = closing.with_comments_closed(html_text)
   var steps = List<Step>(), sheet = StyleSheet(), tokens = html.tokenizer(source)
   var hidden = Hiding()
   loop {
@@ -22,7 +24,8 @@ pub fn steps_in(source: Str) -> List<Step> {
         // One that was left open would swallow whatever is exported after it.
         ending = "</{tag.name}>".repeat(embeds.skip_element(edit tokens, tag))
         hidden.leave(tag.name)
-        steps.push(:embed(embeds.read(kind, tag, source[start..tokens.position] + ending, sheet)))
+        element = closing.with_links_closed(source[start..tokens.position] + ending)
+        steps.push(:embed(embeds.read(kind, tag, element, sheet)))
       } else if tag.name == "a"
           and bare_links.take_link(edit tokens, source, start, tag, sheet, just_ended(steps))
             is some(link) {

@@ -345,7 +345,9 @@ fn unlinked_words(source: Str) -> Text {
   var is_linked: List<Bool> = [false], words = ""
   for token in html.tokens(source) {
     match token {
-      :start(tag) if tag.name == "td" => is_linked.push(false)
+      :start(tag) if tag.name == "table" => is_linked.push(false)
+      :start(tag) if tag.name == "td" and is_linked.size > 1 =>
+        is_linked[is_linked.size - 1] = false
       :end("table") if is_linked.size > 1 => _ = is_linked.pop()
       :start(tag) if tag.name == "a" => is_linked[is_linked.size - 1] = true
       :end("a") => is_linked[is_linked.size - 1] = false
@@ -367,4 +369,25 @@ test "whatever is left open in something sealed, the paragraph after it is shown
     + if is_closed { sealed.closing } else { "" }
   expect unlinked_words(to_html(reading.from_html(source) + blocks_of(["Shore."])))
     .ends_with("Shore.")
+}
+
+test "so is a link between a table's cells, and a comment that a later one would end" {
+  expect rewritten("<table><a href=/x>a<td>b</table>")
+    == "<div><table><a href=/x>a<td>b</table></a></div>"
+  expect rewritten("<pre><!-- note</PRE><p>Shore.</p><!--more-->")
+    == "<div><pre><!-- note--></PRE></div>\n<p>Shore.</p>\n<!--more-->"
+  expect rewritten("<table><td><a href=/x><table><td></a></table><a href='/z")
+    .ends_with("</table></table></div>")
+  expect reading.post_from("<pre><!-- note</pre><p>Shore.</p>").blocks.size == 2
+}
+
+test "what was closed already is left as it came" {
+  for source in [
+    "<pre><!-- </pre> --><a href=/x>a</a></pre>",
+    "<table><!-- <table></table> <!-- old --></table>",
+    "<table><td><a href=/x>a<td><a href=/y>b</table>",
+    "<video><svg><a href=/x><text>a</text></a></svg></video>",
+  ] {
+    expect rewritten(source) == "<div>{source}</div>"
+  }
 }
