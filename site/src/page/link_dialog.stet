@@ -47,6 +47,9 @@ fn destination_for(typed: Str) -> Text? {
 expect destination_for(" example.com/a ") == "https://example.com/a"
 expect destination_for("ann@example.com") == "mailto:ann@example.com"
 expect destination_for("../a.html") == "../a.html"
+expect destination_for("recipes.html") == "recipes.html"
+expect destination_for("Menu.PDF#wine") == "Menu.PDF#wine"
+expect destination_for("example.com/recipes.html") == "https://example.com/recipes.html"
 
 pub view LinkDialog() {
   if @is_open { <LinkForm existing={workspace.draft.pen().link}/> }
