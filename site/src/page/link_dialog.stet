@@ -4,6 +4,9 @@ import widgets/toasts
 import ../editing/formatting
 import ./workspace
 
+const file_endings: List<Text> = [".html", ".htm", ".php", ".pdf", ".jpg", ".jpeg", ".png", ".gif"]
+const ends_name = ascii_set("/?#")
+
 var is_open = false
 
 pub fn open() {
@@ -40,8 +43,13 @@ fn destination_for(typed: Str) -> Text? {
   if address.is_empty() or safe_href(address) is none { return none }
   host = address.cut('/').0
   is_bare_host = host.has('.') and not host.has(':') and host[0] is not '.' | '#'
-  if not is_bare_host { return address }
+  if not is_bare_host or names_file(address) { return address }
   if host.has('@') { "mailto:{address}" } else { "https://{address}" }
+}
+
+fn names_file(address: Str) -> Bool {
+  name = address[..address.find_in(ends_name) else address.size].lower_ascii()
+  file_endings.any(ending => name.ends_with(ending))
 }
 
 expect destination_for(" example.com/a ") == "https://example.com/a"
