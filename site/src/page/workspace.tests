@@ -33,3 +33,11 @@ test "a saved post with no blocks still has a line to type on" {
   tab.press_in(css("#post"), "a")
   expect lines(tab) == ["a"]
 }
+
+test "typing in the body and then in the title is two steps" {
+  tab = open_with("<p>One.</p>")
+  write(tab, "abc")
+  tab.type("Title", "xyz")
+  tab.click("Undo")
+  expect tab.value("Title") == "The rye loaf that finally rose" and lines(tab) == ["One.abc"]
+}
