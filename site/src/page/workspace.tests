@@ -41,3 +41,26 @@ test "typing in the body and then in the title is two steps" {
   tab.click("Undo")
   expect tab.value("Title") == "The rye loaf that finally rose" and lines(tab) == ["One.abc"]
 }
+
+type Key = letter | backspace
+
+test "whichever keys are pressed in the title and the body by turns, each is its own step" {
+  set_time_limit(2m)
+  tab = open_with("<p>Mull</p>")
+  var states = List<(Text, List<Text>)>()
+  for in_title in Key.all {
+    for in_body in Key.all {
+      for (field, key) in [("#title", in_title), ("#post", in_body)] {
+        states.push((tab.value("Title"), lines(tab)))
+        tab.focus(css(field))
+        tab.press("ctrl+end")
+        tab.press(if key == :letter { "x" } else { "backspace" })
+      }
+    }
+  }
+
+  for state in reverse states {
+    tab.press("ctrl+z")
+    expect (tab.value("Title"), lines(tab)) == state
+  }
+}
