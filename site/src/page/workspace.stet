@@ -12,12 +12,14 @@ import ../sample { sample_post }
 import ./painting
 import ./surface
 
+type Field = title | body
+
 live kept =
   storage.slot("post", SavedPost.of(sample_post()), area: :unsent, on.outside_change: take_saved())
 
 pub var draft = Draft.of(@kept.value.post())
 var history = steps.History<Draft>.new(max_steps: 300)
-var is_mid_word = false
+var mid_word_in: Field? = none
 
 pub live blocks = @draft.blocks
 pub live parts = structure.parts_of(@blocks)
@@ -29,23 +31,23 @@ pub live notes = findings.in_order(@offers, @flags)
 pub live can_undo = @history.can_undo()
 pub live can_redo = @history.can_redo()
 
-// Makes one step that can be undone. Letters that are typed in a row share a step.
+// Makes one step that can be undone. Letters that are typed in a row, in one field, share a step.
 pub fn change(make: fn(edit Draft), is_typing: Bool = false) {
-  record(make, is_typing)
+  record(make, :body, is_typing)
   show()
 }
 
 pub fn set_title(title: Str) {
-  record(it => it.title = title.replace("\n", " "), not title.ends_with(" "))
+  record(it => it.title = title.replace("\n", " "), :title, not title.ends_with(" "))
 }
 
-fn record(make: fn(edit Draft), is_typing: Bool) {
+fn record(make: fn(edit Draft), field: Field, is_typing: Bool) {
   var changed = @draft
   make(edit changed)
   before = replace(edit @draft, changed)
   if before.post() == @draft.post() { return }
-  if not (is_typing and @is_mid_word) { @history.record(before) }
-  @is_mid_word = is_typing
+  if not (is_typing and @mid_word_in == field) { @history.record(before) }
+  @mid_word_in = if is_typing { field } else { none }
   save()
 }
 
@@ -57,7 +59,7 @@ fn take_saved() {
   @draft = Draft.of(@kept.value.post())
   @draft.select(selection)
   @history.clear()
-  @is_mid_word = false
+  @mid_word_in = none
   paint()
   if surface.has_focus() { surface.place_cursor(@draft.selection) }
 }
@@ -66,7 +68,7 @@ fn take_saved() {
 pub fn follow(selection: Selection) {
   if selection == @draft.selection { return }
   @draft.select(selection)
-  @is_mid_word = false
+  @mid_word_in = none
 }
 
 pub fn go_to(selection: Selection) {
@@ -83,7 +85,7 @@ pub fn redo() {
 }
 
 fn show_restored() {
-  @is_mid_word = false
+  @mid_word_in = none
   save()
   show()
 }
