@@ -79,3 +79,12 @@ test "a twin whose sentence adds nothing to it stays flagged, and can be typed o
   ]
   expect tab.texts(css(".note button")) == ["recipe for plum jam", "Type over it"]
 }
+
+test "a double click on a proposal doesn't accept the next link's" {
+  tab = open_with(
+    `<p>Book the ferry to Mull <a href="/f">here</a>. See the tide table for Oban <a href="/t">here</a>.</p>`
+  )
+  tab.double_click("Link “Book the ferry to Mull” instead")
+  expect tab.attribute(css("#post [role=link]", text: "Book the ferry to Mull"), "title") == "/f"
+  expect tab.texts(css("#post [title='/t'].flagged")) == ["here"]
+}
