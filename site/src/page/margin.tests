@@ -1,5 +1,5 @@
-import test_tabs { css, open_tab }
-import ./helpers { click_line, lines, open_with, write }
+import test_tabs { BrowserTab, css, open_tab }
+import ./helpers { click_line, exported, lines, open_with, write }
 
 with test_tabs
 
@@ -87,4 +87,30 @@ test "a double click on a proposal doesn't accept the next link's" {
   tab.double_click("Link “Book the ferry to Mull” instead")
   expect tab.attribute(css("#post [role=link]", text: "Book the ferry to Mull"), "title") == "/f"
   expect tab.texts(css("#post [title='/t'].flagged")) == ["here"]
+}
+
+// In each post, something else that can be pressed comes to where the first button was.
+table Button | post: Str                                       | label: Str {
+  proposal   | "<p>Ferries <a href=/f>here</a>. Tides <a href=/t>here</a>." | "Ferries"
+  type_over  | "<p>Click <a href=/f>here</a>."                 | "Type over it"
+  repair     | "<p>> See <a href=/f>here</a> for ferry times." | "Make a quotation"
+  refusal    | "<p>> Ferry times are <a href=/f>here</a>, by the old tide table." | "Leave it"
+}
+
+// What's left after a button is pressed and a letter is typed.
+fn outcome(button: Button, press: fn(BrowserTab, Str)) -> (Text, List<Text>) {
+  tab = open_with(button.post)
+  press(tab, css(".note button", text: button.label))
+  write(tab, "x")
+  found = (exported(tab), tab.texts(css(".note p")))
+  tab.close()
+  found
+}
+
+test "a double click on any note's button does just what one click does" {
+  set_time_limit(3m)
+  for button in Button.all {
+    expect outcome(button, (tab, it) => tab.double_click(it))
+      == outcome(button, (tab, it) => tab.click(it))
+  }
 }
