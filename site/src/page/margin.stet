@@ -8,6 +8,8 @@ import ../rules/words
 import ./surface { row_of }
 import ./workspace
 
+var has_just_chosen = false
+
 pub view Margin() {
   live by_block = workspace.notes.group_by(it => it.block())
   live starts = @by_block.keys()
@@ -26,6 +28,23 @@ pub view Margin() {
   }
 }
 
+// By a double click's second half, another note may be here.
+view Choice(children: view(), on.choose, ...button) {
+  fn click(event: PointerEvent) {
+    if event.click_count > 1 { return }
+    @has_just_chosen = true
+    on.choose()
+  }
+
+  <button on.click={click(event)} ...>children()</button>
+}
+
+// Nor does that half take the focus or move the cursor, whatever it lands on.
+pub fn press(event: PointerEvent) {
+  if event.click_count <= 1 { @has_just_chosen = false }
+  if @has_just_chosen { event.prevent_default() }
+}
+
 view OfferNote(offer: Offer) {
   opening = workspace.blocks.get(offer.first)?.text() else ""
 
@@ -37,22 +56,22 @@ view OfferNote(offer: Offer) {
       }
     </p>
     <div class="choices">
-      <button
+      <Choice
         class="small accept"
-        on.click={workspace.change(it => mending.repair(edit it, offer.first, offer.last))}
+        on.choose={workspace.change(it => mending.repair(edit it, offer.first, offer.last))}
       >
         match offer.intent {
           :heading(_) => { <Icon name={icons.heading}/> "Make a heading" }
           :item(_) => { <Icon name={icons.list}/> "Make a list" }
           :quotation => { <Icon name={icons.quote}/> "Make a quotation" }
         }
-      </button>
-      <button
+      </Choice>
+      <Choice
         class="small ghost"
-        on.click={workspace.change(it => mending.leave_alone(edit it, offer))}
+        on.choose={workspace.change(it => mending.leave_alone(edit it, offer))}
       >
         "Leave it"
-      </button>
+      </Choice>
     </div>
   </div>
 }
@@ -72,10 +91,10 @@ view LinkNote(flag: LinkFlag) {
     <p>{complaint_about(flag.checked)} " " {advice_for(flag)}</p>
     <div class="choices">
       for i, proposal in flag.proposals key i {
-        <button
+        <Choice
           class="small accept"
           aria-label="Link “{proposal.text}” instead"
-          on.click={workspace.change(it => mending.move_link(edit it, link, proposal.span))}
+          on.choose={workspace.change(it => mending.move_link(edit it, link, proposal.span))}
           on.pointerenter={surface.preview(across(link.block, proposal.span))}
           on.focus={surface.preview(across(link.block, proposal.span))}
           on.pointerleave={surface.preview(none)}
@@ -83,13 +102,13 @@ view LinkNote(flag: LinkFlag) {
         >
           <Icon name={icons.link}/>
           {proposal.text}
-        </button>
+        </Choice>
       }
       if flag.proposals.is_empty() and not link.is_embedded {
-        <button class="small accept" on.click={workspace.go_to(across(link.block, link.span))}>
+        <Choice class="small accept" on.choose={workspace.go_to(across(link.block, link.span))}>
           <Icon name={icons.pencil}/>
           "Type over it"
-        </button>
+        </Choice>
       }
     </div>
   </div>

@@ -1,5 +1,5 @@
 import test_tabs { BrowserTab, css, open_tab }
-import ./helpers { click_line, exported, lines, open_with, write }
+import ./helpers { click_line, exported, lines, open_html, open_with, write }
 
 with test_tabs
 
@@ -99,7 +99,7 @@ table Button | post: Str                                       | label: Str {
 
 // What's left after a button is pressed and a letter is typed.
 fn outcome(button: Button, press: fn(BrowserTab, Str)) -> (Text, List<Text>) {
-  tab = open_with(button.post)
+  tab = open_html(button.post)
   press(tab, css(".note button", text: button.label))
   write(tab, "x")
   found = (exported(tab), tab.texts(css(".note p")))

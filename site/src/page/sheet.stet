@@ -7,7 +7,7 @@ import ./typing
 import ./workspace
 
 pub view Sheet() {
-  <article class="paper" on.keydown={undo_by_key(event)}>
+  <article class="paper" on.keydown={undo_by_key(event)} on.mousedown={margin.press(event)}>
     <textarea
       id="title"
       aria-label="Title"
