@@ -51,3 +51,14 @@ test "pasting something that isn't text leaves the selected words" {
   tab.paste(css("#post"), "a\nb")
   expect lines(tab) == ["a", "b"]
 }
+
+test "a pasted line break is kept at either end" {
+  tab = open_with("<p>socks</p>")
+  tab.paste(css("#post"), "\nboots")
+  expect lines(tab) == ["socks", "boots"]
+  tab.press("ctrl+a")
+  write(tab, "One.Three.")
+  for _ in "Three.".chars { tab.press("left") }
+  tab.paste(css("#post"), "\nTwo.\n")
+  expect lines(tab) == ["One.", "Two.", "Three."]
+}
