@@ -61,3 +61,23 @@ test "whichever lines are cut and pasted back, a listener gets the same post" {
     }
   }
 }
+
+test "she gets the same post if the lines are cut with a break at either end" {
+  set_time_limit(3m)
+  tab = open_with("<h3>A</h3><p>B</p><ol reversed><li>C<li>D<li>E</ol><h5>F</h5>")
+  heard = tab.texts(css(".transcript li"))
+  for first in 0..5 {
+    for count in 1..=min(2, 5 - first) {
+      for edge in ["home", "end"] {
+        tab.press("ctrl+home")
+        for _ in 0..first { tab.press("down") }
+        tab.press(edge)
+        for _ in 0..count * 2 { tab.press("shift+right") }
+        tab.press("ctrl+x")
+        expect lines(tab).size == 6 - count
+        tab.press("ctrl+v")
+        expect tab.texts(css(".transcript li")) == heard
+      }
+    }
+  }
+}

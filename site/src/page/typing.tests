@@ -62,3 +62,18 @@ test "a pasted line break is kept at either end" {
   tab.paste(css("#post"), "\nTwo.\n")
   expect lines(tab) == ["One.", "Two.", "Three."]
 }
+
+test "wherever plain text is pasted, its breaks part the lines, and the cursor ends up after it" {
+  set_time_limit(3m)
+  tab = open_with("<p>ab</p>")
+  for offset in 0..=2 {
+    for text in ["\n", "\nx", "x\n", "\r\nx\r\ny\r\n", "x\ny"] {
+      tab.press("home")
+      for _ in 0..offset { tab.press("right") }
+      tab.paste(css("#post"), text)
+      write(tab, "|")
+      expect lines(tab).join("\n") == "{"ab"[..offset]}{text.replace("\r", "")}|{"ab"[offset..]}"
+      for _ in 0..2 { tab.press("ctrl+z") }
+    }
+  }
+}
