@@ -58,10 +58,12 @@ pub fn Draft.type_text(edit self, text: Str) {
   @held_pen = pen
 }
 
-// Puts blocks in place of the selection. The first and the last join the words on either side.
+// Puts blocks in place of the selection. The first and the last join the words on either side, so
+// an empty one there is just a line break.
 pub fn Draft.insert(edit self, added: [Block]) {
   if added.is_empty() { return }
-  @selection = @selection.trimmed(@blocks)
+  ends_with_break = added.size > 1 and added[added.size - 1].letters.is_empty()
+  if not ends_with_break { @selection = @selection.trimmed(@blocks) }
   jumps = @jumps_below(@selection.end().block)
   @delete_selection()
   at = @selection.focus
@@ -73,7 +75,10 @@ pub fn Draft.insert(edit self, added: [Block]) {
 
   is_plain = lines[0].kind == :paragraph and lines[0].indent == 0
   keeps_own_kind = host.letters.is_empty() or at.offset == 0 and lines.size > 1
-  if is_plain or not keeps_own_kind {
+  starts_with_break = added.size > 1 and added[0].letters.is_empty()
+  goes_above_host =
+    at.offset == 0 and (ends_with_break or starts_with_break and not host.letters.is_empty())
+  if not goes_above_host and (is_plain or not keeps_own_kind) {
     letters = host.letters[..at.offset] + lines[0].letters
     lines[0] = Block { ..host, letters, anchors: copy lines[0].anchors }
   }
@@ -85,10 +90,41 @@ pub fn Draft.insert(edit self, added: [Block]) {
   lines[last].letters.extend(host.letters[at.offset..])
   @blocks.replace_range(at.block, at.block + 1, lines)
   @select(cursor)
-  below = at.block + last + 1
-  if last > 0 {
+  if last == 0 { return }
+  if (starts_with_break or ends_with_break) and are_new_items(added, host) {
+    @blocks[at.block].kind = host.kind
+    @renumber_from(at.block + 1, jumps)
+  } else {
+    below = at.block + last + if ends_with_break { 0 } else { 1 }
     @renumber_from(below, jumps, pasted: Span { from: at.block, to: below })
   }
+}
+
+// Items that come with a line break at one end follow the list that they're put in, if it counts as
+// they do.
+fn are_new_items(added: [Block], host: Block) -> Bool {
+  :numbered(_, counting) = host.kind else return false
+  written = added.filter(it => not it.letters.is_empty())
+  written.first() is some(top)
+    and top.indent == host.indent
+    and top.kind is :numbered(_, own)
+    and own == counting
+    and written.all(it => it.kind.is_item())
+}
+
+// Puts lines of plain text in place of the selection. A break before or after them acts as Enter
+// does.
+pub fn Draft.insert_with_breaks(edit self, added: [Block], before: Bool, after: Bool) {
+  if not after { @selection = @selection.trimmed(@blocks) }
+  if before and not added.is_empty() { @break_line() }
+  if not after { return @insert(added) }
+
+  // The break comes first, so that the words after it keep their line's kind.
+  @break_line()
+  above = @selection.focus.block - 1
+  @select(caret(above, @blocks[above].letters.size))
+  @insert(added)
+  @select(caret(@selection.focus.block + 1, 0))
 }
 
 // A heading or an item at either end of several blocks keeps a line to itself, so an empty block
@@ -96,9 +132,26 @@ pub fn Draft.insert(edit self, added: [Block]) {
 fn padded(added: [Block], host: Block, offset: Int) -> List<Block> {
   var lines = added.list()
   if added.size == 1 { return lines }
-  if offset > 0 and added[0].kind != :paragraph { lines.insert(0, Block {}) }
-  if offset < host.letters.size and added[added.size - 1].kind != :paragraph {
-    lines.push(Block { kind: host.kind, indent: host.indent })
+  (first, last) = (added[0], added[added.size - 1])
+  if first.letters.is_empty() {
+    lines[0] = Block {}
+  } else if offset > 0 and first.kind != :paragraph {
+    lines.insert(0, Block {})
+  }
+
+  // The host's words that a break moves down keep their kind.
+  rest = Block { kind: host.kind, indent: host.indent }
+  has_rest = offset < host.letters.size
+  if last.letters.is_empty() {
+    lines[lines.size - 1] = if has_rest or offset == 0 {
+      Block { ..rest, follows_break: last.follows_break }
+    } else {
+      Block {}
+    }
+  } else if has_rest and last.kind != :paragraph {
+    lines.push(rest)
+  } else if has_rest and offset == 0 and first.letters.is_empty() {
+    lines[lines.size - 1] = Block { ..last, kind: host.kind, indent: host.indent }
   }
 
   lines
@@ -140,10 +193,21 @@ pub fn Draft.delete_selection(edit self) {
 pub fn Draft.split(edit self, is_line_break: Bool = false) {
   jumps = @jumps_below(@selection.end().block)
   @delete_selection()
+  index = @selection.focus.block
+  if @blocks[index].letters.is_empty() and @step_out(index, jumps) { return }
+  @split_at_cursor(is_line_break, jumps)
+}
+
+// Unlike Enter, this never takes an empty item out of its list.
+fn Draft.break_line(edit self) {
+  jumps = @jumps_below(@selection.end().block)
+  @delete_selection()
+  @split_at_cursor(false, jumps)
+}
+
+fn Draft.split_at_cursor(edit self, is_line_break: Bool, jumps: Jumps) {
   at = @selection.focus
   block = @blocks[at.block]
-  if block.letters.is_empty() and @step_out(at.block, jumps) { return }
-
   var above = Block { ..block, letters: block.letters[..at.offset] }
   var below = Block {
     kind: block.kind,

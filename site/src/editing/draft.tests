@@ -229,3 +229,30 @@ test "as items come and go, a list stays one list, with its labels, and starts o
     }
   }
 }
+
+fn pasted_with_breaks(lines: [Str], before: Bool, is_after: Bool) -> Text {
+  after(lines, it => it.insert_with_breaks(reading.from_text("x"), before, is_after))
+}
+
+test "plain text with a break is a new item in a list, and leaves a heading as it was" {
+  expect pasted_with_breaks(["<ol><li>a|", "<ol start=2><li>b"], true, false)
+    == "<ol><li>a</li><li>x</li><li>b</li></ol>"
+  expect pasted_with_breaks(["<ul><li>|a"], false, true) == "<ul><li>x</li><li>a</li></ul>"
+  expect pasted_with_breaks(["<h2>|a"], false, true) == "<p>x</p><h2>a</h2>"
+  expect pasted_with_breaks(["<h2>a|"], true, false) == "<h2>a</h2><p>x</p>"
+  expect pasted_with_breaks(["|a", "<h2>|b"], false, true) == "<p>x</p><h2>b</h2>"
+}
+
+test "an item that's copied with its break follows the list that it's pasted in" {
+  (item, edge) = (block_of(plainly_numbered(7)), Block { kind: plainly_numbered(8) })
+  expect after(["<ol><li>|a", "<ol start=2><li>b"], it => it.insert([item, edge]))
+    == "<ol><li>rye</li><li>a</li><li>b</li></ol>"
+  expect after(["<ol><li>a|", "<ol start=2><li>b"], it => it.insert([edge, item]))
+    == "<ol><li>a</li><li>rye</li><li>b</li></ol>"
+}
+
+test "a heading stays one when a copied break is pasted in front of it" {
+  expect after(["<h2>|a"], it => it.insert([Block {}, block_of(:paragraph)])) == "<h2>ryea</h2>"
+  expect after(["<h2>|a"], it => it.insert([block_of(:paragraph), Block {}]))
+    == "<p>rye</p><h2>a</h2>"
+}

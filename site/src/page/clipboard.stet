@@ -26,7 +26,7 @@ pub fn copy_selection(event: ClipboardEvent) {
   }
 }
 
-// The lines that this page put on the clipboard, if it did, without any blank ones at their ends.
+// The lines that this page put on the clipboard, if it did.
 pub fn own_lines(board: DataTransfer) -> List<Block>? {
   blocks = (try json.try_decode<SavedPost>(board.get_data(own_format))).post().blocks
 
@@ -35,9 +35,7 @@ pub fn own_lines(board: DataTransfer) -> List<Block>? {
     return none
   }
 
-  first = try blocks.find_where(it => not it.is_blank())
-  last = try blocks.find_last_where(it => not it.is_blank())
-  blocks[first..=last].list()
+  blocks
 }
 
 pub fn copy_post() {

@@ -113,7 +113,8 @@ fn paste(board: DataTransfer) {
 
 fn paste_text(text: Str) {
   if text.has('\n') {
-    workspace.change(it => it.insert(reading.from_text(text)))
+    (before, after) = (text.cut('\n').0.is_blank(), text.cut_last('\n').1?.is_blank() == true)
+    workspace.change(it => it.insert_with_breaks(reading.from_text(text), before, after))
   } else if not text.is_empty() {
     workspace.change(it => it.type_text(text))
   }
