@@ -29,7 +29,9 @@ pub fn with_comments_closed(source: Str) -> Text {
 }
 
 // A browser also takes the likes of "<?php" for a comment.
-fn closer_for(comment: Str) -> Str { if comment.starts_with("<!--") { "-->" } else { ">" } }
+fn closer_for(comment: Str) -> Str {
+  if comment.starts_with("<!--") { "-->" } else { ">" }
+}
 
 // A comment was left open if it never ends, or if it runs past the end tag of an element round it
 // and only ends with a later comment. It should have stopped at that tag.
@@ -66,16 +68,20 @@ fn link_endings(source: Str) -> Text {
   for token in html.tokens(source) {
     match token {
       :start(tag) if is_empty_element(tag) => {}
-      :start(tag) if tag.name == "a" and tag.foreign => scopes.push(Scope { name: "a", has_link: true })
+      :start(tag) if tag.name == "a" and tag.foreign =>
+        scopes.push(Scope { name: "a", has_link: true })
       :start(tag) if tag.name == "a" => scopes[holder(scopes)].has_link = true
       :end("a") if scopes.last()?.name != "a" => scopes[holder(scopes)].has_link = false
-      :start(tag) if tag.name is "table" | "object" | "template" | "marquee" => scopes.push(Scope { name: tag.name })
+      :start(tag) if tag.name is "table" | "object" | "template" | "marquee" =>
+        scopes.push(Scope { name: tag.name })
       :start(tag) if tag.name is "td" | "th" | "caption" | "tr" => {
         table_at = scopes.find_last_where(it => it.name == "table") else continue
         scopes.truncate(table_at + 1)
         if tag.name != "tr" { scopes.push(Scope { name: tag.name }) }
       }
-      :end(name) => if scopes.find_last_where(it => it.name == name) is some(at) { scopes.truncate(at) }
+      :end(name) => if scopes.find_last_where(it => it.name == name) is some(at) {
+        scopes.truncate(at)
+      }
       else => {}
     }
   }
@@ -87,5 +93,6 @@ fn link_endings(source: Str) -> Text {
 
 // A link that's in a table, but in none of its cells, belongs to what's round the table.
 fn holder(scopes: [Scope]) -> Int {
-  scopes.find_last_where(it => it.name is not "table" | "a") else panic("the outermost scope has no name")
+  scopes.find_last_where(it => it.name is not "table" | "a")
+    else panic("the outermost scope has no name")
 }

@@ -76,6 +76,17 @@ spec fn unless_space(kept: Kept) -> [Kept] {
   if is_space(kept.char) { [] } else { [kept] }
 }
 
+// All that a blank line has to keep is its "more" marks.
+proof fn blank_keeps_marks(letters: [Letter]) {
+  require every it in letters { it.is_space() or it.is_more() }
+
+  spec marks = letters.filter(it => it.is_more())
+  claim kept_of(marks) == kept_of(letters)
+  claim kept_of(marks.map(it => Letter { ..it, link: none })) == kept_of(letters)
+
+  if letters.size > 0 { blank_keeps_marks(letters[..letters.size - 1]) }
+}
+
 spec fn kept_in(blocks: [Block]) -> [Kept] { blocks.flat_map(block => kept_of(block.letters)) }
 
 spec fn given_by(steps: [Step]) -> [Kept] {
@@ -357,6 +368,9 @@ fn Reader.break_line(edit self) {
 fn Reader.is_inside_item(self) -> Bool { @line.kind.is_item() and @open.any(it => it.tag == "li") }
 
 fn Reader.add_space(edit self) {
+  claim @has_added(old self, [])
+
+  proof blank_keeps_marks(@waiting)
   if not @line.letters.is_empty() {
     @waiting = only_more(@waiting) + [Letter { char: ' ', link: @link }]
   }
@@ -372,12 +386,22 @@ fn Reader.end_line(edit self) {
       and added.letters == (old @line).letters + (old @waiting).filter(it => it.is_more())
   }
 
+  proof blank_keeps_marks(@waiting)
   var line = replace(edit @line, Block {})
   line.letters.append(only_more(@waiting.take()))
   if not line.is_blank() { return @add_block(line) }
   @line.anchors = line.anchors
-  marks = only_more(line.letters).map(it => Letter { ..it, link: none })
+  marks = marks_alone(line)
   if not marks.is_empty() { @blocks.push(Block { letters: marks }) }
+}
+
+// On a line of their own, "more" marks are in no link, or they'd be listed as one.
+fn marks_alone(line: Block) -> List<Letter> {
+  proved require line.is_blank()
+  claim kept_of(result) == kept_of(line.letters)
+
+  proof blank_keeps_marks(line.letters)
+  only_more(line.letters).map(it => Letter { ..it, link: none })
 }
 
 fn Reader.add_block(edit self, take block: Block) {

@@ -57,15 +57,17 @@ pub fn SavedPost.post(self) -> Post {
     }
   })
 
-  Post {
-    title: @title,
-    blocks: if @edition < current_edition { brought_up_to_date(blocks) } else { blocks },
-  }
+  Post { title: @title, blocks }
 }
 
-fn brought_up_to_date(blocks: [Block]) -> List<Block> {
-  var updated = lists.with_countdowns(blocks)
-  for edit block in updated {
+// Like `post`, but one that an earlier edition saved is brought up to date.
+pub fn SavedPost.opened(self) -> Post {
+  claim if @edition == current_edition { result == @post() }
+
+  var saved = @post()
+  if @edition >= current_edition { return saved }
+  saved.blocks = lists.with_countdowns(saved.blocks)
+  for edit block in saved.blocks {
     for edit letter in block.letters {
       if edit letter.embed is some(embed) {
         embed.source = closing.with_links_closed(closing.with_comments_closed(embed.source))
@@ -73,7 +75,7 @@ fn brought_up_to_date(blocks: [Block]) -> List<Block> {
     }
   }
 
-  updated
+  saved
 }
 
 fn taken_apart(kind: Kind) -> (SavedKind, Counting) {
@@ -96,16 +98,18 @@ fn put_together(kind: SavedKind, counting: Counting) -> Kind {
   }
 }
 
-pub proof fn saving_loses_nothing(post: Post) { claim SavedPost.of(post).post() == post }
+pub proof fn saving_loses_nothing(post: Post) {
+  claim SavedPost.of(post).post() == post and SavedPost.of(post).edition == current_edition
+}
 
 test "a saved post reads back the same" (post: Post) {
-  expect json.decode<SavedPost>(json.encode(SavedPost.of(post))).post() == post
+  expect json.decode<SavedPost>(json.encode(SavedPost.of(post))).opened() == post
 }
 
 test "a countdown that the first edition saved opens as one" {
   items =
     [3, 2, 1, 1, 2].map(number => `{"kind":{"numbered":` + "{number}" + `},"runs":[{"text":"x"}]}`)
-  opened = json.decode<SavedPost>(`{"title":"","blocks":[` + items.join(",") + "]}").post()
+  opened = json.decode<SavedPost>(`{"title":"","blocks":[` + items.join(",") + "]}").opened()
   (down, up) = (Counting { is_reversed: true }, Counting {})
   expect opened.blocks.map(it => it.kind) == [
     :numbered(3, down),
@@ -119,6 +123,6 @@ test "a countdown that the first edition saved opens as one" {
 test "a link that the first edition left open is closed" {
   run = `{"text":"\ufffc","embed":{"kind":"listing","description":"","source":"<pre><a href=/x>code</pre>"}}`
   saved = `{"title":"","blocks":[{"kind":"paragraph","runs":[` + run + "]}]}"
-  expect json.decode<SavedPost>(saved).post().blocks[0].letters[0].embed?.source
+  expect json.decode<SavedPost>(saved).opened().blocks[0].letters[0].embed?.source
     == "<pre><a href=/x>code</a></pre>"
 }

@@ -17,7 +17,7 @@ type Field = title | body
 live kept =
   storage.slot("post", SavedPost.of(sample_post()), area: :unsent, on.outside_change: take_saved())
 
-pub var draft = Draft.of(@kept.value.post())
+pub var draft = Draft.of(@kept.value.opened())
 var history = steps.History<Draft>.new(max_steps: 300)
 var mid_word_in: Field? = none
 
@@ -56,7 +56,7 @@ fn save() { @kept.set(SavedPost.of(@draft.post())) }
 // Another tab has changed the post. Undoing past that would erase its work, so the history goes.
 fn take_saved() {
   selection = @draft.selection
-  @draft = Draft.of(@kept.value.post())
+  @draft = Draft.of(@kept.value.opened())
   @draft.select(selection)
   @history.clear()
   @mid_word_in = none

@@ -22,6 +22,7 @@ pub fn intents(blocks: [Block]) -> List<Intent?> {
 fn as_seen(blocks: [Block]) -> List<Block> { blocks.map(block => block.without_more()) }
 
 fn intents_in(blocks: [Block]) -> List<Intent?> {
+  proved require every block in blocks { not block.letters.any(it => it.is_more()) }
   claim result.size == blocks.size
   claim every i in 0..blocks.size {
     if result[i] is some(intent) { can_become(blocks[i], intent) }
@@ -172,7 +173,12 @@ fn without_first(letters: [Letter], count: Int) -> List<Letter> {
   claim only_more(result) == only_more(letters)
 
   var kept = List<Letter>(), left = count
-  for letter in letters {
+  for at, letter in letters {
+    spec seen = post.without_more(letters[..at])
+
+    invariant left == max(count - seen.size, 0) and post.without_more(kept) == seen[count - left..]
+    invariant only_more(kept) == only_more(letters[..at])
+
     if left > 0 and not letter.is_more() { left -= 1 } else { kept.push(letter) }
   }
 
