@@ -1,6 +1,6 @@
 // Closes the links and comments that are left open inside something sealed. They'd take in whatever
 // is exported after it.
-import html
+import html { Tag }
 import ./context { is_empty_element }
 import ./embeds
 
@@ -36,18 +36,20 @@ fn closer_for(comment: Str) -> Str {
 // A comment was left open if it never ends, or if it runs past the end tag of an element round it
 // and only ends with a later comment. It should have stopped at that tag.
 fn size_if_left_open(comment: Str, open: [Text]) -> Int? {
-  lower = comment.lower_ascii()
-  end_tags = open.filter_map(name => {
-    at = try lower.find_bytes("</{name}>")
-    if lower[..at].contains("<{name}") { none } else { at }
-  })
-
-  end_tag = end_tags.min()
+  end_tag = open.filter_map(name => end_tag_in(comment, name)).min()
   if not comment.ends_with(closer_for(comment)) and not comment.ends_with("--!>") {
     return end_tag else comment.size
   }
 
   if end_tag is some(at) and comment[at..].contains("<!--") { at } else { none }
+}
+
+// Where an element round a comment would end, if the comment's text were HTML.
+fn end_tag_in(comment: Str, name: Str) -> Int? {
+  text = comment.replace("<!--", "    ")
+  var tokens = html.tokenizer(text)
+  if embeds.skip_element(edit tokens, Tag { name }) > 0 { return none }
+  text[..tokens.position].find_last('<')
 }
 
 // `element` runs from its start tag to its end tag.

@@ -378,6 +378,8 @@ test "so is a link between a table's cells, and a comment that a later one would
     == "<div><pre><!-- note--></PRE></div>\n<p>Shore.</p>\n<!--more-->"
   expect rewritten("<table><td><a href=/x><table><td></a></table><a href='/z")
     .ends_with("</table></table></div>")
+  expect rewritten("<table><!-- <table></table></table>a")
+    == "<div><table><!-- <table></table>--></table></div>\n<p>a</p>"
   expect reading.post_from("<pre><!-- note</pre><p>Shore.</p>").blocks.size == 2
 }
 
