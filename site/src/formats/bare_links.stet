@@ -1,13 +1,13 @@
 // Finds the links that have no words to carry them, such as an icon that CSS draws. They're sealed.
 import html { Tag, Tokenizer }
 import html/appearance { StyleSheet }
-import ./context { is_block_tag, is_empty_element }
+import ./context { is_block_tag, is_empty_element, is_unseen }
 import ./embeds { label_of, skip_element }
 import ./hiding { Hiding }
 import ../rules/characters { is_all_space }
 
 // If `tag`, at `start` in `source`, has just opened a bare link, moves past that link and gives its
-// HTML. `joined_to` is the destination of any link that ends just where this one begins.
+// HTML. `joined_to` is the destination of any worded link that ends just where this one begins.
 pub fn take_link(
   edit tokens: Tokenizer,
   source: Str,
@@ -24,9 +24,8 @@ pub fn take_link(
 
   // A word processor can cut one link into several, one of which is just a space.
   var after = copy ahead
-  next = after.next()
-  is_piece =
-    joined_to == destination or next is some(:start(other)) and other.get("href") == destination
+  is_piece = joined_to == destination
+    or after.next() is some(:start(next)) and next.name == "a" and next.get("href") == destination and not is_unseen(next, sheet)
   if is_piece and label_of(tag).is_empty() and is_just_a_space(link) { return none }
   tokens = ahead
   link

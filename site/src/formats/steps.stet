@@ -57,10 +57,12 @@ pub fn steps_in(html_text: Str) -> List<Step> {
   steps
 }
 
-// The destination of the link that the last step ended.
+// The destination of the link that the last step ended, if that had words.
 fn just_ended(steps: [Step]) -> Text? {
   if steps.last() is not some(:end("a")) { return none }
-  :start(link) = try steps.last_where(it => it is :start(tag) and tag.name == "a") else return none
+  at = try steps.find_last_where(it => it is :start(tag) and tag.name == "a")
+  :start(link) = steps[at] else return none
+  if not steps[at..].any(it => it is :text(text) and not is_all_space(text)) { return none }
   try link.get("href")
 }
 

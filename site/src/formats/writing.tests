@@ -271,10 +271,13 @@ test "one that's left open is closed, and takes nothing with it" {
 test "a link that a word processor cut up at its spaces is still one link" {
   pieces = [" ", "dark", " ", "rye"].map(it => "<a href=/a><span>{it}</span></a>").join("")
   expect rewritten("Buy{pieces}") == `<p>Buy<a href="/a"> dark rye</a></p>`
+  expect rewritten("<a href=/a> </a><a href=/a> </a>") == "<p><a href=/a> </a></p>"
 }
 
 table Scrap     | source: Str {
   link          | "<a href=@>"
+  linked_space  | "<a href=/same> </a>"
+  linked_word   | "<a href=/same>rye</a>"
   labeled_link  | "<a href=@ aria-label=Feed>"
   link_end      | "</a>"
   anchor        | "<a name=top>"
