@@ -25,7 +25,10 @@ pub fn take_link(
   // A word processor can cut one link into several, one of which is just a space.
   var after = copy ahead
   is_piece = joined_to == destination
-    or after.next() is some(:start(next)) and next.name == "a" and next.get("href") == destination and not is_unseen(next, sheet)
+    or after.next() is some(:start(next))
+      and next.name == "a"
+      and next.get("href") == destination
+      and not is_unseen(next, sheet)
   if is_piece and label_of(tag).is_empty() and is_just_a_space(link) { return none }
   tokens = ahead
   link

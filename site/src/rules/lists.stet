@@ -63,6 +63,7 @@ pub fn with_countdowns(blocks: [Block]) -> List<Block> {
 
 // A number that counts up is in no countdown, so 1, 2, 1, 2 is two lists.
 fn is_in_countdown(run: [Line], depths: [Int], at: Int) -> Bool {
+  if not run[at].is_numbered() { return false }
   falling = neighbors_that_count(run, depths, at, -1)
   not counts_up(run, depths, at) and falling.any(other => not counts_up(run, depths, other))
 }

@@ -15,7 +15,14 @@ pub fn intents(blocks: [Block]) -> List<Intent?> {
     if result[i] is some(intent) { can_become(blocks[i].without_more(), intent) }
   }
 
-  intents_in(as_seen(blocks))
+  if blocks.any(block => block.letters.any(it => it.is_more())) {
+    return intents_in(as_seen(blocks))
+  }
+
+  // This runs at every key, so a post with no marks isn't copied.
+  prove every block in blocks { block.without_more() == block }
+  prove as_seen(blocks) == blocks
+  intents_in(blocks)
 }
 
 // Repairs are judged on this, so that a "more" mark can sway none of them.
