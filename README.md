@@ -25,29 +25,31 @@ stet release        # writes the site to site/dist
 
 | Rule | Proved, for every post | Only tested |
 |-|-|-|
-| Structural repairs never change the wording or a link's destination. | Each line keeps every character, link and picture, in order. It can lose only a typed marker at its start, such as `- `, `> ` or `3. `. The item then has the number that was typed, and no link goes with the marker. A marker is never code, a sign that touches a digit, or a ">" before one. | Telling a marker from "-v" or "2.x". Which characters beyond ASCII are spaces and bullets. |
+| Structural repairs never change the wording or a link's destination. | Each line keeps every character, link and picture, in order, and its "more" marks. It can lose only a typed marker at its start, such as `- `, `> ` or `3. `. The item then has the number that was typed, and no link goes with the marker. A marker is never code, a sign that touches a digit, or a ">" before one. | Telling a marker from "-v" or "2.x". Where a "more" mark ends up in a line that loses its marker. Which characters beyond ASCII are spaces and bullets. |
 | Taking an offer makes what was offered. | Each written line that the offer covers becomes the heading, item or quotation that it names, and no other line changes. Every repair that's found has an offer. | Which lines get which offer, and that the buttons take the right one. |
+| Repair all never drops a marker from a list that it skips. | A list's offer is skipped just if every marker that was found in it is a "—", or a hyphen or number with no space after it. No line of it changes, and every other offer is taken. | The note, and when the button is shown. |
 | The toolbar's formatting never changes the wording or a destination. | Choosing a heading or another kind of line, indenting, and bold, italic and underline keep every character, link, picture and anchor. Choosing a heading makes one of each selected line, and changes no other. | That it gets the level that was chosen. Text size, and the link dialog. |
 | Repaired headings never skip a level. | Each heading's level is 2 to 6, and at most one deeper than the heading before it, the last that was found in a table, or the title. The exported HTML uses those levels. | Finding a table's headings, whose own levels aren't mended. That the editor and the transcript use those levels, and that bigger lines come out above smaller ones. |
 | Links with identical text and different destinations are always flagged. | Both links are flagged, whether they're in the editable text or among those that were read from a table, and each flag is among the notes. No link is said to have a twin unless another sounds the same. | Reading a table's links from its HTML, ignoring case, punctuation and how accents are encoded, and drawing the flags. |
 | A bold phrase inside a sentence is never made a heading. **But "Last summer" in bold above "I went to Mull." can't be told from a real heading,** and is offered as one. | No repair splits a line, or makes a heading of one that mixes bold and plain words, or of one that's found to be in the middle of a sentence. | Which characters make up words. |
 | A sentence is followed across a line break. | A line is always found to be mid-sentence if ordinary prose above it stops on an unlinked word or comma, or if it's one of two lines of prose and the second starts with a small letter or a stop. It never is if the line above ends a sentence, neither it nor the next starts that way, the next isn't bold, and no dangling word or lone dash is found. | Run-ons at a dash, a sign, a link, an abbreviation, a word such as "and" or another bold line, and which words those are. It all goes by punctuation and capitals, so it can be wrong. |
-| The export has the whole post. | The HTML shows each written line once, in order, and nothing else. Each has every character, picture and destination, is the kind of line that it was, and has its heading level or item number. No link, heading, list or quotation is left open. The download ends with the same HTML. | Styles, anchors, how deeply lists nest, the title, and that a real HTML parser agrees. |
-| Opening or pasting HTML keeps its words and destinations. | Once the HTML is cut into tags and text, every character but the spaces is kept, and every picture, in order, with the destination of the link that it's in. | Cutting it up, which includes leaving out what's hidden. The spaces between words, the title, plain text, and putting a paste into the post. |
-| It keeps heading levels and item numbers too. | Only the single steps: `<h1>` to `<h6>` give ranks 1 to 6, a list counts from its start, an item has its value or the next number, and a line keeps the kind that it began with. | That those steps add up over a whole post, for which tests are enough. Reading the numbers in a tag, and where a reversed list starts. |
+| The export has the whole post. | The HTML shows each written line once, in order, and nothing else. Each has every character, picture and destination, is the kind of line that it was, and has its heading level, or its item's number, numerals and direction. Outside what's sealed, no link, heading, list or quotation is left open. The download ends with the same HTML. | Closing what's left open inside something sealed. A "more" mark on its own line, styles, anchors, how deeply lists nest, the title, and that a real HTML parser agrees. |
+| Opening or pasting HTML keeps its words and destinations. | Once the HTML is cut into tags and text, every character but the spaces is kept, and everything sealed, in order, with the destination of the link that it's in. A line can gain a label at its start, and nothing else. | Cutting it up, which includes leaving out what's hidden and sealing a link with no words, and so that **every link which could be followed is exported.** That only an item's heading gains a label, and the right one. The spaces between words, the title, plain text, and putting a paste into the post. |
+| It keeps heading levels and item numbers too. | Only the single steps: `<h1>` to `<h6>` give ranks 1 to 6, a list counts from its start, an item has its value or the next number, and its own or its list's numerals, and a line keeps the kind that it began with. | That those steps add up over a whole post, for which tests are enough. Reading the numbers and numerals in a tag, where a reversed list starts, and spelling a label. |
 | A link only moves within its sentence. | Moving it changes no word and no other link, loses or adds no destination, and stays in the sentence that was found. | Finding where sentences end, which links are vague, and which words to propose. |
 | Every proposal gives the link a telling word that it didn't have. | Of the telling words that are found in each proposal, at least one isn't among those found in the link. | Finding the telling words, and that anything is proposed at all. |
 
 The export's proof is about its bytes, as they're read by a small model of a browser in
-formats/shown.stet. The model takes each picture or table as a sealed whole, and doesn't apply CSS or
+formats/shown.stet. The model takes each picture, table or other label as a sealed whole, and doesn't apply CSS or
 squeeze runs of spaces. It compares text in its escaped form, which a browser undoes for every
 character but NUL.
 
 Every proof is about calls that return, and none rules out a panic. Gathering the lines into lists
 and quotations is also proved to end, and packing a post for saving to lose nothing.
 
-That the right repairs are offered at all is only tested, as are the announcements, typing, and
-storing the packed post. Each claim is beside its code. Input methods are tested as a function, and
+That the right repairs are offered at all is only tested, as are the announcements, typing, pasting, Undo,
+that a "more" mark changes no offer, storing the packed post, and updating one that was saved earlier.
+Each claim is beside its code. Input methods are tested as a function, and
 were tried with simulated input in Chromium, but not on a real phone. The voice is tested with a fake
 one. Nobody has compared the announcements with a real screen reader.
 
@@ -83,23 +85,34 @@ one. Nobody has compared the announcements with a real screen reader.
   sentence has none to add, the note says so, and offers to type over the link.
 - Blank lines are spacing. They aren't exported, and don't end a list.
 - Pictures, tables, code and embedded media show as labels, and are exported just as they came, so
-  the export isn't a sanitizer, and a link or comment that's left open inside one stays open.
-  Colors, fonts, alignment, other comments, scripts, hidden text and a
-  link's other attributes are dropped. A list or heading inside a quotation comes out of it.
+  the export isn't a sanitizer. A link or comment that's left open inside one is closed at its end.
+  Colors, fonts, alignment, other comments, scripts, hidden text and a worded link's other attributes
+  are dropped. A list or heading inside a quotation comes out of it.
 - `<!--more-->` and a link with no words, such as an icon, are labels too. The mark is silent, and changes
   no offer. The link is named by its aria-label, and flagged if it has none. A formula or a player
-  stays in its line.
+  stays in its line, and so does an image map. A link round a picture is only sealed if it has an
+  aria-label and the picture has no description. A line with any label but the mark isn't offered as
+  a heading, and an `<h1>` that holds one isn't the title.
 - Loose HTML is read much as a browser reads it. A link lasts until its `</a>` or the next `<a>`, any
   heading's end tag ends a heading, and a table or the like that's never closed gets its end tag.
 - A list keeps its letters or Roman numerals, and a countdown, reversed or typed, is one list. A new item
-  follows its list.
+  follows its list. A countdown that ends at 1 grows and shrinks at the top, and any other keeps its start.
+  Labels come from `type`, or from `list-style-type` in a style attribute or a class, but not from the
+  blog's theme. Typed numbers are always digits. A post saved before labels were kept has to be opened
+  again to get its letters back.
 - A numbered item that starts with a heading becomes a heading that begins with its label, and its other
   words become paragraphs. **One that starts with a quotation or a sublist loses its number,** or passes
-  it to its next words.
-- Words after an item's nested list become a paragraph. Below an edit, only items that were counting on are renumbered.
+  it to its next words. A bulleted item that starts with a heading passes on its bullet too.
+- Words after an item's nested list become a paragraph. Below an edit, only items that were counting on
+  are renumbered.
 - An anchor lasts until its whole line is deleted along with a line break. One on the title, on a blank
   line or at the very end moves to the next written line, or else the last. A pasted copy doesn't repeat it.
-- A paste leaves out any line break at either end. Lines that were copied here keep their headings' ranks.
+- A paste keeps a line break at either end of plain text, where it acts as Enter does, or of lines that were
+  copied here. Those keep their headings' ranks.
+- The link dialog takes "example.com" for a site. It keeps an address as typed if the part before any "/",
+  "?" or "#" ends in .html, .htm, .php, .pdf, .jpg, .jpeg, .png or .gif, in any case. **So "notes.txt" is
+  still taken for a site,** and has to be typed as "./notes.txt".
+- A double click on a note's button acts once. Typing in the title and in the body are separate steps.
 - One post is kept, in this browser, and every tab shows it. Undo doesn't outlast a reload.
 
 ## The code
