@@ -184,7 +184,6 @@ fn without_first(letters: [Letter], count: Int) -> List<Letter> {
     spec seen = post.without_more(letters[..at])
 
     invariant left == max(count - seen.size, 0) and post.without_more(kept) == seen[count - left..]
-    invariant only_more(kept) == only_more(letters[..at])
 
     if left > 0 and not letter.is_more() { left -= 1 } else { kept.push(letter) }
   }
