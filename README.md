@@ -13,7 +13,8 @@ Stet, whose pages are experimental, and it has only been tried in Chromium.
   Each step can be undone.
 - **What a listener gets** has the whole post as it's heard, and its headings and links alone.
   **Listen** reads it in the browser's voice.
-- **Export** gives you the HTML. The question mark lists the keyboard shortcuts.
+- **Export** gives you the HTML, either **As it came**, with only your changes, or **Clean**.
+- The question mark lists the keyboard shortcuts.
 
 ```sh
 stet run --watch    # serves the page
@@ -52,6 +53,25 @@ that a "more" mark changes no offer, storing the packed post, and updating one t
 Each claim is beside its code. Input methods are tested as a function, and
 were tried with simulated input in Chromium, but not on a real phone. The voice is tested with a fake
 one. Nobody has compared the announcements with a real screen reader.
+
+## Your own HTML, with only your changes
+
+"As it came" is offered for a post that was opened from HTML. It outlasts a reload and follows Undo.
+
+- **A piece** is a paragraph, heading, caption, sealed thing on its own, or whole list or quotation. One
+  that's as it was opened comes back character for character, and so does all that's between pieces.
+- **A changed piece** is written in its old place as Clean would write it. Lines, lists and quotations
+  keep their class, lang, dir and alignment, words their lang, and links all their attributes. Quotation
+  marks aren't escaped. **It loses whatever else Clean drops.**
+- **A new piece** goes after the one above it, in the same wrapper, but outside any figure. A deleted
+  one leaves its wrappers, except a figure that's left empty.
+- **In a WordPress post,** a paragraph, heading, list or quotation that's new, or of a new kind, gets its
+  own pair of comments. One that's deleted, merged or of a new kind loses its old pair.
+- **A caption** is announced as one, is never offered a repair, and puts no line in doubt.
+- **Levels are still closed up,** so a heading whose level changes is written anew. The title's `<h1>`
+  stays where it came, and a post that came without one gets none.
+- **Where a tag left open would give a reader other words or links** than the editor shows, as much is
+  written anew as it takes.
 
 ## Where the brief was silent
 
