@@ -35,7 +35,7 @@ stet release        # writes the site to site/dist
 | A bold phrase inside a sentence is never made a heading. **But "Last summer" in bold above "I went to Mull." can't be told from a real heading,** and is offered as one. | No repair splits a line, or makes a heading of one that mixes bold and plain words, or of one that's found to be in the middle of a sentence. | Which characters make up words. |
 | A sentence is followed across a line break. | A line is always found to be mid-sentence if ordinary prose above it stops on an unlinked word or comma, or if it's one of two lines of prose and the second starts with a small letter or a stop. It never is if the line above ends a sentence, neither it nor the next starts that way, the next isn't bold, and no dangling word or lone dash is found. | Run-ons at a dash, a sign, a link, an abbreviation, a word such as "and" or another bold line, and which words those are. It all goes by punctuation and capitals, so it can be wrong. |
 | The export has the whole post. | The HTML shows each written line once, in order, and nothing else. Each has every character, picture and destination, is the kind of line that it was, and has its heading level, or its item's number, numerals and direction. Outside what's sealed, no link, heading, list or quotation is left open. The download ends with the same HTML. | Closing what's left open inside something sealed. A "more" mark on its own line, styles, anchors, how deeply lists nest, the title, and that a real HTML parser agrees. |
-| Opening or pasting HTML keeps its words and destinations. | Once the HTML is cut into tags and text, every character but the spaces is kept, and everything sealed, in order, with the destination of the link that it's in. A line can gain a label at its start, and nothing else. | Cutting it up, which includes leaving out what's hidden and sealing a link with no words, and so that **every link which could be followed is exported.** That only an item's heading gains a label, and the right one. The spaces between words, the title, plain text, and putting a paste into the post. |
+| Opening or pasting HTML keeps its words and destinations. | Once the HTML is cut into tags and text, every character but the spaces is kept, and everything sealed, in order, with the destination of the link that it's in. Only a heading gains anything, and that's a list's label, from an `<li>` that starts with a heading. | Cutting it up, which includes leaving out what's hidden and sealing a link with no words, and so that **every link which could be followed is exported.** That a label goes to its own item's heading. The spaces between words, the title, plain text, and putting a paste into the post. |
 | It keeps heading levels and item numbers too. | Only the single steps: `<h1>` to `<h6>` give ranks 1 to 6, a list counts from its start, an item has its value or the next number, and its own or its list's numerals, and a line keeps the kind that it began with. | That those steps add up over a whole post, for which tests are enough. Reading the numbers and numerals in a tag, where a reversed list starts, and spelling a label. |
 | A link only moves within its sentence. | Moving it changes no word and no other link, loses or adds no destination, and stays in the sentence that was found. | Finding where sentences end, which links are vague, and which words to propose. |
 | Every proposal gives the link a telling word that it didn't have. | Of the telling words that are found in each proposal, at least one isn't among those found in the link. | Finding the telling words, and that anything is proposed at all. |

@@ -6,7 +6,7 @@ import ./closing
 import ./context { Context, is_block_tag, is_empty_element, is_heading_tag, number_in, numerals_of }
 import ./embeds
 import ./font_size
-import ../rules/characters { is_space }
+import ../rules/characters { is_all_space, is_space }
 import ../rules/counting { Counting }
 import ../rules/post {
   Block, Embed, Kind, Letter, Post, Run, Style, embed_char, max_indent, only_more,
@@ -112,30 +112,68 @@ spec fn link_after(steps: [Step]) -> Text? {
   }
 }
 
-// Sizes only mean something beside the body's, so the first reading is just to measure that.
 pub fn from_html(source: Str) -> List<Block> {
-  // Every character and picture is kept, in order, with the destination of the <a> that it's in.
-  // Nothing is added but an item's label, at the start of the heading that the item began with.
-  claim any reader: Reader {
-    kept_in(reader.blocks) == given_by(steps_in(source))
-      and result.size == reader.blocks.size
-      and every at, block in reader.blocks {
-        result[at] == with_label(block, reader.labels.get(at))
-      }
-  }
+  claim if steps_in(source) returns steps { is_reading_of(steps, result) }
 
-  steps = steps_in(source)
-  reader = read_all(steps, read_all(steps, font_size.usual_pixels).commonest_pixels())
-  List.filled_by(reader.blocks.size, at => with_label(reader.blocks[at], reader.labels.get(at)))
+  from_steps(steps_in(source))
 }
 
-fn with_label(block: Block, label: Text?) -> Block {
-  claim result.letters.ends_with(block.letters)
-    and result == Block { ..block, letters: result.letters }
-  claim label is not none or result == block
+// Every character and picture is kept, in order, with the destination of the <a> that it's in.
+// Only a heading gains anything, and that's the label of an <li> which starts with a heading.
+spec fn is_reading_of(steps: [Step], blocks: [Block]) -> Bool {
+  any reader: Reader {
+    kept_in(reader.blocks) == given_by(steps)
+      and blocks.size == reader.blocks.size
+      and every at, block in reader.blocks {
+        blocks[at] == block
+          or reader.labels.get(at) is some(label)
+            and is_from_item(label, steps)
+            and is_labeled(block, label, blocks[at])
+      }
+  }
+}
 
-  text = label else return block
-  Block { ..block, letters: Run { text: "{text}. " }.letters() + block.letters }
+// Sizes only mean something beside the body's, so the first reading is just to measure that.
+fn from_steps(steps: [Step]) -> List<Block> {
+  claim is_reading_of(steps, result)
+
+  reader = read_all(steps, read_all(steps, font_size.usual_pixels).commonest_pixels())
+  var blocks = List<Block>()
+  for index, block in reader.blocks {
+    invariant blocks.size == index and every at in 0..index {
+      blocks[at] == reader.blocks[at]
+        or reader.labels.get(at) is some(label) and is_labeled(reader.blocks[at], label, blocks[at])
+    }
+
+    blocks.push(with_label(block, reader.labels.get(index)))
+  }
+
+  blocks
+}
+
+// What a list calls one of its items. `step` is where that item's start tag is.
+data Label { number: Int, counting: Counting, step: Int }
+
+spec fn is_from_item(label: Label, steps: [Step]) -> Bool {
+  steps.get(label.step) is some(:start(tag))
+    and tag.name == "li"
+    and starts_with_heading(steps[label.step + 1..])
+}
+
+spec fn is_labeled(heading: Block, label: Label, labeled: Block) -> Bool {
+  gained = label.counting.label(label.number).chars.remaining() + ['.', ' ']
+  heading.kind is :heading(_)
+    and labeled == Block { ..heading, letters: labeled.letters }
+    and labeled.letters == gained.map(char => Letter { char }) + heading.letters
+}
+
+fn with_label(block: Block, label: Label?) -> Block {
+  claim result == block or label is some(known) and is_labeled(block, known, result)
+
+  Label { number, counting, .. } = label else return block
+  if block.kind is not :heading(_) { return block }
+  gained = counting.label(number).char_list() + ['.', ' ']
+  Block { ..block, letters: gained.map(char => Letter { char }) + block.letters }
 }
 
 type Reader {
@@ -151,8 +189,8 @@ type Reader {
   waiting: List<Letter> = [],
   // The label of an item that starts with a heading waits for that heading, and then goes by its
   // index.
-  label: Text? = none,
-  labels: Map<Int, Text> = Map(),
+  label: Label? = none,
+  labels: Map<Int, Label> = Map(),
   letters_by_tenth_pixel: Map<Int, Int> = Map(),
 }
   claim every it in @waiting { it.is_space() and it.embed is none or it.is_more() }
@@ -162,18 +200,28 @@ spec fn Reader.kept(self) -> [Kept] {
 }
 
 spec fn Reader.has_added(self, before: Reader, added: [Kept]) -> Bool {
-  @kept() == before.kept() + added and @link == before.link
+  @kept() == before.kept() + added and @link == before.link and @has_no_new_label(before)
+}
+
+spec fn Reader.has_label(self, label: Label) -> Bool {
+  @label == label or any _, placed in @labels { placed == label }
+}
+
+spec fn Reader.has_no_new_label(self, before: Reader) -> Bool {
+  every label: Label { not @has_label(label) or before.has_label(label) }
 }
 
 fn read_all(steps: [Step], body_pixels: F64) -> Reader {
   claim kept_in(result.blocks) == given_by(steps)
+  claim every _, label in result.labels { is_from_item(label, steps) }
 
   var reader = Reader { body_pixels }
   for at, step in steps {
     invariant reader.kept() == given_by(steps[..at]) and reader.link == link_after(steps[..at])
+    invariant every label: Label { not reader.has_label(label) or is_from_item(label, steps) }
 
     match step {
-      :start(tag) => reader.open_element(tag, steps[at + 1..])
+      :start(tag) => reader.open_element(tag, at, steps[at + 1..])
       :end(name) => reader.close_element(name)
       :text(text) => reader.add_text(text)
       :embed(embed) => reader.add_embed(embed)
@@ -197,9 +245,32 @@ fn Reader.commonest_pixels(self) -> F64 {
 
 fn Reader.here(self) -> Context { @open.last() else Context {} }
 
-fn Reader.open_element(edit self, tag: Tag, rest: [Step]) {
+// The context of the next letter. An item whose heading was cut short before it is still an item.
+fn Reader.for_letter(self) -> Context {
+  here = @here()
+  if here.kind == :paragraph and @label is some(label) {
+    return Context {
+      ..here,
+      kind: :numbered(label.number, label.counting),
+      indent: here.list_depth - 1,
+    }
+  }
+
+  here
+}
+
+fn Reader.open_element(edit self, tag: Tag, step: Int, rest: [Step]) {
   claim @kept() == (old self).kept()
   claim if tag.name == "a" { @link == tag.get("href") } else { @link == old @link }
+
+  // Only an <li> brings a label, and that has the number which its list has just counted.
+  claim every label: Label {
+    if @has_label(label) and not (old self).has_label(label) {
+      tag.name == "li" and label.step == step and starts_with_heading(rest) and any list in @open {
+        list.tag is "ul" | "ol" and list.next_number == label.number + label.counting.step()
+      }
+    }
+  }
 
   // What's inside an <h3> is a heading of rank 3, and an <ol> counts from its start.
   spec is_entered = not is_empty_element(tag)
@@ -240,7 +311,7 @@ fn Reader.open_element(edit self, tag: Tag, rest: [Step]) {
   if tag.name == "li" {
     (inner.kind, inner.indent) = (@next_item(tag), inner.list_depth - 1)
     if inner.kind is :numbered(number, counting) and starts_with_heading(rest) {
-      @label = counting.label(number)
+      @label = Label { number, counting, step }
       (inner.kind, inner.indent) = (:paragraph, 0)
     }
   }
@@ -290,6 +361,7 @@ fn Reader.next_item(edit self, tag: Tag) -> Kind {
 fn Reader.close_element(edit self, name: Str) {
   claim @kept() == (old self).kept()
   claim if name == "a" { @link is none } else { @link == old @link }
+  claim @has_no_new_label(old self)
 
   if is_block_tag(name) { @cross_edge_of(name) }
   if name == "a" { @link = none }
@@ -301,7 +373,7 @@ fn Reader.close_element(edit self, name: Str) {
 fn Reader.add_text(edit self, text: Str) {
   claim @has_added(old self, given_in(text.chars.remaining(), @link))
 
-  here = @here()
+  here = if is_all_space(text) { @here() } else { @for_letter() }
 
   // A link is underlined by nature, so that isn't the author's.
   style = Style { ..here.style, is_underlined: here.style.is_underlined and @link is none }
@@ -342,7 +414,7 @@ fn Reader.add_embed(edit self, embed: Embed) {
 
   letter = Letter { char: embed_char, link: @link, embed }
   if letter.is_more() { return @waiting.push(letter) }
-  here = @here()
+  here = @for_letter()
   if embed.kind.has_own_line() { @cross_edge_of("div") }
   @add_letter(letter, here)
   if embed.kind.has_own_line() { @cross_edge_of("div") }

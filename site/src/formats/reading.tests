@@ -252,6 +252,11 @@ test "no other item's label becomes wording" {
   expect texts("<ol><li><blockquote>Go.</blockquote><h3>Mull</h3>") == ["Go.", "Mull"]
 }
 
+test "an item whose heading is ended before its words stays an item, and gains none" {
+  source = "<ol start=4><li><b><h3></b>Mull<li>Skye"
+  expect texts(source) == ["Mull", "Skye"] and labels(source) == "4 5"
+}
+
 type Opening = words | heading | heading_and_words | empty_heading
 
 test "whichever items start with headings, each has its own number, once" (
