@@ -83,6 +83,8 @@
 #post .item[data-number]::before { content: attr(data-number) "." }
 #post blockquote { padding: 0 0 0 1rem; border-left: 3px solid var(--primary-text); color: inherit }
 
+#post .caption { color: var(--muted-foreground) }
+
 #post .strong { font-weight: 700 }
 #post .em { font-style: italic }
 #post .u { text-decoration: underline }

@@ -73,6 +73,7 @@ pub fn Draft.insert(edit self, added: [Block]) {
   taken = Set.of(@blocks.flat_map(block => block.anchors))
   for edit line in lines { line.anchors.retain(anchor => not taken.has(anchor)) }
 
+  top = copy lines[0]
   is_plain = lines[0].kind == :paragraph and lines[0].indent == 0
   keeps_own_kind = host.letters.is_empty() or at.offset == 0 and lines.size > 1
   starts_with_break = added.size > 1 and added[0].letters.is_empty()
@@ -86,6 +87,8 @@ pub fn Draft.insert(edit self, added: [Block]) {
   last = lines.size - 1
   host_starts_in = if at.offset == 0 and not host.letters.is_empty() { last } else { 0 }
   lines[host_starts_in].anchors.extend(host.anchors)
+  lines[0].stand_in_for(top)
+  share_place(edit lines, host, if goes_above_host { last } else { host_starts_in }, at.offset)
   cursor = caret(at.block + last, lines[last].letters.size)
   lines[last].letters.extend(host.letters[at.offset..])
   @blocks.replace_range(at.block, at.block + 1, lines)
@@ -97,6 +100,17 @@ pub fn Draft.insert(edit self, added: [Block]) {
   } else {
     below = at.block + last + if ends_with_break { 0 } else { 1 }
     @renumber_from(below, jumps, pasted: Span { from: at.block, to: below })
+  }
+}
+
+// Of the lines that a paste leaves, the one at `first` takes the host's place in the post. All that
+// lands inside a caption is part of it.
+fn share_place(edit lines: List<Block>, host: Block, first: Int, offset: Int) {
+  if host.letters.is_empty() and not host.is_caption { return }
+  lines[first].stand_in_for(host)
+  if offset == host.letters.size { return }
+  for edit line in lines[first + 1..] {
+    if host.is_caption { line.stand_in_for(host) }
   }
 }
 
@@ -216,6 +230,7 @@ fn Draft.split_at_cursor(edit self, is_line_break: Bool, jumps: Jumps) {
     follows_break: is_line_break,
   }
 
+  if is_line_break or not below.letters.is_empty() { below.stand_in_for(block) }
   if at.offset == 0 { (above.anchors, below.anchors) = ([], block.anchors) }
   if block.kind is :heading(_) {
     if above.letters.is_empty() { above.kind = :paragraph }

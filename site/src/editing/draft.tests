@@ -256,3 +256,17 @@ test "a heading stays one when a copied break is pasted in front of it" {
   expect after(["<h2>|a"], it => it.insert([block_of(:paragraph), Block {}]))
     == "<p>rye</p><h2>a</h2>"
 }
+
+// The lines that are in a caption after a change.
+fn captions_after(caption: Str, change: fn(edit Draft)) -> List<Text> {
+  var changed = helpers.draft_from(reading.from_html("<figcaption>{caption}</figcaption>"))
+  change(edit changed)
+  changed.blocks.filter(it => it.is_caption).map(it => it.text())
+}
+
+test "a caption is edited in place, and Enter at its end leaves it" {
+  expect captions_after("|a|", it => typing(edit it, "b\nc")) == ["b"]
+  expect captions_after("a|b", it => typing(edit it, "\nc")) == ["a", "cb"]
+  expect captions_after("a|b", it => it.insert(reading.from_text("x\ny\nz"))) == ["ax", "y", "zb"]
+  expect captions_after("a|", it => it.insert(reading.from_text("x\ny"))) == ["ax"]
+}

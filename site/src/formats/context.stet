@@ -18,6 +18,7 @@ pub data Context {
   pixels: F64 = font_size.usual_pixels,
   times_body: F64 = 1.0,
   keeps_spaces: Bool = false,
+  is_caption: Bool = false,
 }
 
 // The context inside `tag`. A list's numbers and its items' kinds are left to the caller, which
@@ -80,6 +81,7 @@ fn Context.follow_name(edit self, tag: Tag) {
     "h1" | "h2" | "h3" | "h4" | "h5" | "h6" => @kind = :heading(Int(tag.name[1] - '0'))
     "blockquote" => @kind = :quote
     "ul" | "ol" => @list_depth += 1
+    "figcaption" => @is_caption = true
     else => {}
   }
 

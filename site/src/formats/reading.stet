@@ -403,6 +403,7 @@ fn Reader.add_letter(edit self, letter: Letter, here: Context) {
 
   if @line.letters.is_empty() {
     (@line.kind, @line.indent) = (here.kind, here.indent.clamp(0, max_indent))
+    @line.is_caption = here.is_caption
   }
 
   @line.letters.append(@waiting.take())

@@ -23,11 +23,13 @@ pub data SavedBlock {
   follows_break: Bool = false,
   is_left_alone: Bool = false,
   anchors: List<Text> = [],
+  is_caption: Bool = false,
 }
 
 pub fn SavedPost.of(post: Post) -> SavedPost {
   blocks = post.blocks.map(block => {
-    Block { kind: whole, letters, indent, follows_break, is_left_alone, anchors } = block
+    Block { kind: whole, letters, indent, follows_break, is_left_alone, anchors, is_caption } =
+      block
     (kind, counting) = taken_apart(whole)
     SavedBlock {
       kind,
@@ -37,6 +39,7 @@ pub fn SavedPost.of(post: Post) -> SavedPost {
       follows_break,
       is_left_alone,
       anchors,
+      is_caption,
     }
   })
 
@@ -45,7 +48,8 @@ pub fn SavedPost.of(post: Post) -> SavedPost {
 
 pub fn SavedPost.post(self) -> Post {
   blocks = @blocks.map(saved => {
-    SavedBlock { kind, counting, runs, indent, follows_break, is_left_alone, anchors } = saved
+    SavedBlock { kind, counting, runs, indent, follows_break, is_left_alone, anchors, is_caption } =
+      saved
     letters = runs.flat_map(run => run.letters())
     Block {
       kind: put_together(kind, counting),
@@ -54,6 +58,7 @@ pub fn SavedPost.post(self) -> Post {
       follows_break,
       is_left_alone,
       anchors,
+      is_caption,
     }
   })
 

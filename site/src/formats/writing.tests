@@ -396,3 +396,6 @@ test "what was closed already is left as it came" {
     expect rewritten(source) == "<div>{source}</div>"
   }
 }
+
+expect rewritten("<figure><img src=a.png><figcaption>Mull</figcaption></figure>")
+  == `<p><img src=a.png></p>` + "\n" + `<p><span style="font-size: 80%">Mull</span></p>`

@@ -33,6 +33,7 @@ pub fn element_for(line: Line) -> HTMLElement {
   }
 
   if block.follows_break { element.class_list.add("joined") }
+  if block.is_caption { element.class_list.add("caption") }
   if line.is_offered { element.class_list.add("offered") }
 
   var at = 0

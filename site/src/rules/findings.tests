@@ -138,3 +138,20 @@ test "wherever more marks are, the same is offered and heard, and each is export
   expect offered_and_heard(blocks) == offered_and_heard(reading.from_html(source))
   expect writing.to_html(repair_all(blocks)).count(more) == places.size
 }
+
+fn under_picture(caption: Str, rest: Str) -> List<Block> {
+  reading.from_html("<figure><img alt=Bay><figcaption>{caption}</figcaption></figure>{rest}")
+}
+
+test "a caption is offered no repair, and puts the line below it in no doubt" (line: Line) {
+  caption =
+    each(line.source, "The bay, and", "Seen from:", "<b>The long bay, as we saw it at dusk.</b>")
+  blocks = under_picture(caption, "<p><b>Where to eat</b><p>We ate.")
+  expect offers_in(blocks).map(it => blocks[it.first].text()) == ["Where to eat"]
+}
+
+test "a caption is no item of a typed list, and its links are checked" {
+  expect summary(under_picture("- a<br>- b", "<p>- c")).is_empty()
+  expect summary(under_picture("The ferry times are <a href=/f>here</a>.", ""))
+    == ["here → ferry times"]
+}

@@ -36,7 +36,10 @@ pub fn habits_of(blocks: [Block]) -> Habits {
 pub fn look_of(blocks: [Block], counts: fn(Int) -> Bool) -> Habits {
   var prose = List<Int>()
   for index, block in blocks {
-    if counts(index) and block.kind == :paragraph and sentences.is_finished(block) {
+    if counts(index)
+        and block.kind == :paragraph
+        and not block.is_caption
+        and sentences.is_finished(block) {
       prose.push(index)
     }
   }
@@ -119,7 +122,9 @@ fn is_only_emphatic(blocks: [Block], index: Int, cues: [Cue]) -> Bool {
   if cues.has(:large) or cues.has(:repeated) { return false }
   if typed_marker(blocks[index].letters) is not none { return false }
   sentences.closing_mark(blocks[index]) is some('.' | '!' | '。' | '！')
-    or written_before(blocks, index) is some(above) and blocks[above].last_char() == ':'
+    or written_before(blocks, index) is some(above)
+      and blocks[above].last_char() == ':'
+      and not blocks[above].is_caption
 }
 
 // Ranks 1 to 3 are about the sizes of a browser's h1 to h3, so that a repaired heading takes its

@@ -110,7 +110,7 @@ fn as_item(block: Block, index: Int) -> Line? {
   }
 
   marker = try typed_marker(block.letters)
-  if block.kind != :paragraph or not marker.kind.is_item() { return none }
+  if block.kind != :paragraph or block.is_caption or not marker.kind.is_item() { return none }
 
   // One stray space isn't an indent.
   spaces = block.letters[..marker.spaces_before].sum(it => if it.char == '\t' {

@@ -77,6 +77,8 @@ pub data Block {
   is_left_alone: Bool = false,
   // The names by which a link such as "#method" leads here.
   anchors: List<Text> = [],
+  // It's in a figure's caption, whatever kind of line it is.
+  is_caption: Bool = false,
 }
 
 pub data Post { title: Text = "", blocks: List<Block> = [Block {}] }
@@ -116,6 +118,8 @@ pub fn Block.is_blank(self) -> Bool {
 }
 
 pub fn Block.without_more(self) -> Block { Block { ..self, letters: without_more(@letters) } }
+
+pub fn Block.stand_in_for(edit self, other: Block) { @is_caption = other.is_caption }
 
 pub fn Block.word_count(self) -> Int { count_words(@letters) }
 

@@ -53,16 +53,19 @@ fn habits_outside_lists(blocks: [Block]) -> Habits {
 
 fn intent_at(blocks: [Block], index: Int, item: TypedItem?, habits: Habits) -> Intent? {
   if blocks[index].kind != :paragraph or blocks[index].is_left_alone { return none }
+  if blocks[index].is_caption { return none }
   if item is some(known) { return :item(known) }
   if headings.fake_heading(blocks, index, habits) is some(fake) { return :heading(fake) }
   if quotations.is_fake_quotation(blocks, index) { :quotation } else { none }
 }
 
-// Only a written paragraph is offered a repair, and only one with a typed marker can be an item.
+// Only a written paragraph is offered a repair, and never a caption. Only one with a typed marker
+// can be an item.
 spec fn can_become(block: Block, intent: Intent) -> Bool {
   block.kind == :paragraph
     and not block.is_blank()
     and not block.is_left_alone
+    and not block.is_caption
     and if intent is :item(_) { lists.has_item_marker(block) }
 }
 
@@ -117,6 +120,10 @@ pub fn repair(blocks: [Block], first: Int, last: Int) -> List<Block> {
   claim every i in 0..blocks.size { says_the_same(blocks[i], result[i]) }
   claim every i in 0..blocks.size {
     if i < first or i > last or blocks[i].is_left_alone { identical(result[i], blocks[i]) }
+  }
+
+  claim every i in 0..blocks.size {
+    if blocks[i].is_caption { identical(result[i], blocks[i]) }
   }
 
   // Each repair that's on offer is made, and no other.

@@ -27,7 +27,7 @@ const most_wrapped_lines = 8
 pub spec fn is_plainly_mid_sentence(blocks: [Block], index: Int) -> Bool {
   any other in 0..blocks.size {
     if are_neighbors(blocks, other, index) {
-      stops_short(blocks[other]) or runs_on(blocks[other], blocks[index])
+      leads_into(blocks[other], blocks[index])
     } else {
       are_neighbors(blocks, index, other) and runs_on(blocks[index], blocks[other])
     }
@@ -37,7 +37,7 @@ pub spec fn is_plainly_mid_sentence(blocks: [Block], index: Int) -> Bool {
 spec fn plainly_begins(blocks: [Block], index: Int) -> Bool {
   blocks.get(index)?.is_blank() == false and every other in 0..blocks.size {
     if are_neighbors(blocks, other, index) {
-      comes_to_an_end(blocks[other]) and not starts_late(blocks[index])
+      blocks[other].is_caption or comes_to_an_end(blocks[other]) and not starts_late(blocks[index])
     }
   }
 }
@@ -49,6 +49,11 @@ spec fn plainly_ends(blocks: [Block], index: Int) -> Bool {
         and not blocks[other].is_all(style => style.is_bold)
     }
   }
+}
+
+// A caption stands by itself, however it ends.
+spec fn leads_into(above: Block, below: Block) -> Bool {
+  not above.is_caption and (stops_short(above) or runs_on(above, below))
 }
 
 spec fn runs_on(above: Block, below: Block) -> Bool {
@@ -121,16 +126,14 @@ pub fn is_mid_sentence(blocks: [Block], index: Int) -> Bool {
 // A bold phrase can be wrapped too, so these look on through the lines that are dressed alike.
 fn is_begun_above(blocks: [Block], index: Int, lines_left: Int) -> Bool {
   claim every other in 0..blocks.size {
-    if are_neighbors(blocks, other, index)
-        and (stops_short(blocks[other]) or runs_on(blocks[other], blocks[index])) {
-      result
-    }
+    if are_neighbors(blocks, other, index) and leads_into(blocks[other], blocks[index]) { result }
   }
 
   claim if plainly_begins(blocks, index) { not result }
 
   at = written_before(blocks, index) else return false
   (above, line) = (blocks[at], blocks[index])
+  if above.is_caption { return false }
   if carries_on(above, line) { return true }
   if not is_unfinished(above) { return false }
   if not stands_apart(above, line) { return true }

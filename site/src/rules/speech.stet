@@ -28,6 +28,11 @@ pub fn frames_of(blocks: [Block]) -> List<Frame> {
     }
   }
 
+  for at, block in blocks {
+    goes_on = block.follows_break and blocks.get(at - 1)?.is_caption == true
+    if block.is_caption and not goes_on { frames[at].before.insert(0, "caption") }
+  }
+
   frames
 }
 

@@ -1,3 +1,4 @@
+import ../formats/reading
 import ../helpers { Line, blocks_of, drawn_blocks }
 import ./repairs
 
@@ -48,4 +49,9 @@ test "a long sentence is cut to whole words round the cursor" {
 test "wherever the cursor is, something is heard" (line: Line) {
   block = drawn_blocks([line])[0]
   for at in 0..=block.letters.size { expect not announce_near(block, Frame {}, at).is_empty() }
+}
+
+test "a caption is announced once" {
+  expect heard(reading.from_html("<figure><img alt=Bay><figcaption>Mull<br>1990</figure>Rain."))
+    == ["graphic, Bay", "caption, Mull", "1990", "Rain."]
 }
