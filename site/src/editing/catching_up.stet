@@ -1,6 +1,6 @@
 // An input method or a phone's keyboard changes the text without asking. This works out what it
 // did from the lines that it left, and does the same to the draft.
-import ../rules/post { Block, Run }
+import ../rules/post { Block }
 import ./draft { Draft }
 import ./selection { Point, Selection }
 
@@ -21,9 +21,7 @@ pub fn catch_up(edit draft: Draft, shown_lines: [Text]) {
   pen = draft.pen()
   added = Text.from_chars(shown[same_before..shown.size - same_after])
   draft.delete_selection()
-  draft.insert(added.split_text("\n").map(text => {
-    Block { letters: Run { text, style: pen.style, link: pen.link }.letters() }
-  }))
+  draft.insert(added.split_text("\n").map(text => Block { letters: pen.write(text) }))
 }
 
 // A position counts through the whole post, with one place for the end of each line.

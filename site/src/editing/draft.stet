@@ -1,11 +1,20 @@
 // A post with a cursor in it, and what typing does to the two.
-import ../rules/post { Block, Kind, Letter, Post, Run, Span, Style }
+import ../rules/post { Attribute, Block, Kind, Letter, Post, Run, Span, Style }
 import ../rules/structure { kind_after }
 import ./countdowns { Countdown }
 import ./selection { Point, Selection, caret }
 
 // What the next letter that's typed will be given.
-pub data Pen { style: Style = Style {}, link: Text? = none }
+pub data Pen {
+  style: Style = Style {},
+  link: Text? = none,
+  link_attributes: List<Attribute> = [],
+  lang: Text? = none,
+}
+
+pub fn Pen.write(self, text: Str) -> List<Letter> {
+  Run { text, style: @style, link: @link, lang: @lang, link_attributes: @link_attributes }.letters()
+}
 
 pub data Draft {
   title: Text = "",
@@ -42,20 +51,45 @@ pub fn Draft.selected(self) -> List<Block> {
   })
 }
 
-// Typing inside or over a link continues it, and typing just after one doesn't.
+// Typing inside or over a link continues it, and typing just after one doesn't. So it is with a
+// phrase in another language, unless that's the whole line.
 pub fn Draft.pen(self) -> Pen {
   if @held_pen is some(held) { return held }
   (start, end) = (@selection.start(), @selection.end())
   next: read Letter? = @blocks[start.block].letters.get(start.offset)
   previous: read Letter? = @blocks[end.block].letters.get(end.offset - 1)
   model = (if start == end and previous is not none { previous } else { next }) else return Pen {}
-  Pen { style: model.style, link: if previous?.link == next?.link { model.link } else { none } }
+  linked = if previous?.link == next?.link { model } else { model.unlinked() }
+  keeps_lang = start != end
+    or previous?.lang == next?.lang
+    or @blocks[start.block].letters.all(it => it.lang == model.lang)
+  Pen {
+    style: model.style,
+    link: linked.link,
+    link_attributes: linked.link_attributes,
+    lang: if keeps_lang { model.lang } else { none },
+  }
 }
 
 pub fn Draft.type_text(edit self, text: Str) {
   pen = @pen()
-  @insert([Block { letters: Run { text, style: pen.style, link: pen.link }.letters() }])
+  var letters = pen.write(text)
+  if pen.lang is none and @word_before_cursor() is some(word) {
+    // A word is all in one language.
+    for edit letter in letters {
+      if not letter.is_in_word() { break }
+      letter.lang = word.lang
+    }
+  }
+
+  @insert([Block { letters }])
   @held_pen = pen
+}
+
+fn Draft.word_before_cursor(self) -> Letter? {
+  start = @selection.start()
+  previous = try @blocks[start.block].letters.get(start.offset - 1)
+  if previous.is_in_word() { previous } else { none }
 }
 
 // Puts blocks in place of the selection. The first and the last join the words on either side, so

@@ -1,6 +1,6 @@
 import ../formats/reading
 import ../rules/counting { Counting }
-import ../rules/post { Kind, plainly_numbered }
+import ../rules/post { Kind, text_of, plainly_numbered }
 import ./formatting
 import ./helpers { after }
 
@@ -269,4 +269,34 @@ test "a caption is edited in place, and Enter at its end leaves it" {
   expect captions_after("a|b", it => typing(edit it, "\nc")) == ["a", "cb"]
   expect captions_after("a|b", it => it.insert(reading.from_text("x\ny\nz"))) == ["ax", "y", "zb"]
   expect captions_after("a|", it => it.insert(reading.from_text("x\ny"))) == ["ax"]
+}
+
+// The letters that something is true of, after a change to a line.
+fn letters_after(line: Str, change: fn(edit Draft), has: fn(Letter) -> Bool) -> Text {
+  var changed = helpers.draft_of([line])
+  change(edit changed)
+  text_of(changed.blocks[0].letters.filter(has))
+}
+
+fn french_after(line: Str, keys: Str) -> Text {
+  letters_after(line, it => typing(edit it, keys), it => it.lang == "fr")
+}
+
+test "typing carries on a language inside its phrase or line, and to the end of its word" {
+  expect french_after("Say <i lang=fr>au |revoir</i>.", "re ") == "au re revoir"
+  expect french_after("Say <i lang=fr>|merci|</i>.", "au revoir") == "au revoir"
+  expect french_after("Say <i lang=fr>merc|</i>", "i to her") == "merci"
+  expect french_after("<i lang=fr>Merci.|</i>", " Au revoir.") == "Merci. Au revoir."
+}
+
+fn sponsored_after(line: Str, change: fn(edit Draft)) -> Text {
+  letters_after(line, change, it => it.link_attributes == [Attribute { name: "rel", value: "ad" }])
+}
+
+test "a link keeps its attributes when it's reworded, readdressed or made longer" {
+  link = "<a href=/f rel=ad>here</a>"
+  expect sponsored_after("|{link}|.", it => typing(edit it, "the ferry")) == "the ferry"
+  expect sponsored_after("{link}|", it => typing(edit it, "x")) == "here"
+  expect sponsored_after("a |go {link}|.", it => formatting.set_link(edit it, "/g")) == "go here"
+  expect sponsored_after("|{link}|.", it => formatting.set_link(edit it, none)) == ""
 }

@@ -80,8 +80,11 @@ pub fn words_to_link(draft: Draft) -> Selection? {
 
 // A sealed link has its own destination, and HTML can't put one link inside another.
 pub fn set_link(edit draft: Draft, destination: Text?) {
+  // A link keeps its attributes when it's given another address, or more words.
+  linked = draft.selected().flat_map(it => it.letters).filter(it => it.link is not none)
   change_letters(edit draft, letter => if letter.embed?.kind != :bare_link {
-    letter.link = destination
+    if letter.link is none and linked.first() is some(first) { letter = letter.linked_like(first) }
+    if destination is none { letter = letter.unlinked() } else { letter.link = destination }
   })
 }
 

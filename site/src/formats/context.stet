@@ -3,7 +3,7 @@ import html { Tag }
 import html/appearance { StyleSheet }
 import ./font_size
 import ../rules/counting { Numerals }
-import ../rules/post { Kind, Style }
+import ../rules/post { Attribute, Kind, Style }
 
 pub data Context {
   tag: Text = "",
@@ -19,6 +19,7 @@ pub data Context {
   times_body: F64 = 1.0,
   keeps_spaces: Bool = false,
   is_caption: Bool = false,
+  lang: Text? = none,
 }
 
 // The context inside `tag`. A list's numbers and its items' kinds are left to the caller, which
@@ -31,6 +32,7 @@ pub fn Context.inside(self, tag: Tag, sheet: StyleSheet, body_pixels: F64) -> Co
   claim is_heading_tag(tag.name) or tag.name == "blockquote" or result.kind == @kind
 
   var inner = Context { ..self, tag: tag.name }
+  if tag.get("lang") is some(lang) { inner.lang = lang }
   inner.follow_name(tag)
   inner.follow_css(css_of(tag, sheet))
   inner.follow_size(tag, body_pixels)
@@ -57,6 +59,11 @@ pub fn is_heading_tag(name: Str) -> Bool { name is "h1" | "h2" | "h3" | "h4" | "
 
 pub fn is_empty_element(tag: Tag) -> Bool {
   html.is_void(tag.name) or tag.is_self_closing and (tag.foreign or tag.name is "svg" | "math")
+}
+
+pub fn link_attributes_of(tag: Tag) -> List<Attribute> {
+  if tag.get("href") is none { return [] }
+  tag.attributes.filter(it => it.0 != "href").map(((name, value)) => Attribute { name, value })
 }
 
 pub fn is_unseen(tag: Tag, sheet: StyleSheet) -> Bool {

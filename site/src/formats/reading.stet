@@ -9,7 +9,7 @@ import ./font_size
 import ../rules/characters { is_all_space, is_space }
 import ../rules/counting { Counting }
 import ../rules/post {
-  Block, Embed, Kind, Letter, Post, Run, Style, embed_char, max_indent, only_more,
+  Attribute, Block, Embed, Kind, Letter, Post, Run, Style, embed_char, max_indent, only_more,
 }
 import ./steps { Step, count_items, starts_with_heading, steps_in }
 
@@ -55,6 +55,19 @@ fn is_html(source: Str) -> Bool {
   })
 }
 
+// A browser copies a link with the whole look of its page, and no handler from there should get to
+// the author's blog.
+pub fn from_pasted(source: Str) -> List<Block> {
+  var blocks = from_html(source)
+  for edit block in blocks {
+    for edit letter in block.letters {
+      letter.link_attributes.retain(it => it.name != "style" and not it.name.starts_with("on"))
+    }
+  }
+
+  blocks
+}
+
 pub fn from_text(text: Str) -> List<Block> {
   lines = text.lines().map(line => Block { letters: Run { text: line }.letters() })
   lines.filter(block => not block.is_blank())
@@ -82,7 +95,7 @@ proof fn blank_keeps_marks(letters: [Letter]) {
 
   spec marks = letters.filter(it => it.is_more())
   claim kept_of(marks) == kept_of(letters)
-  claim kept_of(marks.map(it => Letter { ..it, link: none })) == kept_of(letters)
+  claim kept_of(marks.map(it => it.unlinked())) == kept_of(letters)
 
   if letters.size > 0 { blank_keeps_marks(letters[..letters.size - 1]) }
 }
@@ -182,6 +195,7 @@ type Reader {
   open: List<Context> = [],
   // As in a browser, a link outlasts the elements that it began in.
   link: Text? = none,
+  link_attributes: List<Attribute> = [],
   blocks: List<Block> = [],
   line: Block = Block {},
   // A space waits here for the next letter, so that none is left at the end of a line. So does a
@@ -285,7 +299,11 @@ fn Reader.open_element(edit self, tag: Tag, step: Int, rest: [Step]) {
       and list.next_number == (number_in(tag, "start") else 1)
   }
 
-  if tag.name == "a" { @link = tag.get("href") }
+  if tag.name == "a" {
+    @link = tag.get("href")
+    @link_attributes = context.link_attributes_of(tag)
+  }
+
   if tag.name == "br" { return @break_line() }
   if is_empty_element(tag) { return }
   if is_block_tag(tag.name) {
@@ -364,7 +382,7 @@ fn Reader.close_element(edit self, name: Str) {
   claim @has_no_new_label(old self)
 
   if is_block_tag(name) { @cross_edge_of(name) }
-  if name == "a" { @link = none }
+  if name == "a" { (@link, @link_attributes) = (none, []) }
   opened =
     @open.find_last_where(it => it.tag == name or is_heading_tag(name) and is_heading_tag(it.tag))
   if opened is some(at) { @open.truncate(at) }
@@ -381,7 +399,7 @@ fn Reader.add_text(edit self, text: Str) {
   for at, char in chars {
     invariant @has_added(old self, given_in(chars[..at], @link))
 
-    letter = Letter { char, style, link: @link }
+    letter = Letter { ..@letter(char, here), style }
     if here.keeps_spaces and char is '\n' | '\r' {
       @break_line()
     } else if here.keeps_spaces or char is not ' ' | '\t' | '\n' | '\r' {
@@ -395,6 +413,10 @@ fn Reader.add_text(edit self, text: Str) {
     tenths = (here.pixels * 10.0).to_int_clamped(0, 10_000)
     @letters_by_tenth_pixel.get_or_insert(tenths, 0) += text.trim().size
   }
+}
+
+fn Reader.letter(self, char: Char, here: Context) -> Letter {
+  Letter { char, link: @link, lang: here.lang, link_attributes: @link_attributes }
 }
 
 fn Reader.add_letter(edit self, letter: Letter, here: Context) {
@@ -413,9 +435,9 @@ fn Reader.add_letter(edit self, letter: Letter, here: Context) {
 fn Reader.add_embed(edit self, embed: Embed) {
   claim @has_added(old self, [kept_as(embed_char, @link, embed)])
 
-  letter = Letter { char: embed_char, link: @link, embed }
-  if letter.is_more() { return @waiting.push(letter) }
   here = @for_letter()
+  letter = Letter { ..@letter(embed_char, here), embed }
+  if letter.is_more() { return @waiting.push(letter) }
   if embed.kind.has_own_line() { @cross_edge_of("div") }
   @add_letter(letter, here)
   if embed.kind.has_own_line() { @cross_edge_of("div") }
@@ -444,9 +466,7 @@ fn Reader.add_space(edit self) {
   claim @has_added(old self, [])
 
   proof blank_keeps_marks(@waiting)
-  if not @line.letters.is_empty() {
-    @waiting = only_more(@waiting) + [Letter { char: ' ', link: @link }]
-  }
+  if not @line.letters.is_empty() { @waiting = only_more(@waiting) + [@letter(' ', @here())] }
 }
 
 fn Reader.end_line(edit self) {
@@ -474,7 +494,7 @@ fn marks_alone(line: Block) -> List<Letter> {
   claim kept_of(result) == kept_of(line.letters)
 
   proof blank_keeps_marks(line.letters)
-  only_more(line.letters).map(it => Letter { ..it, link: none })
+  only_more(line.letters).map(it => it.unlinked())
 }
 
 fn Reader.add_block(edit self, take block: Block) {

@@ -277,3 +277,12 @@ test "whichever items start with headings, each has its own number, once" (
     .map(it => if it.kind is :numbered(n, _) { "{n}. {it.text()}" } else { it.text() })
   expect shown.filter(it => it != "y") == List.filled_by(items.size, at => "{Int(start) + at}. x")
 }
+
+test "words have their language, and a link its attributes" {
+  source = "<div lang=en>a<a href=/f rel=ad style=x onclick=y><i lang=fr>b</i></a><a name=c>c"
+  carried = from_html(source)[0].letters
+    .map(it => (it.lang else "", it.link_attributes.map(a => a.name).join(" ")))
+  expect carried == [("en", ""), ("fr", "rel style onclick"), ("en", "")]
+  expect from_pasted(source)[0].letters[1].link_attributes
+    == [Attribute { name: "rel", value: "ad" }]
+}

@@ -276,7 +276,7 @@ fn write_stretch(edit out: Markup, letters: [Letter]) {
   link = letters[0].link
   if link is some(destination) { out.open_with("a", "href", destination) }
   spec inside = out.page()
-  runs = runs_of(letters)
+  runs = runs_of(letters.map(it => Letter { ..it, lang: none, link_attributes: [] }))
   for at, run in runs {
     invariant out.page() == inside.showing(signs_in(runs[..at].flat_map(it => it.spelled_out())))
 

@@ -399,3 +399,7 @@ test "what was closed already is left as it came" {
 
 expect rewritten("<figure><img src=a.png><figcaption>Mull</figcaption></figure>")
   == `<p><img src=a.png></p>` + "\n" + `<p><span style="font-size: 80%">Mull</span></p>`
+
+expect rewritten(
+  "<b>a<i lang=fr style=font-style:normal>b</i></b><a href=/x rel=me>c</a><a href=/x>d</a>"
+) == `<p><strong>ab</strong><a href="/x">cd</a></p>`

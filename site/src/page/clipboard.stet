@@ -8,8 +8,8 @@ import ../rules/links { wording }
 import ../rules/post { Block, Post }
 import ./workspace
 
-// HTML has no ranks, and drops the spaces at a line's ends, so lines are also copied as they're
-// saved.
+// Clean HTML has no ranks, languages or links' attributes, and drops the spaces at a line's ends,
+// so lines are also copied as they're saved.
 const own_format = "application/x-heard-aloud"
 
 fn plain_text(blocks: [Block]) -> Text { blocks.map(block => wording(block.letters)).join("\n") }
@@ -21,9 +21,10 @@ pub fn copy_selection(event: ClipboardEvent) {
   blocks = workspace.draft.selected()
   board.set_data("text/plain", plain_text(blocks))
   board.set_data("text/html", writing.to_fragment(blocks))
-  if blocks.size > 1 {
-    board.set_data(own_format, json.encode(SavedPost.of(Post { blocks })))
-  }
+
+  // Words from one line don't take its kind along.
+  lines: List<Block> = if blocks is [only] { [Block { letters: only.letters }] } else { blocks }
+  board.set_data(own_format, json.encode(SavedPost.of(Post { blocks: lines })))
 }
 
 // The lines that this page put on the clipboard, if it did.

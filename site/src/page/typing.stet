@@ -106,7 +106,7 @@ fn delete(edit draft: Draft, target: places.Selection, is_backward: Bool) {
 }
 
 fn paste(board: DataTransfer) {
-  blocks = clipboard.own_lines(board) else reading.from_html(board.get_data("text/html"))
+  blocks = clipboard.own_lines(board) else reading.from_pasted(board.get_data("text/html"))
   if blocks.is_empty() { return paste_text(board.get_data("text/plain")) }
   workspace.change(it => it.insert(blocks))
 }

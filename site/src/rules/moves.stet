@@ -17,11 +17,11 @@ pub fn can_move(letters: [Letter], from: Span, to: Span) -> Bool {
 pub fn move(letters: [Letter], from: Span, to: Span) -> List<Letter> {
   // Not a word changes, or the way that it looks.
   claim result.size == letters.size
-  claim every i in 0..letters.size { result[i] == Letter { ..letters[i], link: result[i].link } }
+  claim every i in 0..letters.size { result[i] == letters[i].linked_like(result[i]) }
 
   // Other links stay as they were, and no destination is lost or made up.
   claim every i in 0..letters.size {
-    if letters[i].link is not none and not from.has(i) { result[i].link == letters[i].link }
+    if letters[i].link is not none and not from.has(i) { result[i] == letters[i] }
   }
 
   claim every it in letters {
@@ -39,8 +39,12 @@ pub fn move(letters: [Letter], from: Span, to: Span) -> List<Letter> {
     }
   }
 
+  // The link takes all its attributes along.
   claim if can_move(letters, from, to) {
-    every i in to.from..to.to { result[i].link == letters[from.from].link }
+    every i in to.from..to.to {
+      result[i].link == letters[from.from].link
+        and result[i].link_attributes == letters[from.from].link_attributes
+    }
   }
 
   // The vague words stop being a link.
@@ -50,10 +54,7 @@ pub fn move(letters: [Letter], from: Span, to: Span) -> List<Letter> {
 
   if not can_move(letters, from, to) { return letters }
   List.filled_by(letters.size, i => {
-    if to.has(i) {
-      return Letter { ..letters[i], link: letters[from.from].link }
-    }
-
-    if from.has(i) { Letter { ..letters[i], link: none } } else { letters[i] }
+    if to.has(i) { return letters[i].linked_like(letters[from.from]) }
+    if from.has(i) { letters[i].unlinked() } else { letters[i] }
   })
 }

@@ -53,7 +53,18 @@ pub data Embed {
   last_heading: EmbeddedLevel? = none,
 }
 
-pub data Letter { char: Char, style: Style = Style {}, link: Text? = none, embed: Embed? = none }
+pub data Attribute { name: Text, value: Text }
+
+// The language, and a link's attributes besides its href, are only carried for the export. Nothing
+// is judged by them.
+pub data Letter {
+  char: Char,
+  style: Style = Style {},
+  link: Text? = none,
+  embed: Embed? = none,
+  lang: Text? = none,
+  link_attributes: List<Attribute> = [],
+}
 
 // A heading has a rank and not a level. The rank says how prominent it is, with 1 the most, and
 // outline.stet works out the levels from that.
@@ -87,7 +98,14 @@ pub data Post { title: Text = "", blocks: List<Block> = [Block {}] }
 pub data Span { from: Int, to: Int }
 
 // Neighboring letters that look the same and lead to the same place. An embed is a run by itself.
-pub data Run { text: Text, style: Style = Style {}, link: Text? = none, embed: Embed? = none }
+pub data Run {
+  text: Text,
+  style: Style = Style {},
+  link: Text? = none,
+  embed: Embed? = none,
+  lang: Text? = none,
+  link_attributes: List<Attribute> = [],
+}
 
 pub fn Span.has(self, at: Int) -> Bool { @from <= at < @to }
 
@@ -97,6 +115,12 @@ pub fn Letter.is_space(self) -> Bool { characters.is_space(@char) }
 
 // The <!--more--> at which a blog's front page cuts the post short. No reader sees or hears it.
 pub fn Letter.is_more(self) -> Bool { @embed?.kind == :more }
+
+pub fn Letter.linked_like(self, other: Letter) -> Letter {
+  Letter { ..self, link: other.link, link_attributes: other.link_attributes }
+}
+
+pub fn Letter.unlinked(self) -> Letter { Letter { ..self, link: none, link_attributes: [] } }
 
 pub fn Letter.is_in_word(self) -> Bool { characters.is_in_word(@char) }
 
@@ -152,14 +176,23 @@ pub fn count_words(letters: [Letter]) -> Int {
   letters.split_where(it => it.is_space()).count(word => word.any(it => it.is_in_word()))
 }
 
-pub spec fn Run.spelled_out(self) -> [Letter] {
-  @text.chars.remaining().map(char => Letter { char, style: @style, link: @link, embed: @embed })
+pub fn Run.letter(self, char: Char) -> Letter {
+  Letter {
+    char,
+    style: @style,
+    link: @link,
+    embed: @embed,
+    lang: @lang,
+    link_attributes: @link_attributes,
+  }
 }
+
+pub spec fn Run.spelled_out(self) -> [Letter] { @text.chars.remaining().map(char => @letter(char)) }
 
 pub fn Run.letters(self) -> List<Letter> {
   claim result == @spelled_out()
 
-  @text.char_list().map(char => Letter { char, style: @style, link: @link, embed: @embed })
+  @text.char_list().map(char => @letter(char))
 }
 
 pub fn runs_of(letters: [Letter]) -> List<Run> {
@@ -176,8 +209,8 @@ pub fn runs_of(letters: [Letter]) -> List<Run> {
     if edit runs.last() is some(run) and run.can_take(letter) {
       run.text.push_char(letter.char)
     } else {
-      text = Text.from_chars([letter.char])
-      runs.push(Run { text, style: letter.style, link: letter.link, embed: letter.embed })
+      Letter { char, style, link, embed, lang, link_attributes } = letter
+      runs.push(Run { text: Text.from_chars([char]), style, link, embed, lang, link_attributes })
     }
   }
 
@@ -185,5 +218,10 @@ pub fn runs_of(letters: [Letter]) -> List<Run> {
 }
 
 fn Run.can_take(self, letter: Letter) -> Bool {
-  @embed is none and letter.embed is none and @style == letter.style and @link == letter.link
+  @embed is none
+    and letter.embed is none
+    and @style == letter.style
+    and @link == letter.link
+    and @lang == letter.lang
+    and @link_attributes == letter.link_attributes
 }

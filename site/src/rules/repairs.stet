@@ -101,7 +101,11 @@ spec fn lacks_only_marker(before: Block, after: Block) -> Bool {
 
 pub spec fn differ_only_in_style(a: [Letter], b: [Letter]) -> Bool {
   a.size == b.size and every i in 0..a.size {
-    a[i].char == b[i].char and a[i].link == b[i].link and a[i].embed == b[i].embed
+    a[i].char == b[i].char
+      and a[i].link == b[i].link
+      and a[i].embed == b[i].embed
+      and a[i].lang == b[i].lang
+      and a[i].link_attributes == b[i].link_attributes
   }
 }
 
