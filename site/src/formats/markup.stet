@@ -1,9 +1,19 @@
 // HTML that's being written. Every tag is spelled, and all text escaped, here. Each method claims
 // what a browser makes of the bytes that it adds.
-import ../rules/post { Embed }
+import ../rules/post { Attribute, Embed }
 import ./shown { Page, Piece, element_of, pieces_of, read, signs_of, spelled }
 
-pub type Markup { pub readonly text: Text = "", pieces: ProofOnly<List<Piece>> = proof_only([]) }
+const quotation_marks = ascii_set(`"'`)
+
+// If it's clean, it keeps none of the author's attributes, and escapes her quotation marks.
+pub type Markup {
+  pub readonly text: Text = "",
+  pub readonly is_clean: Bool = true,
+  // The language round the text, and then that inside each element that's open.
+  langs: List<Text> = [],
+  pieces: ProofOnly<List<Piece>> = proof_only([]),
+}
+  claim not @is_clean or every piece in @pieces { piece is not :attributes(_) | :quotation_mark(_) }
   claim @text == @pieces.flat_map(piece => spelled(piece))
   claim read(@pieces).tag is none
 
@@ -15,37 +25,78 @@ pub spec fn is_name(name: [u8]) -> Bool {
 }
 
 pub fn Markup.new() -> Markup {
-  claim result.page() == Page {}
+  claim result.page() == Page {} and result.is_clean
 
   Markup {}
 }
 
-pub fn Markup.open(edit self, name: Str) {
+// This is for a place in the author's own HTML, where the language is `lang`.
+pub fn Markup.keeping(lang: Str) -> Markup {
+  claim result.page() == Page {}
+
+  Markup { is_clean: false, langs: [lang] }
+}
+
+pub fn Markup.lang(self) -> Text { @langs.last() else "" }
+
+pub fn Markup.open(edit self, name: Str, kept: [Attribute] = []) {
   proved require is_name(name)
   claim @page() == (old self).page().opening(element_of(name), "", "", "")
 
-  @add_tag(name)
+  @add_tag(name, kept)
+  if name != "br" { @follow_lang(kept) }
 }
 
 // `more` has any further attributes, as they're written.
-pub fn Markup.open_with(edit self, name: Str, attribute: Str, value: Str, more: Str = "") {
+pub fn Markup.open_with(
+  edit self,
+  name: Str,
+  attribute: Str,
+  value: Str,
+  more: Str = "",
+  kept: [Attribute] = [],
+) {
   proved require is_name(name) and is_name(attribute) and not more.has('>')
   claim @page()
     == (old self).page().opening(element_of(name), "{attribute}=", value.html_escaped(), more)
 
   proof html_reads_back(value)
   proof reads_attribute(@page(), name, "{attribute}=", value.html_escaped(), more)
-  @add_tag("{name} {attribute}=\"{escaped(value)}\"{more}")
+  @add_tag("{name} {attribute}=\"{escaped(value)}\"{more}", kept)
+  @follow_lang(kept)
+}
+
+fn Markup.follow_lang(edit self, kept: [Attribute]) {
+  @langs.push(kept.first_where(it => it.name == "lang")?.value else @lang())
 }
 
 pub fn Markup.close(edit self, name: Str) {
   proved require is_name(name)
   claim @page() == (old self).page().closing(element_of(name))
 
-  @add_tag("/{name}")
+  @add_tag("/{name}", [])
+  _ = @langs.pop()
 }
 
 pub fn Markup.add_words(edit self, words: Str) {
+  proved require not @page().has_gap
+  claim @page() == (old self).page().showing(signs_of(words.html_escaped(), (old self).page().link))
+
+  if @is_clean { return @add_escaped(words) }
+
+  // A shortcode such as [gallery ids="1,2"] needs its quotation marks as they are.
+  var rest = words
+  while rest.find_in(quotation_marks) is some(at) {
+    @add_escaped(rest[..at])
+    @text.add(rest[at..at + 1])
+    @pieces = proof_only(@pieces + [Piece.quotation_mark(rest[at])])
+    rest = rest[at + 1..]
+  }
+
+  @add_escaped(rest)
+}
+
+fn Markup.add_escaped(edit self, words: Str) {
   proved require not @page().has_gap
   claim @page() == (old self).page().showing(signs_of(words.html_escaped(), (old self).page().link))
 
@@ -79,14 +130,30 @@ pub fn Markup.new_line(edit self, margin: Int = 0) {
   @pieces = proof_only(@pieces + [Piece.new_line(margin)])
 }
 
-fn Markup.add_tag(edit self, inside: Str) {
+fn Markup.add_tag(edit self, inside: Str, kept: [Attribute]) {
   proved require not inside.has('>')
   claim @page() == (old self).page().after_tag(inside)
+
+  if not @is_clean {
+    attributes = written(kept)
+    proof reads_into_tag(@pieces, inside)
+    proof spells_bytes("<{inside}")
+    @text.add("<{inside}{attributes}>")
+    @pieces = proof_only(
+      @pieces + pieces_of("<{inside}") + [Piece.attributes(attributes)] + [Piece.byte('>')]
+    )
+    return
+  }
 
   proof reads_tag(@pieces, inside)
   proof spells_bytes("<{inside}>")
   @text.add("<{inside}>")
   @pieces = proof_only(@pieces + pieces_of("<{inside}>"))
+}
+
+// Attributes as they go in a tag, each after a space.
+pub fn written(attributes: [Attribute]) -> Text {
+  attributes.map(it => " {it.name}=\"{escaped(it.value)}\"").join("")
 }
 
 pub fn escaped(text: Str) -> Text {

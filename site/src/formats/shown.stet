@@ -4,12 +4,20 @@ import ../rules/counting { Counting, Numerals }
 import ../rules/post { Embed }
 
 // A picture or a table is carried through sealed, so its own HTML isn't looked into. A comment
-// is one that has a line to itself.
-pub spec type Piece = byte(u8) | embed(Embed) | comment(Embed) | new_line(margin: Int)
+// is one that has a line to itself. Nor are the attributes looked into that a tag keeps from the
+// author's own HTML. Clean HTML has none of those, and no bare quotation mark in its words.
+pub spec type Piece =
+  | byte(u8)
+  | embed(Embed)
+  | comment(Embed)
+  | new_line(margin: Int)
+  | attributes(List<u8>)
+  | quotation_mark(u8)
 
 pub spec fn spelled(piece: Piece) -> [u8] {
   match piece {
-    :byte(byte) => [byte]
+    :byte(byte) | :quotation_mark(byte) => [byte]
+    :attributes(written) => written
     :embed(embed) | :comment(embed) => embed.source
     :new_line(margin) => "\n" + repeated_byte(' ', margin)
   }
@@ -54,6 +62,7 @@ pub spec fn read(pieces: [Piece]) -> Page {
 
 pub spec fn Page.after(self, piece: Piece) -> Page {
   if @tag is some(inside) {
+    if piece is :attributes(_) { return self }
     :byte(byte) = piece else return Page { ..self, is_lost: true }
     if byte == '>' { return Page { ..self, tag: none }.after_tag(inside) }
     return Page { ..self, tag: inside + [byte] }
@@ -62,6 +71,8 @@ pub spec fn Page.after(self, piece: Piece) -> Page {
   match piece {
     :byte('<') => Page { ..self, tag: some([]) }
     :comment(_) => self
+    :attributes(_) => Page { ..self, is_lost: true }
+    :quotation_mark(mark) => @showing(signs_of([mark].html_escaped(), @link))
     :new_line(_) => Page { ..self, has_gap: @line.size > 0 }
     else => @showing([Sign { piece, link: @link }])
   }

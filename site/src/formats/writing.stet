@@ -2,7 +2,9 @@
 // which would rewrite any destination that it didn't recognize. The page never draws it.
 import ../rules/counting { Counting }
 import ../rules/outline
-import ../rules/post { Block, Letter, Post, Run, Style, runs_of, written_after, written_before }
+import ../rules/post {
+  Attribute, Block, Letter, Post, Run, Style, runs_of, written_after, written_before,
+}
 import ../rules/structure { Item, Part, are_all, held_by, held_by_list, is_one_list, suits }
 import ./embeds
 import ./expected { as_written, line_for, lines_for, page_for, signs_in, signs_of_run }
@@ -12,27 +14,76 @@ import ./shown { Page, Role, ShownLine, element_of }
 // Each block's heading level, which is passed down only for the claims.
 type Levels = ProofOnly<List<Int>>
 
+// The author's attributes for one line, and for the list or quotation that holds it.
+pub data Kept { line: List<Attribute> = [], holder: List<Attribute>? = none }
+
 pub fn to_html(blocks: [Block]) -> Text {
   // A browser shows each written block once, in order, and nothing else. Each has all its words,
   // links and pictures, and its kind, level or number. Nothing is left open at the end.
   claim any html: Markup {
+    html.text == result
+      and html.is_clean
+      and html.page() == page_for(blocks, outline.levels(blocks))
+  }
+
+  var out = Markup()
+  write_all(edit out, blocks, [])
+  out.text
+}
+
+// Writes some lines for a place in the author's own HTML, where the language is `lang`.
+pub fn to_piece(blocks: [Block], kept: [Kept], lang: Str) -> Text {
+  claim any html: Markup {
     html.text == result and html.page() == page_for(blocks, outline.levels(blocks))
   }
 
+  var out = Markup.keeping(lang)
+  write_all(edit out, blocks, kept)
+  out.text
+}
+
+// The same for a heading, whose level comes from the whole post.
+pub fn to_heading(block: Block, level: Int, kept: [Attribute], lang: Str) -> Text {
+  require 1 <= level <= 6 and not block.is_blank()
+  claim any html: Markup {
+    html.text == result
+      and html.page()
+        == Page { lines: [ShownLine { role: :heading(level), signs: signs_in(block.letters) }] }
+  }
+
+  var out = Markup.keeping(lang)
+  write_heading(edit out, block, block.anchors, level, kept)
+  out.text
+}
+
+// The same for a line that needs no element round it.
+pub fn to_bare_line(block: Block, lang: Str) -> Text {
+  require not block.is_blank()
+  claim any html: Markup {
+    html.text == result and html.page() == Page { line: signs_in(block.letters) }
+  }
+
+  var out = Markup.keeping(lang)
+  write_line(edit out, block, block.anchors)
+  out.text
+}
+
+fn write_all(edit out: Markup, blocks: [Block], kept: [Kept]) {
+  proved require out.page() == Page {}
+  claim out.page() == page_for(blocks, outline.levels(blocks))
+
   levels: Levels = proof_only(outline.levels(blocks))
   parts = structure.parts_of(blocks)
-  var out = Markup()
   for at, part in parts {
     invariant out.page()
       == Page { lines: lines_for(blocks, levels, parts[..at].flat_map(it => held_by(it))) }
 
     write_more_above(edit out, blocks, part.blocks()[0], 0)
     if not out.text.is_empty() { out.new_line() }
-    write_part(edit out, blocks, levels, part)
+    write_part(edit out, blocks, kept, levels, part)
   }
 
   write_more_above(edit out, blocks, blocks.size, 0)
-  out.text
 }
 
 // Some words from one line keep the spaces at their ends, which HTML would otherwise drop.
@@ -59,38 +110,58 @@ pub fn to_document(post: Post) -> Text {
   "<!doctype html>\n<meta charset=\"utf-8\">\n<title>{title}</title>\n{heading}{to_html(post.blocks)}\n"
 }
 
-fn write_part(edit out: Markup, blocks: [Block], levels: Levels, part: Part) {
+fn write_part(edit out: Markup, blocks: [Block], kept: [Kept], levels: Levels, part: Part) {
   proved require suits(part, blocks, levels)
   proved require out.page().is_between_lines() and out.page().role() == :paragraph
   claim out.page() == (old out).page().with_lines(lines_for(blocks, levels, held_by(part)))
 
   match part {
-    :paragraph(lines) => write_paragraph(edit out, blocks, levels, lines)
-    :heading(block, level) =>
-      write_heading(edit out, blocks[block], anchors_at(blocks, block), level)
-    :quotation(paragraphs) => write_quotation(edit out, blocks, levels, paragraphs)
-    :list(items) => write_list(edit out, blocks, levels, items, 0)
+    :paragraph(lines) => write_paragraph(edit out, blocks, kept, levels, lines)
+    :heading(block, level) => write_heading(
+      edit out,
+      blocks[block],
+      anchors_at(blocks, block),
+      level,
+      line_attributes(kept, [block]),
+    )
+    :quotation(paragraphs) => write_quotation(edit out, blocks, kept, levels, paragraphs)
+    :list(items) => write_list(edit out, blocks, kept, levels, items, 0)
   }
 }
 
-fn write_heading(edit out: Markup, block: Block, anchors: [Text], level: Int) {
-  proved require out.page().is_between_lines() and 2 <= level <= 6 and not block.is_blank()
+// Lines that share an element give it the attributes of the first that has any.
+fn line_attributes(kept: [Kept], lines: [Int]) -> List<Attribute> {
+  lines.filter_map(line => kept.get(line)?.line).first_where(it => not it.is_empty()) else []
+}
+
+fn holder_attributes(kept: [Kept], lines: [Int]) -> List<Attribute> {
+  lines.filter_map(line => kept.get(line)?.holder).first() else []
+}
+
+fn write_heading(edit out: Markup, block: Block, anchors: [Text], level: Int, kept: [Attribute]) {
+  proved require out.page().is_between_lines() and 1 <= level <= 6 and not block.is_blank()
   claim out.page() == (old out).page()
     .with_lines([ShownLine { role: :heading(level), signs: signs_in(block.letters) }])
 
   tag = "h{level}"
-  out.open(tag)
+  out.open(tag, kept: kept)
   write_line(edit out, block, anchors)
   out.close(tag)
 }
 
-fn write_quotation(edit out: Markup, blocks: [Block], levels: Levels, paragraphs: [List<Int>]) {
+fn write_quotation(
+  edit out: Markup,
+  blocks: [Block],
+  kept: [Kept],
+  levels: Levels,
+  paragraphs: [List<Int>],
+) {
   proved require out.page().is_between_lines()
     and every lines in paragraphs { are_all(lines, blocks, :quote) }
   claim out.page()
     == (old out).page().with_lines(lines_for(blocks, levels, paragraphs.flat_map(it => it)))
 
-  out.open("blockquote")
+  out.open("blockquote", kept: holder_attributes(kept, paragraphs.flatten()))
   spec inside = out.page()
   for at, lines in paragraphs {
     invariant out.page()
@@ -98,14 +169,14 @@ fn write_quotation(edit out: Markup, blocks: [Block], levels: Levels, paragraphs
 
     if at > 0 { write_more_above(edit out, blocks, lines[0], 2) }
     out.new_line(margin: 2)
-    write_paragraph(edit out, blocks, levels, lines)
+    write_paragraph(edit out, blocks, kept, levels, lines)
   }
 
   out.new_line()
   out.close("blockquote")
 }
 
-fn write_paragraph(edit out: Markup, blocks: [Block], levels: Levels, lines: [Int]) {
+fn write_paragraph(edit out: Markup, blocks: [Block], kept: [Kept], levels: Levels, lines: [Int]) {
   proved require out.page().is_between_lines()
   proved require out.page().role() == :paragraph and are_all(lines, blocks, :paragraph)
     or out.page().role() == :quote and are_all(lines, blocks, :quote)
@@ -113,10 +184,17 @@ fn write_paragraph(edit out: Markup, blocks: [Block], levels: Levels, lines: [In
 
   tag = if is_prose(blocks, lines) { "p" } else { "div" }
   indent = blocks[lines[0]].indent
+  own = line_attributes(kept, lines)
   if tag == "p" and indent > 0 {
-    out.open_with(tag, "style", "margin-left: {indent * 2}em")
+    alignment = own.filter(it => it.name == "style").map(it => "; {it.value}").join("")
+    out.open_with(
+      tag,
+      "style",
+      "margin-left: {indent * 2}em{alignment}",
+      kept: own.filter(it => it.name != "style"),
+    )
   } else {
-    out.open(tag)
+    out.open(tag, kept: own)
   }
 
   for at, line in lines {
@@ -132,7 +210,7 @@ fn write_paragraph(edit out: Markup, blocks: [Block], levels: Levels, lines: [In
 }
 
 // HTML doesn't allow a table or the like inside a <p>, and a player by itself is no paragraph.
-fn is_prose(blocks: [Block], lines: [Int]) -> Bool {
+pub fn is_prose(blocks: [Block], lines: [Int]) -> Bool {
   lines.any(line => blocks[line].letters.any(it => not it.is_space() and it.embed?.kind != :media))
     and not lines.any(
       line => blocks[line].letters.any(
@@ -141,17 +219,25 @@ fn is_prose(blocks: [Block], lines: [Int]) -> Bool {
     )
 }
 
-fn write_list(edit out: Markup, blocks: [Block], levels: Levels, items: [Item], margin: Int) {
+fn write_list(
+  edit out: Markup,
+  blocks: [Block],
+  kept: [Kept],
+  levels: Levels,
+  items: [Item],
+  margin: Int,
+) {
   proved require out.page().link is none and is_one_list(items, blocks)
   claim out.page()
     == (old out).page().ending_line().with_lines(lines_for(blocks, levels, held_by_list(items)))
 
   kind = blocks[items[0].block].kind
   tag = if kind == :bullet { "ul" } else { "ol" }
+  own = holder_attributes(kept, items.map(it => it.block))
   if kind is :numbered(start, counting) {
-    open_numbered_list(edit out, start, counting)
+    open_numbered_list(edit out, start, counting, own)
   } else {
-    out.open(tag)
+    out.open(tag, kept: own)
   }
 
   spec outside = (old out).page().ending_line()
@@ -168,14 +254,14 @@ fn write_list(edit out: Markup, blocks: [Block], levels: Levels, items: [Item], 
     }
 
     if at > 0 or margin > 0 { write_more_above(edit out, blocks, item.block, margin + 2) }
-    write_item(edit out, blocks, levels, item, margin + 2)
+    write_item(edit out, blocks, kept, levels, item, margin + 2)
   }
 
   out.new_line(margin: margin)
   out.close(tag)
 }
 
-fn open_numbered_list(edit out: Markup, start: Int, counting: Counting) {
+fn open_numbered_list(edit out: Markup, start: Int, counting: Counting, kept: [Attribute]) {
   spec before_first = if counting.is_reversed { start + 1 } else { start - 1 }
   claim out.page() == Page {
     ..(old out).page().ending_line(),
@@ -186,15 +272,22 @@ fn open_numbered_list(edit out: Markup, start: Int, counting: Counting) {
   if start != 1 or counting.is_reversed {
     lettering: Text = if numerals == :digits { "" } else { " type=\"{numerals.attribute}\"" }
     direction = if counting.is_reversed { " reversed" } else { "" }
-    out.open_with("ol", "start", "{start}", more: "{lettering}{direction}")
+    out.open_with("ol", "start", "{start}", more: "{lettering}{direction}", kept: kept)
   } else if numerals != :digits {
-    out.open_with("ol", "type", numerals.attribute)
+    out.open_with("ol", "type", numerals.attribute, kept: kept)
   } else {
-    out.open("ol")
+    out.open("ol", kept: kept)
   }
 }
 
-fn write_item(edit out: Markup, blocks: [Block], levels: Levels, item: Item, margin: Int) {
+fn write_item(
+  edit out: Markup,
+  blocks: [Block],
+  kept: [Kept],
+  levels: Levels,
+  item: Item,
+  margin: Int,
+) {
   spec inside = (old out).page().ending_line().at_next_item()
   proved require inside.link is none and inside.role() == line_for(blocks, levels, item.block).role
   proved require blocks.get(item.block)?.is_blank() == false
@@ -204,7 +297,7 @@ fn write_item(edit out: Markup, blocks: [Block], levels: Levels, item: Item, mar
   )
 
   out.new_line(margin: margin)
-  out.open("li")
+  out.open("li", kept: line_attributes(kept, [item.block]))
   write_line(edit out, blocks[item.block], anchors_at(blocks, item.block))
   for at, inner in item.sublists {
     invariant out.page().ending_line() == inside.with_lines(
@@ -212,7 +305,7 @@ fn write_item(edit out: Markup, blocks: [Block], levels: Levels, item: Item, mar
     )
 
     out.new_line(margin: margin + 2)
-    write_list(edit out, blocks, levels, inner, margin + 2)
+    write_list(edit out, blocks, kept, levels, inner, margin + 2)
   }
 
   if not item.sublists.is_empty() { out.new_line(margin: margin) }
@@ -259,7 +352,13 @@ fn write_letters(edit out: Markup, letters: [Letter]) {
   proved require not out.page().has_gap and out.page().link is none
   claim out.page() == (old out).page().showing(signs_in(letters))
 
-  stretches = letters.chunks_by(letter => letter.link)
+  shown: List<Letter> = if out.is_clean {
+    letters.map(it => Letter { ..it, lang: none, link_attributes: [] })
+  } else {
+    letters
+  }
+
+  stretches = shown.chunks_by(letter => (letter.link, letter.link_attributes))
   for at, stretch in stretches {
     invariant out.page() == (old out).page().showing(signs_in(stretches[..at].flat_map(it => it)))
 
@@ -274,13 +373,23 @@ fn write_stretch(edit out: Markup, letters: [Letter]) {
   claim out.page() == (old out).page().showing(signs_in(letters))
 
   link = letters[0].link
-  if link is some(destination) { out.open_with("a", "href", destination) }
+  if link is some(destination) {
+    out.open_with("a", "href", destination, kept: letters[0].link_attributes)
+  }
+
   spec inside = out.page()
-  runs = runs_of(letters.map(it => Letter { ..it, lang: none, link_attributes: [] }))
+  runs = runs_of(letters)
   for at, run in runs {
     invariant out.page() == inside.showing(signs_in(runs[..at].flat_map(it => it.spelled_out())))
 
+    lang = run.lang else out.lang()
+    is_foreign = lang != out.lang() and run.embed is none
+    if is_foreign {
+      out.open("span", kept: [Attribute { name: "lang", value: lang }])
+    }
+
     write_run(edit out, run)
+    if is_foreign { out.close("span") }
   }
 
   if link is not none { out.close("a") }

@@ -403,3 +403,28 @@ expect rewritten("<figure><img src=a.png><figcaption>Mull</figcaption></figure>"
 expect rewritten(
   "<b>a<i lang=fr style=font-style:normal>b</i></b><a href=/x rel=me>c</a><a href=/x>d</a>"
 ) == `<p><strong>ab</strong><a href="/x">cd</a></p>`
+
+fn classed(name: Str) -> List<Attribute> { [Attribute { name: "class", value: name }] }
+
+test "a piece keeps its words' languages, its links' attributes and its quotation marks" {
+  words = `<span lang="fr">l'eau</span> [a b="&lt;"] <a href="/f" lang="gd" title="&quot;">x</a>`
+  expect to_piece(reading.from_html("<p lang=en>{words}"), [], "en") == "<p>{words}</p>"
+  expect to_bare_line(reading.from_html("<p lang=en>a")[0], "fr") == `<span lang="en">a</span>`
+}
+
+test "its lines, lists and quotations have the attributes that they're given" {
+  kept = [Kept {}, Kept { line: classed("a"), holder: classed("b") }]
+  expect to_piece(reading.from_html("<ol start=2><li>x<li>y"), kept, "")
+    == "<ol start=\"2\" class=\"b\">\n  <li>x</li>\n  <li class=\"a\">y</li>\n</ol>"
+  expect to_piece(reading.from_html("<blockquote>x<br>y"), kept, "")
+    == "<blockquote class=\"b\">\n  <p class=\"a\">x<br>y</p>\n</blockquote>"
+  expect to_heading(blocks_of(["x"])[0], 4, classed("a"), "") == `<h4 class="a">x</h4>`
+  centered = Kept { line: [Attribute { name: "style", value: "text-align:center" }] }
+  expect to_piece(reading.from_html("<p style=margin-left:2em>x"), [centered], "")
+    == `<p style="margin-left: 2em; text-align:center">x</p>`
+}
+
+test "with nothing to keep, a piece is read just as Clean is" (rows: List<Row>) {
+  blocks = post_of(rows)
+  expect html.tokens(to_piece(blocks, [], "")) == html.tokens(to_html(blocks))
+}
