@@ -55,6 +55,13 @@ pub table is_block_tag(name: Str) -> Bool {
   else => false
 }
 
+// A browser carries these on past the end of the element that they began in.
+pub table is_formatting_tag(name: Str) -> Bool {
+  "a" or "b" or "strong" or "i" or "em" or "u" or "s" or "strike" => true
+  "big" or "small" or "font" or "code" or "tt" or "nobr" => true
+  else => false
+}
+
 pub fn is_heading_tag(name: Str) -> Bool { name is "h1" | "h2" | "h3" | "h4" | "h5" | "h6" }
 
 pub fn is_empty_element(tag: Tag) -> Bool {

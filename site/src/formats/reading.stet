@@ -15,14 +15,19 @@ import ./steps { Step, count_items, starts_with_heading, steps_in }
 
 const doctype = "<!doctype"
 
+pub const line_keeper = "<div style='white-space: pre-wrap'>"
+
 // Reads a whole post, in HTML or plain text. An <h1> at the top is its title, unless it has a link
 // or a picture, which a title couldn't keep.
 pub fn post_from(source: Str) -> Post {
   closed = closing.with_comments_closed(source)
-  blocks = if is_html(closed) { from_html(with_line_breaks(closed)) } else { from_text(source) }
-  if blocks.first() is some(top)
-      and top.kind == :heading(1)
-      and top.letters.all(it => it.link is none and it.embed is none) {
+  blocks = if is_html(closed) {
+    from_html(as_meant(closed, means_newlines(closed)))
+  } else {
+    from_text(source)
+  }
+
+  if blocks.first() is some(top) and can_be_title(top) {
     var body = blocks[1..].list()
     if edit body.first() is some(first) { first.anchors = top.anchors + first.anchors }
     return Post { title: top.text(), blocks: body }
@@ -31,20 +36,24 @@ pub fn post_from(source: Str) -> Post {
   Post { blocks }
 }
 
+pub fn can_be_title(block: Block) -> Bool {
+  block.kind == :heading(1) and block.letters.all(it => it.link is none and it.embed is none)
+}
+
 // WordPress's classic editor leaves out nearly every <p> and <br>, and means its newlines instead.
-fn with_line_breaks(source: Str) -> Text {
+pub fn means_newlines(source: Str) -> Bool {
   tags = html.tokens(source).count(token => token is :start(tag) and tag.name is "p" | "div" | "br")
   blank_lines = source.trim().lines().count(line => line.is_blank())
   is_whole_page = source.trim().first_bytes(doctype.size).equals_no_case_ascii(doctype)
-  if is_whole_page or tags * 4 > blank_lines {
-    source
-  } else {
-    "<div style='white-space: pre-wrap'>{source.replace("\r", "")}"
-  }
+  not is_whole_page and tags * 4 <= blank_lines
+}
+
+pub fn as_meant(source: Str, keeps_lines: Bool) -> Text {
+  if keeps_lines { "{line_keeper}{source.replace("\r", "")}" } else { source }
 }
 
 // Plain text can have something like a tag in it, such as "<ann@example.com>".
-fn is_html(source: Str) -> Bool {
+pub fn is_html(source: Str) -> Bool {
   html.tokens(source).any(token => {
     match token {
       :start(tag) => is_block_tag(tag.name) or html.is_void(tag.name) or tag.get("href") is not none
@@ -128,7 +137,7 @@ spec fn link_after(steps: [Step]) -> Text? {
 pub fn from_html(source: Str) -> List<Block> {
   claim if steps_in(source) returns steps { is_reading_of(steps, result) }
 
-  from_steps(steps_in(source))
+  from_steps(steps_in(source)).blocks
 }
 
 // Every character and picture is kept, in order, with the destination of the <a> that it's in.
@@ -146,9 +155,12 @@ spec fn is_reading_of(steps: [Step], blocks: [Block]) -> Bool {
   }
 }
 
+// `gained` has how many letters of each block are its label.
+pub data Reading { blocks: List<Block>, gained: List<Int>, body_pixels: F64 }
+
 // Sizes only mean something beside the body's, so the first reading is just to measure that.
-fn from_steps(steps: [Step]) -> List<Block> {
-  claim is_reading_of(steps, result)
+pub fn from_steps(steps: [Step]) -> Reading {
+  claim is_reading_of(steps, result.blocks)
 
   reader = read_all(steps, read_all(steps, font_size.usual_pixels).commonest_pixels())
   var blocks = List<Block>()
@@ -161,7 +173,9 @@ fn from_steps(steps: [Step]) -> List<Block> {
     blocks.push(with_label(block, reader.labels.get(index)))
   }
 
-  blocks
+  gained =
+    List.filled_by(blocks.size, at => blocks[at].letters.size - reader.blocks[at].letters.size)
+  Reading { blocks, gained, body_pixels: reader.body_pixels }
 }
 
 // What a list calls one of its items. `step` is where that item's start tag is.
@@ -338,7 +352,7 @@ fn Reader.open_element(edit self, tag: Tag, step: Int, rest: [Step]) {
   @open.push(inner)
 }
 
-fn anchor_of(tag: Tag) -> Str? {
+pub fn anchor_of(tag: Tag) -> Str? {
   name = try if tag.name == "a" and tag.get("id") is none { tag.get("name") } else { tag.get("id") }
   if name.starts_with("docs-internal-guid") { none } else { name }
 }

@@ -7,14 +7,18 @@ import ./context { is_heading_tag }
 import ./embeds
 import ./hiding { Hiding }
 import ../rules/characters { is_all_space }
-import ../rules/post { Embed }
+import ../rules/post { Embed, Span }
 
 pub type Step = start(Tag) | end(name: Text) | text(Text) | embed(Embed) | css(Text)
 
-pub fn steps_in(html_text: Str) -> List<Step> {
-  source = closing.with_comments_closed(html_text)
+// The spans are the bytes that each step came from. A comment is no step.
+pub data Cutting { steps: List<Step>, spans: List<Span>, comments: List<Span> }
+
+pub fn steps_in(source: Str) -> List<Step> { cut_up(closing.with_comments_closed(source)).steps }
+
+pub fn cut_up(source: Str) -> Cutting {
   var steps = List<Step>(), sheet = StyleSheet(), tokens = html.tokenizer(source)
-  var hidden = Hiding()
+  var hidden = Hiding(), spans = List<Span>(), comments = List<Span>()
   loop {
     start = tokens.position
     token = tokens.next() else break
@@ -49,12 +53,16 @@ pub fn steps_in(html_text: Str) -> List<Step> {
         comment = source[start..tokens.position]
         if embeds.is_more(comment) {
           steps.push(:embed(Embed { kind: :more, description: "", source: comment }))
+        } else {
+          comments.push(Span { from: start, to: tokens.position })
         }
       }
     }
+
+    spans.grow_to(steps.size, Span { from: start, to: tokens.position })
   }
 
-  steps
+  Cutting { steps, spans, comments }
 }
 
 // The destination of the link that the last step ended, if that had words.

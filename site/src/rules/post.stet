@@ -94,7 +94,7 @@ pub data Block {
 
 pub data Post { title: Text = "", blocks: List<Block> = [Block {}] }
 
-// Some letters of one block, up to but not including `to`.
+// Some letters of one block, or some bytes or lines, up to but not including `to`.
 pub data Span { from: Int, to: Int }
 
 // Neighboring letters that look the same and lead to the same place. An embed is a run by itself.
@@ -108,6 +108,10 @@ pub data Run {
 }
 
 pub fn Span.has(self, at: Int) -> Bool { @from <= at < @to }
+
+pub fn Span.size(self) -> Int { @to - @from }
+
+pub fn Span.holds(self, other: Span) -> Bool { @from <= other.from and other.to <= @to }
 
 pub fn Span.overlaps(self, other: Span) -> Bool { @from < other.to and other.from < @to }
 

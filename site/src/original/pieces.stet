@@ -1,0 +1,209 @@
+// Cuts the HTML that a post was opened from into pieces: paragraphs, headings, captions, sealed
+// things on their own, and whole lists and quotations.
+import ../formats/closing
+import ../formats/context { is_heading_tag }
+import ../formats/reading { Reading }
+import ../formats/steps { Cutting }
+import ../rules/post { Block, Span }
+import ./elements { Element, Scrap, Tree }
+
+// `span` is in bytes. Loose text has no element. `link` is an <a> that was open before it began.
+pub data Piece { lines: Span, span: Span, element: Int?, link: Int? }
+
+// A line as it was opened, with its piece and the element that it begins in.
+pub data Line { block: Block, piece: Int, parent: Int? }
+
+// The title is one of the lines, and a line only follows a break if it's joined to the one above.
+pub data Original {
+  source: Text,
+  tree: Tree,
+  comments: List<Span>,
+  lines: List<Line>,
+  pieces: List<Piece>,
+  keeps_lines: Bool,
+  body_pixels: F64,
+}
+
+pub fn Original.of(source: Str) -> Original {
+  closed = closing.with_comments_closed(source)
+  keeps_lines = reading.means_newlines(closed)
+  as_read = closing.with_comments_closed(reading.as_meant(closed, keeps_lines))
+  places = places_in(source, as_read, if keeps_lines { reading.line_keeper.size } else { 0 })
+  var cutting = steps.cut_up(as_read)
+  for edit span in cutting.spans { span = Span { from: places[span.from], to: places[span.to] } }
+  for edit span in cutting.comments { span = Span { from: places[span.from], to: places[span.to] } }
+
+  opened = reading.from_steps(cutting.steps)
+  tree = elements.tree_of(source, cutting)
+  blocks = with_real_breaks(opened.blocks)
+  ends = ends_of(opened, tree.scraps)
+  pieces = pieces_in(tree, blocks, ends)
+  var lines = List<Line>()
+  for index, piece in pieces {
+    for at in piece.lines.from..piece.lines.to {
+      lines.push(Line { block: blocks[at], piece: index, parent: ends[at].first.parent })
+    }
+  }
+
+  Original {
+    source,
+    tree,
+    comments: cutting.comments,
+    lines,
+    pieces,
+    keeps_lines,
+    body_pixels: opened.body_pixels,
+  }
+}
+
+// Before HTML is read, it may gain a prefix and its comments' endings, and lose its carriage
+// returns. This gives the place in `source` of each place in what was read.
+fn places_in(source: [u8], as_read: [u8], prefix: Int) -> List<Int> {
+  var places = List.filled(prefix, 0), at = 0
+  for byte in as_read[prefix..] {
+    places.push(at)
+    while source.get(at) == '\r' and byte != '\r' { at += 1 }
+    if source.get(at) == byte { at += 1 }
+  }
+
+  places.push(at)
+  places
+}
+
+// A break only joins two written lines of a paragraph or a quotation.
+pub fn with_real_breaks(blocks: [Block]) -> List<Block> {
+  List.filled_by(blocks.size, at => {
+    block = blocks[at]
+    is_joined = block.follows_break
+      and block.kind is :paragraph | :quote
+      and not block.is_blank()
+      and blocks.get(at - 1) is some(above)
+      and above.kind == block.kind
+      and not above.is_blank()
+    Block { ..block, follows_break: is_joined }
+  })
+}
+
+data Ends { first: Scrap, last: Scrap }
+
+// Reading keeps every character but the spaces, in order, so counting them finds each line's ends.
+fn ends_of(opened: Reading, scraps: [Scrap]) -> List<Ends> {
+  var found = List<Ends>(), at = 0, used = 0
+  for index, block in opened.blocks {
+    if used == scraps[at].count { (at, used) = (at + 1, 0) }
+    first = scraps[at]
+    used += block.letters[opened.gained[index]..].count(it => not it.is_space())
+    while used > scraps[at].count { (at, used) = (at + 1, used - scraps[at].count) }
+    found.push(Ends { first, last: scraps[at] })
+  }
+
+  found
+}
+
+fn pieces_in(tree: Tree, blocks: [Block], ends: [Ends]) -> List<Piece> {
+  owners =
+    ends.map(it => tree.path_to(it.first.parent).first_where(at => is_piece(tree.elements[at])))
+  var pieces = List<Piece>(), from = 0
+  for to in 1..=blocks.size {
+    owner = owners[from]
+    if to < blocks.size
+        and owners[to] == owner
+        and (owner is not none or blocks[to].follows_break) {
+      continue
+    }
+
+    room = Span {
+      from: ends.get(from - 1)?.last.span.to else 0,
+      to: ends.get(to)?.first.span.from else Int.max_value(),
+    }
+
+    whole = Ends { first: ends[from].first, last: ends[to - 1].last }
+    span = if owner is some(at) {
+      span_of(tree, tree.elements[at], whole)
+    } else {
+      span_of_loose(tree, whole, room)
+    }
+
+    if edit pieces.last() is some(above) and span.from < above.span.to {
+      (above.lines.to, above.span.to) = (to, max(above.span.to, span.to))
+    } else {
+      link = if whole.first.link is some(at) and tree.elements[at].start.from < span.from {
+        some(at)
+      } else {
+        none
+      }
+
+      pieces.push(Piece { lines: Span { from, to }, span, element: owner, link })
+    }
+
+    from = to
+  }
+
+  pieces
+}
+
+fn is_piece(element: Element) -> Bool {
+  name = element.tag.name
+  name is "p" | "ul" | "ol" | "li" | "blockquote" | "figcaption" or is_heading_tag(name)
+}
+
+// One with no end tag stops after its last words, and the end tags that those have.
+fn span_of(tree: Tree, owner: Element, ends: Ends) -> Span {
+  var span = Span { from: owner.start.from, to: ends.last.span.to }
+  for at in tree.path_to(ends.last.parent) {
+    inner = tree.elements[at]
+    if inner.is_closed() and owner.span().holds(inner.span()) {
+      span.to = max(span.to, inner.end.to)
+    }
+  }
+
+  span
+}
+
+// Loose text takes in the formatting that's round it alone.
+fn span_of_loose(tree: Tree, ends: Ends, room: Span) -> Span {
+  var span = Span { from: ends.first.span.from, to: ends.last.span.to }
+  for at in tree.path_to(ends.first.parent) + tree.path_to(ends.last.parent) {
+    inner = tree.elements[at]
+    is_own = not inner.is_block()
+      and room.holds(inner.span())
+      and inner.first_stretch == ends.first.stretch
+      and inner.last_stretch == ends.last.stretch
+    if is_own { span.from = min(span.from, inner.start.from) }
+    if is_own and inner.is_closed() { span.to = max(span.to, inner.end.to) }
+  }
+
+  span
+}
+
+pub fn Original.text(self, span: Span) -> Str { @source[span.from..span.to] }
+
+pub fn Original.element(self, at: Int) -> read Element { @tree.elements[at] }
+
+pub fn Original.has_title(self) -> Bool {
+  @lines.first() is some(top) and reading.can_be_title(top.block)
+}
+
+// The name of a piece's own element, or "" for loose text.
+pub fn Original.name_of(self, piece: Int) -> Text {
+  @element(@pieces[piece].element else return "").tag.name
+}
+
+// The elements round a piece, from the outermost.
+pub fn Original.wrappers_of(self, piece: Int) -> List<Int> {
+  Piece { lines, span, .. } = @pieces[piece]
+  @tree.path_to(@lines[lines.from].parent).filter(at => @element(at).start.to <= span.from)
+}
+
+// The pieces that begin in some bytes.
+pub fn Original.pieces_in(self, span: Span) -> Span {
+  Span {
+    from: @pieces.partition_point(it => it.span.from < span.from),
+    to: @pieces.partition_point(it => it.span.from < span.to),
+  }
+}
+
+pub fn Original.piece_at(self, byte: Int) -> Int? {
+  at = @pieces.partition_point(it => it.span.to <= byte)
+  if (try @pieces.get(at)).span.has(byte) { at } else { none }
+}
