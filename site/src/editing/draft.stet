@@ -19,17 +19,18 @@ pub fn Pen.write(self, text: Str) -> List<Letter> {
 pub data Draft {
   title: Text = "",
   blocks: List<Block> = [Block {}],
+  source: Text? = none,
   selection: Selection = Selection {},
   // This overrides the letters round the cursor, until the cursor is moved.
   held_pen: Pen? = none,
 }
 
 pub fn Draft.of(post: Post) -> Draft {
-  if post.blocks.is_empty() { return Draft { title: post.title } }
-  Draft { title: post.title, blocks: post.blocks }
+  if post.blocks.is_empty() { return Draft { title: post.title, source: post.source } }
+  Draft { title: post.title, blocks: post.blocks, source: post.source }
 }
 
-pub fn Draft.post(self) -> Post { Post { title: @title, blocks: @blocks } }
+pub fn Draft.post(self) -> Post { Post { title: @title, blocks: @blocks, source: @source } }
 
 // The browser's positions can be past the end while it shows letters that aren't in the post yet.
 pub fn Draft.select(edit self, wanted: Selection) {
@@ -138,14 +139,16 @@ pub fn Draft.insert(edit self, added: [Block]) {
 }
 
 // Of the lines that a paste leaves, the one at `first` takes the host's place in the post. All that
-// lands inside a caption is part of it.
+// lands inside a caption is part of it, and the host's last words still come from where they did.
 fn share_place(edit lines: List<Block>, host: Block, first: Int, offset: Int) {
-  if host.letters.is_empty() and not host.is_caption { return }
+  if host.letters.is_empty() and not host.is_caption and host.origin is none { return }
   lines[first].stand_in_for(host)
   if offset == host.letters.size { return }
   for edit line in lines[first + 1..] {
     if host.is_caption { line.stand_in_for(host) }
   }
+
+  if lines[lines.size - 1].origin is none { lines[lines.size - 1].origin = host.origin }
 }
 
 // Items that come with a line break at one end follow the list that they're put in, if it counts as
@@ -215,6 +218,7 @@ pub fn Draft.delete_selection(edit self) {
   are_items = first.kind.is_item() and last.kind.is_item()
   kept = if is_first_gone and not are_items { last } else { first }
   var joined = Block { ..kept, letters: first.letters[..start.offset] + last.letters[end.offset..] }
+  if is_first_gone { joined.stand_in_for(last) }
   if joined.letters.is_empty() {
     joined.is_left_alone = false
     if end.block > start.block and not are_items and not last.letters.is_empty() {
@@ -243,7 +247,26 @@ pub fn Draft.split(edit self, is_line_break: Bool = false) {
   @delete_selection()
   index = @selection.focus.block
   if @blocks[index].letters.is_empty() and @step_out(index, jumps) { return }
+  if not is_line_break and @end_of_figure() is some(caption) {
+    @select(caret(caption, @blocks[caption].letters.size))
+    return @split_at_cursor(false, @jumps_below(caption))
+  }
+
   @split_at_cursor(is_line_break, jumps)
+}
+
+// A new paragraph is exported outside any figure, so it can't begin between a picture and its
+// caption. At the end of such a line, this gives the figure's last.
+fn Draft.end_of_figure(self) -> Int? {
+  at = @selection.focus
+  block = @blocks[at.block]
+  if at.offset < block.letters.size or block.kind != :paragraph { return none }
+  origin = try block.origin
+  if origin.figure is none or origin.is_pasted { return none }
+  last = try @blocks.find_last_where(
+    it => it.origin is some(other) and other.figure == origin.figure and not other.is_pasted
+  )
+  if last > at.block and @blocks[last].kind == :paragraph { last } else { none }
 }
 
 // Unlike Enter, this never takes an empty item out of its list.
@@ -265,6 +288,10 @@ fn Draft.split_at_cursor(edit self, is_line_break: Bool, jumps: Jumps) {
   }
 
   if is_line_break or not below.letters.is_empty() { below.stand_in_for(block) }
+  if at.offset == 0 and not below.letters.is_empty() and not block.is_caption {
+    above.origin = none
+  }
+
   if at.offset == 0 { (above.anchors, below.anchors) = ([], block.anchors) }
   if block.kind is :heading(_) {
     if above.letters.is_empty() { above.kind = :paragraph }

@@ -3,13 +3,13 @@ import json { Json }
 import ./closing
 import ../rules/counting { Counting }
 import ../rules/lists
-import ../rules/post { Block, Indent, Kind, Post, Run, runs_of }
+import ../rules/post { Block, Indent, Kind, Origin, Post, Run, runs_of }
 
 // The first edition kept a countdown as lists of one item, and closed nothing inside a sealed
 // label.
 const current_edition = 2
 
-pub data SavedPost { title: Text, blocks: List<SavedBlock>, edition: Int = 1 }
+pub data SavedPost { title: Text, blocks: List<SavedBlock>, edition: Int = 1, source: Text? = none }
 pub SavedPost is Json
 
 // How an item counts is kept beside this, so that posts which were saved without it still open.
@@ -24,12 +24,22 @@ pub data SavedBlock {
   is_left_alone: Bool = false,
   anchors: List<Text> = [],
   is_caption: Bool = false,
+  origin: Origin? = none,
 }
 
 pub fn SavedPost.of(post: Post) -> SavedPost {
   blocks = post.blocks.map(block => {
-    Block { kind: whole, letters, indent, follows_break, is_left_alone, anchors, is_caption } =
-      block
+    Block {
+      kind: whole,
+      letters,
+      indent,
+      follows_break,
+      is_left_alone,
+      anchors,
+      is_caption,
+      origin,
+    } = block
+
     (kind, counting) = taken_apart(whole)
     SavedBlock {
       kind,
@@ -40,16 +50,27 @@ pub fn SavedPost.of(post: Post) -> SavedPost {
       is_left_alone,
       anchors,
       is_caption,
+      origin,
     }
   })
 
-  SavedPost { title: post.title, blocks, edition: current_edition }
+  SavedPost { title: post.title, blocks, edition: current_edition, source: post.source }
 }
 
 pub fn SavedPost.post(self) -> Post {
   blocks = @blocks.map(saved => {
-    SavedBlock { kind, counting, runs, indent, follows_break, is_left_alone, anchors, is_caption } =
-      saved
+    SavedBlock {
+      kind,
+      counting,
+      runs,
+      indent,
+      follows_break,
+      is_left_alone,
+      anchors,
+      is_caption,
+      origin,
+    } = saved
+
     letters = runs.flat_map(run => run.letters())
     Block {
       kind: put_together(kind, counting),
@@ -59,10 +80,11 @@ pub fn SavedPost.post(self) -> Post {
       is_left_alone,
       anchors,
       is_caption,
+      origin,
     }
   })
 
-  Post { title: @title, blocks }
+  Post { title: @title, blocks, source: @source }
 }
 
 // Like `post`, but one that an earlier edition saved is brought up to date.

@@ -1,3 +1,40 @@
+import ../editing/draft { Draft }
+import ../editing/selection { Point, Selection }
+import ./origins
+
+// Opens some HTML in which one | marks the cursor, or two mark a selection.
+pub fn opened(marked: Str) -> Draft {
+  var draft = Draft.of(origins.post_from(marked.replace("|", ""))), points = List<Point>()
+  for index, block in origins.post_from(marked).blocks {
+    parts = block.letters.split_where(it => it.char == '|')
+    for at in 1..parts.size {
+      points.push(Point { block: index, offset: parts[..at].sum(it => it.size) })
+    }
+  }
+
+  if points.first() is some(anchor) {
+    draft.select(Selection { anchor, focus: points[points.size - 1] })
+  }
+
+  draft
+}
+
+// A newline is Enter, and ⌫ is Backspace.
+pub fn keys(edit draft: Draft, typed: Str) {
+  for key in typed.chars {
+    if key == '\n' {
+      draft.split()
+    } else if key != '⌫' {
+      draft.type_text("{key}")
+    } else if draft.selection.is_caret() and draft.selection.focus.offset == 0 {
+      draft.backspace_at_start()
+    } else {
+      if draft.selection.is_caret() { draft.selection.anchor.offset -= 1 }
+      draft.delete_selection()
+    }
+  }
+}
+
 // What drawn HTML is made of. Each @ becomes a number of its own.
 pub table Part   | source: Str {
   word           | "w@"

@@ -1,9 +1,12 @@
 // Copies from the post itself. The browser would copy what's drawn, whose links lead nowhere.
 import browser
+import codec
 import json
+import sha256
 import widgets/toasts
 import ../formats/saved { SavedPost }
 import ../formats/writing
+import ../original/origins
 import ../rules/links { wording }
 import ../rules/post { Block, Post }
 import ./workspace
@@ -11,6 +14,11 @@ import ./workspace
 // Clean HTML has no ranks, languages or links' attributes, and drops the spaces at a line's ends,
 // so lines are also copied as they're saved.
 const own_format = "application/x-heard-aloud"
+
+// This names the HTML that their origins are in, since another post may be open by the paste.
+const source_format = "application/x-heard-aloud-source"
+
+fn source_name() -> Text { codec.hex(sha256.sha256(workspace.draft.source else "")) }
 
 fn plain_text(blocks: [Block]) -> Text { blocks.map(block => wording(block.letters)).join("\n") }
 
@@ -22,9 +30,15 @@ pub fn copy_selection(event: ClipboardEvent) {
   board.set_data("text/plain", plain_text(blocks))
   board.set_data("text/html", writing.to_fragment(blocks))
 
-  // Words from one line don't take its kind along.
-  lines: List<Block> = if blocks is [only] { [Block { letters: only.letters }] } else { blocks }
+  lines: List<Block> = if blocks is [only] { [as_words(only)] } else { blocks }
   board.set_data(own_format, json.encode(SavedPost.of(Post { blocks: lines })))
+  board.set_data(source_format, source_name())
+}
+
+// Words from one line don't take its kind along, nor its origin unless they're the whole of it.
+fn as_words(selected: Block) -> Block {
+  is_whole = selected == workspace.blocks[workspace.draft.selection.focus.block]
+  Block { letters: selected.letters, origin: if is_whole { selected.origin } else { none } }
 }
 
 // The lines that this page put on the clipboard, if it did.
@@ -36,7 +50,7 @@ pub fn own_lines(board: DataTransfer) -> List<Block>? {
     return none
   }
 
-  blocks
+  origins.as_pasted(blocks, board.get_data(source_format) == source_name())
 }
 
 pub fn copy_post() {

@@ -5,7 +5,7 @@ import extra/code_view
 import widgets/dialog
 import widgets/toasts
 import ../editing/draft { Draft }
-import ../formats/reading
+import ../original/origins
 import ../rules/post { Post }
 import ../sample { sample_post }
 import ./workspace
@@ -24,7 +24,7 @@ action open(post: Post) {
 }
 
 fn open_source(text: Str) {
-  post = reading.post_from(text)
+  post = origins.post_from(text)
   if post.blocks.is_empty() and post.title.is_empty() {
     @problem = "There’s no post in that."
   } else {

@@ -77,6 +77,9 @@ pub type Kind =
 
 pub type Indent = Int where 0 <= it <= max_indent
 
+// The line of the author's own HTML that a block came from, and the outermost figure round that.
+pub data Origin { line: Int, figure: Int? = none, is_pasted: Bool = false }
+
 pub data Block {
   kind: Kind = :paragraph,
   letters: List<Letter> = [],
@@ -90,9 +93,11 @@ pub data Block {
   anchors: List<Text> = [],
   // It's in a figure's caption, whatever kind of line it is.
   is_caption: Bool = false,
+  origin: Origin? = none,
 }
 
-pub data Post { title: Text = "", blocks: List<Block> = [Block {}] }
+// `source` is the HTML that it was opened from, if it was.
+pub data Post { title: Text = "", blocks: List<Block> = [Block {}], source: Text? = none }
 
 // Some letters of one block, or some bytes or lines, up to but not including `to`.
 pub data Span { from: Int, to: Int }
@@ -147,7 +152,9 @@ pub fn Block.is_blank(self) -> Bool {
 
 pub fn Block.without_more(self) -> Block { Block { ..self, letters: without_more(@letters) } }
 
-pub fn Block.stand_in_for(edit self, other: Block) { @is_caption = other.is_caption }
+pub fn Block.stand_in_for(edit self, other: Block) {
+  (@is_caption, @origin) = (other.is_caption, other.origin)
+}
 
 pub fn Block.word_count(self) -> Int { count_words(@letters) }
 
