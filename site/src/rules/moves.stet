@@ -43,7 +43,8 @@ pub fn move(letters: [Letter], from: Span, to: Span) -> List<Letter> {
   claim if can_move(letters, from, to) {
     every i in to.from..to.to {
       result[i].link == letters[from.from].link
-        and result[i].link_attributes == letters[from.from].link_attributes
+        and result[i].link_attributes
+          == letters[if letters[i].link is none { from.from } else { i }].link_attributes
     }
   }
 
@@ -54,6 +55,7 @@ pub fn move(letters: [Letter], from: Span, to: Span) -> List<Letter> {
 
   if not can_move(letters, from, to) { return letters }
   List.filled_by(letters.size, i => {
+    if to.has(i) and letters[i].link is not none { return letters[i] }
     if to.has(i) { return letters[i].linked_like(letters[from.from]) }
     if from.has(i) { letters[i].unlinked() } else { letters[i] }
   })

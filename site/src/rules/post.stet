@@ -125,11 +125,11 @@ pub fn Letter.is_space(self) -> Bool { characters.is_space(@char) }
 // The <!--more--> at which a blog's front page cuts the post short. No reader sees or hears it.
 pub fn Letter.is_more(self) -> Bool { @embed?.kind == :more }
 
-pub fn Letter.linked_like(self, other: Letter) -> Letter {
+pub fn Letter.linked_like(take self, other: Letter) -> Letter {
   Letter { ..self, link: other.link, link_attributes: other.link_attributes }
 }
 
-pub fn Letter.unlinked(self) -> Letter { Letter { ..self, link: none, link_attributes: [] } }
+pub fn Letter.unlinked(take self) -> Letter { Letter { ..self, link: none, link_attributes: [] } }
 
 pub fn Letter.is_in_word(self) -> Bool { characters.is_in_word(@char) }
 
