@@ -1,5 +1,7 @@
 import ../editing/draft { Draft }
 import ../editing/selection { Point, Selection }
+import ../editing/mending
+import ./as_it_came
 import ./origins
 
 // Opens some HTML in which one | marks the cursor, or two mark a selection.
@@ -76,3 +78,21 @@ pub fn source_of(parts: [Part]) -> Text {
 
   source
 }
+
+pub fn text_of(draft: Draft) -> Text { as_it_came.export(draft.post())?.text else "" }
+
+// The export of some marked HTML, after a change.
+pub fn changed(marked: Str, change: fn(edit Draft)) -> Text {
+  var draft = opened(marked)
+  change(edit draft)
+  text_of(draft)
+}
+
+pub fn typed(marked: Str, text: Str) -> Text { changed(marked, it => keys(edit it, text)) }
+
+pub fn repaired(source: Str) -> Text { changed(source, it => mending.repair_all(edit it, 0)) }
+
+// HTML without the spacing that Clean lays it out with.
+pub fn tight(text: Str) -> Text { text.lines().map(line => "{line.trim_start()}").join("") }
+
+pub const shore = "<p>We walked along the shore for an hour.</p>"

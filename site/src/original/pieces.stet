@@ -1,5 +1,6 @@
 // Cuts the HTML that a post was opened from into pieces: paragraphs, headings, captions, sealed
 // things on their own, and whole lists and quotations.
+import html { Tag }
 import ../formats/closing
 import ../formats/context { is_heading_tag }
 import ../formats/reading { Reading }
@@ -207,3 +208,5 @@ pub fn Original.piece_at(self, byte: Int) -> Int? {
   at = @pieces.partition_point(it => it.span.to <= byte)
   if (try @pieces.get(at)).span.has(byte) { at } else { none }
 }
+
+pub fn Original.tags_of(self, path: [Int]) -> List<Tag> { path.map(at => @element(at).tag) }
