@@ -1,21 +1,23 @@
 // Turns a plan into edits of the author's own HTML.
 import html
 import ../formats/reading { anchor_of }
+import ../formats/writing
 import ../rules/characters { is_all_space }
-import ../rules/post { Span }
-import ./elements { Element }
+import ../rules/post { Block, Span }
+import ./elements { Element, place }
 import ./pieces { Original }
-import ./placing { Line }
+import ./placing { Line, Sort, sort_of }
 import ./planning { Plan, Slot }
 import ./rewriting
 import ./splicing { Edit }
+import ./wordpress
 
 pub fn edits_for(plan: Plan, original: Original) -> List<Edit> {
   lines = with_anchors_once(plan, original)
   var edits = copy plan.edits
   for slot in plan.slots {
     if not slot.lead.is_empty() {
-      edits.push(Edit { span: elements.place(slot.at.from), text: slot.lead })
+      edits.push(Edit { span: place(slot.at.from), text: slot.lead })
     }
 
     if slot.is_anew { edits.append(edits_of(slot, lines, original)) }
@@ -23,23 +25,103 @@ pub fn edits_for(plan: Plan, original: Original) -> List<Edit> {
 
   homes = Set.of(plan.slots.filter_map(it => it.group.home))
   for at, piece in original.pieces {
-    if not homes.has(at) { edits.push(Edit { span: piece.span }) }
+    if homes.has(at) { continue }
+    edits.push(Edit { span: piece.span })
+    edits.append(without_pair(piece.span, original.wrappers_of(at), original))
   }
 
   for figure in original.tree.elements {
     if figure.tag.name == "figure" and comments_if_emptied(figure, homes, original) is some(text) {
       edits.push(Edit { span: figure.span(), text })
+      edits.append(without_pair(figure.span(), original.tree.path_to(figure.parent), original))
     }
   }
 
   edits
 }
 
+fn without_pair(span: Span, wrappers: [Int], original: Original) -> List<Edit> {
+  pair = original.own_pair(span, wrappers) else return []
+  [Edit { span: pair.opener }, Edit { span: pair.closer }]
+}
+
+// The first chunk that's of the piece's old sort keeps its pair. Any other is a new block.
 fn edits_of(slot: Slot, lines: [Line], original: Original) -> List<Edit> {
-  text = chunks_written(slot, lines, original).join("\n")
-  if slot.group.home is not none { return [Edit { span: slot.at, text }] }
-  is_at_top = original.pieces_in(Span { from: 0, to: slot.at.from }).size() == 0
-  [Edit { span: slot.at, text: if is_at_top { "{text}\n" } else { "\n{text}" } }]
+  texts = chunks_written(slot, lines, original)
+  firsts = slot.group.chunks.map(it => lines[it.from])
+  sorts = slot.group.chunks.map(it => sort_of_chunk(lines[it.from..it.to].map(line => line.block)))
+  gets_pairs =
+    original.is_wordpress and not original.tags_of(slot.wrappers).any(it => it.name == "figure")
+  comments = List.filled_by(texts.size, at => if gets_pairs {
+    wordpress.comments_for(sorts[at], firsts[at].level)
+  } else {
+    ("", "")
+  })
+
+  blocks = List.filled_by(texts.size, at => "{comments[at].0}{texts[at]}{comments[at].1}")
+  gap = if gets_pairs { "\n\n" } else { "\n" }
+  home = slot.group.home else {
+    is_at_top = original.pieces_in(Span { from: 0, to: slot.at.from }).size() == 0
+    return [
+      Edit {
+        span: slot.at,
+        text: if is_at_top { blocks.join(gap) + gap } else { gap + blocks.join(gap) },
+      },
+    ]
+  }
+
+  heir = if original.name_of(home) == "figcaption" {
+    some(0)
+  } else {
+    sorts.find(old_sort(home, original))
+  }
+
+  main = heir else 0
+  pair = original.own_pair(slot.at, slot.wrappers)
+  whole = pair?.span() else slot.at
+  var edits: List<Edit> = [
+    Edit { span: place(whole.from), text: blocks[..main].map(it => it + gap).join("") },
+    Edit {
+      span: slot.at,
+      text: if heir is none and pair is none { blocks[main] } else { texts[main] },
+    },
+    Edit { span: place(whole.to), text: blocks[main + 1..].map(it => gap + it).join("") },
+  ]
+  if heir is none and pair is some(old_pair) {
+    edits.extend([
+      Edit { span: old_pair.opener, text: comments[main].0 },
+      Edit { span: old_pair.closer, text: comments[main].1 },
+    ])
+  } else if sorts[main] == :heading and original.pair_round(slot.at) is some(round) {
+    edits.push(Edit {
+      span: round.opener,
+      text: wordpress.with_level(original.text(round.opener), firsts[main].level),
+    })
+  }
+
+  edits
+}
+
+fn sort_of_chunk(blocks: [Block]) -> Sort {
+  if blocks[0].kind == :paragraph and blocks.size > 1 {
+    return if writing.is_prose(blocks, List.filled_by(blocks.size, at => at)) {
+      :paragraph
+    } else {
+      :sealed
+    }
+  }
+
+  sort_of(blocks[0])
+}
+
+fn old_sort(piece: Int, original: Original) -> Sort {
+  span = original.pieces[piece].lines
+  blocks = original.lines[span.from..span.to].map(it => it.block)
+  match original.name_of(piece) {
+    "blockquote" => :quotation
+    "ul" | "ol" | "li" => sort_of(blocks.first_where(it => it.kind.is_item()) else return :numbers)
+    else => sort_of_chunk(blocks)
+  }
 }
 
 fn chunks_written(slot: Slot, lines: [Line], original: Original) -> List<Text> {
@@ -86,6 +168,7 @@ fn comments_if_emptied(figure: Element, homes: Set<Int>, original: Original) -> 
   original.comments
     .filter(it => figure.span().holds(it) and original.piece_at(it.from) is none)
     .map(it => "{original.text(it)}")
+    .filter(it => not wordpress.is_block_comment(it))
     .join("")
 }
 

@@ -7,6 +7,7 @@ import ../formats/reading { Reading }
 import ../formats/steps { Cutting }
 import ../rules/post { Block, Span }
 import ./elements { Element, Scrap, Tree }
+import ./wordpress { Pair }
 
 // `span` is in bytes. Loose text has no element. `link` is an <a> that was open before it began.
 pub data Piece { lines: Span, span: Span, element: Int?, link: Int? }
@@ -19,6 +20,8 @@ pub data Original {
   source: Text,
   tree: Tree,
   comments: List<Span>,
+  pairs: List<Pair>,
+  is_wordpress: Bool,
   lines: List<Line>,
   pieces: List<Piece>,
   keeps_lines: Bool,
@@ -50,6 +53,8 @@ pub fn Original.of(source: Str) -> Original {
     source,
     tree,
     comments: cutting.comments,
+    pairs: wordpress.pairs_in(source, cutting.comments),
+    is_wordpress: cutting.comments.any(it => wordpress.is_block_comment(source[it.from..it.to])),
     lines,
     pieces,
     keeps_lines,
@@ -210,3 +215,22 @@ pub fn Original.piece_at(self, byte: Int) -> Int? {
 }
 
 pub fn Original.tags_of(self, path: [Int]) -> List<Tag> { path.map(at => @element(at).tag) }
+
+// The innermost WordPress block that has the pieces in `span`, and no others.
+pub fn Original.pair_round(self, span: Span) -> Pair? {
+  pair = try @pairs.first_where(it => it.opener.to <= span.from and span.to <= it.closer.from)
+  if @pieces_in(pair.span()) == @pieces_in(span) { pair } else { none }
+}
+
+// The pair of a piece or a figure. One that's round its wrapper or a script as well isn't its own.
+pub fn Original.own_pair(self, span: Span, wrappers: [Int]) -> Pair? {
+  pair = try @pair_round(span)
+  if wrappers.any(at => @element(at).start.from >= pair.opener.to) { return none }
+  is_tight =
+    @source[pair.opener.to..span.from].is_blank() and @source[span.to..pair.closer.from].is_blank()
+  if is_tight or pair.is_for_text() { pair } else { none }
+}
+
+pub fn Original.with_pair(self, span: Span, wrappers: [Int]) -> Span {
+  @own_pair(span, wrappers)?.span() else span
+}

@@ -53,12 +53,18 @@ fn slot_after(above: Int, below: Int?, group: Group, original: Original) -> Slot
     (outer.tag.name == "figure" or outer.tag.name == "a" and outer.is_closed())
       and span.to <= outer.end.from
       and outer.end.to <= limit
-  }) else return Slot { group, at: place(span.to), wrappers, is_anew: true }
+  })
+    else return Slot {
+      group,
+      at: place(original.with_pair(span, wrappers).to),
+      wrappers,
+      is_anew: true,
+    }
 
   left = original.element(wrappers[depth])
   Slot {
     group,
-    at: place(left.end.to),
+    at: place(original.with_pair(left.span(), wrappers[..depth]).to),
     wrappers: wrappers[..depth],
     is_anew: true,
     lead: if left.is_closed() { "" } else { "</figure>" },
@@ -79,5 +85,10 @@ fn slot_at_top(group: Group, original: Original) -> Slot {
     original.pieces[0].span
   }
 
-  Slot { group, at: place(span.from), wrappers: wrappers[..depth], is_anew: true }
+  Slot {
+    group,
+    at: place(original.with_pair(span, wrappers[..depth]).from),
+    wrappers: wrappers[..depth],
+    is_anew: true,
+  }
 }
