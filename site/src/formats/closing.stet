@@ -61,6 +61,8 @@ pub fn with_links_closed(element: Str) -> Text {
   element[..end] + link_endings(element[..end]) + element[end..]
 }
 
+pub fn leaves_link_open(element: Str) -> Bool { not link_endings(element).is_empty() }
+
 // A part of some HTML that a link can't be ended from outside, or end the links outside of.
 data Scope { name: Text, has_link: Bool = false }
 

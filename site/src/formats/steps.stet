@@ -1,9 +1,9 @@
 // Cuts HTML into the steps that reading.stet takes, leaving out whatever nobody would see.
-import html { Tag }
+import html { Tag, Token }
 import html/appearance { StyleSheet }
 import ./bare_links
 import ./closing
-import ./context { is_heading_tag }
+import ./context { is_formatting_tag, is_heading_tag, is_unseen }
 import ./embeds
 import ./hiding { Hiding }
 import ../rules/characters { is_all_space }
@@ -16,13 +16,20 @@ pub data Cutting { steps: List<Step>, spans: List<Span>, comments: List<Span> }
 
 pub fn steps_in(source: Str) -> List<Step> { cut_up(closing.with_comments_closed(source)).steps }
 
-pub fn cut_up(source: Str) -> Cutting {
+// If it's strict, then as in a browser, a link goes on past the sealed thing that it was left open
+// in, and hidden formatting goes on past its paragraph.
+pub fn cut_up(source: Str, is_strict: Bool = false) -> Cutting {
   var steps = List<Step>(), sheet = StyleSheet(), tokens = html.tokenizer(source)
   var hidden = Hiding(), spans = List<Span>(), comments = List<Span>()
+  var hidden_formatting = List<Text>()
   loop {
     start = tokens.position
     token = tokens.next() else break
-    if hidden.hides(token, sheet) { continue }
+    if is_strict {
+      follow_hidden_formatting(edit hidden_formatting, token, sheet)
+    }
+
+    if hidden.hides(token, sheet) or not hidden_formatting.is_empty() { continue }
     match token {
       :start(tag) => if embeds.kind_of(tag.name) is some(kind) {
         // One that was left open would swallow whatever is exported after it.
@@ -30,6 +37,11 @@ pub fn cut_up(source: Str) -> Cutting {
         hidden.leave(tag.name)
         element = closing.with_links_closed(source[start..tokens.position] + ending)
         steps.push(:embed(embeds.read(kind, tag, element, sheet)))
+        if is_strict
+            and tag.name != "svg"
+            and closing.leaves_link_open(source[start..tokens.position]) {
+          steps.push(:start(Tag { name: "a", attributes: [("href", "")] }))
+        }
       } else if tag.name == "a"
           and bare_links.take_link(edit tokens, source, start, tag, sheet, just_ended(steps))
             is some(link) {
@@ -63,6 +75,17 @@ pub fn cut_up(source: Str) -> Cutting {
   }
 
   Cutting { steps, spans, comments }
+}
+
+fn follow_hidden_formatting(edit open: List<Text>, token: Token, sheet: StyleSheet) {
+  match token {
+    :start(tag) if is_formatting_tag(tag.name) => {
+      if tag.name == "a" { open.retain(it => it != "a") }
+      if is_unseen(tag, sheet) { open.push(tag.name) }
+    }
+    :end(name) => if open.find_last_where(it => it == name) is some(at) { open.remove(at) }
+    else => {}
+  }
 }
 
 // The destination of the link that the last step ended, if that had words.

@@ -2,9 +2,13 @@
 import ../rules/links { wording }
 import ../rules/post { Block, Post }
 import ./assembling
+import ./checking { Fault }
+import ./open_tags
 import ./pieces { Original }
 import ./placing { has_old_sort }
 import ./planning { Plan }
+import ./remedies { Remedy }
+import ./rewriting
 import ./splicing { spliced }
 
 const first_word_count = 6
@@ -16,10 +20,43 @@ pub fn export(post: Post) -> Export? {
   claim (result is none) == (post.source is none)
 
   original = Original.of(try post.source)
-  plan = planning.plan_for(post, original)
+  var plan = planning.plan_for(post, original), latest = attempt(plan, original)
+  while latest.fault is some(fault) {
+    (plan, latest) = past(fault, plan, original) else return all_anew(plan, original)
+  }
+
+  latest.export
+}
+
+data Attempt { export: Export, fault: Fault? }
+
+fn attempt(plan: Plan, original: Original) -> Attempt {
+  mended = open_tags.with_links_mended(plan, original)
+  text = spliced(original.source, assembling.edits_for(mended, original))
+  Attempt {
+    export: Export { text, rewritten: rewritten_in(mended, original) },
+    fault: checking.first_fault(text, mended, original.keeps_lines),
+  }
+}
+
+// The least change to a plan that makes its export read back further than a fault.
+fn past(fault: Fault, plan: Plan, original: Original) -> (Plan, Attempt)? {
+  for remedy in Remedy.all {
+    changed = remedies.with_remedy(plan, remedy, fault.slot, original)
+    if changed == plan { continue }
+    tried = attempt(changed, original)
+    if tried.fault is not some(next) or next > fault { return (changed, tried) }
+  }
+
+  none
+}
+
+// The last resort has nothing from between the pieces.
+fn all_anew(plan: Plan, original: Original) -> Export {
+  chunks = plan.slots.flat_map(it => it.group.chunks)
   Export {
-    text: spliced(original.source, assembling.edits_for(plan, original)),
-    rewritten: rewritten_in(plan, original),
+    text: chunks.map(it => rewriting.written(plan.lines[it.from..it.to], original, [])).join("\n"),
+    rewritten: chunks.map(it => first_words(plan.lines[it.from].block)),
   }
 }
 

@@ -5,6 +5,7 @@ import ../formats/writing
 import ../rules/characters { is_all_space }
 import ../rules/post { Block, Span }
 import ./elements { Element, place }
+import ./open_tags
 import ./pieces { Original }
 import ./placing { Line, Sort, sort_of }
 import ./planning { Plan, Slot }
@@ -13,9 +14,16 @@ import ./splicing { Edit }
 import ./wordpress
 
 pub fn edits_for(plan: Plan, original: Original) -> List<Edit> {
-  lines = with_anchors_once(plan, original)
-  var edits = copy plan.edits
+  var lines = with_anchors_once(plan, original)
+  kept = Set.of(plan.slots.filter(it => not it.is_anew).filter_map(it => it.group.home))
+  var edits = plan.edits + open_tags.halves_kept(piece => not kept.has(piece), original)
   for slot in plan.slots {
+    if slot.is_anew and slot.is_in_link {
+      for edit line in lines[slot.group.lines().from..slot.group.lines().to] {
+        line.block.letters = line.block.letters.map(it => it.unlinked())
+      }
+    }
+
     if not slot.lead.is_empty() {
       edits.push(Edit { span: place(slot.at.from), text: slot.lead })
     }

@@ -6,7 +6,15 @@ import ./placing { Group, Line, are_as_opened }
 import ./splicing { Edit }
 
 // A group takes the place of the bytes `at`, inside the elements `wrappers`. `lead` goes before it.
-pub data Slot { group: Group, at: Span, wrappers: List<Int>, is_anew: Bool, lead: Text = "" }
+// If it's in a link that's open there already, it needs none of its own.
+pub data Slot {
+  group: Group,
+  at: Span,
+  wrappers: List<Int>,
+  is_anew: Bool,
+  is_in_link: Bool = false,
+  lead: Text = "",
+}
 
 // `edits` are to what's between the pieces.
 pub data Plan { lines: List<Line>, slots: List<Slot>, edits: List<Edit> = [] }

@@ -1,0 +1,82 @@
+// Reads an export back, to see whether a reader would get what the editor shows.
+import ../formats/closing
+import ../formats/reading
+import ../formats/steps
+import ../formats/writing
+import ../rules/post { Block, without_more }
+import ./planning { Plan, Slot }
+
+// Where an export first goes wrong. If that's after its last slot, `slot` is how many there are.
+pub data Fault { slot: Int, sign: Int }
+pub Fault is Ordered
+
+type Role = paragraph | heading(level: Int) | item(indent: Int) | quote
+
+type Gap = touching | space | new_line
+
+// A character that isn't a space, and all about it that has to be kept.
+data Sign { char: Char, link: Text?, sealed_links: List<Text>, role: Role, gap: Gap }
+
+pub fn first_fault(text: Str, plan: Plan, keeps_lines: Bool) -> Fault? {
+  wanted = plan.slots.map(slot => signs_in(blocks_wanted(slot, plan)))
+  readings_of(text, keeps_lines).filter_map(blocks => fault_in(signs_in(blocks), wanted)).min()
+}
+
+// Open closes what's left open inside something sealed, and a browser doesn't.
+fn readings_of(text: Str, keeps_lines: Bool) -> List<List<Block>> {
+  closed = closing.with_comments_closed(text)
+  by_open = steps.steps_in(reading.as_meant(closed, keeps_lines))
+  by_browser = steps.cut_up(reading.as_meant(text, keeps_lines), is_strict: true).steps
+  var readings: List<List<Block>> = [reading.from_steps(by_open).blocks]
+  if by_browser != by_open { readings.push(reading.from_steps(by_browser).blocks) }
+  if not reading.is_html(closed) { readings.push(reading.from_text(text)) }
+  readings
+}
+
+// What's written anew should read as it does in Clean.
+fn blocks_wanted(slot: Slot, plan: Plan) -> List<Block> {
+  slot.group.chunks.flat_map(chunk => {
+    lines = plan.lines[chunk.from..chunk.to]
+    var blocks = lines.map(it => it.block)
+    if slot.is_anew { blocks = reading.from_html(writing.to_html(blocks)) }
+    for edit block in blocks {
+      if block.kind is :heading(_) { block.kind = :heading(lines[0].level) }
+    }
+
+    blocks
+  })
+}
+
+fn signs_in(blocks: [Block]) -> List<Sign> {
+  var signs = List<Sign>()
+  for block in blocks {
+    role: Role = match block.kind {
+      :paragraph => :paragraph
+      :heading(level) => :heading(level)
+      :bullet | :numbered(_, _) => :item(block.indent)
+      :quote => :quote
+    }
+
+    var gap = Gap.new_line
+    for letter in block.letters {
+      if letter.is_space() and gap == :touching { gap = :space }
+      if letter.is_space() or letter.is_more() { continue }
+      sealed_links = letter.embed?.links.map(it => it.destination) else []
+      signs.push(Sign { char: letter.char, link: letter.link, sealed_links, role, gap })
+      gap = :touching
+    }
+  }
+
+  signs
+}
+
+fn fault_in(found: [Sign], wanted: [List<Sign>]) -> Fault? {
+  var done = 0
+  for slot, signs in wanted {
+    same = signs.common_prefix(found[done..]).size
+    if same < signs.size { return Fault { slot, sign: same } }
+    done += same
+  }
+
+  if done < found.size { Fault { slot: wanted.size, sign: 0 } } else { none }
+}

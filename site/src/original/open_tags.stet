@@ -1,0 +1,112 @@
+// Deals with the tags that are opened in one piece, or between pieces, and last into another.
+import ../formats/context { link_attributes_of }
+import ../rules/post { Span }
+import ./elements { Element, place }
+import ./pieces { Original }
+import ./planning { Plan, Slot }
+import ./splicing { Edit }
+
+// A link that's round several pieces is left alone while it still has just their words. Otherwise,
+// they're written anew, each with a link of its own.
+pub fn with_links_mended(take plan: Plan, original: Original) -> Plan {
+  linked = Set.of(original.pieces.filter_map(it => it.link))
+  for at, link in original.tree.elements {
+    if link.tag.name != "a" or link.tag.get("href") is none { continue }
+    opens_in = original.piece_at(link.start.from)
+    if linked.has(at) or opens_in is some(piece) and outlasts(link, original.pieces[piece].span) {
+      mend(edit plan, at, original)
+    }
+  }
+
+  plan
+}
+
+fn outlasts(element: Element, piece: Span) -> Bool { element.end.from >= piece.to }
+
+fn mend(edit plan: Plan, at: Int, original: Original) {
+  link = original.element(at)
+  opens_in = original.piece_at(link.start.from)
+  closes_in = if link.is_closed() { original.piece_at(link.end.from) } else { none }
+  var inside = List<Int>()
+  for index, slot in plan.slots {
+    is_inside = if slot.group.home is some(home) {
+      original.pieces[home].link == at or opens_in == home or closes_in == home
+    } else {
+      link.start.from < slot.at.from <= link.end.from
+    }
+
+    if is_inside { inside.push(index) }
+  }
+
+  spoiled = inside.find_where(index => {
+    slot = plan.slots[index]
+    holds_tag = slot.group.home is some(home) and (opens_in == home or closes_in == home)
+    if slot.is_anew {
+      holds_tag or not is_all_in(link, slot, plan)
+    } else {
+      slot.group.home is none
+    }
+  })
+
+  // The piece above the first that's spoiled has to end the link.
+  from = if opens_in is some(piece) and is_gone(piece, plan)
+      or opens_in is none and inside.is_empty() {
+    some(0)
+  } else if spoiled is not none or closes_in is some(piece) and is_gone(piece, plan) {
+    some(if opens_in is none { 0 } else { max((spoiled else inside.size) - 1, 0) })
+  } else {
+    none
+  }
+
+  for order, index in inside {
+    if from is some(first) and order >= first {
+      plan.slots[index].is_anew = true
+    } else {
+      plan.slots[index].is_in_link = true
+    }
+  }
+
+  if from is none { return }
+  if opens_in is none { plan.edits.push(Edit { span: link.start }) }
+  if closes_in is none { plan.edits.push(Edit { span: link.end }) }
+}
+
+fn is_gone(piece: Int, plan: Plan) -> Bool { not plan.slots.any(it => it.group.home == piece) }
+
+fn is_all_in(link: Element, slot: Slot, plan: Plan) -> Bool {
+  attributes = link_attributes_of(link.tag)
+  plan.lines_in(slot).all(
+    line => line.block.letters.all(
+      it => it.is_space()
+        or it.is_more()
+        or it.link == link.tag.get("href") and it.link_attributes == attributes
+    )
+  )
+}
+
+// When a piece's HTML goes, a tag such as </b> stays if its other half is elsewhere, and so does
+// half of a WordPress pair.
+pub fn halves_kept(is_dropped: fn(Int) -> Bool, original: Original) -> List<Edit> {
+  tags = original.tree.elements
+    .filter(it => it.is_closed() and not it.is_block() and it.tag.name != "a")
+    .map(it => (it.start, it.end))
+  var edits = List<Edit>()
+  for (opener, closer) in (tags + original.pairs.map(it => (it.opener, it.closer))).sorted_by(
+    it => it.1.from
+  ) {
+    (opens_in, closes_in) = (original.piece_at(opener.from), original.piece_at(closer.from))
+    if opens_in == closes_in { continue }
+    if opens_in is some(piece) and is_dropped(piece) {
+      edits.push(Edit { span: opener, text: original.text(opener) })
+    }
+
+    if closes_in is some(piece) and is_dropped(piece) {
+      edits.push(Edit {
+        span: place(original.pieces[piece].span.from),
+        text: original.text(closer),
+      })
+    }
+  }
+
+  edits
+}

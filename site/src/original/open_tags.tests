@@ -1,0 +1,66 @@
+import ../editing/formatting
+import ../editing/selection
+import ./helpers { changed, opened, shore, text_of, tight, typed }
+
+test "a link that's left open keeps just its own words" {
+  expect typed(`<p><a href="/x">One.|<p>Two.|</a><p>Three.`, "⌫")
+    == `<p><a href="/x">One.</a><p>Three.`
+  expect typed("<p><a href=/x>One.|<p>Two.|</a></p><p>Three.", "⌫")
+    == `<p><a href="/x">One.</a></p><p>Three.`
+  expect typed("<p>|<a href=/x>One.<p>|Two.</a><p>Three.", "⌫")
+    == `<p><a href="/x">Two.</a></p><p>Three.`
+  expect tight(typed("<p><a href=/x>a<p>b<p>c|", "\nd"))
+    == `<p><a href=/x>a<p>b<p><a href="/x">c</a></p><p>d</p>`
+}
+
+test "a link round several pieces stays while it's still theirs" {
+  card = "<a href=/x class=card><h4>a</h4><p>b</p></a>"
+  expect text_of(opened(card)) == card.replace("h4", "h2")
+  expect typed(card.replace(">b<", ">b|<"), "\nc") == card.replace("h4", "h2") + "\n<p>c</p>"
+  expect changed(card.replace(">b<", ">|b|<"), it => formatting.set_link(edit it, none))
+    == `<h2><a href="/x" class="card">a</a></h2><p>b</p>`
+  expect typed("<a href=/x><p>|a|</p></a>{shore}", "⌫") == shore
+}
+
+test "formatting that's open across pieces still ends where it did" {
+  expect typed("<b>a<br><br>b</b> c|<br><br>d", "x")
+    == "<b>a<br><br></b><p><strong>b</strong> cx</p><br><br>d"
+  expect typed("a| <b>b<br><br>c</b>", "x") == "<p>ax <strong>b</strong></p><b><br><br>c</b>"
+}
+
+test "what's left open in something sealed is closed, but only if it would take in words" {
+  for (inner, closed) in [
+    ("<a href=/x>code", "<a href=/x>code</a>"),
+    ("code<!-- note", "code<!-- note-->"),
+  ] {
+    expect text_of(opened("<pre>{inner}</pre>{shore}")) == "<div><pre>{closed}</pre></div>{shore}"
+    expect text_of(opened("{shore}<pre>{inner}</pre>")) == "{shore}<pre>{inner}</pre>"
+  }
+}
+
+test "a new piece isn't swallowed by one that was left open" {
+  expect tight(typed("<ul><li>a|", "\n\nb")) == "<ul><li>a</li></ul><p>b</p>"
+  expect tight(typed("<h2>a|", "\nb")) == "<h2>a</h2><p>b</p>"
+  expect tight(changed("<table><td>a", it => {
+    it.select(selection.caret(0, 1))
+    helpers.keys(edit it, "\nb")
+  })) == "<div><table><td>a</table></div><p>b</p>"
+
+  expect typed("<p>a|<!-- open", "\nb") == "<p>a\n<p>b</p><!-- open"
+}
+
+test "hidden formatting that's left open hides nothing that the editor shows" {
+  expect text_of(opened("<p>a<b hidden>x</p><p>b</p><p>c</p>")) == "<p>a</p><p>b</p><p>c</p>"
+  expect text_of(opened("<p>a<b hidden>x<p>b</p><p id=c>c")) == "<p>a</p><p>b</p><p id=c>c"
+}
+
+test "loose text stays apart when what parted it is deleted" {
+  expect typed("a<h2>|b|</h2><abbr>c</abbr>", "⌫") == "a<br><br><abbr>c</abbr>"
+}
+
+test "if nothing less will do, all is written anew" {
+  expect changed(
+    "<style>h2.a \{ display: none }</style><div><p class=a>a|</p></div>",
+    it => formatting.set_heading(edit it, 2),
+  ) == `<h2 class="a">a</h2>`
+}
