@@ -400,6 +400,9 @@ fn Reader.close_element(edit self, name: Str) {
   opened =
     @open.find_last_where(it => it.tag == name or is_heading_tag(name) and is_heading_tag(it.tag))
   if opened is some(at) { @open.truncate(at) }
+  if @label is not none and @line.letters.is_empty() and not @open.any(it => it.tag == "li") {
+    @label = none
+  }
 }
 
 fn Reader.add_text(edit self, text: Str) {

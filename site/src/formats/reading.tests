@@ -246,6 +246,7 @@ test "so does one that's nested, or laid out with newlines and tabs" {
 }
 
 test "no other item's label becomes wording" {
+  expect texts("<div><ol><li></div><h3>Mull") == ["Mull"]
   expect texts("<ul><li><h3>Mull</h3>wet") == ["Mull", "wet"]
   expect texts("<ol><li>On <h3>Mull</h3><li><h3> </h3>Skye<li></ol><h3>Harris")
     == ["On Mull", "Skye", "Harris"]
