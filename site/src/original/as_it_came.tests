@@ -2,6 +2,7 @@ import ../editing/formatting
 import ../editing/mending
 import ../editing/selection
 import ./helpers { changed, keys, opened, repaired, shore, text_of, tight, typed }
+import ./origins
 
 test "a changed line keeps its class, language, direction and alignment, and loses the rest" {
   expect typed(
@@ -126,4 +127,11 @@ test "the pieces that were written anew are listed by their first words" {
   var draft = opened("<p><b>Method</b><br>We walked along the shore for an hour.</p>{shore}")
   mending.repair_all(edit draft, 0)
   expect export(draft.post())?.rewritten.join("|") == "Method|We walked along the shore for…"
+}
+
+test "the last resort has every piece, and nothing else" {
+  post = origins.post_from("<h1>a</h1><!-- b --><div><p class=c>d</p></div>")
+  original = Original.of(post.source else "")
+  expect all_anew(planning.plan_for(post, original), original)
+    == Export { text: "<h1>a</h1>\n" + `<p class="c">d</p>`, rewritten: ["a", "d"] }
 }

@@ -48,14 +48,20 @@ fn mend(edit plan: Plan, at: Int, original: Original) {
     }
   })
 
-  // The piece above the first that's spoiled has to end the link.
-  from = if opens_in is some(piece) and is_gone(piece, plan)
-      or opens_in is none and inside.is_empty() {
+  is_unopened = if opens_in is some(piece) { is_gone(piece, plan) } else { inside.is_empty() }
+  is_unclosed = closes_in is some(piece) and is_gone(piece, plan)
+  from = if is_unopened {
     some(0)
-  } else if spoiled is not none or closes_in is some(piece) and is_gone(piece, plan) {
-    some(if opens_in is none { 0 } else { max((spoiled else inside.size) - 1, 0) })
-  } else {
+  } else if spoiled is none and not is_unclosed {
     none
+  } else if opens_in is none {
+    some(0)
+  } else if spoiled is some(first)
+      and plan.lines_in(plan.slots[inside[first]])[0].block.letters[0].link is not none {
+    spoiled
+  } else {
+    // Nothing else would end the link, so the piece above has to.
+    some(max((spoiled else inside.size) - 1, 0))
   }
 
   for order, index in inside {

@@ -58,9 +58,16 @@ test "loose text stays apart when what parted it is deleted" {
   expect typed("a<h2>|b|</h2><abbr>c</abbr>", "⌫") == "a<br><br><abbr>c</abbr>"
 }
 
-test "if nothing less will do, all is written anew" {
-  expect changed(
-    "<style>h2.a \{ display: none }</style><div><p class=a>a|</p></div>",
-    it => formatting.set_heading(edit it, 2),
-  ) == `<h2 class="a">a</h2>`
+test "a link ends where it did, though the next one's start tag has gone" {
+  expect typed("<a href=/x><p>a</p><a href=/y><p>|b</p>", "c")
+    == `<a href=/x><p>a</p></a><p>c<a href="/y">b</a></p>`
+  expect typed("<p><a href=/x>a<p>b</a>|</p>", "c") == `<p><a href=/x>a<p><a href="/x">b</a>c</p>`
+}
+
+test "what's left is still taken for HTML" {
+  expect typed("<!-- a --><p>|b|</p>", "⌫") == "<!-- a --><p></p>"
+}
+
+test "a wrapper that would show the new tags as words is taken out" {
+  expect typed("<xmp>a|\n\nb</xmp>", "x") == "<p>ax</p>\n\nb</xmp>"
 }

@@ -2,12 +2,20 @@
 import html/editing
 import ../formats/context { is_block_tag }
 import ../rules/post { Span }
+import ./elements { place }
 import ./pieces { Original }
 import ./planning { Plan }
 import ./splicing { Edit }
 
 // These go from the one that changes least to the one that changes most.
-pub type Remedy = part_lines | rewrite_above | rewrite_here | rewrite_both | clear_between
+pub type Remedy =
+  | part_lines
+  | add_tag
+  | rewrite_above
+  | end_link
+  | rewrite_here
+  | rewrite_both
+  | clear_between
 
 // `here` is the slot that's wrong, or is past the last if there's too much after that.
 pub fn with_remedy(take plan: Plan, remedy: Remedy, here: Int, original: Original) -> Plan {
@@ -24,6 +32,12 @@ pub fn with_remedy(take plan: Plan, remedy: Remedy, here: Int, original: Origina
     plan.slots[here].lead.add("<br><br>")
   }
 
+  // Open takes text that has no tag left in it for plain text.
+  if remedy == :add_tag {
+    plan.edits.push(Edit { span: place(original.source.size), text: "<p></p>" })
+  }
+
+  if remedy == :end_link and here < plan.slots.size { plan.slots[here].lead.add("</a>") }
   if remedy is :rewrite_above | :rewrite_both | :clear_between and above is some(at) {
     plan.slots[at].is_anew = true
   }
