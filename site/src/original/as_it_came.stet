@@ -3,6 +3,7 @@ import ../rules/links { wording }
 import ../rules/post { Block, Post }
 import ./assembling
 import ./checking { Fault }
+import ./moving
 import ./open_tags
 import ./pieces { Original }
 import ./placing { has_old_sort }
@@ -20,7 +21,8 @@ pub fn export(post: Post) -> Export? {
   claim (result is none) == (post.source is none)
 
   original = Original.of(try post.source)
-  var plan = planning.plan_for(post, original), latest = attempt(plan, original)
+  var plan = moving.with_moves(planning.plan_for(post, original), original)
+  var latest = attempt(plan, original)
   while latest.fault is some(fault) {
     (plan, latest) = past(fault, plan, original) else return all_anew(plan, original)
   }

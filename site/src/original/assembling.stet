@@ -1,8 +1,6 @@
 // Turns a plan into edits of the author's own HTML.
-import html
 import ../formats/reading { anchor_of }
 import ../formats/writing
-import ../rules/characters { is_all_space }
 import ../rules/post { Block, Span }
 import ./elements { Element, place }
 import ./open_tags
@@ -28,7 +26,11 @@ pub fn edits_for(plan: Plan, original: Original) -> List<Edit> {
       edits.push(Edit { span: place(slot.at.from), text: slot.lead })
     }
 
-    if slot.is_anew { edits.append(edits_of(slot, lines, original)) }
+    if slot.is_anew {
+      edits.append(edits_of(slot, lines, original))
+    } else if slot.moved_from is some(span) {
+      edits.push(inserted(slot, original.text(span), original))
+    }
   }
 
   homes = Set.of(plan.slots.filter_map(it => it.group.home))
@@ -39,8 +41,8 @@ pub fn edits_for(plan: Plan, original: Original) -> List<Edit> {
   }
 
   for figure in original.tree.elements {
-    if figure.tag.name == "figure" and comments_if_emptied(figure, homes, original) is some(text) {
-      edits.push(Edit { span: figure.span(), text })
+    if figure.tag.name == "figure" and original.is_emptied(figure, homes) {
+      edits.push(Edit { span: figure.span(), text: comments_left(figure, plan, original) })
       edits.append(without_pair(figure.span(), original.tree.path_to(figure.parent), original))
     }
   }
@@ -67,17 +69,8 @@ fn edits_of(slot: Slot, lines: [Line], original: Original) -> List<Edit> {
   })
 
   blocks = List.filled_by(texts.size, at => "{comments[at].0}{texts[at]}{comments[at].1}")
-  gap = if gets_pairs { "\n\n" } else { "\n" }
-  home = slot.group.home else {
-    is_at_top = original.pieces_in(Span { from: 0, to: slot.at.from }).size() == 0
-    return [
-      Edit {
-        span: slot.at,
-        text: if is_at_top { blocks.join(gap) + gap } else { gap + blocks.join(gap) },
-      },
-    ]
-  }
-
+  gap = gap_in(original)
+  home = slot.group.home else return [inserted(slot, blocks.join(gap), original)]
   heir = if original.name_of(home) == "figcaption" {
     some(0)
   } else {
@@ -108,6 +101,18 @@ fn edits_of(slot: Slot, lines: [Line], original: Original) -> List<Edit> {
   }
 
   edits
+}
+
+fn gap_in(original: Original) -> Str {
+  if original.is_wordpress { "\n\n" } else { "\n" }
+}
+
+fn inserted(slot: Slot, text: Str, original: Original) -> Edit {
+  is_at_top = original.pieces_in(Span { from: 0, to: slot.at.from }).size() == 0
+  Edit {
+    span: slot.at,
+    text: if is_at_top { "{text}{gap_in(original)}" } else { "{gap_in(original)}{text}" },
+  }
 }
 
 fn sort_of_chunk(blocks: [Block]) -> Sort {
@@ -154,25 +159,12 @@ fn chunks_written(slot: Slot, lines: [Line], original: Original) -> List<Text> {
   chunks.map(it => rewriting.written(lines[it.from..it.to], original, around))
 }
 
-// A figure that has lost its pieces goes too, unless it has something else, such as a script. This
-// gives its comments, which stay.
-fn comments_if_emptied(figure: Element, homes: Set<Int>, original: Original) -> Text? {
-  held = original.pieces_in(figure.span())
-  if held.size() == 0 or original.piece_at(figure.start.from) is not none { return none }
-  var wrappers = Set<Int>(), rest = "", done = figure.start.from
-  for at in held.from..held.to {
-    if homes.has(at) { return none }
-    for wrapper in original.wrappers_of(at) {
-      if figure.span().has(original.element(wrapper).start.from) { _ = wrappers.add(wrapper) }
-    }
-
-    rest.add(original.source[done..original.pieces[at].span.from])
-    done = original.pieces[at].span.to
+// The comments in a figure that has gone stay, unless they've moved with it.
+fn comments_left(figure: Element, plan: Plan, original: Original) -> Text {
+  if plan.slots.any(it => not it.is_anew and it.moved_from?.holds(figure.span()) == true) {
+    return ""
   }
 
-  tokens = html.tokens(rest + original.source[min(done, figure.end.to)..figure.end.to])
-  if tokens.any(it => it is :text(text) and not is_all_space(text)) { return none }
-  if tokens.count(it => it is :start(tag) and tag.name != "br") > wrappers.size { return none }
   original.comments
     .filter(it => figure.span().holds(it) and original.piece_at(it.from) is none)
     .map(it => "{original.text(it)}")
@@ -186,10 +178,14 @@ fn with_anchors_once(plan: Plan, original: Original) -> List<Line> {
   unchanged = plan.slots.filter(it => not it.is_anew)
   kept = Set.of(unchanged.filter_map(it => it.group.home))
   wanted = Set.of(unchanged.flat_map(slot => plan.lines_in(slot).flat_map(it => it.block.anchors)))
+  moved = unchanged.filter_map(it => it.moved_from)
   var taken = Set<Text>(), strays = Map<Int, List<Text>>()
   for element in original.tree.elements {
     anchor = anchor_of(element.tag) else continue
-    if original.piece_at(element.start.from) is some(piece) and not kept.has(piece) {
+    is_moved = moved.any(it => it.holds(element.start))
+    if original.piece_at(element.start.from) is some(piece)
+        and not kept.has(piece)
+        and not is_moved {
       if wanted.has(anchor) { strays.get_or_insert(piece, []).push(anchor) }
     } else if not plan.edits.any(it => it.span == element.start) {
       _ = taken.add(anchor)

@@ -5,6 +5,7 @@ import ../formats/closing
 import ../formats/context { is_heading_tag }
 import ../formats/reading { Reading }
 import ../formats/steps { Cutting }
+import ../rules/characters { is_all_space }
 import ../rules/post { Block, Span }
 import ./elements { Element, Scrap, Tree }
 import ./wordpress { Pair }
@@ -233,4 +234,25 @@ pub fn Original.own_pair(self, span: Span, wrappers: [Int]) -> Pair? {
 
 pub fn Original.with_pair(self, span: Span, wrappers: [Int]) -> Span {
   @own_pair(span, wrappers)?.span() else span
+}
+
+// Whether a figure has lost all its pieces, and has nothing else, such as a script. `homes` are the
+// pieces that are left.
+pub fn Original.is_emptied(self, figure: Element, homes: Set<Int>) -> Bool {
+  held = @pieces_in(figure.span())
+  if held.size() == 0 or @piece_at(figure.start.from) is not none { return false }
+  var wrappers = Set<Int>(), rest = "", done = figure.start.from
+  for at in held.from..held.to {
+    if homes.has(at) { return false }
+    for wrapper in @wrappers_of(at) {
+      if figure.span().has(@element(wrapper).start.from) { _ = wrappers.add(wrapper) }
+    }
+
+    rest.add(@source[done..@pieces[at].span.from])
+    done = @pieces[at].span.to
+  }
+
+  tokens = html.tokens(rest + @source[min(done, figure.end.to)..figure.end.to])
+  not tokens.any(it => it is :text(text) and not is_all_space(text))
+    and tokens.count(it => it is :start(tag) and tag.name != "br") <= wrappers.size
 }

@@ -13,6 +13,7 @@ pub data Slot {
   wrappers: List<Int>,
   is_anew: Bool,
   is_in_link: Bool = false,
+  moved_from: Span? = none,
   lead: Text = "",
 }
 

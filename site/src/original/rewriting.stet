@@ -95,6 +95,9 @@ fn said_by(tags: [Tag]) -> List<Attribute> {
   all
 }
 
+// The language, direction and alignment that some elements pass on to what's in them.
+pub fn inherited(tags: [Tag]) -> List<Attribute> { said_by(tags).filter(it => it.name != "class") }
+
 fn lang_in(tags: [Tag]) -> Text { tags.filter_map(it => it.get("lang")).last() else "" }
 
 fn tag_with(name: Str, attributes: [Attribute]) -> Tag {
@@ -140,8 +143,7 @@ fn kept_for(lines: [Line], original: Original, around: [Tag]) -> List<Kept> {
     var outside = around.list() + top_holder
     if lines[at].block.indent > top_indent and holders[at] is some(nested) { outside.push(nested) }
     given = said_by(outside)
-    lost =
-      said_by(paths[at].wrappers + inner).filter(it => it.name != "class" and not given.has(it))
+    lost = inherited(paths[at].wrappers + inner).filter(it => not given.has(it))
     Kept { line: merged(lost, own), holder: holders[at].map(it => kept_of(it)) }
   })
 }
