@@ -29,6 +29,9 @@ body { background: var(--desk) }
 dialog.roomy { --code-max-height: 45dvh; width: min(46rem, 100vw - 1.5rem); max-width: none }
 dialog.roomy form { max-width: none; grid-template-columns: minmax(0, 1fr) }
 dialog.roomy form > p { margin: 0 }
+dialog.roomy:has(.rewritten) { --code-max-height: 32dvh }
+.rewritten p { margin: 0 }
+.rewritten ul { max-height: 6.5rem; margin: 0.25rem 0 0; overflow-y: auto; overflow-wrap: anywhere }
 
 .desk { min-width: 0; padding: 0 1.25rem 2rem }
 .masthead, .desk { width: 100%; max-width: 64rem; margin-inline: auto }

@@ -1,5 +1,7 @@
-import test_tabs { css }
-import ./helpers { lines, open_with }
+import test_tabs { BrowserTab, css, open_tab }
+import ./helpers {
+  click_line, exported, lines, open_html, open_in, open_with, shore, transcript, write,
+}
 
 with test_tabs
 
@@ -80,4 +82,114 @@ test "she gets the same post if the lines are cut with a break at either end" {
       }
     }
   }
+}
+
+fn own(tab: BrowserTab) -> Text { exported(tab, choice: "As it came") }
+
+fn choices(tab: BrowserTab) -> List<Text> {
+  tab.click("Export")
+  found = tab.texts(css("[role=radiogroup] label"))
+  tab.click("Done")
+  found
+}
+
+const welcome = `<p class=lead>We were told <span lang=gd>fàilte</span>.</p><!-- ad --><div class=box><p style="text-align:center"><b>Getting there</b></p><p>It’s <abbr title="about">c.</abbr> an hour.</p></div><script src=a.js></script>`
+
+test "a post comes back as it came, with only its repair, and that outlasts a reload" {
+  tab = open_html(welcome)
+  tab.click("Export")
+  expect tab.is_checked("As it came") and tab.is_visible("No piece was written anew.")
+  tab.click("Copy code")
+  expect tab.copied() == welcome and tab.count(css(".rewritten li")) == 0
+  tab.click("Done")
+  tab.click("Repair all")
+  tab.reload()
+  mended = welcome.replace(
+    `<p style="text-align:center"><b>Getting there</b></p>`,
+    `<h2 style="text-align:center">Getting there</h2>`,
+  )
+  tab.click("Export")
+  expect tab.texts(css(".rewritten li")) == ["Getting there"]
+  tab.click("Download")
+  expect tab.downloads()[0].text() == mended
+  expect tab.count(css("script[src$='a.js'], .box")) == 0
+  tab.click("Done")
+  expect own(tab) == mended
+  expect exported(tab)
+    == "<p>We were told fàilte.</p>\n<h2>Getting there</h2>\n<p>It’s c. an hour.</p>"
+}
+
+test "a file's line endings come back too" {
+  source = "\r\n<p>a\r\nb</p>\r\n\t\r\n"
+  tab = open_tab("/")
+  tab.add_file("post.html", "text/html", source.bytes)
+  tab.click("Open")
+  tab.type(css("input[type=file]"), "post.html")
+  expect own(tab) == source
+}
+
+test "a link that's moved keeps its attributes, and Undo gives back what was opened" {
+  source = `<p>Book the ferry to Mull <a href="/f" rel="sponsored nofollow" target="_blank">here</a>. Say <span lang="fr">merci</span>. [gallery ids="1,2"]</p>`
+  tab = open_html(source)
+  tab.click("Link “Book the ferry to Mull” instead")
+  expect own(tab)
+    == `<p><a href="/f" rel="sponsored nofollow" target="_blank">Book the ferry to Mull</a> here. Say <span lang="fr">merci</span>. [gallery ids="1,2"]</p>`
+  tab.click("Undo")
+  expect own(tab) == source
+}
+
+test "so does one that's cut, pasted and readdressed, and it's still judged by its words" {
+  tab = open_html(
+    `<p>Go:</p><p>See <a href=/f style="color:red" aria-label=Ferries lang=en>here</a></p>`
+  )
+  click_line(tab, "See here")
+  for key in ["ctrl+shift+left", "ctrl+x", "ctrl+home", "end", "ctrl+v", "left"] { tab.press(key) }
+  tab.click("Link")
+  tab.type("Address", "/g")
+  tab.click("Save link")
+  expect tab.texts(css("#post .flagged")) == ["here"]
+  expect own(tab)
+    == `<p>Go:<a href="/g" style="color:red" aria-label="Ferries" lang="en">here</a></p><p>See </p>`
+}
+
+test "lines that are pasted in another post take nothing from its HTML" {
+  tab = open_html("<p class=a>a</p><p class=a>b</p>")
+  for key in ["ctrl+a", "ctrl+c"] { tab.press(key) }
+  open_in(tab, "<p class=c>c</p><p class=c>d</p>")
+  for key in ["ctrl+end", "enter", "ctrl+v"] { tab.press(key) }
+  expect own(tab) == "<p class=c>c</p><p class=c>d</p>\n<p>a</p>\n<p>b</p>"
+}
+
+test "a caption is announced, edited in its figure, and deleted with it" {
+  picture = `<figure class="wide"><img src="a.jpg" alt="A bay">`
+  rest = "<p><b>Where to eat</b></p><p>{shore}</p>"
+  tab = open_html("{picture}<figcaption><b>The bay</b></figcaption></figure>{rest}")
+  expect transcript(tab)[1] == "caption The bay"
+    and tab.texts(css("#post .offered")) == ["Where to eat"]
+  click_line(tab, "The bay")
+  write(tab, " at dusk")
+  expect own(tab)
+    == "{picture}<figcaption><strong>The bay at dusk</strong></figcaption></figure>{rest}"
+  click_line(tab, "The bay at dusk")
+  for key in ["ctrl+shift+home", "backspace"] { tab.press(key) }
+  expect own(tab) == rest
+}
+
+test "plain text has only Clean, and Undo brings back the HTML that was open" {
+  tab = open_html(welcome)
+  open_in(tab, "Hello there.")
+  expect choices(tab) == ["Clean"]
+  tab.click("Undo")
+  expect choices(tab) == ["As it came", "Clean"] and own(tab) == welcome
+}
+
+test "a post that was saved earlier has only Clean" {
+  tab = open_tab("/")
+  tab.store(
+    :unsent,
+    "post",
+    `{"title":"","edition":2,"blocks":[{"kind":"paragraph","runs":[{"text":"a","link":"/a"}]}]}`,
+  )
+  tab.reload()
+  expect choices(tab) == ["Clean"] and exported(tab) == `<p><a href="/a">a</a></p>`
 }

@@ -23,14 +23,19 @@ pub fn write(tab: BrowserTab, keys: Str) {
 // Opens the page, and then some HTML by the Open button.
 pub fn open_html(html: Str) -> BrowserTab {
   tab = open_tab("/")
-  tab.click("Open")
-  tab.type("HTML or plain text", html)
-  tab.click("Open this post")
+  open_in(tab, html)
   tab
 }
 
-pub fn exported(tab: BrowserTab) -> Text {
+pub fn open_in(tab: BrowserTab, text: Str) {
+  tab.click("Open")
+  tab.type("HTML or plain text", text)
+  tab.click("Open this post")
+}
+
+pub fn exported(tab: BrowserTab, choice: Str = "Clean") -> Text {
   tab.click("Export")
+  tab.click(choice)
   tab.click("Copy code")
   tab.click("Done")
   tab.copied() else ""
