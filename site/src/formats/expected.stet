@@ -69,7 +69,7 @@ proof fn decodes(chars: [Char]) {
   }
 }
 
-proof fn escapes_in_turn(a: [u8], b: [u8]) {
+pub proof fn escapes_in_turn(a: [u8], b: [u8]) {
   claim (a + b).html_escaped() == a.html_escaped() + b.html_escaped()
 }
 

@@ -1,6 +1,7 @@
 // HTML that's being written. Every tag is spelled, and all text escaped, here. Each method claims
 // what a browser makes of the bytes that it adds.
 import ../rules/post { Attribute, Embed }
+import ./expected { escapes_in_turn }
 import ./shown { Page, Piece, element_of, pieces_of, read, signs_of, spelled }
 
 const quotation_marks = ascii_set(`"'`)
@@ -85,15 +86,23 @@ pub fn Markup.add_words(edit self, words: Str) {
   if @is_clean { return @add_escaped(words) }
 
   // A shortcode such as [gallery ids="1,2"] needs its quotation marks as they are.
-  var rest = words
-  while rest.find_in(quotation_marks) is some(at) {
-    @add_escaped(rest[..at])
-    @text.add(rest[at..at + 1])
-    @pieces = proof_only(@pieces + [Piece.quotation_mark(rest[at])])
-    rest = rest[at + 1..]
+  var done = 0
+  while words[done..].find_in(quotation_marks) is some(skipped) {
+    invariant 0 <= done <= words.size
+    invariant @page()
+      == (old self).page().showing(signs_of(words[..done].html_escaped(), (old self).page().link))
+
+    at = done + skipped
+    proof escapes_in_turn(words[..done], words[done..at])
+    proof escapes_in_turn(words[..at], [words[at]])
+    @add_escaped(words[done..at])
+    @text.add(words[at..at + 1])
+    @pieces = proof_only(@pieces + [Piece.quotation_mark(words[at])])
+    done = at + 1
   }
 
-  @add_escaped(rest)
+  proof escapes_in_turn(words[..done], words[done..])
+  @add_escaped(words[done..])
 }
 
 fn Markup.add_escaped(edit self, words: Str) {

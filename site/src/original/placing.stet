@@ -211,8 +211,9 @@ fn home_of(chunk: [Line], original: Original) -> Int? {
     return original.lines[try first.from].piece
   }
 
-  line = try (chunk.first_where(it => has_old_sort(it, original))
-    else chunk.first_where(it => it.place is not none))
+  at = chunk.find_where(it => has_old_sort(it, original))
+    else chunk.find_where(it => it.place is not none)
+  line = chunk[try at]
   opened = original.lines[try line.place]
   if opened.block.is_caption and not line.block.is_caption { none } else { opened.piece }
 }

@@ -121,7 +121,7 @@ fn kept_for(lines: [Line], original: Original, around: [Tag]) -> List<Kept> {
   holders = List.filled_by(lines.size, at => {
     block = lines[at].block
     if block.kind == :quote {
-      return paths[at].inner.first_where(it => it.name == "blockquote").map(it => copy it)
+      return some(paths[at].inner[try paths[at].inner.find_where(it => it.name == "blockquote")])
     }
 
     // An item that has been pushed in starts a list that's new.
@@ -130,7 +130,7 @@ fn kept_for(lines: [Line], original: Original, around: [Tag]) -> List<Kept> {
       return none
     }
 
-    paths[at].inner.last_where(it => it.name is "ul" | "ol").map(it => copy it)
+    some(paths[at].inner[try paths[at].inner.find_last_where(it => it.name is "ul" | "ol")])
   })
 
   top_holder = holders.filter_map(it => it).first_items(1).list()
