@@ -30,6 +30,7 @@ dialog.roomy { --code-max-height: 45dvh; width: min(46rem, 100vw - 1.5rem); max-
 dialog.roomy form { max-width: none; grid-template-columns: minmax(0, 1fr) }
 dialog.roomy form > p { margin: 0 }
 dialog.roomy:has(.rewritten) { --code-max-height: 32dvh }
+dialog.roomy [role="radiogroup"] { --gap: 1.5rem }
 .rewritten p { margin: 0 }
 .rewritten ul { max-height: 6.5rem; margin: 0.25rem 0 0; overflow-y: auto; overflow-wrap: anywhere }
 

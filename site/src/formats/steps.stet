@@ -16,8 +16,8 @@ pub data Cutting { steps: List<Step>, spans: List<Span>, comments: List<Span> }
 
 pub fn steps_in(source: Str) -> List<Step> { cut_up(closing.with_comments_closed(source)).steps }
 
-// If it's strict, then as in a browser, a link goes on past the sealed thing that it was left open
-// in, and hidden formatting goes on past its paragraph.
+// If it's strict, then as in a browser, a link goes on past the sealed or hidden thing that it was
+// left open in, and hidden formatting goes on past its paragraph.
 pub fn cut_up(source: Str, is_strict: Bool = false) -> Cutting {
   var steps = List<Step>(), sheet = StyleSheet(), tokens = html.tokenizer(source)
   var hidden = Hiding(), spans = List<Span>(), comments = List<Span>()
@@ -29,7 +29,13 @@ pub fn cut_up(source: Str, is_strict: Bool = false) -> Cutting {
       follow_hidden_formatting(edit hidden_formatting, token, sheet)
     }
 
-    if hidden.hides(token, sheet) or not hidden_formatting.is_empty() { continue }
+    if hidden.hides(token, sheet) or not hidden_formatting.is_empty() {
+      if is_strict and token is :start(tag) and tag.name == "a" { steps.push(:start(tag)) }
+      if is_strict and token is :end("a") { steps.push(:end("a")) }
+      spans.grow_to(steps.size, Span { from: start, to: tokens.position })
+      continue
+    }
+
     match token {
       :start(tag) => if embeds.kind_of(tag.name) is some(kind) {
         // One that was left open would swallow whatever is exported after it.

@@ -19,7 +19,24 @@ data Sign { char: Char, link: Text?, sealed_links: List<Text>, role: Role, gap: 
 
 pub fn first_fault(text: Str, plan: Plan, keeps_lines: Bool) -> Fault? {
   wanted = plan.slots.map(slot => signs_in(blocks_wanted(slot, plan)))
-  readings_of(text, keeps_lines).filter_map(blocks => fault_in(signs_in(blocks), wanted)).min()
+  var faults =
+    readings_of(text, keeps_lines).filter_map(blocks => fault_in(signs_in(blocks), wanted))
+
+  // With more or fewer tags, Open may take its newlines another way. The words still have to be the
+  // same.
+  closed = closing.with_comments_closed(text)
+  if reading.means_newlines(closed) != keeps_lines {
+    found = signs_in(reading.from_html(reading.as_meant(closed, not keeps_lines)))
+    if fault_in(in_one_line(found), wanted.map(it => in_one_line(it))) is some(fault) {
+      faults.push(fault)
+    }
+  }
+
+  faults.min()
+}
+
+fn in_one_line(signs: [Sign]) -> List<Sign> {
+  signs.map(it => Sign { ..it, gap: if it.gap == :new_line { :space } else { it.gap } })
 }
 
 // Open closes what's left open inside something sealed, and a browser doesn't.

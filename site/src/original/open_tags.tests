@@ -1,5 +1,6 @@
 import ../editing/formatting
 import ../editing/selection
+import ../formats/reading
 import ./helpers { changed, opened, shore, text_of, tight, typed }
 
 test "a link that's left open keeps just its own words" {
@@ -65,9 +66,20 @@ test "a link ends where it did, though the next one's start tag has gone" {
 }
 
 test "what's left is still taken for HTML" {
-  expect typed("<!-- a --><p>|b|</p>", "⌫") == "<!-- a --><p></p>"
+  expect typed("<!-- a --><p>|b|</p>", "⌫") == "<p></p><!-- a -->"
+  expect typed("<p>|b|</p><!-- a", "⌫") == "<p></p><!-- a"
 }
 
 test "a wrapper that would show the new tags as words is taken out" {
   expect typed("<xmp>a|\n\nb</xmp>", "x") == "<p>ax</p>\n\nb</xmp>"
+}
+
+test "no hidden word comes out if the export's newlines are taken another way" {
+  expect not reading.post_from(typed("<p>|a|</p><span hidden>b</div><h2>c</h2>", "⌫")).blocks
+    .any(it => it.text() == "c")
+}
+
+test "a link that's left open in hidden text takes in no words" {
+  expect text_of(opened("<p hidden><a href=/x>a</p>{shore}"))
+    == "<p hidden><a href=/x>a</p></a>{shore}"
 }

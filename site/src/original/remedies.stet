@@ -33,9 +33,7 @@ pub fn with_remedy(take plan: Plan, remedy: Remedy, here: Int, original: Origina
   }
 
   // Open takes text that has no tag left in it for plain text.
-  if remedy == :add_tag {
-    plan.edits.push(Edit { span: place(original.source.size), text: "<p></p>" })
-  }
+  if remedy == :add_tag { plan.edits.push(Edit { span: place(0), text: "<p></p>" }) }
 
   if remedy == :end_link and here < plan.slots.size { plan.slots[here].lead.add("</a>") }
   if remedy is :rewrite_above | :rewrite_both | :clear_between and above is some(at) {
