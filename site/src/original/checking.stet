@@ -3,7 +3,7 @@ import ../formats/closing
 import ../formats/reading
 import ../formats/steps
 import ../formats/writing
-import ../rules/post { Block, without_more }
+import ../rules/post { Block, Letter }
 import ./planning { Plan, Slot }
 
 // Where an export first goes wrong. If that's after its last slot, `slot` is how many there are.
@@ -15,7 +15,7 @@ type Role = paragraph | heading(level: Int) | item(indent: Int) | quote
 type Gap = touching | space | new_line
 
 // A character that isn't a space, and all about it that has to be kept.
-data Sign { char: Char, link: Text?, sealed_links: List<Text>, role: Role, gap: Gap }
+data Sign { char: Char, link: Text?, sealed: List<Text>, role: Role, gap: Gap }
 
 pub fn first_fault(text: Str, plan: Plan, keeps_lines: Bool) -> Fault? {
   wanted = plan.slots.map(slot => signs_in(blocks_wanted(slot, plan)))
@@ -78,13 +78,25 @@ fn signs_in(blocks: [Block]) -> List<Sign> {
     for letter in block.letters {
       if letter.is_space() and gap == :touching { gap = :space }
       if letter.is_space() or letter.is_more() { continue }
-      sealed_links = letter.embed?.links.map(it => it.destination) else []
-      signs.push(Sign { char: letter.char, link: letter.link, sealed_links, role, gap })
+      signs.push(Sign {
+        char: letter.char,
+        link: letter.link,
+        sealed: sealed_in(letter),
+        role,
+        gap,
+      })
+
       gap = :touching
     }
   }
 
   signs
+}
+
+// The words and destinations of something sealed.
+fn sealed_in(letter: Letter) -> List<Text> {
+  embed = letter.embed else return []
+  [embed.description].list() + embed.links.map(it => it.destination)
 }
 
 fn fault_in(found: [Sign], wanted: [List<Sign>]) -> Fault? {

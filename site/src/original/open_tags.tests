@@ -39,6 +39,11 @@ test "what's left open in something sealed is closed, but only if it would take 
   }
 }
 
+test "so is a comment that would hide the rest of a table" {
+  expect text_of(opened("<table><td><pre><!-- a</pre>b</table>"))
+    == "<div><table><td><pre><!-- a--></pre>b</table></div>"
+}
+
 test "a new piece isn't swallowed by one that was left open" {
   expect tight(typed("<ul><li>a|", "\n\nb")) == "<ul><li>a</li></ul><p>b</p>"
   expect tight(typed("<h2>a|", "\nb")) == "<h2>a</h2><p>b</p>"
