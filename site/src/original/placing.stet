@@ -161,14 +161,15 @@ pub fn are_as_opened(lines: [Line], original: Original, opened: Span) -> Bool {
     is_same = is_same_kind
       and now.is_caption == was.is_caption
       and now.follows_break == was.follows_break
-      and look_alike(now.letters, was.letters)
+      and look_alike(now.letters, was.letters, now.is_caption)
     if not is_same { return false }
   }
 
   true
 }
 
-fn look_alike(now: [Letter], was: [Letter]) -> Bool {
+// A caption is small by nature, so it looks the same when it's typed again.
+fn look_alike(now: [Letter], was: [Letter], is_caption: Bool) -> Bool {
   if now.size != was.size { return false }
   for at, letter in now {
     other = was[at]
@@ -176,9 +177,13 @@ fn look_alike(now: [Letter], was: [Letter]) -> Bool {
       return false
     }
 
-    if letter.style != other.style and letter.embed is none and not letter.is_space() {
-      return false
+    style = if is_caption and letter.style.size == :normal and other.style.size == :small {
+      Style { ..letter.style, size: :small }
+    } else {
+      letter.style
     }
+
+    if style != other.style and letter.embed is none and not letter.is_space() { return false }
   }
 
   true

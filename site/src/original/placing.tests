@@ -39,6 +39,7 @@ test "a changed piece keeps its place, and the rest of one that's split is new" 
 test "a piece that's changed back is as it was opened, whichever lines it's made of" {
   expect after("<p>a<p>|b", "⌫\n") == ["a =0", "b =1"]
   expect after("<p>|a<p>b|", "a\nb") == ["a =0", "b =1"]
+  expect after("<figcaption>a|</figcaption>", "⌫a") == ["a =0"]
   expect after("<p>|a", "x\n") == ["x new", "a =0"]
   expect after("<p>|a", "a\n") == ["a =0", "a new"]
 }
