@@ -130,6 +130,9 @@ pub fn repair(blocks: [Block], first: Int, last: Int) -> List<Block> {
     if blocks[i].is_caption { identical(result[i], blocks[i]) }
   }
 
+  // A line still comes from where it did, which is how it keeps its class and the like.
+  claim every i in 0..blocks.size { result[i].origin == blocks[i].origin }
+
   // Each repair that's on offer is made, and no other.
   claim every i, offered in intents(blocks) {
     if first <= i <= last and offered is some(intent) {
@@ -159,7 +162,7 @@ pub fn repair(blocks: [Block], first: Int, last: Int) -> List<Block> {
 }
 
 fn repaired(block: Block, intent: Intent) -> Block {
-  claim says_the_same(block, result)
+  claim says_the_same(block, result) and result.origin == block.origin
   claim if can_become(block.without_more(), intent) { is_made(result, intent) }
 
   match intent {
