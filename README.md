@@ -26,23 +26,24 @@ stet release        # writes the site to site/dist
 
 | Rule | Proved, for every post | Only tested |
 |-|-|-|
-| Structural repairs never change the wording or a link's destination. | Each line keeps every character, link and picture, in order, and its "more" marks. It can lose only a typed marker at its start, such as `- `, `> ` or `3. `. The item then has the number that was typed, and no link goes with the marker. A marker is never code, a sign that touches a digit, or a ">" before one. | Telling a marker from "-v" or "2.x". Where a "more" mark ends up in a line that loses its marker. Which characters beyond ASCII are spaces and bullets. |
+| Structural repairs never change the wording or a link's destination. | Each line keeps every character, link and picture, in order, with their languages and attributes, and its "more" marks. No caption is changed. It can lose only a typed marker at its start, such as `- `, `> ` or `3. `. The item then has the number that was typed, and no link goes with the marker. A marker is never code, a sign that touches a digit, or a ">" before one. | Telling a marker from "-v" or "2.x". Where a "more" mark ends up in a line that loses its marker. Which characters beyond ASCII are spaces and bullets. |
 | Taking an offer makes what was offered. | Each written line that the offer covers becomes the heading, item or quotation that it names, and no other line changes. Every repair that's found has an offer. | Which lines get which offer, and that the buttons take the right one. |
 | Repair all never drops a marker from a list that it skips. | A list's offer is skipped just if every marker that was found in it is a "—", or a hyphen or number with no space after it. No line of it changes, and every other line gets its repair. | The note, and when the button is shown. |
 | The toolbar's formatting never changes the wording or a destination. | Choosing a heading or another kind of line, indenting, and bold, italic and underline keep every character, link, picture and anchor. Choosing a heading makes one of each selected line, and changes no other. | That it gets the level that was chosen. Text size, and the link dialog. |
 | Repaired headings never skip a level. | Each heading's level is 2 to 6, and at most one deeper than the heading before it, the last that was found in a table, or the title. The exported HTML uses those levels. | Finding a table's headings, whose own levels aren't mended. That the editor and the transcript use those levels, and that bigger lines come out above smaller ones. |
 | Links with identical text and different destinations are always flagged. | Both links are flagged, whether they're in the editable text or among those that were read from a table, and each flag is among the notes. No link is said to have a twin unless another sounds the same. | Reading a table's links from its HTML, ignoring case, punctuation and how accents are encoded, and drawing the flags. |
 | A bold phrase inside a sentence is never made a heading. **But "Last summer" in bold above "I went to Mull." can't be told from a real heading,** and is offered as one. | No repair splits a line, or makes a heading of one that mixes bold and plain words, or of one that's found to be in the middle of a sentence. | Which characters make up words. |
-| A sentence is followed across a line break. | A line is always found to be mid-sentence if ordinary prose above it stops on an unlinked word or comma, or if it's one of two lines of prose and the second starts with a small letter or a stop. It never is if the line above ends a sentence, neither it nor the next starts that way, the next isn't bold, and no dangling word or lone dash is found. | Run-ons at a dash, a sign, a link, an abbreviation, a word such as "and" or another bold line, and which words those are. It all goes by punctuation and capitals, so it can be wrong. |
-| The export has the whole post. | The HTML shows each written line once, in order, and nothing else. Each has every character, picture and destination, is the kind of line that it was, and has its heading level, or its item's number, numerals and direction. Outside what's sealed, no link, heading, list or quotation is left open. The download ends with the same HTML. | Closing what's left open inside something sealed. A "more" mark on its own line, styles, anchors, how deeply lists nest, the title, and that a real HTML parser agrees. |
+| A sentence is followed across a line break. | A line is always found to be mid-sentence if ordinary prose above it stops on an unlinked word or comma, or if it's one of two lines of prose and the second starts with a small letter or a stop. A caption above it doesn't count. It never is if the line above is a caption, or ends a sentence and this one doesn't start that way, so long as the next doesn't either, the next isn't bold, and no dangling word or lone dash is found. | Run-ons at a dash, a sign, a link, an abbreviation, a word such as "and" or another bold line, and which words those are. It all goes by punctuation and capitals, so it can be wrong. |
+| The Clean export has the whole post. | The HTML shows each written line once, in order, and nothing else. Each has every character, picture and destination, is the kind of line that it was, and has its heading level, or its item's number, numerals and direction. Outside what's sealed, no link, heading, list or quotation is left open. The download ends with the same HTML. | Closing what's left open inside something sealed. A "more" mark on its own line, styles, anchors, how deeply lists nest, the title, and that a real HTML parser agrees. |
+| "As it came" changes only what you changed. | Just two of its parts. Every stretch of your HTML that no edit touches is in the export, character for character, and with no edits it's the whole. Lines that are written anew show every character, picture and destination, as in Clean. | Finding the pieces, and **which edits are made,** so the rule as a whole. The attributes that are kept, captions, and WordPress's pairs. That it opens with the same words, destinations and levels as Clean is checked on every export, but for the last resort of writing everything anew. |
 | Opening or pasting HTML keeps its words and destinations. | Once the HTML is cut into tags and text, every character but the spaces is kept, and everything sealed, in order, with the destination of the link that it's in. Only a heading gains anything, and that's a list's label, from an `<li>` that starts with a heading. | Cutting it up, which includes leaving out what's hidden and sealing a link with no words, and so that **every link which could be followed is exported.** That a label goes to its own item's heading. The spaces between words, the title, plain text, and putting a paste into the post. |
 | It keeps heading levels and item numbers too. | Only the single steps: `<h1>` to `<h6>` give ranks 1 to 6, a list counts from its start, an item has its value or the next number, and its own or its list's numerals, and a line keeps the kind that it began with. | That those steps add up over a whole post, for which tests are enough. Reading the numbers and numerals in a tag, where a reversed list starts, and spelling a label. |
-| A link only moves within its sentence. | Moving it changes no word and no other link, loses or adds no destination, and stays in the sentence that was found. | Finding where sentences end, which links are vague, and which words to propose. |
+| A link only moves within its sentence. | Moving it changes no word, language or other link, takes its attributes along, loses or adds no destination, and stays in the sentence that was found. | Finding where sentences end, which links are vague, and which words to propose. |
 | Every proposal gives the link a telling word that it didn't have. | Of the telling words that are found in each proposal, at least one isn't among those found in the link. | Finding the telling words, and that anything is proposed at all. |
 
 The export's proof is about its bytes, as they're read by a small model of a browser in
-formats/shown.stet. The model takes each picture, table or other label as a sealed whole, and doesn't apply CSS or
-squeeze runs of spaces. It compares text in its escaped form, which a browser undoes for every
+formats/shown.stet. The model takes each picture, table or other label as a sealed whole, and likewise the
+attributes that a tag keeps from your HTML. It doesn't apply CSS or squeeze runs of spaces. It compares text in its escaped form, which a browser undoes for every
 character but NUL.
 
 Every proof is about calls that return, and none rules out a panic. Gathering the lines into lists
@@ -56,22 +57,43 @@ one. Nobody has compared the announcements with a real screen reader.
 
 ## Your own HTML, with only your changes
 
-"As it came" is offered for a post that was opened from HTML. It outlasts a reload and follows Undo.
+"As it came" is offered for a post that was opened from HTML, and not for plain text, the sample, or
+one that was saved before this was added. It outlasts a reload and follows Undo. Copy code and
+Download give just the text that it shows. "Copy formatted text" is always Clean.
 
 - **A piece** is a paragraph, heading, caption, sealed thing on its own, or whole list or quotation. One
   that's as it was opened comes back character for character, and so does all that's between pieces.
+  That goes by what the editor shows, so a piece that's typed again counts. So does an element or a
+  figure that's only been moved, unless that changes the language or alignment round it.
 - **A changed piece** is written in its old place as Clean would write it. Lines, lists and quotations
   keep their class, lang, dir and alignment, words their lang, and links all their attributes. Quotation
-  marks aren't escaped. **It loses whatever else Clean drops.**
-- **A new piece** goes after the one above it, in the same wrapper, but outside any figure. A deleted
-  one leaves its wrappers, except a figure that's left empty.
+  marks aren't escaped. **It loses whatever else Clean drops,** such as colors, an `<abbr>`, and the
+  comments, scripts and hidden text inside it. Export lists these pieces.
+- **A new piece** goes after the one above it, in the same wrapper, but outside any figure. It has no
+  class, lang or dir of its own, unless it's half of a line that was split. A deleted piece takes its
+  anchors and leaves its wrappers, except a figure or a link that's left empty. A figure that still has
+  a script or hidden text isn't empty.
 - **In a WordPress post,** a paragraph, heading, list or quotation that's new, or of a new kind, gets its
-  own pair of comments. One that's deleted, merged or of a new kind loses its old pair.
-- **A caption** is announced as one, is never offered a repair, and puts no line in doubt.
-- **Levels are still closed up,** so a heading whose level changes is written anew. The title's `<h1>`
-  stays where it came, and a post that came without one gets none.
-- **Where a tag left open would give a reader other words or links** than the editor shows, as much is
-  written anew as it takes.
+  own pair of comments. One that's deleted, merged or of a new kind loses its old pair. Bullets and
+  numbers are different kinds. A changed list or quotation loses the pairs inside it.
+  **None of this was tried in WordPress,** which may ask to recover a block that was written anew.
+- **A caption** is announced as one, is never offered a repair, and never puts the line below it in doubt.
+  Enter after a picture starts the new line below its caption. Lines that get between the two some other
+  way stay in the figure, so that the words keep their order. **A figure inside a list or a quotation is
+  part of that piece,** so it's lost if that changes, and a caption in an item is just more of its words.
+- **Levels are still closed up,** so a heading whose level changes is written anew. One that follows an
+  item's own words is read as more of them, so it's left as it came. The title's `<h1>` stays where it
+  came, and goes if the title is emptied. A post that came without one gets none.
+- **Loose HTML is the limit to "character for character".** Where a tag left open would give a reader
+  other words or links than the editor shows, as much is written anew as it takes. That can be pieces
+  which you didn't touch, even with no edit at all. At worst it's every piece, with nothing from between
+  them. A `</a>`, `<br><br>` or `<p></p>` is added where that's enough.
+- Each export is read back to find those cases, by this page's own reader and not by a browser. It
+  misses a few, such as a link left open just before a table, or round a `<pre>` that has a link too.
+- Typing goes on in a phrase's language inside it, and to the end of its last word. A link that's pasted
+  from another page keeps its attributes, except its style and its handlers.
+- A post from WordPress's classic editor has newlines for paragraphs. If it gains many `<p>` tags here,
+  opening the export again runs its other paragraphs together, though no word is lost.
 
 ## Where the brief was silent
 
@@ -106,8 +128,8 @@ one. Nobody has compared the announcements with a real screen reader.
 - Blank lines are spacing. They aren't exported, and don't end a list.
 - Pictures, tables, code and embedded media show as labels, and are exported just as they came, so
   the export isn't a sanitizer. A link or comment that's left open inside one is closed at its end.
-  Colors, fonts, alignment, other comments, scripts, hidden text and a worded link's other attributes
-  are dropped. A list or heading inside a quotation comes out of it.
+  Clean drops colors, fonts, alignment, classes, languages, wrappers, other comments, scripts, hidden text
+  and a worded link's other attributes. A list or heading inside a quotation comes out of it.
 - `<!--more-->` and a link with no words, such as an icon, are labels too. The mark is silent, and changes
   no offer. The link is named by its aria-label, and flagged if it has none. A formula or a player
   stays in its line, and so does an image map. A link round a picture is only sealed if it has an
@@ -133,12 +155,13 @@ one. Nobody has compared the announcements with a real screen reader.
   "?" or "#" ends in .html, .htm, .php, .pdf, .jpg, .jpeg, .png or .gif, in any case. **So "notes.txt" is
   still taken for a site,** and has to be typed as "./notes.txt".
 - A double click on a note's button acts once. Typing in the title and in the body are separate steps.
-- One post is kept, in this browser, and every tab shows it. Undo doesn't outlast a reload.
+- One post is kept, with its HTML, in this browser, and every tab shows it. Undo doesn't outlast a reload.
 
 ## The code
 
 In site/src/, rules/ has the post and all that's inferred from it, editing/ has what keys and buttons
-do to a draft, formats/ reads and writes HTML and the saved post, and page/ has the state and views.
+do to a draft, formats/ reads and writes HTML and the saved post, original/ puts the changes back into
+the author's own HTML, and page/ has the state and views.
 
 It uses Stet's look, icons, dialog, toasts, tabs, menus, tooltips, shortcuts, uploads, code_view,
 tree_view and undo. The editable text is drawn by hand, since this copy of Stet has no
