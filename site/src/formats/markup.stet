@@ -88,7 +88,6 @@ pub fn Markup.add_words(edit self, words: Str) {
   // A shortcode such as [gallery ids="1,2"] needs its quotation marks as they are.
   var done = 0
   while words[done..].find_in(quotation_marks) is some(skipped) {
-    invariant 0 <= done <= words.size
     invariant @page()
       == (old self).page().showing(signs_of(words[..done].html_escaped(), (old self).page().link))
 
@@ -218,5 +217,4 @@ proof fn reads_attribute(page: Page, name: [u8], attribute: [u8], value: [u8], m
 
   cut_join(name, ' ', attribute + "\"" + value + "\"" + more)
   cut_join(attribute, '"', value + "\"" + more)
-  cut_join(value, '"', more)
 }

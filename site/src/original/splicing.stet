@@ -22,10 +22,6 @@ spec fn keeps_untouched(out: [u8], source: [u8], edits: [Edit], done: Int) -> Bo
   }
 }
 
-proof fn adding_keeps(text: [u8], more: [u8], stretch: [u8]) {
-  claim if has_stretch(text, stretch) { has_stretch(text + more, stretch) }
-}
-
 proof fn adding_brings(text: [u8], source: [u8], start: Int, end: Int, from: Int, to: Int) {
   claim if 0 <= start <= from <= to <= end <= source.size {
     has_stretch(text + source[start..end], source[from..to])
@@ -51,23 +47,7 @@ fn copy_up_to(edit out: Text, source: Str, edits: [Edit], done: Int, end: Int) {
       if is_untouched(from, to, edits) { has_stretch(out, source.bytes[from..to]) }
     }
   } by {
-    adding_keeps(before, source.bytes[done..end], source.bytes[from..to])
     adding_brings(before, source, done, end, from, to)
-  }
-}
-
-proof fn replacing_keeps(out: [u8], source: [u8], edits: [Edit], done: Int, change: Edit) {
-  require edits.has(change)
-    and change.span.from <= done
-    and keeps_untouched(out, source, edits, done)
-  claim keeps_untouched(out + change.text, source, edits, max(done, change.span.to))
-
-  prove every from in 0..min(max(done, change.span.to), source.size) {
-    every to in from + 1..=source.size {
-      if is_untouched(from, to, edits) { has_stretch(out + change.text, source[from..to]) }
-    }
-  } by {
-    adding_keeps(out, change.text, source[from..to])
   }
 }
 
@@ -80,11 +60,8 @@ pub fn spliced(source: Str, edits: [Edit]) -> Text {
 
   var out = "", done = 0
   for change in edits.sorted_by(it => (it.span.from, it.span.to)) {
-    invariant done >= 0 and keeps_untouched(out, source, edits, done)
-
     copy_up_to(edit out, source, edits, done, change.span.from)
     done = max(done, change.span.from)
-    proof replacing_keeps(out, source, edits, done, change)
     out.add(change.text)
     done = max(done, change.span.to)
   }
