@@ -75,8 +75,14 @@ pub proof fn escapes_in_turn(a: [u8], b: [u8]) {
 
 proof fn signs_of_chars(run: Run, chars: [Char]) {
   require run.embed is none
-  claim signs_in(chars.map(char => run.letter(char)))
-    == signs_of(bytes_of(chars).html_escaped(), as_written(run.link))
+  claim signs_in(chars.map(char => Letter {
+    char,
+    style: run.style,
+    link: run.link,
+    embed: run.embed,
+    lang: run.lang,
+    link_attributes: run.link_attributes,
+  })) == signs_of(bytes_of(chars).html_escaped(), as_written(run.link))
 
   if chars.last() is some(last) {
     signs_of_chars(run, chars[..chars.size - 1])

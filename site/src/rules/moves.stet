@@ -17,7 +17,10 @@ pub fn can_move(letters: [Letter], from: Span, to: Span) -> Bool {
 pub fn move(letters: [Letter], from: Span, to: Span) -> List<Letter> {
   // Not a word changes, or the way that it looks.
   claim result.size == letters.size
-  claim every i in 0..letters.size { result[i] == letters[i].linked_like(result[i]) }
+  claim every i in 0..letters.size {
+    result[i]
+      == Letter { ..letters[i], link: result[i].link, link_attributes: result[i].link_attributes }
+  }
 
   // Other links stay as they were, and no destination is lost or made up.
   claim every i in 0..letters.size {

@@ -187,7 +187,7 @@ pub fn count_words(letters: [Letter]) -> Int {
   letters.split_where(it => it.is_space()).count(word => word.any(it => it.is_in_word()))
 }
 
-pub fn Run.letter(self, char: Char) -> Letter {
+fn Run.letter(self, char: Char) -> Letter {
   Letter {
     char,
     style: @style,
@@ -198,7 +198,16 @@ pub fn Run.letter(self, char: Char) -> Letter {
   }
 }
 
-pub spec fn Run.spelled_out(self) -> [Letter] { @text.chars.remaining().map(char => @letter(char)) }
+pub spec fn Run.spelled_out(self) -> [Letter] {
+  @text.chars.remaining().map(char => Letter {
+    char,
+    style: @style,
+    link: @link,
+    embed: @embed,
+    lang: @lang,
+    link_attributes: @link_attributes,
+  })
+}
 
 pub fn Run.letters(self) -> List<Letter> {
   claim result == @spelled_out()
