@@ -35,8 +35,13 @@ pub fn first_fault(text: Str, plan: Plan, keeps_lines: Bool) -> Fault? {
   faults.min()
 }
 
+// Only the words, destinations and heading levels.
 fn in_one_line(signs: [Sign]) -> List<Sign> {
-  signs.map(it => Sign { ..it, gap: if it.gap == :new_line { :space } else { it.gap } })
+  signs.map(it => Sign {
+    ..it,
+    gap: if it.gap == :new_line { :space } else { it.gap },
+    role: if it.role is :heading(_) { it.role } else { :paragraph },
+  })
 }
 
 // Open closes what's left open inside something sealed, and a browser doesn't.

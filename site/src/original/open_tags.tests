@@ -88,3 +88,10 @@ test "a link that's left open in hidden text takes in no words" {
   expect text_of(opened("<p hidden><a href=/x>a</p>{shore}"))
     == "<p hidden><a href=/x>a</p></a>{shore}"
 }
+
+test "a quotation that's left open with only a more mark in it swallows nothing either" {
+  expect tight(changed("<p>a</p><!-- b --><blockquote><!--more-->", it => {
+    it.select(selection.caret(1, 1))
+    helpers.keys(edit it, "\nc")
+  })) == "<p>a</p><!-- b --><!--more--><p>c</p>"
+}

@@ -11,6 +11,7 @@ import ./splicing { Edit }
 pub type Remedy =
   | part_lines
   | add_tag
+  | rewrite_last
   | rewrite_above
   | end_link
   | rewrite_here
@@ -36,6 +37,9 @@ pub fn with_remedy(take plan: Plan, remedy: Remedy, here: Int, original: Origina
   if remedy == :add_tag { plan.edits.push(Edit { span: place(0), text: "<p></p>" }) }
 
   if remedy == :end_link and here < plan.slots.size { plan.slots[here].lead.add("</a>") }
+
+  // A list that's left open may hold just a "more" mark.
+  if remedy == :rewrite_last and here > 0 { plan.slots[here - 1].is_anew = true }
   if remedy is :rewrite_above | :rewrite_both | :clear_between and above is some(at) {
     plan.slots[at].is_anew = true
   }
