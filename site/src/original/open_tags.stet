@@ -90,19 +90,31 @@ fn is_all_in(link: Element, slot: Slot, plan: Plan) -> Bool {
   )
 }
 
+// Two tags, or a WordPress pair. The opener is only needed if it's round a later piece.
+data Halves { opener: Span, closer: Span, needs_opener: Bool = true }
+
 // When a piece's HTML goes, a tag such as </b> stays if its other half is elsewhere, and so does
 // half of a WordPress pair.
 pub fn halves_kept(is_dropped: fn(Int) -> Bool, original: Original) -> List<Edit> {
-  tags = original.tree.elements
-    .filter(it => it.is_closed() and not it.is_block() and it.tag.name != "a")
-    .map(it => (it.start, it.end))
+  round_pieces =
+    Set.of(List.filled_by(original.pieces.size, at => original.wrappers_of(at)).flatten())
+  var all = original.pairs.map(it => Halves { opener: it.opener, closer: it.closer })
+  for at, element in original.tree.elements {
+    if element.is_closed() and not element.is_block() and element.tag.name != "a" {
+      all.push(Halves {
+        opener: element.start,
+        closer: element.end,
+        needs_opener: round_pieces.has(at),
+      })
+    }
+  }
+
   var edits = List<Edit>()
-  for (opener, closer) in (tags + original.pairs.map(it => (it.opener, it.closer))).sorted_by(
-    it => it.1.from
-  ) {
+  for halves in all.sorted_by(it => it.closer.from) {
+    Halves { opener, closer, needs_opener } = halves
     (opens_in, closes_in) = (original.piece_at(opener.from), original.piece_at(closer.from))
     if opens_in == closes_in { continue }
-    if opens_in is some(piece) and is_dropped(piece) {
+    if needs_opener and opens_in is some(piece) and is_dropped(piece) {
       edits.push(Edit { span: opener, text: original.text(opener) })
     }
 

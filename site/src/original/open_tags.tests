@@ -24,6 +24,8 @@ test "a link round several pieces stays while it's still theirs" {
 }
 
 test "formatting that's open across pieces still ends where it did" {
+  rest = "<div></b><ol><li></div><p>b</p><!-- c -->"
+  expect typed("<p>a|<b></p>{rest}", "x") == "<p>ax</p>{rest}"
   expect typed("<b>a<br><br>b</b> c|<br><br>d", "x")
     == "<b>a<br><br></b><p><strong>b</strong> cx</p><br><br>d"
   expect typed("a| <b>b<br><br>c</b>", "x") == "<p>ax <strong>b</strong></p><b><br><br>c</b>"
