@@ -20,19 +20,23 @@ data Sign { char: Char, link: Text?, sealed: List<Text>, role: Role, gap: Gap }
 pub fn first_fault(text: Str, plan: Plan, keeps_lines: Bool) -> Fault? {
   wanted = plan.slots.map(slot => signs_in(blocks_wanted(slot, plan)))
   var faults =
-    readings_of(text, keeps_lines).filter_map(blocks => fault_in(signs_in(blocks), wanted))
+    readings_of(text, keeps_lines).map(blocks => compare(blocks, wanted, plan.minds_lines))
 
   // With more or fewer tags, Open may take its newlines another way. The words still have to be the
   // same.
   closed = closing.with_comments_closed(text)
   if reading.means_newlines(closed) != keeps_lines {
-    found = signs_in(reading.from_html(reading.as_meant(closed, not keeps_lines)))
-    if fault_in(in_one_line(found), wanted.map(it => in_one_line(it))) is some(fault) {
-      faults.push(fault)
-    }
+    faults.push(
+      compare(reading.from_html(reading.as_meant(closed, not keeps_lines)), wanted, false)
+    )
   }
 
-  faults.min()
+  faults.filter_map(it => it).min()
+}
+
+fn compare(blocks: [Block], wanted: [List<Sign>], minds_lines: Bool) -> Fault? {
+  if minds_lines { return fault_in(signs_in(blocks), wanted) }
+  fault_in(in_one_line(signs_in(blocks)), wanted.map(it => in_one_line(it)))
 }
 
 // Only the words, destinations and heading levels.

@@ -97,3 +97,8 @@ test "a quotation that's left open with only a more mark in it swallows nothing 
     helpers.keys(edit it, "\nc")
   })) == "<p>a</p><!-- b --><!--more--><p>c</p>"
 }
+
+test "the wrappers stay, though Open reads a line's kind otherwise than a browser does" {
+  before = "<b><div></b><ol><li><!-- a --></div>"
+  expect tight(typed("{before}<p>b|</p>", "x")) == "{before}<ol><li>bx</li></ol>"
+}

@@ -17,8 +17,14 @@ pub data Slot {
   lead: Text = "",
 }
 
-// `edits` are to what's between the pieces.
-pub data Plan { lines: List<Line>, slots: List<Slot>, edits: List<Edit> = [] }
+// `edits` are to what's between the pieces. Unless it minds lines, only the words, destinations and
+// heading levels have to read back.
+pub data Plan {
+  lines: List<Line>,
+  slots: List<Slot>,
+  edits: List<Edit> = [],
+  minds_lines: Bool = true,
+}
 
 pub fn Plan.lines_in(self, slot: Slot) -> [Line] {
   @lines[slot.group.lines().from..slot.group.lines().to]

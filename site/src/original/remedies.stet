@@ -16,6 +16,7 @@ pub type Remedy =
   | end_link
   | rewrite_here
   | rewrite_both
+  | overlook_lines
   | clear_between
 
 // `here` is the slot that's wrong, or is past the last if there's too much after that.
@@ -52,6 +53,8 @@ pub fn with_remedy(take plan: Plan, remedy: Remedy, here: Int, original: Origina
     plan.edits.append(cleared(between, original))
   }
 
+  // The kind of a line isn't worth losing what's between the pieces for.
+  if remedy == :overlook_lines { plan.minds_lines = false }
   plan
 }
 
