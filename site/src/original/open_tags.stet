@@ -48,7 +48,8 @@ fn mend(edit plan: Plan, at: Int, original: Original) {
     }
   })
 
-  is_unopened = if opens_in is some(piece) { is_gone(piece, plan) } else { inside.is_empty() }
+  is_empty = inside.all(index => plan.lines_in(plan.slots[index]).all(it => it.block.is_blank()))
+  is_unopened = if opens_in is some(piece) { is_gone(piece, plan) } else { is_empty }
   is_unclosed = closes_in is some(piece) and is_gone(piece, plan)
   from = if is_unopened {
     some(0)

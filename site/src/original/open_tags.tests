@@ -21,6 +21,8 @@ test "a link round several pieces stays while it's still theirs" {
   expect changed(card.replace(">b<", ">|b|<"), it => formatting.set_link(edit it, none))
     == `<h2><a href="/x" class="card">a</a></h2><p>b</p>`
   expect typed("<a href=/x><p>|a|</p></a>{shore}", "⌫") == shore
+  expect typed("<a href=/x><p>|a|</p><!--more--></a><!-- b -->{shore}", "⌫")
+    == "<!--more--><!-- b -->{shore}"
 }
 
 test "formatting that's open across pieces still ends where it did" {
