@@ -84,8 +84,7 @@ fn is_all_in(link: Element, slot: Slot, plan: Plan) -> Bool {
   attributes = link_attributes_of(link.tag)
   plan.lines_in(slot).all(
     line => line.block.letters.all(
-      it => it.is_space()
-        or it.is_more()
+      it => it.link is none and (it.is_space() or it.is_more())
         or it.link == link.tag.get("href") and it.link_attributes == attributes
     )
   )

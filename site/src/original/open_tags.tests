@@ -69,6 +69,8 @@ test "loose text stays apart when what parted it is deleted" {
 }
 
 test "a link ends where it did, though the next one's start tag has gone" {
+  expect typed("<a href=/x><p>a</p>b <a href=/y><!--more--><!-- c --><p>|d</p>", "e")
+    .contains("<!-- c -->")
   expect typed("<a href=/x><p>a</p><a href=/y><p>|b</p>", "c")
     == `<a href=/x><p>a</p></a><p>c<a href="/y">b</a></p>`
   expect typed("<p><a href=/x>a<p>b</a>|</p>", "c") == `<p><a href=/x>a<p><a href="/x">b</a>c</p>`
