@@ -112,9 +112,19 @@ fn Builder.end_paragraph(edit self, at: Int) {
 fn Builder.close_element(edit self, name: Str, span: Span) {
   if name == "a" { @link = none }
   if @open.find_last_where(it => ends(name, @name_at(it))) is some(at) {
-    // Only a block's end tag ends the blocks that are open in it.
-    if is_block_tag(name) or not @open[at..].any(it => is_block_tag(@name_at(it))) {
+    // The likes of </b> end the <div>s that are open in them, as they do for Open, but no other
+    // block.
+    inner = @open[at + 1..].filter(it => @name_at(it) != "div")
+    if is_block_tag(name) or not inner.any(it => is_block_tag(@name_at(it))) {
       @cut_off(at + 1, span.from)
+    } else {
+      for element in @open.split_off(at + 1) {
+        if @name_at(element) == "div" {
+          @end(element, place(span.from))
+        } else {
+          @open.push(element)
+        }
+      }
     }
 
     @end(@open.remove(at), span)

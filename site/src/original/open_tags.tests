@@ -103,6 +103,6 @@ test "a quotation that's left open with only a more mark in it swallows nothing 
 }
 
 test "the wrappers stay, though Open reads a line's kind otherwise than a browser does" {
-  before = "<b><div></b><ol><li><!-- a --></div>"
+  before = "<b><section></b><ol><li><!-- a --></section>"
   expect tight(typed("{before}<p>b|</p>", "x")) == "{before}<ol><li>bx</li></ol>"
 }

@@ -29,6 +29,11 @@ test "one with no end tag stops after its last words" {
   expect is_cut_as("[<p><a href=/x>a] [<p>b]</a><!-- c -->[<p><b>d</b>]\n[<hr>][<ul><li>e</li>] ")
 }
 
+test "a stray end tag ends what it does for Open, but never a piece" {
+  expect is_cut_as("<b><div></b>[<ol><li></div><h2>a</h2>]")
+  expect is_cut_as("<b>[<p>a</b>b</p>]")
+}
+
 test "loose text is cut into paragraphs as it's opened" {
   expect is_cut_as("<div> [<b>a</b><br>b]<br><br>[<i>c<br><br></i>][d &amp; e] </div>")
   expect is_cut_as("<font>[a]<br><br>[b]</font>")
