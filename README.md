@@ -1,8 +1,8 @@
 # Heard Aloud
 
 A blog post editor that shows what someone using a screen reader would get, and repairs fake
-headings, hand-made lists and vague links. It runs in the browser, with no server. It's written in
-Stet, whose pages are experimental, and it has only been tried in Chromium.
+headings, hand-made lists, vague links and undescribed pictures. It runs in the browser, with no server.
+It's written in Stet, whose pages are experimental, and it has only been tried in Chromium.
 
 ## Using it
 
@@ -11,6 +11,8 @@ Stet, whose pages are experimental, and it has only been tried in Chromium.
 - **The notes in the margin** offer a real heading, list or quotation, or better words for a link.
   **Repair all** takes every offer but the links, and lists whose markers are unclear, which you choose.
   Each step can be undone.
+- **A picture with no description** gets a note too, which Repair all leaves. Choose **Describe it** or
+  **It's decoration**. The toolbar's **Describe picture** does the same for any picture that's selected.
 - **What a listener gets** has the whole post as it's heard, and its headings and links alone.
   **Listen** reads it in the browser's voice.
 - **Export** gives you the HTML, either **As it came**, with only your changes, or **Clean**.
@@ -94,6 +96,26 @@ Download give just the text that it shows. "Copy formatted text" is always Clean
   from another page keeps its attributes, except its style and its handlers.
 - A post from WordPress's classic editor has newlines for paragraphs. If it gains many `<p>` tags here,
   opening the export again runs its other paragraphs together, though no word is lost.
+
+## Describing pictures
+
+This is for each `<img>` that shows as a label of its own. **Other pictures are left alone,** such as an
+`<svg>`, or one in a table, a player or a sealed link. No picture is ever loaded.
+
+- **A picture gets a note** if its description is empty or a file name. A file name has no spaces, and
+  either ends in .jpg, .jpeg, .png, .gif or .webp, or is IMG, DSC or PXL followed only by digits, "_" and
+  "-", in any case. These notes count as left to mend.
+- **A flagged link that's only a picture** offers "Describe it" in place of "Type over it", and the picture
+  gets no second note.
+- **Saving a description** sets the `alt`, with spaces trimmed and squeezed, and removes the role
+  "presentation" or "none". A blank one is refused.
+- **Decoration** has `alt=""`. It's silent, and nothing asks you to describe it, though you still can.
+  WordPress gives an empty `alt` to every picture that was forgotten, so one that's opened or pasted is
+  decoration only if it also has the role "presentation" or "none". No role is added here, so
+  **reopening an export asks again.**
+- Each choice is one step of Undo, outlasts a reload, and is in both exports. It changes only the `alt`
+  and that role. In "As it came" only the picture's tag changes, unless its piece has changed some other
+  way too.
 
 ## Where the brief was silent
 
