@@ -1,0 +1,86 @@
+// Reads an <img> tag, and changes its alt and its role. The rest of it stays as it was written.
+import html { Tag }
+import html/scan
+import ../rules/pictures
+import ./markup { escaped }
+
+const spaces = ascii_set(" \t\n\r\u{c}")
+const between_attributes = ascii_set(" \t\n\r\u{c}/")
+
+pub fn tag_of(source: Str) -> Tag {
+  var tokens = html.tokenizer(source[name_start(source) - 1..])
+  some(:start(tag)) = tokens.next() else panic("a picture is a whole tag")
+  tag
+}
+
+fn name_start(source: Str) -> Int {
+  pictures.name_start(source) else panic("a picture has a tag")
+}
+
+// Of several roles, a browser takes the first.
+pub fn has_silent_role(tag: Tag) -> Bool {
+  (tag.get("role") else "").lower_ascii().words().list().first() is some("presentation" | "none")
+}
+
+// One attribute as it's written, after the spaces or slashes in `gap`. The first part of a tag is
+// its opening and the last is its ">", and those have no name.
+data Part { gap: Text = "", name: Text = "", text: Text }
+
+fn parts_of(source: Str) -> List<Part> {
+  var done = name_start(source) + "img".size
+  var parts: List<Part> = [Part { text: source[..done] }]
+  loop {
+    start = source.bytes.skip(done, between_attributes)
+    gap = source[done..start]
+    if source[start] == '>' { return parts + [Part { gap, text: source[start..] }] }
+    (found, end) = scan.attribute(source, start)
+    name = scan.normalize_name(source[start..found.name_end])
+
+    // The scan of an attribute with no value runs on over the spaces after it.
+    done = if source[found.name_end..end].has('=') { end } else { found.name_end }
+    parts.push(Part { gap, name, text: source[start..done] })
+  }
+}
+
+fn spelled(parts: [Part]) -> Text { parts.map(it => it.gap + it.text).join("") }
+
+pub fn with_alt(source: Str, alt: Str) -> Text {
+  if tag_of(source).get("alt") == alt { return source }
+  spelled(setting_alt(parts_of(source), alt))
+}
+
+// A new alt goes first, since a last attribute such as `src=` would take it for its value.
+fn setting_alt(take parts: List<Part>, alt: Str) -> List<Part> {
+  text = "alt=\"{escaped(alt)}\""
+  if parts.find_where(it => it.name == "alt") is some(at) {
+    parts[at].text = text
+  } else {
+    parts.insert(1, Part { gap: " ", name: "alt", text })
+  }
+
+  parts
+}
+
+pub fn without_silent_role(source: Str) -> Text {
+  if not has_silent_role(tag_of(source)) { return source }
+  spelled(dropping_roles(parts_of(source)))
+}
+
+// A browser ignores a second role only while there's a first, so they all go.
+fn dropping_roles(parts: [Part]) -> List<Part> {
+  var kept = List<Part>()
+  for at, part in parts {
+    if part.name == "role" { continue }
+    follows_role = parts.get(at - 1)?.name == "role"
+    kept.push(if follows_role { Part { ..part, gap: safe_gap(part) } } else { part })
+  }
+
+  kept
+}
+
+// A gap that keeps a part from running into whichever attribute comes before it.
+fn safe_gap(part: Part) -> Text {
+  if part.text.starts_with("=") { return " /" }
+  is_apart = if part.gap.is_empty() { part.text == ">" } else { spaces.has(part.gap[0]) }
+  if is_apart { part.gap } else { " {part.gap}" }
+}
