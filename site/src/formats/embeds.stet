@@ -3,6 +3,7 @@ import html { Tag, Tokenizer }
 import html/appearance { StyleSheet }
 import ./context { is_block_tag, is_empty_element, is_heading_tag }
 import ./hiding { Hiding }
+import ./picture_tags { is_marked_decoration }
 import ../rules/characters { is_all_space }
 import ../rules/post { Embed, EmbeddedLevel, EmbeddedLink, EmbedKind }
 
@@ -107,5 +108,5 @@ pub fn read(kind: EmbedKind, tag: Tag, source: Str, sheet: StyleSheet) -> Embed 
     tag.get("alt") else tag.get("aria-label") else tag.get("title") else text
   }
 
-  Embed { kind, description: label.words().list().join(" "), source, links, last_heading }
+  Embed { kind, description: label.words().list().join(" "), source, links, last_heading, is_decoration: is_marked_decoration(tag) }
 }

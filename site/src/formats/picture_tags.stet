@@ -22,6 +22,11 @@ pub fn has_silent_role(tag: Tag) -> Bool {
   (tag.get("role") else "").lower_ascii().words().list().first() is some("presentation" | "none")
 }
 
+// An empty alt isn't enough, since WordPress gives one to every picture that was forgotten.
+pub fn is_marked_decoration(tag: Tag) -> Bool {
+  tag.name == "img" and tag.get("alt")?.is_blank() == true and has_silent_role(tag)
+}
+
 // One attribute as it's written, after the spaces or slashes in `gap`. The first part of a tag is
 // its opening and the last is its ">", and those have no name.
 data Part { gap: Text = "", name: Text = "", text: Text }

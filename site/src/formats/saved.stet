@@ -1,13 +1,15 @@
 // A post as it's kept in the browser. It's saved in runs, which take far less room than letters.
 import json { Json }
 import ./closing
+import ./picture_tags { is_marked_decoration, tag_of }
 import ../rules/counting { Counting }
 import ../rules/lists
+import ../rules/pictures { is_img }
 import ../rules/post { Block, Indent, Kind, Origin, Post, Run, runs_of }
 
 // The first edition kept a countdown as lists of one item, and closed nothing inside a sealed
-// label.
-const current_edition = 2
+// label. The second took no picture for decoration.
+const current_edition = 3
 
 pub data SavedPost { title: Text, blocks: List<SavedBlock>, edition: Int = 1, source: Text? = none }
 pub SavedPost is Json
@@ -93,11 +95,15 @@ pub fn SavedPost.opened(self) -> Post {
 
   var saved = @post()
   if @edition >= current_edition { return saved }
-  saved.blocks = lists.with_countdowns(saved.blocks)
+  if @edition < 2 { saved.blocks = lists.with_countdowns(saved.blocks) }
   for edit block in saved.blocks {
     for edit letter in block.letters {
       if edit letter.embed is some(embed) {
-        embed.source = closing.with_links_closed(closing.with_comments_closed(embed.source))
+        if @edition < 2 {
+          embed.source = closing.with_links_closed(closing.with_comments_closed(embed.source))
+        }
+
+        embed.is_decoration = is_img(embed) and is_marked_decoration(tag_of(embed.source))
       }
     }
   }
@@ -152,4 +158,13 @@ test "a link that the first edition left open is closed" {
   saved = `{"title":"","blocks":[{"kind":"paragraph","runs":[` + run + "]}]}"
   expect json.decode<SavedPost>(saved).opened().blocks[0].letters[0].embed?.source
     == "<pre><a href=/x>code</a></pre>"
+}
+
+test "a picture that the second edition saved is decoration if its tag says so" {
+  runs = ["<img alt role=none>", "<img alt>"].map(
+    tag => `{"text":"\ufffc","embed":{"kind":"picture","description":"","source":"` + tag + `"}}`
+  )
+  saved = `{"title":"","edition":2,"blocks":[{"kind":"paragraph","runs":[` + runs.join(",") + "]}]}"
+  expect json.decode<SavedPost>(saved).opened().blocks[0].letters.map(it => it.is_decoration())
+    == [true, false]
 }

@@ -84,7 +84,7 @@ fn first_words(block: Block) -> Text {
   all = wording(block.letters)
   words = all.words().list().map(it => "{it}")
   if words.is_empty() {
-    return block.letters.filter_map(it => it.embed?.kind.label).join(" ")
+    return block.letters.filter_map(it => it.embed?.label()).join(" ")
   }
 
   words.first_items(first_word_count).join(" ")

@@ -49,3 +49,14 @@ test "a real browser with no voices says so, and doesn't hang" with test_tabs {
   wait(4s)
   expect tab.is_visible("This browser has no voice, so the reading is shown in silence.")
 }
+
+test "decoration has its own label, and is in neither the strip, the transcript nor the voice"
+    with test_tabs, Speaker = FakeSpeaker { has_voice: true } {
+  tab = open_with(`<p>One.</p><p><img src="rule.png" alt="" role="presentation"></p>`)
+  tab.type("Title", "")
+  expect tab.attribute(css("[data-embed]"), "data-embed") == "Decoration"
+  expect tab.texts(css(".strip")) == ["blank"] and tab.texts(css(".transcript li")) == ["One."]
+  tab.click("Listen")
+  wait(1s)
+  expect Speaker.say.calls.map(call => call.args.script) == ["One."]
+}

@@ -77,7 +77,7 @@ fn span_for(run: Run) -> HTMLElement {
 
   if run.embed is some(embed) {
     span.content_editable = "false"
-    span.set_attribute("data-embed", embed.kind.label)
+    span.set_attribute("data-embed", embed.label())
     span.set_attribute("data-description", embed.description)
   }
 

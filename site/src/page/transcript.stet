@@ -30,7 +30,7 @@ pub view Transcript() {
       </li>
     }
     for index, block in workspace.blocks key index {
-      if block.is_blank() { continue }
+      if speech.is_silent(block, workspace.frames[index]) { continue }
       <li class.current={index == @current}>
         <button class="plain" on.click={workspace.go_to(caret(index, 0))}>
           <Announcement block={block} frame={workspace.frames[index]}/>

@@ -51,7 +51,11 @@ pub data Embed {
   source: Text,
   links: List<EmbeddedLink> = [],
   last_heading: EmbeddedLevel? = none,
+  // It's a picture that the author means a listener to hear nothing of.
+  is_decoration: Bool = false,
 }
+
+pub fn Embed.label(self) -> Str { if @is_decoration { "Decoration" } else { @kind.label } }
 
 pub data Attribute { name: Text, value: Text }
 
@@ -124,6 +128,8 @@ pub fn Letter.is_space(self) -> Bool { characters.is_space(@char) }
 
 // The <!--more--> at which a blog's front page cuts the post short. No reader sees or hears it.
 pub fn Letter.is_more(self) -> Bool { @embed?.kind == :more }
+
+pub fn Letter.is_decoration(self) -> Bool { @embed?.is_decoration == true }
 
 pub fn Letter.linked_like(take self, other: Letter) -> Letter {
   Letter { ..self, link: other.link, link_attributes: other.link_attributes }

@@ -62,9 +62,18 @@ pub fn announce(block: Block, frame: Frame) -> List<Phrase> {
   announce_span(block, frame, Span { from: 0, to: block.letters.size })
 }
 
+// Decoration is silent, but a link, an item or the like that holds it is still announced.
+pub fn is_silent(block: Block, frame: Frame) -> Bool {
+  block.is_blank()
+    or frame == Frame {}
+      and block.letters.all(
+        it => it.is_space() or it.is_more() or it.is_decoration() and it.link is none
+      )
+}
+
 // What's heard of the sentence that the cursor is in.
 pub fn announce_near(block: Block, frame: Frame, at: Int) -> List<Phrase> {
-  if block.is_blank() { return [cue("blank")] }
+  if is_silent(block, frame) { return [cue("blank")] }
   sentence = sentences.around(block.letters, at)
   span = excerpt(block.letters, sentence, at)
   var phrases = announce_span(block, frame, span)
@@ -114,7 +123,8 @@ fn announce_stretch(letters: [Letter]) -> List<Phrase> {
   is_link = letters[0].link is not none
   voice: Voice = if is_link { :link } else { :words }
   var phrases: List<Phrase> = if is_link { [cue("link")] } else { [] }
-  for piece in letters.chunks_by(letter => letter.embed is none) {
+  heard = letters.filter(letter => not letter.is_decoration())
+  for piece in heard.chunks_by(letter => letter.embed is none) {
     if piece[0].embed is none { phrases.push(Phrase { voice, text: text_of(piece).trim() }) }
     for embed in piece.filter_map(letter => letter.embed) {
       phrases.append(announce_embed(embed, voice))

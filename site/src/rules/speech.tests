@@ -55,3 +55,24 @@ test "a caption is announced once" {
   expect heard(reading.from_html("<figure><img alt=Bay><figcaption>Mull<br>1990</figure>Rain."))
     == ["graphic, Bay", "caption, Mull", "1990", "Rain."]
 }
+
+const swirl = "<img src=swirl.png alt='' role=presentation>"
+
+test "decoration is silent, but what holds it is still announced" {
+  lines = [swirl, "Sea{swirl}side", "<a href=/a>{swirl}</a>", "<ul><li>{swirl}"]
+  expect heard(blocks_of(lines.map(it => it[..])))
+    == ["", "Seaside", "link", "list with 1 item, bullet, out of list"]
+  expect lines.map(line => heard_near(line, 0))
+    == ["blank", "Seaside", "link", "list with 1 item, bullet, out of list"]
+}
+
+test "a picture is opened as decoration only if it has both an empty alt and the role" {
+  expect heard(blocks_of([
+    "<img alt ROLE=None>",
+    "<img alt=''>",
+    "<img role=none>",
+    "<img alt=Bay role=none>",
+    "<img alt='' role=img>",
+    "<svg alt='' role=none></svg>",
+  ])) == ["", "graphic", "graphic", "graphic, Bay", "graphic", "graphic"]
+}
