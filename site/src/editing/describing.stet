@@ -32,8 +32,9 @@ pub fn set_alt(edit draft: Draft, at: Point, alt: Str) {
   draft.select(caret(at.block, at.offset + 1))
 }
 
-fn with_alt(picture: Embed, alt: Str) -> Embed {
+pub fn with_alt(picture: Embed, alt: Str) -> Embed {
   var source = picture_tags.with_alt(picture.source, alt)
   if not alt.is_empty() { source = picture_tags.without_silent_role(source) }
-  Embed { ..picture, description: alt, source, is_decoration: alt.is_empty() }
+  changed = Embed { ..picture, description: alt, source, is_decoration: alt.is_empty() }
+  if changed == picture { picture } else { Embed { ..changed, is_retagged: true } }
 }

@@ -1,6 +1,7 @@
 // Exports a post as the HTML that it was opened from, with only the author's changes.
+import ../editing/describing
 import ../rules/links { wording }
-import ../rules/post { Block, Post }
+import ../rules/post { Block, Letter, Post }
 import ./assembling
 import ./checking { Fault }
 import ./moving
@@ -35,10 +36,34 @@ data Attempt { export: Export, fault: Fault? }
 fn attempt(plan: Plan, original: Original) -> Attempt {
   mended = open_tags.with_links_mended(plan, original)
   text = spliced(original.source, assembling.edits_for(mended, original))
-  Attempt {
-    export: Export { text, rewritten: rewritten_in(mended, original) },
-    fault: checking.first_fault(text, mended, original.keeps_lines),
+  fault = if with_stand_ins(mended) is some(checked) {
+    stand_in = spliced(original.source, assembling.edits_for(checked, original))
+    checking.first_fault(stand_in, checked, original.keeps_lines)
+  } else {
+    checking.first_fault(text, mended, original.keeps_lines)
   }
+
+  Attempt { export: Export { text, rewritten: rewritten_in(mended, original) }, fault }
+}
+
+// Open seals a labeled link whose picture has become decoration. That's no fault of the export, so
+// if there's such a picture, it's given a description just for reading back.
+fn with_stand_ins(plan: Plan) -> Plan? {
+  if not plan.lines.any(line => line.block.letters.any(needs_stand_in)) { return none }
+  var checked = copy plan
+  for edit line in checked.lines {
+    for edit letter in line.block.letters {
+      if needs_stand_in(letter) and letter.embed is some(picture) {
+        letter.embed = describing.with_alt(picture, picture.label())
+      }
+    }
+  }
+
+  checked
+}
+
+fn needs_stand_in(letter: Letter) -> Bool {
+  letter.is_decoration() and letter.link_attributes.any(it => it.name == "aria-label")
 }
 
 // The least change to a plan that makes its export read back further than a fault.

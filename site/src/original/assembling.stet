@@ -7,6 +7,7 @@ import ./open_tags
 import ./pieces { Original }
 import ./placing { Line, Sort, sort_of }
 import ./planning { Plan, Slot }
+import ./retagging
 import ./rewriting
 import ./splicing { Edit }
 import ./wordpress
@@ -29,7 +30,9 @@ pub fn edits_for(plan: Plan, original: Original) -> List<Edit> {
     if slot.is_anew {
       edits.append(edits_of(slot, lines, original))
     } else if slot.moved_from is some(span) {
-      edits.push(inserted(slot, original.text(span), original))
+      edits.push(inserted(slot, retagging.moved_text(span, plan.lines_in(slot), original), original))
+    } else {
+      edits.append(retagging.edits_in(slot.at, plan.lines_in(slot), original))
     }
   }
 

@@ -1,4 +1,5 @@
 // Whatever is opened and done to it, both exports say the same, and the rest comes back as it came.
+import ../editing/describing
 import ../editing/draft { Draft }
 import ../editing/formatting
 import ../editing/mending
@@ -28,6 +29,8 @@ type Deed =
   | cut
   | paste
   | retitle
+  | describe
+  | call_decoration
 
 data Act { deed: Deed, line: u8, offset: u8, more_lines: u8?, is_at_end: Bool }
 
@@ -63,6 +66,12 @@ fn after(source: Str, acts: [Act]) -> Draft {
       }
       :paste => draft.insert(cut)
       :retitle => draft.title = "T".repeat(act.offset % 2)
+      :describe | :call_decoration => {
+        offset =
+          draft.blocks[line].letters.find_where(it => it.embed?.kind == :picture) else continue
+        alt = if act.deed == :describe { `<b>"&amp;` } else { "" }
+        describing.set_alt(edit draft, Point { block: line, offset }, alt)
+      }
     }
   }
 
@@ -84,7 +93,11 @@ fn destinations(html: Str) -> List<Text> {
   Set.of(links.check(reading.post_from(html).blocks).map(it => it.link.destination)).keys().sorted()
 }
 
-test "opening either export gives the same words, destinations and levels" (
+fn descriptions(blocks: [Block]) -> List<Text> {
+  blocks.flat_map(block => block.pictures()).map(it => it.description)
+}
+
+test "opening either export gives the same words, destinations, levels and descriptions" (
   parts: List<Part>,
   acts: List<Act>,
 ) {
@@ -92,6 +105,31 @@ test "opening either export gives the same words, destinations and levels" (
   draft = after("{source_of(parts)}<p>End.</p>", acts)
   (own, clean) = (text_of(draft), writing.to_document(draft.post()))
   expect body_of(own) == body_of(clean) and destinations(own) == destinations(clean)
+  for html in [own, clean] {
+    expect descriptions(reading.post_from(html).blocks) == descriptions(draft.blocks)
+  }
+}
+
+test "describing every picture changes nothing in the export but their tags" (
+  parts: List<Part>,
+  acts: List<Act>,
+) {
+  set_time_limit(3m)
+  var draft = after(
+    "{source_of(parts)}<p>End.</p>",
+    acts.filter(it => it.deed is not :describe | :call_decoration),
+  )
+  var wanted = text_of(draft).replace("<img src=", `<img alt="Bay" src=`)
+  for block, line in copy draft.blocks {
+    for offset, letter in line.letters {
+      if letter.embed is some(embed) and embed.kind == :picture {
+        wanted = wanted.replace("alt={embed.description} role=none", `alt="Bay"`)
+        describing.set_alt(edit draft, Point { block, offset }, "Bay")
+      }
+    }
+  }
+
+  expect text_of(draft) == wanted
 }
 
 test "whatever is done, each script and comment between the pieces comes back" (

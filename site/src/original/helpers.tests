@@ -68,6 +68,7 @@ pub table Part   | source: Str {
   script         | "<script>s@</script>"
   hidden         | "<span hidden>h@</span>"
   grid           | "<table><td>t@</table>"
+  picture        | "<img\r\nsrc=@.png alt=p@ role=none>"
 }
 
 pub fn source_of(parts: [Part]) -> Text {

@@ -13,8 +13,8 @@ import ./wordpress { Pair }
 // `span` is in bytes. Loose text has no element. `link` is an <a> that was open before it began.
 pub data Piece { lines: Span, span: Span, element: Int?, link: Int? }
 
-// A line as it was opened, with its piece and the element that it begins in.
-pub data Line { block: Block, piece: Int, parent: Int? }
+// A line as it was opened, with its piece, the element that it begins in and its pictures' bytes.
+pub data Line { block: Block, piece: Int, parent: Int?, pictures: List<Span> }
 
 // The title is one of the lines, and a line only follows a break if it's joined to the one above.
 pub data Original {
@@ -43,10 +43,13 @@ pub fn Original.of(source: Str) -> Original {
   blocks = with_real_breaks(opened.blocks)
   ends = ends_of(opened, tree.scraps)
   pieces = pieces_in(tree, blocks, ends)
-  var lines = List<Line>()
+  picture_spans = pictures_in(cutting)
+  var lines = List<Line>(), done = 0
   for index, piece in pieces {
     for at in piece.lines.from..piece.lines.to {
-      lines.push(Line { block: blocks[at], piece: index, parent: ends[at].first.parent })
+      pictures = picture_spans[done..done + blocks[at].pictures().size]
+      lines.push(Line { block: blocks[at], piece: index, parent: ends[at].first.parent, pictures })
+      done += pictures.size
     }
   }
 
@@ -61,6 +64,15 @@ pub fn Original.of(source: Str) -> Original {
     keeps_lines,
     body_pixels: opened.body_pixels,
   }
+}
+
+fn pictures_in(cutting: Cutting) -> List<Span> {
+  var spans = List<Span>()
+  for at, step in cutting.steps {
+    if step is :embed(embed) and embed.kind == :picture { spans.push(cutting.spans[at]) }
+  }
+
+  spans
 }
 
 // Before HTML is read, it may gain a prefix and its comments' endings, and lose its carriage

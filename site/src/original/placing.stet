@@ -5,6 +5,7 @@ import ../rules/outline
 import ../rules/post { Block, Kind, Letter, Origin, Post, Span, Style }
 import ../rules/structure
 import ./pieces { Original, with_real_breaks }
+import ./retagging { is_same_but_for_alt }
 
 // A line that's exported. `from` is the opened line that it came from, and `place` is the one
 // whose place it has. A line that was split or copied gives its place to only one.
@@ -139,7 +140,8 @@ fn place_by_content(edit lines: List<Line>, original: Original) {
   }
 }
 
-// This goes by what the author can see, and by a heading's level.
+// This goes by what the author can see, and by a heading's level. Describing a picture doesn't
+// count.
 pub fn are_as_opened(lines: [Line], original: Original, opened: Span) -> Bool {
   if lines.size != opened.size() { return false }
   for at, line in lines {
@@ -173,7 +175,8 @@ fn look_alike(now: [Letter], was: [Letter], is_caption: Bool) -> Bool {
   if now.size != was.size { return false }
   for at, letter in now {
     other = was[at]
-    if letter.char != other.char or letter.link != other.link or letter.embed != other.embed {
+    if letter.char != other.char or letter.link != other.link { return false }
+    if letter.embed != other.embed and not is_same_but_for_alt(letter.embed, other.embed) {
       return false
     }
 

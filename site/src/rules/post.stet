@@ -44,7 +44,8 @@ pub data EmbeddedLink { text: Text, destination: Text }
 
 pub type EmbeddedLevel = Int where 1 <= it <= 6
 
-// Something that can't be edited here. Its HTML is carried through just as it came.
+// Something that can't be edited here. Its HTML is carried through just as it came, but for the alt
+// and role of a picture that's described.
 pub data Embed {
   kind: EmbedKind,
   description: Text,
@@ -53,6 +54,8 @@ pub data Embed {
   last_heading: EmbeddedLevel? = none,
   // It's a picture that the author means a listener to hear nothing of.
   is_decoration: Bool = false,
+  // It was described here, or called decoration, so its tag may not be the one that was opened.
+  is_retagged: Bool = false,
 }
 
 pub fn Embed.label(self) -> Str { if @is_decoration { "Decoration" } else { @kind.label } }
@@ -160,6 +163,10 @@ pub fn Block.without_more(self) -> Block { Block { ..self, letters: without_more
 
 pub fn Block.stand_in_for(edit self, other: Block) {
   (@is_caption, @origin) = (other.is_caption, other.origin)
+}
+
+pub fn Block.pictures(self) -> List<Embed> {
+  @letters.filter_map(it => it.embed).filter(it => it.kind == :picture)
 }
 
 pub fn Block.word_count(self) -> Int { count_words(@letters) }
