@@ -6,6 +6,7 @@ import ./page/exporting { ExportButton }
 import ./page/opening { OpenButton }
 import ./page/link_dialog { LinkDialog }
 import ./page/listener { Listener }
+import ./page/picture_dialog { PictureDialog }
 import ./page/progress { Progress }
 import ./page/sheet { Sheet }
 import ./page/speaker { BrowserSpeaker, Speaker }
@@ -26,6 +27,7 @@ view Page() {
     </main>
     <Listener/>
     <LinkDialog/>
+    <PictureDialog/>
     <toasts.ToastList/>
     <tooltips.Tooltips/>
   </div>

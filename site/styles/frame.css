@@ -31,6 +31,9 @@ dialog.roomy form { max-width: none; grid-template-columns: minmax(0, 1fr) }
 dialog.roomy form > p { margin: 0 }
 dialog.roomy:has(.rewritten) { --code-max-height: 32dvh }
 dialog.roomy [role="radiogroup"] { --gap: 1.5rem }
+dialog.picture dl { display: grid; grid-template-columns: auto minmax(0, 1fr); gap: 0.25rem 1rem; margin: 0 }
+dialog.picture dt { margin: 0; color: var(--muted-foreground) }
+dialog.picture dd { margin: 0; overflow-wrap: anywhere }
 .rewritten p { margin: 0 }
 .rewritten ul { max-height: 6.5rem; margin: 0.25rem 0 0; overflow-y: auto; overflow-wrap: anywhere }
 

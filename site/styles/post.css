@@ -111,5 +111,6 @@
   vertical-align: middle;
 }
 
+#post [data-embed].selected { border: 1px solid var(--primary-text); background: color-mix(in srgb, var(--primary-text) 18%, transparent) }
 #post [data-embed]::before { content: attr(data-embed) " "; font: 700 0.85rem var(--font-sans) }
 #post [data-embed]::after { content: attr(data-description); font: 0.85rem var(--font-sans) }

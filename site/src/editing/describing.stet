@@ -1,9 +1,35 @@
 // What describing a picture, or calling it decoration, does to a draft.
 import ../formats/picture_tags
 import ../rules/characters
-import ../rules/post { Embed }
+import ../rules/pictures { is_img }
+import ../rules/post { Block, Embed }
 import ./draft { Draft }
 import ./selection { Point, caret }
+
+pub fn picture_at(blocks: [Block], at: Point) -> Embed? {
+  embed = try blocks.get(at.block)?.letters.get(at.offset)?.embed
+  if is_img(embed) { embed } else { none }
+}
+
+// The first picture in the selection, or else one that the cursor touches.
+pub fn selected_picture(draft: Draft) -> Point? {
+  (start, end) = (draft.selection.start(), draft.selection.end())
+  if start == end {
+    beside = [Point { ..start, offset: start.offset - 1 }, start]
+    return beside.first_where(it => picture_at(draft.blocks, it) is not none)
+  }
+
+  for block in start.block..=end.block {
+    span = draft.selection.span_in(draft.blocks, block)
+    for offset in span.from..span.to {
+      if picture_at(draft.blocks, Point { block, offset }) is not none {
+        return Point { block, offset }
+      }
+    }
+  }
+
+  none
+}
 
 // What's typed, with its spaces trimmed and squeezed, unless it's blank. One such as a no-break
 // space stays if it's alone between two words.

@@ -32,3 +32,15 @@ test "whatever is typed, Clean reads back with just the description that was sav
   expect reading.from_html(html).map(it => it.letters.map(letter => letter.embed?.description))
     == [[some(description)]]
 }
+
+test "the toolbar takes the first <img> that's selected, or one that the cursor touches" {
+  expect selected_picture(draft_of(["<img>|a", "b<svg></svg><img><img>|"]))
+    == Point { block: 1, offset: 2 }
+  for line in ["a|<img>", "a<img>|b"] {
+    expect selected_picture(draft_of([line])) == Point { offset: 1 }
+  }
+
+  for line in ["|a<img>", "<img>|a|<img>", "|<svg></svg>|", "|<table><td><img></table>|"] {
+    expect selected_picture(draft_of([line])) is none
+  }
+}

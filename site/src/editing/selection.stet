@@ -15,6 +15,10 @@ pub fn across(block: Int, span: Span) -> Selection {
   Selection { anchor: Point { block, offset: span.from }, focus: Point { block, offset: span.to } }
 }
 
+pub fn letter_at(at: Point) -> Selection {
+  across(at.block, Span { from: at.offset, to: at.offset + 1 })
+}
+
 pub fn Selection.start(self) -> Point { min(@anchor, @focus) }
 
 pub fn Selection.end(self) -> Point { max(@anchor, @focus) }

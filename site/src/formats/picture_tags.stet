@@ -17,6 +17,15 @@ fn name_start(source: Str) -> Int {
   pictures.name_start(source) else panic("a picture has a tag")
 }
 
+// The last part of a picture's address. One that has its data there has no name.
+pub fn file_name(source: Str) -> Text? {
+  tag = tag_of(source)
+  address = (try tag.get("src")).trim()
+  if address.first_bytes("data:".size).equals_no_case_ascii("data:") { return none }
+  name = try address.cut('#').0.cut('?').0.split('/').list().last_where(it => not it.is_empty())
+  name.percent_decode() else name
+}
+
 // Of several roles, a browser takes the first.
 pub fn has_silent_role(tag: Tag) -> Bool {
   (tag.get("role") else "").lower_ascii().words().list().first() is some("presentation" | "none")

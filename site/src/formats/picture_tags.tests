@@ -58,3 +58,12 @@ test "however a tag is written, it reads back with the new alt and its other att
   expect all_but(after, ["alt", "role"]) == all_but(before, ["alt", "role"])
   expect after.get("role") == if has_silent_role(before) { none } else { before.get("role") }
 }
+
+test "a file's name is the last part of its address" {
+  expect file_name(`<img src="https://example.com/up/Low%20tide.jpg?w=300&amp;from=/a#b">`)
+    == "Low tide.jpg"
+  expect file_name("<img src=100%.png>") == "100%.png"
+  for nameless in ["<img>", "<img src=''>", "<img src='DATA:image/png;base64,a/b'>"] {
+    expect file_name(nameless) is none
+  }
+}

@@ -67,6 +67,21 @@ pub fn read_selection() -> places.Selection? {
   }
 }
 
+// The place of the label that's at a node, if one is.
+pub fn label_at(node: Node) -> places.Point? {
+  if (try node.as<HTMLElement>()).has_attribute("data-embed") { point_at(node, 0) } else { none }
+}
+
+// The browser tints no label that's selected, since its words are drawn by the style sheet.
+pub fn mark_selected_labels() {
+  for label in root().query_selector_all(".selected") { label.class_list.remove("selected") }
+  shown = document.get_selection() else return
+  if shown.is_collapsed { return }
+  for label in root().query_selector_all("[data-embed]") {
+    if shown.contains_node(label) { label.class_list.add("selected") }
+  }
+}
+
 pub fn read_range(range: StaticRange) -> places.Selection? {
   places.Selection {
     anchor: try point_at(range.start_container, range.start_offset),

@@ -6,6 +6,7 @@ import ../editing/formatting { Emphasis }
 import ../rules/outline { deepest_level, title_level }
 import ../rules/post { Kind, TextSize, plainly_numbered }
 import ./link_dialog
+import ./picture_dialog
 import ./workspace
 
 const other_kinds: List<Kind> = [:bullet, plainly_numbered(1), :quote]
@@ -19,6 +20,9 @@ pub view Toolbar() {
     <Toggle label="Italic" emphasis={:italic}><Icon name={icons.italic}/></Toggle>
     <Toggle label="Underline" emphasis={:underline}><Icon name={icons.underline}/></Toggle>
     <Tool label="Link" on.click={link_dialog.open()}><Icon name={icons.link}/></Tool>
+    <Tool label="Describe picture" on.click={picture_dialog.open_selected()}>
+      <Icon name={icons.image}/>
+    </Tool>
     <hr/>
     <Tool label="Less indent" on.click={workspace.change(it => formatting.indent(edit it, -1))}>
       <Icon name={icons.list_indent_decrease}/>

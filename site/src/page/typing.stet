@@ -1,6 +1,7 @@
 // Hears what the browser is about to do to the editable text, and does it to the draft instead.
 import browser
 import ../editing/catching_up
+import ../editing/describing
 import ../editing/draft { Draft }
 import ../editing/formatting
 import ../editing/selection as places
@@ -14,7 +15,12 @@ var is_composing = false
 pub fn attach(element: HTMLElement) {
   element.content_editable = "true"
   workspace.paint()
-  document.on_selectionchange(_ => follow_cursor())
+  document.on_selectionchange(_ => {
+    follow_cursor()
+    surface.mark_selected_labels()
+  })
+
+  element.on_mousedown(event => select_picture(event))
   element.on_beforeinput(event => intercept(event))
   element.on_input(_ => if not @is_composing { catch_up() })
   element.on_compositionstart(_ => {
@@ -48,6 +54,14 @@ pub fn follow_cursor() {
   if not @is_composing and surface.read_selection() is some(selection) {
     workspace.follow(selection)
   }
+}
+
+// The browser would put its cursor inside the label, where it can't be seen or typed at.
+fn select_picture(event: MouseEvent) {
+  at = surface.label_at(event.target?.as<Node>() else return) else return
+  if event.shift_key or describing.picture_at(workspace.blocks, at) is none { return }
+  event.prevent_default()
+  if event.detail <= 1 { workspace.go_to(places.letter_at(at)) }
 }
 
 fn catch_up() {

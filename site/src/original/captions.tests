@@ -1,0 +1,36 @@
+import ../formats/reading
+import ./helpers { keys, opened }
+import ./origins
+
+fn captions(post: Post) -> List<Text> {
+  all = List.filled_by(post.blocks.size, at => at)
+  all.filter(at => not post.blocks[at].pictures().is_empty()).map(at => caption_for(post, at))
+}
+
+fn figure(inside: Str) -> Text { "<figure>{inside}</figure>" }
+
+fn caption(words: Str) -> Text { "<figcaption>{words}</figcaption>" }
+
+test "a picture has its own figure's caption, above or below it, and not its neighbor's" {
+  source = "<p><img></p>"
+    + figure(caption("Mull<br>1990") + "<img>")
+    + figure("<img>")
+    + figure("<p><img><p><img></p>" + caption("Iona"))
+  expect captions(origins.post_from(source)) == ["", "Mull 1990", "", "Iona", "Iona"]
+}
+
+test "in a gallery, one that has no caption of its own has the gallery's" {
+  gallery = figure(figure("<img>") + figure("<img>" + caption("Mull")) + caption("Islands"))
+  expect captions(origins.post_from(gallery)) == ["Islands", "Mull"]
+}
+
+test "the caption is as it's been edited" {
+  var draft = opened(figure("<img>" + caption("The bay|")))
+  keys(edit draft, " at dusk")
+  expect captions(draft.post()) == ["The bay at dusk"]
+}
+
+test "a picture that was pasted has the caption just below it" {
+  blocks = reading.from_pasted(figure("<img>" + caption("Mull")) + "<p><img><p>Rain.")
+  expect captions(Post { blocks }) == ["Mull", ""]
+}
