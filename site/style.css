@@ -13,11 +13,13 @@
   --desk: light-dark(#f3eee4, #171615);
   --paper: light-dark(#fffdf9, #22201e);
 
-  /* Amber marks structure that's only for the eye, and rose marks a link in trouble. */
+  /* Amber marks structure that's only for the eye, rose a link in trouble, and blue a picture. */
   --amber: light-dark(#8a5200, #f3bd63);
   --amber-tint: light-dark(#fdf0d2, #3b3020);
   --rose: light-dark(#ad2447, #ff9db4);
   --rose-tint: light-dark(#fde7ea, #40262c);
+  --blue: light-dark(#1f549e, #9cc3ff);
+  --blue-tint: light-dark(#e4eefc, #232f42);
 
   /* Whatever the listener hears is set in these, in both light and dark. */
   --night: #10292b;

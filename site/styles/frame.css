@@ -58,6 +58,7 @@ dialog.picture dd { margin: 0; overflow-wrap: anywhere }
 .to-do p > span { padding: 0.15rem 0.55rem; border-radius: 1rem; font-size: 0.8rem; font-weight: 600 }
 .to-do .offers { background: var(--amber-tint); color: var(--amber) }
 .to-do .flags { background: var(--rose-tint); color: var(--rose) }
+.to-do .pictures { background: var(--blue-tint); color: var(--blue) }
 .to-do .done { color: var(--primary-text) }
 
 .tools { display: flex; flex-wrap: wrap; align-items: center; gap: 0.1rem }

@@ -58,6 +58,7 @@
 
 .note.offer { --tint: var(--amber-tint); --ink: var(--amber) }
 .note.flag { --tint: var(--rose-tint); --ink: var(--rose) }
+.note.picture { --tint: var(--blue-tint); --ink: var(--blue) }
 .note p { margin: 0 0 0.25rem }
 .note .choices { display: flex; flex-wrap: wrap; gap: 0.25rem }
 

@@ -1,11 +1,11 @@
 // What accepting or turning down a finding does to a draft.
-import ../rules/findings { Finding, Offer }
+import ../rules/findings { Finding, Offer, Picture }
 import ../rules/links { Link }
 import ../rules/moves
 import ../rules/post { Block, Span }
 import ../rules/repairs
 import ./draft { Draft }
-import ./selection { Point, Selection, across, caret }
+import ./selection { Point, Selection, across, caret, letter_at }
 
 pub fn repair(edit draft: Draft, first: Int, last: Int) {
   // The post changes only by the proved repair, so its claims hold of the draft too.
@@ -74,7 +74,12 @@ pub fn place_of(finding: Finding) -> Selection {
   match finding {
     :offer(offer) => caret(offer.first, 0)
     :flag(flag) => across(flag.checked.link.block, flag.checked.link.span)
+    :undescribed(picture) => letter_at(point_of(picture))
   }
+}
+
+pub fn point_of(picture: Picture) -> Point {
+  Point { block: picture.block, offset: picture.offset }
 }
 
 pub fn can_accept_at(finding: Finding, cursor: Point) -> Bool {
@@ -82,6 +87,7 @@ pub fn can_accept_at(finding: Finding, cursor: Point) -> Bool {
     :offer(offer) => offer.first <= cursor.block <= offer.last
     :flag(flag) => not flag.proposals.is_empty()
       and place_of(finding).start() <= cursor <= place_of(finding).end()
+    :undescribed(_) => false
   }
 }
 
@@ -94,5 +100,6 @@ pub fn accept(edit draft: Draft, finding: Finding) {
   match finding {
     :offer(offer) => repair(edit draft, offer.first, offer.last)
     :flag(flag) => move_link(edit draft, flag.checked.link, flag.proposals[0].span)
+    :undescribed(_) => panic("only the author can say what a picture shows")
   }
 }

@@ -108,5 +108,12 @@ pub fn read(kind: EmbedKind, tag: Tag, source: Str, sheet: StyleSheet) -> Embed 
     tag.get("alt") else tag.get("aria-label") else tag.get("title") else text
   }
 
-  Embed { kind, description: label.words().list().join(" "), source, links, last_heading, is_decoration: is_marked_decoration(tag) }
+  Embed {
+    kind,
+    description: label.words().list().join(" "),
+    source,
+    links,
+    last_heading,
+    is_decoration: is_marked_decoration(tag),
+  }
 }

@@ -30,7 +30,9 @@ pub fn edits_for(plan: Plan, original: Original) -> List<Edit> {
     if slot.is_anew {
       edits.append(edits_of(slot, lines, original))
     } else if slot.moved_from is some(span) {
-      edits.push(inserted(slot, retagging.moved_text(span, plan.lines_in(slot), original), original))
+      edits.push(
+        inserted(slot, retagging.moved_text(span, plan.lines_in(slot), original), original)
+      )
     } else {
       edits.append(retagging.edits_in(slot.at, plan.lines_in(slot), original))
     }

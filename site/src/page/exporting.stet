@@ -22,7 +22,7 @@ view ExportDialog(on.close) {
   live own = as_it_came.export(workspace.draft.post())
   live shown = if @wants_clean { none } else { @own }
 
-  notes = workspace.offers.size + workspace.flags.size
+  notes = workspace.notes.size
 
   <dialog.Dialog class="roomy" aria-label="Take it to your blog" on.close={on.close()}>
     <form on.submit={on.close()}>

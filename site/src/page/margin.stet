@@ -1,10 +1,14 @@
 // The notes beside the post, each level with the line that it's about.
 import icons { Icon }
+import ../editing/describing
 import ../editing/mending
 import ../editing/selection { across }
-import ../rules/findings { LinkFlag, Offer }
+import ../formats/picture_tags
+import ../rules/characters { is_all_space }
+import ../rules/findings { LinkFlag, Offer, Picture }
 import ../rules/links { CheckedLink }
 import ../rules/words
+import ./picture_dialog
 import ./surface { row_of }
 import ./workspace
 
@@ -22,6 +26,7 @@ pub view Margin() {
         match finding {
           :offer(offer) => <OfferNote offer={offer}/>
           :flag(flag) => <LinkNote flag={flag}/>
+          :undescribed(picture) => <PictureNote picture={picture}/>
         }
       }
     </div>
@@ -104,7 +109,9 @@ view LinkNote(flag: LinkFlag) {
           {proposal.text}
         </Choice>
       }
-      if flag.proposals.is_empty() and not link.is_embedded {
+      if flag.picture is some(picture) {
+        if not picture.embed.is_decoration { <Describe picture={picture}/> }
+      } else if flag.proposals.is_empty() and not link.is_embedded {
         <Choice class="small accept" on.choose={workspace.go_to(across(link.block, link.span))}>
           <Icon name={icons.pencil}/>
           "Type over it"
@@ -132,11 +139,44 @@ fn complaint_about(checked: CheckedLink) -> Text {
 
 fn advice_for(flag: LinkFlag) -> Text {
   if flag.checked.link.is_embedded { return "Reword it where the post came from." }
-  if flag.proposals.is_empty() {
-    "Its sentence has no better words."
-  } else {
-    "Link these words instead:"
+  match (flag.picture?.embed.is_decoration, flag.proposals.is_empty()) {
+    (some(false), true) => "Describe its picture."
+    (some(false), false) => "Describe its picture, or link these words instead:"
+    (some(true), true) => "Its picture is decoration, so link some words too, or remove the link."
+    (none, true) => "Its sentence has no better words."
+    (_, false) => "Link these words instead:"
   }
+}
+
+view PictureNote(picture: Picture) {
+  name = picture_tags.file_name(picture.embed.source) else "A picture"
+  at = mending.point_of(picture)
+
+  <div class="note picture" role="group" aria-label="Description for {name}">
+    <p>
+      if is_all_space(picture.embed.description) {
+        "{name} has no description."
+      } else {
+        "“{picture.embed.description}” is only a file name."
+      }
+    </p>
+    <div class="choices">
+      <Describe picture={picture}/>
+      <Choice
+        class="small ghost"
+        on.choose={workspace.change(it => describing.set_alt(edit it, at, ""))}
+      >
+        "It's decoration"
+      </Choice>
+    </div>
+  </div>
+}
+
+view Describe(picture: Picture) {
+  <Choice class="small accept" on.choose={picture_dialog.open(mending.point_of(picture))}>
+    <Icon name={icons.image}/>
+    "Describe it"
+  </Choice>
 }
 
 pub fn short_address(destination: Str) -> Str { destination.trim_prefix("https://") }

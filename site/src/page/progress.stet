@@ -8,6 +8,7 @@ import ./workspace
 pub view Progress() {
   live offers = workspace.offers.size
   live flags = workspace.flags.size
+  live pictures = workspace.undescribed.size
   live left_alone = mending.count_left_alone(workspace.blocks)
 
   <div class="to-do">
@@ -18,7 +19,10 @@ pub view Progress() {
       if @flags > 0 {
         <span class="flags">{@flags.with_noun("link", "links")}</span>
       }
-      if @offers + @flags == 0 and not workspace.parts.is_empty() {
+      if @pictures > 0 {
+        <span class="pictures">" {@pictures.with_noun("picture", "pictures")}"</span>
+      }
+      if workspace.notes.is_empty() and not workspace.parts.is_empty() {
         <span class="done"><Icon name={icons.circle_check}/>"Nothing left to mend"</span>
       }
     </p>
@@ -37,7 +41,7 @@ pub view Progress() {
   </div>
 }
 
-// Links aren't included, since only the author can say which words are right.
+// Links and pictures aren't included, since only the author can say which words are right.
 fn repair_all() {
   taken = workspace.offers.filter(offer => not offer.is_unclear)
   first = taken.first()?.first else return

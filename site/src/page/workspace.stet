@@ -27,7 +27,8 @@ pub live frames = speech.frames_of(@blocks)
 pub live offers = findings.offers_in(@blocks)
 pub live checked_links = links.check(@blocks)
 pub live flags = findings.flags_in(@blocks, @checked_links)
-pub live notes = findings.in_order(@offers, @flags)
+pub live undescribed = findings.undescribed_in(@blocks, @flags)
+pub live notes = findings.in_order(@offers, @flags, @undescribed)
 pub live can_undo = @history.can_undo()
 pub live can_redo = @history.can_redo()
 

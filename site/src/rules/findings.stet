@@ -1,7 +1,8 @@
 // Everything that the page has to tell the author, in the order of her post.
-import ./links { CheckedLink }
+import ./links { CheckedLink, Link }
 import ./markers { typed_marker }
-import ./post { Block, written_before }
+import ./pictures { needs_description }
+import ./post { Block, Embed, Letter, written_before }
 import ./proposals { Proposal }
 import ./repairs { Intent }
 
@@ -9,22 +10,30 @@ import ./repairs { Intent }
 // a list whose typed markers all are, and then Repair all leaves it to the author.
 pub data Offer { intent: Intent, first: Int, last: Int, lines: Int = 1, is_unclear: Bool }
 
-pub data LinkFlag { checked: CheckedLink, proposals: List<Proposal> }
+// A picture, and its place in the post.
+pub data Picture { block: Int, offset: Int, embed: Embed }
 
-pub type Finding = offer(Offer) | flag(LinkFlag)
+// It has a `picture` if that's all there is to the link.
+pub data LinkFlag { checked: CheckedLink, proposals: List<Proposal>, picture: Picture? }
+
+pub type Finding = offer(Offer) | flag(LinkFlag) | undescribed(Picture)
 
 pub fn Finding.block(self) -> Int {
   match self {
     :offer(offer) => offer.first
     :flag(flag) => flag.checked.link.block
+    :undescribed(picture) => picture.block
   }
 }
 
-pub fn in_order(offers: [Offer], flags: [LinkFlag]) -> List<Finding> {
+pub fn in_order(offers: [Offer], flags: [LinkFlag], undescribed: [Picture]) -> List<Finding> {
   claim every offer in offers { result.has(:offer(offer)) }
   claim every flag in flags { result.has(:flag(flag)) }
+  claim every picture in undescribed { result.has(:undescribed(picture)) }
 
-  all = offers.map(offer => Finding.offer(offer)) + flags.map(flag => Finding.flag(flag))
+  all = offers.map(offer => Finding.offer(offer))
+    + flags.map(flag => Finding.flag(flag))
+    + undescribed.map(picture => Finding.undescribed(picture))
   all.sorted_by(finding => finding.block())
 }
 
@@ -129,6 +138,33 @@ pub fn flags_in(blocks: [Block], checked_links: [CheckedLink]) -> List<LinkFlag>
   all = checked_links.map(it => it.link)
   checked_links.filter(it => it.is_flagged()).map(checked => {
     letters = blocks[checked.link.block].letters
-    LinkFlag { checked, proposals: proposals.propose(letters, checked.link, all) }
+    LinkFlag {
+      checked,
+      proposals: proposals.propose(letters, checked.link, all),
+      picture: only_picture_in(checked.link, letters),
+    }
   })
+}
+
+fn only_picture_in(link: Link, letters: [Letter]) -> Picture? {
+  offset = try pictures.only_picture(letters, link.span)
+  Picture { block: link.block, offset, embed: try letters[offset].embed }
+}
+
+// The pictures that need a note of their own. One that's the whole of a flagged link has that
+// link's.
+pub fn undescribed_in(blocks: [Block], flags: [LinkFlag]) -> List<Picture> {
+  in_flags = Set.of(flags.filter_map(flag => flag.picture).map(it => (it.block, it.offset)))
+  var found = List<Picture>()
+  for block, line in blocks {
+    for offset, letter in line.letters {
+      if letter.embed is some(embed)
+          and needs_description(embed)
+          and not in_flags.has((block, offset)) {
+        found.push(Picture { block, offset, embed })
+      }
+    }
+  }
+
+  found
 }

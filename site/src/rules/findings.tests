@@ -5,7 +5,9 @@ import ../sample { sample_post }
 import ./speech
 
 fn summary(blocks: [Block]) -> List<Text> {
-  in_order(offers_in(blocks), flags_in(blocks, links.check(blocks))).map(finding => match finding {
+  flags = flags_in(blocks, links.check(blocks))
+  in_order(offers_in(blocks), flags, undescribed_in(blocks, flags)).map(finding => match finding {
+    :undescribed(picture) => "picture {picture.block}"
     :flag(flag) => "{flag.checked.link.text} → {flag.proposals.map(it => it.text).join(" / ")}"
     :offer(offer) => match offer.intent {
       :heading(_) => "heading at {offer.first}"

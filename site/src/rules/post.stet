@@ -58,7 +58,9 @@ pub data Embed {
   is_retagged: Bool = false,
 }
 
-pub fn Embed.label(self) -> Str { if @is_decoration { "Decoration" } else { @kind.label } }
+pub fn Embed.label(self) -> Str {
+  if @is_decoration { "Decoration" } else { @kind.label }
+}
 
 pub data Attribute { name: Text, value: Text }
 
