@@ -1,4 +1,5 @@
 import test_tabs { css, open_tab }
+import ./page/helpers { open_html }
 
 with test_tabs
 
@@ -15,4 +16,12 @@ test "the page fits a phone, a tablet and a laptop, and no note covers the post"
 test "nothing that someone does at random breaks the page" {
   set_time_limit(3m)
   open_tab("/").run_random_steps(120)
+}
+
+test "the counts fit a phone when there's some of everything left" {
+  tab = open_html("<p><b>Mull</b><p>- a<p>- b<p>Go <a href=/a>here</a>.<p><img src=a.png>")
+  tab.click(css("[aria-label='Repair for Mull'] button", text: "Leave it"))
+  tab.resize(360, 800)
+  expect tab.texts(css(".to-do p")) == ["1 repair 1 link 1 picture"]
+  expect not tab.overflows_horizontally(css("html"))
 }

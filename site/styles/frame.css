@@ -31,7 +31,7 @@ dialog.roomy form { max-width: none; grid-template-columns: minmax(0, 1fr) }
 dialog.roomy form > p { margin: 0 }
 dialog.roomy:has(.rewritten) { --code-max-height: 32dvh }
 dialog.roomy [role="radiogroup"] { --gap: 1.5rem }
-dialog.picture dl { display: grid; grid-template-columns: auto minmax(0, 1fr); gap: 0.25rem 1rem; margin: 0 }
+dialog.picture dl { display: grid; grid-template-columns: auto minmax(0, 1fr); align-items: baseline; gap: 0.25rem 1rem; margin: 0 }
 dialog.picture dt { margin: 0; color: var(--muted-foreground) }
 dialog.picture dd { margin: 0; overflow-wrap: anywhere }
 .rewritten p { margin: 0 }
@@ -81,6 +81,6 @@ dialog.picture dd { margin: 0; overflow-wrap: anywhere }
   .tools { display: contents }
   .tools hr { display: none }
   .tools .icon { width: 1.8rem; min-width: 0 }
-  .to-do { margin-left: auto }
+  .to-do { flex-wrap: wrap; justify-content: end; margin-left: auto }
   .to-do, .to-do p { gap: 0.2rem }
 }
