@@ -58,13 +58,40 @@ fn parts_of(source: Str) -> List<Part> {
 
 fn spelled(parts: [Part]) -> Text { parts.map(it => it.gap + it.text).join("") }
 
+// Every part but those called `name`, in order and as it's written.
+spec fn all_but(parts: [Part], name: Str) -> [Text] {
+  parts.filter(it => it.name != name).map(it => it.text)
+}
+
+// Whether the alt that counts, which is the first, is some text in quotes that decodes to `alt`.
+spec fn reads_as(parts: [Part], alt: Str) -> Bool {
+  value = alt.html_escaped()
+  parts.first_where(it => it.name == "alt") is some(part)
+    and part.text == `alt="` + value + `"`
+    and not value.has('"')
+    and (alt.has(0) or value.html_decoded() == some(alt))
+}
+
 pub fn with_alt(source: Str, alt: Str) -> Text {
+  claim if tag_of(source).get("alt") == alt {
+    result == source
+  } else {
+    any parts: List<Part> {
+      result == spelled(parts)
+        and all_but(parts, "alt") == all_but(parts_of(source), "alt")
+        and reads_as(parts, alt)
+    }
+  }
+
   if tag_of(source).get("alt") == alt { return source }
   spelled(setting_alt(parts_of(source), alt))
 }
 
 // A new alt goes first, since a last attribute such as `src=` would take it for its value.
 fn setting_alt(take parts: List<Part>, alt: Str) -> List<Part> {
+  claim all_but(result, "alt") == all_but(old parts, "alt") and reads_as(result, alt)
+
+  proof html_reads_back(alt)
   text = "alt=\"{escaped(alt)}\""
   if parts.find_where(it => it.name == "alt") is some(at) {
     parts[at].text = text
@@ -76,12 +103,22 @@ fn setting_alt(take parts: List<Part>, alt: Str) -> List<Part> {
 }
 
 pub fn without_silent_role(source: Str) -> Text {
+  claim if has_silent_role(tag_of(source)) {
+    any parts: List<Part> {
+      result == spelled(parts) and parts.map(it => it.text) == all_but(parts_of(source), "role")
+    }
+  } else {
+    result == source
+  }
+
   if not has_silent_role(tag_of(source)) { return source }
   spelled(dropping_roles(parts_of(source)))
 }
 
 // A browser ignores a second role only while there's a first, so they all go.
 fn dropping_roles(parts: [Part]) -> List<Part> {
+  claim result.map(it => it.text) == all_but(parts, "role")
+
   var kept = List<Part>()
   for at, part in parts {
     if part.name == "role" { continue }

@@ -40,7 +40,7 @@ table Scrap   | source: Str {
   other_role  | " role=img"
 }
 
-fn all_but(tag: Tag, names: [Str]) -> List<(Text, Text)> {
+fn others(tag: Tag, names: [Str]) -> List<(Text, Text)> {
   tag.attributes.filter(it => not names.any(name => name == it.0))
 }
 
@@ -55,7 +55,7 @@ test "however a tag is written, it reads back with the new alt and its other att
   changed = without_silent_role(with_alt(source, alt))
   after = tag_of(changed)
   expect html.tokens(changed).size == 1 and after.name == "img" and after.get("alt") == alt
-  expect all_but(after, ["alt", "role"]) == all_but(before, ["alt", "role"])
+  expect others(after, ["alt", "role"]) == others(before, ["alt", "role"])
   expect after.get("role") == if has_silent_role(before) { none } else { before.get("role") }
 }
 

@@ -151,16 +151,43 @@ fn only_picture_in(link: Link, letters: [Letter]) -> Picture? {
   Picture { block: link.block, offset, embed: try letters[offset].embed }
 }
 
+spec fn is_wanting(picture: Picture, blocks: [Block]) -> Bool {
+  blocks.get(picture.block)?.letters.get(picture.offset)?.embed == picture.embed
+    and needs_description(picture.embed)
+}
+
 // The pictures that need a note of their own. One that's the whole of a flagged link has that
 // link's.
 pub fn undescribed_in(blocks: [Block], flags: [LinkFlag]) -> List<Picture> {
-  in_flags = Set.of(flags.filter_map(flag => flag.picture).map(it => (it.block, it.offset)))
+  // No picture that needs a description is missed, and no other is asked about.
+  claim every picture: Picture {
+    result.has(picture)
+      == (is_wanting(picture, blocks) and not any flag in flags { flag.picture == picture })
+  }
+
+  // Nothing asks for decoration to be described.
+  claim every picture in result { not picture.embed.is_decoration }
+
+  in_flags = Set.of(flags.filter_map(flag => flag.picture))
+  wanting_in(blocks).filter(picture => not in_flags.has(picture))
+}
+
+fn wanting_in(blocks: [Block]) -> List<Picture> {
+  claim every picture: Picture { result.has(picture) == is_wanting(picture, blocks) }
+
   var found = List<Picture>()
   for block, line in blocks {
+    invariant every it: Picture {
+      found.has(it) == (it.block < block and is_wanting(it, blocks))
+    }
+
     for offset, letter in line.letters {
-      if letter.embed is some(embed)
-          and needs_description(embed)
-          and not in_flags.has((block, offset)) {
+      invariant every it: Picture {
+        is_passed = it.block < block or it.block == block and it.offset < offset
+        found.has(it) == (is_passed and is_wanting(it, blocks))
+      }
+
+      if letter.embed is some(embed) and needs_description(embed) {
         found.push(Picture { block, offset, embed })
       }
     }
