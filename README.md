@@ -42,6 +42,9 @@ stet release        # writes the site to site/dist
 | It keeps heading levels and item numbers too. | Only the single steps: `<h1>` to `<h6>` give ranks 1 to 6, a list counts from its start, an item has its value or the next number, and its own or its list's numerals, and a line keeps the kind that it began with. | That those steps add up over a whole post, for which tests are enough. Reading the numbers and numerals in a tag, where a reversed list starts, and spelling a label. |
 | A link only moves within its sentence. | Moving it changes no word, language or other link, takes its attributes along, loses or adds no destination, and stays in the sentence that was found. | Finding where sentences end, which links are vague, and which words to propose. |
 | Every proposal gives the link a telling word that it didn't have. | Of the telling words that are found in each proposal, at least one isn't among those found in the link. | Finding the telling words, and that anything is proposed at all. |
+| Describing a picture, or calling it decoration, changes only its `alt` and that role. | Nothing in the post changes but that picture. Once its tag is cut into attributes, every other one is kept as it was written, in order. A role goes only if the picture is described and has one that's found to silence it, and none is added. | Cutting the tag up, the spaces between its attributes, and so that a browser finds the same ones. That the buttons take the right picture, and that **"As it came" changes only the tag.** |
+| A browser reads back the description that was saved. | A saved description is never empty, and has no NUL. An `alt` that's written is the first in its tag, is in quotes that it can't end, and decodes to just that description. | Trimming and squeezing, that the tag gets into each export, and reading it back, which the tests do with Stet's HTML tokenizer. Forty awkward exports were also read back once in Chromium. |
+| No picture that needs a description is missed. | Each that's found to need one is among the notes, unless a link's flag has it. No other picture gets a note of its own, and decoration never does. | Telling an `<img>`, a file name and decoration, which links are only a picture, and drawing the notes. That decoration is silent. |
 
 The export's proof is about its bytes, as they're read by a small model of a browser in
 formats/shown.stet. The model takes each picture, table or other label as a sealed whole, and likewise the
@@ -106,16 +109,23 @@ This is for each `<img>` that shows as a label of its own. **Other pictures are 
   either ends in .jpg, .jpeg, .png, .gif or .webp, or is IMG, DSC or PXL followed only by digits, "_" and
   "-", in any case. These notes count as left to mend.
 - **A flagged link that's only a picture** offers "Describe it" in place of "Type over it", and the picture
-  gets no second note.
+  gets no second note. Any better words in its sentence are still proposed. **If the picture is decoration,
+  the link has no words, so it stays flagged,** but offers neither button.
+- **A description** is the `alt`, or with none, the `aria-label` or the `title`. Those two are never changed,
+  though a real screen reader may go on reading them.
+- **The dialog** has the file's name, and the caption of the innermost figure that has one. For a picture that
+  was pasted, that's the caption just below it. A click on a picture selects it. The toolbar takes the first
+  picture in the selection, or one that the cursor touches.
 - **Saving a description** sets the `alt`, with spaces trimmed and squeezed, and removes the role
-  "presentation" or "none". A blank one is refused.
-- **Decoration** has `alt=""`. It's silent, and nothing asks you to describe it, though you still can.
+  "presentation" or "none". A blank one is refused. A no-break space stays if it's alone between two words.
+- **Decoration** has `alt=""`. It's silent, and nothing asks you to describe it, though you still can. A link,
+  item, heading or the like that holds it is still announced, and on a line of its own the strip says "blank".
   WordPress gives an empty `alt` to every picture that was forgotten, so one that's opened or pasted is
   decoration only if it also has the role "presentation" or "none". No role is added here, so
-  **reopening an export asks again.**
+  **reopening an export asks again.** If it's all there is in a link with an aria-label, that seals it instead.
 - Each choice is one step of Undo, outlasts a reload, and is in both exports. It changes only the `alt`
   and that role. In "As it came" only the picture's tag changes, unless its piece has changed some other
-  way too.
+  way too, and Export doesn't list that piece as written anew.
 
 ## Where the brief was silent
 
@@ -148,8 +158,8 @@ This is for each `<img>` that shows as a label of its own. **Other pictures are 
   picture has those of its description, a bare address has none, and a plural is another word. If the
   sentence has none to add, the note says so, and offers to type over the link.
 - Blank lines are spacing. They aren't exported, and don't end a list.
-- Pictures, tables, code and embedded media show as labels, and are exported just as they came, so
-  the export isn't a sanitizer. A link or comment that's left open inside one is closed at its end.
+- Pictures, tables, code and embedded media show as labels, and are exported just as they came, but
+  for a picture that's described, so the export isn't a sanitizer. A link or comment that's left open inside one is closed at its end.
   Clean drops colors, fonts, alignment, classes, languages, wrappers, other comments, scripts, hidden text
   and a worded link's other attributes. A list or heading inside a quotation comes out of it.
 - `<!--more-->` and a link with no words, such as an icon, are labels too. The mark is silent, and changes
