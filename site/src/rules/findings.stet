@@ -177,10 +177,6 @@ fn wanting_in(blocks: [Block]) -> List<Picture> {
 
   var found = List<Picture>()
   for block, line in blocks {
-    invariant every it: Picture {
-      found.has(it) == (it.block < block and is_wanting(it, blocks))
-    }
-
     for offset, letter in line.letters {
       invariant every it: Picture {
         is_passed = it.block < block or it.block == block and it.offset < offset
