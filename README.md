@@ -43,7 +43,7 @@ stet release        # writes the site to site/dist
 | A link only moves within its sentence. | Moving it changes no word, language or other link, takes its attributes along, loses or adds no destination, and stays in the sentence that was found. | Finding where sentences end, which links are vague, and which words to propose. |
 | Every proposal gives the link a telling word that it didn't have. | Of the telling words that are found in each proposal, at least one isn't among those found in the link. | Finding the telling words, and that anything is proposed at all. |
 | Describing a picture, or calling it decoration, changes only its `alt` and that role. | Nothing in the post changes but that picture. Once its tag is cut into attributes, every other one is kept as it was written, in order. A role goes only if the picture is described and has one that's found to silence it, and none is added. | Cutting the tag up, the spaces between its attributes, and so that a browser finds the same ones. That the buttons take the right picture, and that **"As it came" changes only the tag.** |
-| A browser reads back the description that was saved. | A saved description is never empty, and has no NUL. An `alt` that's written is the first in its tag, is in quotes that it can't end, and decodes to just that description. | Trimming and squeezing, that the tag gets into each export, and reading it back, which the tests do with Stet's HTML tokenizer. Forty awkward exports were also read back once in Chromium. |
+| A browser reads back the description that was saved. | A saved description is never empty, and has no NUL. An `alt` that's written has no other before it, is in quotes that it can't end, and decodes to just that description. | Trimming and squeezing, that the tag gets into each export, and reading it back, which the tests do with Stet's HTML tokenizer. Forty awkward exports were also read back once in Chromium. |
 | No picture that needs a description is missed. | Each that's found to need one is among the notes, unless a link's flag has it. No other picture gets a note of its own, and decoration never does. | Telling an `<img>`, a file name and decoration, which links are only a picture, and drawing the notes. That decoration is silent. |
 
 The export's proof is about its bytes, as they're read by a small model of a browser in
