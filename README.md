@@ -26,25 +26,29 @@ stet release        # writes the site to site/dist
 
 ## The rules that it keeps
 
+The proofs are about the post as the editor shows it, which can be less than your HTML has. **It doesn't show
+a form's buttons and boxes, or the quotation marks of a `<q>`, and it runs a `<ruby>`'s reading into its words.**
+Clean loses those things, and so does any piece that you repair or change. REVIEWS.md has examples.
+
 | Rule | Proved, for every post | Only tested |
 |-|-|-|
-| Structural repairs never change the wording or a link's destination. | Each line keeps every character, link and picture, in order, with their languages and attributes, and its "more" marks. No caption is changed. It can lose only a typed marker at its start, such as `- `, `> ` or `3. `. The item then has the number that was typed, and no link goes with the marker. A marker is never code, a sign that touches a digit, or a ">" before one. | Telling a marker from "-v" or "2.x". Where a "more" mark ends up in a line that loses its marker. Which characters beyond ASCII are spaces and bullets. |
+| Structural repairs never change the wording or a link's destination. | Each line keeps every character, link and picture, in order, with their languages and attributes, and its "more" marks. It can lose only a typed marker at its start, such as `- `, `> ` or `3. `. The item then has the number that was typed, and no link goes with the marker. A marker is never code, a sign that touches a digit, or a ">" before one. No caption is changed. | Telling a marker from "-v" or "2.x". Where a "more" mark ends up in a line that loses its marker. Which characters beyond ASCII are spaces and bullets. |
 | Taking an offer makes what was offered. | Each written line that the offer covers becomes the heading, item or quotation that it names, and no other line changes. Every repair that's found has an offer. | Which lines get which offer, and that the buttons take the right one. |
 | Repair all never drops a marker from a list that it skips. | A list's offer is skipped just if every marker that was found in it is a "—", or a hyphen or number with no space after it. No line of it changes, and every other line gets its repair. | The note, and when the button is shown. |
 | The toolbar's formatting never changes the wording or a destination. | Choosing a heading or another kind of line, indenting, and bold, italic and underline keep every character, link, picture and anchor. Choosing a heading makes one of each selected line, and changes no other. | That it gets the level that was chosen. Text size, and the link dialog. |
-| Repaired headings never skip a level. | Each heading's level is 2 to 6, and at most one deeper than the heading before it, the last that was found in a table, or the title. The exported HTML uses those levels. | Finding a table's headings, whose own levels aren't mended. That the editor and the transcript use those levels, and that bigger lines come out above smaller ones. |
-| Links with identical text and different destinations are always flagged. | Both links are flagged, whether they're in the editable text or among those that were read from a table, and each flag is among the notes. No link is said to have a twin unless another sounds the same. | Reading a table's links from its HTML, ignoring case, punctuation and how accents are encoded, and drawing the flags. |
+| Repaired headings never skip a level. | Each heading's level is 2 to 6, and at most one deeper than the heading before it, the last that was found in a table, or the title. The Clean export uses those levels. | That "As it came", the editor and the transcript use them, that bigger lines come out above smaller ones, and finding a table's headings. **A heading in a table, or after an item's words, isn't mended, so it can still skip.** |
+| Links with identical text and different destinations are always flagged. | If the page finds two such links, in the text or in a table, both get a note. No link is said to have a twin unless another sounds the same. **But it can miss a pair:** a link with a line break counts as two, links that touch and share a destination count as one, and a picture's description is run into any word that it touches. | Finding a table's links, and drawing the flags. That case, punctuation and how accents are encoded make no difference. |
 | A bold phrase inside a sentence is never made a heading. **But "Last summer" in bold above "I went to Mull." can't be told from a real heading,** and is offered as one. | No repair splits a line, or makes a heading of one that mixes bold and plain words, or of one that's found to be in the middle of a sentence. | Which characters make up words. |
-| A sentence is followed across a line break. | A line is always found to be mid-sentence if ordinary prose above it stops on an unlinked word or comma, or if it's one of two lines of prose and the second starts with a small letter or a stop. A caption above it doesn't count. It never is if the line above is a caption, or ends a sentence and this one doesn't start that way, so long as the next doesn't either, the next isn't bold, and no dangling word or lone dash is found. | Run-ons at a dash, a sign, a link, an abbreviation, a word such as "and" or another bold line, and which words those are. It all goes by punctuation and capitals, so it can be wrong. |
+| A sentence is followed across a line break. | Just the plain cases. A line counts as mid-sentence if the ordinary prose above it stops on an unlinked word or comma. So do two lines of prose if the second starts with a small letter or a stop. A caption never runs on into the line below, and a line that plainly stands alone doesn't count as mid-sentence. | A sentence that runs on at a dash, a sign, a link, an abbreviation, a word such as "and" or another bold line. It all goes by punctuation and capitals, so it can be wrong. |
 | The Clean export has the whole post. | The HTML shows each written line once, in order, and nothing else. Each has every character, picture and destination, is the kind of line that it was, and has its heading level, or its item's number, numerals and direction. Outside what's sealed, no link, heading, list or quotation is left open. The download ends with the same HTML. | Closing what's left open inside something sealed. A "more" mark on its own line, styles, anchors, how deeply lists nest, the title, and that a real HTML parser agrees. |
-| "As it came" changes only what you changed. | Just two of its parts. Every stretch of your HTML that no edit touches is in the export, character for character, and with no edits it's the whole. Lines that are written anew show every character, picture and destination, as in Clean. | Finding the pieces, and **which edits are made,** so the rule as a whole. The attributes that are kept, captions, and WordPress's pairs. That it opens with the same words, destinations and levels as Clean is checked on every export, but for the last resort of writing everything anew. |
+| "As it came" changes only what you changed. | Just two of its parts. Once the page has chosen which stretches of your HTML to replace, all the rest is in the export, character for character. Lines that are written anew show every character, picture and destination, as in Clean. | **Choosing what to replace,** and so the rule as a whole, even for a post that you haven't edited. The attributes that are kept, captions, and WordPress's pairs. Each export is also checked to open with the same words, destinations and levels as Clean, unless everything had to be written anew. |
 | Opening or pasting HTML keeps its words and destinations. | Once the HTML is cut into tags and text, every character but the spaces is kept, and everything sealed, in order, with the destination of the link that it's in. Only a heading gains anything, and that's a list's label, from an `<li>` that starts with a heading. | Cutting it up, which includes leaving out what's hidden and sealing a link with no words, and so that **every link which could be followed is exported.** That a label goes to its own item's heading. The spaces between words, the title, plain text, and putting a paste into the post. |
-| It keeps heading levels and item numbers too. | Only the single steps: `<h1>` to `<h6>` give ranks 1 to 6, a list counts from its start, an item has its value or the next number, and its own or its list's numerals, and a line keeps the kind that it began with. | That those steps add up over a whole post, for which tests are enough. Reading the numbers and numerals in a tag, where a reversed list starts, and spelling a label. |
+| Opening or pasting keeps heading levels and item numbers too. | Only for one tag at a time. `<h1>` to `<h6>` are read as those six sizes of heading. A list counts from its start. An item has its own value or the next number, in its own or its list's numerals. | That this adds up over a whole post. Reading the numbers and numerals in a tag, where a reversed list starts, and spelling a label. |
 | A link only moves within its sentence. | Moving it changes no word, language or other link, takes its attributes along, loses or adds no destination, and stays in the sentence that was found. | Finding where sentences end, which links are vague, and which words to propose. |
 | Every proposal gives the link a telling word that it didn't have. | Of the telling words that are found in each proposal, at least one isn't among those found in the link. | Finding the telling words, and that anything is proposed at all. |
 | Describing a picture, or calling it decoration, changes only its `alt` and that role. | Nothing in the post changes but that picture. Once its tag is cut into attributes, every other one is kept as it was written, in order. A role goes only if the picture is described and has one that's found to silence it, and none is added. | Cutting the tag up, the spaces between its attributes, and so that a browser finds the same ones. That the buttons take the right picture, and that **"As it came" changes only the tag.** |
-| A browser reads back the description that was saved. | A saved description is never empty, and has no NUL. An `alt` that's written has no other before it, is in quotes that it can't end, and decodes to just that description. | Trimming and squeezing, that the tag gets into each export, and reading it back, which the tests do with Stet's HTML tokenizer. Forty awkward exports were also read back once in Chromium. |
-| No picture that needs a description is missed. | Each that's found to need one is among the notes, unless a link's flag has it. No other picture gets a note of its own, and decoration never does. | Telling an `<img>`, a file name and decoration, which links are only a picture, and drawing the notes. That decoration is silent. |
+| A browser reads back the description that was saved. | The `alt` is written so that it decodes to just that description, whatever quotation marks or brackets it has. A saved description is never empty. | That what's saved is what you typed, trimmed and squeezed. That the tag gets into each export, and reading it back, which the tests do with Stet's HTML tokenizer. Forty awkward exports were also read back once in Chromium. |
+| No picture that needs a description is missed. | Each that's found to need one has its own note, or its link's. No other picture gets a note of its own, and decoration never does. **Pictures in a table, a player or a sealed link aren't looked at.** | Telling which pictures need one, which are decoration, and which links are only a picture. Drawing the notes, and that decoration is silent. |
 
 The export's proof is about its bytes, as they're read by a small model of a browser in
 formats/shown.stet. The model takes each picture, table or other label as a sealed whole, and likewise the
