@@ -84,3 +84,112 @@ README.md names most of these gaps. I tried each, and each could hurt a user.
   The first picture's dialog has the second's caption.
 - **A post with a 3 MB inline picture isn't saved.** The page says so, and a reload brings back the post before it.
   One of 1.5 MB is saved. README.md gives no limit.
+
+## 2027-01-08, at 12cba46
+
+A second look in Chromium, where the first didn't go: posts from WordPress's classic editor, other languages,
+quotations side by side, style sheets that hide text, the real clipboard, dropped text, Word's and Google Docs'
+HTML (written by hand), files in other encodings, shortcuts inside dialogs, a phone's width, and Listen with a
+fake voice while the post changes. About 4,500 random keys, cuts and pastes, most of them checked against a
+plain-text model, gave no panic, and showed only the last bug below. With 20,000 words or 1,500 links, no step
+took much over a second. I didn't try WordPress, a real voice or a real screen reader.
+
+The four bugs above are still open, since no code has changed. P is as above.
+
+### Bugs, worst first
+
+**1. Mending one link can run a classic WordPress post's paragraphs into one.** Open this, and take the link's
+proposal, "timetable":
+
+```html
+We took the ferry from Oban.
+
+The timetable is <a href="/ferry">here</a>.
+
+<strong>Where to eat</strong>
+
+The inn does a good chowder.
+<p style="text-align: center;">The end.</p>
+```
+
+- Right: five paragraphs, with "Where to eat" offered as a heading, and only the link's paragraph changed. That's
+  what happens to the first four without the centered line. README.md warns only of reopening an export.
+- Seen: the first four open as one line, and no heading is offered. After the link is moved, "As it came" has them
+  in one `<p>`, with the blank lines gone. Nine paragraphs and an embedded tweet in a `<div>` do the same.
+
+**2. A bold phrase inside a sentence is made a heading, if the comma before it isn't ",".** Open any of these, and
+choose Repair all:
+
+```html
+<p>如果明天下雨，<br><b>比赛就会取消，</b><br>请大家留意通知。</p>
+
+<p>私が一番好きなパンは、<br><b>ライ麦パン</b><br>です。</p>
+
+<p>إذا أمطرت غدا،<br><b>سنلغي الرحلة</b><br>ونبقى في البيت.</p>
+```
+
+- Right: no offer. Each is one sentence, so SPEC.md rules it out, and README.md says that a line is mid-sentence if
+  the prose above it stops on a comma. With "," the first two get none.
+- Seen: each sentence is cut into a paragraph, an `<h2>` and a paragraph. The first heading even ends on its comma.
+
+**3. A repaired quotation is put inside someone else's.** Open this after P, and choose Repair all:
+
+```html
+<blockquote class="twitter-tweet"><p>The ferry is off today.</p>— CalMac</blockquote>
+<script async src="widgets.js"></script>
+<p><i>“The sea decides, and we obey.”</i></p>
+```
+
+- Right: the last line becomes a quotation of its own, and the tweet comes back character for character.
+- Seen: in "As it came" the line has moved above the script, into the tweet's `<blockquote>`, so it's given as part
+  of the tweet. An embed's script that replaces that element would remove it too, which I couldn't try. A plain
+  `<blockquote cite="/a">` takes the line in as well, and loses its `cite`.
+
+**4. "Type over it" can delete the link.** Open `<p>Click <a href="/rye">here</a>.</p>`, and choose "Type over it".
+Type "x", Backspace and "rye". Or paste words that were copied from the post, or from another page.
+
+- Right: the new words lead to /rye, as they do with no slip, or when plain text is pasted. The button is there to
+  reword the link.
+- Seen: `<p>Click rye.</p>`, with no link, and "Nothing left to mend". A later slip cuts the link short: "rye gide",
+  three Backspaces and "uide" give `<a href="/rye">rye g</a>uide`. So does an accent from a dead key, which I
+  simulated: of "café guide", only "café" is linked.
+
+**5. Code and hidden text inside an icon or a table are taken for words, which also hides twin links.** Open:
+
+```html
+<p>Read the <a href="/2025">annual report <svg><style>.a{fill:red}</style></svg></a> or the <a href="/2026">annual report</a>.</p>
+
+<table><tr><td>Rye<span hidden>secret</span><script>var x=1</script></td></tr></table>
+```
+
+- Right: both links are flagged, as SPEC.md says, and the table is heard as "Rye". Chromium names both links
+  "annual report", and the cell "Rye".
+- Seen: "Nothing left to mend". The transcript has "graphic.a{fill:red}" and "table Ryesecretvar x=1". A link that's
+  only that icon has no name, and isn't flagged. `<svg aria-hidden="true"><title>PDF</title></svg>` hides the twins too.
+
+**6. Typing is ignored after Home, on a line that starts with a picture.** Open P and
+`<p><img src=a.jpg alt=Boats> The bay was calm.</p>`. Put the cursor in "bay", press Home, and type "Look".
+
+- Right: "Look" goes before the picture, as it does if the cursor gets there by the left arrow.
+- Seen: nothing changes, even at Enter. It's the same after a click on the label of a table, code, a divider, a
+  player, an `<svg>` or a "more" mark, where Backspace does nothing either.
+
+### For the owner to decide
+
+- **Plain text that mentions a tag is opened as HTML,** even from a .txt file. Of the paragraphs "Use `<br>` for a
+  break.", "A `<script>` tag runs code." and "The last line.", the editor and Clean have nothing after "A".
+- **Repair all takes the dashes out of code** that's between `[code]` and `[/code]`, or in a monospace `<div>`.
+- **A changed piece shows what was meant only for a listener, and drops icons.** A `screen-reader-text` span loses
+  its class, and `<i class="fa fa-star" role="img" aria-label="one star"></i>` goes.
+- **A link's aria-label is ignored if it has words.** Two links labeled "Read more" get no note, though Chromium
+  gives both that name.
+- **Quotations lose their edges.** Moving a link in a nested quotation flattens it, so a reply can't be told from
+  what it quotes. Clean joins two quotations that are side by side, even with no edit.
+- **"1. Mix", "1. Bake" and "1. Eat" are offered as one list, and become three** of one item each.
+- **A list with Word's "o" sub-item isn't offered as a list,** and Repair all makes the sub-item a quotation.
+- **A Japanese question with "HTML" in it is "in capitals",** and Repair all makes it a heading.
+- **A right-to-left post is shown left to right,** so a Hebrew sentence with an English word in it is out of order.
+- **Typing in the title flattens it.** `<h1>E = mc<sup>2</sup></h1>` becomes "E = mc2" in "As it came".
+- **Smaller things.** Ctrl+Z does nothing when that key gives "я" (simulated). The link dialog makes
+  "example.com?email=a@b.org" a mailto address, and links the wrong letters if another tab types meanwhile. Dropped
+  text loses its links. Export took 12 seconds on 100 sections that each leave a named anchor and a link open.
