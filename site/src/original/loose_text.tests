@@ -1,0 +1,60 @@
+// Text that's outside every block, as WordPress's classic editor writes it.
+import ../editing/mending
+import ../formats/reading
+import ../rules/findings
+import ../rules/links
+import ./helpers { opened, shore, text_of }
+
+const classic = """
+  We took the ferry from Oban.
+
+  The timetable is <a href="/ferry">here</a>.
+
+  <strong>Where to eat</strong>
+
+  The inn does a good chowder.
+  """
+
+// Each paragraph that Open finds, with "/" between its lines.
+fn paragraphs(source: Str) -> List<Text> {
+  var found = List<Text>()
+  for block in reading.post_from(source).blocks {
+    if block.follows_break and edit found.last() is some(above) {
+      above.add("/{block.text()}")
+    } else {
+      found.push(block.text())
+    }
+  }
+
+  found
+}
+
+test "a classic post keeps its paragraphs beside a centered line or a tweet" {
+  last = each(
+    `<p style="text-align: center;">The end.</p>`,
+    `<div><blockquote class="twitter-tweet"><p>Off today.</p></blockquote></div>`,
+  )
+  source = "{classic}\n{last}"
+  expect paragraphs(source).size == 5 and paragraphs(source)[..4] == paragraphs(classic)
+  var draft = opened(source)
+  expect findings.offers_in(draft.blocks).map(it => (it.first, it.intent is :heading(_)))
+    == [(2, true)]
+
+  mending.accept(edit draft, :flag(findings.flags_in(draft.blocks, links.check(draft.blocks))[0]))
+  expect text_of(draft) == source.replace(
+    `The timetable is <a href="/ferry">here</a>.`,
+    `<p>The <a href="/ferry">timetable</a> is here.</p>`,
+  )
+  expect paragraphs(text_of(draft)) == paragraphs(source)
+}
+
+test "a newline is still a space in a paragraph, a whole page or a paste" {
+  expect paragraphs("{shore}<p>It was\n\nlate.</p>")[1..] == ["It was late."]
+  page = each("<!DOCTYPE html>", "<!-- saved -->\n<!doctype html>", "<html lang=en>", "<body>")
+  expect paragraphs("{page}a\n\nb<p>c") == ["a b", "c"]
+  expect reading.from_pasted("a\n\n<b>b</b>").map(it => it.text()) == ["a b"]
+}
+
+test "in a post with hardly any tags, a blank line still parts a quotation's paragraphs" {
+  expect paragraphs("a\n\n<blockquote>b\n\nc</blockquote>") == ["a", "b", "c"]
+}
