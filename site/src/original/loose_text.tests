@@ -58,3 +58,54 @@ test "a newline is still a space in a paragraph, a whole page or a paste" {
 test "in a post with hardly any tags, a blank line still parts a quotation's paragraphs" {
   expect paragraphs("a\n\n<blockquote>b\n\nc</blockquote>") == ["a", "b", "c"]
 }
+
+// What can come between two loose lines, and whether the second starts a paragraph.
+table Between     | source: Str    | parts: Bool {
+  newline         | "\n"           | false
+  windows_newline | "\r\n"         | false
+  tag             | "<br>"         | false
+  tag_and_newline | "<br /> \n"    | false
+  newline_and_tag | "\n<br>\n"     | false
+  blank_line      | "\n\n"         | true
+  spaced_line     | "\r\n \t\r\n"  | true
+  two_tags        | "<br>\n<br>\n" | true
+  tag_and_blank   | "<br>\n\n"     | true
+}
+
+// Whatever else a post may have. Each is one paragraph.
+table Other   | source: Str {
+  centered    | "<p style='text-align: center'>x</p>"
+  wrapped     | "<div><div><p>x</div></div>"
+  stray_end   | "<p>x</p></div>"
+  crossed     | "<b><p>x</b></p>"
+  heading     | "<h2>x</h3>"
+  list        | "<ul><li><li>x</ul>"
+  ended_by_hr | "<p><hr>"
+}
+
+test "loose text is parted at its newlines whatever else the post has, and mending joins none" (
+  rest: List<(Between, Other?)>,
+  mended: u8,
+) {
+  set_time_limit(3m)
+  var source = "Ferry <a href=/0>here</a>.", wanted: List<Text> = ["Ferry here."]
+  for at, (between, other) in rest {
+    if other is some(block) {
+      source.add(block.source)
+      wanted.push(if block == :ended_by_hr { "\u{fffc}" } else { "x" })
+    }
+
+    source.add("{between.source}Ferry <a href=/{at + 1}>here</a>.")
+    if between.parts or other is not none {
+      wanted.push("Ferry here.")
+    } else {
+      wanted[wanted.size - 1].add("/Ferry here.")
+    }
+  }
+
+  expect paragraphs(source) == wanted
+  var draft = opened(source)
+  flags = findings.flags_in(draft.blocks, links.check(draft.blocks))
+  mending.accept(edit draft, :flag(flags[Int(mended) % flags.size]))
+  expect paragraphs(text_of(draft)) == wanted
+}
