@@ -101,8 +101,13 @@ Download give just the text that it shows. "Copy formatted text" is always Clean
   misses a few, such as a link left open just before a table, or round a `<pre>` that has a link too.
 - Typing goes on in a phrase's language inside it, and to the end of its last word. A link that's pasted
   from another page keeps its attributes, except its style and its handlers.
-- A post from WordPress's classic editor has newlines for paragraphs. If it gains many `<p>` tags here,
-  opening the export again runs its other paragraphs together, though no word is lost.
+- **Loose text** is outside every paragraph, div or other block, as in a post from WordPress's classic editor.
+  When it's opened, a blank line parts its paragraphs and a newline its lines, whatever tags the rest has. It
+  keeps its spaces, and a newline beside a `<br>` is the same break. **So loose text that was wrapped by hand is
+  parted too.** None of this is so for a paste, or for a whole page, which starts with a doctype, `<html>`,
+  `<head>` or `<body>`.
+- Newlines inside a block, such as a quotation, only count if the post has hardly any `<p>`, `<div>` or `<br>`
+  tags. If it gains many here, opening the export again takes them for spaces.
 
 ## Describing pictures
 

@@ -64,6 +64,11 @@ pub table is_formatting_tag(name: Str) -> Bool {
 
 pub fn is_heading_tag(name: Str) -> Bool { name is "h1" | "h2" | "h3" | "h4" | "h5" | "h6" }
 
+// Whether an end tag ends an element. Any heading's ends any other.
+pub fn ends(name: Str, open: Str) -> Bool {
+  name == open or is_heading_tag(name) and is_heading_tag(open)
+}
+
 pub fn is_empty_element(tag: Tag) -> Bool {
   html.is_void(tag.name) or tag.is_self_closing and (tag.foreign or tag.name is "svg" | "math")
 }

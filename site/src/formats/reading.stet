@@ -3,7 +3,9 @@
 import html { Tag }
 import html/appearance { StyleSheet }
 import ./closing
-import ./context { Context, is_block_tag, is_empty_element, is_heading_tag, number_in, numerals_of }
+import ./context {
+  Context, ends, is_block_tag, is_empty_element, is_heading_tag, number_in, numerals_of,
+}
 import ./embeds
 import ./font_size
 import ../rules/characters { is_all_space, is_space }
@@ -15,14 +17,16 @@ import ./steps { Step, count_items, starts_with_heading, steps_in }
 
 const doctype = "<!doctype"
 
-pub const line_keeper = "<div style='white-space: pre-wrap'>"
+// The mark tells it from the author's own blocks.
+const keeper_mark = "data-line-keeper"
+pub const line_keeper = "<div {keeper_mark} style='white-space: pre-wrap'>"
 
 // Reads a whole post, in HTML or plain text. An <h1> at the top is its title, unless it has a link
 // or a picture, which a title couldn't keep.
 pub fn post_from(source: Str) -> Post {
   closed = closing.with_comments_closed(source)
   blocks = if is_html(closed) {
-    from_html(as_meant(closed, means_newlines(closed)))
+    from_html(as_meant(closed, means_newlines(closed)), parts_loose_text: not is_whole_page(closed))
   } else {
     from_text(source)
   }
@@ -40,12 +44,26 @@ pub fn can_be_title(block: Block) -> Bool {
   block.kind == :heading(1) and block.letters.all(it => it.link is none and it.embed is none)
 }
 
-// WordPress's classic editor leaves out nearly every <p> and <br>, and means its newlines instead.
+// In any other HTML, the newlines of loose text are meant. That's text outside every block.
+pub fn is_whole_page(source: Str) -> Bool {
+  var tokens = html.tokenizer(source)
+  loop {
+    match tokens.next() else return false {
+      :comment(text) => if text.lower_ascii().starts_with("doctype") { return true }
+      :text(text) => if not text.is_blank() { return false }
+      :start(tag) => return tag.name is "html" | "head" | "body"
+      :end(_) => return false
+    }
+  }
+}
+
+// WordPress's classic editor leaves out nearly every <p> and <br>, and means its newlines instead,
+// even inside a quotation or the like.
 pub fn means_newlines(source: Str) -> Bool {
   tags = html.tokens(source).count(token => token is :start(tag) and tag.name is "p" | "div" | "br")
   blank_lines = source.trim().lines().count(line => line.is_blank())
-  is_whole_page = source.trim().first_bytes(doctype.size).equals_no_case_ascii(doctype)
-  not is_whole_page and tags * 4 <= blank_lines
+  has_doctype = source.trim().first_bytes(doctype.size).equals_no_case_ascii(doctype)
+  not has_doctype and tags * 4 <= blank_lines
 }
 
 pub fn as_meant(source: Str, keeps_lines: Bool) -> Text {
@@ -134,10 +152,10 @@ spec fn link_after(steps: [Step]) -> Text? {
   }
 }
 
-pub fn from_html(source: Str) -> List<Block> {
+pub fn from_html(source: Str, parts_loose_text: Bool = false) -> List<Block> {
   claim if steps_in(source) returns steps { is_reading_of(steps, result) }
 
-  from_steps(steps_in(source)).blocks
+  from_steps(steps_in(source), parts_loose_text).blocks
 }
 
 // Every character and picture is kept, in order, with the destination of the <a> that it's in.
@@ -159,10 +177,11 @@ spec fn is_reading_of(steps: [Step], blocks: [Block]) -> Bool {
 pub data Reading { blocks: List<Block>, gained: List<Int>, body_pixels: F64 }
 
 // Sizes only mean something beside the body's, so the first reading is just to measure that.
-pub fn from_steps(steps: [Step]) -> Reading {
+pub fn from_steps(steps: [Step], parts_loose_text: Bool) -> Reading {
   claim is_reading_of(steps, result.blocks)
 
-  reader = read_all(steps, read_all(steps, font_size.usual_pixels).commonest_pixels())
+  body_pixels = read_all(steps, font_size.usual_pixels, parts_loose_text).commonest_pixels()
+  reader = read_all(steps, body_pixels, parts_loose_text)
   var blocks = List<Block>()
   for index, block in reader.blocks {
     invariant blocks.size == index and every at in 0..index {
@@ -203,10 +222,17 @@ fn with_label(block: Block, label: Label?) -> Block {
   Block { ..block, letters: gained.map(char => Letter { char }) + block.letters }
 }
 
+// A break that's `plain` is a <br>, or a newline that a browser shows.
+type Break = plain | loose_newline
+
 type Reader {
   body_pixels: F64,
+  parts_loose_text: Bool,
   sheet: StyleSheet = StyleSheet(),
   open: List<Context> = [],
+  // The names of the blocks that are open. Unlike their contexts, they outlast a stray </b>.
+  open_blocks: List<Text> = [],
+  breaks_since_words: List<Break> = [],
   // As in a browser, a link outlasts the elements that it began in.
   link: Text? = none,
   link_attributes: List<Attribute> = [],
@@ -239,11 +265,11 @@ spec fn Reader.has_no_new_label(self, before: Reader) -> Bool {
   every label: Label { not @has_label(label) or before.has_label(label) }
 }
 
-fn read_all(steps: [Step], body_pixels: F64) -> Reader {
+fn read_all(steps: [Step], body_pixels: F64, parts_loose_text: Bool) -> Reader {
   claim kept_in(result.blocks) == given_by(steps)
   claim every _, label in result.labels { is_from_item(label, steps) }
 
-  var reader = Reader { body_pixels }
+  var reader = Reader { body_pixels, parts_loose_text }
   for at, step in steps {
     invariant reader.kept() == given_by(steps[..at]) and reader.link == link_after(steps[..at])
     invariant every label: Label { not reader.has_label(label) or is_from_item(label, steps) }
@@ -318,7 +344,7 @@ fn Reader.open_element(edit self, tag: Tag, step: Int, rest: [Step]) {
     @link_attributes = context.link_attributes_of(tag)
   }
 
-  if tag.name == "br" { return @break_line() }
+  if tag.name == "br" { return @break_line(:plain) }
   if is_empty_element(tag) { return }
   if is_block_tag(tag.name) {
     // HTML lets these end tags be left out.
@@ -326,6 +352,7 @@ fn Reader.open_element(edit self, tag: Tag, step: Int, rest: [Step]) {
     if tag.name == "li" and @here().tag == "li" { @close_element("li") }
     if is_heading_tag(tag.name) and is_heading_tag(@here().tag) { @close_element(tag.name) }
     @cross_edge_of(tag.name)
+    if tag.get(keeper_mark) is none { @open_blocks.push(tag.name) }
   }
 
   var inner = @here().inside(tag, @sheet, @body_pixels)
@@ -397,12 +424,15 @@ fn Reader.close_element(edit self, name: Str) {
 
   if is_block_tag(name) { @cross_edge_of(name) }
   if name == "a" { (@link, @link_attributes) = (none, []) }
-  opened =
-    @open.find_last_where(it => it.tag == name or is_heading_tag(name) and is_heading_tag(it.tag))
-  if opened is some(at) { @open.truncate(at) }
+  if @open.find_last_where(it => ends(name, it.tag)) is some(at) { @open.truncate(at) }
+  @leave_block(name)
   if @label is not none and @line.letters.is_empty() and not @open.any(it => it.tag == "li") {
     @label = none
   }
+}
+
+fn Reader.leave_block(edit self, name: Str) {
+  if @open_blocks.find_last_where(it => ends(name, it)) is some(at) { @open_blocks.truncate(at) }
 }
 
 fn Reader.add_text(edit self, text: Str) {
@@ -412,14 +442,16 @@ fn Reader.add_text(edit self, text: Str) {
 
   // A link is underlined by nature, so that isn't the author's.
   style = Style { ..here.style, is_underlined: here.style.is_underlined and @link is none }
+  is_loose = @parts_loose_text and @open_blocks.is_empty()
+  keeps_spaces = is_loose or here.keeps_spaces
   chars = text.char_list()
   for at, char in chars {
     invariant @has_added(old self, given_in(chars[..at], @link))
 
     letter = Letter { ..@letter(char, here), style }
-    if here.keeps_spaces and char is '\n' | '\r' {
-      @break_line()
-    } else if here.keeps_spaces or char is not ' ' | '\t' | '\n' | '\r' {
+    if keeps_spaces and char is '\n' | '\r' {
+      @break_line(if is_loose { :loose_newline } else { :plain })
+    } else if keeps_spaces or char is not ' ' | '\t' | '\n' | '\r' {
       @add_letter(letter, here)
     } else if not @line.letters.is_empty() and not @waiting.any(it => it.is_space()) {
       @waiting.push(Letter { ..letter, char: ' ' })
@@ -457,7 +489,10 @@ fn Reader.add_embed(edit self, embed: Embed) {
   if letter.is_more() { return @waiting.push(letter) }
   if embed.kind.has_own_line() { @cross_edge_of("div") }
   @add_letter(letter, here)
-  if embed.kind.has_own_line() { @cross_edge_of("div") }
+  if embed.kind.has_own_line() {
+    @cross_edge_of("div")
+    @leave_block("p")
+  }
 }
 
 // An item stays one block however many paragraphs it has, or its list would gain items.
@@ -467,14 +502,23 @@ fn Reader.cross_edge_of(edit self, name: Str) {
   if @is_inside_item() and name is not "li" | "ul" | "ol" { @add_space() } else { @end_line() }
 }
 
-// Two breaks in a row are how many blogs start a new paragraph.
-fn Reader.break_line(edit self) {
+// Two breaks in a row are how many blogs start a new paragraph. A newline beside a <br> only lays
+// the HTML out, so those are one.
+fn Reader.break_line(edit self, by: Break) {
   claim @has_added(old self, [])
 
   if @line.kind is :heading(_) or @is_inside_item() { return @add_space() }
   had_words = not @line.is_blank()
+  if had_words { @breaks_since_words.clear() }
+  is_joined = had_words
+    or @line.follows_break and match by {
+      :plain => not @breaks_since_words.has(:plain)
+      :loose_newline => @breaks_since_words.last() != :loose_newline
+    }
+
   @end_line()
-  @line.follows_break = had_words
+  @line.follows_break = is_joined
+  @breaks_since_words.push(by)
 }
 
 fn Reader.is_inside_item(self) -> Bool { @line.kind.is_item() and @open.any(it => it.tag == "li") }

@@ -38,9 +38,9 @@ fn attempt(plan: Plan, original: Original) -> Attempt {
   text = spliced(original.source, assembling.edits_for(mended, original))
   fault = if with_stand_ins(mended) is some(checked) {
     stand_in = spliced(original.source, assembling.edits_for(checked, original))
-    checking.first_fault(stand_in, checked, original.keeps_lines)
+    checking.first_fault(stand_in, checked, original)
   } else {
-    checking.first_fault(text, mended, original.keeps_lines)
+    checking.first_fault(text, mended, original)
   }
 
   Attempt { export: Export { text, rewritten: rewritten_in(mended, original) }, fault }

@@ -4,6 +4,7 @@ import ../formats/reading
 import ../formats/steps
 import ../formats/writing
 import ../rules/post { Block, Letter }
+import ./pieces { Original }
 import ./planning { Plan, Slot }
 
 // Where an export first goes wrong. If that's after its last slot, `slot` is how many there are.
@@ -17,18 +18,16 @@ type Gap = touching | space | new_line
 // A character that isn't a space, and all about it that has to be kept.
 data Sign { char: Char, link: Text?, sealed: List<Text>, role: Role, gap: Gap }
 
-pub fn first_fault(text: Str, plan: Plan, keeps_lines: Bool) -> Fault? {
+pub fn first_fault(text: Str, plan: Plan, original: Original) -> Fault? {
   wanted = plan.slots.map(slot => signs_in(blocks_wanted(slot, plan)))
-  var faults =
-    readings_of(text, keeps_lines).map(blocks => compare(blocks, wanted, plan.minds_lines))
+  var faults = readings_of(text, original).map(blocks => compare(blocks, wanted, plan.minds_lines))
 
-  // With more or fewer tags, Open may take its newlines another way. The words still have to be the
-  // same.
+  // With more or fewer tags, Open may take the newlines in its blocks another way. The words still
+  // have to be the same.
   closed = closing.with_comments_closed(text)
-  if reading.means_newlines(closed) != keeps_lines {
-    faults.push(
-      compare(reading.from_html(reading.as_meant(closed, not keeps_lines)), wanted, false)
-    )
+  if reading.means_newlines(closed) != original.keeps_lines {
+    other_way = reading.as_meant(closed, not original.keeps_lines)
+    faults.push(compare(reading.from_html(other_way, original.parts_loose_text), wanted, false))
   }
 
   faults.filter_map(it => it).min()
@@ -49,12 +48,16 @@ fn in_one_line(signs: [Sign]) -> List<Sign> {
 }
 
 // Open closes what's left open inside something sealed, and a browser doesn't.
-fn readings_of(text: Str, keeps_lines: Bool) -> List<List<Block>> {
+fn readings_of(text: Str, original: Original) -> List<List<Block>> {
+  Original { keeps_lines, parts_loose_text, .. } = original
   closed = closing.with_comments_closed(text)
   by_open = steps.steps_in(reading.as_meant(closed, keeps_lines))
   by_browser = steps.cut_up(reading.as_meant(text, keeps_lines), is_strict: true).steps
-  var readings: List<List<Block>> = [reading.from_steps(by_open).blocks]
-  if by_browser != by_open { readings.push(reading.from_steps(by_browser).blocks) }
+  var readings: List<List<Block>> = [reading.from_steps(by_open, parts_loose_text).blocks]
+  if by_browser != by_open {
+    readings.push(reading.from_steps(by_browser, parts_loose_text).blocks)
+  }
+
   if not reading.is_html(closed) { readings.push(reading.from_text(text)) }
   readings
 }

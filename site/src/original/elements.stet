@@ -1,6 +1,8 @@
 // Finds where each element and each run of words is, in the bytes of the author's own HTML.
 import html { Tag }
-import ../formats/context { is_block_tag, is_empty_element, is_formatting_tag, is_heading_tag }
+import ../formats/context {
+  ends, is_block_tag, is_empty_element, is_formatting_tag, is_heading_tag,
+}
 import ../formats/steps { Cutting }
 import ../rules/characters { is_space }
 import ../rules/post { Span }
@@ -99,10 +101,6 @@ fn Builder.open_element(edit self, tag: Tag, span: Span) {
 
   @open.push(index)
   if tag.name == "a" { @link = index }
-}
-
-fn ends(name: Str, open: Str) -> Bool {
-  name == open or is_heading_tag(name) and is_heading_tag(open)
 }
 
 fn Builder.end_paragraph(edit self, at: Int) {

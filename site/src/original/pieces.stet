@@ -26,6 +26,7 @@ pub data Original {
   lines: List<Line>,
   pieces: List<Piece>,
   keeps_lines: Bool,
+  parts_loose_text: Bool,
   body_pixels: F64,
 }
 
@@ -38,7 +39,8 @@ pub fn Original.of(source: Str) -> Original {
   for edit span in cutting.spans { span = Span { from: places[span.from], to: places[span.to] } }
   for edit span in cutting.comments { span = Span { from: places[span.from], to: places[span.to] } }
 
-  opened = reading.from_steps(cutting.steps)
+  parts_loose_text = not reading.is_whole_page(closed)
+  opened = reading.from_steps(cutting.steps, parts_loose_text)
   tree = elements.tree_of(source, cutting)
   blocks = with_real_breaks(opened.blocks)
   ends = ends_of(opened, tree.scraps)
@@ -62,6 +64,7 @@ pub fn Original.of(source: Str) -> Original {
     lines,
     pieces,
     keeps_lines,
+    parts_loose_text,
     body_pixels: opened.body_pixels,
   }
 }
