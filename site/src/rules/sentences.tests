@@ -1,3 +1,4 @@
+import ../formats/reading
 import ../helpers { blocks_of }
 import ./repairs
 
@@ -61,6 +62,17 @@ test "a heading is still found beside a list, a picture or an emoji" {
   for below in [[prose, prose], ["- a tin", prose], ["— mix it.", "— bake it."]] {
     expect headings_made([above, "<b>{title}", below[0], below[1]]) == [title]
   }
+}
+
+test "a bold phrase after a Chinese, Japanese or Arabic comma gets no offer" {
+  source = each(
+    "<p>如果明天下雨，<br><b>比赛就会取消，</b><br>请大家留意通知。</p>",
+    "<p>私が一番好きなパンは、<br><b>ライ麦パン</b><br>です。</p>",
+    "<p>إذا أمطرت غدا،<br><b>سنلغي الرحلة</b><br>ونبقى في البيت.</p>",
+  )
+  expect repairs.intents(reading.from_html(source)).all(it => it is none)
+  expect headings_made(["我们沿着海岸走了一个小时。", "<b>做法</b>", "先把面粉和水混合。"])
+    == ["做法"]
 }
 
 fn sentences_in(line: Str) -> List<Text> {
