@@ -72,9 +72,13 @@ spec fn stops_short(block: Block) -> Bool {
   at = letters.find_last_where(it => not (it.is_space() or closes_quote(it.char) or it.char == ')'))
     else return false
   is_running_text(block)
-    and (letters[at].is_in_word() or letters[at].char is ',' | ';')
+    and (letters[at].is_in_word() or is_comma_or_semicolon(letters[at].char))
     and (every it in letters[at..] { it.link is none })
     and any it in letters { it.is_in_word() and is_ordinary(it.style) }
+}
+
+spec fn is_comma_or_semicolon(char: Char) -> Bool {
+  char is ',' | '，' | '、' | '،' | ';' | '；' | '؛'
 }
 
 spec fn is_ordinary(style: Style) -> Bool {
@@ -84,7 +88,9 @@ spec fn is_ordinary(style: Style) -> Bool {
 // A line that starts, inside any bracket or quotation mark, with a small letter or a stop.
 spec fn starts_late(block: Block) -> Bool {
   first = opening(block) else return false
-  unicode.is_lower(first) or first is ',' | ';' | ':' | '&' | '.' | '?' | '!' | ')' | '…'
+  unicode.is_lower(first)
+    or is_comma_or_semicolon(first)
+    or first is ':' | '：' | '&' | '.' | '?' | '!' | ')' | '…'
 }
 
 spec fn opening(block: Block) -> Char? {

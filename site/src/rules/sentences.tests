@@ -75,6 +75,35 @@ test "a bold phrase after a Chinese, Japanese or Arabic comma gets no offer" {
     == ["做法"]
 }
 
+// Each @ is where a mark could decide an offer.
+table Marked | source: Str {
+  plain      | "Some words."
+  bold       | "<b>Flour Mill"
+  stops      | "I like rye@"
+  quoted     | "I like “rye@”"
+  starts     | "@ In Essex."
+  bold_stops | "<b>Salt@"
+  large      | "<big><big>Salt@"
+  underlined | "<u>Salt@"
+  item       | "- Salt@"
+  heading    | "<h2>Salt@"
+}
+
+fn offers_with(lines: [Marked], mark: Str) -> List<repairs.Intent?> {
+  sources = lines.map(it => it.source.replace("@", mark))
+  repairs.intents(blocks_of(sources.map(it => it[..])))
+}
+
+test "a post gets the same offers, whichever script its commas, semicolons and colons are in" (
+  lines: List<Marked>,
+) {
+  for (other, plain) in [
+    ("，", ","), ("、", ","), ("،", ","), ("；", ";"), ("؛", ";"), ("：", ":"),
+  ] {
+    expect offers_with(lines, other) == offers_with(lines, plain)
+  }
+}
+
 fn sentences_in(line: Str) -> List<Text> {
   letters = blocks_of([line])[0].letters
   all_in(letters).map(span => text_of(letters[span.from..span.to]))
