@@ -147,6 +147,8 @@ This is for each `<img>` that shows as a label of its own. **Other pictures are 
   toolbar can make any whole line a heading.
 - A bold line is still offered if its sentence goes on with a capital or "[", if it follows an initial
   ("from J."), a picture's own line or a line that looks like a title, or if it's large and follows a colon.
+- Wherever a sentence is followed, "，", "、" and "،" count as "," does, "；" and "؛" as ";", and "：" as ":". A
+  sentence ends at ".", "!", "?", "。", "！", "？", "।" or "؟". **No other script's marks are known.**
 - A line that starts with a dash and begins no list may be the rest of a sentence, so the line above
   it is doubtful. One such as "- a tin", with a hyphen and no full stop, is taken for an item.
 - A numbered line that's dressed as a heading, such as a bold "2. Food", is a title. It ends the list

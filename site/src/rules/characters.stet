@@ -32,6 +32,16 @@ pub fn ends_sentence(char: Char) -> Bool {
   char is '.' | '!' | '?' | '。' | '！' | '？' | '।' | '؟'
 }
 
+// Other scripts have their own comma, semicolon and colon. This gives the one in ASCII.
+pub fn plain_mark(char: Char) -> Char {
+  match char {
+    '，' | '、' | '،' => ','
+    '；' | '؛' => ';'
+    '：' => ':'
+    else => char
+  }
+}
+
 pub fn opens_quote(char: Char) -> Bool { char is '"' | '“' | '„' | '«' | '‘' }
 
 pub fn closes_quote(char: Char) -> Bool { char is '"' | '”' | '“' | '»' | '’' }

@@ -1,6 +1,6 @@
 // Finds the lines that are dressed as headings, by their size, their emphasis and their repeats.
 import unicode
-import ./characters { opens_quote }
+import ./characters { opens_quote, plain_mark }
 import ./markers { typed_marker }
 import ./post { Block, TextSize, written_after, written_before }
 import ./sentences
@@ -123,7 +123,7 @@ fn is_only_emphatic(blocks: [Block], index: Int, cues: [Cue]) -> Bool {
   if typed_marker(blocks[index].letters) is not none { return false }
   sentences.closing_mark(blocks[index]) is some('.' | '!' | '。' | '！')
     or written_before(blocks, index) is some(above)
-      and blocks[above].last_char() == ':'
+      and blocks[above].last_char().map(plain_mark) == ':'
       and not blocks[above].is_caption
 }
 

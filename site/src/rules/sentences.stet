@@ -1,7 +1,7 @@
 // Where sentences begin and end, both inside a line and from one line to the next.
 import unicode
 import ./characters {
-  closes_quote, ends_sentence, is_bullet, is_dash, is_in_word, is_space, opens_quote,
+  closes_quote, ends_sentence, is_bullet, is_dash, is_in_word, is_space, opens_quote, plain_mark,
 }
 import ./markers { typed_marker }
 import ./post {
@@ -226,7 +226,7 @@ fn stands_apart(block: Block, next: Block) -> Bool {
 fn carries_on(above: Block, below: Block) -> Bool {
   first = below.letters.first_where(it => not is_leading(it.char)) else return false
   is_late = unicode.is_lower(first.char)
-    or first.char is ',' | ';' | ':' | '&' | '.' | '?' | '!' | ')' | '…'
+    or plain_mark(first.char) is ',' | ';' | ':' | '&' | '.' | '?' | '!' | ')' | '…'
   is_prose(below) and (is_late and is_prose(above) or dangles(above))
 }
 
@@ -247,7 +247,7 @@ fn is_prose(block: Block) -> Bool {
 
 // The mark that a line ends on, looking past any closing quotation marks, brackets and pictures.
 pub fn closing_mark(block: Block) -> Char? {
-  block.letters.last_where(it => not is_trailing(it.char))?.char
+  plain_mark((try block.letters.last_where(it => not is_trailing(it.char))).char)
 }
 
 fn is_trailing(char: Char) -> Bool {
