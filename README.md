@@ -86,6 +86,10 @@ Download give just the text that it shows. "Copy formatted text" is always Clean
   own pair of comments. One that's deleted, merged or of a new kind loses its old pair. Bullets and
   numbers are different kinds. A changed list or quotation loses the pairs inside it.
   **None of this was tried in WordPress,** which may ask to recover a block that was written anew.
+- **A repair leaves words in their own column,** which is an element of class `wp-block-column`. A list or
+  quotation that runs across columns is one in the editor and in Clean, and one for each column here. **No other
+  wrapper holds its words,** so typed items in two plain `<div>`s become one list in the first. An item that you
+  add just above a real list joins it, in that list's column.
 - **A caption** is announced as one, is never offered a repair, and never puts the line below it in doubt.
   Enter after a picture starts the new line below its caption. Lines that get between the two some other
   way stay in the figure, so that the words keep their order. **A figure inside a list or a quotation is

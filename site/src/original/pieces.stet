@@ -217,6 +217,15 @@ pub fn Original.wrappers_of(self, piece: Int) -> List<Int> {
   @tree.path_to(@lines[lines.from].parent).filter(at => @element(at).start.to <= span.from)
 }
 
+// The innermost WordPress column that a line's piece is in, or is.
+pub fn Original.column_of(self, line: Int) -> Int? {
+  piece = @lines[line].piece
+  path = @wrappers_of(piece) + [@pieces[piece].element].filter_map(it => it)
+  path.last_where(
+    at => (@element(at).tag.get("class") else "").words().list().has("wp-block-column")
+  )
+}
+
 // The pieces that begin in some bytes.
 pub fn Original.pieces_in(self, span: Span) -> Span {
   Span {

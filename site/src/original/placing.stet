@@ -232,10 +232,15 @@ pub fn has_old_sort(line: Line, original: Original) -> Bool {
 
 fn chunks_of(lines: [Line], original: Original) -> List<Span> {
   var chunks = List<Span>(), done = 0
+  columns = columns_of(lines, original)
   for part in structure.parts_of(lines.map(it => it.block)) {
     var placed: Int? = none
     for order, at in part.blocks() {
-      if order == 0 or placed is some(above) and came_apart(lines[above], lines[at], original) {
+      // New items at the top of a list go wherever that is.
+      is_joined_from_above = placed is none and has_old_sort(lines[at], original)
+      if order == 0
+          or columns[at] != columns[done - 1] and not is_joined_from_above
+          or placed is some(above) and came_apart(lines[above], lines[at], original) {
         // The lines that are passed over have only "more" marks.
         for mark in done..at { chunks.push(Span { from: mark, to: mark + 1 }) }
         chunks.push(Span { from: at, to: at })
@@ -249,6 +254,18 @@ fn chunks_of(lines: [Line], original: Original) -> List<Span> {
 
   for mark in done..lines.size { chunks.push(Span { from: mark, to: mark + 1 }) }
   chunks
+}
+
+// A line with no place of its own is in the column of the one above it.
+fn columns_of(lines: [Line], original: Original) -> List<Int?> {
+  var columns = List<Int?>()
+  var column = if original.lines.is_empty() { none } else { original.column_of(0) }
+  for line in lines {
+    if line.place is some(place) { column = original.column_of(place) }
+    columns.push(column)
+  }
+
+  columns
 }
 
 // Two lists or quotations that came apart stay apart, though the editor shows them as one.
