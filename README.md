@@ -122,8 +122,8 @@ This is for each `<img>` that shows as a label of its own. **Other pictures are 
   either ends in .jpg, .jpeg, .png, .gif or .webp, or is IMG, DSC or PXL followed only by digits, "_" and
   "-", in any case. These notes count as left to mend.
 - **A flagged link that's only a picture** offers "Describe it" in place of "Type over it", and the picture
-  gets no second note. Any better words in its sentence are still proposed. **If the picture is decoration,
-  the link has no words, so it stays flagged,** but offers neither button.
+  gets no second note. Any better words in its sentence are still proposed. If the picture is decoration,
+  the link has no words, so it stays flagged, and still offers "Describe it".
 - **A description** is the `alt`, or with none, the `aria-label` or the `title`. Those two are never changed,
   though a real screen reader may go on reading them.
 - **The dialog** has the file's name, and the caption of the innermost figure that has one. For a picture that
@@ -131,7 +131,7 @@ This is for each `<img>` that shows as a label of its own. **Other pictures are 
   picture in the selection, or one that the cursor touches.
 - **Saving a description** sets the `alt`, with spaces trimmed and squeezed, and removes the role
   "presentation" or "none". A blank one is refused. A no-break space stays if it's alone between two words.
-- **Decoration** has `alt=""`. It's silent, and nothing asks you to describe it, though you still can. A link,
+- **Decoration** has `alt=""`. It's silent, and gets no note of its own, though you can still describe it. A link,
   item, heading or the like that holds it is still announced, and on a line of its own the strip says "blank".
   WordPress gives an empty `alt` to every picture that was forgotten, so one that's opened or pasted is
   decoration only if it also has the role "presentation" or "none". No role is added here, so

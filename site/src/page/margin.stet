@@ -110,7 +110,7 @@ view LinkNote(flag: LinkFlag) {
         </Choice>
       }
       if flag.picture is some(picture) {
-        if not picture.embed.is_decoration { <Describe picture={picture}/> }
+        <Describe picture={picture}/>
       } else if flag.proposals.is_empty() and not link.is_embedded {
         <Choice class="small accept" on.choose={workspace.go_to(across(link.block, link.span))}>
           <Icon name={icons.pencil}/>
@@ -141,10 +141,10 @@ fn advice_for(flag: LinkFlag) -> Text {
   if flag.checked.link.is_embedded { return "Reword it where the post came from." }
   match (flag.picture?.embed.is_decoration, flag.proposals.is_empty()) {
     (some(false), true) => "Describe its picture."
-    (some(false), false) => "Describe its picture, or link these words instead:"
-    (some(true), true) => "Its picture is decoration, so link some words too, or remove the link."
+    (some(_), false) => "Describe its picture, or link these words instead:"
+    (some(true), true) => "Its picture is decoration, so describe it, or remove the link."
     (none, true) => "Its sentence has no better words."
-    (_, false) => "Link these words instead:"
+    (none, false) => "Link these words instead:"
   }
 }
 

@@ -92,15 +92,26 @@ test "a link that's only a picture is mended by describing it" {
   expect own(tab) == source.replace("<img", `<img alt="Tobermory at dusk"`)
 }
 
-test "a link whose picture is decoration stays flagged, but asks for no description" {
+test "a link whose picture is decoration stays flagged, and can still be described" {
   set_time_limit(3m)
   tab = open_html(
     "<p>Ferry times <a href=/f><img src=f.png></a></p><p><a href=/g><img alt role=none></a>"
   )
-  expect tab.texts(css(".note button")) == ["Ferry times", "Describe it"]
-  tab.click("Describe it")
+  buttons: List<Text> = ["Ferry times", "Describe it", "Describe it"]
+  expect tab.texts(css(".note button")) == buttons
+  tab.click(css("[aria-label='Link to /f'] button", text: "Describe it"))
   tab.click("It's decoration")
-  expect tab.count(css(".note")) == 2 and tab.texts(css(".note button")) == ["Ferry times"]
+  expect tab.count(css(".note")) == 2 and tab.texts(css(".note button")) == buttons
+}
+
+test "describing it mends the link" {
+  set_time_limit(3m)
+  tab = open_html(prose + `<p><a href="big.jpg"><img src="a.jpg" alt="IMG_1"></a></p>`)
+  tab.click("It's decoration")
+  expect tab.count(css(".note")) == 1 and tab.texts(css(".note.flag button")) == ["Describe it"]
+  tab.click("Describe it")
+  save(tab, "Boats")
+  expect tab.count(css(".note")) == 0 and transcript(tab)[1] == "link graphic Boats"
 }
 
 test "the keyboard goes from one picture's note to the next, and selects it" {

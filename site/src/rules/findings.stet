@@ -165,7 +165,7 @@ pub fn undescribed_in(blocks: [Block], flags: [LinkFlag]) -> List<Picture> {
       == (is_wanting(picture, blocks) and not any flag in flags { flag.picture == picture })
   }
 
-  // Nothing asks for decoration to be described.
+  // Decoration never gets a note of its own.
   claim every picture in result { not picture.embed.is_decoration }
 
   in_flags = Set.of(flags.filter_map(flag => flag.picture))
