@@ -1,6 +1,10 @@
 // Links that a browser finds with one name and different destinations are flagged.
+import html
+import ../editing/mending
+import ../editing/selection { caret }
+import ../formats/writing
 import ../rules/links
-import ./helpers { opened }
+import ./helpers { keys, opened, text_of }
 
 fn flagged(source: Str) -> List<Text> {
   links.check(opened(source).blocks).filter(it => it.is_flagged()).map(it => it.link.text)
@@ -33,4 +37,99 @@ test "an icon's style sheet, or a title that's hidden from a listener, hides no 
   )
   expect flagged("<p><a href=/a>annual report{icon}</a> or <a href=/b>annual report</a>")
     == ["annual report", "annual report"]
+}
+
+// Each link in some well-formed HTML, as its name and its destination.
+fn named_links(source: Str) -> List<(Text, Text)> {
+  var found = List<(Text, Text)>(), is_open = false
+  for token in html.tokens(source) {
+    words: Text = match token {
+      :text(text) => text
+      :start(tag) if tag.name is "img" | "br" | "p" | "li" => " {tag.get("alt") else ""} "
+      else => ""
+    }
+
+    if is_open { found[found.size - 1].0.add(words) }
+    if token is :end("a") { is_open = false }
+    if token is :start(tag) and tag.get("href") is some(destination) {
+      found.push(("", destination))
+      is_open = true
+    }
+  }
+
+  found.map(((name, destination)) => (name.words().list().join(" "), destination))
+}
+
+table Gap   | source: Str {
+  nothing   | ""
+  space     | " "
+  line      | "<br>"
+  paragraph | "<br><br>"
+  dash      | "<br>- "
+}
+
+table Word | source: Str {
+  rye      | "rye"
+  bold     | "<b>rye</b>"
+  picture  | "<img alt=rye>"
+}
+
+table Holder | opening: Str           | closing: Str {
+  paragraph  | "<p>"                  | "</p>"
+  quotation  | "<blockquote>"         | "</blockquote>"
+  item       | "<ul><li>"             | "</li></ul>"
+  caption    | "<figure><figcaption>" | "</figcaption></figure>"
+  loose      | ""                     | "<hr>"
+}
+
+data DrawnLink { before: Gap, first: Word, second: (Gap, Word)?, is_elsewhere: Bool, has_id: Bool }
+
+data Passage { holder: Holder, links: List<DrawnLink> } where links.size <= 3
+
+fn source_of(passages: [Passage]) -> Text {
+  var source = ""
+  for Passage { holder, links: drawn } in passages {
+    source.add("{holder.opening}So")
+    for link in drawn {
+      id: Text = if link.has_id { " id=a{source.size}" } else { "" }
+      source.add("{link.before.source}<a href=/{link.is_elsewhere}{id}>{link.first.source}")
+      if link.second is some((gap, word)) { source.add("{gap.source}{word.source}") }
+      source.add("</a>")
+    }
+
+    source.add(holder.closing)
+  }
+
+  source
+}
+
+test "Clean has just the links that the page finds, and twins in either export are flagged" (
+  passages: List<Passage>,
+  typed_in: u8?,
+  is_repaired: Bool,
+) {
+  set_time_limit(3m)
+  var draft = opened("<p>Links.</p>{source_of(passages.first_items(3))}")
+  if typed_in is some(line) {
+    draft.select(caret(Int(line) % draft.blocks.size, 0))
+    keys(edit draft, "x ")
+  }
+
+  if is_repaired { mending.repair_all(edit draft, 0) }
+  checked = links.check(draft.blocks)
+  clean = named_links(writing.to_html(draft.blocks))
+  expect clean == checked.map(it => (it.link.text.words().list().join(" "), it.link.destination))
+
+  for found in [clean, named_links(text_of(draft))] {
+    for (name, destination) in found {
+      if not found.any(it => it.0 == name and it.1 != destination) { continue }
+
+      // The note on a link that's round several paragraphs is on the first.
+      expect checked.any(
+        it => it.rival is not none
+          and it.link.destination == destination
+          and name.starts_with(it.link.text.words().list().join(" "))
+      )
+    }
+  }
 }
