@@ -51,7 +51,13 @@ fn destination_of(link: Tag) -> Str? {
 // What a link with no words is called.
 pub fn label_of(link: Tag) -> Text {
   alt = if link.name == "area" { link.get("alt") } else { none }
-  (link.get("aria-label") else alt else "").words().list().join(" ")
+  squeezed(link.get("aria-label") else alt else "")
+}
+
+fn squeezed(text: Str) -> Text { text.words().list().join(" ") }
+
+fn set_apart(description: Str) -> Text {
+  if description.is_empty() { "" } else { " {description} " }
 }
 
 // A link's words are read as they would be outside the embed, or its twin there would be missed.
@@ -69,15 +75,16 @@ pub fn read(kind: EmbedKind, tag: Tag, source: Str, sheet: StyleSheet) -> Embed 
     if is_in_text_link and in_link.hides(token, sheet) { continue }
     words: Text = match token {
       :text(piece) => piece
-      :start(inner) if is_in_text_link and inner.name == "style" => {
+      :start(inner)
+          if (is_in_text_link or kind == :picture) and inner.name is "style" | "script" => {
         _ = skip_element(edit tokens, inner)
         continue
       }
       :start(inner) if is_in_text_link and kind_of(inner.name) == :picture => {
         _ = skip_element(edit tokens, inner)
-        read(:picture, inner, source[start..tokens.position], sheet).description
+        set_apart(read(:picture, inner, source[start..tokens.position], sheet).description)
       }
-      :start(inner) if inner.name == "img" => inner.get("alt") else ""
+      :start(inner) if inner.name == "img" => set_apart(inner.get("alt") else "")
       :start(inner) if inner.name == "br" or is_block_tag(inner.name) => " "
       :end(name) if is_block_tag(name) => " "
       else => ""
@@ -99,18 +106,20 @@ pub fn read(kind: EmbedKind, tag: Tag, source: Str, sheet: StyleSheet) -> Embed 
   }
 
   for at, label in labels {
-    if is_all_space(links[at].text) { links[at].text = label }
+    links[at].text = if is_all_space(links[at].text) { label } else { squeezed(links[at].text) }
   }
 
   label: Text = if kind == :bare_link {
     label_of(tag)
+  } else if tag.name == "svg" and tag.get("aria-hidden") == "true" {
+    ""
   } else {
     tag.get("alt") else tag.get("aria-label") else tag.get("title") else text
   }
 
   Embed {
     kind,
-    description: label.words().list().join(" "),
+    description: squeezed(label),
     source,
     links,
     last_heading,

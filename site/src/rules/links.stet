@@ -11,17 +11,28 @@ pub data CheckedLink { link: Link, is_vague: Bool, rival: Text? }
 
 pub fn CheckedLink.is_flagged(self) -> Bool { @is_vague or @rival is not none }
 
-// A picture is read by its description.
-pub fn wording(letters: [Letter]) -> Text { letters.map(sound_of).join("") }
+// A picture is read by its description, which is apart from whatever it touches.
+pub fn wording(letters: [Letter]) -> Text {
+  var text = "", previous: read Letter? = none
+  for letter in letters {
+    sound = sound_of(letter)
+    if sound.is_empty() { continue }
+    if previous is some(before) and are_apart(before, letter) { text.push(' ') }
+    text.add(sound)
+    previous = letter
+  }
+
+  text
+}
+
+fn are_apart(a: Letter, b: Letter) -> Bool {
+  (a.embed is not none or b.embed is not none) and not a.is_space() and not b.is_space()
+}
 
 fn sound_of(letter: Letter) -> Text {
   claim if letter.embed is none { utf8_chars(result) == [Int(u32(letter.char))] }
 
   if letter.embed is some(embed) { embed.description } else { Text.from_chars([letter.char]) }
-}
-
-spec fn text_at(letters: [Letter], span: Span) -> Str {
-  letters[span.from..span.to].map(sound_of).join("")
 }
 
 // Whether a span is one whole link.
@@ -45,7 +56,7 @@ spec fn is_inside(link: Link, letters: [Letter]) -> Bool {
 spec fn has_link(letters: [Letter], link: Link) -> Bool {
   if link.is_embedded { return is_inside(link, letters) }
   is_link(letters, link.span)
-    and link.text == text_at(letters, link.span)
+    and link.text == wording(letters[link.span.from..link.span.to])
     and link.destination == letters[link.span.from].link
 }
 
