@@ -1,5 +1,7 @@
 // A post with a cursor in it, and what typing does to the two.
-import ../rules/post { Attribute, Block, Kind, Letter, Post, Run, Span, Style }
+import ../rules/post {
+  Attribute, Block, Kind, Letter, Post, Run, Span, Style, goes_on_in_link, unused_link_number,
+}
 import ../rules/structure { kind_after }
 import ./countdowns { Countdown }
 import ./selection { Point, Selection, caret }
@@ -9,11 +11,19 @@ pub data Pen {
   style: Style = Style {},
   link: Text? = none,
   link_attributes: List<Attribute> = [],
+  link_number: Int = 0,
   lang: Text? = none,
 }
 
 pub fn Pen.write(self, text: Str) -> List<Letter> {
-  Run { text, style: @style, link: @link, lang: @lang, link_attributes: @link_attributes }.letters()
+  Run {
+    text,
+    style: @style,
+    link: @link,
+    lang: @lang,
+    link_attributes: @link_attributes,
+    link_number: @link_number,
+  }.letters()
 }
 
 pub data Draft {
@@ -60,7 +70,13 @@ pub fn Draft.pen(self) -> Pen {
   next: read Letter? = @blocks[start.block].letters.get(start.offset)
   previous: read Letter? = @blocks[end.block].letters.get(end.offset - 1)
   model = (if start == end and previous is not none { previous } else { next }) else return Pen {}
-  linked = if previous?.link == next?.link { model } else { model.unlinked() }
+  is_in_link = if start == end {
+    goes_on_in_link(@blocks[start.block].letters, start.offset)
+  } else {
+    previous?.link == next?.link
+  }
+
+  linked = if is_in_link { model } else { model.unlinked() }
   keeps_lang = start != end
     or previous?.lang == next?.lang
     or @blocks[start.block].letters.all(it => it.lang == model.lang)
@@ -68,6 +84,7 @@ pub fn Draft.pen(self) -> Pen {
     style: model.style,
     link: linked.link,
     link_attributes: linked.link_attributes,
+    link_number: linked.link_number,
     lang: if keeps_lang { model.lang } else { none },
   }
 }
@@ -136,6 +153,18 @@ pub fn Draft.insert(edit self, added: [Block]) {
     below = at.block + last + if ends_with_break { 0 } else { 1 }
     @renumber_from(below, jumps, pasted: Span { from: at.block, to: below })
   }
+}
+
+// Like `insert`, for blocks from another page. None of their links joins one that it lands beside.
+pub fn Draft.insert_foreign(edit self, take added: List<Block>) {
+  unused = unused_link_number(@blocks)
+  for edit block in added {
+    for edit letter in block.letters {
+      if letter.link is not none { letter.link_number += unused }
+    }
+  }
+
+  @insert(added)
 }
 
 // Of the lines that a paste leaves, the one at `first` takes the host's place in the post. All that

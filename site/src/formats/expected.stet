@@ -82,6 +82,7 @@ proof fn signs_of_chars(run: Run, chars: [Char]) {
     embed: run.embed,
     lang: run.lang,
     link_attributes: run.link_attributes,
+    link_number: run.link_number,
   })) == signs_of(bytes_of(chars).html_escaped(), as_written(run.link))
 
   if chars.last() is some(last) {

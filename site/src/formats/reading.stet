@@ -236,6 +236,10 @@ type Reader {
   // As in a browser, a link outlasts the elements that it began in.
   link: Text? = none,
   link_attributes: List<Attribute> = [],
+  link_number: Int = 0,
+  // A word processor can cut a space out of a link, as an <a> of its own. So only one with words
+  // uses up a number.
+  next_link_number: Int = 0,
   blocks: List<Block> = [],
   line: Block = Block {},
   // A space waits here for the next letter, so that none is left at the end of a line. So does a
@@ -342,6 +346,7 @@ fn Reader.open_element(edit self, tag: Tag, step: Int, rest: [Step]) {
   if tag.name == "a" {
     @link = tag.get("href")
     @link_attributes = context.link_attributes_of(tag)
+    @link_number = if @link is none { 0 } else { @next_link_number }
   }
 
   if tag.name == "br" { return @break_line(:plain) }
@@ -423,7 +428,7 @@ fn Reader.close_element(edit self, name: Str) {
   claim @has_no_new_label(old self)
 
   if is_block_tag(name) { @cross_edge_of(name) }
-  if name == "a" { (@link, @link_attributes) = (none, []) }
+  if name == "a" { (@link, @link_attributes, @link_number) = (none, [], 0) }
   if @open.find_last_where(it => ends(name, it.tag)) is some(at) { @open.truncate(at) }
   @leave_block(name)
   if @label is not none and @line.letters.is_empty() and not @open.any(it => it.tag == "li") {
@@ -465,7 +470,20 @@ fn Reader.add_text(edit self, text: Str) {
 }
 
 fn Reader.letter(self, char: Char, here: Context) -> Letter {
-  Letter { char, link: @link, lang: here.lang, link_attributes: @link_attributes }
+  letter = Letter {
+    char,
+    link: @link,
+    lang: here.lang,
+    link_attributes: @link_attributes,
+    link_number: @link_number,
+  }
+
+  // A space that leads where the word before it does is part of that word's link.
+  if is_space(char) and @line.letters.last() is some(previous) and previous.link == @link {
+    return letter.linked_like(previous)
+  }
+
+  letter
 }
 
 fn Reader.add_letter(edit self, letter: Letter, here: Context) {
@@ -477,6 +495,7 @@ fn Reader.add_letter(edit self, letter: Letter, here: Context) {
     @line.is_caption = here.is_caption
   }
 
+  if letter.link is not none and not letter.is_space() { @next_link_number = @link_number + 1 }
   @line.letters.append(@waiting.take())
   @line.letters.push(letter)
 }

@@ -353,14 +353,14 @@ fn write_letters(edit out: Markup, letters: [Letter]) {
   claim out.page() == (old out).page().showing(signs_in(letters))
 
   if not out.is_clean { return write_stretches(edit out, letters) }
-  write_stretches(edit out, letters.map(it => Letter { ..it, lang: none, link_attributes: [] }))
+  write_stretches(edit out, letters.map(it => Letter { ..it, lang: none }))
 }
 
 fn write_stretches(edit out: Markup, letters: [Letter]) {
   proved require not out.page().has_gap and out.page().link is none
   claim out.page() == (old out).page().showing(signs_in(letters))
 
-  stretches = letters.chunks_by(letter => (letter.link, letter.link_attributes))
+  stretches = letters.chunks_by(letter => (letter.link, letter.link_attributes, letter.link_number))
   for at, stretch in stretches {
     invariant out.page() == (old out).page().showing(signs_in(stretches[..at].flat_map(it => it)))
 

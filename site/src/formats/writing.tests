@@ -96,10 +96,25 @@ test "neighboring quotations are one" {
   expect mended(["> a", "> b"]) == "<blockquote>\n  <p>a</p>\n  <p>b</p>\n</blockquote>"
 }
 
+// A link's number only says where it begins, so each is given its place in the line.
+fn renumbered(letters: [Letter]) -> List<Letter> {
+  var all = letters.list()
+  for at, letter in letters {
+    if letter.link is none { continue }
+    all[at].link_number = if post.goes_on_in_link(letters, at) {
+      all[at - 1].link_number
+    } else {
+      at
+    }
+  }
+
+  all
+}
+
 fn visible_letters(blocks: [Block]) -> List<List<Letter>> {
   blocks
     .filter(it => not it.is_blank())
-    .map(it => it.letters.filter(letter => not letter.is_space()))
+    .map(it => renumbered(it.letters.filter(letter => not letter.is_space())))
 }
 
 fn item_kinds(blocks: [Block]) -> List<Kind> {
@@ -138,18 +153,19 @@ table Awkward | text: Str {
 }
 
 type Sort = paragraph | heading(rank: u8) | bullet | numbered(i8, Counting) | next_number | quote
-data Phrase { words: Awkward, style: Style, link: Awkward?, is_picture: Bool }
+data Phrase { words: Awkward, style: Style, link: Awkward?, is_other_link: Bool, is_picture: Bool }
 
 data Row { sort: Sort, indent: Indent, follows_break: Bool, phrases: List<Phrase> }
   where phrases.size <= 4
 
 fn Phrase.letters(self) -> List<Letter> {
   link: Text? = @link.map(it => "{it.text}")
+  link_number = if link is not none and @is_other_link { 1 } else { 0 }
   if not @is_picture {
-    return Run { text: @words.text, style: @style, link }.letters()
+    return Run { text: @words.text, style: @style, link, link_number }.letters()
   }
 
-  [Letter { ..reading.from_html("<img src=a.png alt='a > b'>")[0].letters[0], link }]
+  [Letter { ..reading.from_html("<img src=a.png alt='a > b'>")[0].letters[0], link, link_number }]
 }
 
 fn post_of(rows: [Row]) -> List<Block> {
@@ -173,7 +189,7 @@ fn post_of(rows: [Row]) -> List<Block> {
 }
 
 fn unstyled(block: Block) -> List<Run> {
-  runs_of(block.letters.map(it => Letter { ..it, style: Style {} }))
+  runs_of(renumbered(block.letters).map(it => Letter { ..it, style: Style {} }))
 }
 
 test "any post reads back from its HTML, with its words, links, numbers and levels" (
@@ -268,9 +284,9 @@ test "one that's left open is closed, and takes nothing with it" {
   expect rewritten("<a href=/a>a<a href=/b></a>c") == `<p><a href="/a">a</a><a href=/b></a>c</p>`
 }
 
-test "a link that a word processor cut up at its spaces is still one link" {
+test "a space that a word processor cut out of a link is no link of its own" {
   pieces = [" ", "dark", " ", "rye"].map(it => "<a href=/a><span>{it}</span></a>").join("")
-  expect rewritten("Buy{pieces}") == `<p>Buy<a href="/a"> dark rye</a></p>`
+  expect rewritten("Buy{pieces}") == `<p>Buy<a href="/a"> dark </a><a href="/a">rye</a></p>`
   expect rewritten("<a href=/a> </a><a href=/a> </a>") == "<p><a href=/a> </a></p>"
 }
 
@@ -402,7 +418,7 @@ expect rewritten("<figure><img src=a.png><figcaption>Mull</figcaption></figure>"
 
 expect rewritten(
   "<b>a<i lang=fr style=font-style:normal>b</i></b><a href=/x rel=me>c</a><a href=/x>d</a>"
-) == `<p><strong>ab</strong><a href="/x">cd</a></p>`
+) == `<p><strong>ab</strong><a href="/x">c</a><a href="/x">d</a></p>`
 
 fn classed(name: Str) -> List<Attribute> { [Attribute { name: "class", value: name }] }
 

@@ -2,7 +2,7 @@
 // opened.
 import ../formats/writing
 import ../rules/outline
-import ../rules/post { Block, Kind, Letter, Origin, Post, Span, Style }
+import ../rules/post { Block, Kind, Letter, Origin, Post, Span, Style, goes_on_in_link }
 import ../rules/structure
 import ./pieces { Original, with_real_breaks }
 import ./retagging { is_same_but_for_alt }
@@ -176,6 +176,7 @@ fn look_alike(now: [Letter], was: [Letter], is_caption: Bool) -> Bool {
   for at, letter in now {
     other = was[at]
     if letter.char != other.char or letter.link != other.link { return false }
+    if goes_on_in_link(now, at) != goes_on_in_link(was, at) { return false }
     if letter.embed != other.embed and not is_same_but_for_alt(letter.embed, other.embed) {
       return false
     }

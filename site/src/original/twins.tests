@@ -1,10 +1,12 @@
 // Links that a browser finds with one name and different destinations are flagged.
 import html
+import ../editing/formatting
 import ../editing/mending
 import ../editing/selection { caret }
+import ../formats/reading
 import ../formats/writing
 import ../rules/links
-import ./helpers { keys, opened, text_of }
+import ./helpers { changed, keys, opened, text_of, typed }
 
 fn flagged(source: Str) -> List<Text> {
   links.check(opened(source).blocks).filter(it => it.is_flagged()).map(it => it.link.text)
@@ -23,6 +25,18 @@ test "two links that touch are two, even with one destination" {
   rye = `<p><a href="/rye"><img src="rye.jpg" alt="Rye loaf"></a><a href="/rye">Recipe</a></p>`
   expect flagged(rye + rye.replace("rye", "spelt").replace("Rye", "Spelt")) == ["Recipe", "Recipe"]
   expect flagged(rye.replace("Recipe", "here")) == ["here"]
+}
+
+test "typing between them is in neither, and only the link dialog makes them one" {
+  pair = "<p>|<a href=/a>rye</a><a href=/a>loaf</a>|</p>"
+  expect typed(pair.replace("|", "").replace("rye", "rye|"), " ")
+    == `<p><a href="/a">rye</a> <a href="/a">loaf</a></p>`
+  expect changed(pair, it => formatting.set_link(edit it, "/a"))
+    == `<p><a href="/a">ryeloaf</a></p>`
+  expect changed(
+    "<p><a href=/a>rye|</a></p>",
+    it => it.insert_foreign(reading.from_pasted("<a href=/a>loaf</a>")),
+  ) == `<p><a href="/a">rye</a><a href="/a">loaf</a></p>`
 }
 
 test "a picture's description is apart from the word that it touches" {

@@ -46,7 +46,8 @@ pub fn own_lines(board: DataTransfer) -> List<Block>? {
   blocks = (try json.try_decode<SavedPost>(board.get_data(own_format))).post().blocks
 
   // Any site can write this format, and counting on from a huge number would overflow.
-  if blocks.any(it => it.kind is :heading(n) | :numbered(n, _) and i32.of(n) is none) {
+  if blocks.any(it => it.kind is :heading(n) | :numbered(n, _) and i32.of(n) is none)
+      or blocks.any(block => block.letters.any(it => i32.of(it.link_number) is none)) {
     return none
   }
 

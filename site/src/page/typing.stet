@@ -120,9 +120,13 @@ fn delete(edit draft: Draft, target: places.Selection, is_backward: Bool) {
 }
 
 fn paste(board: DataTransfer) {
-  blocks = clipboard.own_lines(board) else reading.from_pasted(board.get_data("text/html"))
+  if clipboard.own_lines(board) is some(own) and not own.is_empty() {
+    return workspace.change(it => it.insert(own))
+  }
+
+  blocks = reading.from_pasted(board.get_data("text/html"))
   if blocks.is_empty() { return paste_text(board.get_data("text/plain")) }
-  workspace.change(it => it.insert(blocks))
+  workspace.change(it => it.insert_foreign(blocks))
 }
 
 fn paste_text(text: Str) {

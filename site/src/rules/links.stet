@@ -1,6 +1,6 @@
 // Finds a post's links, and flags those that a listener couldn't tell apart or make sense of.
 // Screen readers offer a list of the links alone, with none of the words round them.
-import ./post { Block, Embed, Letter, Span }
+import ./post { Attribute, Block, Embed, Letter, Span, goes_on_in_link }
 import ./words
 
 // A link inside a table has the table's span, and can't be moved.
@@ -40,9 +40,13 @@ spec fn is_link(letters: [Letter], span: Span) -> Bool {
   (from, to) = (span.from, span.to)
   0 <= from < to <= letters.size
     and letters[from].link is not none
-    and (every at in from..to { letters[at].link == letters[from].link })
-    and (from == 0 or letters[from - 1].link != letters[from].link)
-    and (to == letters.size or letters[to].link != letters[from].link)
+    and (every at in from..to { link_on(letters[at]) == link_on(letters[from]) })
+    and (from == 0 or link_on(letters[from - 1]) != link_on(letters[from]))
+    and (to == letters.size or link_on(letters[to]) != link_on(letters[from]))
+}
+
+spec fn link_on(letter: Letter) -> (Text?, List<Attribute>, Int) {
+  (letter.link, letter.link_attributes, letter.link_number)
 }
 
 // Whether a link is one of those inside a table or the like.
@@ -72,9 +76,9 @@ fn link_starting_at(letters: [Letter], block: Int, from: Int) -> Link? {
   }
 
   destination = try letters[from].link
-  if from > 0 and letters[from - 1].link == destination { return none }
+  if goes_on_in_link(letters, from) { return none }
   var to = from + 1
-  while to < letters.size and letters[to].link == destination { to += 1 }
+  while to < letters.size and letters[to].shares_link(letters[from]) { to += 1 }
   Link { block, span: Span { from, to }, text: wording(letters[from..to]), destination }
 }
 

@@ -17,10 +17,7 @@ pub fn can_move(letters: [Letter], from: Span, to: Span) -> Bool {
 pub fn move(letters: [Letter], from: Span, to: Span) -> List<Letter> {
   // Not a word changes, or the way that it looks.
   claim result.size == letters.size
-  claim every i in 0..letters.size {
-    result[i]
-      == Letter { ..letters[i], link: result[i].link, link_attributes: result[i].link_attributes }
-  }
+  claim every i in 0..letters.size { result[i] == letters[i].linked_like(result[i]) }
 
   // Other links stay as they were, and no destination is lost or made up.
   claim every i in 0..letters.size {
@@ -57,9 +54,13 @@ pub fn move(letters: [Letter], from: Span, to: Span) -> List<Letter> {
   }
 
   if not can_move(letters, from, to) { return letters }
+
+  // If some of the words lead there already, the rest join their link.
+  joined = letters[to.from..to.to].first_where(it => it.link is not none) else letters[from.from]
+  model = Letter { ..letters[from.from], link_number: joined.link_number }
   List.filled_by(letters.size, i => {
     if to.has(i) and letters[i].link is not none { return letters[i] }
-    if to.has(i) { return letters[i].linked_like(letters[from.from]) }
+    if to.has(i) { return letters[i].linked_like(model) }
     if from.has(i) { letters[i].unlinked() } else { letters[i] }
   })
 }

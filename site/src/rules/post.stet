@@ -64,8 +64,8 @@ pub fn Embed.label(self) -> Str {
 
 pub data Attribute { name: Text, value: Text }
 
-// The language, and a link's attributes besides its href, are only carried for the export. Nothing
-// is judged by them.
+// The language, and a link's attributes besides its href, are carried for the export. A link's
+// number tells it from one that it touches, which may have the same destination.
 pub data Letter {
   char: Char,
   style: Style = Style {},
@@ -73,6 +73,7 @@ pub data Letter {
   embed: Embed? = none,
   lang: Text? = none,
   link_attributes: List<Attribute> = [],
+  link_number: Int = 0,
 }
 
 // A heading has a rank and not a level. The rank says how prominent it is, with 1 the most, and
@@ -119,6 +120,7 @@ pub data Run {
   embed: Embed? = none,
   lang: Text? = none,
   link_attributes: List<Attribute> = [],
+  link_number: Int = 0,
 }
 
 pub fn Span.has(self, at: Int) -> Bool { @from <= at < @to }
@@ -137,10 +139,34 @@ pub fn Letter.is_more(self) -> Bool { @embed?.kind == :more }
 pub fn Letter.is_decoration(self) -> Bool { @embed?.is_decoration == true }
 
 pub fn Letter.linked_like(take self, other: Letter) -> Letter {
-  Letter { ..self, link: other.link, link_attributes: other.link_attributes }
+  Letter {
+    ..self,
+    link: other.link,
+    link_attributes: other.link_attributes,
+    link_number: other.link_number,
+  }
 }
 
-pub fn Letter.unlinked(take self) -> Letter { Letter { ..self, link: none, link_attributes: [] } }
+pub fn Letter.unlinked(take self) -> Letter {
+  Letter { ..self, link: none, link_attributes: [], link_number: 0 }
+}
+
+pub fn Letter.shares_link(self, other: Letter) -> Bool {
+  @link is not none
+    and @link_number == other.link_number
+    and @link == other.link
+    and @link_attributes == other.link_attributes
+}
+
+// Whether the letter at `at` is in one link with the letter before it.
+pub fn goes_on_in_link(letters: [Letter], at: Int) -> Bool {
+  0 < at < letters.size and letters[at].shares_link(letters[at - 1])
+}
+
+// No link has this number, or any higher one.
+pub fn unused_link_number(blocks: [Block]) -> Int {
+  1 + (blocks.filter_map(block => block.letters.map(it => it.link_number).max()).max() else 0)
+}
 
 pub fn Letter.is_in_word(self) -> Bool { characters.is_in_word(@char) }
 
@@ -210,6 +236,7 @@ fn Run.letter(self, char: Char) -> Letter {
     embed: @embed,
     lang: @lang,
     link_attributes: @link_attributes,
+    link_number: @link_number,
   }
 }
 
@@ -221,6 +248,7 @@ pub spec fn Run.spelled_out(self) -> [Letter] {
     embed: @embed,
     lang: @lang,
     link_attributes: @link_attributes,
+    link_number: @link_number,
   })
 }
 
@@ -244,8 +272,16 @@ pub fn runs_of(letters: [Letter]) -> List<Run> {
     if edit runs.last() is some(run) and run.can_take(letter) {
       run.text.push_char(letter.char)
     } else {
-      Letter { char, style, link, embed, lang, link_attributes } = letter
-      runs.push(Run { text: Text.from_chars([char]), style, link, embed, lang, link_attributes })
+      Letter { char, style, link, embed, lang, link_attributes, link_number } = letter
+      runs.push(Run {
+        text: Text.from_chars([char]),
+        style,
+        link,
+        embed,
+        lang,
+        link_attributes,
+        link_number,
+      })
     }
   }
 
@@ -259,4 +295,5 @@ fn Run.can_take(self, letter: Letter) -> Bool {
     and @link == letter.link
     and @lang == letter.lang
     and @link_attributes == letter.link_attributes
+    and @link_number == letter.link_number
 }

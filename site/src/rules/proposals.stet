@@ -36,11 +36,18 @@ pub fn propose(letters: [Letter], link: Link, all: [Link]) -> List<Proposal> {
     if taken.has(words.as_heard(text)) or not can_move(letters, link.span, span) { continue }
     if chosen.any(it => it.span.overlaps(span)) { continue }
     if telling_words(letters, span).all(word => had.has(word)) { continue }
+    if not makes_one_link(letters, link.span, span) { continue }
     chosen.push(Proposal { span, text })
     if chosen.size == most_proposals { break }
   }
 
   chosen
+}
+
+// Links that touch stay two, so words that are in both can't be proposed.
+fn makes_one_link(letters: [Letter], from: Span, to: Span) -> Bool {
+  moved = moves.move(letters, from, to)
+  moved[to.from..to.to].all(it => it.shares_link(moved[to.from]))
 }
 
 // The words that aren't vague. A picture has those of its description, and an address has none.

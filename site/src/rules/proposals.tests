@@ -35,6 +35,12 @@ test "another link's words are never taken, or repeated" {
   expect proposed(["Rye is <a href=/a>here</a>.", "<a href=/b>rye</a>"]) == []
 }
 
+test "no proposal is made of two links that touch, but one can add words to another link" {
+  expect proposed(["<a href=/a>here</a><a href=/a>here</a>"]) == []
+  expect proposed(["Click <a href=/a>here</a> for the <a href=/a>ferry</a> timetable."])
+    == ["ferry timetable"]
+}
+
 test "a twin grows to take in the words that set it apart" {
   expect proposed(["Try my seeded rye <a href=/1>recipe</a>.", "<a href=/2>recipe</a>"])
     == ["seeded rye recipe"]

@@ -106,6 +106,7 @@ pub spec fn differ_only_in_style(a: [Letter], b: [Letter]) -> Bool {
       and a[i].embed == b[i].embed
       and a[i].lang == b[i].lang
       and a[i].link_attributes == b[i].link_attributes
+      and a[i].link_number == b[i].link_number
   }
 }
 

@@ -110,7 +110,7 @@ pub fn announce_span(block: Block, frame: Frame, span: Span) -> List<Phrase> {
     from = min(marker.size, to)
   }
 
-  for stretch in letters[from..to].chunks_by(letter => letter.link) {
+  for stretch in letters[from..to].chunks_by(it => (it.link, it.link_attributes, it.link_number)) {
     phrases.append(announce_stretch(stretch))
   }
 
