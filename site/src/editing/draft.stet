@@ -1,6 +1,7 @@
 // A post with a cursor in it, and what typing does to the two.
 import ../rules/post {
-  Attribute, Block, Kind, Letter, Post, Run, Span, Style, goes_on_in_link, unused_link_number,
+  Attribute, Block, Kind, Letter, Post, Run, Span, Style, begins_in_link, goes_on_in_link,
+  unused_link_number,
 }
 import ../rules/structure { kind_after }
 import ./countdowns { Countdown }
@@ -70,12 +71,7 @@ pub fn Draft.pen(self) -> Pen {
   next: read Letter? = @blocks[start.block].letters.get(start.offset)
   previous: read Letter? = @blocks[end.block].letters.get(end.offset - 1)
   model = (if start == end and previous is not none { previous } else { next }) else return Pen {}
-  is_in_link = if start == end {
-    goes_on_in_link(@blocks[start.block].letters, start.offset)
-  } else {
-    previous?.link == next?.link
-  }
-
+  is_in_link = if start == end { @is_inside_link(start) } else { previous?.link == next?.link }
   linked = if is_in_link { model } else { model.unlinked() }
   keeps_lang = start != end
     or previous?.lang == next?.lang
@@ -87,6 +83,13 @@ pub fn Draft.pen(self) -> Pen {
     link_number: linked.link_number,
     lang: if keeps_lang { model.lang } else { none },
   }
+}
+
+fn Draft.is_inside_link(self, at: Point) -> Bool {
+  letters = @blocks[at.block].letters
+  goes_on_in_link(letters, at.offset)
+    or at.offset == 0 and begins_in_link(@blocks, at.block)
+    or at.offset == letters.size and begins_in_link(@blocks, at.block + 1)
 }
 
 pub fn Draft.type_text(edit self, text: Str) {

@@ -5,7 +5,7 @@ import ../rules/outline
 import ../rules/post { Block, Kind, Letter, Style, max_indent, unused_link_number }
 import ../rules/repairs { differ_only_in_style }
 import ./draft { Draft }
-import ./selection { Selection, across }
+import ./selection { Selection, over }
 
 pub type Emphasis = bold | italic | underline
 
@@ -72,10 +72,8 @@ fn change_letters(edit draft: Draft, change: fn(edit Letter)) {
 pub fn words_to_link(draft: Draft) -> Selection? {
   if not draft.selection.is_caret() { return draft.selection }
   at = draft.selection.focus
-  in_line = links.links_of(draft.blocks[at.block].letters, at.block)
-  touched =
-    try in_line.first_where(it => it.span.from <= at.offset <= it.span.to and not it.is_embedded)
-  across(at.block, touched.span)
+  places = links.all_in(draft.blocks).filter(it => not it.is_embedded).map(it => over(it))
+  places.first_where(it => it.start() <= at <= it.end())
 }
 
 // A sealed link has its own destination, and HTML can't put one link inside another.

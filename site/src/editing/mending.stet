@@ -2,10 +2,11 @@
 import ../rules/findings { Finding, Offer, Picture }
 import ../rules/links { Link }
 import ../rules/moves
-import ../rules/post { Block, Span }
+import ../rules/post { Block }
+import ../rules/proposals { Proposal }
 import ../rules/repairs
 import ./draft { Draft }
-import ./selection { Point, Selection, across, caret, letter_at }
+import ./selection { Point, Selection, caret, letter_at, over }
 
 pub fn repair(edit draft: Draft, first: Int, last: Int) {
   // The post changes only by the proved repair, so its claims hold of the draft too.
@@ -55,25 +56,37 @@ fn reconsidered(blocks: [Block]) -> List<Block> {
   blocks.map(block => Block { ..block, is_left_alone: false })
 }
 
-pub fn move_link(edit draft: Draft, link: Link, to: Span) {
+pub fn move_link(edit draft: Draft, link: Link, to: Proposal) {
+  require link.block <= to.block <= link.last_block()
   claim draft.blocks.size == old draft.blocks.size
   claim every i, before in old draft.blocks {
-    if i == link.block {
-      draft.blocks[i] == Block { ..before, letters: moves.move(before.letters, link.span, to) }
+    if i == to.block {
+      draft.blocks[i]
+        == Block { ..before, letters: moves.move(before.letters, link.span_in(i), to.span) }
+    } else if link.block <= i <= link.last_block() {
+      draft.blocks[i]
+        == Block { ..before, letters: moves.without_link(before.letters, link.span_in(i)) }
     } else {
       draft.blocks[i] == before
     }
   }
 
-  edit block = draft.blocks[link.block]
-  block.letters = moves.move(block.letters, link.span, to)
-  draft.select(caret(link.block, to.to))
+  for at in link.block..=link.last_block() {
+    edit block = draft.blocks[at]
+    block.letters = if at == to.block {
+      moves.move(block.letters, link.span_in(at), to.span)
+    } else {
+      moves.without_link(block.letters, link.span_in(at))
+    }
+  }
+
+  draft.select(caret(to.block, to.span.to))
 }
 
 pub fn place_of(finding: Finding) -> Selection {
   match finding {
     :offer(offer) => caret(offer.first, 0)
-    :flag(flag) => across(flag.checked.link.block, flag.checked.link.span)
+    :flag(flag) => over(flag.checked.link)
     :undescribed(picture) => letter_at(point_of(picture))
   }
 }
@@ -99,7 +112,7 @@ pub fn accept(edit draft: Draft, finding: Finding) {
 
   match finding {
     :offer(offer) => repair(edit draft, offer.first, offer.last)
-    :flag(flag) => move_link(edit draft, flag.checked.link, flag.proposals[0].span)
+    :flag(flag) => move_link(edit draft, flag.checked.link, flag.proposals[0])
     :undescribed(_) => panic("only the author can say what a picture shows")
   }
 }

@@ -1,4 +1,5 @@
 // Places in a post, counted in letters.
+import ../rules/links { Link }
 import ../rules/post { Block, Span }
 
 pub data Point { block: Int = 0, offset: Int = 0 }
@@ -13,6 +14,14 @@ pub fn caret(block: Int, offset: Int) -> Selection {
 
 pub fn across(block: Int, span: Span) -> Selection {
   Selection { anchor: Point { block, offset: span.from }, focus: Point { block, offset: span.to } }
+}
+
+pub fn over(link: Link) -> Selection {
+  last = link.last_block()
+  Selection {
+    anchor: Point { block: link.block, offset: link.span.from },
+    focus: Point { block: last, offset: link.span_in(last).to },
+  }
 }
 
 pub fn letter_at(at: Point) -> Selection {

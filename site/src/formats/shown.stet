@@ -200,6 +200,13 @@ pub spec fn Page.is_between_lines(self) -> Bool {
   @line.size == 0 and not @has_gap and @link is none
 }
 
+pub spec fn Page.in_link(self, link: Text?) -> Page {
+  Page {
+    ..self,
+    link: if link is some(destination) { some(destination.html_escaped()) } else { none },
+  }
+}
+
 pub spec fn Page.with_lines(self, more: [ShownLine]) -> Page {
   Page { ..self, lines: @lines + more }
 }

@@ -56,15 +56,17 @@ pub fn to_heading(block: Block, level: Int, kept: [Attribute], lang: Str) -> Tex
   out.text
 }
 
-// The same for a line that needs no element round it.
-pub fn to_bare_line(block: Block, lang: Str) -> Text {
-  require not block.is_blank()
+// The same for the lines of a paragraph that needs no element round it.
+pub fn to_bare_lines(blocks: [Block], lang: Str) -> Text {
+  require not blocks.is_empty() and blocks.all(it => it.kind == :paragraph and not it.is_blank())
   claim any html: Markup {
-    html.text == result and html.page() == Page { line: signs_in(block.letters) }
+    html.text == result
+      and html.page().ending_line()
+        == Page { lines: lines_for(blocks, [], range_list(0, blocks.size)) }
   }
 
   var out = Markup.keeping(lang)
-  write_line(edit out, block, block.anchors)
+  write_lines(edit out, blocks, proof_only([]), List.filled_by(blocks.size, at => at))
   out.text
 }
 
@@ -97,7 +99,9 @@ pub fn to_fragment(blocks: [Block]) -> Text {
   [line] = blocks else return to_html(blocks)
   var out = Markup()
   out.open_with("span", "style", "white-space: pre-wrap")
-  write_letters(edit out, line.letters)
+  var link: OpenLink = none
+  write_letters(edit out, edit link, line.letters)
+  follow_link(edit out, edit link, none)
   out.close("span")
   out.text
 }
@@ -197,16 +201,30 @@ fn write_paragraph(edit out: Markup, blocks: [Block], kept: [Kept], levels: Leve
     out.open(tag, kept: own)
   }
 
+  write_lines(edit out, blocks, levels, lines)
+  out.close(tag)
+}
+
+// A link with a line break in it stays one link.
+fn write_lines(edit out: Markup, blocks: [Block], levels: Levels, lines: [Int]) {
+  proved require out.page().is_between_lines()
+  proved require out.page().role() == :paragraph and are_all(lines, blocks, :paragraph)
+    or out.page().role() == :quote and are_all(lines, blocks, :quote)
+  claim out.page().ending_line() == (old out).page().with_lines(lines_for(blocks, levels, lines))
+
+  var link: OpenLink = none
   for at, line in lines {
     invariant out.page().ending_line()
-      == (old out).page().with_lines(lines_for(blocks, levels, lines[..at]))
+      == (old out).page().with_lines(lines_for(blocks, levels, lines[..at])).in_link(link?.link)
     invariant at > 0 or out.page().is_between_lines()
 
+    if not is_in(link, blocks[line].letters[0]) { follow_link(edit out, edit link, none) }
     if at > 0 { out.open("br") }
-    write_line(edit out, blocks[line], anchors_at(blocks, line))
+    write_anchors(edit out, anchors_at(blocks, line))
+    write_letters(edit out, edit link, blocks[line].letters)
   }
 
-  out.close(tag)
+  follow_link(edit out, edit link, none)
 }
 
 // HTML doesn't allow a table or the like inside a <p>, and a player by itself is no paragraph.
@@ -340,50 +358,60 @@ fn write_line(edit out: Markup, block: Block, anchors: [Text]) {
   claim out.page() == (old out).page().showing(signs_in(block.letters))
   claim out.page().line.size > 0
 
+  var link: OpenLink = none
+  write_anchors(edit out, anchors)
+  write_letters(edit out, edit link, block.letters)
+  follow_link(edit out, edit link, none)
+}
+
+fn write_anchors(edit out: Markup, anchors: [Text]) {
+  claim out.page() == (old out).page()
+
   for anchor in anchors {
     out.open_with("span", "id", anchor)
     out.close("span")
   }
-
-  write_letters(edit out, block.letters)
 }
 
-fn write_letters(edit out: Markup, letters: [Letter]) {
-  proved require not out.page().has_gap and out.page().link is none
-  claim out.page() == (old out).page().showing(signs_in(letters))
+// A letter of the link whose <a> is open.
+type OpenLink = Letter?
 
-  if not out.is_clean { return write_stretches(edit out, letters) }
-  write_stretches(edit out, letters.map(it => Letter { ..it, lang: none }))
-}
+fn is_in(link: OpenLink, letter: Letter) -> Bool { link?.shares_link(letter) == true }
 
-fn write_stretches(edit out: Markup, letters: [Letter]) {
-  proved require not out.page().has_gap and out.page().link is none
-  claim out.page() == (old out).page().showing(signs_in(letters))
+// Leaves open just the link that `next` is in. A link stays one, however many styles are in it.
+fn follow_link(edit out: Markup, edit link: OpenLink, next: Letter?) {
+  proved require out.page().link == as_written(link?.link)
+  claim out.page() == (old out).page().in_link(next?.link) and link?.link == next?.link
 
-  stretches = letters.chunks_by(letter => (letter.link, letter.link_attributes, letter.link_number))
-  for at, stretch in stretches {
-    invariant out.page() == (old out).page().showing(signs_in(stretches[..at].flat_map(it => it)))
-
-    write_stretch(edit out, stretch)
+  if next is some(letter) and is_in(link, letter) { return }
+  if link.take() is not none { out.close("a") }
+  if next is some(letter) and letter.link is some(destination) {
+    out.open_with("a", "href", destination, kept: letter.link_attributes)
+    link = letter
   }
 }
 
-// A link stays one link, however many styles are in it.
-fn write_stretch(edit out: Markup, letters: [Letter]) {
-  proved require not out.page().has_gap and out.page().link is none
-  proved require every letter in letters { letter.link == letters[0].link }
-  claim out.page() == (old out).page().showing(signs_in(letters))
+// The last link is left open, since it may go on in the next line.
+fn write_letters(edit out: Markup, edit link: OpenLink, letters: [Letter]) {
+  proved require not out.page().has_gap and out.page().link == as_written(link?.link)
+  claim out.page() == (old out).page().showing(signs_in(letters)).in_link(link?.link)
 
-  link = letters[0].link
-  if link is some(destination) {
-    out.open_with("a", "href", destination, kept: letters[0].link_attributes)
-  }
+  if not out.is_clean { return write_runs(edit out, edit link, letters) }
+  write_runs(edit out, edit link, letters.map(it => Letter { ..it, lang: none }))
+}
 
-  spec inside = out.page()
+fn write_runs(edit out: Markup, edit link: OpenLink, letters: [Letter]) {
+  proved require not out.page().has_gap and out.page().link == as_written(link?.link)
+  claim out.page() == (old out).page().showing(signs_in(letters)).in_link(link?.link)
+
   runs = runs_of(letters)
   for at, run in runs {
-    invariant out.page() == inside.showing(signs_in(runs[..at].flat_map(it => it.spelled_out())))
+    invariant out.page()
+      == (old out).page()
+        .showing(signs_in(runs[..at].flat_map(it => it.spelled_out())))
+        .in_link(link?.link)
 
+    follow_link(edit out, edit link, run.letter(' '))
     lang = run.lang else out.lang()
     is_foreign = lang != out.lang() and run.embed is none
     if is_foreign {
@@ -393,8 +421,6 @@ fn write_stretch(edit out: Markup, letters: [Letter]) {
     write_run(edit out, run)
     if is_foreign { out.close("span") }
   }
-
-  if link is not none { out.close("a") }
 }
 
 fn write_run(edit out: Markup, run: Run) {

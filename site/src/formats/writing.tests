@@ -425,7 +425,7 @@ fn classed(name: Str) -> List<Attribute> { [Attribute { name: "class", value: na
 test "a piece keeps its words' languages, its links' attributes and its quotation marks" {
   words = `<span lang="fr">l'eau</span> [a b="&lt;"] <a href="/f" lang="gd" title="&quot;">x</a>`
   expect to_piece(reading.from_html("<p lang=en>{words}"), [], "en") == "<p>{words}</p>"
-  expect to_bare_line(reading.from_html("<p lang=en>a")[0], "fr") == `<span lang="en">a</span>`
+  expect to_bare_lines(reading.from_html("<p lang=en>a"), "fr") == `<span lang="en">a</span>`
 }
 
 test "its lines, lists and quotations have the attributes that they're given" {

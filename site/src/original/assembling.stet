@@ -205,19 +205,31 @@ fn with_anchors_once(plan: Plan, original: Original) -> List<Line> {
       lines[own.from].block.anchors.extend(strays.get(home) else [])
     }
 
-    for edit line in lines[own.from..own.to] {
-      var on_links = List<Text>()
-      for edit letter in line.block.letters {
-        letter.link_attributes.retain(it => it.name != "id" or not taken.has(it.value))
-        for it in letter.link_attributes {
-          if it.name is "id" | "name" { on_links.push_unique(it.value) }
-        }
-      }
-
-      for anchor in on_links { _ = taken.add(anchor) }
-      line.block.anchors = line.block.anchors.filter(anchor => taken.add(anchor))
+    var from = own.from
+    for to in own.from + 1..=own.to {
+      if to < own.to and lines[to].block.follows_break { continue }
+      take_anchors(edit lines[from..to], edit taken)
+      from = to
     }
   }
 
   lines
+}
+
+// This takes a whole paragraph, since a link that lost its id in just one line would become two.
+fn take_anchors(edit lines: [Line], edit taken: Set<Text>) {
+  var on_links = List<Text>()
+  for edit line in lines {
+    for edit letter in line.block.letters {
+      letter.link_attributes.retain(it => it.name != "id" or not taken.has(it.value))
+      for it in letter.link_attributes {
+        if it.name is "id" | "name" { on_links.push_unique(it.value) }
+      }
+    }
+  }
+
+  for anchor in on_links { _ = taken.add(anchor) }
+  for edit line in lines {
+    line.block.anchors = line.block.anchors.filter(anchor => taken.add(anchor))
+  }
 }

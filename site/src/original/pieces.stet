@@ -6,7 +6,7 @@ import ../formats/context { is_heading_tag }
 import ../formats/reading { Reading }
 import ../formats/steps { Cutting }
 import ../rules/characters { is_all_space }
-import ../rules/post { Block, Span }
+import ../rules/post { Block, Span, are_joined }
 import ./elements { Element, Scrap, Tree }
 import ./wordpress { Pair }
 
@@ -92,17 +92,9 @@ fn places_in(source: [u8], as_read: [u8], prefix: Int) -> List<Int> {
   places
 }
 
-// A break only joins two written lines of a paragraph or a quotation.
 pub fn with_real_breaks(blocks: [Block]) -> List<Block> {
   List.filled_by(blocks.size, at => {
-    block = blocks[at]
-    is_joined = block.follows_break
-      and block.kind is :paragraph | :quote
-      and not block.is_blank()
-      and blocks.get(at - 1) is some(above)
-      and above.kind == block.kind
-      and not above.is_blank()
-    Block { ..block, follows_break: is_joined }
+    Block { ..blocks[at], follows_break: at > 0 and are_joined(blocks[at - 1], blocks[at]) }
   })
 }
 

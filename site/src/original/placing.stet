@@ -2,7 +2,9 @@
 // opened.
 import ../formats/writing
 import ../rules/outline
-import ../rules/post { Block, Kind, Letter, Origin, Post, Span, Style, goes_on_in_link }
+import ../rules/post {
+  Block, Kind, Letter, Origin, Post, Span, Style, goes_on_in_link, is_linked_across,
+}
 import ../rules/structure
 import ./pieces { Original, with_real_breaks }
 import ./retagging { is_same_but_for_alt }
@@ -163,6 +165,10 @@ pub fn are_as_opened(lines: [Line], original: Original, opened: Span) -> Bool {
     is_same = is_same_kind
       and now.is_caption == was.is_caption
       and now.follows_break == was.follows_break
+      and (at == 0
+        or not now.follows_break
+        or is_linked_across(lines[at - 1].block, now)
+          == is_linked_across(original.lines[opened.from + at - 1].block, was))
       and look_alike(now.letters, was.letters, now.is_caption)
     if not is_same { return false }
   }

@@ -27,7 +27,7 @@ pub fn written(lines: [Line], original: Original, around: [Tag]) -> Text {
 // The lines of one paragraph, with no element of their own.
 pub fn written_bare(lines: [Line], original: Original, around: [Tag]) -> Text {
   blocks = fitted(lines, List.filled(lines.size, Kept {}), original, around)
-  blocks.map(block => writing.to_bare_line(block, lang_in(around))).join("<br>")
+  writing.to_bare_lines(blocks, lang_in(around))
 }
 
 pub fn written_caption(

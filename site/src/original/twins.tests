@@ -5,6 +5,7 @@ import ../editing/mending
 import ../editing/selection { caret }
 import ../formats/reading
 import ../formats/writing
+import ../rules/findings
 import ../rules/links
 import ./helpers { changed, keys, opened, text_of, typed }
 
@@ -19,6 +20,24 @@ test "a link with a line break in it is one link" {
   for first in [broken, broken.replace("<br>report", " <b>report</b>")] {
     expect flagged(first + `<p><a href="/2026">report</a></p>`) == []
   }
+}
+
+test "it's moved, typed in and given another address as one" {
+  var draft = opened("<p>Rye. <a href=/f>Click<br>here</a> for the ferry timetable.</p>")
+  mending.accept(edit draft, :flag(findings.flags_in(draft.blocks, links.check(draft.blocks))[0]))
+  expect text_of(draft) == `<p>Rye. Click<br>here for the <a href="/f">ferry timetable</a>.</p>`
+
+  draft = opened(each("<p><a href=/a>dark|<br>rye</a>", "<p><a href=/a>dark<br>|rye</a>"))
+  keys(edit draft, "x")
+  draft.select(formatting.words_to_link(draft) else panic("the cursor is in a link"))
+  formatting.set_link(edit draft, "/b")
+  expect links.all_in(draft.blocks).map(it => (it.text.size, it.destination)) == [(9, "/b")]
+}
+
+test "a link round several paragraphs is a twin by all its words, or by one paragraph's" {
+  card = "<a href=/a><h2>Rye</h2><p>loaf</p></a>"
+  expect flagged("{card}<p><a href=/b>Rye loaf</a>") == ["Rye", "Rye loaf"]
+  expect flagged("{card}<p><a href=/b>loaf</a>") == ["loaf", "loaf"]
 }
 
 test "two links that touch are two, even with one destination" {

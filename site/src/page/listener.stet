@@ -2,7 +2,7 @@
 import extra/tree_view
 import extra/viewers/trees
 import widgets/tabs
-import ../editing/selection { across, caret }
+import ../editing/selection { caret, over }
 import ../rules/links { CheckedLink, wording }
 import ../rules/structure { Part }
 import ./aloud { ListenButton }
@@ -126,7 +126,7 @@ view LinkRow(checked: CheckedLink) {
   link = checked.link
 
   <li>
-    <button class="plain" on.click={workspace.go_to(across(link.block, link.span))}>
+    <button class="plain" on.click={workspace.go_to(over(link))}>
       <span class="said-link">
         if link.text.is_blank() { "(no words)" } else { {link.text} }
       </span>

@@ -2,7 +2,7 @@
 import icons { Icon }
 import ../editing/describing
 import ../editing/mending
-import ../editing/selection { across }
+import ../editing/selection { across, over }
 import ../formats/picture_tags
 import ../rules/characters { is_all_space }
 import ../rules/findings { LinkFlag, Offer, Picture }
@@ -99,9 +99,9 @@ view LinkNote(flag: LinkFlag) {
         <Choice
           class="small accept"
           aria-label="Link “{proposal.text}” instead"
-          on.choose={workspace.change(it => mending.move_link(edit it, link, proposal.span))}
-          on.pointerenter={surface.preview(across(link.block, proposal.span))}
-          on.focus={surface.preview(across(link.block, proposal.span))}
+          on.choose={workspace.change(it => mending.move_link(edit it, link, proposal))}
+          on.pointerenter={surface.preview(across(proposal.block, proposal.span))}
+          on.focus={surface.preview(across(proposal.block, proposal.span))}
           on.pointerleave={surface.preview(none)}
           on.blur={surface.preview(none)}
         >
@@ -112,7 +112,7 @@ view LinkNote(flag: LinkFlag) {
       if flag.picture is some(picture) {
         <Describe picture={picture}/>
       } else if flag.proposals.is_empty() and not link.is_embedded {
-        <Choice class="small accept" on.choose={workspace.go_to(across(link.block, link.span))}>
+        <Choice class="small accept" on.choose={workspace.go_to(over(link))}>
           <Icon name={icons.pencil}/>
           "Type over it"
         </Choice>

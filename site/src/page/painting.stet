@@ -17,7 +17,8 @@ pub fn lines_of(blocks: [Block], offers: [Offer], flags: [LinkFlag]) -> List<Lin
   }
 
   for flag in flags {
-    lines[flag.checked.link.block].flagged.push(flag.checked.link.span)
+    link = flag.checked.link
+    for at in link.block..=link.last_block() { lines[at].flagged.push(link.span_in(at)) }
   }
 
   lines

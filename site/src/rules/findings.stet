@@ -137,16 +137,16 @@ pub fn flags_in(blocks: [Block], checked_links: [CheckedLink]) -> List<LinkFlag>
 
   all = checked_links.map(it => it.link)
   checked_links.filter(it => it.is_flagged()).map(checked => {
-    letters = blocks[checked.link.block].letters
     LinkFlag {
       checked,
-      proposals: proposals.propose(letters, checked.link, all),
-      picture: only_picture_in(checked.link, letters),
+      proposals: proposals.propose(blocks, checked.link, all),
+      picture: only_picture_in(checked.link, blocks[checked.link.block].letters),
     }
   })
 }
 
 fn only_picture_in(link: Link, letters: [Letter]) -> Picture? {
+  if not link.below.is_empty() { return none }
   offset = try pictures.only_picture(letters, link.span)
   Picture { block: link.block, offset, embed: try letters[offset].embed }
 }

@@ -13,6 +13,16 @@ pub fn can_move(letters: [Letter], from: Span, to: Span) -> Bool {
     and letters[to.from..to.to].all(it => it.link is none or it.link == destination)
 }
 
+// When a link moves within one of its lines, this takes it off another.
+pub fn without_link(letters: [Letter], span: Span) -> List<Letter> {
+  claim result.size == letters.size
+  claim every i, letter in letters {
+    result[i] == if span.has(i) { letter.unlinked() } else { letter }
+  }
+
+  List.filled_by(letters.size, i => if span.has(i) { letters[i].unlinked() } else { letters[i] })
+}
+
 // Takes a link off the span `from` and puts it on `to`. If it can't, nothing changes.
 pub fn move(letters: [Letter], from: Span, to: Span) -> List<Letter> {
   // Not a word changes, or the way that it looks.

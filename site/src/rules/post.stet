@@ -163,6 +163,26 @@ pub fn goes_on_in_link(letters: [Letter], at: Int) -> Bool {
   0 < at < letters.size and letters[at].shares_link(letters[at - 1])
 }
 
+// Whether the line at `index` begins in the link that the line above ends in, after only a break.
+pub fn begins_in_link(blocks: [Block], index: Int) -> Bool {
+  if not (0 < index < blocks.size) { return false }
+  are_joined(blocks[index - 1], blocks[index])
+    and is_linked_across(blocks[index - 1], blocks[index])
+}
+
+pub fn is_linked_across(above: Block, below: Block) -> Bool {
+  above.letters.last() is some(last) and below.letters.first()?.shares_link(last) == true
+}
+
+// A break only joins two written lines of a paragraph or a quotation.
+pub fn are_joined(above: Block, below: Block) -> Bool {
+  below.follows_break
+    and below.kind is :paragraph | :quote
+    and above.kind == below.kind
+    and not above.is_blank()
+    and not below.is_blank()
+}
+
 // No link has this number, or any higher one.
 pub fn unused_link_number(blocks: [Block]) -> Int {
   1 + (blocks.filter_map(block => block.letters.map(it => it.link_number).max()).max() else 0)
@@ -228,7 +248,7 @@ pub fn count_words(letters: [Letter]) -> Int {
   letters.split_where(it => it.is_space()).count(word => word.any(it => it.is_in_word()))
 }
 
-fn Run.letter(self, char: Char) -> Letter {
+pub fn Run.letter(self, char: Char) -> Letter {
   Letter {
     char,
     style: @style,

@@ -1,7 +1,7 @@
 // Proposes better words to carry a link, from those that its sentence already has.
 import ./links { Link }
 import ./moves { can_move }
-import ./post { Letter, Span, text_of, without_more }
+import ./post { Block, Letter, Span, text_of, without_more }
 import ./sentences
 import ./words
 
@@ -9,39 +9,60 @@ const most_proposals = 2
 const most_words = 6
 const joining_words: List<Text> = ["of", "to", "for", "on", "about", "and", "a", "an", "the"]
 
-pub data Proposal { span: Span, text: Text }
+pub data Proposal { block: Int, span: Span, text: Text }
 
 data Word { span: Span, text: Text, is_telling: Bool }
 
 // The best spans for `link`, best first. None of them sounds like a link in `all` that leads
 // somewhere else, so taking one doesn't raise another flag.
-pub fn propose(letters: [Letter], link: Link, all: [Link]) -> List<Proposal> {
+pub fn propose(blocks: [Block], link: Link, all: [Link]) -> List<Proposal> {
   // Every proposal gives the link a telling word that it didn't have.
   claim every proposal in result {
-    any word in telling_words(letters, proposal.span) {
-      not telling_words(letters, link.span).has(word)
+    any word in telling_words(blocks[proposal.block].letters, proposal.span) {
+      not words_told_by(link, blocks).has(word)
     }
   }
 
   if link.is_embedded { return [] }
   taken = all.filter(it => it.destination != link.destination).map(it => words.as_heard(it.text))
   hints = words.split(link.destination).filter(word => not words.is_weak(word))
-  sentence = words_in(letters, sentences.around(letters, link.span.from))
-  had = telling_words(letters, link.span)
+  had = words_told_by(link, blocks)
 
   var chosen = List<Proposal>()
-  scored = phrases_in(letters, sentence).map(it => (score(it, link.span, hints), span_of(it)))
-  for (_, span) in scored.sorted_by(it => -it.0) {
+  for (_, block, span) in candidates(blocks, link, hints).sorted_by(it => -it.0) {
+    (letters, part) = (blocks[block].letters[..], link.span_in(block))
     text = links.wording(letters[span.from..span.to])
-    if taken.has(words.as_heard(text)) or not can_move(letters, link.span, span) { continue }
-    if chosen.any(it => it.span.overlaps(span)) { continue }
+    if taken.has(words.as_heard(text)) or not can_move(letters, part, span) { continue }
+    if chosen.any(it => it.block == block and it.span.overlaps(span)) { continue }
     if telling_words(letters, span).all(word => had.has(word)) { continue }
-    if not makes_one_link(letters, link.span, span) { continue }
-    chosen.push(Proposal { span, text })
+    if not makes_one_link(letters, part, span) { continue }
+    chosen.push(Proposal { block, span, text })
     if chosen.size == most_proposals { break }
   }
 
   chosen
+}
+
+// The phrases of the link's sentence in each of its lines, as their scores, lines and spans.
+fn candidates(blocks: [Block], link: Link, hints: [Text]) -> List<(Int, Int, Span)> {
+  var found = List<(Int, Int, Span)>()
+  for block in link.block..=link.last_block() {
+    (letters, part) = (blocks[block].letters[..], link.span_in(block))
+    for phrase in phrases_in(letters, words_in(letters, sentences.around(letters, part.from))) {
+      found.push((score(phrase, part, hints), block, span_of(phrase)))
+    }
+  }
+
+  found
+}
+
+fn words_told_by(link: Link, blocks: [Block]) -> List<Text> {
+  var found = List<Text>()
+  for block in link.block..=link.last_block() {
+    found.append(telling_words(blocks[block].letters, link.span_in(block)))
+  }
+
+  found
 }
 
 // Links that touch stay two, so words that are in both can't be proposed.

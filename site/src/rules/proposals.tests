@@ -5,7 +5,7 @@ import ./moves { move }
 fn proposed(lines: [Str]) -> List<Text> {
   blocks = blocks_of(lines)
   all = links.check(blocks).map(it => it.link)
-  propose(blocks[0].letters, all[0], all).map(it => it.text)
+  propose(blocks, all[0], all).map(it => it.text)
 }
 
 test "the words that the address shares come first" {
@@ -72,7 +72,7 @@ test "taking any proposal clears the link's flag" (pieces: List<Piece>) {
   blocks = blocks_of([pieces.first_items(12).map(it => "{it.source}").join("")])
   all = links.check(blocks).map(it => it.link)
   for link in all {
-    for proposal in propose(blocks[0].letters, link, all) {
+    for proposal in propose(blocks, link, all) {
       moved = post.Block { letters: move(blocks[0].letters, link.span, proposal.span) }
       checked = links.check([moved])
       expect checked.first_where(it => it.link.span.has(proposal.span.from))?.is_flagged() == false

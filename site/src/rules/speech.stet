@@ -14,8 +14,8 @@ pub type Voice = words | link | cue | symbol
 
 pub data Phrase { voice: Voice, text: Text }
 
-// The cues that come before and after one block's words.
-pub data Frame { before: List<Text> = [], after: List<Text> = [] }
+// The cues that come before and after one block's words. A link that it begins in has had its cue.
+pub data Frame { before: List<Text> = [], after: List<Text> = [], begins_in_link: Bool = false }
 
 pub fn frames_of(blocks: [Block]) -> List<Frame> {
   var frames = List.filled(blocks.size, Frame {})
@@ -31,6 +31,7 @@ pub fn frames_of(blocks: [Block]) -> List<Frame> {
   for at, block in blocks {
     goes_on = block.follows_break and blocks.get(at - 1)?.is_caption == true
     if block.is_caption and not goes_on { frames[at].before.insert(0, "caption") }
+    frames[at].begins_in_link = post.begins_in_link(blocks, at)
   }
 
   frames
@@ -110,7 +111,10 @@ pub fn announce_span(block: Block, frame: Frame, span: Span) -> List<Phrase> {
     from = min(marker.size, to)
   }
 
-  for stretch in letters[from..to].chunks_by(it => (it.link, it.link_attributes, it.link_number)) {
+  stretches = letters[from..to].chunks_by(it => (it.link, it.link_attributes, it.link_number))
+  for at, stretch in stretches {
+    goes_on = at == 0 and span.from == 0 and frame.begins_in_link
+    if stretch[0].link is not none and not goes_on { phrases.push(cue("link")) }
     phrases.append(announce_stretch(stretch))
   }
 
@@ -120,9 +124,8 @@ pub fn announce_span(block: Block, frame: Frame, span: Span) -> List<Phrase> {
 
 // The letters of a stretch are all in one link, or in none.
 fn announce_stretch(letters: [Letter]) -> List<Phrase> {
-  is_link = letters[0].link is not none
-  voice: Voice = if is_link { :link } else { :words }
-  var phrases: List<Phrase> = if is_link { [cue("link")] } else { [] }
+  voice: Voice = if letters[0].link is none { :words } else { :link }
+  var phrases = List<Phrase>()
   heard = letters.filter(letter => not letter.is_decoration())
   for piece in heard.chunks_by(letter => letter.embed is none) {
     if piece[0].embed is none { phrases.push(Phrase { voice, text: text_of(piece).trim() }) }

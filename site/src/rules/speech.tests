@@ -31,6 +31,11 @@ test "a link is announced once, however it's styled" {
     == ["See, link, the rye. graphic, A loaf"]
 }
 
+test "one with a line break is announced once too, and two that touch are announced twice" {
+  expect heard(reading.from_html("<a href=/a>dark<br>rye</a><a href=/a>loaf</a>"))
+    == ["link, dark", "rye, link, loaf"]
+}
+
 test "near the cursor, just its sentence is heard" {
   line = "It rose. Look <a href=/a>here</a>! It fell."
   expect heard_near(line, 8) == "It rose."
