@@ -1,0 +1,47 @@
+// "Type over it" rewords a link, and never loses it.
+import test_tabs { BrowserTab, css }
+import ./helpers { exported, open_html, write }
+
+with test_tabs
+
+fn begun() -> BrowserTab {
+  tab = open_html(`<p>Click <a href="/rye" rel="sponsored">here</a>.</p>`)
+  tab.click("Type over it")
+  tab
+}
+
+fn has_link(tab: BrowserTab, words: Str, rest: Str = "") -> Bool {
+  exported(tab, "As it came")
+    == `<p>Click <a href="/rye" rel="sponsored">` + "{words}</a>{rest}.</p>"
+}
+
+test "a Backspace doesn't lose the link, or cut it short" {
+  set_time_limit(3m)
+  for (first, backspaces, rest) in [
+    ("x", 1, "rye guide"), ("", 1, "rye guide"), ("rye gide", 3, "uide"),
+  ] {
+    tab = begun()
+    write(tab, first)
+    for _ in 0..backspaces { tab.press("backspace") }
+    write(tab, rest)
+    expect has_link(tab, "rye guide")
+    tab.close()
+  }
+}
+
+test "nor does pasting formatted words" {
+  set_time_limit(3m)
+  tab = begun()
+  tab.paste(css("#post"), "rye guide", html: `<span style="color:red">rye guide</span>`)
+  expect has_link(tab, "rye guide")
+}
+
+test "moving the cursor ends it, even if that comes back" {
+  set_time_limit(3m)
+  tab = begun()
+  write(tab, "rye guide")
+  tab.press("left")
+  tab.press("right")
+  write(tab, " now")
+  expect has_link(tab, "rye guide", rest: " now")
+}
