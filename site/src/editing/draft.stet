@@ -240,6 +240,16 @@ fn padded(added: [Block], host: Block, offset: Int) -> List<Block> {
   lines
 }
 
+// This is Backspace or Delete. With nothing selected, `target` has the letters that the key means.
+pub fn Draft.delete(edit self, target: Selection, is_backward: Bool) {
+  if @selection.is_caret() {
+    if is_backward and @selection.focus.offset == 0 { return @backspace_at_start() }
+    @select(target)
+  }
+
+  @delete_selection()
+}
+
 pub fn Draft.delete_selection(edit self) {
   (start, end) = (@selection.start(), @selection.end())
   if start == end { return }

@@ -3,10 +3,11 @@ import icons { Icon }
 import ../editing/describing
 import ../editing/mending
 import ../editing/selection { across, over }
+import ../editing/typing_over
 import ../formats/picture_tags
 import ../rules/characters { is_all_space }
 import ../rules/findings { LinkFlag, Offer, Picture }
-import ../rules/links { CheckedLink }
+import ../rules/links { CheckedLink, Link }
 import ../rules/words
 import ./picture_dialog
 import ./surface { row_of }
@@ -112,13 +113,18 @@ view LinkNote(flag: LinkFlag) {
       if flag.picture is some(picture) {
         <Describe picture={picture}/>
       } else if flag.proposals.is_empty() and not link.is_embedded {
-        <Choice class="small accept" on.choose={workspace.go_to(over(link))}>
+        <Choice class="small accept" on.choose={type_over(link)}>
           <Icon name={icons.pencil}/>
           "Type over it"
         </Choice>
       }
     </div>
   </div>
+}
+
+fn type_over(link: Link) {
+  workspace.follow(over(link))
+  workspace.change(it => typing_over.begin(edit it, link))
 }
 
 fn complaint_about(checked: CheckedLink) -> Text {

@@ -2,7 +2,6 @@
 import browser
 import ../editing/catching_up
 import ../editing/describing
-import ../editing/draft { Draft }
 import ../editing/formatting
 import ../editing/selection as places
 import ../formats/reading
@@ -94,7 +93,7 @@ fn intercept(event: InputEvent) {
     "historyRedo" => workspace.redo()
     kind if kind.starts_with("insert") => type_at(target, text)
     kind if kind.starts_with("delete") => {
-      workspace.change(it => delete(edit it, target, kind.ends_with("Backward")), is_typing: true)
+      workspace.change(it => it.delete(target, kind.ends_with("Backward")), is_typing: true)
     }
     else => {}
   }
@@ -108,15 +107,6 @@ fn type_at(target: places.Selection, text: Str) {
   workspace.follow(target)
   if text.has('\n') { return paste_text(text) }
   workspace.change(it => it.type_text(text), is_typing: text != " ")
-}
-
-fn delete(edit draft: Draft, target: places.Selection, is_backward: Bool) {
-  if draft.selection.is_caret() {
-    if is_backward and draft.selection.focus.offset == 0 { return draft.backspace_at_start() }
-    draft.select(target)
-  }
-
-  draft.delete_selection()
 }
 
 fn paste(board: DataTransfer) {
