@@ -172,6 +172,10 @@ This is for each `<img>` that shows as a label of its own. **Other pictures are 
 - A telling word is one that isn't vague, whatever its case or the punctuation round it. A linked
   picture has those of its description, a bare address has none, and a plural is another word. If the
   sentence has none to add, the note says so, and offers to type over the link.
+- **After "Type over it",** all that you type, compose or paste within the line belongs to the link, with its
+  destination and attributes, even if you've deleted its every letter. That ends when you move the cursor, start a
+  new line or delete outside the link. If it has nothing but spaces then, it goes. Of several lines that are pasted,
+  the first is in the link. A pasted link takes its destination too, unless it's sealed.
 - Blank lines are spacing. They aren't exported, and don't end a list.
 - Pictures, tables, code and embedded media show as labels, and are exported just as they came, but
   for a picture that's described, so the export isn't a sanitizer. A link or comment that's left open inside one is closed at its end.

@@ -13,7 +13,7 @@ pub fn catch_up(edit draft: Draft, shown_lines: [Text]) {
   same_before =
     min(had.common_prefix(shown).size, position_of(draft.blocks, draft.selection.start()))
   same_after = had[same_before..].common_suffix(shown[same_before..]).size
-  draft.select(Selection {
+  draft.aim(Selection {
     anchor: point_at(draft.blocks, same_before),
     focus: point_at(draft.blocks, had.size - same_after),
   })

@@ -6,6 +6,7 @@ import ../rules/post {
 import ../rules/structure { kind_after }
 import ./countdowns { Countdown }
 import ./selection { Point, Selection, caret }
+import ./typing_over { TypedOver }
 
 // What the next letter that's typed will be given.
 pub data Pen {
@@ -34,6 +35,8 @@ pub data Draft {
   selection: Selection = Selection {},
   // This overrides the letters round the cursor, until the cursor is moved.
   held_pen: Pen? = none,
+  // So does this link, which gets all that's entered.
+  typed_over: TypedOver? = none,
 }
 
 pub fn Draft.of(post: Post) -> Draft {
@@ -46,7 +49,20 @@ pub fn Draft.post(self) -> Post { Post { title: @title, blocks: @blocks, source:
 // The browser's positions can be past the end while it shows letters that aren't in the post yet.
 pub fn Draft.select(edit self, wanted: Selection) {
   within = Selection { anchor: @nearest(wanted.anchor), focus: @nearest(wanted.focus) }
-  if within != @selection { (@selection, @held_pen) = (within, none) }
+  if within == @selection { return }
+  @selection = within
+  @drop_pen()
+}
+
+// What's typed next goes by the letters round the cursor again.
+pub fn Draft.drop_pen(edit self) { (@held_pen, @typed_over) = (none, none) }
+
+// Selects the letters that a key or an input method means. Inside a link that's being typed over,
+// that isn't moving the cursor.
+pub fn Draft.aim(edit self, target: Selection) {
+  paused = if typing_over.holds(self, target) { typing_over.pause(self) } else { none }
+  @select(target)
+  typing_over.resume(edit self, paused)
 }
 
 fn Draft.nearest(self, point: Point) -> Point {
@@ -117,6 +133,12 @@ fn Draft.word_before_cursor(self) -> Letter? {
 // an empty one there is just a line break.
 pub fn Draft.insert(edit self, added: [Block]) {
   if added.is_empty() { return }
+  paused = if added.size == 1 { typing_over.pause(self) } else { none }
+  @put_in(typing_over.with_first_linked(self, added))
+  typing_over.resume(edit self, paused)
+}
+
+fn Draft.put_in(edit self, added: [Block]) {
   ends_with_break = added.size > 1 and added[added.size - 1].letters.is_empty()
   if not ends_with_break { @selection = @selection.trimmed(@blocks) }
   jumps = @jumps_below(@selection.end().block)
@@ -203,10 +225,11 @@ pub fn Draft.insert_with_breaks(edit self, added: [Block], before: Bool, after: 
   if not after { return @insert(added) }
 
   // The break comes first, so that the words after it keep their line's kind.
+  lines = typing_over.with_first_linked(self, added)
   @break_line()
   above = @selection.focus.block - 1
   @select(caret(above, @blocks[above].letters.size))
-  @insert(added)
+  @insert(lines)
   @select(caret(@selection.focus.block + 1, 0))
 }
 
@@ -244,7 +267,7 @@ fn padded(added: [Block], host: Block, offset: Int) -> List<Block> {
 pub fn Draft.delete(edit self, target: Selection, is_backward: Bool) {
   if @selection.is_caret() {
     if is_backward and @selection.focus.offset == 0 { return @backspace_at_start() }
-    @select(target)
+    @aim(target)
   }
 
   @delete_selection()
@@ -253,6 +276,7 @@ pub fn Draft.delete(edit self, target: Selection, is_backward: Bool) {
 pub fn Draft.delete_selection(edit self) {
   (start, end) = (@selection.start(), @selection.end())
   if start == end { return }
+  paused = typing_over.pause(self)
   (first, last) = (@blocks[start.block], @blocks[end.block])
 
   // If nothing is left of the first block, then a heading that comes up to replace it stays one.
@@ -281,12 +305,14 @@ pub fn Draft.delete_selection(edit self) {
   @blocks.replace_range(start.block, end.block + 1, [joined])
   @select(caret(start.block, start.offset))
   if end.block > start.block { @renumber_from(start.block + 1, jumps) }
+  typing_over.resume(edit self, paused)
 }
 
 // This is Enter, or with `is_line_break`, Shift and Enter.
 pub fn Draft.split(edit self, is_line_break: Bool = false) {
   jumps = @jumps_below(@selection.end().block)
   @delete_selection()
+  @typed_over = none
   index = @selection.focus.block
   if @blocks[index].letters.is_empty() and @step_out(index, jumps) { return }
   if not is_line_break and @end_of_figure() is some(caption) {

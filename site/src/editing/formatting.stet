@@ -78,6 +78,8 @@ pub fn words_to_link(draft: Draft) -> Selection? {
 
 // A sealed link has its own destination, and HTML can't put one link inside another.
 pub fn set_link(edit draft: Draft, destination: Text?) {
+  draft.drop_pen()
+
   // A link keeps its attributes when it's given another address, or more words.
   linked = draft.selected().flat_map(it => it.letters).filter(it => it.link is not none)
   number = linked.first()?.link_number else unused_link_number(draft.blocks)

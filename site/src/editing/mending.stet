@@ -28,7 +28,7 @@ pub fn repair_all(edit draft: Draft, first: Int) {
 
 fn go_to_end_of(edit draft: Draft, block: Int) {
   draft.select(caret(block, draft.blocks[block].letters.size))
-  draft.held_pen = none
+  draft.drop_pen()
 }
 
 pub fn leave_alone(edit draft: Draft, offer: Offer) {

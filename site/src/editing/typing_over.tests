@@ -2,7 +2,8 @@ import ../formats/reading
 import ../formats/writing
 import ../rules/post { Post, Span }
 import ./catching_up { catch_up }
-import ./selection { across, caret }
+import ./formatting
+import ./selection { across }
 
 fn begun(source: Str) -> Draft {
   var draft = Draft.of(Post { blocks: reading.from_html(source) })
@@ -23,6 +24,72 @@ fn compose(edit draft: Draft, text: Str) {
   var shown = copy draft
   shown.type_text(text)
   catch_up(edit draft, shown.blocks.map(it => it.text()))
+}
+
+const click = "<p>Click <a href=/rye>here</a>.</p>"
+
+// The HTML after "here" is typed over with "rye", and then a change.
+fn after_rye(change: fn(edit Draft)) -> Text {
+  var draft = begun(click)
+  draft.type_text("rye")
+  change(edit draft)
+  writing.to_html(draft.blocks)
+    .replace(`<a href="/rye">`, "[")
+    .replace("</a>", "]")
+    .replace("\n", "")
+}
+
+test "an accent from a dead key is in the link, and so is what follows" {
+  expect after_rye(it => {
+    it.type_text(" caf")
+    compose(edit it, "é")
+    it.type_text(" guide")
+  }) == "<p>Click [rye café guide].</p>"
+}
+
+test "so is a word that the browser corrects" {
+  expect after_rye(it => {
+    it.aim(across(0, Span { from: 6, to: 9 }))
+    it.type_text("Rye")
+    backspace(edit it)
+    it.type_text("e")
+  }) == "<p>Click [Rye].</p>"
+}
+
+test "a new line ends it, but a paste's first line is in the link" {
+  expect after_rye(it => {
+    it.split(is_line_break: true)
+    it.type_text("x")
+  }) == "<p>Click [rye]<br>x.</p>"
+
+  expect after_rye(it => {
+    it.insert(reading.from_text("s\ny"))
+    it.type_text("x")
+  }) == "<p>Click [ryes]</p><p>yx.</p>"
+
+  expect after_rye(it => {
+    it.insert_with_breaks(reading.from_text("s"), false, true)
+    it.type_text("x")
+  }) == "<p>Click [ryes]</p><p>x.</p>"
+}
+
+test "so does deleting on either side of the link" {
+  expect after_rye(it => {
+    it.delete(across(0, Span { from: 9, to: 10 }), false)
+    it.type_text("x")
+  }) == "<p>Click [rye]x</p>"
+
+  expect after_rye(it => {
+    for _ in 0..4 { backspace(edit it) }
+    it.type_text("x")
+  }) == "<p>Clickx.</p>"
+}
+
+test "an address that's given meanwhile isn't typed away" {
+  var draft = begun(click)
+  formatting.set_link(edit draft, "/spelt")
+  draft.type_text("spelt")
+  expect links.all_in(draft.blocks).map(it => it.destination) == ["/spelt"]
 }
 
 table Entry   | text: Str {

@@ -20,6 +20,9 @@ pub fn attach(element: HTMLElement) {
   })
 
   element.on_mousedown(event => select_picture(event))
+
+  // The browser may not say that the cursor has moved until the next key has moved it back.
+  element.on_keydown(_ => follow_cursor())
   element.on_beforeinput(event => intercept(event))
   element.on_input(_ => if not @is_composing { catch_up() })
   element.on_compositionstart(_ => {
@@ -69,7 +72,7 @@ fn catch_up() {
   surface.distrust()
   workspace.change(is_typing: true, it => {
     catching_up.catch_up(edit it, lines)
-    it.select(selection else it.selection)
+    it.aim(selection else it.selection)
   })
 }
 
@@ -104,7 +107,7 @@ fn target_of(event: InputEvent) -> places.Selection? {
 }
 
 fn type_at(target: places.Selection, text: Str) {
-  workspace.follow(target)
+  workspace.aim(target)
   if text.has('\n') { return paste_text(text) }
   workspace.change(it => it.type_text(text), is_typing: text != " ")
 }

@@ -72,6 +72,13 @@ pub fn follow(selection: Selection) {
   @mid_word_in = none
 }
 
+// The same for the letters that a key is about to replace, as a spelling's correction does.
+pub fn aim(target: Selection) {
+  if target == @draft.selection { return }
+  @draft.aim(target)
+  @mid_word_in = none
+}
+
 pub fn go_to(selection: Selection) {
   follow(selection)
   surface.place_cursor(@draft.selection)
