@@ -1,0 +1,72 @@
+// A reader still sees a <q>'s marks and a <ruby>'s reading, whatever is mended.
+import html
+import ../editing/draft { Draft }
+import ../editing/mending
+import ../formats/saved { SavedPost }
+import ../formats/writing
+import ../rules/findings
+import ../rules/links
+import ../rules/speech { Frame }
+import ./helpers { opened, shore, text_of }
+
+// What a browser shows of some well-formed HTML in English, with "[word^reading]" for a ruby. It
+// leaves out the spaces and the typed markers.
+fn seen(source: Str) -> Text {
+  var shown = "", depth = 0, is_hidden = false
+  for token in html.tokens(source) {
+    match token {
+      :start(tag) if tag.name == "q" => {
+        shown.add(if depth == 0 { "“" } else { "‘" })
+        depth += 1
+      }
+      :end("q") => {
+        depth -= 1
+        shown.add(if depth == 0 { "”" } else { "’" })
+      }
+      :start(tag) if tag.name == "ruby" => shown.add("[")
+      :start(tag) if tag.name == "rt" => shown.add("^")
+      :end("rt") => shown.add("][")
+      :end("ruby") => shown.truncate(shown.size - 1)
+      :start(tag) if tag.name == "rp" => is_hidden = true
+      :end("rp") => is_hidden = false
+      :text(text) if not is_hidden =>
+        shown.add(text.words().list().filter(it => it is not "-" | ">").join(""))
+      else => {}
+    }
+  }
+
+  shown
+}
+
+fn exports(draft: Draft) -> List<Text> {
+  reloaded = Draft.of(SavedPost.of(draft.post()).opened())
+  [text_of(reloaded), writing.to_html(reloaded.blocks)]
+}
+
+fn move_first_link(edit draft: Draft) {
+  flags = findings.flags_in(draft.blocks, links.check(draft.blocks))
+  if flags.first_where(it => not it.proposals.is_empty()) is some(flag) {
+    mending.accept(edit draft, :flag(flag))
+  }
+}
+
+test "a repaired heading keeps its quotation marks and its reading" {
+  var draft = opened(
+    "{shore}<p><b>Why I said <q>never</q></b></p>{shore}<p><b><ruby>東京<rt>とうきょう</rt></ruby>の旅</b></p>{shore}"
+  )
+  mending.repair_all(edit draft, 0)
+  for text in exports(draft) {
+    expect text.contains("<h2>Why I said “never”</h2>")
+    expect text.contains("<h2><ruby>東京<rt>とうきょう</rt></ruby>の旅</h2>")
+  }
+
+  expect speech.script(speech.announce(draft.blocks[3], Frame {})) == "東京の旅"
+}
+
+test "so does a line whose link is moved" {
+  var draft = opened(`<p>She said <q>go</q> and the timetable is <a href="/f">here</a>.</p>`)
+  move_first_link(edit draft)
+  for text in exports(draft) {
+    expect seen(text) == "Shesaid“go”andthetimetableishere." and not text.contains(">here<")
+  }
+}
