@@ -70,3 +70,48 @@ test "so does a line whose link is moved" {
     expect seen(text) == "Shesaid“go”andthetimetableishere." and not text.contains(">here<")
   }
 }
+
+table Phrase   | source: Str {
+  word         | "rye"
+  space        | " "
+  vague        | " <a href=/rye>here</a> "
+  quoted       | "<q>dark <i>rye</i></q>"
+  nested       | "<q>a <q>loaf</q></q>"
+  quoted_link  | "<q><a href=/q>here</a></q>"
+  broken_quote | "<q>mix<br>bake</q>"
+  long_quote   | "<q>mix<br><br>bake</q>"
+  ruby         | "<ruby>東京<rt>とうきょう</rt></ruby>"
+  two_rubies   | "<ruby>人<rp>(</rp><rt>ひと</rt><rp>)</rp>人<rt>ひと</rt></ruby>"
+  spaced_ruby  | "<ruby>the <i>ferry</i><rt>a&lt;b</rt></ruby>"
+  linked_ruby  | "<a href=/r><ruby>here<rt>now</rt></ruby></a>"
+  link_in_ruby | "<ruby>go <a href=/s>there</a><rt>now</rt></ruby>"
+}
+
+table Dress | opening: Str | closing: Str {
+  prose     | "<p>"        | ".</p>"
+  bold      | "<p><b>"     | "</b></p>"
+  dash      | "<p>- "      | "</p>"
+  quotation | "<p>&gt; "   | "</p>"
+  item      | "<ul><li>"   | "</li></ul>"
+  loose     | ""           | ".\n\n"
+}
+
+data DrawnLine { dress: Dress, phrases: List<Phrase> } where phrases.size <= 4
+
+test "whatever is repaired or moved, a reader of either export sees the same wording" (
+  lines: List<DrawnLine>,
+  moves: u8,
+) {
+  set_time_limit(3m)
+  written = lines.first_items(6).map(line => {
+    line.dress.opening + line.phrases.map(it => "{it.source}").join("") + line.dress.closing
+  })
+
+  source = "{shore}<!-- a -->{written.join("")}{shore}"
+  var draft = opened(source)
+  expect text_of(draft) == source
+  mending.repair_all(edit draft, 0)
+  for _ in 0..moves % 3 { move_first_link(edit draft) }
+  for text in exports(draft) { expect seen(text) == seen(source) }
+  expect text_of(draft).contains("<!-- a -->")
+}
