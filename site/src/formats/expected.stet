@@ -83,6 +83,7 @@ proof fn signs_of_chars(run: Run, chars: [Char]) {
     lang: run.lang,
     link_attributes: run.link_attributes,
     link_number: run.link_number,
+    is_from_q: run.is_from_q,
   })) == signs_of(bytes_of(chars).html_escaped(), as_written(run.link))
 
   if chars.last() is some(last) {

@@ -26,6 +26,9 @@ pub fn Hiding.hides(edit self, token: Token, sheet: StyleSheet) -> Bool {
   }
 }
 
+// How many elements are open.
+pub fn Hiding.depth(self) -> Int { @open.size }
+
 // For a caller that has moved past the rest of an element by itself.
 pub fn Hiding.leave(edit self, name: Str) { _ = @close(name) }
 

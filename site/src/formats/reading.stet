@@ -134,6 +134,7 @@ spec fn given_by(steps: [Step]) -> [Kept] {
   before = steps[..steps.size - 1]
   given_by(before) + match last {
     :text(text) => given_in(text.chars.remaining(), link_after(before))
+    :quote_mark(char) => unless_space(Kept { char, link: link_after(before) })
     :embed(embed) => [kept_as(embed_char, link_after(before), embed)]
     else => []
   }
@@ -283,6 +284,7 @@ fn read_all(steps: [Step], body_pixels: F64, parts_loose_text: Bool) -> Reader {
       :end(name) => reader.close_element(name)
       :text(text) => reader.add_text(text)
       :embed(embed) => reader.add_embed(embed)
+      :quote_mark(char) => reader.add_quote_mark(char)
       :css(css) => reader.sheet.add(css)
     }
   }
@@ -444,9 +446,7 @@ fn Reader.add_text(edit self, text: Str) {
   claim @has_added(old self, given_in(text.chars.remaining(), @link))
 
   here = if is_all_space(text) { @here() } else { @for_letter() }
-
-  // A link is underlined by nature, so that isn't the author's.
-  style = Style { ..here.style, is_underlined: here.style.is_underlined and @link is none }
+  style = @style_in(here)
   is_loose = @parts_loose_text and @open_blocks.is_empty()
   keeps_spaces = is_loose or here.keeps_spaces
   chars = text.char_list()
@@ -467,6 +467,18 @@ fn Reader.add_text(edit self, text: Str) {
     tenths = (here.pixels * 10.0).to_int_clamped(0, 10_000)
     @letters_by_tenth_pixel.get_or_insert(tenths, 0) += text.trim().size
   }
+}
+
+fn Reader.add_quote_mark(edit self, char: Char) {
+  claim @has_added(old self, unless_space(Kept { char, link: @link }))
+
+  here = @for_letter()
+  @add_letter(Letter { ..@letter(char, here), style: @style_in(here), is_from_q: true }, here)
+}
+
+// A link is underlined by nature, so that isn't the author's.
+fn Reader.style_in(self, here: Context) -> Style {
+  Style { ..here.style, is_underlined: here.style.is_underlined and @link is none }
 }
 
 fn Reader.letter(self, char: Char, here: Context) -> Letter {

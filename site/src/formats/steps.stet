@@ -6,19 +6,49 @@ import ./closing
 import ./context { is_formatting_tag, is_heading_tag, is_unseen }
 import ./embeds
 import ./hiding { Hiding }
+import ./quote_marks
 import ../rules/characters { is_all_space }
 import ../rules/post { Embed, Span }
 
-pub type Step = start(Tag) | end(name: Text) | text(Text) | embed(Embed) | css(Text)
+pub type Step =
+  | start(Tag)
+  | end(name: Text)
+  | text(Text)
+  | embed(Embed)
+  | css(Text)
+  | quote_mark(Char)
+
+pub fn Step.is_shown(self) -> Bool {
+  match self {
+    :text(text) => not is_all_space(text)
+    :embed(embed) => embed.kind != :more
+    :quote_mark(_) => true
+    else => false
+  }
+}
 
 // The spans are the bytes that each step came from. A comment is no step.
 pub data Cutting { steps: List<Step>, spans: List<Span>, comments: List<Span> }
 
+pub fn Cutting.add(edit self, step: Step, span: Span) {
+  @steps.push(step)
+  @spans.push(span)
+}
+
+pub fn Cutting.insert(edit self, at: Int, step: Step, span: Span) {
+  @steps.insert(at, step)
+  @spans.insert(at, span)
+}
+
 pub fn steps_in(source: Str) -> List<Step> { cut_up(closing.with_comments_closed(source)).steps }
+
+pub fn cut_up(source: Str, is_strict: Bool = false) -> Cutting {
+  quote_marks.with_marks(cut_at_tags(source, is_strict))
+}
 
 // If it's strict, then as in a browser, a link goes on past the sealed or hidden thing that it was
 // left open in, and hidden formatting goes on past its paragraph.
-pub fn cut_up(source: Str, is_strict: Bool = false) -> Cutting {
+fn cut_at_tags(source: Str, is_strict: Bool) -> Cutting {
   var steps = List<Step>(), sheet = StyleSheet(), tokens = html.tokenizer(source)
   var hidden = Hiding(), spans = List<Span>(), comments = List<Span>()
   var hidden_formatting = List<Text>()
@@ -127,9 +157,7 @@ pub fn starts_with_heading(inside: [Step]) -> Bool {
       :end("li" | "ul" | "ol") => return false
       :start(tag) if is_heading_tag(tag.name) => is_in_heading = true
       :end(name) if is_heading_tag(name) => is_in_heading = false
-      :text(text) if not is_all_space(text) => return is_in_heading
-      :embed(embed) if embed.kind != :more => return is_in_heading
-      else => {}
+      else => if step.is_shown() { return is_in_heading }
     }
   }
 

@@ -34,7 +34,7 @@ pub fn export(post: Post) -> Export? {
 data Attempt { export: Export, fault: Fault? }
 
 fn attempt(plan: Plan, original: Original) -> Attempt {
-  mended = open_tags.with_links_mended(plan, original)
+  mended = open_tags.with_quotes_mended(open_tags.with_links_mended(plan, original), original)
   text = spliced(original.source, assembling.edits_for(mended, original))
   fault = if with_stand_ins(mended) is some(checked) {
     stand_in = spliced(original.source, assembling.edits_for(checked, original))

@@ -61,6 +61,7 @@ pub fn tree_of(source: Str, cutting: Cutting) -> Tree {
         if embed.kind.has_own_line() { builder.end_paragraph(span.from) }
         builder.add_scrap(span, 1)
       }
+      :quote_mark(_) => builder.add_scrap(span, 1)
       :css(_) => {}
     }
   }

@@ -60,6 +60,8 @@ pub table Part   | source: Str {
   link_end       | "</a>"
   bold           | "<b>"
   bold_end       | "</b>"
+  quote          | "<q>"
+  quote_end      | "</q>"
   line_break     | "<br>"
   blank_line     | "\r\n\r\n"
   comment        | "<!-- note -->"

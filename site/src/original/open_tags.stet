@@ -90,6 +90,18 @@ fn is_all_in(link: Element, slot: Slot, plan: Plan) -> Bool {
   )
 }
 
+// A <q> has one mark from each of its tags. So if the piece with either is written anew, or has
+// gone, the other's is written anew too.
+pub fn with_quotes_mended(take plan: Plan, original: Original) -> Plan {
+  kept = Set.of(plan.slots.filter(it => not it.is_anew).filter_map(it => it.group.home))
+  spoiled = Set.of(original.quoted_together.filter(it => not it.all(at => kept.has(at))).flatten())
+  for edit slot in plan.slots {
+    if slot.group.home is some(home) and spoiled.has(home) { slot.is_anew = true }
+  }
+
+  plan
+}
+
 // Two tags, or a WordPress pair. The opener is only needed if it's round a later piece.
 data Halves { opener: Span, closer: Span, needs_opener: Bool = true }
 
@@ -100,7 +112,7 @@ pub fn halves_kept(is_dropped: fn(Int) -> Bool, original: Original) -> List<Edit
     Set.of(List.filled_by(original.pieces.size, at => original.wrappers_of(at)).flatten())
   var all = original.pairs.map(it => Halves { opener: it.opener, closer: it.closer })
   for at, element in original.tree.elements {
-    if element.is_closed() and not element.is_block() and element.tag.name != "a" {
+    if element.is_closed() and not element.is_block() and element.tag.name is not "a" | "q" {
       all.push(Halves {
         opener: element.start,
         closer: element.end,

@@ -21,6 +21,7 @@ pub data Original {
   source: Text,
   tree: Tree,
   comments: List<Span>,
+  quoted_together: List<List<Int>>,
   pairs: List<Pair>,
   is_wordpress: Bool,
   lines: List<Line>,
@@ -59,6 +60,7 @@ pub fn Original.of(source: Str) -> Original {
     source,
     tree,
     comments: cutting.comments,
+    quoted_together: quoted_together(cutting, pieces),
     pairs: wordpress.pairs_in(source, cutting.comments),
     is_wordpress: cutting.comments.any(it => wordpress.is_block_comment(source[it.from..it.to])),
     lines,
@@ -76,6 +78,21 @@ fn pictures_in(cutting: Cutting) -> List<Span> {
   }
 
   spans
+}
+
+// Gathers the pieces whose marks come from the same <q>, or from one inside another.
+fn quoted_together(cutting: Cutting, pieces: [Piece]) -> List<List<Int>> {
+  var groups = List<List<Int>>(), depth = 0
+  for at, step in cutting.steps {
+    if step is not :quote_mark(_) { continue }
+    piece = pieces.partition_point(it => it.span.from < cutting.spans[at].to) - 1
+    if depth == 0 and groups.last()?.last() != piece { groups.push([]) }
+    groups[groups.size - 1].push(piece)
+    is_opening = cutting.steps[at - 1] is :start(_) and cutting.spans[at - 1] == cutting.spans[at]
+    depth += if is_opening { 1 } else { -1 }
+  }
+
+  groups
 }
 
 // Before HTML is read, it may gain a prefix and its comments' endings, and lose its carriage

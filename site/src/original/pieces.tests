@@ -50,7 +50,14 @@ test "every word of any HTML is in a piece, and they don't overlap" (parts: List
     expect done <= piece.span.from < piece.span.to <= source.size
     done = piece.span.to
     for line in original.lines[piece.lines.from..piece.lines.to] {
-      for word in line.block.text().replace("\u{fffc}", " ").words() {
+      written = Text.from_chars(
+        line.block.letters.map(it => if it.is_from_q or it.embed is not none {
+          ' '
+        } else {
+          it.char
+        })
+      )
+      for word in written.words() {
         expect not word.starts_with("w")
           or word.split('w').all(it => original.text(piece.span).contains(it))
       }

@@ -71,6 +71,21 @@ test "so does a line whose link is moved" {
   }
 }
 
+fn texts(source: Str) -> List<Text> { opened(source).blocks.map(it => it.text()) }
+
+test "a <q> has the marks of the language round it, and one that's left open is closed" {
+  expect texts("<p lang=de-AT><q lang=fr>a <q>b</q></q><p lang=JA><q>c") == ["„a «b»“", "「c」"]
+  expect texts("<ul><li><q>a<li><b><q>b</b>c</q></ul><p><q>d<hr>")
+    == ["“a”", "“b”c", "“d”", "\u{fffc}"]
+}
+
+test "its marks take no offer from a line, and give none to a phrase in mid-sentence" {
+  expect findings.offers_in(opened("<p><b><q>Why not?</q></b></p>{shore}").blocks).size == 1
+  expect findings.offers_in(
+    opened("<p lang=ja>彼は<q>はい</q><br><b>と小声で</b><br>言った。").blocks
+  ) == []
+}
+
 table Phrase   | source: Str {
   word         | "rye"
   space        | " "

@@ -99,8 +99,9 @@ fn has_shape_of_heading(block: Block) -> Bool {
     and block.letters.any(it => it.is_in_word() and it.link is none)
     and typed_marker(block.letters)?.kind is not some(:bullet | :quote)
     and sentences.closing_mark(block) is not some(',' | ';' | '…' | '-' | '–' | '—' | '―')
-    and not (block.first_char() is some(first)
-      and opens_quote(first)
+    and not (block.letters.first_where(it => not it.is_space()) is some(first)
+      and opens_quote(first.char)
+      and not first.is_from_q
       and sentences.is_finished(block))
 }
 

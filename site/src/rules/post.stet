@@ -74,6 +74,8 @@ pub data Letter {
   lang: Text? = none,
   link_attributes: List<Attribute> = [],
   link_number: Int = 0,
+  // It's a quotation mark that a browser drew for a <q>.
+  is_from_q: Bool = false,
 }
 
 // A heading has a rank and not a level. The rank says how prominent it is, with 1 the most, and
@@ -121,6 +123,7 @@ pub data Run {
   lang: Text? = none,
   link_attributes: List<Attribute> = [],
   link_number: Int = 0,
+  is_from_q: Bool = false,
 }
 
 pub fn Span.has(self, at: Int) -> Bool { @from <= at < @to }
@@ -257,6 +260,7 @@ pub fn Run.letter(self, char: Char) -> Letter {
     lang: @lang,
     link_attributes: @link_attributes,
     link_number: @link_number,
+    is_from_q: @is_from_q,
   }
 }
 
@@ -269,6 +273,7 @@ pub spec fn Run.spelled_out(self) -> [Letter] {
     lang: @lang,
     link_attributes: @link_attributes,
     link_number: @link_number,
+    is_from_q: @is_from_q,
   })
 }
 
@@ -292,7 +297,7 @@ pub fn runs_of(letters: [Letter]) -> List<Run> {
     if edit runs.last() is some(run) and run.can_take(letter) {
       run.text.push_char(letter.char)
     } else {
-      Letter { char, style, link, embed, lang, link_attributes, link_number } = letter
+      Letter { char, style, link, embed, lang, link_attributes, link_number, is_from_q } = letter
       runs.push(Run {
         text: Text.from_chars([char]),
         style,
@@ -301,6 +306,7 @@ pub fn runs_of(letters: [Letter]) -> List<Run> {
         lang,
         link_attributes,
         link_number,
+        is_from_q,
       })
     }
   }
@@ -316,4 +322,5 @@ fn Run.can_take(self, letter: Letter) -> Bool {
     and @lang == letter.lang
     and @link_attributes == letter.link_attributes
     and @link_number == letter.link_number
+    and @is_from_q == letter.is_from_q
 }

@@ -224,14 +224,15 @@ fn stands_apart(block: Block, next: Block) -> Bool {
 }
 
 fn carries_on(above: Block, below: Block) -> Bool {
-  first = below.letters.first_where(it => not is_leading(it.char)) else return false
+  first = below.letters.first_where(it => not is_leading(it)) else return false
   is_late = unicode.is_lower(first.char)
     or plain_mark(first.char) is ',' | ';' | ':' | '&' | '.' | '?' | '!' | ')' | '…'
   is_prose(below) and (is_late and is_prose(above) or dangles(above))
 }
 
-fn is_leading(char: Char) -> Bool {
-  is_space(char) or opens_quote(char) or char is '(' | '’' | '\''
+fn is_leading(letter: Letter) -> Bool {
+  char = letter.char
+  is_space(char) or opens_quote(char) or char is '(' | '’' | '\'' or is_drawn_mark(letter)
 }
 
 fn is_prose(block: Block) -> Bool {
@@ -247,11 +248,22 @@ fn is_prose(block: Block) -> Bool {
 
 // The mark that a line ends on, looking past any closing quotation marks, brackets and pictures.
 pub fn closing_mark(block: Block) -> Char? {
-  plain_mark((try block.letters.last_where(it => not is_trailing(it.char))).char)
+  plain_mark((try block.letters.last_where(it => not is_trailing(it))).char)
 }
 
-fn is_trailing(char: Char) -> Bool {
-  is_space(char) or closes_quote(char) or char is ')' | '\'' or char == embed_char
+fn is_trailing(letter: Letter) -> Bool {
+  char = letter.char
+  is_space(char)
+    or closes_quote(char)
+    or char is ')' | '\''
+    or char == embed_char
+    or is_drawn_mark(letter)
+}
+
+// A <q> may have its language's own marks, and a sentence is followed past those too.
+fn is_drawn_mark(letter: Letter) -> Bool {
+  letter.is_from_q
+    and letter.char is '«' | '»' | '‹' | '›' | '‘' | '‚' | '”' | '「' | '」' | '『' | '』'
 }
 
 pub fn is_finished(block: Block) -> Bool {
@@ -287,7 +299,7 @@ fn starts_sentence(letters: [Letter], at: Int) -> Bool {
   if letters[at].is_space() { return false }
   if letters[at - 1].char is '。' | '！' | '？' { return true }
   if not letters[at - 1].is_space() { return false }
-  end = letters[..at].find_last_where(it => not is_trailing(it.char)) else return false
+  end = letters[..at].find_last_where(it => not is_trailing(it)) else return false
   word = last_word(letters[..=end])
   stop = word.find_last_where(it => ends_sentence(it.char) or it.char == '…') else return false
   if not is_footnote(word[stop + 1..]) { return false }
@@ -302,7 +314,7 @@ fn starts_sentence(letters: [Letter], at: Int) -> Bool {
 fn is_footnote(letters: [Letter]) -> Bool {
   is_bracketed = letters.any(it => it.char == '[')
   letters.all(it => {
-    is_trailing(it.char)
+    is_trailing(it)
       or it.char is '[' | ']' | '*'
       or it.style.position == :raised
       or is_bracketed and it.char.is_digit()
