@@ -93,6 +93,17 @@
 #post .sup { vertical-align: super; font-size: 0.75em }
 #post .sub { vertical-align: sub; font-size: 0.75em }
 
+/* A reading is drawn above its word's first letter, and is no part of the text. */
+#post [data-reading]:not([data-embed])::before {
+  content: attr(data-reading) / "";
+  position: absolute;
+  translate: 0 -0.7em;
+  font-size: 0.5em;
+  line-height: 1;
+  white-space: nowrap;
+  pointer-events: none;
+}
+
 #post [role="link"] {
   color: var(--primary-text);
   text-decoration: underline;

@@ -3,6 +3,7 @@ import ../rules/post {
   Attribute, Block, Kind, Letter, Post, Run, Span, Style, begins_in_link, goes_on_in_link,
   unused_link_number,
 }
+import ../rules/ruby { Ruby }
 import ../rules/structure { kind_after }
 import ./countdowns { Countdown }
 import ./selection { Point, Selection, caret }
@@ -15,6 +16,7 @@ pub data Pen {
   link_attributes: List<Attribute> = [],
   link_number: Int = 0,
   lang: Text? = none,
+  ruby: Ruby? = none,
 }
 
 pub fn Pen.write(self, text: Str) -> List<Letter> {
@@ -25,6 +27,7 @@ pub fn Pen.write(self, text: Str) -> List<Letter> {
     lang: @lang,
     link_attributes: @link_attributes,
     link_number: @link_number,
+    ruby: @ruby,
   }.letters()
 }
 
@@ -98,6 +101,11 @@ pub fn Draft.pen(self) -> Pen {
     link_attributes: linked.link_attributes,
     link_number: linked.link_number,
     lang: if keeps_lang { model.lang } else { none },
+    ruby: if ruby.goes_on_in_word(@blocks[start.block].letters, start.offset) {
+      next?.ruby
+    } else {
+      none
+    },
   }
 }
 

@@ -4,8 +4,9 @@ import ../rules/links
 import ../rules/outline
 import ../rules/post { Block, Kind, Letter, Style, max_indent, unused_link_number }
 import ../rules/repairs { differ_only_in_style }
+import ../rules/ruby
 import ./draft { Draft }
-import ./selection { Selection, over }
+import ./selection { Point, Selection, over }
 
 pub type Emphasis = bold | italic | underline
 
@@ -70,10 +71,20 @@ fn change_letters(edit draft: Draft, change: fn(edit Letter)) {
 
 // The selection, or else the whole of the link that the cursor touches.
 pub fn words_to_link(draft: Draft) -> Selection? {
-  if not draft.selection.is_caret() { return draft.selection }
+  if not draft.selection.is_caret() { return widened(draft.selection, draft.blocks) }
   at = draft.selection.focus
   places = links.all_in(draft.blocks).filter(it => not it.is_embedded).map(it => over(it))
   places.first_where(it => it.start() <= at <= it.end())
+}
+
+fn widened(selection: Selection, blocks: [Block]) -> Selection {
+  (start, end) = (selection.start(), selection.end())
+  top = ruby.widened(blocks[start.block].letters, selection.span_in(blocks, start.block))
+  bottom = ruby.widened(blocks[end.block].letters, selection.span_in(blocks, end.block))
+  Selection {
+    anchor: Point { ..start, offset: top.from },
+    focus: Point { ..end, offset: bottom.to },
+  }
 }
 
 // A sealed link has its own destination, and HTML can't put one link inside another.

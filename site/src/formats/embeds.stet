@@ -4,6 +4,7 @@ import html/appearance { StyleSheet }
 import ./context { is_block_tag, is_empty_element, is_heading_tag }
 import ./hiding { Hiding }
 import ./picture_tags { is_marked_decoration }
+import ./readings
 import ../rules/characters { is_all_space }
 import ../rules/post { Embed, EmbeddedLevel, EmbeddedLink, EmbedKind }
 
@@ -64,6 +65,7 @@ fn set_apart(description: Str) -> Text {
 pub fn read(kind: EmbedKind, tag: Tag, source: Str, sheet: StyleSheet) -> Embed {
   var text = "", links = List<EmbeddedLink>(), is_in_link = false, tokens = html.tokenizer(source)
   var in_link = Hiding(), last_heading: EmbeddedLevel? = none, labels = List<Text>()
+  var is_in_reading = false
   loop {
     start = tokens.position
     token = tokens.next() else break
@@ -71,10 +73,14 @@ pub fn read(kind: EmbedKind, tag: Tag, source: Str, sheet: StyleSheet) -> Embed 
       is_in_link = false
     }
 
+    if token is :start(Tag { name, .. }) | :end(name) and readings.ends_reading(name) {
+      is_in_reading = token is :start(_) and name is "rt" | "rp"
+    }
+
     is_in_text_link = is_in_link and kind != :picture
     if is_in_text_link and in_link.hides(token, sheet) { continue }
     words: Text = match token {
-      :text(piece) => piece
+      :text(piece) if not is_in_reading => piece
       :start(inner)
           if (is_in_text_link or kind == :picture) and inner.name is "style" | "script" => {
         _ = skip_element(edit tokens, inner)

@@ -84,6 +84,7 @@ proof fn signs_of_chars(run: Run, chars: [Char]) {
     link_attributes: run.link_attributes,
     link_number: run.link_number,
     is_from_q: run.is_from_q,
+    ruby: run.ruby,
   })) == signs_of(bytes_of(chars).html_escaped(), as_written(run.link))
 
   if chars.last() is some(last) {

@@ -130,6 +130,13 @@ pub fn Markup.add_comment(edit self, embed: Embed) {
   @pieces = proof_only(@pieces + [Piece.comment(embed)])
 }
 
+pub fn Markup.add_reading(edit self, reading: Str) {
+  claim @page() == (old self).page()
+
+  @text.add("<rt>{escaped(reading)}</rt>")
+  @pieces = proof_only(@pieces + [Piece.reading(reading.html_escaped())])
+}
+
 // This only lays the HTML out, for someone who reads it.
 pub fn Markup.new_line(edit self, margin: Int = 0) {
   claim @page() == (old self).page().after(:new_line(margin))

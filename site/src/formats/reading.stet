@@ -13,6 +13,7 @@ import ../rules/counting { Counting }
 import ../rules/post {
   Attribute, Block, Embed, Kind, Letter, Post, Run, Style, embed_char, max_indent, only_more,
 }
+import ../rules/ruby { Ruby }
 import ./steps { Step, count_items, starts_with_heading, steps_in }
 
 const doctype = "<!doctype"
@@ -241,6 +242,8 @@ type Reader {
   // A word processor can cut a space out of a link, as an <a> of its own. So only one with words
   // uses up a number.
   next_link_number: Int = 0,
+  // What the next letter that isn't a space has above it.
+  ruby: Ruby? = none,
   blocks: List<Block> = [],
   line: Block = Block {},
   // A space waits here for the next letter, so that none is left at the end of a line. So does a
@@ -285,6 +288,12 @@ fn read_all(steps: [Step], body_pixels: F64, parts_loose_text: Bool) -> Reader {
       :text(text) => reader.add_text(text)
       :embed(embed) => reader.add_embed(embed)
       :quote_mark(char) => reader.add_quote_mark(char)
+      :reading(reading) => reader.ruby = if reading.is_empty() {
+        none
+      } else {
+        Ruby { reading, is_first: true }
+      }
+      :reading_end => reader.ruby = none
       :css(css) => reader.sheet.add(css)
     }
   }
@@ -488,6 +497,7 @@ fn Reader.letter(self, char: Char, here: Context) -> Letter {
     lang: here.lang,
     link_attributes: @link_attributes,
     link_number: @link_number,
+    ruby: if @ruby?.is_first == true { none } else { @ruby },
   }
 
   // A space that leads where the word before it does is part of that word's link.
@@ -509,7 +519,12 @@ fn Reader.add_letter(edit self, letter: Letter, here: Context) {
 
   if letter.link is not none and not letter.is_space() { @next_link_number = @link_number + 1 }
   @line.letters.append(@waiting.take())
-  @line.letters.push(letter)
+  if not letter.is_space() and edit @ruby is some(ruby) and ruby.is_first {
+    @line.letters.push(Letter { ..letter, ruby: copy ruby })
+    ruby.is_first = false
+  } else {
+    @line.letters.push(letter)
+  }
 }
 
 fn Reader.add_embed(edit self, embed: Embed) {

@@ -4,12 +4,14 @@ import ../rules/counting { Counting, Numerals }
 import ../rules/post { Embed }
 
 // A picture or a table is carried through sealed, so its own HTML isn't looked into. A comment
-// is one that has a line to itself. Nor are the attributes looked into that a tag keeps from the
-// author's own HTML. Clean HTML has none of those, and no bare quotation mark in its words.
+// is one that has a line to itself. A reading is above the line, and no part of it. Nor are the
+// attributes looked into that a tag keeps from the author's own HTML. Clean HTML has none of those,
+// and no bare quotation mark in its words.
 pub spec type Piece =
   | byte(u8)
   | embed(Embed)
   | comment(Embed)
+  | reading(List<u8>)
   | new_line(margin: Int)
   | attributes(List<u8>)
   | quotation_mark(u8)
@@ -19,6 +21,7 @@ pub spec fn spelled(piece: Piece) -> [u8] {
     :byte(byte) | :quotation_mark(byte) => [byte]
     :attributes(written) => written
     :embed(embed) | :comment(embed) => embed.source
+    :reading(escaped) => "<rt>" + escaped + "</rt>"
     :new_line(margin) => "\n" + repeated_byte(' ', margin)
   }
 }
@@ -70,7 +73,7 @@ pub spec fn Page.after(self, piece: Piece) -> Page {
 
   match piece {
     :byte('<') => Page { ..self, tag: some([]) }
-    :comment(_) => self
+    :comment(_) | :reading(_) => self
     :attributes(_) => Page { ..self, is_lost: true }
     :quotation_mark(mark) => @showing(signs_of([mark].html_escaped(), @link))
     :new_line(_) => Page { ..self, has_gap: @line.size > 0 }
@@ -100,7 +103,7 @@ pub spec fn element_of(name: [u8]) -> Element {
   }
 
   match name {
-    "span" | "strong" | "em" | "u" | "s" | "code" | "sup" | "sub" => :look
+    "span" | "strong" | "em" | "u" | "s" | "code" | "sup" | "sub" | "ruby" => :look
     "a" => :link
     "p" | "div" | "br" => :edge
     "li" => :item

@@ -7,6 +7,7 @@ import ./context { is_formatting_tag, is_heading_tag, is_unseen }
 import ./embeds
 import ./hiding { Hiding }
 import ./quote_marks
+import ./readings
 import ../rules/characters { is_all_space }
 import ../rules/post { Embed, Span }
 
@@ -17,6 +18,9 @@ pub type Step =
   | embed(Embed)
   | css(Text)
   | quote_mark(Char)
+  // This is above the words that follow, until an end that has the bytes of the <rt>.
+  | reading(Text)
+  | reading_end
 
 pub fn Step.is_shown(self) -> Bool {
   match self {
@@ -43,7 +47,7 @@ pub fn Cutting.insert(edit self, at: Int, step: Step, span: Span) {
 pub fn steps_in(source: Str) -> List<Step> { cut_up(closing.with_comments_closed(source)).steps }
 
 pub fn cut_up(source: Str, is_strict: Bool = false) -> Cutting {
-  quote_marks.with_marks(cut_at_tags(source, is_strict))
+  quote_marks.with_marks(readings.with_readings(cut_at_tags(source, is_strict)))
 }
 
 // If it's strict, then as in a browser, a link goes on past the sealed or hidden thing that it was

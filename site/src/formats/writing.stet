@@ -5,6 +5,7 @@ import ../rules/outline
 import ../rules/post {
   Attribute, Block, Letter, Post, Run, Style, runs_of, written_after, written_before,
 }
+import ../rules/ruby { Ruby }
 import ../rules/structure { Item, Part, are_all, held_by, held_by_list, is_one_list, suits }
 import ./embeds
 import ./expected { as_written, line_for, lines_for, page_for, signs_in, signs_of_run }
@@ -106,12 +107,25 @@ pub fn to_fragment(blocks: [Block]) -> Text {
   out.text
 }
 
-pub fn to_document(post: Post) -> Text {
+// The title is plain text, so `readings` has what's above each of its letters.
+pub fn to_document(post: Post, readings: [Ruby?] = []) -> Text {
   claim result.ends_with("\n{to_html(post.blocks)}\n")
 
   title = escaped(post.title)
-  heading: Text = if post.title.is_blank() { "" } else { "<h1>{title}</h1>\n" }
+  heading: Text = if post.title.is_blank() {
+    ""
+  } else {
+    "<h1>{with_readings(post.title, readings)}</h1>\n"
+  }
+
   "<!doctype html>\n<meta charset=\"utf-8\">\n<title>{title}</title>\n{heading}{to_html(post.blocks)}\n"
+}
+
+fn with_readings(title: Str, readings: [Ruby?]) -> Text {
+  var letters = Run { text: title }.letters(), out = Markup(), link: OpenLink = none
+  for at, reading in readings { letters[at].ruby = reading }
+  write_letters(edit out, edit link, letters)
+  out.text
 }
 
 fn write_part(edit out: Markup, blocks: [Block], kept: [Kept], levels: Levels, part: Part) {
@@ -396,8 +410,41 @@ fn write_letters(edit out: Markup, edit link: OpenLink, letters: [Letter]) {
   proved require not out.page().has_gap and out.page().link == as_written(link?.link)
   claim out.page() == (old out).page().showing(signs_in(letters)).in_link(link?.link)
 
-  if not out.is_clean { return write_runs(edit out, edit link, letters) }
-  write_runs(edit out, edit link, letters.map(it => Letter { ..it, lang: none }))
+  is_clean = out.is_clean
+  var done = 0
+  while done < letters.size {
+    invariant out.page() == (old out).page().showing(signs_in(letters[..done])).in_link(link?.link)
+
+    end = ruby.stretch_end(letters, done)
+    stretch = letters[done..end].map(it => Letter {
+      ..it,
+      lang: if is_clean { none } else { it.lang },
+      is_from_q: false,
+      ruby: none,
+    })
+
+    if ruby.reading_on(letters[done]) is some(reading) {
+      write_ruby(edit out, edit link, stretch, reading)
+    } else {
+      write_runs(edit out, edit link, stretch)
+    }
+
+    done = end
+  }
+}
+
+// A link goes round a word and its reading, unless it has only a part of the word.
+fn write_ruby(edit out: Markup, edit link: OpenLink, word: [Letter], reading: Str) {
+  proved require not out.page().has_gap and out.page().link == as_written(link?.link)
+  claim out.page() == (old out).page().showing(signs_in(word)).in_link(link?.link)
+
+  is_in_link = word.all(it => it.shares_link(word[0]))
+  follow_link(edit out, edit link, if is_in_link { word.first() } else { none })
+  out.open("ruby")
+  write_runs(edit out, edit link, word)
+  if not is_in_link { follow_link(edit out, edit link, none) }
+  out.add_reading(reading)
+  out.close("ruby")
 }
 
 fn write_runs(edit out: Markup, edit link: OpenLink, letters: [Letter]) {

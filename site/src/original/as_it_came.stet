@@ -2,6 +2,7 @@
 import ../editing/describing
 import ../rules/links { wording }
 import ../rules/post { Block, Letter, Post }
+import ../rules/ruby { Ruby }
 import ./assembling
 import ./checking { Fault }
 import ./moving
@@ -29,6 +30,12 @@ pub fn export(post: Post) -> Export? {
   }
 
   latest.export
+}
+
+// What's above each letter of the title, which only the author's own HTML has.
+pub fn title_readings(post: Post) -> List<Ruby?> {
+  title = placing.title_of(post, Original.of(post.source else return [])) else return []
+  title.letters.map(it => it.ruby)
 }
 
 data Attempt { export: Export, fault: Fault? }

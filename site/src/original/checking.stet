@@ -4,6 +4,7 @@ import ../formats/reading
 import ../formats/steps
 import ../formats/writing
 import ../rules/post { Block, Letter }
+import ../rules/ruby
 import ./pieces { Original }
 import ./planning { Plan, Slot }
 
@@ -16,7 +17,7 @@ type Role = paragraph | heading(level: Int) | item(indent: Int) | quote
 type Gap = touching | space | new_line
 
 // A character that isn't a space, and all about it that has to be kept.
-data Sign { char: Char, link: Text?, sealed: List<Text>, role: Role, gap: Gap }
+data Sign { char: Char, reading: Text?, link: Text?, sealed: List<Text>, role: Role, gap: Gap }
 
 pub fn first_fault(text: Str, plan: Plan, original: Original) -> Fault? {
   wanted = plan.slots.map(slot => signs_in(blocks_wanted(slot, plan)))
@@ -92,6 +93,7 @@ fn signs_in(blocks: [Block]) -> List<Sign> {
       if letter.is_space() or letter.is_more() { continue }
       signs.push(Sign {
         char: letter.char,
+        reading: ruby.reading_on(letter),
         link: letter.link,
         sealed: sealed_in(letter),
         role,

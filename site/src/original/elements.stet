@@ -62,7 +62,8 @@ pub fn tree_of(source: Str, cutting: Cutting) -> Tree {
         builder.add_scrap(span, 1)
       }
       :quote_mark(_) => builder.add_scrap(span, 1)
-      :css(_) => {}
+      :reading_end => if edit builder.tree.scraps.last() is some(word) { word.span.to = span.to }
+      :css(_) | :reading(_) => {}
     }
   }
 

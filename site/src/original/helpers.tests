@@ -62,6 +62,8 @@ pub table Part   | source: Str {
   bold_end       | "</b>"
   quote          | "<q>"
   quote_end      | "</q>"
+  ruby           | "<ruby>w@<rt>r@</rt></ruby>"
+  open_reading   | "<ruby>w@<rt>"
   line_break     | "<br>"
   blank_line     | "\r\n\r\n"
   comment        | "<!-- note -->"

@@ -66,8 +66,8 @@ pub fn lines_of(post: Post, original: Original) -> List<Line> {
 }
 
 // The title is edited as plain text, so the letters at its ends that are the same keep their
-// language.
-fn title_of(post: Post, original: Original) -> Block? {
+// language and reading.
+pub fn title_of(post: Post, original: Original) -> Block? {
   if not original.has_title() { return none }
   opened = original.lines[0].block
   (was, now) = (opened.letters.map(it => it.char), post.title.char_list())
@@ -83,7 +83,8 @@ fn title_of(post: Post, original: Original) -> Block? {
       -1
     }
 
-    Letter { char: now[at], lang: opened.letters.get(old_at)?.lang }
+    same: read Letter? = opened.letters.get(old_at)
+    Letter { char: now[at], lang: same?.lang, ruby: same?.ruby }
   })
 
   title = Block { ..opened, letters }
@@ -182,6 +183,7 @@ fn look_alike(now: [Letter], was: [Letter], is_caption: Bool) -> Bool {
   for at, letter in now {
     other = was[at]
     if letter.char != other.char or letter.link != other.link { return false }
+    if letter.ruby != other.ruby { return false }
     if goes_on_in_link(now, at) != goes_on_in_link(was, at) { return false }
     if letter.embed != other.embed and not is_same_but_for_alt(letter.embed, other.embed) {
       return false

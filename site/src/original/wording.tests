@@ -1,13 +1,15 @@
 // A reader still sees a <q>'s marks and a <ruby>'s reading, whatever is mended.
 import html
 import ../editing/draft { Draft }
+import ../editing/formatting
 import ../editing/mending
 import ../formats/saved { SavedPost }
 import ../formats/writing
 import ../rules/findings
 import ../rules/links
 import ../rules/speech { Frame }
-import ./helpers { opened, shore, text_of }
+import ./as_it_came
+import ./helpers { opened, shore, text_of, typed }
 
 // What a browser shows of some well-formed HTML in English, with "[word^reading]" for a ruby. It
 // leaves out the spaces and the typed markers.
@@ -84,6 +86,50 @@ test "its marks take no offer from a line, and give none to a phrase in mid-sent
   expect findings.offers_in(
     opened("<p lang=ja>彼は<q>はい</q><br><b>と小声で</b><br>言った。").blocks
   ) == []
+}
+
+fn clean(source: Str) -> Text { writing.to_html(opened(source).blocks) }
+
+test "a reading is found without its end tag, and one that has no word or has a link is just words" {
+  expect clean("<p><ruby><rb>東<rp>(<rt>とう<rp>)<rb>京<rt>きょう</p>x")
+    == "<p><ruby>東<rt>とう</rt></ruby><ruby>京<rt>きょう</rt></ruby></p>\n<p>x</p>"
+  expect clean("<p><ruby><ruby>a<rt>b</rt></ruby><rt>c</rt></ruby>")
+    == "<p><ruby>a<rt>b c</rt></ruby></p>"
+  expect clean("<p><rt>a</rt><ruby><rt>b</rt>c<rt><a href=/d>d</a></ruby>")
+    == `<p>abc<a href="/d">d</a></p>`
+}
+
+const tokyo = "<ruby>東京<rt>とうきょう</rt></ruby>"
+
+test "a reading isn't heard in a table or a link, and a word that has one is no typed marker" {
+  twins =
+    opened("<table><td><a href=/a>{tokyo}</a></table><p><a href=/b>{tokyo}</a><a href=/c>東京</a>")
+  expect links.check(twins.blocks).map(it => (it.link.text, it.is_flagged()))
+    == List.filled(3, ("東京", true))
+  expect twins.blocks[0].letters[0].embed?.description == "東京"
+  expect findings.offers_in(opened("<p><ruby>1<rt>いち</rt></ruby>. Mix<p>2. Bake").blocks) == []
+}
+
+test "typing in a word stays under its reading, and cutting it in two doesn't double that" {
+  marked = "<p>{tokyo.replace("東", "東|")}</p>"
+  expect typed(marked, "x") == "<p>{tokyo.replace("東", "東x")}</p>"
+  expect typed(marked, "\n") == "<p>{tokyo.replace("京", "")}</p>\n<p>京</p>"
+  expect typed("<p>{tokyo}|</p>", "x") == "<p>{tokyo}x</p>"
+}
+
+test "the link dialog links the whole of such a word" {
+  var draft = opened("<p>{tokyo.replace("東", "東|")}x|</p>")
+  draft.select(formatting.words_to_link(draft) else panic("words are selected"))
+  formatting.set_link(edit draft, "/a")
+  expect text_of(draft) == `<p><a href="/a">` + "{tokyo}x</a></p>"
+}
+
+test "the title has its marks and its reading in both exports" {
+  var draft = opened("<h1><q>{tokyo}</q></h1>{shore}")
+  expect draft.title == "“東京”"
+  draft.title.add("!")
+  download = writing.to_document(draft.post(), as_it_came.title_readings(draft.post()))
+  for text in [text_of(draft), download] { expect text.contains("<h1>“{tokyo}”!</h1>") }
 }
 
 table Phrase   | source: Str {

@@ -16,6 +16,11 @@ pub view ExportButton() {
   if @is_open { <ExportDialog on.close={@is_open = false}/> }
 }
 
+fn clean_document() -> Text {
+  post = workspace.draft.post()
+  writing.to_document(post, as_it_came.title_readings(post))
+}
+
 view ExportDialog(on.close) {
   var wants_clean = false
 
@@ -68,10 +73,7 @@ view ExportDialog(on.close) {
       if @shown is some(export) { <Rewritten pieces={export.rewritten}/> }
       <footer>
         <button type="button" on.click={await clipboard.copy_post()}>"Copy formatted text"</button>
-        <button
-          type="button"
-          on.click={download(@shown?.text else writing.to_document(workspace.draft.post()))}
-        >
+        <button type="button" on.click={download(@shown?.text else clean_document())}>
           "Download"
         </button>
         <button class="primary" autofocus>"Done"</button>

@@ -76,6 +76,8 @@ fn span_for(run: Run) -> HTMLElement {
     span.title = destination
   }
 
+  if run.ruby is some(ruby) and ruby.is_first { span.set_attribute("data-reading", ruby.reading) }
+
   if run.embed is some(embed) {
     span.content_editable = "false"
     span.set_attribute("data-embed", embed.label())

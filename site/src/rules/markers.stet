@@ -20,9 +20,12 @@ pub spec fn only_marks(typed: [Letter], kind: Kind) -> Bool {
   }
 }
 
-// Whether the start of a line means something with what follows it: code, "> 50%", "-5" or "1.5".
+// Whether the start of a line means something with what follows it: code, a word with a reading, ">
+// 50%", "-5" or "1.5".
 pub spec fn is_wording(typed: [Letter], next: Letter) -> Bool {
-  (any it in typed { it.style.is_code and not it.is_space() })
+  (any it in typed {
+    it.style.is_code and not it.is_space() or it.ruby is not none
+  })
     or next.char is '0'..='9'
       and (typed.last()?.is_space() == false or any it in typed { it.char == '>' })
 }
@@ -79,7 +82,9 @@ pub fn typed_marker(letters: [Letter]) -> Marker? {
   }
 
   if kind == :quote and first.char is '0'..='9' | '$' | '£' | '€' { return none }
-  if letters[..size].any(it => it.style.is_code and not it.is_space()) { return none }
+  if letters[..size].any(it => it.style.is_code and not it.is_space() or it.ruby is not none) {
+    return none
+  }
 
   // A line such as "* * *" is a divider.
   if not letters[size..].any(it => it.is_in_word()) { return none }

@@ -2,6 +2,7 @@
 // and link, so "the wording and the destinations are the same" can be said letter by letter.
 import ./characters
 import ./counting { Counting }
+import ./ruby { Ruby }
 
 pub const max_indent = 4
 
@@ -76,6 +77,7 @@ pub data Letter {
   link_number: Int = 0,
   // It's a quotation mark that a browser drew for a <q>.
   is_from_q: Bool = false,
+  ruby: Ruby? = none,
 }
 
 // A heading has a rank and not a level. The rank says how prominent it is, with 1 the most, and
@@ -124,6 +126,7 @@ pub data Run {
   link_attributes: List<Attribute> = [],
   link_number: Int = 0,
   is_from_q: Bool = false,
+  ruby: Ruby? = none,
 }
 
 pub fn Span.has(self, at: Int) -> Bool { @from <= at < @to }
@@ -261,6 +264,7 @@ pub fn Run.letter(self, char: Char) -> Letter {
     link_attributes: @link_attributes,
     link_number: @link_number,
     is_from_q: @is_from_q,
+    ruby: @ruby,
   }
 }
 
@@ -274,6 +278,7 @@ pub spec fn Run.spelled_out(self) -> [Letter] {
     link_attributes: @link_attributes,
     link_number: @link_number,
     is_from_q: @is_from_q,
+    ruby: @ruby,
   })
 }
 
@@ -297,7 +302,8 @@ pub fn runs_of(letters: [Letter]) -> List<Run> {
     if edit runs.last() is some(run) and run.can_take(letter) {
       run.text.push_char(letter.char)
     } else {
-      Letter { char, style, link, embed, lang, link_attributes, link_number, is_from_q } = letter
+      Letter { char, style, link, embed, lang, link_attributes, link_number, is_from_q, ruby } =
+        letter
       runs.push(Run {
         text: Text.from_chars([char]),
         style,
@@ -307,6 +313,7 @@ pub fn runs_of(letters: [Letter]) -> List<Run> {
         link_attributes,
         link_number,
         is_from_q,
+        ruby,
       })
     }
   }
@@ -323,4 +330,5 @@ fn Run.can_take(self, letter: Letter) -> Bool {
     and @link_attributes == letter.link_attributes
     and @link_number == letter.link_number
     and @is_from_q == letter.is_from_q
+    and @ruby == letter.ruby
 }

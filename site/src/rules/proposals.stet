@@ -2,6 +2,7 @@
 import ./links { Link }
 import ./moves { can_move }
 import ./post { Block, Letter, Span, text_of, without_more }
+import ./ruby
 import ./sentences
 import ./words
 
@@ -49,7 +50,7 @@ fn candidates(blocks: [Block], link: Link, hints: [Text]) -> List<(Int, Int, Spa
   for block in link.block..=link.last_block() {
     (letters, part) = (blocks[block].letters[..], link.span_in(block))
     for phrase in phrases_in(letters, words_in(letters, sentences.around(letters, part.from))) {
-      found.push((score(phrase, part, hints), block, span_of(phrase)))
+      found.push((score(phrase, part, hints), block, ruby.widened(letters, span_of(phrase))))
     }
   }
 

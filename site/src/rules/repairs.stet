@@ -80,8 +80,9 @@ pub spec fn is_made(block: Block, intent: Intent) -> Bool {
   }
 }
 
-// `after` has every character, link and picture of `before`, in order. All that it may lack is a
-// typed marker at the start, which says only what its new kind says, and has no link of its own.
+// `after` has every character, reading, link and picture of `before`, in order. All that it may
+// lack is a typed marker at the start, which says only what its new kind says, and has no link of
+// its own.
 spec fn says_the_same(before: Block, after: Block) -> Bool {
   differ_only_in_style(before.letters, after.letters)
     or lacks_only_marker(before.without_more(), after.without_more())
@@ -107,6 +108,7 @@ pub spec fn differ_only_in_style(a: [Letter], b: [Letter]) -> Bool {
       and a[i].lang == b[i].lang
       and a[i].link_attributes == b[i].link_attributes
       and a[i].link_number == b[i].link_number
+      and a[i].ruby == b[i].ruby
   }
 }
 
