@@ -2,14 +2,16 @@
 import json { Json }
 import ./closing
 import ./picture_tags { is_marked_decoration, tag_of }
+import ../original/updating
 import ../rules/counting { Counting }
 import ../rules/lists
 import ../rules/pictures { is_img }
 import ../rules/post { Block, Indent, Kind, Origin, Post, Run, runs_of }
 
 // The first edition kept a countdown as lists of one item, and closed nothing inside a sealed
-// label. The second took no picture for decoration.
-const current_edition = 3
+// label. The second took no picture for decoration. The third read some HTML otherwise, as
+// updating.stet says.
+const current_edition = 4
 
 pub data SavedPost { title: Text, blocks: List<SavedBlock>, edition: Int = 1, source: Text? = none }
 pub SavedPost is Json
@@ -95,6 +97,7 @@ pub fn SavedPost.opened(self) -> Post {
 
   var saved = @post()
   if @edition >= current_edition { return saved }
+  if @edition >= 3 { return updating.read_afresh(saved) }
   if @edition < 2 { saved.blocks = lists.with_countdowns(saved.blocks) }
   for edit block in saved.blocks {
     for edit letter in block.letters {
@@ -108,7 +111,7 @@ pub fn SavedPost.opened(self) -> Post {
     }
   }
 
-  saved
+  updating.read_afresh(saved)
 }
 
 fn taken_apart(kind: Kind) -> (SavedKind, Counting) {

@@ -52,7 +52,7 @@ pub fn cut_up(source: Str, is_strict: Bool = false) -> Cutting {
 
 // If it's strict, then as in a browser, a link goes on past the sealed or hidden thing that it was
 // left open in, and hidden formatting goes on past its paragraph.
-fn cut_at_tags(source: Str, is_strict: Bool) -> Cutting {
+pub fn cut_at_tags(source: Str, is_strict: Bool) -> Cutting {
   var steps = List<Step>(), sheet = StyleSheet(), tokens = html.tokenizer(source)
   var hidden = Hiding(), spans = List<Span>(), comments = List<Span>()
   var hidden_formatting = List<Text>()

@@ -13,8 +13,9 @@ import ./wordpress { Pair }
 // `span` is in bytes. Loose text has no element. `link` is an <a> that was open before it began.
 pub data Piece { lines: Span, span: Span, element: Int?, link: Int? }
 
-// A line as it was opened, with its piece, the element that it begins in and its pictures' bytes.
-pub data Line { block: Block, piece: Int, parent: Int?, pictures: List<Span> }
+// A line as it was opened, with its piece, the element that it begins in, and the bytes of its
+// words and its pictures.
+pub data Line { block: Block, piece: Int, parent: Int?, span: Span, pictures: List<Span> }
 
 // The title is one of the lines, and a line only follows a break if it's joined to the one above.
 pub data Original {
@@ -31,16 +32,22 @@ pub data Original {
   body_pixels: F64,
 }
 
-pub fn Original.of(source: Str) -> Original {
+// The earlier reading has the lines that a post was given before the fourth edition.
+pub fn Original.of(source: Str, is_earlier_reading: Bool = false) -> Original {
   closed = closing.with_comments_closed(source)
   keeps_lines = reading.means_newlines(closed)
   as_read = closing.with_comments_closed(reading.as_meant(closed, keeps_lines))
   places = places_in(source, as_read, if keeps_lines { reading.line_keeper.size } else { 0 })
-  var cutting = steps.cut_up(as_read)
+  var cutting = if is_earlier_reading {
+    steps.cut_at_tags(as_read, false)
+  } else {
+    steps.cut_up(as_read)
+  }
+
   for edit span in cutting.spans { span = Span { from: places[span.from], to: places[span.to] } }
   for edit span in cutting.comments { span = Span { from: places[span.from], to: places[span.to] } }
 
-  parts_loose_text = not reading.is_whole_page(closed)
+  parts_loose_text = not is_earlier_reading and not reading.is_whole_page(closed)
   opened = reading.from_steps(cutting.steps, parts_loose_text)
   tree = elements.tree_of(source, cutting)
   blocks = with_real_breaks(opened.blocks)
@@ -51,7 +58,9 @@ pub fn Original.of(source: Str) -> Original {
   for index, piece in pieces {
     for at in piece.lines.from..piece.lines.to {
       pictures = picture_spans[done..done + blocks[at].pictures().size]
-      lines.push(Line { block: blocks[at], piece: index, parent: ends[at].first.parent, pictures })
+      Ends { first, last } = ends[at]
+      span = Span { from: first.span.from, to: last.span.to }
+      lines.push(Line { block: blocks[at], piece: index, parent: first.parent, span, pictures })
       done += pictures.size
     }
   }

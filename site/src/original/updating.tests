@@ -1,0 +1,34 @@
+import json
+import ../editing/draft { Draft }
+import ../formats/saved { SavedPost }
+import ../rules/links
+import ./helpers { Part, source_of, text_of }
+
+// The third edition saved this, after its picture was described and "!" was typed at its end. The
+// fields that had their defaults are left out.
+const third_edition = `{"title":"Mull","edition":3,"blocks":[`
+  + `{"kind":"paragraph","origin":{"line":1},"runs":[{"text":"One "},{"text":"\ufffc","embed":{"kind":"picture","description":"Bay","source":"<img alt=\"Bay\" src=a.png>","is_retagged":true}},{"text":" Two "},{"text":"heretoo","link":"/a"}]},`
+  + `{"kind":"paragraph","origin":{"line":2},"runs":[{"text":"Go 東とう"}]},`
+  + `{"kind":"paragraph","origin":{"line":3},"runs":[{"text":"End.!"}]}],`
+  + `"source":"<h1><q>Mull</q></h1>One <img src=a.png>\n\nTwo <a href=/a>here</a><a href=/a>too</a>\n<p><q>Go</q> <ruby>東<rt>とう</rt></ruby></p><p>End.</p>"}`
+
+test "a post that the third edition saved gets its paragraphs, links and marks, and keeps its changes" {
+  opened = json.decode<SavedPost>(third_edition).opened()
+  expect opened.title == "“Mull”"
+  expect opened.blocks.map(it => it.text()) == ["One \u{fffc}", "Two heretoo", "“Go” 東", "End.!"]
+  expect links.all_in(opened.blocks).map(it => it.text) == ["here", "too"]
+  expect text_of(Draft.of(opened))
+    == (opened.source else "").replace("<img", `<img alt="Bay"`).replace("End.", "End.!")
+}
+
+test "any that wasn't changed is exported as it would be if it were opened now" (
+  parts: List<Part>,
+) {
+  set_time_limit(3m)
+  source = "<p>Top.</p>{source_of(parts)}"
+  var blocks = Original.of(source, is_earlier_reading: true).lines.map(it => it.block)
+  for line, edit block in blocks { block.origin = Origin { line } }
+  (afresh, opened) = (read_afresh(Post { blocks, source }), origins.post_from(source))
+  expect afresh.blocks.map(it => it.letters) == opened.blocks.map(it => it.letters)
+  expect text_of(Draft.of(afresh)) == text_of(Draft.of(opened))
+}
