@@ -236,6 +236,7 @@ fn write_lines(edit out: Markup, blocks: [Block], levels: Levels, lines: [Int]) 
     if at > 0 { out.open("br") }
     write_anchors(edit out, anchors_at(blocks, line))
     write_letters(edit out, edit link, blocks[line].letters)
+    prove signs_in(blocks[line].letters).size > 0
   }
 
   follow_link(edit out, edit link, none)
@@ -393,7 +394,7 @@ type OpenLink = Letter?
 fn is_in(link: OpenLink, letter: Letter) -> Bool { link?.shares_link(letter) == true }
 
 // Leaves open just the link that `next` is in. A link stays one, however many styles are in it.
-fn follow_link(edit out: Markup, edit link: OpenLink, next: Letter?) {
+fn follow_link(edit out: Markup, edit link: OpenLink, next: read Letter?) {
   proved require out.page().link == as_written(link?.link)
   claim out.page() == (old out).page().in_link(next?.link) and link?.link == next?.link
 
@@ -423,6 +424,8 @@ fn write_letters(edit out: Markup, edit link: OpenLink, letters: [Letter]) {
       ruby: none,
     })
 
+    prove signs_in(stretch) == signs_in(letters[done..end])
+    prove letters[..end] == letters[..done] + letters[done..end]
     if ruby.reading_on(letters[done]) is some(reading) {
       write_ruby(edit out, edit link, stretch, reading)
     } else {

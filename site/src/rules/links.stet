@@ -30,8 +30,14 @@ pub fn CheckedLink.is_flagged(self) -> Bool { @is_vague or @rival is not none }
 
 // A picture is read by its description, which is apart from whatever it touches.
 pub fn wording(letters: [Letter]) -> Text {
+  claim if letters.all(it => it.embed is none) { result == letters.map(sound_of).join("") }
+
   var text = "", previous: read Letter? = none
-  for letter in letters {
+  for at, letter in letters {
+    invariant if letters.all(it => it.embed is none) {
+      previous?.embed is none and text == letters[..at].map(sound_of).join("")
+    }
+
     sound = sound_of(letter)
     if sound.is_empty() { continue }
     if previous is some(before) and are_apart(before, letter) { text.push(' ') }
@@ -147,6 +153,8 @@ fn is_later_part(part: Link, blocks: [Block]) -> Bool {
 
 // Follows a link past its line breaks, each of which is heard as a space.
 fn whole_link(first: Link, blocks: [Block]) -> Link {
+  claim result == Link { ..first, text: result.text, below: result.below }
+
   var link = copy first
   while reaches_line_end(link, blocks) and begins_in_link(blocks, link.last_block() + 1) {
     letters = blocks[link.last_block() + 1].letters

@@ -69,8 +69,9 @@ spec fn is_running_text(block: Block) -> Bool {
 // A line with an ordinary word in it, which stops on a word or a comma that isn't a link.
 spec fn stops_short(block: Block) -> Bool {
   letters = block.letters
-  at = letters.find_last_where(it => not (it.is_space() or closes_quote(it.char) or it.char == ')'))
-    else return false
+  at = letters.find_last_where(
+    it => not (it.is_space() or closes_quote(it.char) or it.is_from_q or it.char == ')')
+  ) else return false
   is_running_text(block)
     and (letters[at].is_in_word() or is_comma_or_semicolon(letters[at].char))
     and (every it in letters[at..] { it.link is none })
@@ -95,7 +96,7 @@ spec fn starts_late(block: Block) -> Bool {
 
 spec fn opening(block: Block) -> Char? {
   block.letters.first_where(
-    it => not (it.is_space() or opens_quote(it.char) or it.char is '(' | '’' | '\'')
+    it => not (it.is_space() or opens_quote(it.char) or it.is_from_q or it.char is '(' | '’' | '\'')
   )?.char
 }
 
@@ -111,7 +112,7 @@ spec fn are_neighbors(blocks: [Block], above: Int, below: Int) -> Bool {
 // of an abbreviation or an ellipsis.
 spec fn comes_to_an_end(block: Block) -> Bool {
   at = block.letters.find_last_where(it => not it.is_space()) else return true
-  mark = block.letters[at].char
+  mark = if block.letters[at].is_from_q { '”' } else { block.letters[at].char }
   block.kind != :paragraph and not dangles(block)
     or mark is '?' | '!'
     or mark == '.'
@@ -195,6 +196,9 @@ fn are_bold_alike(a: Block, b: Block) -> Bool {
 
 // Prose that stops on a word, a comma, a dash, a sign such as "%" or an abbreviation such as "Mr.".
 fn is_unfinished(block: Block) -> Bool {
+  claim if stops_short(block) { result }
+  claim if comes_to_an_end(block) { not result }
+
   last = closing_mark(block) else return false
 
   // A link such as "Read more" can stand alone, with no full stop.
@@ -232,7 +236,7 @@ fn carries_on(above: Block, below: Block) -> Bool {
 
 fn is_leading(letter: Letter) -> Bool {
   char = letter.char
-  is_space(char) or opens_quote(char) or char is '(' | '’' | '\'' or is_drawn_mark(letter)
+  is_space(char) or opens_quote(char) or char is '(' | '’' | '\'' or letter.is_from_q
 }
 
 fn is_prose(block: Block) -> Bool {
@@ -251,19 +255,14 @@ pub fn closing_mark(block: Block) -> Char? {
   plain_mark((try block.letters.last_where(it => not is_trailing(it))).char)
 }
 
+// A <q> may have its language's own marks, and a sentence is followed past those too.
 fn is_trailing(letter: Letter) -> Bool {
   char = letter.char
   is_space(char)
     or closes_quote(char)
     or char is ')' | '\''
     or char == embed_char
-    or is_drawn_mark(letter)
-}
-
-// A <q> may have its language's own marks, and a sentence is followed past those too.
-fn is_drawn_mark(letter: Letter) -> Bool {
-  letter.is_from_q
-    and letter.char is '«' | '»' | '‹' | '›' | '‘' | '‚' | '”' | '「' | '」' | '『' | '』'
+    or letter.is_from_q
 }
 
 pub fn is_finished(block: Block) -> Bool {
