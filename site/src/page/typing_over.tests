@@ -1,6 +1,6 @@
 // "Type over it" rewords a link, and never loses it.
 import test_tabs { BrowserTab, css }
-import ./helpers { exported, open_html, write }
+import ./helpers { exported, lines, open_html, write }
 
 with test_tabs
 
@@ -34,6 +34,18 @@ test "nor does pasting formatted words" {
   tab = begun()
   tab.paste(css("#post"), "rye guide", html: `<span style="color:red">rye guide</span>`)
   expect has_link(tab, "rye guide")
+}
+
+// Chromium drops what's composed over a selection that starts on a label.
+test "a picture in the link makes way before a composition begins" {
+  set_time_limit(3m)
+  tab = open_html(`<p>Click <a href="/rye" rel="sponsored"><img alt=link> here</a>.</p>`)
+  tab.click("Type over it")
+  tab.fire_event(css("#post"), "compositionstart")
+  expect lines(tab) == ["Click ."]
+  tab.fire_event(css("#post"), "compositionend")
+  write(tab, "rye")
+  expect has_link(tab, "rye")
 }
 
 test "moving the cursor ends it, even if that comes back" {
