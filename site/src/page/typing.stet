@@ -25,11 +25,7 @@ pub fn attach(element: HTMLElement) {
   element.on_keydown(_ => follow_cursor())
   element.on_beforeinput(event => intercept(event))
   element.on_input(_ => if not @is_composing { catch_up() })
-  element.on_compositionstart(_ => {
-    follow_cursor()
-    @is_composing = true
-  })
-
+  element.on_compositionstart(_ => begin_composing())
   element.on_compositionend(_ => catch_up())
   element.on_copy(event => {
     follow_cursor()
@@ -64,6 +60,16 @@ fn select_picture(event: MouseEvent) {
   if event.shift_key or describing.picture_at(workspace.blocks, at) is none { return }
   event.prevent_default()
   if event.detail <= 1 { workspace.go_to(places.letter_at(at)) }
+}
+
+// The browser can't compose over a label, so a selection that has one is deleted first.
+fn begin_composing() {
+  follow_cursor()
+  if workspace.draft.selected().any(block => block.letters.any(it => it.embed is not none)) {
+    workspace.change(it => it.delete_selection(), is_typing: true)
+  }
+
+  @is_composing = true
 }
 
 fn catch_up() {
