@@ -171,3 +171,7 @@ test "a picture that the second edition saved is decoration if its tag says so" 
   expect json.decode<SavedPost>(saved).opened().blocks[0].letters.map(it => it.is_decoration())
     == [true, false]
 }
+
+test "a plain run is saved as little more than its words" {
+  expect json.encode(Run { text: "rye" }).size < 30
+}

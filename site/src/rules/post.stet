@@ -1,5 +1,6 @@
 // A post is a list of blocks, and a block is a list of letters. Each letter carries its own style
 // and link, so "the wording and the destinations are the same" can be said letter by letter.
+import json { Json }
 import ./characters
 import ./counting { Counting }
 import ./ruby { Ruby }
@@ -28,6 +29,8 @@ pub data Style {
   size: TextSize = :normal,
   position: Position = :baseline,
 }
+
+Style is Json { omits_defaults = true }
 
 pub table EmbedKind | label: Str | announced: Str {
   picture           | "Picture"  | "graphic"
@@ -128,6 +131,9 @@ pub data Run {
   is_from_q: Bool = false,
   ruby: Ruby? = none,
 }
+
+// A word with a reading takes two runs, and a browser has only so much room for a saved post.
+Run is Json { omits_defaults = true }
 
 pub fn Span.has(self, at: Int) -> Bool { @from <= at < @to }
 
