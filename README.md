@@ -27,39 +27,39 @@ stet release        # writes the site to site/dist
 ## The rules that it keeps
 
 The proofs are about the post as the editor shows it, which can be less than your HTML has. **It doesn't show
-a form's buttons and boxes, or the quotation marks of a `<q>`, and it runs a `<ruby>`'s reading into its words.**
-Clean loses those things, and so does any piece that you repair or change. REVIEWS.md has examples.
+a form's buttons and boxes.** Clean loses those, and so does any piece that you repair or change. REVIEWS.md has
+examples.
 
 | Rule | Proved, for every post | Only tested |
 |-|-|-|
-| Structural repairs never change the wording or a link's destination. | Each line keeps every character, link and picture, in order, with their languages and attributes, and its "more" marks. It can lose only a typed marker at its start, such as `- `, `> ` or `3. `. The item then has the number that was typed, and no link goes with the marker. A marker is never code, a sign that touches a digit, or a ">" before one. No caption is changed. | Telling a marker from "-v" or "2.x". Where a "more" mark ends up in a line that loses its marker. Which characters beyond ASCII are spaces and bullets. |
+| Structural repairs never change the wording or a link's destination. | Each line keeps every character, reading, link and picture, in order, with their languages and attributes, and its "more" marks. It can lose only a typed marker at its start, such as `- `, `> ` or `3. `. The item then has the number that was typed, and no link goes with the marker. A marker is never code, a word with a reading, a sign that touches a digit, or a ">" before one. No caption is changed. | Telling a marker from "-v" or "2.x". Where a "more" mark ends up in a line that loses its marker. Which characters beyond ASCII are spaces and bullets. **Finding the marks of a `<q>` and the reading of a `<ruby>`, and writing that reading back.** |
 | Taking an offer makes what was offered. | Each written line that the offer covers becomes the heading, item or quotation that it names, and no other line changes. Every repair that's found has an offer. | Which lines get which offer, and that the buttons take the right one. |
 | Repair all never drops a marker from a list that it skips. | A list's offer is skipped just if every marker that was found in it is a "—", or a hyphen or number with no space after it. No line of it changes, and every other line gets its repair. | The note, and when the button is shown. |
 | The toolbar's formatting never changes the wording or a destination. | Choosing a heading or another kind of line, indenting, and bold, italic and underline keep every character, link, picture and anchor. Choosing a heading makes one of each selected line, and changes no other. | That it gets the level that was chosen. Text size, and the link dialog. |
 | Repaired headings never skip a level. | Each heading's level is 2 to 6, and at most one deeper than the heading before it, the last that was found in a table, or the title. The Clean export uses those levels. | That "As it came", the editor and the transcript use them, that bigger lines come out above smaller ones, and finding a table's headings. **A heading in a table, or after an item's words, isn't mended, so it can still skip.** |
-| Links with identical text and different destinations are always flagged. | If the page finds two such links, in the text or in a table, both get a note. No link is said to have a twin unless another sounds the same. **But it can miss a pair:** a link with a line break counts as two, links that touch and share a destination count as one, and a picture's description is run into any word that it touches. | Finding a table's links, and drawing the flags. That case, punctuation and how accents are encoded make no difference. |
+| Links with identical text and different destinations are always flagged. | If the page finds two such links, in the text or in a table, both get a note. No link is said to have a twin unless another sounds the same. Within a line, every link is found, and two that touch are kept apart. | Telling one `<a>` from the next, following a link past a line break or a paragraph's end, the spaces round a picture's description, and so **that each export has the links that were found.** Finding a table's links, and drawing the flags. That case, punctuation and how accents are encoded make no difference. |
 | A bold phrase inside a sentence is never made a heading. **But "Last summer" in bold above "I went to Mull." can't be told from a real heading,** and is offered as one. | No repair splits a line, or makes a heading of one that mixes bold and plain words, or of one that's found to be in the middle of a sentence. | Which characters make up words. |
-| A sentence is followed across a line break. | Just the plain cases. A line counts as mid-sentence if the ordinary prose above it stops on an unlinked word or comma. So do two lines of prose if the second starts with a small letter or a stop. A caption never runs on into the line below, and a line that plainly stands alone doesn't count as mid-sentence. | A sentence that runs on at a dash, a sign, a link, an abbreviation, a word such as "and" or another bold line. It all goes by punctuation and capitals, so it can be wrong. |
-| The Clean export has the whole post. | The HTML shows each written line once, in order, and nothing else. Each has every character, picture and destination, is the kind of line that it was, and has its heading level, or its item's number, numerals and direction. Outside what's sealed, no link, heading, list or quotation is left open. The download ends with the same HTML. | Closing what's left open inside something sealed. A "more" mark on its own line, styles, anchors, how deeply lists nest, the title, and that a real HTML parser agrees. |
-| "As it came" changes only what you changed. | Just two of its parts. Once the page has chosen which stretches of your HTML to replace, all the rest is in the export, character for character. Lines that are written anew show every character, picture and destination, as in Clean. | **Choosing what to replace,** and so the rule as a whole, even for a post that you haven't edited. The attributes that are kept, captions, and WordPress's pairs. Each export is also checked to open with the same words, destinations and levels as Clean, unless everything had to be written anew. |
-| Opening or pasting HTML keeps its words and destinations. | Once the HTML is cut into tags and text, every character but the spaces is kept, and everything sealed, in order, with the destination of the link that it's in. Only a heading gains anything, and that's a list's label, from an `<li>` that starts with a heading. | Cutting it up, which includes leaving out what's hidden and sealing a link with no words, and so that **every link which could be followed is exported.** That a label goes to its own item's heading. The spaces between words, the title, plain text, and putting a paste into the post. |
+| A sentence is followed across a line break. | Just the plain cases. A line counts as mid-sentence if the ordinary prose above it stops on an unlinked word, or on one of the commas or semicolons that are listed below. So do two lines of prose if the second starts with a small letter or a stop. A caption never runs on into the line below, and a line that plainly stands alone doesn't count as mid-sentence. | A sentence that runs on at a dash, a sign, a link, an abbreviation, a word such as "and" or another bold line. It all goes by punctuation and capitals, so it can be wrong. |
+| The Clean export has the whole post. | The HTML shows each written line once, in order, and nothing else. Each has every character, picture and destination, is the kind of line that it was, and has its heading level, or its item's number, numerals and direction. Outside what's sealed, no link, heading, list or quotation is left open. The download ends with the same HTML. | Closing what's left open inside something sealed. A "more" mark on its own line, readings, where one link ends and the next begins, styles, anchors, how deeply lists nest, the title, and that a real HTML parser agrees. |
+| "As it came" changes only what you changed. | Just two of its parts. Once the page has chosen which stretches of your HTML to replace, all the rest is in the export, character for character. Lines that are written anew show every character, picture and destination, as in Clean. | **Choosing what to replace,** and so the rule as a whole, even for a post that you haven't edited. The attributes that are kept, captions, columns, and WordPress's pairs. Each export is also checked to open with the same words, destinations and levels as Clean, unless everything had to be written anew. |
+| Opening or pasting HTML keeps its words and destinations. | Once the HTML is cut into tags and text, every character but the spaces is kept, and everything sealed, in order, with the destination of the link that it's in. Only a heading gains anything, and that's a list's label, from an `<li>` that starts with a heading. | Cutting it up, which includes leaving out what's hidden, lifting out readings and sealing a link with no words, and so that **every link which could be followed is exported.** That a label goes to its own item's heading. The spaces between words, **where loose text is parted,** the title, plain text, and putting a paste into the post. |
 | Opening or pasting keeps heading levels and item numbers too. | Only for one tag at a time. `<h1>` to `<h6>` are read as those six sizes of heading. A list counts from its start. An item has its own value or the next number, in its own or its list's numerals. | That this adds up over a whole post. Reading the numbers and numerals in a tag, where a reversed list starts, and spelling a label. |
-| A link only moves within its sentence. | Moving it changes no word, language or other link, takes its attributes along, loses or adds no destination, and stays in the sentence that was found. | Finding where sentences end, which links are vague, and which words to propose. |
+| A link only moves within its sentence. | Moving it changes no word, language or other link, takes its attributes along, loses or adds no destination, and stays in the sentence that was found. One with a line break moves within one of its lines, and leaves the others. | Finding where sentences end, which links are vague, and which words to propose. |
 | Every proposal gives the link a telling word that it didn't have. | Of the telling words that are found in each proposal, at least one isn't among those found in the link. | Finding the telling words, and that anything is proposed at all. |
 | Describing a picture, or calling it decoration, changes only its `alt` and that role. | Nothing in the post changes but that picture. Once its tag is cut into attributes, every other one is kept as it was written, in order. A role goes only if the picture is described and has one that's found to silence it, and none is added. | Cutting the tag up, the spaces between its attributes, and so that a browser finds the same ones. That the buttons take the right picture, and that **"As it came" changes only the tag.** |
 | A browser reads back the description that was saved. | The `alt` is written so that it decodes to just that description, whatever quotation marks or brackets it has. A saved description is never empty. | That what's saved is what you typed, trimmed and squeezed. That the tag gets into each export, and reading it back, which the tests do with Stet's HTML tokenizer. Forty awkward exports were also read back once in Chromium. |
 | No picture that needs a description is missed. | Each that's found to need one has its own note, or its link's. No other picture gets a note of its own, and decoration never does. **Pictures in a table, a player or a sealed link aren't looked at.** | Telling which pictures need one, which are decoration, and which links are only a picture. Drawing the notes, and that decoration is silent. |
 
 The export's proof is about its bytes, as they're read by a small model of a browser in
-formats/shown.stet. The model takes each picture, table or other label as a sealed whole, and likewise the
-attributes that a tag keeps from your HTML. It doesn't apply CSS or squeeze runs of spaces. It compares text in its escaped form, which a browser undoes for every
+formats/shown.stet. The model takes each picture, table or other label as a sealed whole, and likewise a
+reading, and the attributes that a tag keeps from your HTML. It doesn't apply CSS or squeeze runs of spaces. It compares text in its escaped form, which a browser undoes for every
 character but NUL.
 
 Every proof is about calls that return, and none rules out a panic. Gathering the lines into lists
 and quotations is also proved to end, and packing a post for saving to lose nothing.
 
 That the right repairs are offered at all is only tested, as are the announcements, typing, pasting, Undo,
-that a "more" mark changes no offer, storing the packed post, and updating one that was saved earlier.
+"Type over it", that a "more" mark changes no offer, storing the packed post, and updating one that was saved earlier.
 Each claim is beside its code. Input methods are tested as a function, and
 were tried with simulated input in Chromium, but not on a real phone. The voice is tested with a fake
 one. Nobody has compared the announcements with a real screen reader.
@@ -139,6 +139,29 @@ This is for each `<img>` that shows as a label of its own. **Other pictures are 
 - Each choice is one step of Undo, outlasts a reload, and is in both exports. It changes only the `alt`
   and that role. In "As it came" only the picture's tag changes, unless its piece has changed some other
   way too, and Export doesn't list that piece as written anew.
+
+## Links, quotation marks and readings
+
+- **A link is one `<a>`.** It's still one with a line break in it, and two that touch are two, even with one
+  destination. Both exports write them so. An `<a>` that's only a space joins the link that it touches, if they
+  share a destination. The link dialog makes one link of what's selected, unless its links' attributes differ.
+- **A link round several paragraphs** is one in each, as Clean writes it. It's also compared by all its words
+  together, as "As it came" has it, and that note goes on its first paragraph.
+- A picture's description is apart from whatever it touches. An `<svg>` that's `aria-hidden` has none.
+- **A pair can still be missed where a browser names a link by other words than it shows.** That's one with both
+  words and an aria-label, one whose `<img>` has an alt but is hidden from a listener, one that crossed tags cut in
+  two, and one round several paragraphs of which some were written anew.
+- **A `<q>`'s marks are letters,** which you can see and edit, and which take no offer from their line. They're the
+  ones that Chromium draws for the `lang` round it, or else “ ” and ‘ ’. Clean and a changed piece write them as
+  characters, **so your blog's own language or theme no longer chooses them.** A `<q>` that's left open is closed
+  after its last words. One that's round several pieces has both its ends written anew if either is.
+- **A `<ruby>`'s reading** is drawn above its word and is in both exports, but isn't heard. It's plain text, and
+  can't be edited here. It goes with the word's first letter, so deleting that deletes it. A second reading is added
+  to the first, and `<rp>` is dropped. A link that's moved or made here takes in the whole word. **A reading that
+  has a link or a picture in it, or no word under it, is still run into the line.**
+- **A post that was saved before these rules** is read afresh from its HTML, and gets its paragraphs, links, marks
+  and readings back. A line whose words, links or look you had changed stays as it was, and so does anything pasted
+  from elsewhere.
 
 ## Where the brief was silent
 

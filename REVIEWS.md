@@ -1,5 +1,8 @@
 # Reviews
 
+Since these were written, bugs 2 to 4 of the first review have been mended, and bugs 1, 2 and 4 of the second, along
+with the `<svg>` part of its bug 5. The note on a link whose picture is decoration now has a button. The rest is open.
+
 ## 2027-01-08, at e06d996
 
 I drove the built page in Chromium. I tried about 100 posts by hand, and read the doubtful exports in its
