@@ -73,8 +73,12 @@ fn are_same(saved: [Letter], opened: [Letter]) -> Bool {
 
 fn replaced(saved: [Block], stretch: Stretch) -> List<Block> {
   (top, was) = (saved[0], stretch.was[0])
-  var lines =
-    stretch.now.map(it => Block { ..it, is_caption: top.is_caption, origin: origin_for(it, top) })
+  var lines = stretch.now.map(it => Block {
+    ..it,
+    is_caption: it.is_caption and (top.is_caption or not was.is_caption),
+    origin: origin_for(it, top),
+  })
+
   var pictures = saved.flat_map(it => it.pictures()).reversed()
   for edit line in lines {
     for edit letter in line.letters {

@@ -21,14 +21,21 @@ test "a post that the third edition saved gets its paragraphs, links and marks, 
     == (opened.source else "").replace("<img", `<img alt="Bay"`).replace("End.", "End.!")
 }
 
+fn is_as_if_opened_now(source: Str) -> Bool {
+  var blocks = Original.of(source, is_earlier_reading: true).lines.map(it => it.block)
+  for line, edit block in blocks { block.origin = Origin { line } }
+  (afresh, opened) = (read_afresh(Post { blocks, source }), origins.post_from(source))
+  afresh.blocks.map(it => it.letters) == opened.blocks.map(it => it.letters)
+    and text_of(Draft.of(afresh)) == text_of(Draft.of(opened))
+}
+
+test "marks that are a line of their own don't take after the line beside them" {
+  expect is_as_if_opened_now("<figure><img><figcaption>a</figcaption></figure><q>")
+}
+
 test "any that wasn't changed is exported as it would be if it were opened now" (
   parts: List<Part>,
 ) {
   set_time_limit(3m)
-  source = "<p>Top.</p>{source_of(parts)}"
-  var blocks = Original.of(source, is_earlier_reading: true).lines.map(it => it.block)
-  for line, edit block in blocks { block.origin = Origin { line } }
-  (afresh, opened) = (read_afresh(Post { blocks, source }), origins.post_from(source))
-  expect afresh.blocks.map(it => it.letters) == opened.blocks.map(it => it.letters)
-  expect text_of(Draft.of(afresh)) == text_of(Draft.of(opened))
+  expect is_as_if_opened_now("<p>Top.</p>{source_of(parts)}")
 }
