@@ -425,7 +425,6 @@ fn write_letters(edit out: Markup, edit link: OpenLink, letters: [Letter]) {
     })
 
     prove signs_in(stretch) == signs_in(letters[done..end])
-    prove letters[..end] == letters[..done] + letters[done..end]
     if ruby.reading_on(letters[done]) is some(reading) {
       write_ruby(edit out, edit link, stretch, reading)
     } else {
