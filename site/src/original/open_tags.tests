@@ -64,6 +64,11 @@ test "hidden formatting that's left open hides nothing that the editor shows" {
   expect text_of(opened("<p>a<b hidden>x<p>b</p><p id=c>c")) == "<p>a</p><p>b</p><p id=c>c"
 }
 
+test "a <q> that's left open among crossed links costs nothing from between the pieces" {
+  source = "<!-- a --><a href=/b><h1>b</h1><q><a href=/c>c<h2>d</h2><ol><li><h2>e</h2></a></ol><q><p>f</a><p>g</p>"
+  expect text_of(opened(source)).starts_with("<!-- a -->")
+}
+
 test "loose text stays apart when what parted it is deleted" {
   expect typed("a<h2>|b|</h2><abbr>c</abbr>", "⌫") == "a<br><br><abbr>c</abbr>"
 }

@@ -16,6 +16,7 @@ pub type Remedy =
   | end_link
   | rewrite_here
   | rewrite_both
+  | rewrite_quotes
   | overlook_lines
   | clear_between
 
@@ -51,6 +52,14 @@ pub fn with_remedy(take plan: Plan, remedy: Remedy, here: Int, original: Origina
 
   if remedy == :clear_between and between.size() > 0 {
     plan.edits.append(cleared(between, original))
+  }
+
+  // Where a <q> that's left open ends, and so where its mark is, depends on the tags after it.
+  if remedy == :rewrite_quotes {
+    quoted = Set.of(original.quoted_together.filter(it => it.first() != it.last()).flatten())
+    for edit slot in plan.slots {
+      if slot.group.home is some(home) and quoted.has(home) { slot.is_anew = true }
+    }
   }
 
   // The kind of a line isn't worth losing what's between the pieces for.
