@@ -69,6 +69,16 @@ test "a <q> that's left open among crossed links costs nothing from between the 
   expect text_of(opened(source)).starts_with("<!-- a -->")
 }
 
+test "nor does a list with a stray </div>, in a WordPress post that has gained many blank lines" {
+  source =
+    "<p><p></p><a href=/a><p>a<a href=/b><p><h4>b<div lang=fr></a><h4><figure>c<h2>d</div></h2>"
+      + "<!-- /wp:paragraph --><ol><ol><h1>e<figcaption>f<ul>g</ol><img><figcaption>h</figure>i<figure><img>"
+      + "<figcaption>j</figcaption>k<p>l<p>m</p><!--more--><p>n</p><!--more--><figure><img><figcaption>o"
+      + "</figure>p<figure><img><figcaption>q</figcaption>r<p>s</p>t<p>u</ol><!-- note -->"
+      + "<ol><li>v</div><div lang=fr><h2>w</ol><h2>x</h2><p>y</p>"
+  expect text_of(opened(source)).contains("<!-- note -->")
+}
+
 test "loose text stays apart when what parted it is deleted" {
   expect typed("a<h2>|b|</h2><abbr>c</abbr>", "⌫") == "a<br><br><abbr>c</abbr>"
 }
