@@ -9,7 +9,8 @@ import ./pieces { Original }
 import ./planning { Plan, Slot }
 
 // Where an export first goes wrong. If that's after its last slot, `slot` is how many there are.
-pub data Fault { slot: Int, sign: Int }
+// Any remedy can tip Open's guess about newlines, so the faults that depend on that come last.
+pub data Fault { is_from_guess: Bool = false, slot: Int, sign: Int }
 pub Fault is Ordered
 
 type Role = paragraph | heading(level: Int) | item(indent: Int) | quote
@@ -28,7 +29,8 @@ pub fn first_fault(text: Str, plan: Plan, original: Original) -> Fault? {
   closed = closing.with_comments_closed(text)
   if reading.means_newlines(closed) != original.keeps_lines {
     other_way = reading.as_meant(closed, not original.keeps_lines)
-    faults.push(compare(reading.from_html(other_way, original.parts_loose_text), wanted, false))
+    fault = compare(reading.from_html(other_way, original.parts_loose_text), wanted, false)
+    faults.push(fault.map(it => Fault { ..it, is_from_guess: true }))
   }
 
   faults.filter_map(it => it).min()
