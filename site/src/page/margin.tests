@@ -1,5 +1,5 @@
 import test_tabs { BrowserTab, css, open_tab }
-import ./helpers { click_line, exported, lines, open_html, open_with, write }
+import ./helpers { click_line, exported, lines, open_html, open_with, transcript, write }
 
 with test_tabs
 
@@ -78,6 +78,20 @@ test "a twin whose sentence adds nothing to it stays flagged, and can be typed o
     "“this recipe” also links to /a. Its sentence has no better words.",
   ]
   expect tab.texts(css(".note button")) == ["recipe for plum jam", "Type over it"]
+}
+
+test "the flags on broken and touching links, and a word's reading, are drawn after a reload" {
+  set_time_limit(3m)
+  tab = open_html(
+    "<p>Read the <a href=/2025>annual<br>report</a>.<p>Or the <a href=/2026>annual report</a>."
+      + "<p><a href=/rye><img alt='Rye loaf'></a><a href=/rye>here</a>"
+      + "<p><q><ruby>東京<rt>とうきょう</rt></ruby></q>"
+  )
+  tab.reload()
+  expect tab.texts(css("#post .flagged")) == ["annual", "report", "annual report", "here"]
+  expect tab.count(css(".note")) == 3
+  expect tab.attribute(css("#post [data-reading]"), "data-reading") == "とうきょう"
+  expect transcript(tab)[3..] == ["link graphic Rye loaf link here", "“東京”"]
 }
 
 test "a double click on a proposal doesn't accept the next link's" {
