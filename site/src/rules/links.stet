@@ -209,10 +209,12 @@ fn came_in_link_above(link: Link, blocks: [Block]) -> Bool {
 // How a link is heard in Clean, and how in "As it came" if that may be otherwise.
 data Heard { link: Link, sound: Text, wider_sound: Text? }
 
+fn Heard.can_sound(self, sound: Str) -> Bool {
+  @sound == sound or @wider_sound is some(wider) and wider == sound
+}
+
 fn Heard.is_twin_of(self, other: Heard) -> Bool {
-  (@sound == other.sound
-      or other.wider_sound == @sound
-      or @wider_sound is some(wider) and (wider == other.sound or other.wider_sound == wider))
+  (other.can_sound(@sound) or @wider_sound is some(wider) and other.can_sound(wider))
     and @link.destination != other.link.destination
 }
 
