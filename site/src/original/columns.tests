@@ -2,6 +2,7 @@
 import html
 import ../editing/mending
 import ../editing/selection { caret }
+import ../formats/writing
 import ./helpers { keys, opened, repaired, shore, text_of, tight }
 
 fn in_columns(columns: [Str]) -> Text {
@@ -25,6 +26,17 @@ test "lines in other wrappers still become one list" {
 test "numbers count on into the next column" {
   expect tight(repaired(in_columns(["<p>1. Mix</p>", "<p>2. Bake</p>"])))
     == in_columns(["<ol><li>Mix</li></ol>", `<ol start="2"><li>Bake</li></ol>`])
+}
+
+test "a list that runs across columns has a pair of comments in each, and is one list in Clean" {
+  steps = ["1. Mix", "2. Bake"].map(it => "<!-- wp:paragraph --><p>{it}</p><!-- /wp:paragraph -->")
+  lists = ["<ol><li>Mix</li></ol>", `<ol start="2"><li>Bake</li></ol>`].map(
+    it => `<!-- wp:list {"ordered":true} -->` + "{it}<!-- /wp:list -->"
+  )
+  var draft = opened(in_columns([steps[0], steps[1]]))
+  mending.repair_all(edit draft, 0)
+  expect tight(text_of(draft)) == in_columns([lists[0], lists[1]])
+  expect tight(writing.to_html(draft.blocks)) == "<ol><li>Mix</li><li>Bake</li></ol>"
 }
 
 test "a new first item goes in its list's column" {

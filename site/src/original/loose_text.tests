@@ -3,7 +3,7 @@ import ../editing/mending
 import ../formats/reading
 import ../rules/findings
 import ../rules/links
-import ./helpers { opened, shore, text_of }
+import ./helpers { opened, repaired, shore, text_of }
 
 const classic = """
   We took the ferry from Oban.
@@ -46,6 +46,12 @@ test "a classic post keeps its paragraphs beside a centered line or a tweet" {
     `<p>The <a href="/ferry">timetable</a> is here.</p>`,
   )
   expect paragraphs(text_of(draft)) == paragraphs(source)
+}
+
+test "a list that's typed in loose text is repaired, and the paragraphs after it stay as they came" {
+  rest = "\n\nWe left.\n" + `<p align="center">The end.</p>`
+  expect repaired("Pack these:\n- Tent\n- Stove{rest}")
+    == "<p>Pack these:</p>\n<ul>\n  <li>Tent</li>\n  <li>Stove</li>\n</ul>{rest}"
 }
 
 test "a newline is still a space in a paragraph, a whole page or a paste" {

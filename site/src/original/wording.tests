@@ -65,6 +65,15 @@ test "a repaired heading keeps its quotation marks and its reading" {
   expect speech.script(speech.announce(draft.blocks[3], Frame {})) == "東京の旅"
 }
 
+test "a repaired heading keeps the quotation marks of its language" {
+  var draft = opened("{shore}<p lang=\"fr\"><b>Il a dit <q>non</q></b></p>{shore}")
+  mending.repair_all(edit draft, 0)
+  expect exports(draft) == [
+    "{shore}<h2 lang=\"fr\">Il a dit «non»</h2>{shore}",
+    "{shore}\n<h2>Il a dit «non»</h2>\n{shore}",
+  ]
+}
+
 test "so does a line whose link is moved" {
   var draft = opened(`<p>She said <q>go</q> and the timetable is <a href="/f">here</a>.</p>`)
   move_first_link(edit draft)

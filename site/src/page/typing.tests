@@ -1,5 +1,5 @@
 import test_tabs { css }
-import ./helpers { click_line, lines, open_with, write }
+import ./helpers { click_line, exported, lines, open_html, open_with, transcript, write }
 
 with test_tabs
 
@@ -61,6 +61,20 @@ test "a pasted line break is kept at either end" {
   for _ in "Three.".chars { tab.press("left") }
   tab.paste(css("#post"), "\nTwo.\n")
   expect lines(tab) == ["One.", "Two.", "Three."]
+}
+
+test "a line that's pasted at the end of a Roman countdown makes it grow at the top" {
+  tab = open_html(`<ol reversed type="I"><li>Mull</li><li>Skye</li></ol>`)
+  click_line(tab, "Skye")
+  tab.paste(css("#post"), "\nHarris")
+  expect transcript(tab) == ["list with 3 items III Mull", "II Skye", "I Harris out of list"]
+  expect exported(tab) == """
+    <ol start="3" type="I" reversed>
+      <li>Mull</li>
+      <li>Skye</li>
+      <li>Harris</li>
+    </ol>
+    """
 }
 
 test "wherever plain text is pasted, its breaks part the lines, and the cursor ends up after it" {

@@ -36,6 +36,21 @@ test "nor does pasting formatted words" {
   expect has_link(tab, "rye guide")
 }
 
+test "what's typed over a link after Undo or Bold is still in the link" {
+  set_time_limit(3m)
+  for (key, rest, wanted) in [
+    ("ctrl+z", "spelt", "spelt"),
+    ("ctrl+b", " guide", "rye<strong> guide</strong>"),
+  ] {
+    tab = begun()
+    write(tab, "rye")
+    tab.press(key)
+    write(tab, rest)
+    expect has_link(tab, wanted)
+    tab.close()
+  }
+}
+
 // Chromium drops what's composed over a selection that starts on a label.
 test "a picture in the link makes way before a composition begins" {
   set_time_limit(3m)
