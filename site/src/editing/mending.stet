@@ -1,6 +1,6 @@
 // What accepting or turning down a finding does to a draft.
 import ../rules/findings { Finding, Offer, Picture }
-import ../rules/links { Link }
+import ../rules/links { WholeLink }
 import ../rules/moves
 import ../rules/post { Block }
 import ../rules/proposals { Proposal }
@@ -56,7 +56,7 @@ fn reconsidered(blocks: [Block]) -> List<Block> {
   blocks.map(block => Block { ..block, is_left_alone: false })
 }
 
-pub fn move_link(edit draft: Draft, link: Link, to: Proposal) {
+pub fn move_link(edit draft: Draft, link: WholeLink, to: Proposal) {
   require link.block <= to.block <= link.last_block()
   claim draft.blocks.size == old draft.blocks.size
   claim every i, before in old draft.blocks {

@@ -1,5 +1,5 @@
 // Places in a post, counted in letters.
-import ../rules/links { Link }
+import ../rules/links { WholeLink }
 import ../rules/post { Block, Span }
 
 pub data Point { block: Int = 0, offset: Int = 0 }
@@ -16,7 +16,7 @@ pub fn across(block: Int, span: Span) -> Selection {
   Selection { anchor: Point { block, offset: span.from }, focus: Point { block, offset: span.to } }
 }
 
-pub fn over(link: Link) -> Selection {
+pub fn over(link: WholeLink) -> Selection {
   last = link.last_block()
   Selection {
     anchor: Point { block: link.block, offset: link.span.from },

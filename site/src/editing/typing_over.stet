@@ -1,5 +1,5 @@
 // After "Type over it", all that's entered belongs to the link, even if its every letter has gone.
-import ../rules/links { Link }
+import ../rules/links { WholeLink }
 import ../rules/post { Block, Letter }
 import ./draft { Draft, Pen }
 import ./selection { Point, Selection, over }
@@ -8,7 +8,7 @@ import ./selection { Point, Selection, over }
 // edit inside the link moves it.
 pub type TypedOver { model: Letter, start: Point, blocks_below: Int, letters_after: Int }
 
-pub fn begin(edit draft: Draft, link: Link) {
+pub fn begin(edit draft: Draft, link: WholeLink) {
   draft.select(over(link))
   (start, end) = (draft.selection.start(), draft.selection.end())
   draft.typed_over = TypedOver {

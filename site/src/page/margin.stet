@@ -7,7 +7,7 @@ import ../editing/typing_over
 import ../formats/picture_tags
 import ../rules/characters { is_all_space }
 import ../rules/findings { LinkFlag, Offer, Picture }
-import ../rules/links { CheckedLink, Link }
+import ../rules/links { CheckedLink, WholeLink }
 import ../rules/words
 import ./picture_dialog
 import ./surface { row_of }
@@ -122,7 +122,7 @@ view LinkNote(flag: LinkFlag) {
   </div>
 }
 
-fn type_over(link: Link) {
+fn type_over(link: WholeLink) {
   workspace.follow(over(link))
   workspace.change(it => typing_over.begin(edit it, link))
 }

@@ -1,5 +1,5 @@
 // Everything that the page has to tell the author, in the order of her post.
-import ./links { CheckedLink, Link }
+import ./links { CheckedLink, WholeLink }
 import ./markers { typed_marker }
 import ./pictures { needs_description }
 import ./post { Block, Embed, Letter, written_before }
@@ -145,7 +145,7 @@ pub fn flags_in(blocks: [Block], checked_links: [CheckedLink]) -> List<LinkFlag>
   })
 }
 
-fn only_picture_in(link: Link, letters: [Letter]) -> Picture? {
+fn only_picture_in(link: WholeLink, letters: [Letter]) -> Picture? {
   if not link.below.is_empty() { return none }
   offset = try pictures.only_picture(letters, link.span)
   Picture { block: link.block, offset, embed: try letters[offset].embed }

@@ -6,8 +6,9 @@ import ./post {
 }
 import ./words
 
-// A link inside a table has the table's span, and can't be moved.
-pub data Link {
+// A link as a listener meets it, with all its words. `block` and `span` are where it begins. A link
+// inside a table has the table's span, and can't be moved.
+pub data WholeLink {
   block: Int,
   span: Span,
   text: Text,
@@ -17,14 +18,17 @@ pub data Link {
   below: List<Span> = [],
 }
 
-pub fn Link.last_block(self) -> Int { @block + @below.size }
+// As much of a link as one line has.
+data LinkPart { block: Int, span: Span, text: Text, destination: Text, is_embedded: Bool = false }
 
-pub fn Link.span_in(self, block: Int) -> Span {
+pub fn WholeLink.last_block(self) -> Int { @block + @below.size }
+
+pub fn WholeLink.span_in(self, block: Int) -> Span {
   if block == @block { @span } else { @below[block - @block - 1] }
 }
 
 // `rival` is somewhere else that a link with the same words leads.
-pub data CheckedLink { link: Link, is_vague: Bool, rival: Text? }
+pub data CheckedLink { link: WholeLink, is_vague: Bool, rival: Text? }
 
 pub fn CheckedLink.is_flagged(self) -> Bool { @is_vague or @rival is not none }
 
@@ -72,93 +76,94 @@ spec fn link_on(letter: Letter) -> (Text?, List<Attribute>, Int) {
   (letter.link, letter.link_attributes, letter.link_number)
 }
 
-// Whether a link is one of those inside a table or the like.
-spec fn is_inside(link: Link, letters: [Letter]) -> Bool {
-  letters.get(link.span.from)?.embed is some(embed)
-    and link.span.to == link.span.from + 1
-    and any it in embed.links { it.text == link.text and it.destination == link.destination }
+// Whether a part is one of the links inside a table or the like.
+spec fn is_inside(part: LinkPart, letters: [Letter]) -> Bool {
+  letters.get(part.span.from)?.embed is some(embed)
+    and part.span.to == part.span.from + 1
+    and any it in embed.links { it.text == part.text and it.destination == part.destination }
 }
 
-// Whether a line really has this link or part of one, in its own words or in a table.
-spec fn has_link(letters: [Letter], link: Link) -> Bool {
-  if not link.below.is_empty() { return false }
-  if link.is_embedded { return is_inside(link, letters) }
-  is_link(letters, link.span)
-    and link.text == wording(letters[link.span.from..link.span.to])
-    and link.destination == letters[link.span.from].link
+// Whether a line really has this part of a link, in its own words or in a table.
+spec fn has_part(letters: [Letter], part: LinkPart) -> Bool {
+  if part.is_embedded { return is_inside(part, letters) }
+  is_link(letters, part.span)
+    and part.text == wording(letters[part.span.from..part.span.to])
+    and part.destination == letters[part.span.from].link
 }
 
-spec fn is_in_line(part: Link, blocks: [Block]) -> Bool {
-  0 <= part.block < blocks.size and has_link(blocks[part.block].letters, part)
+spec fn is_in_line(part: LinkPart, blocks: [Block]) -> Bool {
+  0 <= part.block < blocks.size and has_part(blocks[part.block].letters, part)
 }
 
-spec fn is_in_post(link: Link, blocks: [Block]) -> Bool {
-  any part: Link {
+spec fn is_in_post(link: WholeLink, blocks: [Block]) -> Bool {
+  any part: LinkPart {
     is_in_line(part, blocks)
       and not is_later_part(part, blocks)
       and link == whole_link(part, blocks)
   }
 }
 
-fn link_starting_at(letters: [Letter], block: Int, from: Int) -> Link? {
+fn part_starting_at(letters: [Letter], block: Int, from: Int) -> LinkPart? {
   require 0 <= from < letters.size
-  claim every link: Link {
-    starts_here = link.block == block and link.span.from == from and not link.is_embedded
-    (result == link) == (starts_here and has_link(letters, link))
+  claim every part: LinkPart {
+    starts_here = part.block == block and part.span.from == from and not part.is_embedded
+    (result == part) == (starts_here and has_part(letters, part))
   }
 
   destination = try letters[from].link
   if goes_on_in_link(letters, from) { return none }
   var to = from + 1
   while to < letters.size and letters[to].shares_link(letters[from]) { to += 1 }
-  Link { block, span: Span { from, to }, text: wording(letters[from..to]), destination }
+  LinkPart { block, span: Span { from, to }, text: wording(letters[from..to]), destination }
 }
 
-fn links_inside(embed: Embed, block: Int, at: Int) -> List<Link> {
+fn parts_inside(embed: Embed, block: Int, at: Int) -> List<LinkPart> {
   span = Span { from: at, to: at + 1 }
   embed.links.map(it => {
-    Link { block, span, text: it.text, destination: it.destination, is_embedded: true }
+    LinkPart { block, span, text: it.text, destination: it.destination, is_embedded: true }
   })
 }
 
-fn links_of(letters: [Letter], block: Int) -> List<Link> {
-  claim every link: Link {
-    result.has(link) == (link.block == block and has_link(letters, link))
+fn parts_in_line(letters: [Letter], block: Int) -> List<LinkPart> {
+  claim every part: LinkPart {
+    result.has(part) == (part.block == block and has_part(letters, part))
   }
 
-  var found = List<Link>()
+  var found = List<LinkPart>()
   for at in 0..letters.size {
-    invariant every link: Link {
-      found.has(link) == (link.block == block and link.span.from < at and has_link(letters, link))
+    invariant every part: LinkPart {
+      found.has(part) == (part.block == block and part.span.from < at and has_part(letters, part))
     }
 
-    if link_starting_at(letters, block, at) is some(link) { found.push(link) }
-    if letters[at].embed is some(embed) { found.append(links_inside(embed, block, at)) }
+    if part_starting_at(letters, block, at) is some(part) { found.push(part) }
+    if letters[at].embed is some(embed) { found.append(parts_inside(embed, block, at)) }
   }
 
   found
 }
 
-fn parts_in(blocks: [Block]) -> List<Link> {
-  claim every part: Link { result.has(part) == is_in_line(part, blocks) }
+fn parts_in(blocks: [Block]) -> List<LinkPart> {
+  claim every part: LinkPart { result.has(part) == is_in_line(part, blocks) }
 
-  var found = List<Link>()
-  for index, block in blocks { found.append(links_of(block.letters, index)) }
+  var found = List<LinkPart>()
+  for index, block in blocks { found.append(parts_in_line(block.letters, index)) }
   found
 }
 
-fn is_later_part(part: Link, blocks: [Block]) -> Bool {
+fn is_later_part(part: LinkPart, blocks: [Block]) -> Bool {
   part.span.from == 0 and not part.is_embedded and begins_in_link(blocks, part.block)
 }
 
 // Follows a link past its line breaks, each of which is heard as a space.
-fn whole_link(first: Link, blocks: [Block]) -> Link {
-  claim result == Link { ..first, text: result.text, below: result.below }
+fn whole_link(first: LinkPart, blocks: [Block]) -> WholeLink {
+  claim (result.block, result.span, result.destination, result.is_embedded)
+    == (first.block, first.span, first.destination, first.is_embedded)
 
-  var link = copy first
+  LinkPart { block, span, text, destination, is_embedded } = first
+  var link = WholeLink { block, span, text, destination, is_embedded }
   while reaches_line_end(link, blocks) and begins_in_link(blocks, link.last_block() + 1) {
     letters = blocks[link.last_block() + 1].letters
-    part = link_starting_at(letters, link.last_block() + 1, 0) else panic("it begins in a link")
+    part = part_starting_at(letters, link.last_block() + 1, 0) else panic("it begins in a link")
     link.text.add(" {part.text}")
     link.below.push(part.span)
   }
@@ -166,21 +171,21 @@ fn whole_link(first: Link, blocks: [Block]) -> Link {
   link
 }
 
-fn reaches_line_end(link: Link, blocks: [Block]) -> Bool {
+fn reaches_line_end(link: WholeLink, blocks: [Block]) -> Bool {
   last = link.last_block()
   not link.is_embedded and link.span_in(last).to == blocks[last].letters.size
 }
 
 // Every link in the post, in order.
-pub fn all_in(blocks: [Block]) -> List<Link> {
-  claim every link: Link { result.has(link) == is_in_post(link, blocks) }
+pub fn all_in(blocks: [Block]) -> List<WholeLink> {
+  claim every link: WholeLink { result.has(link) == is_in_post(link, blocks) }
 
   parts_in(blocks).filter(it => not is_later_part(it, blocks)).map(it => whole_link(it, blocks))
 }
 
 // One <a> of the author's can be round several paragraphs. Clean has a link in each, but "As it
 // came" has one with all their words. This gives those words to the first, and none to the rest.
-fn texts_across_paragraphs(links: [Link], blocks: [Block]) -> List<Text?> {
+fn texts_across_paragraphs(links: [WholeLink], blocks: [Block]) -> List<Text?> {
   claim result.size == links.size
 
   var texts = List<Text?>.filled(links.size, none), first: Int? = none
@@ -196,7 +201,7 @@ fn texts_across_paragraphs(links: [Link], blocks: [Block]) -> List<Text?> {
   texts
 }
 
-fn came_in_link_above(link: Link, blocks: [Block]) -> Bool {
+fn came_in_link_above(link: WholeLink, blocks: [Block]) -> Bool {
   if link.span.from > 0 { return false }
   (above, below) =
     (blocks[written_before(blocks, link.block) else return false], blocks[link.block])
@@ -207,7 +212,7 @@ fn came_in_link_above(link: Link, blocks: [Block]) -> Bool {
 }
 
 // How a link is heard in Clean, and how in "As it came" if that may be otherwise.
-data Heard { link: Link, sound: Text, wider_sound: Text? }
+data Heard { link: WholeLink, sound: Text, wider_sound: Text? }
 
 fn Heard.can_sound(self, sound: Str) -> Bool {
   @sound == sound or @wider_sound is some(wider) and wider == sound
@@ -218,11 +223,11 @@ fn Heard.is_twin_of(self, other: Heard) -> Bool {
     and @link.destination != other.link.destination
 }
 
-spec fn sounds_of(links: [Link], wider: [Text?], at: Int) -> [Text] {
+spec fn sounds_of(links: [WholeLink], wider: [Text?], at: Int) -> [Text] {
   [words.as_heard(links[at].text), words.as_heard(wider[at] else links[at].text)]
 }
 
-spec fn has_twin(links: [Link], wider: [Text?], at: Int) -> Bool {
+spec fn has_twin(links: [WholeLink], wider: [Text?], at: Int) -> Bool {
   any other in 0..links.size {
     links[other].destination != links[at].destination
       and any sound in sounds_of(links, wider, at) { sounds_of(links, wider, other).has(sound) }
@@ -231,7 +236,7 @@ spec fn has_twin(links: [Link], wider: [Text?], at: Int) -> Bool {
 
 pub fn check(blocks: [Block]) -> List<CheckedLink> {
   // Links with identical text and different destinations are always flagged.
-  claim every a: Link, b: Link {
+  claim every a: WholeLink, b: WholeLink {
     if is_in_post(a, blocks)
         and is_in_post(b, blocks)
         and a.text == b.text
@@ -252,7 +257,7 @@ pub fn check(blocks: [Block]) -> List<CheckedLink> {
   compare(links, texts_across_paragraphs(links, blocks))
 }
 
-fn compare(links: [Link], wider: [Text?]) -> List<CheckedLink> {
+fn compare(links: [WholeLink], wider: [Text?]) -> List<CheckedLink> {
   proved require wider.size == links.size
   claim result.size == links.size and every i in 0..links.size { result[i].link == links[i] }
   claim every i in 0..links.size { (result[i].rival is not none) == has_twin(links, wider, i) }

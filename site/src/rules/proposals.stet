@@ -1,5 +1,5 @@
 // Proposes better words to carry a link, from those that its sentence already has.
-import ./links { Link }
+import ./links { WholeLink }
 import ./moves { can_move }
 import ./post { Block, Letter, Span, text_of, without_more }
 import ./ruby
@@ -16,7 +16,7 @@ data Word { span: Span, text: Text, is_telling: Bool }
 
 // The best spans for `link`, best first. None of them sounds like a link in `all` that leads
 // somewhere else, so taking one doesn't raise another flag.
-pub fn propose(blocks: [Block], link: Link, all: [Link]) -> List<Proposal> {
+pub fn propose(blocks: [Block], link: WholeLink, all: [WholeLink]) -> List<Proposal> {
   // Every proposal gives the link a telling word that it didn't have.
   claim every proposal in result {
     any word in telling_words(blocks[proposal.block].letters, proposal.span) {
@@ -45,7 +45,7 @@ pub fn propose(blocks: [Block], link: Link, all: [Link]) -> List<Proposal> {
 }
 
 // The phrases of the link's sentence in each of its lines, as their scores, lines and spans.
-fn candidates(blocks: [Block], link: Link, hints: [Text]) -> List<(Int, Int, Span)> {
+fn candidates(blocks: [Block], link: WholeLink, hints: [Text]) -> List<(Int, Int, Span)> {
   var found = List<(Int, Int, Span)>()
   for block in link.block..=link.last_block() {
     (letters, part) = (blocks[block].letters[..], link.span_in(block))
@@ -57,7 +57,7 @@ fn candidates(blocks: [Block], link: Link, hints: [Text]) -> List<(Int, Int, Spa
   found
 }
 
-fn words_told_by(link: Link, blocks: [Block]) -> List<Text> {
+fn words_told_by(link: WholeLink, blocks: [Block]) -> List<Text> {
   var found = List<Text>()
   for block in link.block..=link.last_block() {
     found.append(telling_words(blocks[block].letters, link.span_in(block)))
