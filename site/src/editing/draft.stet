@@ -1,6 +1,6 @@
 // A post with a cursor in it, and what typing does to the two.
 import ../rules/post {
-  Attribute, Block, Kind, Letter, Post, Run, Span, Style, begins_in_link, goes_on_in_link,
+  Block, Kind, Letter, Link, Post, Run, Span, Style, begins_in_link, goes_on_in_link,
   unused_link_number,
 }
 import ../rules/ruby { Ruby }
@@ -10,25 +10,10 @@ import ./selection { Point, Selection, caret }
 import ./typing_over { TypedOver }
 
 // What the next letter that's typed will be given.
-pub data Pen {
-  style: Style = Style {},
-  link: Text? = none,
-  link_attributes: List<Attribute> = [],
-  link_number: Int = 0,
-  lang: Text? = none,
-  ruby: Ruby? = none,
-}
+pub data Pen { style: Style = Style {}, link: Link? = none, lang: Text? = none, ruby: Ruby? = none }
 
 pub fn Pen.write(self, text: Str) -> List<Letter> {
-  Run {
-    text,
-    style: @style,
-    link: @link,
-    lang: @lang,
-    link_attributes: @link_attributes,
-    link_number: @link_number,
-    ruby: @ruby,
-  }.letters()
+  Run { text, style: @style, link: @link, lang: @lang, ruby: @ruby }.letters()
 }
 
 pub data Draft {
@@ -90,16 +75,18 @@ pub fn Draft.pen(self) -> Pen {
   next: read Letter? = @blocks[start.block].letters.get(start.offset)
   previous: read Letter? = @blocks[end.block].letters.get(end.offset - 1)
   model = (if start == end and previous is not none { previous } else { next }) else return Pen {}
-  is_in_link = if start == end { @is_inside_link(start) } else { previous?.link == next?.link }
-  linked = if is_in_link { model } else { model.unlinked() }
+  is_in_link = if start == end {
+    @is_inside_link(start)
+  } else {
+    previous?.link?.destination == next?.link?.destination
+  }
+
   keeps_lang = start != end
     or previous?.lang == next?.lang
     or @blocks[start.block].letters.all(it => it.lang == model.lang)
   Pen {
     style: model.style,
-    link: linked.link,
-    link_attributes: linked.link_attributes,
-    link_number: linked.link_number,
+    link: if is_in_link { model.link } else { none },
     lang: if keeps_lang { model.lang } else { none },
     ruby: if ruby.goes_on_in_word(@blocks[start.block].letters, start.offset) {
       next?.ruby
@@ -193,7 +180,7 @@ pub fn Draft.insert_foreign(edit self, take added: List<Block>) {
   unused = unused_link_number(@blocks)
   for edit block in added {
     for edit letter in block.letters {
-      if letter.link is not none { letter.link_number += unused }
+      if edit letter.link is some(link) { link.number += unused }
     }
   }
 

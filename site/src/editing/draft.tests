@@ -1,6 +1,6 @@
 import ../formats/reading
 import ../rules/counting { Counting }
-import ../rules/post { Kind, text_of, plainly_numbered }
+import ../rules/post { Attribute, Kind, text_of, plainly_numbered }
 import ./formatting
 import ./helpers { after }
 
@@ -289,8 +289,10 @@ test "typing carries on a language inside its phrase or line, and to the end of 
   expect french_after("<i lang=fr>Merci.|</i>", " Au revoir.") == "Merci. Au revoir."
 }
 
+const sponsored: List<Attribute> = [Attribute { name: "rel", value: "ad" }]
+
 fn sponsored_after(line: Str, change: fn(edit Draft)) -> Text {
-  letters_after(line, change, it => it.link_attributes == [Attribute { name: "rel", value: "ad" }])
+  letters_after(line, change, it => it.link?.attributes == some(sponsored))
 }
 
 test "a link keeps its attributes when it's reworded, readdressed or made longer" {

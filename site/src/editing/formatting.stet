@@ -2,7 +2,7 @@
 import ../rules/counting { Counting }
 import ../rules/links
 import ../rules/outline
-import ../rules/post { Block, Kind, Letter, Style, max_indent, unused_link_number }
+import ../rules/post { Block, Kind, Letter, Link, Style, max_indent, unused_link_number }
 import ../rules/repairs { differ_only_in_style }
 import ../rules/ruby
 import ./draft { Draft }
@@ -92,12 +92,11 @@ pub fn set_link(edit draft: Draft, destination: Text?) {
   draft.drop_pen()
 
   // A link keeps its attributes when it's given another address, or more words.
-  linked = draft.selected().flat_map(it => it.letters).filter(it => it.link is not none)
-  number = linked.first()?.link_number else unused_link_number(draft.blocks)
+  first = draft.selected().flat_map(it => it.letters).first_where(it => it.link is not none)?.link
+    else Link { destination: "", number: unused_link_number(draft.blocks) }
   change_letters(edit draft, letter => if letter.embed?.kind != :bare_link {
-    if letter.link is none and linked.first() is some(first) { letter = letter.linked_like(first) }
-    (letter.link, letter.link_number) = (destination, number)
-    if destination is none { letter = letter.unlinked() }
+    attributes = (letter.link else first).attributes
+    letter.link = destination.map(it => Link { destination: it, attributes, number: first.number })
   })
 }
 

@@ -1,18 +1,18 @@
 // After "Type over it", all that's entered belongs to the link, even if its every letter has gone.
 import ../rules/links { WholeLink }
-import ../rules/post { Block, Letter }
+import ../rules/post { Block, Letter, Link }
 import ./draft { Draft, Pen }
 import ./selection { Point, Selection, over }
 
-// `model` is a letter that the link had. Its end is counted from the end of the post, so that no
-// edit inside the link moves it.
-pub type TypedOver { model: Letter, start: Point, blocks_below: Int, letters_after: Int }
+// Its end is counted from the end of the post, so that no edit inside the link moves it.
+pub type TypedOver { link: Link, start: Point, blocks_below: Int, letters_after: Int }
 
 pub fn begin(edit draft: Draft, link: WholeLink) {
   draft.select(over(link))
   (start, end) = (draft.selection.start(), draft.selection.end())
   draft.typed_over = TypedOver {
-    model: draft.blocks[start.block].letters[start.offset],
+    link: draft.blocks[start.block].letters[start.offset].link
+      else panic("a sealed link isn't typed over"),
     start,
     blocks_below: draft.blocks.size - 1 - end.block,
     letters_after: draft.blocks[end.block].letters.size - end.offset,
@@ -49,7 +49,7 @@ pub fn resume(edit draft: Draft, paused: Paused?) {
   extent = typed_over.extent(draft.blocks)
   for index in extent.start().block..=extent.end().block {
     span = extent.span_in(draft.blocks, index)
-    link_if_written(edit draft.blocks[index].letters[span.from..span.to], typed_over.model)
+    link_if_written(edit draft.blocks[index].letters[span.from..span.to], typed_over.link)
   }
 }
 
@@ -57,17 +57,17 @@ pub fn resume(edit draft: Draft, paused: Paused?) {
 pub fn with_first_linked(draft: Draft, added: [Block]) -> List<Block> {
   var lines = added.list()
   if draft.typed_over is some(typed_over) and edit lines.first() is some(first) {
-    link_if_written(edit first.letters, typed_over.model)
+    link_if_written(edit first.letters, typed_over.link)
   }
 
   lines
 }
 
-fn link_if_written(edit letters: [Letter], model: Letter) {
+fn link_if_written(edit letters: [Letter], link: Link) {
   is_written = letters.any(it => not it.is_space() and not it.is_more())
   for edit letter in letters {
     // HTML can't put one link inside another.
     if letter.embed?.links.is_empty() == false { continue }
-    letter = if is_written { letter.linked_like(model) } else { letter.unlinked() }
+    letter.link = if is_written { link } else { none }
   }
 }

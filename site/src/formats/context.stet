@@ -3,7 +3,7 @@ import html { Tag }
 import html/appearance { StyleSheet }
 import ./font_size
 import ../rules/counting { Numerals }
-import ../rules/post { Attribute, Kind, Style }
+import ../rules/post { Attribute, Kind, Link, Style }
 
 pub data Context {
   tag: Text = "",
@@ -73,9 +73,11 @@ pub fn is_empty_element(tag: Tag) -> Bool {
   html.is_void(tag.name) or tag.is_self_closing and (tag.foreign or tag.name is "svg" | "math")
 }
 
-pub fn link_attributes_of(tag: Tag) -> List<Attribute> {
-  if tag.get("href") is none { return [] }
-  tag.attributes.filter(it => it.0 != "href").map(((name, value)) => Attribute { name, value })
+// The link that an <a> opens, unless it leads nowhere.
+pub fn link_of(tag: Tag, number: Int = 0) -> Link? {
+  destination = try tag.get("href")
+  others = tag.attributes.filter(it => it.0 != "href")
+  Link { destination, attributes: others.map(((name, value)) => Attribute { name, value }), number }
 }
 
 pub fn is_unseen(tag: Tag, sheet: StyleSheet) -> Bool {

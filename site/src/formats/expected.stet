@@ -1,5 +1,5 @@
 // What a browser should show for a post, said a letter at a time. writing.stet claims that it does.
-import ../rules/post { Block, Kind, Letter, Run }
+import ../rules/post { Block, Kind, Letter, Link, Run }
 import ../rules/structure { written }
 import ./shown { Page, Role, ShownLine, Sign, signs_of }
 
@@ -29,8 +29,8 @@ spec fn role_for(kind: Kind, level: Int) -> Role {
 
 pub spec fn signs_in(letters: [Letter]) -> [Sign] { letters.flat_map(letter => signs_for(letter)) }
 
-pub spec fn as_written(link: Text?) -> List<u8>? {
-  if link is some(destination) { some(destination.html_escaped()) } else { none }
+pub spec fn as_written(link: Link?) -> List<u8>? {
+  if link is some(known) { some(known.destination.html_escaped()) } else { none }
 }
 
 spec fn signs_for(letter: Letter) -> [Sign] {
@@ -81,8 +81,6 @@ proof fn signs_of_chars(run: Run, chars: [Char]) {
     link: run.link,
     embed: run.embed,
     lang: run.lang,
-    link_attributes: run.link_attributes,
-    link_number: run.link_number,
     is_from_q: run.is_from_q,
     ruby: run.ruby,
   })) == signs_of(bytes_of(chars).html_escaped(), as_written(run.link))

@@ -11,7 +11,7 @@ import ./font_size
 import ../rules/characters { is_all_space, is_space }
 import ../rules/counting { Counting }
 import ../rules/post {
-  Attribute, Block, Embed, Kind, Letter, Post, Run, Style, embed_char, max_indent, only_more,
+  Block, Embed, Kind, Letter, Link, Post, Run, Style, embed_char, max_indent, only_more,
 }
 import ../rules/ruby { Ruby }
 import ./steps { Step, count_items, starts_with_heading, steps_in }
@@ -89,7 +89,9 @@ pub fn from_pasted(source: Str) -> List<Block> {
   var blocks = from_html(source)
   for edit block in blocks {
     for edit letter in block.letters {
-      letter.link_attributes.retain(it => it.name != "style" and not it.name.starts_with("on"))
+      if edit letter.link is some(link) {
+        link.attributes.retain(it => it.name != "style" and not it.name.starts_with("on"))
+      }
     }
   }
 
@@ -105,7 +107,7 @@ pub fn from_text(text: Str) -> List<Block> {
 spec data Kept { char: Char, link: Text?, embed: Embed? = none }
 
 spec fn kept_of(letters: [Letter]) -> [Kept] {
-  letters.flat_map(it => unless_space(kept_as(it.char, it.link, it.embed)))
+  letters.flat_map(it => unless_space(kept_as(it.char, it.link?.destination, it.embed)))
 }
 
 // A "more" mark is nothing to follow, so its link doesn't matter.
@@ -236,9 +238,7 @@ type Reader {
   open_blocks: List<Text> = [],
   breaks_since_words: List<Break> = [],
   // As in a browser, a link outlasts the elements that it began in.
-  link: Text? = none,
-  link_attributes: List<Attribute> = [],
-  link_number: Int = 0,
+  link: Link? = none,
   // A word processor can cut a space out of a link, as an <a> of its own. So only one with words
   // uses up a number.
   next_link_number: Int = 0,
@@ -279,7 +279,8 @@ fn read_all(steps: [Step], body_pixels: F64, parts_loose_text: Bool) -> Reader {
 
   var reader = Reader { body_pixels, parts_loose_text }
   for at, step in steps {
-    invariant reader.kept() == given_by(steps[..at]) and reader.link == link_after(steps[..at])
+    invariant reader.kept() == given_by(steps[..at])
+      and reader.link?.destination == link_after(steps[..at])
     invariant every label: Label { not reader.has_label(label) or is_from_item(label, steps) }
 
     match step {
@@ -330,7 +331,7 @@ fn Reader.for_letter(self) -> Context {
 
 fn Reader.open_element(edit self, tag: Tag, step: Int, rest: [Step]) {
   claim @kept() == (old self).kept()
-  claim if tag.name == "a" { @link == tag.get("href") } else { @link == old @link }
+  claim if tag.name == "a" { @link?.destination == tag.get("href") } else { @link == old @link }
 
   // Only an <li> brings a label, and that has the number which its list has just counted.
   claim every label: Label {
@@ -354,12 +355,7 @@ fn Reader.open_element(edit self, tag: Tag, step: Int, rest: [Step]) {
       and list.next_number == (number_in(tag, "start") else 1)
   }
 
-  if tag.name == "a" {
-    @link = tag.get("href")
-    @link_attributes = context.link_attributes_of(tag)
-    @link_number = if @link is none { 0 } else { @next_link_number }
-  }
-
+  if tag.name == "a" { @link = context.link_of(tag, number: @next_link_number) }
   if tag.name == "br" { return @break_line(:plain) }
   if is_empty_element(tag) { return }
   if is_block_tag(tag.name) {
@@ -439,7 +435,7 @@ fn Reader.close_element(edit self, name: Str) {
   claim @has_no_new_label(old self)
 
   if is_block_tag(name) { @cross_edge_of(name) }
-  if name == "a" { (@link, @link_attributes, @link_number) = (none, [], 0) }
+  if name == "a" { @link = none }
   if @open.find_last_where(it => ends(name, it.tag)) is some(at) { @open.truncate(at) }
   @leave_block(name)
   if @label is not none and @line.letters.is_empty() and not @open.any(it => it.tag == "li") {
@@ -452,7 +448,7 @@ fn Reader.leave_block(edit self, name: Str) {
 }
 
 fn Reader.add_text(edit self, text: Str) {
-  claim @has_added(old self, given_in(text.chars.remaining(), @link))
+  claim @has_added(old self, given_in(text.chars.remaining(), @link?.destination))
 
   here = if is_all_space(text) { @here() } else { @for_letter() }
   style = @style_in(here)
@@ -460,7 +456,7 @@ fn Reader.add_text(edit self, text: Str) {
   keeps_spaces = is_loose or here.keeps_spaces
   chars = text.char_list()
   for at, char in chars {
-    invariant @has_added(old self, given_in(chars[..at], @link))
+    invariant @has_added(old self, given_in(chars[..at], @link?.destination))
 
     letter = Letter { ..@letter(char, here), style }
     if keeps_spaces and char is '\n' | '\r' {
@@ -479,7 +475,7 @@ fn Reader.add_text(edit self, text: Str) {
 }
 
 fn Reader.add_quote_mark(edit self, char: Char) {
-  claim @has_added(old self, unless_space(Kept { char, link: @link }))
+  claim @has_added(old self, unless_space(Kept { char, link: @link?.destination }))
 
   here = @for_letter()
   @add_letter(Letter { ..@letter(char, here), style: @style_in(here), is_from_q: true }, here)
@@ -491,21 +487,23 @@ fn Reader.style_in(self, here: Context) -> Style {
 }
 
 fn Reader.letter(self, char: Char, here: Context) -> Letter {
-  letter = Letter {
+  Letter {
     char,
-    link: @link,
+    link: @link_for(char),
     lang: here.lang,
-    link_attributes: @link_attributes,
-    link_number: @link_number,
     ruby: if @ruby?.is_first == true { none } else { @ruby },
   }
+}
 
-  // A space that leads where the word before it does is part of that word's link.
-  if is_space(char) and @line.letters.last() is some(previous) and previous.link == @link {
-    return letter.linked_like(previous)
+// A space that leads where the word before it does is part of that word's link.
+fn Reader.link_for(self, char: Char) -> Link? {
+  if is_space(char)
+      and @line.letters.last() is some(previous)
+      and previous.link?.destination == @link?.destination {
+    return previous.link
   }
 
-  letter
+  @link
 }
 
 fn Reader.add_letter(edit self, letter: Letter, here: Context) {
@@ -517,7 +515,7 @@ fn Reader.add_letter(edit self, letter: Letter, here: Context) {
     @line.is_caption = here.is_caption
   }
 
-  if letter.link is not none and not letter.is_space() { @next_link_number = @link_number + 1 }
+  if letter.link is some(link) and not letter.is_space() { @next_link_number = link.number + 1 }
   @line.letters.append(@waiting.take())
   if not letter.is_space() and edit @ruby is some(ruby) and ruby.is_first {
     @line.letters.push(Letter { ..letter, ruby: copy ruby })
@@ -528,7 +526,7 @@ fn Reader.add_letter(edit self, letter: Letter, here: Context) {
 }
 
 fn Reader.add_embed(edit self, embed: Embed) {
-  claim @has_added(old self, [kept_as(embed_char, @link, embed)])
+  claim @has_added(old self, [kept_as(embed_char, @link?.destination, embed)])
 
   here = @for_letter()
   letter = Letter { ..@letter(embed_char, here), embed }

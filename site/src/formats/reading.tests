@@ -1,4 +1,4 @@
-import ../rules/post { EmbeddedLink, Style, TextSize, plainly_numbered, runs_of }
+import ../rules/post { Attribute, EmbeddedLink, Style, TextSize, plainly_numbered, runs_of }
 
 fn texts(source: Str) -> List<Text> { from_html(source).map(block => block.text()) }
 
@@ -36,7 +36,7 @@ test "Google Docs' wrapper doesn't make everything bold" {
   expect runs_of(from_html(source)[0].letters) == [
     Run { text: "a " },
     Run { text: "b", style: Style { is_bold: true } },
-    Run { text: "c", link: "/x?a&b" },
+    Run { text: "c", link: Link { destination: "/x?a&b" } },
   ]
 }
 
@@ -67,7 +67,9 @@ test "pictures and tables are kept as they came, and a table's links are noted" 
 }
 
 fn linked(source: Str) -> List<Text> {
-  from_html(source).flat_map(it => runs_of(it.letters)).map(run => "{run.text}{run.link else ""}")
+  from_html(source)
+    .flat_map(it => runs_of(it.letters))
+    .map(run => "{run.text}{run.link?.destination else ""}")
 }
 
 // As in a browser, a link lasts until its end tag or the next <a>, whatever else ends meanwhile.
@@ -282,8 +284,8 @@ test "whichever items start with headings, each has its own number, once" (
 test "words have their language, and a link its attributes" {
   source = "<div lang=en>a<a href=/f rel=ad style=x onclick=y><i lang=fr>b</i></a><a name=c>c"
   carried = from_html(source)[0].letters
-    .map(it => (it.lang else "", it.link_attributes.map(a => a.name).join(" ")))
+    .map(it => (it.lang else "", it.link?.attributes.map(a => a.name).join(" ") else ""))
   expect carried == [("en", ""), ("fr", "rel style onclick"), ("en", "")]
-  expect from_pasted(source)[0].letters[1].link_attributes
-    == [Attribute { name: "rel", value: "ad" }]
+  expect from_pasted(source)[0].letters[1].link?.attributes
+    == some([Attribute { name: "rel", value: "ad" }].list())
 }

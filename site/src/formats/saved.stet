@@ -6,7 +6,10 @@ import ../original/updating
 import ../rules/counting { Counting }
 import ../rules/lists
 import ../rules/pictures { is_img }
-import ../rules/post { Block, Indent, Kind, Origin, Post, Run, runs_of }
+import ../rules/post {
+  Attribute, Block, Embed, Indent, Kind, Link, Origin, Post, Run, Style, runs_of,
+}
+import ../rules/ruby { Ruby }
 
 // The first edition kept a countdown as lists of one item, and closed nothing inside a sealed
 // label. The second took no picture for decoration. The third read some HTML otherwise, as
@@ -22,13 +25,42 @@ pub type SavedKind = paragraph | heading(rank: Int) | bullet | numbered(number: 
 pub data SavedBlock {
   kind: SavedKind,
   counting: Counting = Counting {},
-  runs: List<Run>,
+  runs: List<SavedRun>,
   indent: Indent = 0,
   follows_break: Bool = false,
   is_left_alone: Bool = false,
   anchors: List<Text> = [],
   is_caption: Bool = false,
   origin: Origin? = none,
+}
+
+// A link is saved as three fields, since the first edition had only its destination.
+pub data SavedRun {
+  text: Text,
+  style: Style = Style {},
+  link: Text? = none,
+  embed: Embed? = none,
+  lang: Text? = none,
+  link_attributes: List<Attribute> = [],
+  link_number: Int = 0,
+  is_from_q: Bool = false,
+  ruby: Ruby? = none,
+}
+
+// A word with a reading takes two runs, and a browser has only so much room for a saved post.
+SavedRun is Json { omits_defaults = true }
+
+fn SavedRun.of(take run: Run) -> SavedRun {
+  Run { text, style, link, embed, lang, is_from_q, ruby } = take run
+  plain = SavedRun { text, style, embed, lang, is_from_q, ruby }
+  Link { destination, attributes, number } = link else return plain
+  SavedRun { ..plain, link: destination, link_attributes: attributes, link_number: number }
+}
+
+fn SavedRun.run(self) -> Run {
+  SavedRun { text, style, link, embed, lang, link_attributes, link_number, is_from_q, ruby } = self
+  whole = link.map(it => Link { destination: it, attributes: link_attributes, number: link_number })
+  Run { text, style, link: whole, embed, lang, is_from_q, ruby }
 }
 
 pub fn SavedPost.of(post: Post) -> SavedPost {
@@ -48,7 +80,7 @@ pub fn SavedPost.of(post: Post) -> SavedPost {
     SavedBlock {
       kind,
       counting,
-      runs: runs_of(letters),
+      runs: runs_of(letters).map(run => SavedRun.of(run)),
       indent,
       follows_break,
       is_left_alone,
@@ -75,7 +107,7 @@ pub fn SavedPost.post(self) -> Post {
       origin,
     } = saved
 
-    letters = runs.flat_map(run => run.letters())
+    letters = runs.flat_map(it => it.run().letters())
     Block {
       kind: put_together(kind, counting),
       letters,
@@ -173,5 +205,5 @@ test "a picture that the second edition saved is decoration if its tag says so" 
 }
 
 test "a plain run is saved as little more than its words" {
-  expect json.encode(Run { text: "rye" }).size < 30
+  expect json.encode(SavedRun.of(Run { text: "rye" })).size < 30
 }

@@ -3,7 +3,7 @@
 import ../rules/counting { Counting }
 import ../rules/outline
 import ../rules/post {
-  Attribute, Block, Letter, Post, Run, Style, runs_of, written_after, written_before,
+  Attribute, Block, Letter, Link, Post, Run, Style, runs_of, written_after, written_before,
 }
 import ../rules/ruby { Ruby }
 import ../rules/structure { Item, Part, are_all, held_by, held_by_list, is_one_list, suits }
@@ -100,7 +100,7 @@ pub fn to_fragment(blocks: [Block]) -> Text {
   [line] = blocks else return to_html(blocks)
   var out = Markup()
   out.open_with("span", "style", "white-space: pre-wrap")
-  var link: OpenLink = none
+  var link: Link? = none
   write_letters(edit out, edit link, line.letters)
   follow_link(edit out, edit link, none)
   out.close("span")
@@ -122,7 +122,7 @@ pub fn to_document(post: Post, readings: [Ruby?] = []) -> Text {
 }
 
 fn with_readings(title: Str, readings: [Ruby?]) -> Text {
-  var letters = Run { text: title }.letters(), out = Markup(), link: OpenLink = none
+  var letters = Run { text: title }.letters(), out = Markup(), link: Link? = none
   for at, reading in readings { letters[at].ruby = reading }
   write_letters(edit out, edit link, letters)
   out.text
@@ -226,13 +226,15 @@ fn write_lines(edit out: Markup, blocks: [Block], levels: Levels, lines: [Int]) 
     or out.page().role() == :quote and are_all(lines, blocks, :quote)
   claim out.page().ending_line() == (old out).page().with_lines(lines_for(blocks, levels, lines))
 
-  var link: OpenLink = none
+  var link: Link? = none
   for at, line in lines {
     invariant out.page().ending_line()
-      == (old out).page().with_lines(lines_for(blocks, levels, lines[..at])).in_link(link?.link)
+      == (old out).page()
+        .with_lines(lines_for(blocks, levels, lines[..at]))
+        .in_link(link?.destination)
     invariant at > 0 or out.page().is_between_lines()
 
-    if not is_in(link, blocks[line].letters[0]) { follow_link(edit out, edit link, none) }
+    if link != blocks[line].letters[0].link { follow_link(edit out, edit link, none) }
     if at > 0 { out.open("br") }
     write_anchors(edit out, anchors_at(blocks, line))
     write_letters(edit out, edit link, blocks[line].letters)
@@ -373,7 +375,7 @@ fn write_line(edit out: Markup, block: Block, anchors: [Text]) {
   claim out.page() == (old out).page().showing(signs_in(block.letters))
   claim out.page().line.size > 0
 
-  var link: OpenLink = none
+  var link: Link? = none
   write_anchors(edit out, anchors)
   write_letters(edit out, edit link, block.letters)
   follow_link(edit out, edit link, none)
@@ -388,33 +390,31 @@ fn write_anchors(edit out: Markup, anchors: [Text]) {
   }
 }
 
-// A letter of the link whose <a> is open.
-type OpenLink = Letter?
+// `link` is the one whose <a> is open, and this leaves just `next` open. A link stays one, however
+// many styles are in it.
+fn follow_link(edit out: Markup, edit link: Link?, next: read Link?) {
+  proved require out.page().link == as_written(link)
+  claim out.page() == (old out).page().in_link(next?.destination) and link == next
 
-fn is_in(link: OpenLink, letter: Letter) -> Bool { link?.shares_link(letter) == true }
-
-// Leaves open just the link that `next` is in. A link stays one, however many styles are in it.
-fn follow_link(edit out: Markup, edit link: OpenLink, next: read Letter?) {
-  proved require out.page().link == as_written(link?.link)
-  claim out.page() == (old out).page().in_link(next?.link) and link?.link == next?.link
-
-  if next is some(letter) and is_in(link, letter) { return }
-  if link.take() is not none { out.close("a") }
-  if next is some(letter) and letter.link is some(destination) {
-    out.open_with("a", "href", destination, kept: letter.link_attributes)
-    link = letter
+  if link == next { return }
+  if link is not none { out.close("a") }
+  if next is some(opened) {
+    out.open_with("a", "href", opened.destination, kept: opened.attributes)
   }
+
+  link = next
 }
 
 // The last link is left open, since it may go on in the next line.
-fn write_letters(edit out: Markup, edit link: OpenLink, letters: [Letter]) {
-  proved require not out.page().has_gap and out.page().link == as_written(link?.link)
-  claim out.page() == (old out).page().showing(signs_in(letters)).in_link(link?.link)
+fn write_letters(edit out: Markup, edit link: Link?, letters: [Letter]) {
+  proved require not out.page().has_gap and out.page().link == as_written(link)
+  claim out.page() == (old out).page().showing(signs_in(letters)).in_link(link?.destination)
 
   is_clean = out.is_clean
   var done = 0
   while done < letters.size {
-    invariant out.page() == (old out).page().showing(signs_in(letters[..done])).in_link(link?.link)
+    invariant out.page()
+      == (old out).page().showing(signs_in(letters[..done])).in_link(link?.destination)
 
     end = ruby.stretch_end(letters, done)
     stretch = letters[done..end].map(it => Letter {
@@ -436,12 +436,12 @@ fn write_letters(edit out: Markup, edit link: OpenLink, letters: [Letter]) {
 }
 
 // A link goes round a word and its reading, unless it has only a part of the word.
-fn write_ruby(edit out: Markup, edit link: OpenLink, word: [Letter], reading: Str) {
-  proved require not out.page().has_gap and out.page().link == as_written(link?.link)
-  claim out.page() == (old out).page().showing(signs_in(word)).in_link(link?.link)
+fn write_ruby(edit out: Markup, edit link: Link?, word: [Letter], reading: Str) {
+  proved require not out.page().has_gap and out.page().link == as_written(link)
+  claim out.page() == (old out).page().showing(signs_in(word)).in_link(link?.destination)
 
   is_in_link = word.all(it => it.shares_link(word[0]))
-  follow_link(edit out, edit link, if is_in_link { word.first() } else { none })
+  follow_link(edit out, edit link, if is_in_link { word.first()?.link } else { none })
   out.open("ruby")
   write_runs(edit out, edit link, word)
   if not is_in_link { follow_link(edit out, edit link, none) }
@@ -449,18 +449,18 @@ fn write_ruby(edit out: Markup, edit link: OpenLink, word: [Letter], reading: St
   out.close("ruby")
 }
 
-fn write_runs(edit out: Markup, edit link: OpenLink, letters: [Letter]) {
-  proved require not out.page().has_gap and out.page().link == as_written(link?.link)
-  claim out.page() == (old out).page().showing(signs_in(letters)).in_link(link?.link)
+fn write_runs(edit out: Markup, edit link: Link?, letters: [Letter]) {
+  proved require not out.page().has_gap and out.page().link == as_written(link)
+  claim out.page() == (old out).page().showing(signs_in(letters)).in_link(link?.destination)
 
   runs = runs_of(letters)
   for at, run in runs {
     invariant out.page()
       == (old out).page()
         .showing(signs_in(runs[..at].flat_map(it => it.spelled_out())))
-        .in_link(link?.link)
+        .in_link(link?.destination)
 
-    follow_link(edit out, edit link, run.letter(' '))
+    follow_link(edit out, edit link, run.link)
     lang = run.lang else out.lang()
     is_foreign = lang != out.lang() and run.embed is none
     if is_foreign {

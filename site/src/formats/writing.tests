@@ -100,11 +100,11 @@ test "neighboring quotations are one" {
 fn renumbered(letters: [Letter]) -> List<Letter> {
   var all = letters.list()
   for at, letter in letters {
-    if letter.link is none { continue }
-    all[at].link_number = if post.goes_on_in_link(letters, at) {
-      all[at - 1].link_number
+    link = letter.link else continue
+    all[at].link = if post.goes_on_in_link(letters, at) {
+      all[at - 1].link
     } else {
-      at
+      Link { ..link, number: at }
     }
   }
 
@@ -159,13 +159,13 @@ data Row { sort: Sort, indent: Indent, follows_break: Bool, phrases: List<Phrase
   where phrases.size <= 4
 
 fn Phrase.letters(self) -> List<Letter> {
-  link: Text? = @link.map(it => "{it.text}")
-  link_number = if link is not none and @is_other_link { 1 } else { 0 }
+  number = if @is_other_link { 1 } else { 0 }
+  link = @link.map(it => Link { destination: it.text, number })
   if not @is_picture {
-    return Run { text: @words.text, style: @style, link, link_number }.letters()
+    return Run { text: @words.text, style: @style, link }.letters()
   }
 
-  [Letter { ..reading.from_html("<img src=a.png alt='a > b'>")[0].letters[0], link, link_number }]
+  [Letter { ..reading.from_html("<img src=a.png alt='a > b'>")[0].letters[0], link }]
 }
 
 fn post_of(rows: [Row]) -> List<Block> {

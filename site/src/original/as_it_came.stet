@@ -70,7 +70,7 @@ fn with_stand_ins(plan: Plan) -> Plan? {
 }
 
 fn needs_stand_in(letter: Letter) -> Bool {
-  letter.is_decoration() and letter.link_attributes.any(it => it.name == "aria-label")
+  letter.is_decoration() and letter.link?.attributes.any(it => it.name == "aria-label") == true
 }
 
 // The least change to a plan that makes its export read back further than a fault.

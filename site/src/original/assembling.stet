@@ -221,9 +221,11 @@ fn take_anchors(edit lines: [Line], edit taken: Set<Text>) {
   var on_links = List<Text>()
   for edit line in lines {
     for edit letter in line.block.letters {
-      letter.link_attributes.retain(it => it.name != "id" or not taken.has(it.value))
-      for it in letter.link_attributes {
-        if it.name is "id" | "name" { on_links.push_unique(it.value) }
+      if edit letter.link is some(link) {
+        link.attributes.retain(it => it.name != "id" or not taken.has(it.value))
+        for it in link.attributes {
+          if it.name is "id" | "name" { on_links.push_unique(it.value) }
+        }
       }
     }
   }

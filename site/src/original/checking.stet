@@ -96,7 +96,7 @@ fn signs_in(blocks: [Block]) -> List<Sign> {
       signs.push(Sign {
         char: letter.char,
         reading: ruby.reading_on(letter),
-        link: letter.link,
+        link: letter.link?.destination,
         sealed: sealed_in(letter),
         role,
         gap,

@@ -84,7 +84,9 @@ fn body_of(html: Str) -> List<Text> {
     level = if block.kind is :heading(rank) { rank } else { 0 }
     letters = block.letters.filter(it => it.embed?.kind is not some(:more | :bare_link))
     words = letters.split_where(it => it.is_space()).filter(it => not it.is_empty())
-    words.map(word => "h{level} " + word.map(it => "{it.char}{it.link else ""}").join(""))
+    words.map(
+      word => "h{level} " + word.map(it => "{it.char}{it.link?.destination else ""}").join("")
+    )
   })
 }
 

@@ -1,5 +1,5 @@
 // Deals with the tags that are opened in one piece, or between pieces, and last into another.
-import ../formats/context { link_attributes_of }
+import ../formats/context { link_of }
 import ../rules/post { Span }
 import ./elements { Element, place }
 import ./pieces { Original }
@@ -80,14 +80,13 @@ fn mend(edit plan: Plan, at: Int, original: Original) {
 
 fn is_gone(piece: Int, plan: Plan) -> Bool { not plan.slots.any(it => it.group.home == piece) }
 
-fn is_all_in(link: Element, slot: Slot, plan: Plan) -> Bool {
-  attributes = link_attributes_of(link.tag)
-  plan.lines_in(slot).all(
-    line => line.block.letters.all(
-      it => it.link is none and (it.is_space() or it.is_more())
-        or it.link == link.tag.get("href") and it.link_attributes == attributes
-    )
-  )
+// A link's number makes no difference to how it's written.
+fn is_all_in(element: Element, slot: Slot, plan: Plan) -> Bool {
+  wanted = link_of(element.tag) else panic("only a link that leads somewhere is mended")
+  plan.lines_in(slot).all(line => line.block.letters.all(letter => {
+    link = letter.link else return letter.is_space() or letter.is_more()
+    link.destination == wanted.destination and link.attributes == wanted.attributes
+  }))
 }
 
 // A <q> has one mark from each of its tags. So if the piece with either is written anew, or has

@@ -182,8 +182,8 @@ fn look_alike(now: [Letter], was: [Letter], is_caption: Bool) -> Bool {
   if now.size != was.size { return false }
   for at, letter in now {
     other = was[at]
-    if letter.char != other.char or letter.link != other.link { return false }
-    if letter.ruby != other.ruby { return false }
+    if letter.char != other.char or letter.ruby != other.ruby { return false }
+    if letter.link?.destination != other.link?.destination { return false }
     if goes_on_in_link(now, at) != goes_on_in_link(was, at) { return false }
     if letter.embed != other.embed and not is_same_but_for_alt(letter.embed, other.embed) {
       return false

@@ -65,7 +65,7 @@ fn is_unchanged(saved: [Block], stretch: Stretch) -> Bool {
 fn are_same(saved: [Letter], opened: [Letter]) -> Bool {
   saved.size == opened.size and every at, it in saved {
     was = opened[at]
-    (it.char, it.link, it.style) == (was.char, was.link, was.style)
+    (it.char, it.link?.destination, it.style) == (was.char, was.link?.destination, was.style)
       and (it.embed?.source == was.embed?.source
         or it.embed?.is_retagged == true and was.embed?.kind == :picture)
   }

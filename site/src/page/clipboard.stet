@@ -47,7 +47,9 @@ pub fn own_lines(board: DataTransfer) -> List<Block>? {
 
   // Any site can write this format, and counting on from a huge number would overflow.
   if blocks.any(it => it.kind is :heading(n) | :numbered(n, _) and i32.of(n) is none)
-      or blocks.any(block => block.letters.any(it => i32.of(it.link_number) is none)) {
+      or blocks.any(
+        block => block.letters.any(it => it.link is some(link) and i32.of(link.number) is none)
+      ) {
     return none
   }
 

@@ -60,7 +60,9 @@ expect destination_for("Menu.PDF#wine") == "Menu.PDF#wine"
 expect destination_for("example.com/recipes.html") == "https://example.com/recipes.html"
 
 pub view LinkDialog() {
-  if @is_open { <LinkForm existing={workspace.draft.pen().link}/> }
+  if @is_open {
+    <LinkForm existing={workspace.draft.pen().link?.destination}/>
+  }
 }
 
 view LinkForm(existing: Text?) {

@@ -91,6 +91,6 @@ fn destination_of(run: Run) -> Text? {
   if run.embed is some(embed) and embed.kind == :bare_link {
     embed.links.first()?.destination
   } else {
-    run.link
+    run.link?.destination
   }
 }

@@ -72,8 +72,9 @@ spec fn is_link(letters: [Letter], span: Span) -> Bool {
     and (to == letters.size or link_on(letters[to]) != link_on(letters[from]))
 }
 
-spec fn link_on(letter: Letter) -> (Text?, List<Attribute>, Int) {
-  (letter.link, letter.link_attributes, letter.link_number)
+spec fn link_on(letter: Letter) -> (Text, List<Attribute>, Int)? {
+  link = try letter.link
+  (link.destination, link.attributes, link.number)
 }
 
 // Whether a part is one of the links inside a table or the like.
@@ -88,7 +89,7 @@ spec fn has_part(letters: [Letter], part: LinkPart) -> Bool {
   if part.is_embedded { return is_inside(part, letters) }
   is_link(letters, part.span)
     and part.text == wording(letters[part.span.from..part.span.to])
-    and part.destination == letters[part.span.from].link
+    and part.destination == letters[part.span.from].link?.destination
 }
 
 spec fn is_in_line(part: LinkPart, blocks: [Block]) -> Bool {
@@ -110,7 +111,7 @@ fn part_starting_at(letters: [Letter], block: Int, from: Int) -> LinkPart? {
     (result == part) == (starts_here and has_part(letters, part))
   }
 
-  destination = try letters[from].link
+  destination = try letters[from].link?.destination
   if goes_on_in_link(letters, from) { return none }
   var to = from + 1
   while to < letters.size and letters[to].shares_link(letters[from]) { to += 1 }

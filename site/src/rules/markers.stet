@@ -58,7 +58,9 @@ pub fn typed_marker(letters: [Letter]) -> Marker? {
 
   // Taking it away loses no link.
   claim if result is some(marker) {
-    every it in letters[..marker.size] { it.link is none or it.link == letters[marker.size].link }
+    every it in letters[..marker.size] {
+      it.link is none or it.link?.destination == letters[marker.size].link?.destination
+    }
   }
 
   // It's unclear just if it's a "—", or a hyphen or a number with no space after it.
@@ -88,7 +90,12 @@ pub fn typed_marker(letters: [Letter]) -> Marker? {
 
   // A line such as "* * *" is a divider.
   if not letters[size..].any(it => it.is_in_word()) { return none }
-  if letters[..size].any(it => it.link is not none and it.link != first.link) { return none }
+  if letters[..size].any(
+    it => it.link is not none and it.link?.destination != first.link?.destination
+  ) {
+    return none
+  }
+
   sign = letters[start].char
   is_unclear = sign == '—' or size == sign_end and sign is '-' | '0'..='9'
   Marker { kind, size, spaces_before: start, is_unclear }

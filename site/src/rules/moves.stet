@@ -1,16 +1,16 @@
 // Moves a link to other words. Choosing the words is guesswork, so that's kept in proposals.stet,
 // and this is proved to do no harm whatever it's asked.
-import ./post { Letter, Span }
+import ./post { Letter, Link, Span }
 import ./sentences
 
 // Whether `from` has one destination, and `to` is part of its sentence that no other link has.
 pub fn can_move(letters: [Letter], from: Span, to: Span) -> Bool {
   if not (0 <= from.from < from.to <= letters.size) { return false }
-  destination = letters[from.from].link else return false
+  destination = letters[from.from].link?.destination else return false
   sentence = sentences.around(letters, from.from)
   sentence.from <= to.from < to.to <= sentence.to
-    and letters[from.from..from.to].all(it => it.link == destination)
-    and letters[to.from..to.to].all(it => it.link is none or it.link == destination)
+    and letters[from.from..from.to].all(it => it.link?.destination == destination)
+    and letters[to.from..to.to].all(it => it.link is none or it.link?.destination == destination)
 }
 
 // When a link moves within one of its lines, this takes it off another.
@@ -27,7 +27,7 @@ pub fn without_link(letters: [Letter], span: Span) -> List<Letter> {
 pub fn move(letters: [Letter], from: Span, to: Span) -> List<Letter> {
   // Not a word changes, or the way that it looks.
   claim result.size == letters.size
-  claim every i in 0..letters.size { result[i] == letters[i].linked_like(result[i]) }
+  claim every i in 0..letters.size { result[i] == Letter { ..letters[i], link: result[i].link } }
 
   // Other links stay as they were, and no destination is lost or made up.
   claim every i in 0..letters.size {
@@ -35,11 +35,11 @@ pub fn move(letters: [Letter], from: Span, to: Span) -> List<Letter> {
   }
 
   claim every it in letters {
-    it.link is none or any kept in result { kept.link == it.link }
+    it.link is none or any kept in result { kept.link?.destination == it.link?.destination }
   }
 
   claim every it in result {
-    it.link is none or any had in letters { had.link == it.link }
+    it.link is none or any had in letters { had.link?.destination == it.link?.destination }
   }
 
   // Only words of the same sentence become a link.
@@ -52,9 +52,9 @@ pub fn move(letters: [Letter], from: Span, to: Span) -> List<Letter> {
   // The link takes all its attributes along.
   claim if can_move(letters, from, to) {
     every i in to.from..to.to {
-      result[i].link == letters[from.from].link
-        and result[i].link_attributes
-          == letters[if letters[i].link is none { from.from } else { i }].link_attributes
+      result[i].link?.destination == letters[from.from].link?.destination
+        and result[i].link?.attributes
+          == letters[if letters[i].link is none { from.from } else { i }].link?.attributes
     }
   }
 
@@ -66,11 +66,12 @@ pub fn move(letters: [Letter], from: Span, to: Span) -> List<Letter> {
   if not can_move(letters, from, to) { return letters }
 
   // If some of the words lead there already, the rest join their link.
-  joined = letters[to.from..to.to].first_where(it => it.link is not none) else letters[from.from]
-  model = Letter { ..letters[from.from], link_number: joined.link_number }
+  moved = letters[from.from].link else panic("it can move")
+  joined = letters[to.from..to.to].first_where(it => it.link is not none)?.link else moved
+  link = Link { ..moved, number: joined.number }
   List.filled_by(letters.size, i => {
     if to.has(i) and letters[i].link is not none { return letters[i] }
-    if to.has(i) { return letters[i].linked_like(model) }
+    if to.has(i) { return Letter { ..letters[i], link } }
     if from.has(i) { letters[i].unlinked() } else { letters[i] }
   })
 }

@@ -68,16 +68,17 @@ pub fn Embed.label(self) -> Str {
 
 pub data Attribute { name: Text, value: Text }
 
-// The language, and a link's attributes besides its href, are carried for the export. A link's
-// number tells it from one that it touches, which may have the same destination.
+// One <a>, which each of its letters carries. Its attributes besides the href are for the export.
+// Its number tells it from one that it touches, which may have the same destination.
+pub data Link { destination: Text, attributes: List<Attribute> = [], number: Int = 0 }
+
+// The language is carried for the export.
 pub data Letter {
   char: Char,
   style: Style = Style {},
-  link: Text? = none,
+  link: Link? = none,
   embed: Embed? = none,
   lang: Text? = none,
-  link_attributes: List<Attribute> = [],
-  link_number: Int = 0,
   // It's a quotation mark that a browser drew for a <q>.
   is_from_q: Bool = false,
   ruby: Ruby? = none,
@@ -123,17 +124,12 @@ pub data Span { from: Int, to: Int }
 pub data Run {
   text: Text,
   style: Style = Style {},
-  link: Text? = none,
+  link: Link? = none,
   embed: Embed? = none,
   lang: Text? = none,
-  link_attributes: List<Attribute> = [],
-  link_number: Int = 0,
   is_from_q: Bool = false,
   ruby: Ruby? = none,
 }
-
-// A word with a reading takes two runs, and a browser has only so much room for a saved post.
-Run is Json { omits_defaults = true }
 
 pub fn Span.has(self, at: Int) -> Bool { @from <= at < @to }
 
@@ -150,25 +146,9 @@ pub fn Letter.is_more(self) -> Bool { @embed?.kind == :more }
 
 pub fn Letter.is_decoration(self) -> Bool { @embed?.is_decoration == true }
 
-pub fn Letter.linked_like(take self, other: Letter) -> Letter {
-  Letter {
-    ..self,
-    link: other.link,
-    link_attributes: other.link_attributes,
-    link_number: other.link_number,
-  }
-}
+pub fn Letter.unlinked(take self) -> Letter { Letter { ..self, link: none } }
 
-pub fn Letter.unlinked(take self) -> Letter {
-  Letter { ..self, link: none, link_attributes: [], link_number: 0 }
-}
-
-pub fn Letter.shares_link(self, other: Letter) -> Bool {
-  @link is not none
-    and @link_number == other.link_number
-    and @link == other.link
-    and @link_attributes == other.link_attributes
-}
+pub fn Letter.shares_link(self, other: Letter) -> Bool { @link is not none and @link == other.link }
 
 // Whether the letter at `at` is in one link with the letter before it.
 pub fn goes_on_in_link(letters: [Letter], at: Int) -> Bool {
@@ -197,7 +177,9 @@ pub fn are_joined(above: Block, below: Block) -> Bool {
 
 // No link has this number, or any higher one.
 pub fn unused_link_number(blocks: [Block]) -> Int {
-  1 + (blocks.filter_map(block => block.letters.map(it => it.link_number).max()).max() else 0)
+  1
+    + (blocks.filter_map(block => block.letters.map(it => it.link?.number else 0).max()).max()
+      else 0)
 }
 
 pub fn Letter.is_in_word(self) -> Bool { characters.is_in_word(@char) }
@@ -260,15 +242,13 @@ pub fn count_words(letters: [Letter]) -> Int {
   letters.split_where(it => it.is_space()).count(word => word.any(it => it.is_in_word()))
 }
 
-pub fn Run.letter(self, char: Char) -> Letter {
+fn Run.letter(self, char: Char) -> Letter {
   Letter {
     char,
     style: @style,
     link: @link,
     embed: @embed,
     lang: @lang,
-    link_attributes: @link_attributes,
-    link_number: @link_number,
     is_from_q: @is_from_q,
     ruby: @ruby,
   }
@@ -281,8 +261,6 @@ pub spec fn Run.spelled_out(self) -> [Letter] {
     link: @link,
     embed: @embed,
     lang: @lang,
-    link_attributes: @link_attributes,
-    link_number: @link_number,
     is_from_q: @is_from_q,
     ruby: @ruby,
   })
@@ -308,19 +286,8 @@ pub fn runs_of(letters: [Letter]) -> List<Run> {
     if edit runs.last() is some(run) and run.can_take(letter) {
       run.text.push_char(letter.char)
     } else {
-      Letter { char, style, link, embed, lang, link_attributes, link_number, is_from_q, ruby } =
-        letter
-      runs.push(Run {
-        text: Text.from_chars([char]),
-        style,
-        link,
-        embed,
-        lang,
-        link_attributes,
-        link_number,
-        is_from_q,
-        ruby,
-      })
+      Letter { char, style, link, embed, lang, is_from_q, ruby } = letter
+      runs.push(Run { text: Text.from_chars([char]), style, link, embed, lang, is_from_q, ruby })
     }
   }
 
@@ -333,8 +300,6 @@ fn Run.can_take(self, letter: Letter) -> Bool {
     and @style == letter.style
     and @link == letter.link
     and @lang == letter.lang
-    and @link_attributes == letter.link_attributes
-    and @link_number == letter.link_number
     and @is_from_q == letter.is_from_q
     and @ruby == letter.ruby
 }

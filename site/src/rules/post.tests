@@ -6,7 +6,7 @@ test "a run ends where the style or the link changes" {
   runs = [
     Run { text: "a " },
     Run { text: "bold", style: Style { is_bold: true } },
-    Run { text: "link", style: Style { is_bold: true }, link: "/x" },
+    Run { text: "link", style: Style { is_bold: true }, link: Link { destination: "/x" } },
   ]
   expect runs_of(runs.flat_map(run => run.letters())) == runs
 }

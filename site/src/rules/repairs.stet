@@ -96,7 +96,7 @@ spec fn lacks_only_marker(before: Block, after: Block) -> Bool {
     and only_marks(before.letters[..dropped], after.kind)
     and not is_wording(before.letters[..dropped], before.letters[dropped])
     and every it in before.letters[..dropped] {
-      it.link is none or it.link == after.letters[0].link
+      it.link is none or it.link?.destination == after.letters[0].link?.destination
     }
 }
 
@@ -106,8 +106,6 @@ pub spec fn differ_only_in_style(a: [Letter], b: [Letter]) -> Bool {
       and a[i].link == b[i].link
       and a[i].embed == b[i].embed
       and a[i].lang == b[i].lang
-      and a[i].link_attributes == b[i].link_attributes
-      and a[i].link_number == b[i].link_number
       and a[i].ruby == b[i].ruby
   }
 }

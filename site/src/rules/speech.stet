@@ -111,7 +111,7 @@ pub fn announce_span(block: Block, frame: Frame, span: Span) -> List<Phrase> {
     from = min(marker.size, to)
   }
 
-  stretches = letters[from..to].chunks_by(it => (it.link, it.link_attributes, it.link_number))
+  stretches = letters[from..to].chunks_by(it => it.link)
   for at, stretch in stretches {
     goes_on = at == 0 and span.from == 0 and frame.begins_in_link
     if stretch[0].link is not none and not goes_on { phrases.push(cue("link")) }
