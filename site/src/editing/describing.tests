@@ -1,4 +1,4 @@
-import ../formats/reading
+import ../formats/parsing
 import ./helpers { after, draft_of }
 
 const first = Point {}
@@ -29,7 +29,7 @@ test "decoration that's described is an ordinary picture" {
 test "whatever is typed, Clean reads back with just the description that was saved" (typed: Text) {
   description = description_from(typed) else return
   html = after(["|<img src=a title=b>"], it => set_alt(edit it, first, description))
-  expect reading.from_html(html).map(it => it.letters.map(letter => letter.embed?.description))
+  expect parsing.from_html(html).map(it => it.letters.map(letter => letter.embed?.description))
     == [[some(description)]]
 }
 

@@ -1,4 +1,4 @@
-import ../formats/reading
+import ../formats/parsing
 import ../rules/counting { Counting }
 import ../rules/post { Attribute, Kind, text_of, plainly_numbered }
 import ./formatting
@@ -55,8 +55,8 @@ test "Backspace unmakes an item, and then joins it to the line above" {
 }
 
 test "pasted paragraphs join the words on either side, and headings and items keep their kind" {
-  expect after(["a|b"], it => it.insert(reading.from_text("x\ny"))) == "<p>ax</p><p>yb</p>"
-  pasted = reading.from_html("<h2>x</h2><ul><li>y")
+  expect after(["a|b"], it => it.insert(parsing.from_text("x\ny"))) == "<p>ax</p><p>yb</p>"
+  pasted = parsing.from_html("<h2>x</h2><ul><li>y")
   expect after(["a|b"], it => it.insert(pasted)) == "<p>a</p><h2>x</h2><ul><li>y</li></ul><p>b</p>"
   expect after(["|b"], it => it.insert(pasted)) == "<h2>x</h2><ul><li>y</li></ul><p>b</p>"
   expect after(["|"], it => it.insert(pasted)) == "<h2>x</h2><ul><li>y</li></ul>"
@@ -69,7 +69,7 @@ test "what replaces a whole post doesn't inherit its first heading" {
 test "a line keeps its anchor when it's joined to another, or pasted" {
   expect after(["a", "<p id=x>|b"], it => it.backspace_at_start())
     == `<p><span id="x"></span>ab</p>`
-  expect after(["|"], it => it.insert(reading.from_html("<p id=x>b")))
+  expect after(["|"], it => it.insert(parsing.from_html("<p id=x>b")))
     == `<p><span id="x"></span>b</p>`
 }
 
@@ -149,7 +149,7 @@ test "after any edit, a line that still has a letter has its anchor, and no anch
 // Opens some HTML in which a | marks the cursor, or two a selection, and gives each line's label
 // after an edit.
 fn labels_after(source: Str, changes: [Edit]) -> Text {
-  var changed = helpers.draft_from(reading.from_html(source))
+  var changed = helpers.draft_from(parsing.from_html(source))
   for change in changes { make(edit changed, change) }
   changed.blocks
     .map(it => match it.kind {
@@ -196,7 +196,7 @@ test "no other numbers change with it" {
   expect labels_after(long + short, [:enter]) == "9 8 2 1"
   expect after(
     ["<ol reversed><li>|x|"],
-    it => it.insert(reading.from_html("<ol reversed start=9><li>y<li>z")),
+    it => it.insert(parsing.from_html("<ol reversed start=9><li>y<li>z")),
   ) == `<ol start="9" reversed><li>y</li><li>z</li></ol>`
 }
 
@@ -231,7 +231,7 @@ test "as items come and go, a list stays one list, with its labels, and starts o
 }
 
 fn pasted_with_breaks(lines: [Str], before: Bool, is_after: Bool) -> Text {
-  after(lines, it => it.insert_with_breaks(reading.from_text("x"), before, is_after))
+  after(lines, it => it.insert_with_breaks(parsing.from_text("x"), before, is_after))
 }
 
 test "plain text with a break is a new item in a list, and leaves a heading as it was" {
@@ -259,7 +259,7 @@ test "a heading stays one when a copied break is pasted in front of it" {
 
 // The lines that are in a caption after a change.
 fn captions_after(caption: Str, change: fn(edit Draft)) -> List<Text> {
-  var changed = helpers.draft_from(reading.from_html("<figcaption>{caption}</figcaption>"))
+  var changed = helpers.draft_from(parsing.from_html("<figcaption>{caption}</figcaption>"))
   change(edit changed)
   changed.blocks.filter(it => it.is_caption).map(it => it.text())
 }
@@ -267,8 +267,8 @@ fn captions_after(caption: Str, change: fn(edit Draft)) -> List<Text> {
 test "a caption is edited in place, and Enter at its end leaves it" {
   expect captions_after("|a|", it => typing(edit it, "b\nc")) == ["b"]
   expect captions_after("a|b", it => typing(edit it, "\nc")) == ["a", "cb"]
-  expect captions_after("a|b", it => it.insert(reading.from_text("x\ny\nz"))) == ["ax", "y", "zb"]
-  expect captions_after("a|", it => it.insert(reading.from_text("x\ny"))) == ["ax"]
+  expect captions_after("a|b", it => it.insert(parsing.from_text("x\ny\nz"))) == ["ax", "y", "zb"]
+  expect captions_after("a|", it => it.insert(parsing.from_text("x\ny"))) == ["ax"]
 }
 
 // The letters that something is true of, after a change to a line.

@@ -12,7 +12,7 @@ pub type Emphasis = bold | italic | underline
 
 // Every line has the same characters, links and pictures, and the same anchors for links to lead
 // to.
-spec fn say_the_same(before: [Block], after: [Block]) -> Bool {
+spec fn keep_words_and_anchors(before: [Block], after: [Block]) -> Bool {
   before.size == after.size and every i in 0..before.size {
     differ_only_in_style(before[i].letters, after[i].letters)
       and before[i].anchors == after[i].anchors
@@ -41,7 +41,7 @@ pub fn is_on(draft: Draft, emphasis: Emphasis) -> Bool {
 }
 
 pub fn toggle(edit draft: Draft, emphasis: Emphasis) {
-  claim say_the_same(old draft.blocks, draft.blocks)
+  claim keep_words_and_anchors(old draft.blocks, draft.blocks)
 
   turns_on = not is_on(draft, emphasis)
   restyle(edit draft, style => match emphasis {
@@ -110,7 +110,7 @@ fn selected_lines(draft: Draft) -> (Int, Int) {
 }
 
 pub fn set_heading(edit draft: Draft, level: Int) {
-  claim say_the_same(old draft.blocks, draft.blocks)
+  claim keep_words_and_anchors(old draft.blocks, draft.blocks)
   claim every i, before in old draft.blocks {
     if covers(old draft.selection, i) {
       draft.blocks[i].kind is :heading(_)
@@ -135,7 +135,7 @@ pub fn set_heading(edit draft: Draft, level: Int) {
 }
 
 pub fn set_kind(edit draft: Draft, kind: Kind) {
-  claim say_the_same(old draft.blocks, draft.blocks)
+  claim keep_words_and_anchors(old draft.blocks, draft.blocks)
 
   (first, last) = selected_lines(draft)
   jumps = draft.jumps_below(last)
@@ -155,7 +155,7 @@ pub fn set_kind(edit draft: Draft, kind: Kind) {
 }
 
 pub fn indent(edit draft: Draft, steps: Int) {
-  claim say_the_same(old draft.blocks, draft.blocks)
+  claim keep_words_and_anchors(old draft.blocks, draft.blocks)
 
   (first, last) = selected_lines(draft)
   if not draft.blocks[first..=last].any(it => 0 <= it.indent + steps <= max_indent) { return }

@@ -8,9 +8,7 @@ pub Point is Ordered
 // The focus is the end that moves, where the cursor is.
 pub data Selection { anchor: Point = Point {}, focus: Point = Point {} }
 
-pub fn caret(block: Int, offset: Int) -> Selection {
-  across(block, Span { from: offset, to: offset })
-}
+pub fn caret(block: Int, offset: Int) -> Selection { across(block, Span.empty_at(offset)) }
 
 pub fn across(block: Int, span: Span) -> Selection {
   Selection { anchor: Point { block, offset: span.from }, focus: Point { block, offset: span.to } }

@@ -1,4 +1,4 @@
-import ../formats/reading
+import ../formats/parsing
 import ../formats/writing
 import ../rules/post { Post, Span }
 import ./catching_up { catch_up }
@@ -6,7 +6,7 @@ import ./formatting
 import ./selection { across }
 
 fn begun(source: Str) -> Draft {
-  var draft = Draft.of(Post { blocks: reading.from_html(source) })
+  var draft = Draft.of(Post { blocks: parsing.from_html(source) })
   begin(
     edit draft,
     links.all_in(draft.blocks).first_where(it => it.destination == "/rye") else panic("it's there"),
@@ -63,12 +63,12 @@ test "a new line ends it, but a paste's first line is in the link" {
   }) == "<p>Click [rye]<br>x.</p>"
 
   expect after_rye(it => {
-    it.insert(reading.from_text("s\ny"))
+    it.insert(parsing.from_text("s\ny"))
     it.type_text("x")
   }) == "<p>Click [ryes]</p><p>yx.</p>"
 
   expect after_rye(it => {
-    it.insert_with_breaks(reading.from_text("s"), false, true)
+    it.insert_with_breaks(parsing.from_text("s"), false, true)
     it.type_text("x")
   }) == "<p>Click [ryes]</p><p>x.</p>"
 }
@@ -119,7 +119,7 @@ test "whatever is entered over a link is that link, unless it's only spaces" (
     match entry {
       :letter | :space => draft.type_text(entry.text)
       :composed => compose(edit draft, entry.text)
-      :pasted | :pasted_link => draft.insert_foreign(reading.from_pasted(entry.text))
+      :pasted | :pasted_link => draft.insert_foreign(parsing.from_pasted(entry.text))
 
       // One more would delete outside the link.
       :backspace => if at == 0 or words.pop() is not none { backspace(edit draft) }

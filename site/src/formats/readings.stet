@@ -8,7 +8,7 @@ import ./steps { Cutting, Step }
 // The word begins at the step `from`. `latest` is where the reading before it was put.
 data OpenRuby { from: Int, latest: Int? = none }
 
-pub fn with_readings(take cutting: Cutting) -> Cutting {
+pub fn lift_out(take cutting: Cutting) -> Cutting {
   if not cutting.steps.any(it => it is :start(tag) and tag.name == "ruby") { return cutting }
   var lifted = Cutting { steps: [], spans: [], comments: cutting.comments }
   var ruby: OpenRuby? = none, depth = 0, at = 0

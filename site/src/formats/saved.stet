@@ -129,7 +129,7 @@ pub fn SavedPost.opened(self) -> Post {
 
   var saved = @post()
   if @edition >= current_edition { return saved }
-  if @edition >= 3 { return updating.read_afresh(saved) }
+  if @edition >= 3 { return updating.parsed_afresh(saved) }
   if @edition < 2 { saved.blocks = lists.with_countdowns(saved.blocks) }
   for edit block in saved.blocks {
     for edit letter in block.letters {
@@ -143,7 +143,7 @@ pub fn SavedPost.opened(self) -> Post {
     }
   }
 
-  updating.read_afresh(saved)
+  updating.parsed_afresh(saved)
 }
 
 fn taken_apart(kind: Kind) -> (SavedKind, Counting) {

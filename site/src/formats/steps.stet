@@ -1,4 +1,4 @@
-// Cuts HTML into the steps that reading.stet takes, leaving out whatever nobody would see.
+// Cuts HTML into the steps that parsing.stet takes, leaving out whatever nobody would see.
 import html { Tag, Token }
 import html/appearance { StyleSheet }
 import ./bare_links
@@ -47,7 +47,7 @@ pub fn Cutting.insert(edit self, at: Int, step: Step, span: Span) {
 pub fn steps_in(source: Str) -> List<Step> { cut_up(closing.with_comments_closed(source)).steps }
 
 pub fn cut_up(source: Str, is_strict: Bool = false) -> Cutting {
-  quote_marks.with_marks(readings.with_readings(cut_at_tags(source, is_strict)))
+  quote_marks.with_marks(readings.lift_out(cut_at_tags(source, is_strict)))
 }
 
 // If it's strict, then as in a browser, a link goes on past the sealed or hidden thing that it was

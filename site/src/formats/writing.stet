@@ -16,7 +16,7 @@ import ./shown { Page, Role, ShownLine, element_of }
 type Levels = ProofOnly<List<Int>>
 
 // The author's attributes for one line, and for the list or quotation that holds it.
-pub data Kept { line: List<Attribute> = [], holder: List<Attribute>? = none }
+pub data OwnAttributes { line: List<Attribute> = [], holder: List<Attribute>? = none }
 
 pub fn to_html(blocks: [Block]) -> Text {
   // A browser shows each written block once, in order, and nothing else. Each has all its words,
@@ -33,7 +33,7 @@ pub fn to_html(blocks: [Block]) -> Text {
 }
 
 // Writes some lines for a place in the author's own HTML, where the language is `lang`.
-pub fn to_piece(blocks: [Block], kept: [Kept], lang: Str) -> Text {
+pub fn to_piece(blocks: [Block], kept: [OwnAttributes], lang: Str) -> Text {
   claim any html: Markup {
     html.text == result and html.page() == page_for(blocks, outline.levels(blocks))
   }
@@ -71,7 +71,7 @@ pub fn to_bare_lines(blocks: [Block], lang: Str) -> Text {
   out.text
 }
 
-fn write_all(edit out: Markup, blocks: [Block], kept: [Kept]) {
+fn write_all(edit out: Markup, blocks: [Block], kept: [OwnAttributes]) {
   proved require out.page() == Page {}
   claim out.page() == page_for(blocks, outline.levels(blocks))
 
@@ -115,20 +115,26 @@ pub fn to_document(post: Post, readings: [Ruby?] = []) -> Text {
   heading: Text = if post.title.is_blank() {
     ""
   } else {
-    "<h1>{with_readings(post.title, readings)}</h1>\n"
+    "<h1>{title_html(post.title, readings)}</h1>\n"
   }
 
   "<!doctype html>\n<meta charset=\"utf-8\">\n<title>{title}</title>\n{heading}{to_html(post.blocks)}\n"
 }
 
-fn with_readings(title: Str, readings: [Ruby?]) -> Text {
+fn title_html(title: Str, readings: [Ruby?]) -> Text {
   var letters = Run { text: title }.letters(), out = Markup(), link: Link? = none
   for at, reading in readings { letters[at].ruby = reading }
   write_letters(edit out, edit link, letters)
   out.text
 }
 
-fn write_part(edit out: Markup, blocks: [Block], kept: [Kept], levels: Levels, part: Part) {
+fn write_part(
+  edit out: Markup,
+  blocks: [Block],
+  kept: [OwnAttributes],
+  levels: Levels,
+  part: Part,
+) {
   proved require suits(part, blocks, levels)
   proved require out.page().is_between_lines() and out.page().role() == :paragraph
   claim out.page() == (old out).page().with_lines(lines_for(blocks, levels, held_by(part)))
@@ -148,11 +154,11 @@ fn write_part(edit out: Markup, blocks: [Block], kept: [Kept], levels: Levels, p
 }
 
 // Lines that share an element give it the attributes of the first that has any.
-fn line_attributes(kept: [Kept], lines: [Int]) -> List<Attribute> {
+fn line_attributes(kept: [OwnAttributes], lines: [Int]) -> List<Attribute> {
   lines.filter_map(line => kept.get(line)?.line).first_where(it => not it.is_empty()) else []
 }
 
-fn holder_attributes(kept: [Kept], lines: [Int]) -> List<Attribute> {
+fn holder_attributes(kept: [OwnAttributes], lines: [Int]) -> List<Attribute> {
   lines.filter_map(line => kept.get(line)?.holder).first() else []
 }
 
@@ -170,7 +176,7 @@ fn write_heading(edit out: Markup, block: Block, anchors: [Text], level: Int, ke
 fn write_quotation(
   edit out: Markup,
   blocks: [Block],
-  kept: [Kept],
+  kept: [OwnAttributes],
   levels: Levels,
   paragraphs: [List<Int>],
 ) {
@@ -194,7 +200,13 @@ fn write_quotation(
   out.close("blockquote")
 }
 
-fn write_paragraph(edit out: Markup, blocks: [Block], kept: [Kept], levels: Levels, lines: [Int]) {
+fn write_paragraph(
+  edit out: Markup,
+  blocks: [Block],
+  kept: [OwnAttributes],
+  levels: Levels,
+  lines: [Int],
+) {
   proved require out.page().is_between_lines()
   proved require out.page().role() == :paragraph and are_all(lines, blocks, :paragraph)
     or out.page().role() == :quote and are_all(lines, blocks, :quote)
@@ -257,7 +269,7 @@ pub fn is_prose(blocks: [Block], lines: [Int]) -> Bool {
 fn write_list(
   edit out: Markup,
   blocks: [Block],
-  kept: [Kept],
+  kept: [OwnAttributes],
   levels: Levels,
   items: [Item],
   margin: Int,
@@ -318,7 +330,7 @@ fn open_numbered_list(edit out: Markup, start: Int, counting: Counting, kept: [A
 fn write_item(
   edit out: Markup,
   blocks: [Block],
-  kept: [Kept],
+  kept: [OwnAttributes],
   levels: Levels,
   item: Item,
   margin: Int,

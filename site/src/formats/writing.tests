@@ -1,13 +1,13 @@
 import html
 import ../helpers { Line, blocks_of, drawn_blocks }
-import ./reading
+import ./parsing
 import ../rules/outline
 import ../rules/post { Indent, Kind }
 import ../rules/repairs
 
 fn mended(lines: [Str]) -> Text { to_html(repairs.repair(blocks_of(lines), 0, lines.size)) }
 
-fn rewritten(source: Str) -> Text { to_html(reading.from_html(source)) }
+fn rewritten(source: Str) -> Text { to_html(parsing.from_html(source)) }
 
 expect rewritten("<h4>a</h4><h6>b</h6><h4>c</h4>") == "<h2>a</h2>\n<h3>b</h3>\n<h2>c</h2>"
 expect rewritten("a<br>b &lt;c&gt;<br><br>d") == "<p>a<br>b &lt;c&gt;</p>\n<p>d</p>"
@@ -55,7 +55,7 @@ test "the more mark is exported where it was, as it came" {
 expect rewritten("<p>a<!-- more to come --><!--moreover--><!more>b<!--more") == "<p>ab</p>"
 
 test "a post whose only markup is the more mark is HTML" {
-  expect to_html(reading.post_from("a\n\n<!--more-->\n\nb").blocks)
+  expect to_html(parsing.post_from("a\n\n<!--more-->\n\nb").blocks)
     == "<p>a</p>\n<!--more-->\n<p>b</p>"
 }
 
@@ -127,11 +127,11 @@ test "the published HTML keeps every word, link and number, and skips no level" 
   last: u8,
 ) {
   blocks = repairs.repair(drawn_blocks(lines), first % 4, last)
-  published = reading.from_html(to_html(blocks))
+  published = parsing.from_html(to_html(blocks))
   expect visible_letters(published) == visible_letters(blocks)
   expect item_kinds(published) == item_kinds(blocks)
 
-  // Reading gives an <h3> the rank 3.
+  // Parsing gives an <h3> the rank 3.
   var above = 1
   for block in published {
     if block.kind is :heading(level) {
@@ -165,7 +165,7 @@ fn Phrase.letters(self) -> List<Letter> {
     return Run { text: @words.text, style: @style, link }.letters()
   }
 
-  [Letter { ..reading.from_html("<img src=a.png alt='a > b'>")[0].letters[0], link }]
+  [Letter { ..parsing.from_html("<img src=a.png alt='a > b'>")[0].letters[0], link }]
 }
 
 fn post_of(rows: [Row]) -> List<Block> {
@@ -203,24 +203,24 @@ test "any post reads back from its HTML, with its words, links, numbers and leve
     if not block.letters.is_empty() { expected.push((kind, unstyled(block))) }
   }
 
-  expect reading.from_html(to_html(blocks)).map(it => (it.kind, unstyled(it))) == expected
-  opened = reading.post_from(to_document(Post { title: "Rye & <spelt>", blocks }))
+  expect parsing.from_html(to_html(blocks)).map(it => (it.kind, unstyled(it))) == expected
+  opened = parsing.post_from(to_document(Post { title: "Rye & <spelt>", blocks }))
   expect opened.title == "Rye & <spelt>"
   expect opened.blocks.map(it => (it.kind, unstyled(it))) == expected
 }
 
 test "every style reads back from its HTML" (style: Style) {
   blocks = [Block { letters: Run { text: "rye", style }.letters() }].list()
-  expect reading.from_html(to_html(blocks)) == blocks
+  expect parsing.from_html(to_html(blocks)) == blocks
 }
 
 test "copied words are pasted with their spaces" {
   copied = blocks_of([" dark <a href=/rye>rye</a> "])
-  expect reading.from_html(to_fragment(copied)) == copied
+  expect parsing.from_html(to_fragment(copied)) == copied
 }
 
 test "an anchor on the title, at the very end or on an emptied line is exported" {
-  opened = reading.post_from("<h1 id=top>Rye</h1><p>a</p><a id=end></a>")
+  opened = parsing.post_from("<h1 id=top>Rye</h1><p>a</p><a id=end></a>")
   expect to_html(opened.blocks) == `<p><span id="top"></span><span id="end"></span>a</p>`
   expect to_html([Block { anchors: ["rye"] }].list() + blocks_of(["a"]))
     == `<p><span id="rye"></span>a</p>`
@@ -229,9 +229,9 @@ test "an anchor on the title, at the very end or on an emptied line is exported"
 test "every anchor of an opened post is exported once, in order" (lines: List<Line>, emptied: u8) {
   var source = "<h1 id=a0>Rye</h1><p>Words.</p>"
   for at, line in lines { source.add("<div id=a{at + 1}>{line.source}</div>") }
-  var blocks = reading.post_from(source).blocks
+  var blocks = parsing.post_from(source).blocks
   if 0 < emptied < blocks.size { blocks[emptied].letters = [] }
-  expect reading.from_html(to_html(blocks)).flat_map(it => it.anchors)
+  expect parsing.from_html(to_html(blocks)).flat_map(it => it.anchors)
     == List.filled_by(lines.size + 1, at => "a{at}")
 }
 
@@ -328,7 +328,7 @@ test "every link that was opened is exported with its destination, whatever it h
   scraps: List<Scrap>,
 ) {
   source = List.filled_by(scraps.size, at => scraps[at].source.replace("@", "/{at}")).join("")
-  blocks = reading.post_from(source).blocks
+  blocks = parsing.post_from(source).blocks
   expect destinations(to_html(repairs.repair(blocks, 0, blocks.size))) == destinations(source)
 }
 
@@ -386,7 +386,7 @@ test "whatever is left open in something sealed, the paragraph after it is shown
   source = sealed.opening
     + inside.map(it => "{it.source}").join("")
     + if is_closed { sealed.closing } else { "" }
-  expect unlinked_words(to_html(reading.from_html(source) + blocks_of(["Shore."])))
+  expect unlinked_words(to_html(parsing.from_html(source) + blocks_of(["Shore."])))
     .ends_with("Shore.")
 }
 
@@ -399,7 +399,7 @@ test "so is a link between a table's cells, and a comment that a later one would
     .ends_with("</table></table></div>")
   expect rewritten("<table><!-- <table></table></table>a")
     == "<div><table><!-- <table></table>--></table></div>\n<p>a</p>"
-  expect reading.post_from("<pre><!-- note</pre><p>Shore.</p>").blocks.size == 2
+  expect parsing.post_from("<pre><!-- note</pre><p>Shore.</p>").blocks.size == 2
 }
 
 test "what was closed already is left as it came" {
@@ -424,19 +424,19 @@ fn classed(name: Str) -> List<Attribute> { [Attribute { name: "class", value: na
 
 test "a piece keeps its words' languages, its links' attributes and its quotation marks" {
   words = `<span lang="fr">l'eau</span> [a b="&lt;"] <a href="/f" lang="gd" title="&quot;">x</a>`
-  expect to_piece(reading.from_html("<p lang=en>{words}"), [], "en") == "<p>{words}</p>"
-  expect to_bare_lines(reading.from_html("<p lang=en>a"), "fr") == `<span lang="en">a</span>`
+  expect to_piece(parsing.from_html("<p lang=en>{words}"), [], "en") == "<p>{words}</p>"
+  expect to_bare_lines(parsing.from_html("<p lang=en>a"), "fr") == `<span lang="en">a</span>`
 }
 
 test "its lines, lists and quotations have the attributes that they're given" {
-  kept = [Kept {}, Kept { line: classed("a"), holder: classed("b") }]
-  expect to_piece(reading.from_html("<ol start=2><li>x<li>y"), kept, "")
+  kept = [OwnAttributes {}, OwnAttributes { line: classed("a"), holder: classed("b") }]
+  expect to_piece(parsing.from_html("<ol start=2><li>x<li>y"), kept, "")
     == "<ol start=\"2\" class=\"b\">\n  <li>x</li>\n  <li class=\"a\">y</li>\n</ol>"
-  expect to_piece(reading.from_html("<blockquote>x<br>y"), kept, "")
+  expect to_piece(parsing.from_html("<blockquote>x<br>y"), kept, "")
     == "<blockquote class=\"b\">\n  <p class=\"a\">x<br>y</p>\n</blockquote>"
   expect to_heading(blocks_of(["x"])[0], 4, classed("a"), "") == `<h4 class="a">x</h4>`
-  centered = Kept { line: [Attribute { name: "style", value: "text-align:center" }] }
-  expect to_piece(reading.from_html("<p style=margin-left:2em>x"), [centered], "")
+  centered = OwnAttributes { line: [Attribute { name: "style", value: "text-align:center" }] }
+  expect to_piece(parsing.from_html("<p style=margin-left:2em>x"), [centered], "")
     == `<p style="margin-left: 2em; text-align:center">x</p>`
 }
 

@@ -130,7 +130,7 @@ test "the pieces that were written anew are listed by their first words" {
 }
 
 test "the last resort has every piece, and nothing else" {
-  post = origins.post_from("<h1>a</h1><!-- b --><div><p class=c>d</p></div>")
+  post = origins.open_post("<h1>a</h1><!-- b --><div><p class=c>d</p></div>")
   original = Original.of(post.source else "")
   expect all_anew(planning.plan_for(post, original), original)
     == Export { text: "<h1>a</h1>\n" + `<p class="c">d</p>`, rewritten: ["a", "d"] }

@@ -1,11 +1,11 @@
 // Turns a plan into edits of the author's own HTML.
-import ../formats/reading { anchor_of }
+import ../formats/parsing { anchor_of }
 import ../formats/writing
 import ../rules/post { Block, Span }
-import ./elements { Element, place }
+import ./elements { Element }
 import ./open_tags
 import ./pieces { Original }
-import ./placing { Line, Sort, sort_of }
+import ./placing { ExportLine, Sort, sort_of }
 import ./planning { Plan, Slot }
 import ./retagging
 import ./rewriting
@@ -24,7 +24,7 @@ pub fn edits_for(plan: Plan, original: Original) -> List<Edit> {
     }
 
     if not slot.lead.is_empty() {
-      edits.push(Edit { span: place(slot.at.from), text: slot.lead })
+      edits.push(Edit { span: Span.empty_at(slot.at.from), text: slot.lead })
     }
 
     if slot.is_anew {
@@ -61,7 +61,7 @@ fn without_pair(span: Span, wrappers: [Int], original: Original) -> List<Edit> {
 }
 
 // The first chunk that's of the piece's old sort keeps its pair. Any other is a new block.
-fn edits_of(slot: Slot, lines: [Line], original: Original) -> List<Edit> {
+fn edits_of(slot: Slot, lines: [ExportLine], original: Original) -> List<Edit> {
   texts = chunks_written(slot, lines, original)
   firsts = slot.group.chunks.map(it => lines[it.from])
   sorts = slot.group.chunks.map(it => sort_of_chunk(lines[it.from..it.to].map(line => line.block)))
@@ -86,12 +86,12 @@ fn edits_of(slot: Slot, lines: [Line], original: Original) -> List<Edit> {
   pair = original.own_pair(slot.at, slot.wrappers)
   whole = pair?.span() else slot.at
   var edits: List<Edit> = [
-    Edit { span: place(whole.from), text: blocks[..main].map(it => it + gap).join("") },
+    Edit { span: Span.empty_at(whole.from), text: blocks[..main].map(it => it + gap).join("") },
     Edit {
       span: slot.at,
       text: if heir is none and pair is none { blocks[main] } else { texts[main] },
     },
-    Edit { span: place(whole.to), text: blocks[main + 1..].map(it => gap + it).join("") },
+    Edit { span: Span.empty_at(whole.to), text: blocks[main + 1..].map(it => gap + it).join("") },
   ]
   if heir is none and pair is some(old_pair) {
     edits.extend([
@@ -142,7 +142,7 @@ fn old_sort(piece: Int, original: Original) -> Sort {
   }
 }
 
-fn chunks_written(slot: Slot, lines: [Line], original: Original) -> List<Text> {
+fn chunks_written(slot: Slot, lines: [ExportLine], original: Original) -> List<Text> {
   (chunks, around) = (slot.group.chunks, original.tags_of(slot.wrappers))
   if slot.group.home is some(home) {
     element = original.pieces[home].element
@@ -179,7 +179,7 @@ fn comments_left(figure: Element, plan: Plan, original: Original) -> Text {
 
 // No anchor that's still in the HTML is written again, and one that's in a changed piece stays
 // there, even if it leads to the next.
-fn with_anchors_once(plan: Plan, original: Original) -> List<Line> {
+fn with_anchors_once(plan: Plan, original: Original) -> List<ExportLine> {
   unchanged = plan.slots.filter(it => not it.is_anew)
   kept = Set.of(unchanged.filter_map(it => it.group.home))
   wanted = Set.of(unchanged.flat_map(slot => plan.lines_in(slot).flat_map(it => it.block.anchors)))
@@ -217,7 +217,7 @@ fn with_anchors_once(plan: Plan, original: Original) -> List<Line> {
 }
 
 // This takes a whole paragraph, since a link that lost its id in just one line would become two.
-fn take_anchors(edit lines: [Line], edit taken: Set<Text>) {
+fn take_anchors(edit lines: [ExportLine], edit taken: Set<Text>) {
   var on_links = List<Text>()
   for edit line in lines {
     for edit letter in line.block.letters {

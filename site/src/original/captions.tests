@@ -1,4 +1,4 @@
-import ../formats/reading
+import ../formats/parsing
 import ./helpers { keys, opened }
 import ./origins
 
@@ -16,12 +16,12 @@ test "a picture has its own figure's caption, above or below it, and not its nei
     + figure(caption("Mull<br>1990") + "<img>")
     + figure("<img>")
     + figure("<p><img><p><img></p>" + caption("Iona"))
-  expect captions(origins.post_from(source)) == ["", "Mull 1990", "", "Iona", "Iona"]
+  expect captions(origins.open_post(source)) == ["", "Mull 1990", "", "Iona", "Iona"]
 }
 
 test "in a gallery, one that has no caption of its own has the gallery's" {
   gallery = figure(figure("<img>") + figure("<img>" + caption("Mull")) + caption("Islands"))
-  expect captions(origins.post_from(gallery)) == ["Islands", "Mull"]
+  expect captions(origins.open_post(gallery)) == ["Islands", "Mull"]
 }
 
 test "the caption is as it's been edited" {
@@ -31,6 +31,6 @@ test "the caption is as it's been edited" {
 }
 
 test "a picture that was pasted has the caption just below it" {
-  blocks = reading.from_pasted(figure("<img>" + caption("Mull")) + "<p><img><p>Rain.")
+  blocks = parsing.from_pasted(figure("<img>" + caption("Mull")) + "<p><img><p>Rain.")
   expect captions(Post { blocks }) == ["Mull", ""]
 }

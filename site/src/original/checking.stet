@@ -1,6 +1,6 @@
 // Reads an export back, to see whether a reader would get what the editor shows.
 import ../formats/closing
-import ../formats/reading
+import ../formats/parsing
 import ../formats/steps
 import ../formats/writing
 import ../rules/post { Block, Letter }
@@ -22,14 +22,14 @@ data Sign { char: Char, reading: Text?, link: Text?, sealed: List<Text>, role: R
 
 pub fn first_fault(text: Str, plan: Plan, original: Original) -> Fault? {
   wanted = plan.slots.map(slot => signs_in(blocks_wanted(slot, plan)))
-  var faults = readings_of(text, original).map(blocks => compare(blocks, wanted, plan.minds_lines))
+  var faults = parses_of(text, original).map(blocks => compare(blocks, wanted, plan.minds_lines))
 
   // With more or fewer tags, Open may take the newlines in its blocks another way. The words still
   // have to be the same.
   closed = closing.with_comments_closed(text)
-  if reading.means_newlines(closed) != original.keeps_lines {
-    other_way = reading.as_meant(closed, not original.keeps_lines)
-    fault = compare(reading.from_html(other_way, original.parts_loose_text), wanted, false)
+  if parsing.means_newlines(closed) != original.keeps_lines {
+    other_way = parsing.as_meant(closed, not original.keeps_lines)
+    fault = compare(parsing.from_html(other_way, original.parts_loose_text), wanted, false)
     faults.push(fault.map(it => Fault { ..it, is_from_guess: true }))
   }
 
@@ -51,17 +51,17 @@ fn in_one_line(signs: [Sign]) -> List<Sign> {
 }
 
 // Open closes what's left open inside something sealed, and a browser doesn't.
-fn readings_of(text: Str, original: Original) -> List<List<Block>> {
+fn parses_of(text: Str, original: Original) -> List<List<Block>> {
   Original { keeps_lines, parts_loose_text, .. } = original
   closed = closing.with_comments_closed(text)
-  by_open = steps.steps_in(reading.as_meant(closed, keeps_lines))
-  by_browser = steps.cut_up(reading.as_meant(text, keeps_lines), is_strict: true).steps
-  var readings: List<List<Block>> = [reading.from_steps(by_open, parts_loose_text).blocks]
+  by_open = steps.steps_in(parsing.as_meant(closed, keeps_lines))
+  by_browser = steps.cut_up(parsing.as_meant(text, keeps_lines), is_strict: true).steps
+  var readings: List<List<Block>> = [parsing.from_steps(by_open, parts_loose_text).blocks]
   if by_browser != by_open {
-    readings.push(reading.from_steps(by_browser, parts_loose_text).blocks)
+    readings.push(parsing.from_steps(by_browser, parts_loose_text).blocks)
   }
 
-  if not reading.is_html(closed) { readings.push(reading.from_text(text)) }
+  if not parsing.is_html(closed) { readings.push(parsing.from_text(text)) }
   readings
 }
 
@@ -70,7 +70,7 @@ fn blocks_wanted(slot: Slot, plan: Plan) -> List<Block> {
   slot.group.chunks.flat_map(chunk => {
     lines = plan.lines[chunk.from..chunk.to]
     var blocks = lines.map(it => it.block)
-    if slot.is_anew { blocks = reading.from_html(writing.to_html(blocks)) }
+    if slot.is_anew { blocks = parsing.from_html(writing.to_html(blocks)) }
     for edit block in blocks {
       if block.kind is :heading(_) { block.kind = :heading(lines[0].level) }
     }

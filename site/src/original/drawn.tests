@@ -4,7 +4,7 @@ import ../editing/draft { Draft }
 import ../editing/formatting
 import ../editing/mending
 import ../editing/selection { Point, Selection }
-import ../formats/reading
+import ../formats/parsing
 import ../formats/writing
 import ../rules/links
 import ../rules/outline
@@ -35,7 +35,7 @@ type Deed =
 data Act { deed: Deed, line: u8, offset: u8, more_lines: u8?, is_at_end: Bool }
 
 fn after(source: Str, acts: [Act]) -> Draft {
-  var draft = Draft.of(origins.post_from(source)), cut = List<Block>()
+  var draft = Draft.of(origins.open_post(source)), cut = List<Block>()
   for act in acts {
     line = Int(act.line) % draft.blocks.size
     anchor = Point { block: line, offset: if act.is_at_end { 99 } else { act.offset % 3 } }
@@ -80,7 +80,7 @@ fn after(source: Str, acts: [Act]) -> Draft {
 
 // Each word of the body that Open finds, with its destinations and the level that its tag gives it.
 fn body_of(html: Str) -> List<Text> {
-  reading.post_from(html).blocks.flat_map(block => {
+  parsing.post_from(html).blocks.flat_map(block => {
     level = if block.kind is :heading(rank) { rank } else { 0 }
     letters = block.letters.filter(it => it.embed?.kind is not some(:more | :bare_link))
     words = letters.split_where(it => it.is_space()).filter(it => not it.is_empty())
@@ -92,7 +92,7 @@ fn body_of(html: Str) -> List<Text> {
 
 // These include the links that have no words.
 fn destinations(html: Str) -> List<Text> {
-  Set.of(links.check(reading.post_from(html).blocks).map(it => it.link.destination)).keys().sorted()
+  Set.of(links.check(parsing.post_from(html).blocks).map(it => it.link.destination)).keys().sorted()
 }
 
 fn descriptions(blocks: [Block]) -> List<Text> {
@@ -108,7 +108,7 @@ test "opening either export gives the same words, destinations, levels and descr
   (own, clean) = (text_of(draft), writing.to_document(draft.post()))
   expect body_of(own) == body_of(clean) and destinations(own) == destinations(clean)
   for html in [own, clean] {
-    expect descriptions(reading.post_from(html).blocks) == descriptions(draft.blocks)
+    expect descriptions(parsing.post_from(html).blocks) == descriptions(draft.blocks)
   }
 }
 

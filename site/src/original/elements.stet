@@ -67,18 +67,16 @@ pub fn tree_of(source: Str, cutting: Cutting) -> Tree {
     }
   }
 
-  builder.close_element("a", place(source.size))
+  builder.close_element("a", Span.empty_at(source.size))
   builder.cut_off(0, source.size)
   builder.tree
 }
-
-pub fn place(at: Int) -> Span { Span { from: at, to: at } }
 
 fn Builder.name_at(self, element: Int) -> Str { @tree.elements[element].tag.name }
 
 fn Builder.open_element(edit self, tag: Tag, span: Span) {
   if is_empty_element(tag) { return }
-  before = place(span.from)
+  before = Span.empty_at(span.from)
   if tag.name == "a" { @close_element("a", before) }
   if is_block_tag(tag.name) {
     @end_paragraph(span.from)
@@ -96,7 +94,7 @@ fn Builder.open_element(edit self, tag: Tag, span: Span) {
     tag,
     parent: @open.last(),
     start: span,
-    end: place(span.to),
+    end: Span.empty_at(span.to),
     first_stretch: @stretch,
     last_stretch: @stretch,
   })
@@ -106,7 +104,7 @@ fn Builder.open_element(edit self, tag: Tag, span: Span) {
 }
 
 fn Builder.end_paragraph(edit self, at: Int) {
-  if @open.any(it => @name_at(it) == "p") { @close_element("p", place(at)) }
+  if @open.any(it => @name_at(it) == "p") { @close_element("p", Span.empty_at(at)) }
 }
 
 fn Builder.close_element(edit self, name: Str, span: Span) {
@@ -120,7 +118,7 @@ fn Builder.close_element(edit self, name: Str, span: Span) {
     } else {
       for element in @open.split_off(at + 1) {
         if @name_at(element) == "div" {
-          @end(element, place(span.from))
+          @end(element, Span.empty_at(span.from))
         } else {
           @open.push(element)
         }
@@ -137,7 +135,7 @@ fn Builder.close_element(edit self, name: Str, span: Span) {
 
 fn Builder.cut_off(edit self, depth: Int, at: Int) {
   for element in @open.split_off(depth) {
-    @end(element, place(at))
+    @end(element, Span.empty_at(at))
     if is_formatting_tag(@name_at(element)) { @adrift.push(element) }
   }
 }

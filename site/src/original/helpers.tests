@@ -6,8 +6,8 @@ import ./origins
 
 // Opens some HTML in which one | marks the cursor, or two mark a selection.
 pub fn opened(marked: Str) -> Draft {
-  var draft = Draft.of(origins.post_from(marked.replace("|", ""))), points = List<Point>()
-  for index, block in origins.post_from(marked).blocks {
+  var draft = Draft.of(origins.open_post(marked.replace("|", ""))), points = List<Point>()
+  for index, block in origins.open_post(marked).blocks {
     parts = block.letters.split_where(it => it.char == '|')
     for at in 1..parts.size {
       points.push(Point { block: index, offset: parts[..at].sum(it => it.size) })

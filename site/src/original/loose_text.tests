@@ -1,6 +1,6 @@
 // Text that's outside every block, as WordPress's classic editor writes it.
 import ../editing/mending
-import ../formats/reading
+import ../formats/parsing
 import ../rules/findings
 import ../rules/links
 import ./helpers { opened, repaired, shore, text_of }
@@ -18,7 +18,7 @@ const classic = """
 // Each paragraph that Open finds, with "/" between its lines.
 fn paragraphs(source: Str) -> List<Text> {
   var found = List<Text>()
-  for block in reading.post_from(source).blocks {
+  for block in parsing.post_from(source).blocks {
     if block.follows_break and edit found.last() is some(above) {
       above.add("/{block.text()}")
     } else {
@@ -58,7 +58,7 @@ test "a newline is still a space in a paragraph, a whole page or a paste" {
   expect paragraphs("{shore}<p>It was\n\nlate.</p>")[1..] == ["It was late."]
   page = each("<!DOCTYPE html>", "<!-- saved -->\n<!doctype html>", "<html lang=en>", "<body>")
   expect paragraphs("{page}a\n\nb<p>c") == ["a b", "c"]
-  expect reading.from_pasted("a\n\n<b>b</b>").map(it => it.text()) == ["a b"]
+  expect parsing.from_pasted("a\n\n<b>b</b>").map(it => it.text()) == ["a b"]
 }
 
 test "in a post with hardly any tags, a blank line still parts a quotation's paragraphs" {

@@ -1,7 +1,7 @@
 // Deals with the tags that are opened in one piece, or between pieces, and last into another.
 import ../formats/context { link_of }
 import ../rules/post { Span }
-import ./elements { Element, place }
+import ./elements { Element }
 import ./pieces { Original }
 import ./planning { Plan, Slot }
 import ./splicing { Edit }
@@ -131,7 +131,7 @@ pub fn halves_kept(is_dropped: fn(Int) -> Bool, original: Original) -> List<Edit
 
     if closes_in is some(piece) and is_dropped(piece) {
       edits.push(Edit {
-        span: place(original.pieces[piece].span.from),
+        span: Span.empty_at(original.pieces[piece].span.from),
         text: original.text(closer),
       })
     }

@@ -1,13 +1,13 @@
 // Marks each block of a post with where it came from in the author's own HTML.
 import ../formats/closing
-import ../formats/reading
+import ../formats/parsing
 import ../rules/post { Block, Origin, Post }
 import ./pieces { Original }
 
-// Like `reading.post_from`, but a post that's HTML remembers it.
-pub fn post_from(source: Str) -> Post {
-  var opened = reading.post_from(source)
-  if not reading.is_html(closing.with_comments_closed(source)) { return opened }
+// Like `parsing.post_from`, but a post that's HTML remembers it.
+pub fn open_post(source: Str) -> Post {
+  var opened = parsing.post_from(source)
+  if not parsing.is_html(closing.with_comments_closed(source)) { return opened }
   original = Original.of(source)
   first = if original.has_title() { 1 } else { 0 }
   has_langs = opened.blocks.any(block => block.letters.any(it => it.lang is not none))

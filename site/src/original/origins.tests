@@ -18,8 +18,8 @@ fn after(source: Str, typed: Str) -> Text {
 }
 
 test "only a post that's HTML remembers its source, and saving keeps it" {
-  expect post_from("Hello there.").source is none
-  post = post_from("<h1>a</h1><p>b")
+  expect open_post("Hello there.").source is none
+  post = open_post("<h1>a</h1><p>b")
   expect post.source == "<h1>a</h1><p>b" and post.blocks[0].origin == Origin { line: 1 }
   expect json.decode<SavedPost>(json.encode(SavedPost.of(post))).opened() == post
 }

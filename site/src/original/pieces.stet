@@ -3,7 +3,7 @@
 import html { Tag }
 import ../formats/closing
 import ../formats/context { is_heading_tag }
-import ../formats/reading { Reading }
+import ../formats/parsing { Parsed }
 import ../formats/steps { Cutting }
 import ../rules/characters { is_all_space }
 import ../rules/post { Block, Span, are_joined }
@@ -15,7 +15,7 @@ pub data Piece { lines: Span, span: Span, element: Int?, link: Int? }
 
 // A line as it was opened, with its piece, the element that it begins in, and the bytes of its
 // words and its pictures.
-pub data Line { block: Block, piece: Int, parent: Int?, span: Span, pictures: List<Span> }
+pub data OpenedLine { block: Block, piece: Int, parent: Int?, span: Span, pictures: List<Span> }
 
 // The title is one of the lines, and a line only follows a break if it's joined to the one above.
 pub data Original {
@@ -25,42 +25,54 @@ pub data Original {
   quoted_together: List<List<Int>>,
   pairs: List<Pair>,
   is_wordpress: Bool,
-  lines: List<Line>,
+  lines: List<OpenedLine>,
   pieces: List<Piece>,
   keeps_lines: Bool,
   parts_loose_text: Bool,
   body_pixels: F64,
 }
 
-// The earlier reading has the lines that a post was given before the fourth edition.
-pub fn Original.of(source: Str, is_earlier_reading: Bool = false) -> Original {
+// It can also give the lines that a post had before the fourth edition.
+pub fn Original.of(source: Str, is_before_fourth_edition: Bool = false) -> Original {
   closed = closing.with_comments_closed(source)
-  keeps_lines = reading.means_newlines(closed)
-  as_read = closing.with_comments_closed(reading.as_meant(closed, keeps_lines))
-  places = places_in(source, as_read, if keeps_lines { reading.line_keeper.size } else { 0 })
-  var cutting = if is_earlier_reading {
+  keeps_lines = parsing.means_newlines(closed)
+  as_read = closing.with_comments_closed(parsing.as_meant(closed, keeps_lines))
+  offsets = offsets_in(source, as_read, if keeps_lines { parsing.line_keeper.size } else { 0 })
+  var cutting = if is_before_fourth_edition {
     steps.cut_at_tags(as_read, false)
   } else {
     steps.cut_up(as_read)
   }
 
-  for edit span in cutting.spans { span = Span { from: places[span.from], to: places[span.to] } }
-  for edit span in cutting.comments { span = Span { from: places[span.from], to: places[span.to] } }
+  for edit span in cutting.spans {
+    span = Span { from: offsets[span.from], to: offsets[span.to] }
+  }
 
-  parts_loose_text = not is_earlier_reading and not reading.is_whole_page(closed)
-  opened = reading.from_steps(cutting.steps, parts_loose_text)
+  for edit span in cutting.comments {
+    span = Span { from: offsets[span.from], to: offsets[span.to] }
+  }
+
+  parts_loose_text = not is_before_fourth_edition and not parsing.is_whole_page(closed)
+  opened = parsing.from_steps(cutting.steps, parts_loose_text)
   tree = elements.tree_of(source, cutting)
   blocks = with_real_breaks(opened.blocks)
   ends = ends_of(opened, tree.scraps)
   pieces = pieces_in(tree, blocks, ends)
   picture_spans = pictures_in(cutting)
-  var lines = List<Line>(), done = 0
+  var lines = List<OpenedLine>(), done = 0
   for index, piece in pieces {
     for at in piece.lines.from..piece.lines.to {
       pictures = picture_spans[done..done + blocks[at].pictures().size]
       Ends { first, last } = ends[at]
       span = Span { from: first.span.from, to: last.span.to }
-      lines.push(Line { block: blocks[at], piece: index, parent: first.parent, span, pictures })
+      lines.push(OpenedLine {
+        block: blocks[at],
+        piece: index,
+        parent: first.parent,
+        span,
+        pictures,
+      })
+
       done += pictures.size
     }
   }
@@ -105,17 +117,17 @@ fn quoted_together(cutting: Cutting, pieces: [Piece]) -> List<List<Int>> {
 }
 
 // Before HTML is read, it may gain a prefix and its comments' endings, and lose its carriage
-// returns. This gives the place in `source` of each place in what was read.
-fn places_in(source: [u8], as_read: [u8], prefix: Int) -> List<Int> {
-  var places = List.filled(prefix, 0), at = 0
+// returns. This gives the offset in `source` of each offset in what was read.
+fn offsets_in(source: [u8], as_read: [u8], prefix: Int) -> List<Int> {
+  var offsets = List.filled(prefix, 0), at = 0
   for byte in as_read[prefix..] {
-    places.push(at)
+    offsets.push(at)
     while source.get(at) == '\r' and byte != '\r' { at += 1 }
     if source.get(at) == byte { at += 1 }
   }
 
-  places.push(at)
-  places
+  offsets.push(at)
+  offsets
 }
 
 pub fn with_real_breaks(blocks: [Block]) -> List<Block> {
@@ -126,8 +138,8 @@ pub fn with_real_breaks(blocks: [Block]) -> List<Block> {
 
 data Ends { first: Scrap, last: Scrap }
 
-// Reading keeps every character but the spaces, in order, so counting them finds each line's ends.
-fn ends_of(opened: Reading, scraps: [Scrap]) -> List<Ends> {
+// Parsing keeps every character but the spaces, in order, so counting them finds each line's ends.
+fn ends_of(opened: Parsed, scraps: [Scrap]) -> List<Ends> {
   var found = List<Ends>(), at = 0, used = 0
   for index, block in opened.blocks {
     if used == scraps[at].count { (at, used) = (at + 1, 0) }
@@ -221,7 +233,7 @@ pub fn Original.text(self, span: Span) -> Str { @source[span.from..span.to] }
 pub fn Original.element(self, at: Int) -> read Element { @tree.elements[at] }
 
 pub fn Original.has_title(self) -> Bool {
-  @lines.first() is some(top) and reading.can_be_title(top.block)
+  @lines.first() is some(top) and parsing.can_be_title(top.block)
 }
 
 // The name of a piece's own element, or "" for loose text.

@@ -11,7 +11,7 @@ import ./retagging { is_same_but_for_alt }
 
 // A line that's exported. `from` is the opened line that it came from, and `place` is the one
 // whose place it has. A line that was split or copied gives its place to only one.
-pub data Line { block: Block, level: Int, from: Int?, place: Int? = none }
+pub data ExportLine { block: Block, level: Int, from: Int?, place: Int? = none }
 
 // Some lines that are exported together. Each chunk is one paragraph, heading, list or the like.
 // A new group has no home.
@@ -34,10 +34,10 @@ pub fn sort_of(block: Block) -> Sort {
   }
 }
 
-pub fn lines_of(post: Post, original: Original) -> List<Line> {
-  var lines = List<Line>(), anchors = List<Text>()
+pub fn lines_of(post: Post, original: Original) -> List<ExportLine> {
+  var lines = List<ExportLine>(), anchors = List<Text>()
   if title_of(post, original) is some(block) {
-    lines.push(Line { block, level: outline.title_level, from: 0 })
+    lines.push(ExportLine { block, level: outline.title_level, from: 0 })
   }
 
   levels = outline.levels(post.blocks)
@@ -52,7 +52,7 @@ pub fn lines_of(post: Post, original: Original) -> List<Line> {
     }
 
     own: List<Text> = if block.is_blank() { [] } else { anchors.take() }
-    lines.push(Line { block: Block { ..block, anchors: own }, level: levels[at], from })
+    lines.push(ExportLine { block: Block { ..block, anchors: own }, level: levels[at], from })
   }
 
   if edit lines.last_where(it => not it.block.is_blank()) is some(last) {
@@ -93,7 +93,7 @@ pub fn title_of(post: Post, original: Original) -> Block? {
 
 // Places stay in order, so a line that was pasted only gets its own if it's back between its
 // neighbors.
-fn place_by_origin(edit lines: List<Line>, is_pasted: Bool) {
+fn place_by_origin(edit lines: List<ExportLine>, is_pasted: Bool) {
   var above = -1
   for at in 0..lines.size {
     if lines[at].place is none
@@ -108,12 +108,12 @@ fn place_by_origin(edit lines: List<Line>, is_pasted: Bool) {
   }
 }
 
-fn is_above_next(rest: [Line], from: Int) -> Bool {
+fn is_above_next(rest: [ExportLine], from: Int) -> Bool {
   rest.first_where(it => it.place is not none)?.place is not some(next) or from < next
 }
 
 // A piece that was changed and changed back may be made of other lines by now.
-fn place_by_content(edit lines: List<Line>, original: Original) {
+fn place_by_content(edit lines: List<ExportLine>, original: Original) {
   var top = 0
   for piece in original.pieces {
     bottom = top
@@ -145,7 +145,7 @@ fn place_by_content(edit lines: List<Line>, original: Original) {
 
 // This goes by what the author can see, and by a heading's level. Describing a picture doesn't
 // count.
-pub fn are_as_opened(lines: [Line], original: Original, opened: Span) -> Bool {
+pub fn are_as_opened(lines: [ExportLine], original: Original, opened: Span) -> Bool {
   if lines.size != opened.size() { return false }
   for at, line in lines {
     (now, was) = (line.block, original.lines[opened.from + at].block)
@@ -201,7 +201,7 @@ fn look_alike(now: [Letter], was: [Letter], is_caption: Bool) -> Bool {
   true
 }
 
-pub fn groups_of(lines: [Line], original: Original) -> List<Group> {
+pub fn groups_of(lines: [ExportLine], original: Original) -> List<Group> {
   var groups = List<Group>(), latest: Int? = none
   for chunk in chunks_of(lines, original) {
     home = home_of(lines[chunk.from..chunk.to], original)
@@ -222,7 +222,7 @@ pub fn groups_of(lines: [Line], original: Original) -> List<Group> {
 }
 
 // Where pieces are merged, one that's still of its old sort takes in the others.
-fn home_of(chunk: [Line], original: Original) -> Int? {
+fn home_of(chunk: [ExportLine], original: Original) -> Int? {
   first = chunk[0]
   if first.block.is_caption and first.place is none and first.block.origin?.is_pasted == false {
     return original.lines[try first.from].piece
@@ -235,11 +235,11 @@ fn home_of(chunk: [Line], original: Original) -> Int? {
   if opened.block.is_caption and not line.block.is_caption { none } else { opened.piece }
 }
 
-pub fn has_old_sort(line: Line, original: Original) -> Bool {
+pub fn has_old_sort(line: ExportLine, original: Original) -> Bool {
   line.place is some(place) and sort_of(original.lines[place].block) == sort_of(line.block)
 }
 
-fn chunks_of(lines: [Line], original: Original) -> List<Span> {
+fn chunks_of(lines: [ExportLine], original: Original) -> List<Span> {
   var chunks = List<Span>(), done = 0
   columns = columns_of(lines, original)
   for part in structure.parts_of(lines.map(it => it.block)) {
@@ -252,7 +252,7 @@ fn chunks_of(lines: [Line], original: Original) -> List<Span> {
           or placed is some(above) and came_apart(lines[above], lines[at], original) {
         // The lines that are passed over have only "more" marks.
         for mark in done..at { chunks.push(Span { from: mark, to: mark + 1 }) }
-        chunks.push(Span { from: at, to: at })
+        chunks.push(Span.empty_at(at))
       }
 
       done = at + 1
@@ -266,7 +266,7 @@ fn chunks_of(lines: [Line], original: Original) -> List<Span> {
 }
 
 // A line with no place of its own is in the column of the one above it.
-fn columns_of(lines: [Line], original: Original) -> List<Int?> {
+fn columns_of(lines: [ExportLine], original: Original) -> List<Int?> {
   var columns = List<Int?>()
   var column = if original.lines.is_empty() { none } else { original.column_of(0) }
   for line in lines {
@@ -278,7 +278,7 @@ fn columns_of(lines: [Line], original: Original) -> List<Int?> {
 }
 
 // Two lists or quotations that came apart stay apart, though the editor shows them as one.
-fn came_apart(above: Line, below: Line, original: Original) -> Bool {
+fn came_apart(above: ExportLine, below: ExportLine, original: Original) -> Bool {
   (some(upper), some(lower)) = (above.place, below.place) else return false
   original.lines[upper].piece != original.lines[lower].piece
     and has_old_sort(above, original)

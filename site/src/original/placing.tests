@@ -68,7 +68,7 @@ test "a heading whose level is closed up has changed" {
 }
 
 test "with no edit, each piece of any HTML has its own lines" (parts: List<Part>) {
-  post = origins.post_from("<p>a</p>{source_of(parts)}")
+  post = origins.open_post("<p>a</p>{source_of(parts)}")
   original = Original.of(post.source else "")
   groups = groups_of(lines_of(post, original), original)
   expect groups.map(it => it.lines()) == original.pieces.map(it => it.lines)

@@ -1,8 +1,7 @@
 // Decides where in the author's own HTML each group of lines goes.
 import ../rules/post { Post, Span }
-import ./elements { place }
 import ./pieces { Original }
-import ./placing { Group, Line, are_as_opened }
+import ./placing { Group, ExportLine, are_as_opened }
 import ./splicing { Edit }
 
 // A group takes the place of the bytes `at`, inside the elements `wrappers`. `lead` goes before it.
@@ -20,13 +19,13 @@ pub data Slot {
 // `edits` are to what's between the pieces. Unless it minds lines, only the words, destinations and
 // heading levels have to read back.
 pub data Plan {
-  lines: List<Line>,
+  lines: List<ExportLine>,
   slots: List<Slot>,
   edits: List<Edit> = [],
   minds_lines: Bool = true,
 }
 
-pub fn Plan.lines_in(self, slot: Slot) -> [Line] {
+pub fn Plan.lines_in(self, slot: Slot) -> [ExportLine] {
   @lines[slot.group.lines().from..slot.group.lines().to]
 }
 
@@ -71,7 +70,7 @@ fn slot_after(above: Int, below: Int?, group: Group, original: Original) -> Slot
   })
     else return Slot {
       group,
-      at: place(original.with_pair(span, wrappers).to),
+      at: Span.empty_at(original.with_pair(span, wrappers).to),
       wrappers,
       is_anew: true,
     }
@@ -79,7 +78,7 @@ fn slot_after(above: Int, below: Int?, group: Group, original: Original) -> Slot
   left = original.element(wrappers[depth])
   Slot {
     group,
-    at: place(original.with_pair(left.span(), wrappers[..depth]).to),
+    at: Span.empty_at(original.with_pair(left.span(), wrappers[..depth]).to),
     wrappers: wrappers[..depth],
     is_anew: true,
     lead: if left.is_closed() { "" } else { "</figure>" },
@@ -88,7 +87,7 @@ fn slot_after(above: Int, below: Int?, group: Group, original: Original) -> Slot
 
 fn slot_at_top(group: Group, original: Original) -> Slot {
   if original.pieces.is_empty() {
-    return Slot { group, at: place(0), wrappers: [], is_anew: true }
+    return Slot { group, at: Span.empty_at(0), wrappers: [], is_anew: true }
   }
 
   wrappers = original.wrappers_of(0)
@@ -102,7 +101,7 @@ fn slot_at_top(group: Group, original: Original) -> Slot {
 
   Slot {
     group,
-    at: place(original.with_pair(span, wrappers[..depth]).from),
+    at: Span.empty_at(original.with_pair(span, wrappers[..depth]).from),
     wrappers: wrappers[..depth],
     is_anew: true,
   }

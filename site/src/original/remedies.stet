@@ -2,7 +2,6 @@
 import html/editing
 import ../formats/context { is_block_tag }
 import ../rules/post { Span }
-import ./elements { place }
 import ./pieces { Original }
 import ./planning { Plan }
 import ./splicing { Edit }
@@ -36,7 +35,9 @@ pub fn with_remedy(take plan: Plan, remedy: Remedy, here: Int, original: Origina
   }
 
   // Open takes text that has no tag left in it for plain text.
-  if remedy == :add_tag { plan.edits.push(Edit { span: place(0), text: "<p></p>" }) }
+  if remedy == :add_tag {
+    plan.edits.push(Edit { span: Span.empty_at(0), text: "<p></p>" })
+  }
 
   if remedy == :end_link and here < plan.slots.size { plan.slots[here].lead.add("</a>") }
 

@@ -4,7 +4,7 @@ import ../formats/picture_tags { has_silent_role, tag_of }
 import ../rules/pictures { is_img }
 import ../rules/post { Embed, Span }
 import ./pieces { Original }
-import ./placing { Line }
+import ./placing { ExportLine }
 import ./splicing { Edit }
 
 pub fn is_same_but_for_alt(now: Embed?, was: Embed?) -> Bool {
@@ -22,7 +22,7 @@ fn retagged(source: Str, picture: Embed) -> Text {
 }
 
 // `lines` are the unchanged ones of the pieces in `span`.
-pub fn edits_in(span: Span, lines: [Line], original: Original) -> List<Edit> {
+pub fn edits_in(span: Span, lines: [ExportLine], original: Original) -> List<Edit> {
   first = original.pieces[original.pieces_in(span).from].lines.from
   var edits = List<Edit>()
   for at, line in lines {
@@ -38,7 +38,7 @@ pub fn edits_in(span: Span, lines: [Line], original: Original) -> List<Edit> {
 }
 
 // The same, for pieces that have moved and take their HTML along.
-pub fn moved_text(span: Span, lines: [Line], original: Original) -> Text {
+pub fn moved_text(span: Span, lines: [ExportLine], original: Original) -> Text {
   edits = edits_in(span, lines, original).map(it => Edit {
     ..it,
     span: Span { from: it.span.from - span.from, to: it.span.to - span.from },

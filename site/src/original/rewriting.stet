@@ -5,15 +5,15 @@ import html/appearance { StyleSheet }
 import html/css_syntax
 import ../formats/context { Context, is_heading_tag }
 import ../formats/markup
-import ../formats/writing { Kept }
+import ../formats/writing { OwnAttributes }
 import ../rules/post { Attribute, Block, Span }
 import ./pieces { Original }
-import ./placing { Line }
+import ./placing { ExportLine }
 
 const semicolon = ascii_set(";")
 
 // `around` has the elements that it's written in, from the outermost.
-pub fn written(lines: [Line], original: Original, around: [Tag]) -> Text {
+pub fn written(lines: [ExportLine], original: Original, around: [Tag]) -> Text {
   kept = kept_for(lines, original, around)
   blocks = fitted(lines, kept, original, around)
   lang = lang_in(around)
@@ -25,13 +25,13 @@ pub fn written(lines: [Line], original: Original, around: [Tag]) -> Text {
 }
 
 // The lines of one paragraph, with no element of their own.
-pub fn written_bare(lines: [Line], original: Original, around: [Tag]) -> Text {
-  blocks = fitted(lines, List.filled(lines.size, Kept {}), original, around)
+pub fn written_bare(lines: [ExportLine], original: Original, around: [Tag]) -> Text {
+  blocks = fitted(lines, List.filled(lines.size, OwnAttributes {}), original, around)
   writing.to_bare_lines(blocks, lang_in(around))
 }
 
 pub fn written_caption(
-  lines: [Line],
+  lines: [ExportLine],
   chunks: [Span],
   original: Original,
   caption: Tag,
@@ -107,7 +107,7 @@ fn tag_with(name: Str, attributes: [Attribute]) -> Tag {
 // The elements that a line came in, outside its piece and inside it.
 data Path { wrappers: List<Tag> = [], inner: List<Tag> = [] }
 
-fn path_of(line: Line, original: Original) -> Path {
+fn path_of(line: ExportLine, original: Original) -> Path {
   opened = original.lines[line.from else return Path {}]
   wrappers = original.wrappers_of(opened.piece)
   inner = original.tree.path_to(opened.parent)
@@ -115,7 +115,7 @@ fn path_of(line: Line, original: Original) -> Path {
   Path { wrappers: original.tags_of(wrappers), inner: original.tags_of(inner) }
 }
 
-fn kept_for(lines: [Line], original: Original, around: [Tag]) -> List<Kept> {
+fn kept_for(lines: [ExportLine], original: Original, around: [Tag]) -> List<OwnAttributes> {
   top_indent = lines[0].block.indent
   paths = lines.map(line => path_of(line, original))
   holders = List.filled_by(lines.size, at => {
@@ -144,12 +144,17 @@ fn kept_for(lines: [Line], original: Original, around: [Tag]) -> List<Kept> {
     if lines[at].block.indent > top_indent and holders[at] is some(nested) { outside.push(nested) }
     given = said_by(outside)
     lost = inherited(paths[at].wrappers + inner).filter(it => not given.has(it))
-    Kept { line: merged(lost, own), holder: holders[at].map(it => kept_of(it)) }
+    OwnAttributes { line: merged(lost, own), holder: holders[at].map(it => kept_of(it)) }
   })
 }
 
 // A size or an indent that came from an element which is still there would be doubled.
-fn fitted(lines: [Line], kept: [Kept], original: Original, around: [Tag]) -> List<Block> {
+fn fitted(
+  lines: [ExportLine],
+  kept: [OwnAttributes],
+  original: Original,
+  around: [Tag],
+) -> List<Block> {
   sheet = StyleSheet()
   var outside = Context {}
   for tag in around { outside = outside.inside(tag, sheet, original.body_pixels) }

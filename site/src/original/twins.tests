@@ -3,7 +3,7 @@ import html
 import ../editing/formatting
 import ../editing/mending
 import ../editing/selection { caret }
-import ../formats/reading
+import ../formats/parsing
 import ../formats/writing
 import ../rules/findings
 import ../rules/links
@@ -54,7 +54,7 @@ test "typing between them is in neither, and only the link dialog makes them one
     == `<p><a href="/a">ryeloaf</a></p>`
   expect changed(
     "<p><a href=/a>rye|</a></p>",
-    it => it.insert_foreign(reading.from_pasted("<a href=/a>loaf</a>")),
+    it => it.insert_foreign(parsing.from_pasted("<a href=/a>loaf</a>")),
   ) == `<p><a href="/a">rye</a><a href="/a">loaf</a></p>`
 }
 

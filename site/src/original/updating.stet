@@ -6,10 +6,10 @@ import ./origins
 import ./pieces { Original }
 
 // A line that she hadn't changed is read afresh, and any other stays as she left it.
-pub fn read_afresh(take post: Post) -> Post {
+pub fn parsed_afresh(take post: Post) -> Post {
   source = copy (post.source else return post)
-  earlier = Original.of(source, is_earlier_reading: true)
-  fresh = origins.post_from(source)
+  earlier = Original.of(source, is_before_fourth_edition: true)
+  fresh = origins.open_post(source)
   if earlier.has_title() and post.title == earlier.lines[0].block.text() {
     post.title = fresh.title
   }

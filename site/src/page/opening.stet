@@ -24,7 +24,7 @@ action open(post: Post) {
 }
 
 fn open_source(text: Str) {
-  post = origins.post_from(text)
+  post = origins.open_post(text)
   if post.blocks.is_empty() and post.title.is_empty() {
     @problem = "There’s no post in that."
   } else {

@@ -4,7 +4,7 @@ import ../editing/catching_up
 import ../editing/describing
 import ../editing/formatting
 import ../editing/selection as places
-import ../formats/reading
+import ../formats/parsing
 import ./clipboard
 import ./surface
 import ./workspace
@@ -123,7 +123,7 @@ fn paste(board: DataTransfer) {
     return workspace.change(it => it.insert(own))
   }
 
-  blocks = reading.from_pasted(board.get_data("text/html"))
+  blocks = parsing.from_pasted(board.get_data("text/html"))
   if blocks.is_empty() { return paste_text(board.get_data("text/plain")) }
   workspace.change(it => it.insert_foreign(blocks))
 }
@@ -131,7 +131,7 @@ fn paste(board: DataTransfer) {
 fn paste_text(text: Str) {
   if text.has('\n') {
     (before, after) = (text.cut('\n').0.is_blank(), text.cut_last('\n').1?.is_blank() == true)
-    workspace.change(it => it.insert_with_breaks(reading.from_text(text), before, after))
+    workspace.change(it => it.insert_with_breaks(parsing.from_text(text), before, after))
   } else if not text.is_empty() {
     workspace.change(it => it.type_text(text))
   }

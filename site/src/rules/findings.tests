@@ -1,4 +1,4 @@
-import ../formats/reading
+import ../formats/parsing
 import ../formats/writing
 import ../helpers { Line, blocks_of }
 import ../sample { sample_post }
@@ -101,7 +101,7 @@ test "a more mark stays in a line that loses its marker, and doesn't part a list
 test "nor does it change a proposal, or become a link" {
   expect summary(blocks_of(["Book the {more}ferry to Mull <a href=/f>here</a>."]))
     == summary(blocks_of(["Book the ferry to Mull <a href=/f>here</a>."]))
-  expect links.check(reading.from_html("<a href=/a><p>rye</p>{more}</a>")).size == 1
+  expect links.check(parsing.from_html("<a href=/a><p>rye</p>{more}</a>")).size == 1
 }
 
 // What's offered, and then what's heard before and after Repair all.
@@ -136,13 +136,13 @@ test "wherever more marks are, the same is offered and heard, and each is export
     marked = "{marked[..at]}{more}{marked[at..]}"
   }
 
-  blocks = reading.from_html(marked)
-  expect offered_and_heard(blocks) == offered_and_heard(reading.from_html(source))
+  blocks = parsing.from_html(marked)
+  expect offered_and_heard(blocks) == offered_and_heard(parsing.from_html(source))
   expect writing.to_html(repair_all(blocks)).count(more) == places.size
 }
 
 fn under_picture(caption: Str, rest: Str) -> List<Block> {
-  reading.from_html("<figure><img alt=Bay><figcaption>{caption}</figcaption></figure>{rest}")
+  parsing.from_html("<figure><img alt=Bay><figcaption>{caption}</figcaption></figure>{rest}")
 }
 
 test "a caption is offered no repair, and puts the line below it in no doubt" (line: Line) {

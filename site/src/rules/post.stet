@@ -131,6 +131,8 @@ pub data Run {
   ruby: Ruby? = none,
 }
 
+pub fn Span.empty_at(at: Int) -> Span { Span { from: at, to: at } }
+
 pub fn Span.has(self, at: Int) -> Bool { @from <= at < @to }
 
 pub fn Span.size(self) -> Int { @to - @from }

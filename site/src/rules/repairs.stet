@@ -83,7 +83,7 @@ pub spec fn is_made(block: Block, intent: Intent) -> Bool {
 // `after` has every character, reading, link and picture of `before`, in order. All that it may
 // lack is a typed marker at the start, which says only what its new kind says, and has no link of
 // its own.
-spec fn says_the_same(before: Block, after: Block) -> Bool {
+spec fn keeps_wording(before: Block, after: Block) -> Bool {
   differ_only_in_style(before.letters, after.letters)
     or lacks_only_marker(before.without_more(), after.without_more())
       and only_more(before.letters) == only_more(after.letters)
@@ -122,7 +122,7 @@ spec fn is_evenly_bold(letters: [Letter]) -> Bool {
 pub fn repair(blocks: [Block], first: Int, last: Int) -> List<Block> {
   // No repair changes the wording or a link's destination, or cuts a phrase out of its line.
   claim result.size == blocks.size
-  claim every i in 0..blocks.size { says_the_same(blocks[i], result[i]) }
+  claim every i in 0..blocks.size { keeps_wording(blocks[i], result[i]) }
   claim every i in 0..blocks.size {
     if i < first or i > last or blocks[i].is_left_alone { identical(result[i], blocks[i]) }
   }
@@ -163,7 +163,7 @@ pub fn repair(blocks: [Block], first: Int, last: Int) -> List<Block> {
 }
 
 fn repaired(block: Block, intent: Intent) -> Block {
-  claim says_the_same(block, result) and result.origin == block.origin
+  claim keeps_wording(block, result) and result.origin == block.origin
   claim if can_become(block.without_more(), intent) { is_made(result, intent) }
 
   match intent {

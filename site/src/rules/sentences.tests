@@ -1,4 +1,4 @@
-import ../formats/reading
+import ../formats/parsing
 import ../helpers { blocks_of }
 import ./repairs
 
@@ -70,7 +70,7 @@ test "a bold phrase after a Chinese, Japanese or Arabic comma gets no offer" {
     "<p>私が一番好きなパンは、<br><b>ライ麦パン</b><br>です。</p>",
     "<p>إذا أمطرت غدا،<br><b>سنلغي الرحلة</b><br>ونبقى في البيت.</p>",
   )
-  expect repairs.intents(reading.from_html(source)).all(it => it is none)
+  expect repairs.intents(parsing.from_html(source)).all(it => it is none)
   expect headings_made(["我们沿着海岸走了一个小时。", "<b>做法</b>", "先把面粉和水混合。"])
     == ["做法"]
 }

@@ -1,4 +1,4 @@
-import ../formats/reading
+import ../formats/parsing
 import ../helpers { Line, blocks_of, drawn_blocks }
 import ./repairs
 
@@ -32,7 +32,7 @@ test "a link is announced once, however it's styled" {
 }
 
 test "one with a line break is announced once too, and two that touch are announced twice" {
-  expect heard(reading.from_html("<a href=/a>dark<br>rye</a><a href=/a>loaf</a>"))
+  expect heard(parsing.from_html("<a href=/a>dark<br>rye</a><a href=/a>loaf</a>"))
     == ["link, dark", "rye, link, loaf"]
 }
 
@@ -57,7 +57,7 @@ test "wherever the cursor is, something is heard" (line: Line) {
 }
 
 test "a caption is announced once" {
-  expect heard(reading.from_html("<figure><img alt=Bay><figcaption>Mull<br>1990</figure>Rain."))
+  expect heard(parsing.from_html("<figure><img alt=Bay><figcaption>Mull<br>1990</figure>Rain."))
     == ["graphic, Bay", "caption, Mull", "1990", "Rain."]
 }
 

@@ -104,19 +104,19 @@ pub fn from_text(text: Str) -> List<Block> {
 }
 
 // What has to be kept of each letter that isn't a space.
-spec data Kept { char: Char, link: Text?, embed: Embed? = none }
+spec data Content { char: Char, link: Text?, embed: Embed? = none }
 
-spec fn kept_of(letters: [Letter]) -> [Kept] {
-  letters.flat_map(it => unless_space(kept_as(it.char, it.link?.destination, it.embed)))
+spec fn content_of(letters: [Letter]) -> [Content] {
+  letters.flat_map(it => unless_space(content_for(it.char, it.link?.destination, it.embed)))
 }
 
 // A "more" mark is nothing to follow, so its link doesn't matter.
-spec fn kept_as(char: Char, link: Text?, embed: Embed?) -> Kept {
-  Kept { char, link: if embed?.kind == :more { none } else { link }, embed }
+spec fn content_for(char: Char, link: Text?, embed: Embed?) -> Content {
+  Content { char, link: if embed?.kind == :more { none } else { link }, embed }
 }
 
-spec fn unless_space(kept: Kept) -> [Kept] {
-  if is_space(kept.char) { [] } else { [kept] }
+spec fn unless_space(content: Content) -> [Content] {
+  if is_space(content.char) { [] } else { [content] }
 }
 
 // All that a blank line has to keep is its "more" marks.
@@ -124,27 +124,29 @@ proof fn blank_keeps_marks(letters: [Letter]) {
   require every it in letters { it.is_space() or it.is_more() }
 
   spec marks = letters.filter(it => it.is_more())
-  claim kept_of(marks) == kept_of(letters)
-  claim kept_of(marks.map(it => it.unlinked())) == kept_of(letters)
+  claim content_of(marks) == content_of(letters)
+  claim content_of(marks.map(it => it.unlinked())) == content_of(letters)
 
   if letters.size > 0 { blank_keeps_marks(letters[..letters.size - 1]) }
 }
 
-spec fn kept_in(blocks: [Block]) -> [Kept] { blocks.flat_map(block => kept_of(block.letters)) }
+spec fn content_in(blocks: [Block]) -> [Content] {
+  blocks.flat_map(block => content_of(block.letters))
+}
 
-spec fn given_by(steps: [Step]) -> [Kept] {
+spec fn given_by(steps: [Step]) -> [Content] {
   last = steps.last() else return []
   before = steps[..steps.size - 1]
   given_by(before) + match last {
     :text(text) => given_in(text.chars.remaining(), link_after(before))
-    :quote_mark(char) => unless_space(Kept { char, link: link_after(before) })
-    :embed(embed) => [kept_as(embed_char, link_after(before), embed)]
+    :quote_mark(char) => unless_space(Content { char, link: link_after(before) })
+    :embed(embed) => [content_for(embed_char, link_after(before), embed)]
     else => []
   }
 }
 
-spec fn given_in(chars: [Char], link: Text?) -> [Kept] {
-  chars.flat_map(char => unless_space(Kept { char, link }))
+spec fn given_in(chars: [Char], link: Text?) -> [Content] {
+  chars.flat_map(char => unless_space(Content { char, link }))
 }
 
 spec fn link_after(steps: [Step]) -> Text? {
@@ -157,20 +159,20 @@ spec fn link_after(steps: [Step]) -> Text? {
 }
 
 pub fn from_html(source: Str, parts_loose_text: Bool = false) -> List<Block> {
-  claim if steps_in(source) returns steps { is_reading_of(steps, result) }
+  claim if steps_in(source) returns steps { is_parse_of(steps, result) }
 
   from_steps(steps_in(source), parts_loose_text).blocks
 }
 
 // Every character and picture is kept, in order, with the destination of the <a> that it's in.
 // Only a heading gains anything, and that's the label of an <li> which starts with a heading.
-spec fn is_reading_of(steps: [Step], blocks: [Block]) -> Bool {
-  any reader: Reader {
-    kept_in(reader.blocks) == given_by(steps)
-      and blocks.size == reader.blocks.size
-      and every at, block in reader.blocks {
+spec fn is_parse_of(steps: [Step], blocks: [Block]) -> Bool {
+  any parser: Parser {
+    content_in(parser.blocks) == given_by(steps)
+      and blocks.size == parser.blocks.size
+      and every at, block in parser.blocks {
         blocks[at] == block
-          or reader.labels.get(at) is some(label)
+          or parser.labels.get(at) is some(label)
             and is_from_item(label, steps)
             and is_labeled(block, label, blocks[at])
       }
@@ -178,27 +180,27 @@ spec fn is_reading_of(steps: [Step], blocks: [Block]) -> Bool {
 }
 
 // `gained` has how many letters of each block are its label.
-pub data Reading { blocks: List<Block>, gained: List<Int>, body_pixels: F64 }
+pub data Parsed { blocks: List<Block>, gained: List<Int>, body_pixels: F64 }
 
-// Sizes only mean something beside the body's, so the first reading is just to measure that.
-pub fn from_steps(steps: [Step], parts_loose_text: Bool) -> Reading {
-  claim is_reading_of(steps, result.blocks)
+// Sizes only mean something beside the body's, so the first pass is just to measure that.
+pub fn from_steps(steps: [Step], parts_loose_text: Bool) -> Parsed {
+  claim is_parse_of(steps, result.blocks)
 
-  body_pixels = read_all(steps, font_size.usual_pixels, parts_loose_text).commonest_pixels()
-  reader = read_all(steps, body_pixels, parts_loose_text)
+  body_pixels = parse_all(steps, font_size.usual_pixels, parts_loose_text).commonest_pixels()
+  parser = parse_all(steps, body_pixels, parts_loose_text)
   var blocks = List<Block>()
-  for index, block in reader.blocks {
+  for index, block in parser.blocks {
     invariant blocks.size == index and every at in 0..index {
-      blocks[at] == reader.blocks[at]
-        or reader.labels.get(at) is some(label) and is_labeled(reader.blocks[at], label, blocks[at])
+      blocks[at] == parser.blocks[at]
+        or parser.labels.get(at) is some(label) and is_labeled(parser.blocks[at], label, blocks[at])
     }
 
-    blocks.push(with_label(block, reader.labels.get(index)))
+    blocks.push(with_label(block, parser.labels.get(index)))
   }
 
   gained =
-    List.filled_by(blocks.size, at => blocks[at].letters.size - reader.blocks[at].letters.size)
-  Reading { blocks, gained, body_pixels: reader.body_pixels }
+    List.filled_by(blocks.size, at => blocks[at].letters.size - parser.blocks[at].letters.size)
+  Parsed { blocks, gained, body_pixels: parser.body_pixels }
 }
 
 // What a list calls one of its items. `step` is where that item's start tag is.
@@ -229,7 +231,7 @@ fn with_label(block: Block, label: Label?) -> Block {
 // A break that's `plain` is a <br>, or a newline that a browser shows.
 type Break = plain | loose_newline
 
-type Reader {
+type Parser {
   body_pixels: F64,
   parts_loose_text: Bool,
   sheet: StyleSheet = StyleSheet(),
@@ -257,55 +259,55 @@ type Reader {
 }
   claim every it in @waiting { it.is_space() and it.embed is none or it.is_more() }
 
-spec fn Reader.kept(self) -> [Kept] {
-  kept_in(@blocks) + kept_of(@line.letters) + kept_of(@waiting)
+spec fn Parser.content(self) -> [Content] {
+  content_in(@blocks) + content_of(@line.letters) + content_of(@waiting)
 }
 
-spec fn Reader.has_added(self, before: Reader, added: [Kept]) -> Bool {
-  @kept() == before.kept() + added and @link == before.link and @has_no_new_label(before)
+spec fn Parser.has_added(self, before: Parser, added: [Content]) -> Bool {
+  @content() == before.content() + added and @link == before.link and @has_no_new_label(before)
 }
 
-spec fn Reader.has_label(self, label: Label) -> Bool {
+spec fn Parser.has_label(self, label: Label) -> Bool {
   @label == label or any _, placed in @labels { placed == label }
 }
 
-spec fn Reader.has_no_new_label(self, before: Reader) -> Bool {
+spec fn Parser.has_no_new_label(self, before: Parser) -> Bool {
   every label: Label { not @has_label(label) or before.has_label(label) }
 }
 
-fn read_all(steps: [Step], body_pixels: F64, parts_loose_text: Bool) -> Reader {
-  claim kept_in(result.blocks) == given_by(steps)
+fn parse_all(steps: [Step], body_pixels: F64, parts_loose_text: Bool) -> Parser {
+  claim content_in(result.blocks) == given_by(steps)
   claim every _, label in result.labels { is_from_item(label, steps) }
 
-  var reader = Reader { body_pixels, parts_loose_text }
+  var parser = Parser { body_pixels, parts_loose_text }
   for at, step in steps {
-    invariant reader.kept() == given_by(steps[..at])
-      and reader.link?.destination == link_after(steps[..at])
-    invariant every label: Label { not reader.has_label(label) or is_from_item(label, steps) }
+    invariant parser.content() == given_by(steps[..at])
+      and parser.link?.destination == link_after(steps[..at])
+    invariant every label: Label { not parser.has_label(label) or is_from_item(label, steps) }
 
     match step {
-      :start(tag) => reader.open_element(tag, at, steps[at + 1..])
-      :end(name) => reader.close_element(name)
-      :text(text) => reader.add_text(text)
-      :embed(embed) => reader.add_embed(embed)
-      :quote_mark(char) => reader.add_quote_mark(char)
-      :reading(reading) => reader.ruby = if reading.is_empty() {
+      :start(tag) => parser.open_element(tag, at, steps[at + 1..])
+      :end(name) => parser.close_element(name)
+      :text(text) => parser.add_text(text)
+      :embed(embed) => parser.add_embed(embed)
+      :quote_mark(char) => parser.add_quote_mark(char)
+      :reading(reading) => parser.ruby = if reading.is_empty() {
         none
       } else {
         Ruby { reading, is_first: true }
       }
-      :reading_end => reader.ruby = none
-      :css(css) => reader.sheet.add(css)
+      :reading_end => parser.ruby = none
+      :css(css) => parser.sheet.add(css)
     }
   }
 
-  reader.end_line()
-  unplaced = reader.line.anchors.take()
-  if edit reader.blocks.last() is some(last) { last.anchors.append(unplaced) }
-  reader
+  parser.end_line()
+  unplaced = parser.line.anchors.take()
+  if edit parser.blocks.last() is some(last) { last.anchors.append(unplaced) }
+  parser
 }
 
-fn Reader.commonest_pixels(self) -> F64 {
+fn Parser.commonest_pixels(self) -> F64 {
   sizes = @letters_by_tenth_pixel.keys()
   tenths = sizes.max_by(size => @letters_by_tenth_pixel[size]) else return font_size.usual_pixels
 
@@ -313,10 +315,10 @@ fn Reader.commonest_pixels(self) -> F64 {
   if 120 <= tenths <= 220 { F64(tenths) / 10.0 } else { font_size.usual_pixels }
 }
 
-fn Reader.here(self) -> Context { @open.last() else Context {} }
+fn Parser.here(self) -> Context { @open.last() else Context {} }
 
 // The context of the next letter. An item whose heading was cut short before it is still an item.
-fn Reader.for_letter(self) -> Context {
+fn Parser.for_letter(self) -> Context {
   here = @here()
   if here.kind == :paragraph and @label is some(label) {
     return Context {
@@ -329,8 +331,8 @@ fn Reader.for_letter(self) -> Context {
   here
 }
 
-fn Reader.open_element(edit self, tag: Tag, step: Int, rest: [Step]) {
-  claim @kept() == (old self).kept()
+fn Parser.open_element(edit self, tag: Tag, step: Int, rest: [Step]) {
+  claim @content() == (old self).content()
   claim if tag.name == "a" { @link?.destination == tag.get("href") } else { @link == old @link }
 
   // Only an <li> brings a label, and that has the number which its list has just counted.
@@ -396,7 +398,7 @@ pub fn anchor_of(tag: Tag) -> Str? {
   if name.starts_with("docs-internal-guid") { none } else { name }
 }
 
-fn Reader.next_item(edit self, tag: Tag) -> Kind {
+fn Parser.next_item(edit self, tag: Tag) -> Kind {
   // An item has its own value, or else its list's next number, and the list counts on from that.
   spec innermost = (old @open).find_last_where(it => it.tag is "ul" | "ol")
   claim if innermost is some(at) {
@@ -429,8 +431,8 @@ fn Reader.next_item(edit self, tag: Tag) -> Kind {
   :numbered(number, Counting { numerals, is_reversed: list.counts_down })
 }
 
-fn Reader.close_element(edit self, name: Str) {
-  claim @kept() == (old self).kept()
+fn Parser.close_element(edit self, name: Str) {
+  claim @content() == (old self).content()
   claim if name == "a" { @link is none } else { @link == old @link }
   claim @has_no_new_label(old self)
 
@@ -443,11 +445,11 @@ fn Reader.close_element(edit self, name: Str) {
   }
 }
 
-fn Reader.leave_block(edit self, name: Str) {
+fn Parser.leave_block(edit self, name: Str) {
   if @open_blocks.find_last_where(it => ends(name, it)) is some(at) { @open_blocks.truncate(at) }
 }
 
-fn Reader.add_text(edit self, text: Str) {
+fn Parser.add_text(edit self, text: Str) {
   claim @has_added(old self, given_in(text.chars.remaining(), @link?.destination))
 
   here = if is_all_space(text) { @here() } else { @for_letter() }
@@ -474,19 +476,19 @@ fn Reader.add_text(edit self, text: Str) {
   }
 }
 
-fn Reader.add_quote_mark(edit self, char: Char) {
-  claim @has_added(old self, unless_space(Kept { char, link: @link?.destination }))
+fn Parser.add_quote_mark(edit self, char: Char) {
+  claim @has_added(old self, unless_space(Content { char, link: @link?.destination }))
 
   here = @for_letter()
   @add_letter(Letter { ..@letter(char, here), style: @style_in(here), is_from_q: true }, here)
 }
 
 // A link is underlined by nature, so that isn't the author's.
-fn Reader.style_in(self, here: Context) -> Style {
+fn Parser.style_in(self, here: Context) -> Style {
   Style { ..here.style, is_underlined: here.style.is_underlined and @link is none }
 }
 
-fn Reader.letter(self, char: Char, here: Context) -> Letter {
+fn Parser.letter(self, char: Char, here: Context) -> Letter {
   Letter {
     char,
     link: @link_for(char),
@@ -496,7 +498,7 @@ fn Reader.letter(self, char: Char, here: Context) -> Letter {
 }
 
 // A space that leads where the word before it does is part of that word's link.
-fn Reader.link_for(self, char: Char) -> Link? {
+fn Parser.link_for(self, char: Char) -> Link? {
   if is_space(char)
       and @line.letters.last() is some(previous)
       and previous.link?.destination == @link?.destination {
@@ -506,8 +508,8 @@ fn Reader.link_for(self, char: Char) -> Link? {
   @link
 }
 
-fn Reader.add_letter(edit self, letter: Letter, here: Context) {
-  claim @has_added(old self, kept_of([letter]))
+fn Parser.add_letter(edit self, letter: Letter, here: Context) {
+  claim @has_added(old self, content_of([letter]))
   claim @line.kind == if (old @line).letters.is_empty() { here.kind } else { old @line.kind }
 
   if @line.letters.is_empty() {
@@ -525,8 +527,8 @@ fn Reader.add_letter(edit self, letter: Letter, here: Context) {
   }
 }
 
-fn Reader.add_embed(edit self, embed: Embed) {
-  claim @has_added(old self, [kept_as(embed_char, @link?.destination, embed)])
+fn Parser.add_embed(edit self, embed: Embed) {
+  claim @has_added(old self, [content_for(embed_char, @link?.destination, embed)])
 
   here = @for_letter()
   letter = Letter { ..@letter(embed_char, here), embed }
@@ -540,7 +542,7 @@ fn Reader.add_embed(edit self, embed: Embed) {
 }
 
 // An item stays one block however many paragraphs it has, or its list would gain items.
-fn Reader.cross_edge_of(edit self, name: Str) {
+fn Parser.cross_edge_of(edit self, name: Str) {
   claim @has_added(old self, [])
 
   if @is_inside_item() and name is not "li" | "ul" | "ol" { @add_space() } else { @end_line() }
@@ -548,7 +550,7 @@ fn Reader.cross_edge_of(edit self, name: Str) {
 
 // Two breaks in a row are how many blogs start a new paragraph. A newline beside a <br> only lays
 // the HTML out, so those are one.
-fn Reader.break_line(edit self, by: Break) {
+fn Parser.break_line(edit self, by: Break) {
   claim @has_added(old self, [])
 
   if @line.kind is :heading(_) or @is_inside_item() { return @add_space() }
@@ -565,16 +567,16 @@ fn Reader.break_line(edit self, by: Break) {
   @breaks_since_words.push(by)
 }
 
-fn Reader.is_inside_item(self) -> Bool { @line.kind.is_item() and @open.any(it => it.tag == "li") }
+fn Parser.is_inside_item(self) -> Bool { @line.kind.is_item() and @open.any(it => it.tag == "li") }
 
-fn Reader.add_space(edit self) {
+fn Parser.add_space(edit self) {
   claim @has_added(old self, [])
 
   proof blank_keeps_marks(@waiting)
   if not @line.letters.is_empty() { @waiting = only_more(@waiting) + [@letter(' ', @here())] }
 }
 
-fn Reader.end_line(edit self) {
+fn Parser.end_line(edit self) {
   claim @has_added(old self, []) and @line.letters.is_empty() and @waiting.is_empty()
   claim if not (old @line).is_blank() {
     @blocks.size == (old @blocks).size + 1
@@ -596,13 +598,13 @@ fn Reader.end_line(edit self) {
 // On a line of their own, "more" marks are in no link, or they'd be listed as one.
 fn marks_alone(line: Block) -> List<Letter> {
   proved require line.is_blank()
-  claim kept_of(result) == kept_of(line.letters)
+  claim content_of(result) == content_of(line.letters)
 
   proof blank_keeps_marks(line.letters)
   only_more(line.letters).map(it => it.unlinked())
 }
 
-fn Reader.add_block(edit self, take block: Block) {
+fn Parser.add_block(edit self, take block: Block) {
   // Whatever an item has after a nested list is a paragraph, or its number would come twice.
   if block.kind.is_item() {
     for edit outer in @open {
