@@ -80,6 +80,11 @@ pub fn link_of(tag: Tag, number: Int = 0) -> Link? {
   Link { destination, attributes: others.map(((name, value)) => Attribute { name, value }), number }
 }
 
+pub fn anchor_of(tag: Tag) -> Str? {
+  name = try if tag.name == "a" and tag.get("id") is none { tag.get("name") } else { tag.get("id") }
+  if name.starts_with("docs-internal-guid") { none } else { name }
+}
+
 pub fn is_unseen(tag: Tag, sheet: StyleSheet) -> Bool {
   tag.name is "script" | "title" | "template" | "noscript"
     or css_of(tag, sheet).is_displayed is some(false)

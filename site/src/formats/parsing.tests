@@ -1,4 +1,8 @@
-import ../rules/post { Attribute, EmbeddedLink, Style, TextSize, plainly_numbered, runs_of }
+import ../rules/counting { Counting }
+import ../rules/post {
+  Attribute, Embed, EmbeddedLink, Kind, Link, Style, TextSize, embed_char, plainly_numbered,
+  runs_of,
+}
 
 fn texts(source: Str) -> List<Text> { from_html(source).map(block => block.text()) }
 

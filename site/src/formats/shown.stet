@@ -1,5 +1,5 @@
 // What a browser makes of the HTML that this page writes, read a byte at a time. It's only for the
-// claims about the export, and shares no code with writing.stet or parsing.stet.
+// claims about the export, and shares no code with writing.stet or parser.stet.
 import ../rules/counting { Counting, Numerals }
 import ../rules/post { Embed }
 

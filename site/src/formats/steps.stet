@@ -1,4 +1,4 @@
-// Cuts HTML into the steps that parsing.stet takes, leaving out whatever nobody would see.
+// Cuts HTML into the steps that parser.stet takes, leaving out whatever nobody would see.
 import html { Tag, Token }
 import html/appearance { StyleSheet }
 import ./bare_links

@@ -1,5 +1,5 @@
 // Turns a plan into edits of the author's own HTML.
-import ../formats/parsing { anchor_of }
+import ../formats/context { anchor_of }
 import ../formats/writing
 import ../rules/post { Block, Span }
 import ./elements { Element }

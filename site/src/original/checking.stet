@@ -1,5 +1,6 @@
 // Reads an export back, to see whether a reader would get what the editor shows.
 import ../formats/closing
+import ../formats/parser
 import ../formats/parsing
 import ../formats/steps
 import ../formats/writing
@@ -56,9 +57,9 @@ fn parses_of(text: Str, original: Original) -> List<List<Block>> {
   closed = closing.with_comments_closed(text)
   by_open = steps.steps_in(parsing.as_meant(closed, keeps_lines))
   by_browser = steps.cut_up(parsing.as_meant(text, keeps_lines), is_strict: true).steps
-  var readings: List<List<Block>> = [parsing.from_steps(by_open, parts_loose_text).blocks]
+  var readings: List<List<Block>> = [parser.from_steps(by_open, parts_loose_text).blocks]
   if by_browser != by_open {
-    readings.push(parsing.from_steps(by_browser, parts_loose_text).blocks)
+    readings.push(parser.from_steps(by_browser, parts_loose_text).blocks)
   }
 
   if not parsing.is_html(closed) { readings.push(parsing.from_text(text)) }

@@ -3,7 +3,8 @@
 import html { Tag }
 import ../formats/closing
 import ../formats/context { is_heading_tag }
-import ../formats/parsing { Parsed }
+import ../formats/parser { Parsed }
+import ../formats/parsing
 import ../formats/steps { Cutting }
 import ../rules/characters { is_all_space }
 import ../rules/post { Block, Span, are_joined }
@@ -53,7 +54,7 @@ pub fn Original.of(source: Str, is_before_fourth_edition: Bool = false) -> Origi
   }
 
   parts_loose_text = not is_before_fourth_edition and not parsing.is_whole_page(closed)
-  opened = parsing.from_steps(cutting.steps, parts_loose_text)
+  opened = parser.from_steps(cutting.steps, parts_loose_text)
   tree = elements.tree_of(source, cutting)
   blocks = with_real_breaks(opened.blocks)
   ends = ends_of(opened, tree.scraps)
