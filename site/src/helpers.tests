@@ -1,5 +1,8 @@
 import ./formats/parsing
-import ./rules/post { Block }
+import ./formats/source { Source }
+import ./rules/post { Block, Post }
+
+pub fn parsed_post(text: Str) -> Post { parsing.post_from(Source.of(text)) }
 
 // Makes one block of each line, which may have tags in it.
 pub fn blocks_of(lines: [Str]) -> List<Block> {

@@ -29,6 +29,11 @@ pub fn Hiding.hides(edit self, token: Token, sheet: StyleSheet) -> Bool {
 // How many elements are open.
 pub fn Hiding.depth(self) -> Int { @open.size }
 
+// For an element that has no tag in the HTML.
+pub fn Hiding.enter(edit self, name: Str) {
+  @open.push(OpenElement { family: family_of(name), is_hidden: @is_in_hidden() })
+}
+
 // For a caller that has moved past the rest of an element by itself.
 pub fn Hiding.leave(edit self, name: Str) { _ = @close(name) }
 

@@ -9,8 +9,8 @@ import ./context {
   Context, anchor_of, ends, is_block_tag, is_empty_element, is_heading_tag, number_in, numerals_of,
 }
 import ./font_size
+import ./newlines { Break, Newlines }
 import ./numbered_headings { Label, is_from_item, is_labeled, with_label }
-import ./parsing { keeper_mark }
 import ../rules/characters { is_all_space, is_space }
 import ../rules/counting { Counting }
 import ../rules/post { Block, Embed, Kind, Letter, Link, Style, embed_char, max_indent, only_more }
@@ -36,11 +36,11 @@ pub spec fn is_parse_of(steps: [Step], blocks: [Block]) -> Bool {
 pub data Parsed { blocks: List<Block>, gained: List<Int>, body_pixels: F64 }
 
 // Sizes only mean something beside the body's, so the first pass is just to measure that.
-pub fn from_steps(steps: [Step], parts_loose_text: Bool) -> Parsed {
+pub fn from_steps(steps: [Step], newlines: Newlines) -> Parsed {
   claim is_parse_of(steps, result.blocks)
 
-  body_pixels = parse_all(steps, font_size.usual_pixels, parts_loose_text).commonest_pixels()
-  parser = parse_all(steps, body_pixels, parts_loose_text)
+  body_pixels = parse_all(steps, font_size.usual_pixels, newlines).commonest_pixels()
+  parser = parse_all(steps, body_pixels, newlines)
   var blocks = List<Block>()
   for index, block in parser.blocks {
     invariant blocks.size == index and every at in 0..index {
@@ -56,12 +56,9 @@ pub fn from_steps(steps: [Step], parts_loose_text: Bool) -> Parsed {
   Parsed { blocks, gained, body_pixels: parser.body_pixels }
 }
 
-// A break that's `plain` is a <br>, or a newline that a browser shows.
-type Break = plain | loose_newline
-
 type Parser {
   body_pixels: F64,
-  parts_loose_text: Bool,
+  newlines: Newlines,
   sheet: StyleSheet = StyleSheet(),
   open: List<Context> = [],
   // The names of the blocks that are open. Unlike their contexts, they outlast a stray </b>.
@@ -103,11 +100,11 @@ spec fn Parser.has_no_new_label(self, before: Parser) -> Bool {
   every label: Label { not @has_label(label) or before.has_label(label) }
 }
 
-fn parse_all(steps: [Step], body_pixels: F64, parts_loose_text: Bool) -> Parser {
+fn parse_all(steps: [Step], body_pixels: F64, newlines: Newlines) -> Parser {
   claim content_in(result.blocks) == given_by(steps)
   claim every _, label in result.labels { is_from_item(label, steps) }
 
-  var parser = Parser { body_pixels, parts_loose_text }
+  var parser = Parser { body_pixels, newlines }
   for at, step in steps {
     invariant parser.content() == given_by(steps[..at])
       and parser.link?.destination == link_after(steps[..at])
@@ -125,6 +122,7 @@ fn parse_all(steps: [Step], body_pixels: F64, parts_loose_text: Bool) -> Parser 
         Ruby { reading, is_first: true }
       }
       :reading_end => parser.ruby = none
+      :shown_newlines => parser.open.push(Context { tag: "div", keeps_spaces: true })
       :css(css) => parser.sheet.add(css)
     }
   }
@@ -194,7 +192,7 @@ fn Parser.open_element(edit self, tag: Tag, step: Int, rest: [Step]) {
     if tag.name == "li" and @here().tag == "li" { @close_element("li") }
     if is_heading_tag(tag.name) and is_heading_tag(@here().tag) { @close_element(tag.name) }
     @cross_edge_of(tag.name)
-    if tag.get(keeper_mark) is none { @open_blocks.push(tag.name) }
+    @open_blocks.push(tag.name)
   }
 
   var inner = @here().inside(tag, @sheet, @body_pixels)
@@ -277,16 +275,17 @@ fn Parser.add_text(edit self, text: Str) {
 
   here = if is_all_space(text) { @here() } else { @for_letter() }
   style = @style_in(here)
-  is_loose = @parts_loose_text and @open_blocks.is_empty()
-  keeps_spaces = is_loose or here.keeps_spaces
+
+  // Wherever a newline is a break, the spaces are kept too.
+  newline = @newlines.break_at(@open_blocks.is_empty(), here.keeps_spaces)
   chars = text.char_list()
   for at, char in chars {
     invariant @has_added(old self, given_in(chars[..at], @link?.destination))
 
     letter = Letter { ..@letter(char, here), style }
-    if keeps_spaces and char is '\n' | '\r' {
-      @break_line(if is_loose { :loose_newline } else { :plain })
-    } else if keeps_spaces or char is not ' ' | '\t' | '\n' | '\r' {
+    if char is '\n' | '\r' and newline is some(by) {
+      @break_line(by)
+    } else if newline is not none or char is not ' ' | '\t' | '\n' | '\r' {
       @add_letter(letter, here)
     } else if not @line.letters.is_empty() and not @waiting.any(it => it.is_space()) {
       @waiting.push(Letter { ..letter, char: ' ' })

@@ -1,3 +1,4 @@
+import ../helpers { parsed_post }
 import ../rules/counting { Counting }
 import ../rules/post {
   Attribute, Embed, EmbeddedLink, Kind, Link, Style, TextSize, embed_char, plainly_numbered,
@@ -13,15 +14,16 @@ expect texts("<p>a<script>b</script><span hidden>c</span><!-- d --><p>e") == ["a
 expect texts("<h2>One<br>two</h2><ul><li><p>a</p><p>b<br>c</p></ul>d") == ["One two", "a b c", "d"]
 expect texts("<p>&nbsp;&nbsp;- 5&nbsp;g") == ["\u{a0}\u{a0}- 5\u{a0}g"]
 expect from_text("a\r\n\r\n  - b").map(block => block.text()) == ["a", "  - b"]
-expect post_from("Ask <ann@example.com>").blocks[0].text() == "Ask <ann@example.com>"
+expect parsed_post("Ask <ann@example.com>").blocks[0].text() == "Ask <ann@example.com>"
 
 test "one break joins two lines, and two start a paragraph" {
   expect from_html("a<br>b<br><br>c").map(block => block.follows_break) == [false, true, false]
 }
 
 test "a post with no paragraph tags is divided at its newlines" {
-  blocks =
-    post_from("<strong>Flour</strong>\r\n\r\n- rye\r\n- spelt\n<ul>\n\t<li>salt</li>\n</ul>").blocks
+  blocks = parsed_post(
+    "<strong>Flour</strong>\r\n\r\n- rye\r\n- spelt\n<ul>\n\t<li>salt</li>\n</ul>"
+  ).blocks
   expect blocks.map(it => it.text()) == ["Flour", "- rye", "- spelt", "salt"]
   expect blocks.map(it => it.follows_break) == [false, false, true, false]
 }
@@ -246,7 +248,7 @@ test "so does one that's nested, or laid out with newlines and tabs" {
   nested = from_html("<ol><li>x<ol reversed><li><h4>Mull</h4>wet<li><h4>Skye</h4>")
   expect nested.map(it => (it.text(), Int(it.indent)))
     == [("x", 0), ("2. Mull", 0), ("wet", 0), ("1. Skye", 0)]
-  expect post_from("<ol>\n\t<li>\n\t\t<h3>Mull</h3>\n\t</li>\n</ol>").blocks
+  expect parsed_post("<ol>\n\t<li>\n\t\t<h3>Mull</h3>\n\t</li>\n</ol>").blocks
       .map(it => (it.kind, it.text()))
     == [(:heading(3), "1. Mull")]
 }

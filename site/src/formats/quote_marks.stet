@@ -1,11 +1,10 @@
 // A browser draws quotation marks round a <q>. They're wording, so they're read as letters, which
 // outlast the tag.
-import html { Tag, Token }
 import html/appearance { StyleSheet }
 import ./context { is_empty_element }
 import ./hiding { Hiding }
 import ../rules/post { Span }
-import ./steps { Cutting, Step }
+import ./steps { Cutting }
 
 // These are Chromium's: an outer pair, and then the pair for any quotation inside that.
 table marks_for(lang: Str) -> Str? {
@@ -39,8 +38,9 @@ pub fn with_marks(take cutting: Cutting) -> Cutting {
   var open = List<OpenElement>(), nesting = Hiding()
   for at, step in cutting.steps {
     span = cutting.spans[at]
-    if token_for(step) is some(token) { _ = nesting.hides(token, StyleSheet()) }
-    opened = if step is :start(tag) and not is_empty_element(tag) { some(tag) } else { none }
+    token = step.token()
+    if token is some(known) { _ = nesting.hides(known, StyleSheet()) }
+    opened = if token is some(:start(tag)) and not is_empty_element(tag) { some(tag) } else { none }
 
     ended = open.split_off(nesting.depth() - if opened is none { 0 } else { 1 })
     close(edit marked, ended, if step is :end("q") { some(span) } else { none })
@@ -61,16 +61,6 @@ pub fn with_marks(take cutting: Cutting) -> Cutting {
 
   close(edit marked, open, none)
   marked
-}
-
-// The tag that opens or ends elements as a step does.
-fn token_for(step: Step) -> Token? {
-  match step {
-    :start(tag) => :start(tag)
-    :end(name) => :end(name)
-    :embed(embed) if embed.kind.has_own_line() => :start(Tag { name: "hr" })
-    else => none
-  }
 }
 
 // With no end tag to come from, a mark follows the last words, and shares their bytes.

@@ -21,6 +21,9 @@ pub type Step =
   // This is above the words that follow, until an end that has the bytes of the <rt>.
   | reading(Text)
   | reading_end
+  // This starts a post whose newlines are shown. That lasts until a stray </div>, which also ends
+  // all that's open, as it would end the element that a blog puts its posts in.
+  | shown_newlines
 
 pub fn Step.is_shown(self) -> Bool {
   match self {
@@ -28,6 +31,17 @@ pub fn Step.is_shown(self) -> Bool {
     :embed(embed) => embed.kind != :more
     :quote_mark(_) => true
     else => false
+  }
+}
+
+// The tag that opens or ends elements as a step does.
+pub fn Step.token(self) -> Token? {
+  match self {
+    :start(tag) => :start(tag)
+    :end(name) => :end(name)
+    :embed(embed) if embed.kind.has_own_line() => :start(Tag { name: "hr" })
+    :shown_newlines => :start(Tag { name: "div" })
+    else => none
   }
 }
 
@@ -44,18 +58,26 @@ pub fn Cutting.insert(edit self, at: Int, step: Step, span: Span) {
   @spans.insert(at, span)
 }
 
-pub fn steps_in(source: Str) -> List<Step> { cut_up(closing.with_comments_closed(source)).steps }
+pub fn steps_in(source: Str) -> List<Step> {
+  with_marks_and_readings(cut_at_tags(closing.with_comments_closed(source))).steps
+}
 
-pub fn cut_up(source: Str, is_strict: Bool = false) -> Cutting {
-  quote_marks.with_marks(readings.lift_out(cut_at_tags(source, is_strict)))
+pub fn with_marks_and_readings(take cutting: Cutting) -> Cutting {
+  quote_marks.with_marks(readings.lift_out(cutting))
 }
 
 // If it's strict, then as in a browser, a link goes on past the sealed or hidden thing that it was
 // left open in, and hidden formatting goes on past its paragraph.
-pub fn cut_at_tags(source: Str, is_strict: Bool) -> Cutting {
+pub fn cut_at_tags(source: Str, shows_newlines: Bool = false, is_strict: Bool = false) -> Cutting {
   var steps = List<Step>(), sheet = StyleSheet(), tokens = html.tokenizer(source)
   var hidden = Hiding(), spans = List<Span>(), comments = List<Span>()
   var hidden_formatting = List<Text>()
+  if shows_newlines {
+    steps.push(:shown_newlines)
+    spans.push(Span.empty_at(0))
+    hidden.enter("div")
+  }
+
   loop {
     start = tokens.position
     token = tokens.next() else break

@@ -1,5 +1,5 @@
 import html
-import ../helpers { Line, blocks_of, drawn_blocks }
+import ../helpers { Line, blocks_of, drawn_blocks, parsed_post }
 import ./parsing
 import ../rules/outline
 import ../rules/post { Indent, Kind }
@@ -55,8 +55,7 @@ test "the more mark is exported where it was, as it came" {
 expect rewritten("<p>a<!-- more to come --><!--moreover--><!more>b<!--more") == "<p>ab</p>"
 
 test "a post whose only markup is the more mark is HTML" {
-  expect to_html(parsing.post_from("a\n\n<!--more-->\n\nb").blocks)
-    == "<p>a</p>\n<!--more-->\n<p>b</p>"
+  expect to_html(parsed_post("a\n\n<!--more-->\n\nb").blocks) == "<p>a</p>\n<!--more-->\n<p>b</p>"
 }
 
 test "lists nest, pass over blank lines, and keep a number that jumps" {
@@ -204,7 +203,7 @@ test "any post reads back from its HTML, with its words, links, numbers and leve
   }
 
   expect parsing.from_html(to_html(blocks)).map(it => (it.kind, unstyled(it))) == expected
-  opened = parsing.post_from(to_document(Post { title: "Rye & <spelt>", blocks }))
+  opened = parsed_post(to_document(Post { title: "Rye & <spelt>", blocks }))
   expect opened.title == "Rye & <spelt>"
   expect opened.blocks.map(it => (it.kind, unstyled(it))) == expected
 }
@@ -220,7 +219,7 @@ test "copied words are pasted with their spaces" {
 }
 
 test "an anchor on the title, at the very end or on an emptied line is exported" {
-  opened = parsing.post_from("<h1 id=top>Rye</h1><p>a</p><a id=end></a>")
+  opened = parsed_post("<h1 id=top>Rye</h1><p>a</p><a id=end></a>")
   expect to_html(opened.blocks) == `<p><span id="top"></span><span id="end"></span>a</p>`
   expect to_html([Block { anchors: ["rye"] }].list() + blocks_of(["a"]))
     == `<p><span id="rye"></span>a</p>`
@@ -229,7 +228,7 @@ test "an anchor on the title, at the very end or on an emptied line is exported"
 test "every anchor of an opened post is exported once, in order" (lines: List<Line>, emptied: u8) {
   var source = "<h1 id=a0>Rye</h1><p>Words.</p>"
   for at, line in lines { source.add("<div id=a{at + 1}>{line.source}</div>") }
-  var blocks = parsing.post_from(source).blocks
+  var blocks = parsed_post(source).blocks
   if 0 < emptied < blocks.size { blocks[emptied].letters = [] }
   expect parsing.from_html(to_html(blocks)).flat_map(it => it.anchors)
     == List.filled_by(lines.size + 1, at => "a{at}")
@@ -328,7 +327,7 @@ test "every link that was opened is exported with its destination, whatever it h
   scraps: List<Scrap>,
 ) {
   source = List.filled_by(scraps.size, at => scraps[at].source.replace("@", "/{at}")).join("")
-  blocks = parsing.post_from(source).blocks
+  blocks = parsed_post(source).blocks
   expect destinations(to_html(repairs.repair(blocks, 0, blocks.size))) == destinations(source)
 }
 
@@ -399,7 +398,7 @@ test "so is a link between a table's cells, and a comment that a later one would
     .ends_with("</table></table></div>")
   expect rewritten("<table><!-- <table></table></table>a")
     == "<div><table><!-- <table></table>--></table></div>\n<p>a</p>"
-  expect parsing.post_from("<pre><!-- note</pre><p>Shore.</p>").blocks.size == 2
+  expect parsed_post("<pre><!-- note</pre><p>Shore.</p>").blocks.size == 2
 }
 
 test "what was closed already is left as it came" {

@@ -1,8 +1,8 @@
 // Reads an export back, to see whether a reader would get what the editor shows.
-import ../formats/closing
+import ../formats/newlines { Newlines }
 import ../formats/parser
 import ../formats/parsing
-import ../formats/steps
+import ../formats/source { Source }
 import ../formats/writing
 import ../rules/post { Block, Letter }
 import ../rules/ruby
@@ -23,14 +23,15 @@ data Sign { char: Char, reading: Text?, link: Text?, sealed: List<Text>, role: R
 
 pub fn first_fault(text: Str, plan: Plan, original: Original) -> Fault? {
   wanted = plan.slots.map(slot => signs_in(blocks_wanted(slot, plan)))
-  var faults = parses_of(text, original).map(blocks => compare(blocks, wanted, plan.minds_lines))
+  reopened = Source.of(text)
+  var faults = parses_of(reopened.with_newlines(original.newlines))
+    .map(blocks => compare(blocks, wanted, plan.minds_lines))
 
   // With more or fewer tags, Open may take the newlines in its blocks another way. The words still
   // have to be the same.
-  closed = closing.with_comments_closed(text)
-  if parsing.means_newlines(closed) != original.keeps_lines {
-    other_way = parsing.as_meant(closed, not original.keeps_lines)
-    fault = compare(parsing.from_html(other_way, original.parts_loose_text), wanted, false)
+  guessed = Newlines { ..original.newlines, are_shown: reopened.newlines.are_shown }
+  if guessed != original.newlines {
+    fault = compare(parsing.from_source(reopened.with_newlines(guessed)), wanted, false)
     faults.push(fault.map(it => Fault { ..it, is_from_guess: true }))
   }
 
@@ -51,19 +52,16 @@ fn in_one_line(signs: [Sign]) -> List<Sign> {
   })
 }
 
-// Open closes what's left open inside something sealed, and a browser doesn't.
-fn parses_of(text: Str, original: Original) -> List<List<Block>> {
-  Original { keeps_lines, parts_loose_text, .. } = original
-  closed = closing.with_comments_closed(text)
-  by_open = steps.steps_in(parsing.as_meant(closed, keeps_lines))
-  by_browser = steps.cut_up(parsing.as_meant(text, keeps_lines), is_strict: true).steps
-  var readings: List<List<Block>> = [parser.from_steps(by_open, parts_loose_text).blocks]
+// The lines that Open finds, and those that a browser does if they may be others.
+fn parses_of(source: Source) -> List<List<Block>> {
+  (by_open, by_browser) = (source.steps(), source.steps_in_browser())
+  var parses: List<List<Block>> = [parser.from_steps(by_open, source.newlines).blocks]
   if by_browser != by_open {
-    readings.push(parser.from_steps(by_browser, parts_loose_text).blocks)
+    parses.push(parser.from_steps(by_browser, source.newlines).blocks)
   }
 
-  if not parsing.is_html(closed) { readings.push(parsing.from_text(text)) }
-  readings
+  if not source.is_html { parses.push(parsing.from_text(source.text)) }
+  parses
 }
 
 // What's written anew should read as it does in Clean.

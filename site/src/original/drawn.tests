@@ -6,6 +6,7 @@ import ../editing/mending
 import ../editing/selection { Point, Selection }
 import ../formats/parsing
 import ../formats/writing
+import ../helpers as shared { parsed_post }
 import ../rules/links
 import ../rules/outline
 import ../rules/post { Block, plainly_numbered }
@@ -80,7 +81,7 @@ fn after(source: Str, acts: [Act]) -> Draft {
 
 // Each word of the body that Open finds, with its destinations and the level that its tag gives it.
 fn body_of(html: Str) -> List<Text> {
-  parsing.post_from(html).blocks.flat_map(block => {
+  parsed_post(html).blocks.flat_map(block => {
     level = if block.kind is :heading(rank) { rank } else { 0 }
     letters = block.letters.filter(it => it.embed?.kind is not some(:more | :bare_link))
     words = letters.split_where(it => it.is_space()).filter(it => not it.is_empty())
@@ -92,7 +93,7 @@ fn body_of(html: Str) -> List<Text> {
 
 // These include the links that have no words.
 fn destinations(html: Str) -> List<Text> {
-  Set.of(links.check(parsing.post_from(html).blocks).map(it => it.link.destination)).keys().sorted()
+  Set.of(links.check(parsed_post(html).blocks).map(it => it.link.destination)).keys().sorted()
 }
 
 fn descriptions(blocks: [Block]) -> List<Text> {
@@ -108,7 +109,7 @@ test "opening either export gives the same words, destinations, levels and descr
   (own, clean) = (text_of(draft), writing.to_document(draft.post()))
   expect body_of(own) == body_of(clean) and destinations(own) == destinations(clean)
   for html in [own, clean] {
-    expect descriptions(parsing.post_from(html).blocks) == descriptions(draft.blocks)
+    expect descriptions(parsed_post(html).blocks) == descriptions(draft.blocks)
   }
 }
 

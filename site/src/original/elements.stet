@@ -63,6 +63,7 @@ pub fn tree_of(source: Str, cutting: Cutting) -> Tree {
       }
       :quote_mark(_) => builder.add_scrap(span, 1)
       :reading_end => if edit builder.tree.scraps.last() is some(word) { word.span.to = span.to }
+      :shown_newlines => builder.open_element(Tag { name: "div" }, span)
       :css(_) | :reading(_) => {}
     }
   }

@@ -1,6 +1,7 @@
 // Text that's outside every block, as WordPress's classic editor writes it.
 import ../editing/mending
 import ../formats/parsing
+import ../helpers as shared { parsed_post }
 import ../rules/findings
 import ../rules/links
 import ./helpers { opened, repaired, shore, text_of }
@@ -18,7 +19,7 @@ const classic = """
 // Each paragraph that Open finds, with "/" between its lines.
 fn paragraphs(source: Str) -> List<Text> {
   var found = List<Text>()
-  for block in parsing.post_from(source).blocks {
+  for block in parsed_post(source).blocks {
     if block.follows_break and edit found.last() is some(above) {
       above.add("/{block.text()}")
     } else {
@@ -63,6 +64,15 @@ test "a newline is still a space in a paragraph, a whole page or a paste" {
 
 test "in a post with hardly any tags, a blank line still parts a quotation's paragraphs" {
   expect paragraphs("a\n\n<blockquote>b\n\nc</blockquote>") == ["a", "b", "c"]
+}
+
+test "a stray </div> ends the newlines that are shown in blocks, but not those of loose text" {
+  expect paragraphs("<blockquote>a\n\nb</blockquote></div>c\n\nd<blockquote>e\n\nf")
+    == ["a", "b", "c", "d", "e f"]
+}
+
+test "a byte order mark is a letter only in a post whose newlines are shown" {
+  expect paragraphs("\u{feff}<b>a</b>") == ["\u{feff}a"] and paragraphs("\u{feff}<p>a") == ["a"]
 }
 
 // What can come between two loose lines, and whether the second starts a paragraph.

@@ -1,6 +1,6 @@
 import ../editing/formatting
 import ../editing/selection
-import ../formats/parsing
+import ../helpers as shared { parsed_post }
 import ./helpers { changed, opened, shore, text_of, tight, typed }
 
 test "a link that's left open keeps just its own words" {
@@ -101,7 +101,7 @@ test "a wrapper that would show the new tags as words is taken out" {
 }
 
 test "no hidden word comes out if the export's newlines are taken another way" {
-  expect not parsing.post_from(typed("<p>|a|</p><span hidden>b</div><h2>c</h2>", "⌫")).blocks
+  expect not parsed_post(typed("<p>|a|</p><span hidden>b</div><h2>c</h2>", "⌫")).blocks
     .any(it => it.text() == "c")
 }
 

@@ -1,14 +1,15 @@
 // Marks each block of a post with where it came from in the author's own HTML.
-import ../formats/closing
 import ../formats/parsing
+import ../formats/source { Source }
 import ../rules/post { Block, Origin, Post }
 import ./pieces { Original }
 
 // Like `parsing.post_from`, but a post that's HTML remembers it.
-pub fn open_post(source: Str) -> Post {
+pub fn open_post(text: Str) -> Post {
+  source = Source.of(text)
   var opened = parsing.post_from(source)
-  if not parsing.is_html(closing.with_comments_closed(source)) { return opened }
-  original = Original.of(source)
+  if not source.is_html { return opened }
+  original = Original.from_source(source)
   first = if original.has_title() { 1 } else { 0 }
   has_langs = opened.blocks.any(block => block.letters.any(it => it.lang is not none))
   for at, edit block in opened.blocks {
@@ -24,7 +25,7 @@ pub fn open_post(source: Str) -> Post {
     }
   }
 
-  Post { ..opened, source }
+  Post { ..opened, source: text }
 }
 
 // Lines that were copied here, as they're pasted. Their origins mean nothing in another post.

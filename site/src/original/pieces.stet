@@ -1,10 +1,11 @@
 // Cuts the HTML that a post was opened from into pieces: paragraphs, headings, captions, sealed
 // things on their own, and whole lists and quotations.
 import html { Tag }
-import ../formats/closing
 import ../formats/context { is_heading_tag }
+import ../formats/newlines { Newlines }
 import ../formats/parser { Parsed }
 import ../formats/parsing
+import ../formats/source { Source }
 import ../formats/steps { Cutting }
 import ../rules/characters { is_all_space }
 import ../rules/post { Block, Span, are_joined }
@@ -28,34 +29,16 @@ pub data Original {
   is_wordpress: Bool,
   lines: List<OpenedLine>,
   pieces: List<Piece>,
-  keeps_lines: Bool,
-  parts_loose_text: Bool,
+  newlines: Newlines,
   body_pixels: F64,
 }
 
-// It can also give the lines that a post had before the fourth edition.
-pub fn Original.of(source: Str, is_before_fourth_edition: Bool = false) -> Original {
-  closed = closing.with_comments_closed(source)
-  keeps_lines = parsing.means_newlines(closed)
-  as_read = closing.with_comments_closed(parsing.as_meant(closed, keeps_lines))
-  offsets = offsets_in(source, as_read, if keeps_lines { parsing.line_keeper.size } else { 0 })
-  var cutting = if is_before_fourth_edition {
-    steps.cut_at_tags(as_read, false)
-  } else {
-    steps.cut_up(as_read)
-  }
+pub fn Original.of(text: Str) -> Original { Original.from_source(Source.of(text)) }
 
-  for edit span in cutting.spans {
-    span = Span { from: offsets[span.from], to: offsets[span.to] }
-  }
-
-  for edit span in cutting.comments {
-    span = Span { from: offsets[span.from], to: offsets[span.to] }
-  }
-
-  parts_loose_text = not is_before_fourth_edition and not parsing.is_whole_page(closed)
-  opened = parser.from_steps(cutting.steps, parts_loose_text)
-  tree = elements.tree_of(source, cutting)
+pub fn Original.from_source(source: Source) -> Original {
+  (text, cutting) = (source.text, source.cutting())
+  opened = parser.from_steps(cutting.steps, source.newlines)
+  tree = elements.tree_of(text, cutting)
   blocks = with_real_breaks(opened.blocks)
   ends = ends_of(opened, tree.scraps)
   pieces = pieces_in(tree, blocks, ends)
@@ -79,16 +62,15 @@ pub fn Original.of(source: Str, is_before_fourth_edition: Bool = false) -> Origi
   }
 
   Original {
-    source,
+    source: text,
     tree,
     comments: cutting.comments,
     quoted_together: quoted_together(cutting, pieces),
-    pairs: wordpress.pairs_in(source, cutting.comments),
-    is_wordpress: cutting.comments.any(it => wordpress.is_block_comment(source[it.from..it.to])),
+    pairs: wordpress.pairs_in(text, cutting.comments),
+    is_wordpress: cutting.comments.any(it => wordpress.is_block_comment(text[it.from..it.to])),
     lines,
     pieces,
-    keeps_lines,
-    parts_loose_text,
+    newlines: source.newlines,
     body_pixels: opened.body_pixels,
   }
 }
@@ -115,20 +97,6 @@ fn quoted_together(cutting: Cutting, pieces: [Piece]) -> List<List<Int>> {
   }
 
   groups
-}
-
-// Before HTML is read, it may gain a prefix and its comments' endings, and lose its carriage
-// returns. This gives the offset in `source` of each offset in what was read.
-fn offsets_in(source: [u8], as_read: [u8], prefix: Int) -> List<Int> {
-  var offsets = List.filled(prefix, 0), at = 0
-  for byte in as_read[prefix..] {
-    offsets.push(at)
-    while source.get(at) == '\r' and byte != '\r' { at += 1 }
-    if source.get(at) == byte { at += 1 }
-  }
-
-  offsets.push(at)
-  offsets
 }
 
 pub fn with_real_breaks(blocks: [Block]) -> List<Block> {

@@ -1,6 +1,7 @@
 // A post that an earlier edition opened had no <q> marks, readings or link numbers, and may have
 // had its loose paragraphs run together. Its lines and its HTML have to agree again, or "As it
 // came" would take all that for the author's changes.
+import ../formats/source { Source }
 import ../rules/post { Block, Letter, Origin, Post }
 import ./origins
 import ./pieces { Original }
@@ -8,7 +9,7 @@ import ./pieces { Original }
 // A line that she hadn't changed is read afresh, and any other stays as she left it.
 pub fn parsed_afresh(take post: Post) -> Post {
   source = copy (post.source else return post)
-  earlier = Original.of(source, is_before_fourth_edition: true)
+  earlier = Original.from_source(Source.of(source).before_fourth_edition())
   fresh = origins.open_post(source)
   if earlier.has_title() and post.title == earlier.lines[0].block.text() {
     post.title = fresh.title

@@ -22,7 +22,8 @@ test "a post that the third edition saved gets its paragraphs, links and marks, 
 }
 
 fn is_as_if_opened_now(source: Str) -> Bool {
-  var blocks = Original.of(source, is_before_fourth_edition: true).lines.map(it => it.block)
+  var blocks =
+    Original.from_source(Source.of(source).before_fourth_edition()).lines.map(it => it.block)
   for line, edit block in blocks { block.origin = Origin { line } }
   (afresh, opened) = (parsed_afresh(Post { blocks, source }), origins.open_post(source))
   afresh.blocks.map(it => it.letters) == opened.blocks.map(it => it.letters)
