@@ -2,7 +2,7 @@
 // reversed list does in a browser.
 import ../rules/counting { Counting }
 import ../rules/post { Block, Span }
-import ./draft { counted_on, is_passed_over, item_below }
+import ./neighbors { counted_on, is_passed_over, item_below }
 
 // Its lines and the edit's are all between so many blocks at the top and at the end of the post.
 pub type Countdown { counting: Counting, indent: Int, blocks_above: Int, blocks_below: Int }

@@ -1,11 +1,9 @@
 // A post with a cursor in it, and what typing does to the two.
 import ../rules/post {
-  Block, Kind, Letter, Link, Post, Run, Span, Style, begins_in_link, goes_on_in_link,
-  unused_link_number,
+  Block, Letter, Link, Post, Run, Span, Style, begins_in_link, goes_on_in_link, unused_link_number,
 }
 import ../rules/ruby { Ruby }
-import ../rules/structure { kind_after }
-import ./countdowns { Countdown }
+import ./numbering { Jumps, Recount }
 import ./selection { Point, Selection, caret }
 import ./typing_over { TypedOver }
 
@@ -134,45 +132,84 @@ pub fn Draft.insert(edit self, added: [Block]) {
 }
 
 fn Draft.put_in(edit self, added: [Block]) {
-  ends_with_break = added.size > 1 and added[added.size - 1].letters.is_empty()
-  if not ends_with_break { @selection = @selection.trimmed(@blocks) }
-  jumps = @jumps_below(@selection.end().block)
-  @delete_selection()
+  if not ends_with_break(added) { @selection = @selection.trimmed(@blocks) }
+  @renumbering(@selection.end().block, it => {
+    it.delete_selection()
+    it.put_at_cursor(added)
+  })
+}
+
+// The line that the cursor is in is the host.
+fn Draft.put_at_cursor(edit self, added: [Block]) -> Recount? {
   at = @selection.focus
   host = @blocks[at.block]
-
   var lines = padded(added, host, at.offset)
   taken = Set.of(@blocks.flat_map(block => block.anchors))
   for edit line in lines { line.anchors.retain(anchor => not taken.has(anchor)) }
 
-  top = copy lines[0]
-  is_plain = lines[0].kind == :paragraph and lines[0].indent == 0
-  keeps_own_kind = host.letters.is_empty() or at.offset == 0 and lines.size > 1
-  starts_with_break = added.size > 1 and added[0].letters.is_empty()
-  goes_above_host =
-    at.offset == 0 and (ends_with_break or starts_with_break and not host.letters.is_empty())
-  if not goes_above_host and (is_plain or not keeps_own_kind) {
-    letters = host.letters[..at.offset] + lines[0].letters
-    lines[0] = Block { ..host, letters, anchors: copy lines[0].anchors }
-  }
+  landing = landing_of(added, lines, host, at.offset)
+  if landing == :in_host { lines[0] = joined_to_host(lines[0], host, at.offset) }
 
+  // From the start of a line that has words, all of them are pushed down to the last line.
   last = lines.size - 1
   host_starts_in = if at.offset == 0 and not host.letters.is_empty() { last } else { 0 }
   lines[host_starts_in].anchors.extend(host.anchors)
-  lines[0].stand_in_for(top)
-  share_place(edit lines, host, if goes_above_host { last } else { host_starts_in }, at.offset)
+  share_place(
+    edit lines,
+    host,
+    if landing == :above_host { last } else { host_starts_in },
+    at.offset,
+  )
   cursor = caret(at.block + last, lines[last].letters.size)
   lines[last].letters.extend(host.letters[at.offset..])
+  are_items = are_new_items(added, host)
+  if are_items { lines[0].kind = host.kind }
   @blocks.replace_range(at.block, at.block + 1, lines)
   @select(cursor)
-  if last == 0 { return }
-  if (starts_with_break or ends_with_break) and are_new_items(added, host) {
-    @blocks[at.block].kind = host.kind
-    @renumber_from(at.block + 1, jumps)
-  } else {
-    below = at.block + last + if ends_with_break { 0 } else { 1 }
-    @renumber_from(below, jumps, pasted: Span { from: at.block, to: below })
+
+  if last == 0 { return none }
+  if are_items { return Recount { from: at.block + 1 } }
+  below = at.block + last + if ends_with_break(added) { 0 } else { 1 }
+  Recount { from: below, pasted: Span { from: at.block, to: below } }
+}
+
+// Lines that were copied from the end of one line, or up to the start of another, have an empty
+// block there.
+fn starts_with_break(added: [Block]) -> Bool { added.size > 1 and added[0].letters.is_empty() }
+
+fn ends_with_break(added: [Block]) -> Bool {
+  added.size > 1 and added[added.size - 1].letters.is_empty()
+}
+
+// What becomes of a paste's first line.
+type Landing = above_host | as_own_kind | in_host
+
+// `lines` are those that were added, once they're padded.
+fn landing_of(added: [Block], lines: [Block], host: Block, offset: Int) -> Landing {
+  is_host_empty = host.letters.is_empty()
+
+  // A line break at the very start of the host pushes that down whole.
+  if offset == 0 and (ends_with_break(added) or starts_with_break(added) and not is_host_empty) {
+    return :above_host
   }
+
+  // Plain words take on the host's kind, wherever they land.
+  if lines[0].is_plain() { return :in_host }
+
+  // A heading, an item or the like stays one, unless it shares its line with the host's words.
+  if is_host_empty or offset == 0 and lines.size > 1 { :as_own_kind } else { :in_host }
+}
+
+// It keeps its own anchors and origin, until it's known which line gets the host's.
+fn joined_to_host(line: Block, host: Block, offset: Int) -> Block {
+  var joined = Block {
+    ..host,
+    letters: host.letters[..offset] + line.letters,
+    anchors: line.anchors,
+  }
+
+  joined.stand_in_for(line)
+  joined
 }
 
 // Like `insert`, for blocks from another page. None of their links joins one that it lands beside.
@@ -203,6 +240,7 @@ fn share_place(edit lines: List<Block>, host: Block, first: Int, offset: Int) {
 // Items that come with a line break at one end follow the list that they're put in, if it counts as
 // they do.
 fn are_new_items(added: [Block], host: Block) -> Bool {
+  if not starts_with_break(added) and not ends_with_break(added) { return false }
   :numbered(_, counting) = host.kind else return false
   written = added.filter(it => not it.letters.is_empty())
   written.first() is some(top)
@@ -272,7 +310,18 @@ pub fn Draft.delete_selection(edit self) {
   (start, end) = (@selection.start(), @selection.end())
   if start == end { return }
   paused = typing_over.pause(self)
-  (first, last) = (@blocks[start.block], @blocks[end.block])
+  @renumbering(end.block, it => {
+    it.blocks.replace_range(start.block, end.block + 1, [left_round(it.blocks, start, end)])
+    it.select(caret(start.block, start.offset))
+    if end.block > start.block { Recount { from: start.block + 1 } } else { none }
+  })
+
+  typing_over.resume(edit self, paused)
+}
+
+// The one line that's left when all that's between two points has gone.
+fn left_round(blocks: [Block], start: Point, end: Point) -> Block {
+  (first, last) = (blocks[start.block], blocks[end.block])
 
   // If nothing is left of the first block, then a heading that comes up to replace it stays one.
   is_first_gone = start.offset == 0 and end.offset < last.letters.size
@@ -296,26 +345,28 @@ pub fn Draft.delete_selection(edit self) {
     }
   }
 
-  jumps = @jumps_below(end.block)
-  @blocks.replace_range(start.block, end.block + 1, [joined])
-  @select(caret(start.block, start.offset))
-  if end.block > start.block { @renumber_from(start.block + 1, jumps) }
-  typing_over.resume(edit self, paused)
+  joined
 }
 
 // This is Enter, or with `is_line_break`, Shift and Enter.
 pub fn Draft.split(edit self, is_line_break: Bool = false) {
-  jumps = @jumps_below(@selection.end().block)
-  @delete_selection()
-  @typed_over = none
-  index = @selection.focus.block
-  if @blocks[index].letters.is_empty() and @step_out(index, jumps) { return }
-  if not is_line_break and @end_of_figure() is some(caption) {
-    @select(caret(caption, @blocks[caption].letters.size))
-    return @split_at_cursor(false, @jumps_below(caption))
-  }
+  @renumbering(@selection.end().block, it => {
+    it.delete_selection()
+    it.typed_over = none
+    index = it.selection.focus.block
+    if it.blocks[index].letters.is_empty() and not it.blocks[index].is_plain() {
+      return it.step_out(index)
+    }
 
-  @split_at_cursor(is_line_break, jumps)
+    if not is_line_break and it.end_of_figure() is some(caption) {
+      // This break is somewhere else, so it does its own renumbering.
+      it.select(caret(caption, it.blocks[caption].letters.size))
+      it.break_line()
+      return none
+    }
+
+    it.split_at_cursor(is_line_break)
+  })
 }
 
 // A new paragraph is exported outside any figure, so it can't begin between a picture and its
@@ -334,12 +385,13 @@ fn Draft.end_of_figure(self) -> Int? {
 
 // Unlike Enter, this never takes an empty item out of its list.
 fn Draft.break_line(edit self) {
-  jumps = @jumps_below(@selection.end().block)
-  @delete_selection()
-  @split_at_cursor(false, jumps)
+  @renumbering(@selection.end().block, it => {
+    it.delete_selection()
+    it.split_at_cursor(false)
+  })
 }
 
-fn Draft.split_at_cursor(edit self, is_line_break: Bool, jumps: Jumps) {
+fn Draft.split_at_cursor(edit self, is_line_break: Bool) -> Recount {
   at = @selection.focus
   block = @blocks[at.block]
   var above = Block { ..block, letters: block.letters[..at.offset] }
@@ -363,7 +415,7 @@ fn Draft.split_at_cursor(edit self, is_line_break: Bool, jumps: Jumps) {
 
   @blocks.replace_range(at.block, at.block + 1, [above, below])
   @select(caret(at.block + 1, 0))
-  @renumber_from(at.block + 1, jumps)
+  Recount { from: at.block + 1 }
 }
 
 // At the start of a block, Backspace undoes its indent and its kind before it joins two lines.
@@ -371,7 +423,9 @@ pub fn Draft.backspace_at_start(edit self) {
   index = @selection.focus.block
   if @blocks[index].kind is :heading(_) and @blocks.get(index - 1)?.is_blank() == true {
     @selection = Selection { anchor: Point { block: index - 1 }, focus: Point { block: index } }
-  } else if @step_out(index, @jumps_below(index)) or index == 0 {
+  } else if not @blocks[index].is_plain() {
+    return @renumbering(index, it => it.step_out(index))
+  } else if index == 0 {
     return
   } else {
     @selection.anchor = Point { block: index - 1, offset: @blocks[index - 1].letters.size }
@@ -380,86 +434,17 @@ pub fn Draft.backspace_at_start(edit self) {
   @delete_selection()
 }
 
-// Takes a block one step toward being a plain paragraph. Returns false if it's one already.
-fn Draft.step_out(edit self, index: Int, jumps: Jumps) -> Bool {
+// Takes a block one step toward being a plain paragraph.
+fn Draft.step_out(edit self, index: Int) -> Recount {
   edit block = @blocks[index]
-  if block.kind == :paragraph and block.indent == 0 { return false }
   if block.indent > 0 { block.indent -= 1 } else { block.kind = :paragraph }
-  @join_list(index, index)
-  @renumber_from(index, jumps)
-  true
+  numbering.join_list(edit @blocks, index, index)
+  Recount { from: index }
 }
 
-// The items that don't count on from the one above, as in a list that starts again.
-// Their places are counted from the end of the post, so an edit above doesn't move them.
-pub type Jumps { from_end: Set<Int>, countdowns: List<Countdown> }
-
-// Call this before an edit, and pass its answer to `renumber_from` afterward.
-pub fn Draft.jumps_below(self, index: Int) -> Jumps {
-  var from_end = Set<Int>()
-  for at in index + 1..@blocks.size {
-    if counted_on(@blocks, at) is some(kind) and kind != @blocks[at].kind {
-      _ = from_end.add(@blocks.size - at)
-    }
-  }
-
-  Jumps { from_end, countdowns: countdowns.touched(@blocks, @selection.start().block, index) }
+// Makes a change that goes no further down than the line at `last`, and renumbers the lists after
+// it. The change says where that's to start, or gives none if it has moved no item.
+pub fn Draft.renumbering(edit self, last: Int, change: fn(edit Draft) -> Recount?) {
+  jumps = Jumps.round(@blocks, @selection.start().block, last)
+  if change(edit self) is some(recount) { jumps.renumber(edit @blocks, recount) }
 }
-
-// Counts on from the items above `index`, to the end of the list.
-pub fn Draft.renumber_from(
-  edit self,
-  index: Int,
-  kept: Jumps,
-  pasted: Span = Span { from: 0, to: 0 },
-) {
-  for at in index..@blocks.size {
-    if is_spacing(@blocks[at]) or kept.from_end.has(@blocks.size - at) { continue }
-    if not @blocks[at].kind.is_item() { break }
-    if counted_on(@blocks, at) is some(kind) { @blocks[at].kind = kind }
-  }
-
-  for countdown in kept.countdowns { countdown.renumber(edit @blocks, pasted) }
-}
-
-// Numbered lines that have just come to a list count as its items do, above them or else below.
-pub fn Draft.join_list(edit self, first: Int, last: Int) {
-  for at in first..=last {
-    if @blocks[at].kind is not :numbered(_, _) { continue }
-    indent = @blocks[at].indent
-    if item_above(@blocks, at, indent) is some(above) {
-      @blocks[at].kind = kind_after(above)
-    } else if item_below(@blocks, last, indent) is some(:numbered(next, counting)) {
-      @blocks[at].kind = :numbered(if counting.is_reversed { next + 1 } else { 1 }, counting)
-    }
-  }
-}
-
-pub fn Draft.starts_list(self, index: Int) -> Bool { counted_on(@blocks, index) is none }
-
-// For a numbered item that follows another, which counts as it does, gives the next number.
-pub fn counted_on(blocks: [Block], at: Int) -> Kind? {
-  :numbered(_, counting) = blocks[at].kind else return none
-  above = try item_above(blocks, at, blocks[at].indent)
-  if above is :numbered(_, other) and other == counting { kind_after(above) } else { none }
-}
-
-// These give the numbered item that's next to a line, in a list at this indent.
-fn item_above(blocks: [Block], at: Int, indent: Int) -> Kind? {
-  numbered_at(try blocks[..at].last_where(it => not is_passed_over(it, indent)), indent)
-}
-
-pub fn item_below(blocks: [Block], at: Int, indent: Int) -> Kind? {
-  numbered_at(try blocks[at + 1..].first_where(it => not is_passed_over(it, indent)), indent)
-}
-
-fn numbered_at(block: Block, indent: Int) -> Kind? {
-  if block.kind is :numbered(_, _) and block.indent == indent { block.kind } else { none }
-}
-
-// Whether a list at this indent goes on past a block that's none of its items.
-pub fn is_passed_over(block: Block, indent: Int) -> Bool {
-  is_spacing(block) or block.indent > indent
-}
-
-fn is_spacing(block: Block) -> Bool { block.is_blank() and not block.kind.is_item() }

@@ -6,6 +6,8 @@ import ../rules/post { Block, Kind, Letter, Link, Style, max_indent, unused_link
 import ../rules/repairs { differ_only_in_style }
 import ../rules/ruby
 import ./draft { Draft }
+import ./neighbors { counted_on }
+import ./numbering { Recount }
 import ./selection { Point, Selection, over }
 
 pub type Emphasis = bold | italic | underline
@@ -138,8 +140,7 @@ pub fn set_kind(edit draft: Draft, kind: Kind) {
   claim keep_words_and_anchors(old draft.blocks, draft.blocks)
 
   (first, last) = selected_lines(draft)
-  jumps = draft.jumps_below(last)
-  for edit block in draft.blocks[first..=last] {
+  change_items(edit draft, first, last, block => {
     if not (block.kind.is_item() and kind.is_item()) { block.indent = 0 }
 
     // An item that's numbered already keeps its labels.
@@ -148,10 +149,7 @@ pub fn set_kind(edit draft: Draft, kind: Kind) {
     } else {
       kind
     }
-  }
-
-  draft.join_list(first, last)
-  draft.renumber_from(first, jumps)
+  })
 }
 
 pub fn indent(edit draft: Draft, steps: Int) {
@@ -159,19 +157,24 @@ pub fn indent(edit draft: Draft, steps: Int) {
 
   (first, last) = selected_lines(draft)
   if not draft.blocks[first..=last].any(it => 0 <= it.indent + steps <= max_indent) { return }
-  jumps = draft.jumps_below(last)
-  is_from_top = draft.starts_list(first)
-  for edit block in draft.blocks[first..=last] {
+  is_from_top = counted_on(draft.blocks, first) is none
+  change_items(edit draft, first, last, block => {
     wanted = block.indent + steps
-    if block.kind is :heading(_) or not (0 <= wanted <= max_indent) { continue }
+    if block.kind is :heading(_) or not (0 <= wanted <= max_indent) { return }
     block.indent = wanted
 
     // It starts a list with the numerals that it had. Only a countdown's top takes that along.
     if block.kind is :numbered(_, counting) and not (counting.is_reversed and is_from_top) {
       block.kind = :numbered(1, Counting { numerals: counting.numerals })
     }
-  }
+  })
+}
 
-  draft.join_list(first, last)
-  draft.renumber_from(first, jumps)
+// Changes each of some lines in a way that may take it into a list, or out of one.
+fn change_items(edit draft: Draft, first: Int, last: Int, change: fn(edit Block)) {
+  draft.renumbering(last, it => {
+    for edit block in it.blocks[first..=last] { change(edit block) }
+    numbering.join_list(edit it.blocks, first, last)
+    Recount { from: first }
+  })
 }

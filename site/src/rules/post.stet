@@ -203,6 +203,8 @@ pub fn Block.is_blank(self) -> Bool {
   @letters.all(letter => letter.is_space() or letter.is_more())
 }
 
+pub fn Block.is_plain(self) -> Bool { @kind == :paragraph and @indent == 0 }
+
 pub fn Block.without_more(self) -> Block { Block { ..self, letters: without_more(@letters) } }
 
 pub fn Block.stand_in_for(edit self, other: Block) {
