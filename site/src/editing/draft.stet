@@ -1,10 +1,11 @@
 // A post with a cursor in it, and what typing does to the two.
+import ../rules/links { WholeLink }
 import ../rules/post {
   Block, Letter, Link, Post, Run, Span, Style, begins_in_link, goes_on_in_link, unused_link_number,
 }
 import ../rules/ruby { Ruby }
 import ./numbering { Jumps, Recount }
-import ./selection { Point, Selection, caret }
+import ./selection { Point, Selection, caret, over }
 import ./typing_over { TypedOver }
 
 // What the next letter that's typed will be given.
@@ -46,9 +47,26 @@ pub fn Draft.drop_pen(edit self) { (@held_pen, @typed_over) = (none, none) }
 // Selects the letters that a key or an input method means. Inside a link that's being typed over,
 // that isn't moving the cursor.
 pub fn Draft.aim(edit self, target: Selection) {
-  paused = if typing_over.holds(self, target) { typing_over.pause(self) } else { none }
-  @select(target)
-  typing_over.resume(edit self, paused)
+  if @is_typing_over(target) { @keeping_link(it => it.select(target)) } else { @select(target) }
+}
+
+pub fn Draft.type_over(edit self, link: WholeLink) {
+  @select(over(link))
+  @typed_over = TypedOver.of(@blocks, @selection)
+}
+
+fn Draft.is_typing_over(self, selection: Selection) -> Bool {
+  @typed_over?.holds(@blocks, selection) == true
+}
+
+// An edit moves the cursor, which would end the typing over of a link. This makes one that doesn't,
+// if the selection is inside that link.
+pub fn Draft.keeping_link(edit self, change: fn(edit Draft)) {
+  if not @is_typing_over(@selection) { return change(edit self) }
+  (typed_over, pen) = (@typed_over else panic("it's being typed over"), @pen())
+  change(edit self)
+  typed_over.relink(edit @blocks)
+  (@typed_over, @held_pen) = (typed_over, pen)
 }
 
 fn Draft.nearest(self, point: Point) -> Point {
@@ -126,9 +144,19 @@ fn Draft.word_before_cursor(self) -> Letter? {
 // an empty one there is just a line break.
 pub fn Draft.insert(edit self, added: [Block]) {
   if added.is_empty() { return }
-  paused = if added.size == 1 { typing_over.pause(self) } else { none }
-  @put_in(typing_over.with_first_linked(self, added))
-  typing_over.resume(edit self, paused)
+  lines = @with_first_linked(added)
+  if lines.size == 1 { @keeping_link(it => it.put_in(lines)) } else { @put_in(lines) }
+}
+
+// Of several lines that are pasted, the first comes before any new line, so it's in the link that's
+// being typed over.
+fn Draft.with_first_linked(self, added: [Block]) -> List<Block> {
+  var lines = added.list()
+  if @typed_over is some(typed_over) and edit lines.first() is some(first) {
+    typed_over.link_if_written(edit first.letters)
+  }
+
+  lines
 }
 
 fn Draft.put_in(edit self, added: [Block]) {
@@ -258,7 +286,7 @@ pub fn Draft.insert_with_breaks(edit self, added: [Block], before: Bool, after: 
   if not after { return @insert(added) }
 
   // The break comes first, so that the words after it keep their line's kind.
-  lines = typing_over.with_first_linked(self, added)
+  lines = @with_first_linked(added)
   @break_line()
   above = @selection.focus.block - 1
   @select(caret(above, @blocks[above].letters.size))
@@ -307,16 +335,15 @@ pub fn Draft.delete(edit self, target: Selection, is_backward: Bool) {
 }
 
 pub fn Draft.delete_selection(edit self) {
-  (start, end) = (@selection.start(), @selection.end())
-  if start == end { return }
-  paused = typing_over.pause(self)
-  @renumbering(end.block, it => {
-    it.blocks.replace_range(start.block, end.block + 1, [left_round(it.blocks, start, end)])
-    it.select(caret(start.block, start.offset))
-    if end.block > start.block { Recount { from: start.block + 1 } } else { none }
-  })
+  if @selection.is_caret() { return }
+  @keeping_link(it => it.renumbering(it.selection.end().block, inner => inner.take_out_selection()))
+}
 
-  typing_over.resume(edit self, paused)
+fn Draft.take_out_selection(edit self) -> Recount? {
+  (start, end) = (@selection.start(), @selection.end())
+  @blocks.replace_range(start.block, end.block + 1, [left_round(@blocks, start, end)])
+  @select(caret(start.block, start.offset))
+  if end.block > start.block { Recount { from: start.block + 1 } } else { none }
 }
 
 // The one line that's left when all that's between two points has gone.

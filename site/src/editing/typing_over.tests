@@ -1,15 +1,16 @@
 import ../formats/parsing
 import ../formats/writing
+import ../rules/links
 import ../rules/post { Post, Span }
 import ./catching_up { catch_up }
+import ./draft { Draft }
 import ./formatting
 import ./selection { across }
 
 fn begun(source: Str) -> Draft {
   var draft = Draft.of(Post { blocks: parsing.from_html(source) })
-  begin(
-    edit draft,
-    links.all_in(draft.blocks).first_where(it => it.destination == "/rye") else panic("it's there"),
+  draft.type_over(
+    links.all_in(draft.blocks).first_where(it => it.destination == "/rye") else panic("it's there")
   )
   draft
 }

@@ -3,7 +3,6 @@ import icons { Icon }
 import ../editing/describing
 import ../editing/mending
 import ../editing/selection { across, over }
-import ../editing/typing_over
 import ../formats/picture_tags
 import ../rules/characters { is_all_space }
 import ../rules/findings { LinkFlag, Offer, Picture }
@@ -124,7 +123,7 @@ view LinkNote(flag: LinkFlag) {
 
 fn type_over(link: WholeLink) {
   workspace.follow(over(link))
-  workspace.change(it => typing_over.begin(edit it, link))
+  workspace.change(it => it.type_over(link))
 }
 
 fn complaint_about(checked: CheckedLink) -> Text {
