@@ -1,7 +1,9 @@
 // An input method or a phone's keyboard changes the text without asking. This works out what it
 // did from the lines that it left, and does the same to the draft.
 import ../rules/post { Block }
+import ./deleting
 import ./draft { Draft }
+import ./inserting
 import ./selection { Point, Selection }
 
 pub fn catch_up(edit draft: Draft, shown_lines: [Text]) {
@@ -20,8 +22,9 @@ pub fn catch_up(edit draft: Draft, shown_lines: [Text]) {
 
   pen = draft.pen()
   added = Text.from_chars(shown[same_before..shown.size - same_after])
-  draft.delete_selection()
-  draft.insert(added.split_text("\n").map(text => Block { letters: pen.write(text) }))
+  lines = added.split_text("\n").map(text => Block { letters: pen.write(text) })
+  deleting.delete_selection(edit draft)
+  inserting.insert(edit draft, lines)
 }
 
 // A position counts through the whole post, with one place for the end of each line.

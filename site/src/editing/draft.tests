@@ -1,12 +1,16 @@
 import ../formats/parsing
 import ../rules/counting { Counting }
-import ../rules/post { Attribute, Kind, text_of, plainly_numbered }
+import ../rules/post { Attribute, Kind, Letter, Run, plainly_numbered, text_of }
+import ./deleting
 import ./formatting
 import ./helpers { after }
+import ./inserting
+import ./selection { caret }
+import ./splitting
 
 fn typing(edit draft: Draft, keys: Str) {
   for key in keys.chars {
-    if key == '\n' { draft.split() } else { draft.type_text("{key}") }
+    if key == '\n' { splitting.split(edit draft) } else { inserting.type_text(edit draft, "{key}") }
   }
 }
 
@@ -35,7 +39,7 @@ test "Enter ends a heading, continues a list, and leaves it when pressed twice" 
 
 test "deleting an item renumbers the rest" {
   lines = ["<ol><li>|a", "<ol start=2><li>|b", "<ol start=3><li>c"]
-  expect after(lines, it => it.delete_selection()) == "<ol><li>b</li><li>c</li></ol>"
+  expect after(lines, it => deleting.delete_selection(edit it)) == "<ol><li>b</li><li>c</li></ol>"
 }
 
 test "a countdown keeps its numbers when Enter is pressed above it" {
@@ -49,17 +53,21 @@ test "a new item doesn't renumber the next list" {
 }
 
 test "Backspace unmakes an item, and then joins it to the line above" {
-  expect after(["a", "<ul><li>|b"], it => it.backspace_at_start()) == "<p>a</p><p>b</p>"
-  expect after(["a", "|b"], it => it.backspace_at_start()) == "<p>ab</p>"
-  expect after(["", "<h2>|b"], it => it.backspace_at_start()) == "<h2>b</h2>"
+  expect after(["a", "<ul><li>|b"], it => deleting.backspace_at_start(edit it))
+    == "<p>a</p><p>b</p>"
+  expect after(["a", "|b"], it => deleting.backspace_at_start(edit it)) == "<p>ab</p>"
+  expect after(["", "<h2>|b"], it => deleting.backspace_at_start(edit it)) == "<h2>b</h2>"
 }
 
 test "pasted paragraphs join the words on either side, and headings and items keep their kind" {
-  expect after(["a|b"], it => it.insert(parsing.from_text("x\ny"))) == "<p>ax</p><p>yb</p>"
+  expect after(["a|b"], it => inserting.insert(edit it, parsing.from_text("x\ny")))
+    == "<p>ax</p><p>yb</p>"
   pasted = parsing.from_html("<h2>x</h2><ul><li>y")
-  expect after(["a|b"], it => it.insert(pasted)) == "<p>a</p><h2>x</h2><ul><li>y</li></ul><p>b</p>"
-  expect after(["|b"], it => it.insert(pasted)) == "<h2>x</h2><ul><li>y</li></ul><p>b</p>"
-  expect after(["|"], it => it.insert(pasted)) == "<h2>x</h2><ul><li>y</li></ul>"
+  expect after(["a|b"], it => inserting.insert(edit it, pasted))
+    == "<p>a</p><h2>x</h2><ul><li>y</li></ul><p>b</p>"
+  expect after(["|b"], it => inserting.insert(edit it, pasted))
+    == "<h2>x</h2><ul><li>y</li></ul><p>b</p>"
+  expect after(["|"], it => inserting.insert(edit it, pasted)) == "<h2>x</h2><ul><li>y</li></ul>"
 }
 
 test "what replaces a whole post doesn't inherit its first heading" {
@@ -67,9 +75,9 @@ test "what replaces a whole post doesn't inherit its first heading" {
 }
 
 test "a line keeps its anchor when it's joined to another, or pasted" {
-  expect after(["a", "<p id=x>|b"], it => it.backspace_at_start())
+  expect after(["a", "<p id=x>|b"], it => deleting.backspace_at_start(edit it))
     == `<p><span id="x"></span>ab</p>`
-  expect after(["|"], it => it.insert(parsing.from_html("<p id=x>b")))
+  expect after(["|"], it => inserting.insert(edit it, parsing.from_html("<p id=x>b")))
     == `<p><span id="x"></span>b</p>`
 }
 
@@ -80,10 +88,10 @@ fn block_of(kind: Kind) -> Block { Block { kind, letters: Run { text: "rye" }.le
 
 fn make(edit draft: Draft, change: Edit) {
   match change {
-    :enter => draft.split()
-    :backspace => draft.backspace_at_start()
-    :delete => draft.delete_selection()
-    :paste => draft.insert([block_of(:paragraph), block_of(plainly_numbered(7))])
+    :enter => splitting.split(edit draft)
+    :backspace => deleting.backspace_at_start(edit draft)
+    :delete => deleting.delete_selection(edit draft)
+    :paste => inserting.insert(edit draft, [block_of(:paragraph), block_of(plainly_numbered(7))])
     :indent => formatting.indent(edit draft, 1)
     :outdent => formatting.indent(edit draft, -1)
     :make_item => formatting.set_kind(edit draft, plainly_numbered(1))
@@ -138,7 +146,12 @@ test "after any edit, a line that still has a letter has its anchor, and no anch
 
   if change == :backspace { changed.select(caret(focus.0, 0)) }
   replaced = changed.selected().filter(it => it.letters.size == 3)
-  if change is some(known) { make(edit changed, known) } else { changed.insert(blocks) }
+  if change is some(known) {
+    make(edit changed, known)
+  } else {
+    inserting.insert(edit changed, blocks)
+  }
+
   found = changed.blocks.flat_map(it => it.anchors)
   for block in blocks {
     count = found.count(it => it == block.anchors[0])
@@ -196,7 +209,7 @@ test "no other numbers change with it" {
   expect labels_after(long + short, [:enter]) == "9 8 2 1"
   expect after(
     ["<ol reversed><li>|x|"],
-    it => it.insert(parsing.from_html("<ol reversed start=9><li>y<li>z")),
+    it => inserting.insert(edit it, parsing.from_html("<ol reversed start=9><li>y<li>z")),
   ) == `<ol start="9" reversed><li>y</li><li>z</li></ol>`
 }
 
@@ -220,7 +233,7 @@ test "as items come and go, a list stays one list, with its labels, and starts o
     })
 
     // Enter on an empty item would leave the list.
-    if change == :enter { changed.type_text("x") }
+    if change == :enter { inserting.type_text(edit changed, "x") }
     make(edit changed, change)
     size = changed.blocks.size
     for at, block in changed.blocks {
@@ -231,7 +244,10 @@ test "as items come and go, a list stays one list, with its labels, and starts o
 }
 
 fn pasted_with_breaks(lines: [Str], before: Bool, is_after: Bool) -> Text {
-  after(lines, it => it.insert_with_breaks(parsing.from_text("x"), before, is_after))
+  after(
+    lines,
+    it => inserting.insert_with_breaks(edit it, parsing.from_text("x"), before, is_after),
+  )
 }
 
 test "plain text with a break is a new item in a list, and leaves a heading as it was" {
@@ -245,15 +261,16 @@ test "plain text with a break is a new item in a list, and leaves a heading as i
 
 test "an item that's copied with its break follows the list that it's pasted in" {
   (item, edge) = (block_of(plainly_numbered(7)), Block { kind: plainly_numbered(8) })
-  expect after(["<ol><li>|a", "<ol start=2><li>b"], it => it.insert([item, edge]))
+  expect after(["<ol><li>|a", "<ol start=2><li>b"], it => inserting.insert(edit it, [item, edge]))
     == "<ol><li>rye</li><li>a</li><li>b</li></ol>"
-  expect after(["<ol><li>a|", "<ol start=2><li>b"], it => it.insert([edge, item]))
+  expect after(["<ol><li>a|", "<ol start=2><li>b"], it => inserting.insert(edit it, [edge, item]))
     == "<ol><li>a</li><li>rye</li><li>b</li></ol>"
 }
 
 test "a heading stays one when a copied break is pasted in front of it" {
-  expect after(["<h2>|a"], it => it.insert([Block {}, block_of(:paragraph)])) == "<h2>ryea</h2>"
-  expect after(["<h2>|a"], it => it.insert([block_of(:paragraph), Block {}]))
+  expect after(["<h2>|a"], it => inserting.insert(edit it, [Block {}, block_of(:paragraph)]))
+    == "<h2>ryea</h2>"
+  expect after(["<h2>|a"], it => inserting.insert(edit it, [block_of(:paragraph), Block {}]))
     == "<p>rye</p><h2>a</h2>"
 }
 
@@ -267,8 +284,9 @@ fn captions_after(caption: Str, change: fn(edit Draft)) -> List<Text> {
 test "a caption is edited in place, and Enter at its end leaves it" {
   expect captions_after("|a|", it => typing(edit it, "b\nc")) == ["b"]
   expect captions_after("a|b", it => typing(edit it, "\nc")) == ["a", "cb"]
-  expect captions_after("a|b", it => it.insert(parsing.from_text("x\ny\nz"))) == ["ax", "y", "zb"]
-  expect captions_after("a|", it => it.insert(parsing.from_text("x\ny"))) == ["ax"]
+  expect captions_after("a|b", it => inserting.insert(edit it, parsing.from_text("x\ny\nz")))
+    == ["ax", "y", "zb"]
+  expect captions_after("a|", it => inserting.insert(edit it, parsing.from_text("x\ny"))) == ["ax"]
 }
 
 // The letters that something is true of, after a change to a line.

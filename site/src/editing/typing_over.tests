@@ -3,9 +3,12 @@ import ../formats/writing
 import ../rules/links
 import ../rules/post { Post, Span }
 import ./catching_up { catch_up }
+import ./deleting
 import ./draft { Draft }
 import ./formatting
+import ./inserting
 import ./selection { across }
+import ./splitting
 
 fn begun(source: Str) -> Draft {
   var draft = Draft.of(Post { blocks: parsing.from_html(source) })
@@ -17,13 +20,13 @@ fn begun(source: Str) -> Draft {
 
 fn backspace(edit draft: Draft) {
   at = draft.selection.focus
-  draft.delete(across(at.block, Span { from: at.offset - 1, to: at.offset }), true)
+  deleting.delete(edit draft, across(at.block, Span { from: at.offset - 1, to: at.offset }), true)
 }
 
 // What an input method does, by changing the text that's shown.
 fn compose(edit draft: Draft, text: Str) {
   var shown = copy draft
-  shown.type_text(text)
+  inserting.type_text(edit shown, text)
   catch_up(edit draft, shown.blocks.map(it => it.text()))
 }
 
@@ -32,7 +35,7 @@ const click = "<p>Click <a href=/rye>here</a>.</p>"
 // The HTML after "here" is typed over with "rye", and then a change.
 fn after_rye(change: fn(edit Draft)) -> Text {
   var draft = begun(click)
-  draft.type_text("rye")
+  inserting.type_text(edit draft, "rye")
   change(edit draft)
   writing.to_html(draft.blocks)
     .replace(`<a href="/rye">`, "[")
@@ -42,54 +45,54 @@ fn after_rye(change: fn(edit Draft)) -> Text {
 
 test "an accent from a dead key is in the link, and so is what follows" {
   expect after_rye(it => {
-    it.type_text(" caf")
+    inserting.type_text(edit it, " caf")
     compose(edit it, "é")
-    it.type_text(" guide")
+    inserting.type_text(edit it, " guide")
   }) == "<p>Click [rye café guide].</p>"
 }
 
 test "so is a word that the browser corrects" {
   expect after_rye(it => {
     it.aim(across(0, Span { from: 6, to: 9 }))
-    it.type_text("Rye")
+    inserting.type_text(edit it, "Rye")
     backspace(edit it)
-    it.type_text("e")
+    inserting.type_text(edit it, "e")
   }) == "<p>Click [Rye].</p>"
 }
 
 test "a new line ends it, but a paste's first line is in the link" {
   expect after_rye(it => {
-    it.split(is_line_break: true)
-    it.type_text("x")
+    splitting.split(edit it, is_line_break: true)
+    inserting.type_text(edit it, "x")
   }) == "<p>Click [rye]<br>x.</p>"
 
   expect after_rye(it => {
-    it.insert(parsing.from_text("s\ny"))
-    it.type_text("x")
+    inserting.insert(edit it, parsing.from_text("s\ny"))
+    inserting.type_text(edit it, "x")
   }) == "<p>Click [ryes]</p><p>yx.</p>"
 
   expect after_rye(it => {
-    it.insert_with_breaks(parsing.from_text("s"), false, true)
-    it.type_text("x")
+    inserting.insert_with_breaks(edit it, parsing.from_text("s"), false, true)
+    inserting.type_text(edit it, "x")
   }) == "<p>Click [ryes]</p><p>x.</p>"
 }
 
 test "so does deleting on either side of the link" {
   expect after_rye(it => {
-    it.delete(across(0, Span { from: 9, to: 10 }), false)
-    it.type_text("x")
+    deleting.delete(edit it, across(0, Span { from: 9, to: 10 }), false)
+    inserting.type_text(edit it, "x")
   }) == "<p>Click [rye]x</p>"
 
   expect after_rye(it => {
     for _ in 0..4 { backspace(edit it) }
-    it.type_text("x")
+    inserting.type_text(edit it, "x")
   }) == "<p>Clickx.</p>"
 }
 
 test "an address that's given meanwhile isn't typed away" {
   var draft = begun(click)
   formatting.set_link(edit draft, "/spelt")
-  draft.type_text("spelt")
+  inserting.type_text(edit draft, "spelt")
   expect links.all_in(draft.blocks).map(it => it.destination) == ["/spelt"]
 }
 
@@ -118,9 +121,10 @@ test "whatever is entered over a link is that link, unless it's only spaces" (
   var words = List<Char>()
   for at, entry in entries {
     match entry {
-      :letter | :space => draft.type_text(entry.text)
+      :letter | :space => inserting.type_text(edit draft, entry.text)
       :composed => compose(edit draft, entry.text)
-      :pasted | :pasted_link => draft.insert_foreign(parsing.from_pasted(entry.text))
+      :pasted | :pasted_link =>
+        inserting.insert_foreign(edit draft, parsing.from_pasted(entry.text))
 
       // One more would delete outside the link.
       :backspace => if at == 0 or words.pop() is not none { backspace(edit draft) }

@@ -1,9 +1,12 @@
 // Whatever is opened and done to it, both exports say the same, and the rest comes back as it came.
+import ../editing/deleting
 import ../editing/describing
 import ../editing/draft { Draft }
 import ../editing/formatting
+import ../editing/inserting
 import ../editing/mending
 import ../editing/selection { Point, Selection }
+import ../editing/splitting
 import ../formats/parsing
 import ../formats/writing
 import ../helpers as shared { parsed_post }
@@ -50,7 +53,7 @@ fn after(source: Str, acts: [Act]) -> Draft {
     match act.deed {
       :type_word => keys(edit draft, "x")
       :enter => keys(edit draft, "\ny")
-      :line_break => draft.split(is_line_break: true)
+      :line_break => splitting.split(edit draft, is_line_break: true)
       :backspace => keys(edit draft, "⌫")
       :repair => mending.repair_all(edit draft, 0)
       :heading => formatting.set_heading(edit draft, 2 + act.offset % 2)
@@ -63,9 +66,9 @@ fn after(source: Str, acts: [Act]) -> Draft {
       :unlink => formatting.set_link(edit draft, none)
       :cut => {
         cut = origins.as_pasted(draft.selected(), true)
-        draft.delete_selection()
+        deleting.delete_selection(edit draft)
       }
-      :paste => draft.insert(cut)
+      :paste => inserting.insert(edit draft, cut)
       :retitle => draft.title = "T".repeat(act.offset % 2)
       :describe | :call_decoration => {
         offset =

@@ -1,6 +1,9 @@
+import ../editing/deleting
 import ../editing/draft { Draft }
+import ../editing/inserting
 import ../editing/selection { Point, Selection }
 import ../editing/mending
+import ../editing/splitting
 import ./as_it_came
 import ./origins
 
@@ -25,14 +28,14 @@ pub fn opened(marked: Str) -> Draft {
 pub fn keys(edit draft: Draft, typed: Str) {
   for key in typed.chars {
     if key == '\n' {
-      draft.split()
+      splitting.split(edit draft)
     } else if key != '⌫' {
-      draft.type_text("{key}")
+      inserting.type_text(edit draft, "{key}")
     } else if draft.selection.is_caret() and draft.selection.focus.offset == 0 {
-      draft.backspace_at_start()
+      deleting.backspace_at_start(edit draft)
     } else {
       if draft.selection.is_caret() { draft.selection.anchor.offset -= 1 }
-      draft.delete_selection()
+      deleting.delete_selection(edit draft)
     }
   }
 }

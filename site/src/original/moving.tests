@@ -1,3 +1,5 @@
+import ../editing/deleting
+import ../editing/inserting
 import ../editing/selection { caret }
 import ./helpers { changed, keys, tight }
 import ./origins
@@ -6,10 +8,10 @@ import ./origins
 fn moved(marked: Str, typed: Str = "") -> Text {
   tight(changed(marked, it => {
     cut = origins.as_pasted(it.selected(), true)
-    it.delete_selection()
+    deleting.delete_selection(edit it)
     it.select(caret(99, 99))
     keys(edit it, "\n")
-    it.insert(cut)
+    inserting.insert(edit it, cut)
     keys(edit it, typed)
   }))
 }

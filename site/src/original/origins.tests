@@ -1,5 +1,6 @@
 import json
 import ../editing/draft { Draft }
+import ../editing/inserting
 import ../formats/saved { SavedPost }
 import ./helpers { keys, opened }
 
@@ -34,7 +35,7 @@ test "a line's origin goes with its words" {
 
 test "and stays with them through a paste" {
   var draft = opened("<p>a<p>|b")
-  draft.insert(as_pasted(opened("<p>x<p>y|").blocks, false))
+  inserting.insert(edit draft, as_pasted(opened("<p>x<p>y|").blocks, false))
   expect origins_of(draft) == "a:0 x:-1 yb:1"
 }
 

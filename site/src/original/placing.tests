@@ -1,4 +1,6 @@
+import ../editing/deleting
 import ../editing/draft { Draft }
+import ../editing/inserting
 import ../editing/mending
 import ../editing/selection
 import ./helpers { Part, keys, opened, source_of }
@@ -47,14 +49,14 @@ test "a piece that's changed back is as it was opened, whichever lines it's made
 test "lines that are pasted back have their places, and those that were moved are new" {
   var draft = opened("<p>|a<p>b|<p>c")
   cut = origins.as_pasted(draft.selected(), true)
-  draft.delete_selection()
+  deleting.delete_selection(edit draft)
   var moved = copy draft
-  draft.insert(cut)
+  inserting.insert(edit draft, cut)
   keys(edit draft, "x")
   expect placed(draft) == ["a =0", "bx in 1", "c =2"]
   moved.select(selection.caret(1, 1))
   keys(edit moved, "\n")
-  moved.insert(cut)
+  inserting.insert(edit moved, cut)
   expect placed(moved) == ["c =2", "a new", "b new"]
 }
 

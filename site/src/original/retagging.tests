@@ -1,6 +1,9 @@
+import ../editing/deleting
 import ../editing/describing { set_alt }
 import ../editing/draft { Draft }
+import ../editing/inserting
 import ../editing/selection { Point, caret }
+import ../editing/splitting
 import ./as_it_came
 import ./helpers { changed, keys, opened, shore, text_of }
 import ./origins
@@ -56,10 +59,10 @@ test "a piece that's changed some other way too is written anew, with the descri
 
 fn move_to_end(edit draft: Draft) {
   cut = origins.as_pasted(draft.selected(), true)
-  draft.delete_selection()
+  deleting.delete_selection(edit draft)
   draft.select(caret(draft.blocks.size - 1, 99))
-  draft.split()
-  draft.insert(cut)
+  splitting.split(edit draft)
+  inserting.insert(edit draft, cut)
 }
 
 test "a figure that's moved and described keeps the rest of its HTML" {

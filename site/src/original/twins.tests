@@ -1,6 +1,7 @@
 // Links that a browser finds with one name and different destinations are flagged.
 import html
 import ../editing/formatting
+import ../editing/inserting
 import ../editing/mending
 import ../editing/selection { caret }
 import ../formats/parsing
@@ -54,7 +55,7 @@ test "typing between them is in neither, and only the link dialog makes them one
     == `<p><a href="/a">ryeloaf</a></p>`
   expect changed(
     "<p><a href=/a>rye|</a></p>",
-    it => it.insert_foreign(parsing.from_pasted("<a href=/a>loaf</a>")),
+    it => inserting.insert_foreign(edit it, parsing.from_pasted("<a href=/a>loaf</a>")),
   ) == `<p><a href="/a">rye</a><a href="/a">loaf</a></p>`
 }
 

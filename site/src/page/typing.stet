@@ -1,9 +1,12 @@
 // Hears what the browser is about to do to the editable text, and does it to the draft instead.
 import browser
 import ../editing/catching_up
+import ../editing/deleting
 import ../editing/describing
 import ../editing/formatting
+import ../editing/inserting
 import ../editing/selection as places
+import ../editing/splitting
 import ../formats/parsing
 import ./clipboard
 import ./surface
@@ -35,7 +38,7 @@ pub fn attach(element: HTMLElement) {
   element.on_cut(event => {
     follow_cursor()
     clipboard.copy_selection(event)
-    workspace.change(it => it.delete_selection())
+    workspace.change(it => deleting.delete_selection(edit it))
   })
 
   element.on_paste(event => {
@@ -66,7 +69,7 @@ fn select_picture(event: MouseEvent) {
 fn begin_composing() {
   follow_cursor()
   if workspace.draft.selected().any(block => block.letters.any(it => it.embed is not none)) {
-    workspace.change(it => it.delete_selection(), is_typing: true)
+    workspace.change(it => deleting.delete_selection(edit it), is_typing: true)
   }
 
   @is_composing = true
@@ -93,8 +96,8 @@ fn intercept(event: InputEvent) {
   target = target_of(event) else workspace.draft.selection
   text = event.data else event.data_transfer?.get_data("text/plain") else ""
   match event.input_type {
-    "insertParagraph" => workspace.change(it => it.split())
-    "insertLineBreak" => workspace.change(it => it.split(is_line_break: true))
+    "insertParagraph" => workspace.change(it => splitting.split(edit it))
+    "insertLineBreak" => workspace.change(it => splitting.split(edit it, is_line_break: true))
     "formatBold" => workspace.change(it => formatting.toggle(edit it, :bold))
     "formatItalic" => workspace.change(it => formatting.toggle(edit it, :italic))
     "formatUnderline" => workspace.change(it => formatting.toggle(edit it, :underline))
@@ -102,7 +105,10 @@ fn intercept(event: InputEvent) {
     "historyRedo" => workspace.redo()
     kind if kind.starts_with("insert") => type_at(target, text)
     kind if kind.starts_with("delete") => {
-      workspace.change(it => it.delete(target, kind.ends_with("Backward")), is_typing: true)
+      workspace.change(
+        it => deleting.delete(edit it, target, kind.ends_with("Backward")),
+        is_typing: true,
+      )
     }
     else => {}
   }
@@ -115,24 +121,26 @@ fn target_of(event: InputEvent) -> places.Selection? {
 fn type_at(target: places.Selection, text: Str) {
   workspace.aim(target)
   if text.has('\n') { return paste_text(text) }
-  workspace.change(it => it.type_text(text), is_typing: text != " ")
+  workspace.change(it => inserting.type_text(edit it, text), is_typing: text != " ")
 }
 
 fn paste(board: DataTransfer) {
   if clipboard.own_lines(board) is some(own) and not own.is_empty() {
-    return workspace.change(it => it.insert(own))
+    return workspace.change(it => inserting.insert(edit it, own))
   }
 
   blocks = parsing.from_pasted(board.get_data("text/html"))
   if blocks.is_empty() { return paste_text(board.get_data("text/plain")) }
-  workspace.change(it => it.insert_foreign(blocks))
+  workspace.change(it => inserting.insert_foreign(edit it, blocks))
 }
 
 fn paste_text(text: Str) {
   if text.has('\n') {
     (before, after) = (text.cut('\n').0.is_blank(), text.cut_last('\n').1?.is_blank() == true)
-    workspace.change(it => it.insert_with_breaks(parsing.from_text(text), before, after))
+    workspace.change(
+      it => inserting.insert_with_breaks(edit it, parsing.from_text(text), before, after)
+    )
   } else if not text.is_empty() {
-    workspace.change(it => it.type_text(text))
+    workspace.change(it => inserting.type_text(edit it, text))
   }
 }
