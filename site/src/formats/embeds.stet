@@ -1,5 +1,5 @@
 // Lifts pictures, tables and the like out of HTML, so that they can be put back untouched.
-import html { Tag, Tokenizer }
+import html { Tag, Token, Tokenizer }
 import html/appearance { StyleSheet }
 import ./context { is_block_tag, is_empty_element, is_heading_tag }
 import ./hiding { Hiding }
@@ -61,74 +61,97 @@ fn set_apart(description: Str) -> Text {
   if description.is_empty() { "" } else { " {description} " }
 }
 
-// A link's words are read as they would be outside the embed, or its twin there would be missed.
 pub fn read(kind: EmbedKind, tag: Tag, source: Str, sheet: StyleSheet) -> Embed {
-  var text = "", links = List<EmbeddedLink>(), is_in_link = false, tokens = html.tokenizer(source)
-  var in_link = Hiding(), last_heading: EmbeddedLevel? = none, labels = List<Text>()
-  var is_in_reading = false
-  loop {
-    start = tokens.position
-    token = tokens.next() else break
-    if token is :end("a") or token is :start(inner) and inner.name is "a" | "tr" | "td" | "th" {
-      is_in_link = false
-    }
-
-    if token is :start(Tag { name, .. }) | :end(name) and readings.ends_reading(name) {
-      is_in_reading = token is :start(_) and name is "rt" | "rp"
-    }
-
-    is_in_text_link = is_in_link and kind != :picture
-    if is_in_text_link and in_link.hides(token, sheet) { continue }
-    words: Text = match token {
-      :text(piece) if not is_in_reading => piece
-      :start(inner)
-          if (is_in_text_link or kind == :picture) and inner.name is "style" | "script" => {
-        _ = skip_element(edit tokens, inner)
-        continue
-      }
-      :start(inner) if is_in_text_link and kind_of(inner.name) == :picture => {
-        _ = skip_element(edit tokens, inner)
-        set_apart(read(:picture, inner, source[start..tokens.position], sheet).description)
-      }
-      :start(inner) if inner.name == "img" => set_apart(inner.get("alt") else "")
-      :start(inner) if inner.name == "br" or is_block_tag(inner.name) => " "
-      :end(name) if is_block_tag(name) => " "
-      else => ""
-    }
-
-    if token is :start(inner) and is_heading_tag(inner.name) {
-      last_heading = EmbeddedLevel.of(Int(inner.name[1] - '0'))
-    }
-
-    text.add(words)
-    if is_in_link and edit links.last() is some(link) { link.text.add(words) }
-    if token is :start(inner)
-        and inner.name is "a" | "area"
-        and destination_of(inner) is some(destination) {
-      links.push(EmbeddedLink { text: "", destination })
-      labels.push(label_of(inner))
-      (is_in_link, in_link) = (inner.name == "a", Hiding())
-    }
-  }
-
-  for at, label in labels {
-    links[at].text = if is_all_space(links[at].text) { label } else { squeezed(links[at].text) }
-  }
-
-  label: Text = if kind == :bare_link {
-    label_of(tag)
-  } else if tag.name == "svg" and tag.get("aria-hidden") == "true" {
-    ""
-  } else {
-    tag.get("alt") else tag.get("aria-label") else tag.get("title") else text
-  }
-
+  finds = finds_in(source, kind, sheet)
   Embed {
     kind,
-    description: squeezed(label),
+    description: description_of(kind, tag, finds),
     source,
-    links,
-    last_heading,
+    links: links_in(finds),
+    last_heading: last_heading_in(finds),
     is_decoration: is_marked_decoration(tag),
   }
+}
+
+// What's of use in an embed's HTML. A link's words are those that come before the next link or end.
+type Find = words(Text) | link(destination: Text, label: Text) | link_end | heading(EmbeddedLevel)
+
+// A link's words are found as they would be outside the embed, or its twin there would be missed.
+fn finds_in(source: Str, kind: EmbedKind, sheet: StyleSheet) -> List<Find> {
+  var finds = List<Find>(), tokens = html.tokenizer(source), is_in_reading = false
+
+  // In a link, this follows what's hidden there.
+  var in_link: Hiding? = none
+  loop {
+    start = tokens.position
+    token = tokens.next() else return finds
+    if ends_link(token) and in_link.take() is not none { finds.push(:link_end) }
+    is_in_reading = readings.is_in_reading_after(token, is_in_reading)
+    if kind != :picture and edit in_link is some(hidden) and hidden.hides(token, sheet) { continue }
+    is_in_text_link = kind != :picture and in_link is not none
+    match token {
+      :text(text) if not is_in_reading => finds.push(:words(text))
+      :start(tag) if (is_in_text_link or kind == :picture) and tag.name is "style" | "script" =>
+        _ = skip_element(edit tokens, tag)
+      :start(tag) if is_in_text_link and kind_of(tag.name) == :picture => {
+        _ = skip_element(edit tokens, tag)
+        picture = read(:picture, tag, source[start..tokens.position], sheet)
+        finds.push(:words(set_apart(picture.description)))
+      }
+      :start(tag) if tag.name is "a" | "area" and destination_of(tag) is some(destination) => {
+        finds.push(:link(destination, label_of(tag)))
+        if tag.name == "area" { finds.push(:link_end) }
+        in_link = if tag.name == "a" { Hiding() } else { none }
+      }
+      :start(tag) if tag.name == "img" => finds.push(:words(set_apart(tag.get("alt") else "")))
+      :start(tag) if level_of(tag) is some(level) => finds.extend([:words(" "), :heading(level)])
+      :start(tag) if tag.name == "br" or is_block_tag(tag.name) => finds.push(:words(" "))
+      :end(name) if is_block_tag(name) => finds.push(:words(" "))
+      else => {}
+    }
+  }
+}
+
+// A link that's left open ends with its cell.
+fn ends_link(token: Token) -> Bool {
+  token is :end("a") or token is :start(tag) and tag.name is "a" | "tr" | "td" | "th"
+}
+
+fn level_of(tag: Tag) -> EmbeddedLevel? {
+  if is_heading_tag(tag.name) { EmbeddedLevel.of(Int(tag.name[1] - '0')) } else { none }
+}
+
+fn words_in(finds: [Find]) -> Text {
+  var text = ""
+  for find in finds {
+    if find is :words(words) { text.add(words) }
+  }
+
+  text
+}
+
+fn description_of(kind: EmbedKind, tag: Tag, finds: [Find]) -> Text {
+  if kind == :bare_link { return label_of(tag) }
+  if tag.name == "svg" and tag.get("aria-hidden") == "true" { return "" }
+  given = tag.get("alt") else tag.get("aria-label") else tag.get("title")
+  if given is some(label) { squeezed(label) } else { squeezed(words_in(finds)) }
+}
+
+fn links_in(finds: [Find]) -> List<EmbeddedLink> {
+  var links = List<EmbeddedLink>()
+  for at, find in finds {
+    :link(destination, label) = find else continue
+    rest = finds[at + 1..]
+    words = words_in(rest[..rest.find_where(it => it is :link(_, _) | :link_end) else rest.size])
+    links.push(EmbeddedLink {
+      text: if is_all_space(words) { label } else { squeezed(words) },
+      destination,
+    })
+  }
+
+  links
+}
+
+fn last_heading_in(finds: [Find]) -> EmbeddedLevel? {
+  if finds.last_where(it => it is :heading(_)) is some(:heading(level)) { level } else { none }
 }

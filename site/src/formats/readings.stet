@@ -1,6 +1,6 @@
 // A <ruby>'s reading is above its word, and isn't more of the line. So it's taken out of the text,
 // and given as a step before that word.
-import html { Tag }
+import html { Tag, Token }
 import ./context { is_block_tag, is_empty_element }
 import ../rules/post { Span }
 import ./steps { Cutting, Step }
@@ -79,8 +79,17 @@ fn size_of(name: Str, steps: [Step]) -> Int {
 }
 
 // Whether a tag with this name, of either kind, ends an <rt> or an <rp> that's open.
-pub fn ends_reading(name: Str) -> Bool {
+fn ends_reading(name: Str) -> Bool {
   name is "ruby" | "rb" | "rt" | "rtc" | "rp" or is_block_tag(name)
+}
+
+// For HTML that's gone through a token at a time.
+pub fn is_in_reading_after(token: Token, was_in_one: Bool) -> Bool {
+  match token {
+    :start(tag) if ends_reading(tag.name) => tag.name is "rt" | "rp"
+    :end(name) if ends_reading(name) => false
+    else => was_in_one
+  }
 }
 
 fn is_block_edge(step: Step) -> Bool {
