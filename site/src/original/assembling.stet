@@ -14,8 +14,7 @@ import ./wordpress
 
 pub fn edits_for(plan: Plan, original: Original) -> List<Edit> {
   var lines = with_anchors_once(plan, original)
-  kept = Set.of(plan.slots.filter(it => not it.is_anew).filter_map(it => it.group.home))
-  var edits = plan.edits + open_tags.halves_kept(piece => not kept.has(piece), original)
+  var edits = plan.edits + open_tags.halves_kept(plan.unchanged_pieces(), original)
   for slot in plan.slots {
     if slot.is_anew and slot.is_in_link {
       for edit line in lines[slot.group.lines().from..slot.group.lines().to] {
@@ -38,7 +37,7 @@ pub fn edits_for(plan: Plan, original: Original) -> List<Edit> {
     }
   }
 
-  homes = Set.of(plan.slots.filter_map(it => it.group.home))
+  homes = plan.homes()
   for at, piece in original.pieces {
     if homes.has(at) { continue }
     edits.push(Edit { span: piece.span })
@@ -181,7 +180,7 @@ fn comments_left(figure: Element, plan: Plan, original: Original) -> Text {
 // there, even if it leads to the next.
 fn with_anchors_once(plan: Plan, original: Original) -> List<ExportLine> {
   unchanged = plan.slots.filter(it => not it.is_anew)
-  kept = Set.of(unchanged.filter_map(it => it.group.home))
+  kept = plan.unchanged_pieces()
   wanted = Set.of(unchanged.flat_map(slot => plan.lines_in(slot).flat_map(it => it.block.anchors)))
   moved = unchanged.filter_map(it => it.moved_from)
   var taken = Set<Text>(), strays = Map<Int, List<Text>>()

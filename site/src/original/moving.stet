@@ -32,7 +32,7 @@ pub fn with_moves(take plan: Plan, original: Original) -> Plan {
 // The figures and then the pieces that are no longer where they were. Loose text has no element to
 // move.
 fn movables(plan: Plan, original: Original) -> List<Movable> {
-  homes = Set.of(plan.slots.filter_map(it => it.group.home))
+  homes = plan.homes()
   var found = List<Movable>()
   for figure in original.tree.elements {
     if figure.tag.name != "figure"

@@ -29,6 +29,20 @@ pub fn Plan.lines_in(self, slot: Slot) -> [ExportLine] {
   @lines[slot.group.lines().from..slot.group.lines().to]
 }
 
+// The pieces that still have lines in their place.
+pub fn Plan.homes(self) -> Set<Int> { Set.of(@slots.filter_map(it => it.group.home)) }
+
+// The pieces that stay in their place as they came.
+pub fn Plan.unchanged_pieces(self) -> Set<Int> {
+  Set.of(@slots.filter(it => not it.is_anew).filter_map(it => it.group.home))
+}
+
+pub fn Plan.write_anew(edit self, pieces: Set<Int>) {
+  for edit slot in @slots {
+    if slot.group.home is some(home) and pieces.has(home) { slot.is_anew = true }
+  }
+}
+
 pub fn plan_for(post: Post, original: Original) -> Plan {
   lines = placing.lines_of(post, original)
   groups = placing.groups_of(lines, original)

@@ -58,9 +58,7 @@ pub fn with_remedy(take plan: Plan, remedy: Remedy, here: Int, original: Origina
   // Where a <q> that's left open ends, and so where its mark is, depends on the tags after it.
   if remedy == :rewrite_quotes {
     quoted = Set.of(original.quoted_together.filter(it => it.first() != it.last()).flatten())
-    for edit slot in plan.slots {
-      if slot.group.home is some(home) and quoted.has(home) { slot.is_anew = true }
-    }
+    plan.write_anew(quoted)
   }
 
   // The kind of a line isn't worth losing what's between the pieces for.
