@@ -1,19 +1,13 @@
 // A post as it's kept in the browser. It's saved in runs, which take far less room than letters.
 import json { Json }
-import ./closing
-import ./picture_tags { is_marked_decoration, tag_of }
 import ../original/updating
 import ../rules/counting { Counting }
-import ../rules/lists
-import ../rules/pictures { is_img }
 import ../rules/post {
   Attribute, Block, Embed, Indent, Kind, Link, Origin, Post, Run, Style, runs_of,
 }
 import ../rules/ruby { Ruby }
 
-// The first edition kept a countdown as lists of one item, and closed nothing inside a sealed
-// label. The second took no picture for decoration. The third read some HTML otherwise, as
-// updating.stet says.
+// updating.stet says what each earlier edition did otherwise.
 const current_edition = 4
 
 pub data SavedPost { title: Text, blocks: List<SavedBlock>, edition: Int = 1, source: Text? = none }
@@ -127,23 +121,7 @@ pub fn SavedPost.post(self) -> Post {
 pub fn SavedPost.opened(self) -> Post {
   claim if @edition == current_edition { result == @post() }
 
-  var saved = @post()
-  if @edition >= current_edition { return saved }
-  if @edition >= 3 { return updating.parsed_afresh(saved) }
-  if @edition < 2 { saved.blocks = lists.with_countdowns(saved.blocks) }
-  for edit block in saved.blocks {
-    for edit letter in block.letters {
-      if edit letter.embed is some(embed) {
-        if @edition < 2 {
-          embed.source = closing.with_links_closed(closing.with_comments_closed(embed.source))
-        }
-
-        embed.is_decoration = is_img(embed) and is_marked_decoration(tag_of(embed.source))
-      }
-    }
-  }
-
-  updating.parsed_afresh(saved)
+  if @edition >= current_edition { @post() } else { updating.up_to_date(@post(), @edition) }
 }
 
 fn taken_apart(kind: Kind) -> (SavedKind, Counting) {
@@ -172,36 +150,6 @@ pub proof fn saving_loses_nothing(post: Post) {
 
 test "a saved post reads back the same" (post: Post) {
   expect json.decode<SavedPost>(json.encode(SavedPost.of(post))).opened() == post
-}
-
-test "a countdown that the first edition saved opens as one" {
-  items =
-    [3, 2, 1, 1, 2].map(number => `{"kind":{"numbered":` + "{number}" + `},"runs":[{"text":"x"}]}`)
-  opened = json.decode<SavedPost>(`{"title":"","blocks":[` + items.join(",") + "]}").opened()
-  (down, up) = (Counting { is_reversed: true }, Counting {})
-  expect opened.blocks.map(it => it.kind) == [
-    :numbered(3, down),
-    :numbered(2, down),
-    :numbered(1, down),
-    :numbered(1, up),
-    :numbered(2, up),
-  ]
-}
-
-test "a link that the first edition left open is closed" {
-  run = `{"text":"\ufffc","embed":{"kind":"listing","description":"","source":"<pre><a href=/x>code</pre>"}}`
-  saved = `{"title":"","blocks":[{"kind":"paragraph","runs":[` + run + "]}]}"
-  expect json.decode<SavedPost>(saved).opened().blocks[0].letters[0].embed?.source
-    == "<pre><a href=/x>code</a></pre>"
-}
-
-test "a picture that the second edition saved is decoration if its tag says so" {
-  runs = ["<img alt role=none>", "<img alt>"].map(
-    tag => `{"text":"\ufffc","embed":{"kind":"picture","description":"","source":"` + tag + `"}}`
-  )
-  saved = `{"title":"","edition":2,"blocks":[{"kind":"paragraph","runs":[` + runs.join(",") + "]}]}"
-  expect json.decode<SavedPost>(saved).opened().blocks[0].letters.map(it => it.is_decoration())
-    == [true, false]
 }
 
 test "a plain run is saved as little more than its words" {

@@ -1,13 +1,47 @@
-// A post that an earlier edition opened had no <q> marks, readings or link numbers, and may have
-// had its loose paragraphs run together. Its lines and its HTML have to agree again, or "As it
-// came" would take all that for the author's changes.
+// Brings a post that an earlier edition saved up to date.
+import ../formats/closing
+import ../formats/picture_tags { is_marked_decoration, tag_of }
 import ../formats/source { Source }
-import ../rules/post { Block, Letter, Origin, Post }
+import ../rules/lists
+import ../rules/pictures { is_img }
+import ../rules/post { Block, Embed, Letter, Origin, Post }
 import ./origins
 import ./pieces { Original }
 
-// A line that she hadn't changed is read afresh, and any other stays as she left it.
-pub fn parsed_afresh(take post: Post) -> Post {
+// The post goes through each edition after its own, in turn.
+pub fn up_to_date(take post: Post, edition: Int) -> Post {
+  if edition < 2 { to_second_edition(edit post) }
+  if edition < 3 { to_third_edition(edit post) }
+  to_fourth_edition(post)
+}
+
+// The first kept a countdown as lists of one item, and closed nothing inside a sealed label.
+fn to_second_edition(edit post: Post) {
+  post.blocks = lists.with_countdowns(post.blocks)
+  change_embeds(edit post, embed => {
+    embed.source = closing.with_links_closed(closing.with_comments_closed(embed.source))
+  })
+}
+
+// The second took no picture for decoration.
+fn to_third_edition(edit post: Post) {
+  change_embeds(edit post, embed => {
+    embed.is_decoration = is_img(embed) and is_marked_decoration(tag_of(embed.source))
+  })
+}
+
+fn change_embeds(edit post: Post, change: fn(edit Embed)) {
+  for edit block in post.blocks {
+    for edit letter in block.letters {
+      if edit letter.embed is some(embed) { change(edit embed) }
+    }
+  }
+}
+
+// The third had no <q> marks, readings or link numbers, and may have run loose paragraphs together.
+// A post's lines and its HTML have to agree again, or "As it came" would take all that for the
+// author's changes. So a line that she hadn't changed is parsed afresh, and any other stays.
+fn to_fourth_edition(take post: Post) -> Post {
   source = copy (post.source else return post)
   earlier = Original.from_source(Source.of(source).before_fourth_edition())
   fresh = origins.open_post(source)
@@ -53,7 +87,7 @@ fn stretches_of(earlier: Original, now: Original, fresh: [Block]) -> Map<Int, St
   stretches
 }
 
-// One line can have become a heading or the like, and still be read afresh.
+// One line can have become a heading or the like, and still be parsed afresh.
 fn is_unchanged(saved: [Block], stretch: Stretch) -> Bool {
   is_one_line = stretch.was.size == 1 and stretch.now.size == 1
   saved.size >= stretch.was.size and every at, was in stretch.was {

@@ -1,8 +1,39 @@
 import json
 import ../editing/draft { Draft }
 import ../formats/saved { SavedPost }
+import ../rules/counting { Counting }
 import ../rules/links
 import ./helpers { Part, source_of, text_of }
+
+test "a countdown that the first edition saved opens as one" {
+  items =
+    [3, 2, 1, 1, 2].map(number => `{"kind":{"numbered":` + "{number}" + `},"runs":[{"text":"x"}]}`)
+  opened = json.decode<SavedPost>(`{"title":"","blocks":[` + items.join(",") + "]}").opened()
+  (down, up) = (Counting { is_reversed: true }, Counting {})
+  expect opened.blocks.map(it => it.kind) == [
+    :numbered(3, down),
+    :numbered(2, down),
+    :numbered(1, down),
+    :numbered(1, up),
+    :numbered(2, up),
+  ]
+}
+
+test "a link that the first edition left open is closed" {
+  run = `{"text":"\ufffc","embed":{"kind":"listing","description":"","source":"<pre><a href=/x>code</pre>"}}`
+  saved = `{"title":"","blocks":[{"kind":"paragraph","runs":[` + run + "]}]}"
+  expect json.decode<SavedPost>(saved).opened().blocks[0].letters[0].embed?.source
+    == "<pre><a href=/x>code</a></pre>"
+}
+
+test "a picture that the second edition saved is decoration if its tag says so" {
+  runs = ["<img alt role=none>", "<img alt>"].map(
+    tag => `{"text":"\ufffc","embed":{"kind":"picture","description":"","source":"` + tag + `"}}`
+  )
+  saved = `{"title":"","edition":2,"blocks":[{"kind":"paragraph","runs":[` + runs.join(",") + "]}]}"
+  expect json.decode<SavedPost>(saved).opened().blocks[0].letters.map(it => it.is_decoration())
+    == [true, false]
+}
 
 // The third edition saved this, after its picture was described and "!" was typed at its end. The
 // fields that had their defaults are left out.
@@ -25,7 +56,7 @@ fn is_as_if_opened_now(source: Str) -> Bool {
   var blocks =
     Original.from_source(Source.of(source).before_fourth_edition()).lines.map(it => it.block)
   for line, edit block in blocks { block.origin = Origin { line } }
-  (afresh, opened) = (parsed_afresh(Post { blocks, source }), origins.open_post(source))
+  (afresh, opened) = (to_fourth_edition(Post { blocks, source }), origins.open_post(source))
   afresh.blocks.map(it => it.letters) == opened.blocks.map(it => it.letters)
     and text_of(Draft.of(afresh)) == text_of(Draft.of(opened))
 }
