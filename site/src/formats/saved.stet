@@ -3,7 +3,7 @@ import json { Json }
 import ../original/updating
 import ../rules/counting { Counting }
 import ../rules/post {
-  Attribute, Block, Embed, Indent, Kind, Link, Origin, Post, Run, Style, runs_of,
+  Attribute, Block, Embed, Indent, Kind, Letter, Link, Origin, Post, Run, Style, runs_of,
 }
 import ../rules/ruby { Ruby }
 
@@ -45,6 +45,8 @@ pub data SavedRun {
 SavedRun is Json { omits_defaults = true }
 
 fn SavedRun.of(take run: Run) -> SavedRun {
+  claim result.run() == run
+
   Run { text, style, link, embed, lang, is_from_q, ruby } = take run
   plain = SavedRun { text, style, embed, lang, is_from_q, ruby }
   Link { destination, attributes, number } = link else return plain
@@ -55,6 +57,19 @@ fn SavedRun.run(self) -> Run {
   SavedRun { text, style, link, embed, lang, link_attributes, link_number, is_from_q, ruby } = self
   whole = link.map(it => Link { destination: it, attributes: link_attributes, number: link_number })
   Run { text, style, link: whole, embed, lang, is_from_q, ruby }
+}
+
+fn packed(letters: [Letter]) -> List<SavedRun> {
+  claim unpacked(result) == letters
+
+  runs = runs_of(letters)
+  saved = runs.map(run => SavedRun.of(run))
+  prove saved.map(it => it.run()) == runs
+  saved
+}
+
+fn unpacked(runs: [SavedRun]) -> List<Letter> {
+  runs.map(it => it.run()).flat_map(run => run.letters())
 }
 
 pub fn SavedPost.of(post: Post) -> SavedPost {
@@ -74,7 +89,7 @@ pub fn SavedPost.of(post: Post) -> SavedPost {
     SavedBlock {
       kind,
       counting,
-      runs: runs_of(letters).map(run => SavedRun.of(run)),
+      runs: packed(letters),
       indent,
       follows_break,
       is_left_alone,
@@ -101,10 +116,9 @@ pub fn SavedPost.post(self) -> Post {
       origin,
     } = saved
 
-    letters = runs.flat_map(it => it.run().letters())
     Block {
       kind: put_together(kind, counting),
-      letters,
+      letters: unpacked(runs),
       indent,
       follows_break,
       is_left_alone,
