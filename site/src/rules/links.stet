@@ -32,14 +32,41 @@ pub data CheckedLink { link: WholeLink, is_vague: Bool, rival: Text? }
 
 pub fn CheckedLink.is_flagged(self) -> Bool { @is_vague or @rival is not none }
 
+spec fn heard_as(letter: Letter) -> Text {
+  if letter.embed is some(embed) { embed.description } else { Text.from_chars([letter.char]) }
+}
+
+spec fn last_heard(letters: [Letter]) -> Letter? {
+  last = try letters.last()
+  if heard_as(last).is_empty() { last_heard(letters[..letters.size - 1]) } else { last }
+}
+
+// What a link's text has to be: each letter or description in order, and nothing else but a space
+// wherever a description would touch what's heard next to it.
+spec fn wording_of(letters: [Letter]) -> Text {
+  last = letters.last() else return ""
+  rest = letters[..letters.size - 1]
+  is_spaced = last_heard(rest) is some(before)
+    and not heard_as(last).is_empty()
+    and not (before.embed is none and last.embed is none)
+    and not (before.is_space() or last.is_space())
+  if is_spaced {
+    wording_of(rest) + " " + heard_as(last)
+  } else {
+    wording_of(rest) + heard_as(last)
+  }
+}
+
 // A picture is read by its description, which is apart from whatever it touches.
 pub fn wording(letters: [Letter]) -> Text {
-  claim if letters.all(it => it.embed is none) { result == letters.map(sound_of).join("") }
+  claim result == wording_of(letters)
+  claim if letters.all(it => it.embed is none) { result == letters.map(heard_as).join("") }
 
   var text = "", previous: read Letter? = none
   for at, letter in letters {
+    invariant text == wording_of(letters[..at]) and previous == last_heard(letters[..at])
     invariant if letters.all(it => it.embed is none) {
-      previous?.embed is none and text == letters[..at].map(sound_of).join("")
+      previous?.embed is none and text == letters[..at].map(heard_as).join("")
     }
 
     sound = sound_of(letter)
@@ -88,7 +115,7 @@ spec fn is_inside(part: LinkPart, letters: [Letter]) -> Bool {
 spec fn has_part(letters: [Letter], part: LinkPart) -> Bool {
   if part.is_embedded { return is_inside(part, letters) }
   is_link(letters, part.span)
-    and part.text == wording(letters[part.span.from..part.span.to])
+    and part.text == wording_of(letters[part.span.from..part.span.to])
     and part.destination == letters[part.span.from].link?.destination
 }
 
@@ -155,10 +182,21 @@ fn is_later_part(part: LinkPart, blocks: [Block]) -> Bool {
   part.span.from == 0 and not part.is_embedded and begins_in_link(blocks, part.block)
 }
 
+// What the lines below `block` add to a link's text, where `spans` are its parts in them.
+spec fn wording_below(spans: [Span], block: Int, blocks: [Block]) -> Text? {
+  last = spans.last() else return ""
+  letters = try blocks.get(block + spans.size)?.letters
+  if not is_link(letters, last) { return none }
+  above = try wording_below(spans[..spans.size - 1], block, blocks)
+  above + " " + wording_of(letters[last.from..last.to])
+}
+
 // Follows a link past its line breaks, each of which is heard as a space.
 fn whole_link(first: LinkPart, blocks: [Block]) -> WholeLink {
   claim (result.block, result.span, result.destination, result.is_embedded)
     == (first.block, first.span, first.destination, first.is_embedded)
+  claim wording_below(result.below, first.block, blocks) is some(rest)
+    and result.text == first.text + rest
 
   LinkPart { block, span, text, destination, is_embedded } = first
   var link = WholeLink { block, span, text, destination, is_embedded }
