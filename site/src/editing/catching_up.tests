@@ -1,15 +1,15 @@
 import ../helpers as shared { Line, drawn_blocks }
 import ../rules/post { Post }
-import ./helpers { after }
+import ./helpers { clean_after }
 import ./selection { caret }
 
 test "a composed word takes the style at the cursor, and the links stay" {
-  expect after(["<b>a|</b>a <a href=/x>b</a>"], it => catch_up(edit it, ["aaa b"]))
+  expect clean_after(["<b>a|</b>a <a href=/x>b</a>"], it => catch_up(edit it, ["aaa b"]))
     == `<p><strong>aa</strong>a <a href="/x">b</a></p>`
 }
 
 test "a word that's composed over several lines replaces them" {
-  expect after(["<h2>a|b", "c", "d|e"], it => catch_up(edit it, ["a麦e"])) == "<h2>a麦e</h2>"
+  expect clean_after(["<h2>a|b", "c", "d|e"], it => catch_up(edit it, ["a麦e"])) == "<h2>a麦e</h2>"
 }
 
 test "the draft ends up with whatever is shown" (

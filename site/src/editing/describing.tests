@@ -1,5 +1,5 @@
 import ../formats/parsing
-import ./helpers { after, draft_of }
+import ./helpers { clean_after, draft_of }
 
 const first = Point {}
 
@@ -11,9 +11,9 @@ test "a description is trimmed and squeezed, and a blank one is refused" {
 
 test "describing a picture removes its silent role, and decoration adds none" {
   line = "|<a href=/a><img src=a alt='' role=none></a><img src=a>"
-  expect after([line], it => set_alt(edit it, first, "Shells"))
+  expect clean_after([line], it => set_alt(edit it, first, "Shells"))
     == `<p><a href="/a"><img src=a alt="Shells"></a><img src=a></p>`
-  expect after([line], it => set_alt(edit it, Point { offset: 1 }, ""))
+  expect clean_after([line], it => set_alt(edit it, Point { offset: 1 }, ""))
     == `<p><a href="/a"><img src=a alt='' role=none></a><img alt="" src=a></p>`
 }
 
@@ -28,7 +28,7 @@ test "decoration that's described is an ordinary picture" {
 
 test "whatever is typed, Clean reads back with just the description that was saved" (typed: Text) {
   description = description_from(typed) else return
-  html = after(["|<img src=a title=b>"], it => set_alt(edit it, first, description))
+  html = clean_after(["|<img src=a title=b>"], it => set_alt(edit it, first, description))
   expect parsing.from_html(html).map(it => it.letters.map(letter => letter.embed?.description))
     == [[some(description)]]
 }

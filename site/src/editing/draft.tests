@@ -3,81 +3,80 @@ import ../rules/counting { Counting }
 import ../rules/post { Attribute, Kind, Letter, Run, plainly_numbered, text_of }
 import ./deleting
 import ./formatting
-import ./helpers { after }
+import ./helpers { clean_after, press }
 import ./inserting
 import ./selection { caret }
 import ./splitting
 
-fn typing(edit draft: Draft, keys: Str) {
-  for key in keys.chars {
-    if key == '\n' { splitting.split(edit draft) } else { inserting.type_text(edit draft, "{key}") }
-  }
+fn clean_after_keys(lines: [Str], keys: Str) -> Text {
+  clean_after(lines, it => press(edit it, keys))
 }
 
-fn typed(lines: [Str], keys: Str) -> Text { after(lines, it => typing(edit it, keys)) }
-
 test "typing carries on the style before it, and a link only from inside" {
-  expect typed(["<b>a</b>|b"], "x") == "<p><strong>ax</strong>b</p>"
-  expect typed(["<a href=/a>a|b</a>"], "x") == `<p><a href="/a">axb</a></p>`
-  expect typed(["<a href=/a>ab</a>|"], "x") == `<p><a href="/a">ab</a>x</p>`
+  expect clean_after_keys(["<b>a</b>|b"], "x") == "<p><strong>ax</strong>b</p>"
+  expect clean_after_keys(["<a href=/a>a|b</a>"], "x") == `<p><a href="/a">axb</a></p>`
+  expect clean_after_keys(["<a href=/a>ab</a>|"], "x") == `<p><a href="/a">ab</a>x</p>`
 }
 
 test "typing over a whole link rewords it and keeps its destination" {
-  expect typed(["|<a href=/a>here</a>|."], "my rye") == `<p><a href="/a">my rye</a>.</p>`
+  expect clean_after_keys(["|<a href=/a>here</a>|."], "my rye") == `<p><a href="/a">my rye</a>.</p>`
 }
 
 test "typing over a triple-clicked line leaves the next line alone" {
-  expect typed(["|a", "<h2>|b"], "x") == "<p>x</p><h2>b</h2>"
+  expect clean_after_keys(["|a", "<h2>|b"], "x") == "<p>x</p><h2>b</h2>"
 }
 
 test "Enter ends a heading, continues a list, and leaves it when pressed twice" {
-  expect typed(["<h2>a|"], "\nb") == "<h2>a</h2><p>b</p>"
-  expect typed(["<ol><li>a|", "<ol start=2><li>c"], "\nb")
+  expect clean_after_keys(["<h2>a|"], "\nb") == "<h2>a</h2><p>b</p>"
+  expect clean_after_keys(["<ol><li>a|", "<ol start=2><li>c"], "\nb")
     == "<ol><li>a</li><li>b</li><li>c</li></ol>"
-  expect typed(["<ul><li>a|"], "\n\nb") == "<ul><li>a</li></ul><p>b</p>"
+  expect clean_after_keys(["<ul><li>a|"], "\n\nb") == "<ul><li>a</li></ul><p>b</p>"
 }
 
 test "deleting an item renumbers the rest" {
   lines = ["<ol><li>|a", "<ol start=2><li>|b", "<ol start=3><li>c"]
-  expect after(lines, it => deleting.delete_selection(edit it)) == "<ol><li>b</li><li>c</li></ol>"
+  expect clean_after(lines, it => deleting.delete_selection(edit it))
+    == "<ol><li>b</li><li>c</li></ol>"
 }
 
 test "a countdown keeps its numbers when Enter is pressed above it" {
   lines = ["Top|", "<ol start=2><li>a", "<ol><li>b"]
-  expect typed(lines, "\n") == `<p>Top</p><ol start="2"><li>a</li></ol><ol><li>b</li></ol>`
+  expect clean_after_keys(lines, "\n")
+    == `<p>Top</p><ol start="2"><li>a</li></ol><ol><li>b</li></ol>`
 }
 
 test "a new item doesn't renumber the next list" {
-  expect typed(["<ol><li>a|", "<ol><li>c"], "\nb")
+  expect clean_after_keys(["<ol><li>a|", "<ol><li>c"], "\nb")
     == "<ol><li>a</li><li>b</li></ol><ol><li>c</li></ol>"
 }
 
 test "Backspace unmakes an item, and then joins it to the line above" {
-  expect after(["a", "<ul><li>|b"], it => deleting.backspace_at_start(edit it))
+  expect clean_after(["a", "<ul><li>|b"], it => deleting.backspace_at_start(edit it))
     == "<p>a</p><p>b</p>"
-  expect after(["a", "|b"], it => deleting.backspace_at_start(edit it)) == "<p>ab</p>"
-  expect after(["", "<h2>|b"], it => deleting.backspace_at_start(edit it)) == "<h2>b</h2>"
+  expect clean_after(["a", "|b"], it => deleting.backspace_at_start(edit it)) == "<p>ab</p>"
+  expect clean_after(["", "<h2>|b"], it => deleting.backspace_at_start(edit it)) == "<h2>b</h2>"
 }
 
 test "pasted paragraphs join the words on either side, and headings and items keep their kind" {
-  expect after(["a|b"], it => inserting.insert(edit it, parsing.from_text("x\ny")))
+  expect clean_after(["a|b"], it => inserting.insert(edit it, parsing.from_text("x\ny")))
     == "<p>ax</p><p>yb</p>"
   pasted = parsing.from_html("<h2>x</h2><ul><li>y")
-  expect after(["a|b"], it => inserting.insert(edit it, pasted))
+  expect clean_after(["a|b"], it => inserting.insert(edit it, pasted))
     == "<p>a</p><h2>x</h2><ul><li>y</li></ul><p>b</p>"
-  expect after(["|b"], it => inserting.insert(edit it, pasted))
+  expect clean_after(["|b"], it => inserting.insert(edit it, pasted))
     == "<h2>x</h2><ul><li>y</li></ul><p>b</p>"
-  expect after(["|"], it => inserting.insert(edit it, pasted)) == "<h2>x</h2><ul><li>y</li></ul>"
+  expect clean_after(["|"], it => inserting.insert(edit it, pasted))
+    == "<h2>x</h2><ul><li>y</li></ul>"
 }
 
 test "what replaces a whole post doesn't inherit its first heading" {
-  expect typed(["<h2>|a", "b|"], "x") == "<p>x</p>"
+  expect clean_after_keys(["<h2>|a", "b|"], "x") == "<p>x</p>"
 }
 
 test "a line keeps its anchor when it's joined to another, or pasted" {
-  expect after(["a", "<p id=x>|b"], it => deleting.backspace_at_start(edit it))
+  expect clean_after(["a", "<p id=x>|b"], it => deleting.backspace_at_start(edit it))
     == `<p><span id="x"></span>ab</p>`
-  expect after(["|"], it => inserting.insert(edit it, parsing.from_html("<p id=x>b")))
+  expect clean_after(["|"], it => inserting.insert(edit it, parsing.from_html("<p id=x>b")))
     == `<p><span id="x"></span>b</p>`
 }
 
@@ -207,7 +206,7 @@ test "no other numbers change with it" {
   (short, long) = ("<ol reversed><li>x<li>y</ol>", "<ol reversed start=9><li>z|</ol>")
   expect labels_after(short + long, [:enter]) == "2 1 9 8"
   expect labels_after(long + short, [:enter]) == "9 8 2 1"
-  expect after(
+  expect clean_after(
     ["<ol reversed><li>|x|"],
     it => inserting.insert(edit it, parsing.from_html("<ol reversed start=9><li>y<li>z")),
   ) == `<ol start="9" reversed><li>y</li><li>z</li></ol>`
@@ -244,7 +243,7 @@ test "as items come and go, a list stays one list, with its labels, and starts o
 }
 
 fn pasted_with_breaks(lines: [Str], before: Bool, is_after: Bool) -> Text {
-  after(
+  clean_after(
     lines,
     it => inserting.insert_with_breaks(edit it, parsing.from_text("x"), before, is_after),
   )
@@ -261,16 +260,20 @@ test "plain text with a break is a new item in a list, and leaves a heading as i
 
 test "an item that's copied with its break follows the list that it's pasted in" {
   (item, edge) = (block_of(plainly_numbered(7)), Block { kind: plainly_numbered(8) })
-  expect after(["<ol><li>|a", "<ol start=2><li>b"], it => inserting.insert(edit it, [item, edge]))
-    == "<ol><li>rye</li><li>a</li><li>b</li></ol>"
-  expect after(["<ol><li>a|", "<ol start=2><li>b"], it => inserting.insert(edit it, [edge, item]))
-    == "<ol><li>a</li><li>rye</li><li>b</li></ol>"
+  expect clean_after(["<ol><li>|a", "<ol start=2><li>b"], it => inserting.insert(edit it, [
+    item,
+    edge,
+  ])) == "<ol><li>rye</li><li>a</li><li>b</li></ol>"
+  expect clean_after(["<ol><li>a|", "<ol start=2><li>b"], it => inserting.insert(edit it, [
+    edge,
+    item,
+  ])) == "<ol><li>a</li><li>rye</li><li>b</li></ol>"
 }
 
 test "a heading stays one when a copied break is pasted in front of it" {
-  expect after(["<h2>|a"], it => inserting.insert(edit it, [Block {}, block_of(:paragraph)]))
+  expect clean_after(["<h2>|a"], it => inserting.insert(edit it, [Block {}, block_of(:paragraph)]))
     == "<h2>ryea</h2>"
-  expect after(["<h2>|a"], it => inserting.insert(edit it, [block_of(:paragraph), Block {}]))
+  expect clean_after(["<h2>|a"], it => inserting.insert(edit it, [block_of(:paragraph), Block {}]))
     == "<p>rye</p><h2>a</h2>"
 }
 
@@ -282,8 +285,8 @@ fn captions_after(caption: Str, change: fn(edit Draft)) -> List<Text> {
 }
 
 test "a caption is edited in place, and Enter at its end leaves it" {
-  expect captions_after("|a|", it => typing(edit it, "b\nc")) == ["b"]
-  expect captions_after("a|b", it => typing(edit it, "\nc")) == ["a", "cb"]
+  expect captions_after("|a|", it => press(edit it, "b\nc")) == ["b"]
+  expect captions_after("a|b", it => press(edit it, "\nc")) == ["a", "cb"]
   expect captions_after("a|b", it => inserting.insert(edit it, parsing.from_text("x\ny\nz")))
     == ["ax", "y", "zb"]
   expect captions_after("a|", it => inserting.insert(edit it, parsing.from_text("x\ny"))) == ["ax"]
@@ -297,7 +300,7 @@ fn letters_after(line: Str, change: fn(edit Draft), has: fn(Letter) -> Bool) -> 
 }
 
 fn french_after(line: Str, keys: Str) -> Text {
-  letters_after(line, it => typing(edit it, keys), it => it.lang == "fr")
+  letters_after(line, it => press(edit it, keys), it => it.lang == "fr")
 }
 
 test "typing carries on a language inside its phrase or line, and to the end of its word" {
@@ -315,8 +318,8 @@ fn sponsored_after(line: Str, change: fn(edit Draft)) -> Text {
 
 test "a link keeps its attributes when it's reworded, readdressed or made longer" {
   link = "<a href=/f rel=ad>here</a>"
-  expect sponsored_after("|{link}|.", it => typing(edit it, "the ferry")) == "the ferry"
-  expect sponsored_after("{link}|", it => typing(edit it, "x")) == "here"
+  expect sponsored_after("|{link}|.", it => press(edit it, "the ferry")) == "the ferry"
+  expect sponsored_after("{link}|", it => press(edit it, "x")) == "here"
   expect sponsored_after("a |go {link}|.", it => formatting.set_link(edit it, "/g")) == "go here"
   expect sponsored_after("|{link}|.", it => formatting.set_link(edit it, none)) == ""
 }

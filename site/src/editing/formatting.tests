@@ -1,23 +1,24 @@
 import ../helpers as shared { Line, drawn_blocks }
 import ../rules/post { Post }
-import ./helpers { after }
+import ./helpers { clean_after }
 import ./selection { Point }
 
 type Level = Int where 2 <= it <= 6
 
 test "a heading that's made by hand keeps its whole line, with its marker, link and picture" {
   line = "<b id=rye>1. |Dark| <a href=/rye>rye</a></b><img alt=Loaf>"
-  expect after([line], it => set_heading(edit it, 2))
+  expect clean_after([line], it => set_heading(edit it, 2))
     == `<h2><span id="rye"></span>1. Dark <a href="/rye">rye</a><img alt=Loaf></h2>`
 }
 
 test "a triple click makes a heading of one line, and a drag of each line that it touches" {
-  expect after(["|a", "|b"], it => set_heading(edit it, 2)) == "<h2>a</h2><p>b</p>"
-  expect after(["a|", "b|", "c"], it => set_heading(edit it, 2)) == "<h2>a</h2><h2>b</h2><p>c</p>"
+  expect clean_after(["|a", "|b"], it => set_heading(edit it, 2)) == "<h2>a</h2><p>b</p>"
+  expect clean_after(["a|", "b|", "c"], it => set_heading(edit it, 2))
+    == "<h2>a</h2><h2>b</h2><p>c</p>"
 }
 
 test "an indent that can't be changed leaves the item's number too" {
-  expect after(["<ol start=2><li>a", "<ol><li>b|"], it => indent(edit it, -1))
+  expect clean_after(["<ol start=2><li>a", "<ol><li>b|"], it => indent(edit it, -1))
     == `<ol start="2"><li>a</li></ol><ol><li>b</li></ol>`
 }
 
@@ -43,6 +44,6 @@ test "each selected line gets the level that was chosen, unless that would skip 
 }
 
 test "words round a sealed link can be linked, and it keeps its own destination" {
-  expect after(["|a<a href=/feed></a>b|"], it => set_link(edit it, "/x"))
+  expect clean_after(["|a<a href=/feed></a>b|"], it => set_link(edit it, "/x"))
     == `<p><a href="/x">a</a><a href=/feed></a><a href="/x">b</a></p>`
 }

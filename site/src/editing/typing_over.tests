@@ -6,6 +6,7 @@ import ./catching_up { catch_up }
 import ./deleting
 import ./draft { Draft }
 import ./formatting
+import ./helpers { press }
 import ./inserting
 import ./selection { across }
 import ./splitting
@@ -16,11 +17,6 @@ fn begun(source: Str) -> Draft {
     links.all_in(draft.blocks).first_where(it => it.destination == "/rye") else panic("it's there")
   )
   draft
-}
-
-fn backspace(edit draft: Draft) {
-  at = draft.selection.focus
-  deleting.delete(edit draft, across(at.block, Span { from: at.offset - 1, to: at.offset }), true)
 }
 
 // What an input method does, by changing the text that's shown.
@@ -55,7 +51,7 @@ test "so is a word that the browser corrects" {
   expect after_rye(it => {
     it.aim(across(0, Span { from: 6, to: 9 }))
     inserting.type_text(edit it, "Rye")
-    backspace(edit it)
+    press(edit it, "⌫")
     inserting.type_text(edit it, "e")
   }) == "<p>Click [Rye].</p>"
 }
@@ -84,7 +80,7 @@ test "so does deleting on either side of the link" {
   }) == "<p>Click [rye]x</p>"
 
   expect after_rye(it => {
-    for _ in 0..4 { backspace(edit it) }
+    press(edit it, "⌫⌫⌫⌫")
     inserting.type_text(edit it, "x")
   }) == "<p>Clickx.</p>"
 }
@@ -127,7 +123,7 @@ test "whatever is entered over a link is that link, unless it's only spaces" (
         inserting.insert_foreign(edit draft, parsing.from_pasted(entry.text))
 
       // One more would delete outside the link.
-      :backspace => if at == 0 or words.pop() is not none { backspace(edit draft) }
+      :backspace => if at == 0 or words.pop() is not none { press(edit draft, "⌫") }
     }
 
     words.extend((if entry is :pasted | :pasted_link { "ye" } else { entry.text }).char_list())

@@ -1,7 +1,8 @@
 import ../editing/formatting
+import ../editing/helpers as editing { press }
 import ../editing/mending
 import ../editing/selection
-import ./helpers { changed, keys, opened, repaired, shore, text_of, tight, typed }
+import ./helpers { changed, opened, repaired, shore, text_of, tight, typed }
 import ./origins
 
 test "a changed line keeps its class, language, direction and alignment, and loses the rest" {
@@ -67,9 +68,9 @@ test "one at the top goes after the title, if there's one" {
     ("<figure><img></figure>", "<p>x</p>\n<figure><img></figure>"),
   ] {
     expect changed(source, it => {
-      keys(edit it, "\n")
+      press(edit it, "\n")
       it.select(selection.caret(0, 0))
-      keys(edit it, "x")
+      press(edit it, "x")
     }) == expected
   }
 }
@@ -115,11 +116,11 @@ test "no anchor is lost from a changed piece, or written twice" {
 test "a list that's changed back is as it came" {
   list = "<ol><li><p>Mix it.</p><p>It is sticky.</p><ul><li>flour</li></ul>Then rest it.</li><li>Bake.</li></ol>"
   var draft = opened(list.replace("Bake.", "Bake.|") + "<p>Eat it.</p>")
-  keys(edit draft, "x")
+  press(edit draft, "x")
   expect export(draft.post())?.rewritten == some(["Mix it. It is sticky."].list().map(it => "{it}"))
-  keys(edit draft, "⌫")
+  press(edit draft, "⌫")
   draft.select(selection.caret(4, "Eat it.".size))
-  keys(edit draft, " Enjoy.")
+  press(edit draft, " Enjoy.")
   expect text_of(draft) == "{list}<p>Eat it. Enjoy.</p>"
 }
 

@@ -1,5 +1,6 @@
+import ../editing/helpers as editing { press }
 import ../formats/parsing
-import ./helpers { keys, opened }
+import ./helpers { opened }
 import ./origins
 
 fn captions(post: Post) -> List<Text> {
@@ -26,7 +27,7 @@ test "in a gallery, one that has no caption of its own has the gallery's" {
 
 test "the caption is as it's been edited" {
   var draft = opened(figure("<img>" + caption("The bay|")))
-  keys(edit draft, " at dusk")
+  press(edit draft, " at dusk")
   expect captions(draft.post()) == ["The bay at dusk"]
 }
 

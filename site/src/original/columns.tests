@@ -1,9 +1,10 @@
 // A repair leaves words in their own WordPress column.
 import html
+import ../editing/helpers as editing { press }
 import ../editing/mending
 import ../editing/selection { caret }
 import ../formats/writing
-import ./helpers { keys, opened, repaired, shore, text_of, tight }
+import ./helpers { opened, repaired, shore, text_of, tight }
 
 fn in_columns(columns: [Str]) -> Text {
   inside = columns.map(it => `<div class="wp-block-column">` + "{it}</div>")
@@ -41,9 +42,9 @@ test "a list that runs across columns has a pair of comments in each, and is one
 
 test "a new first item goes in its list's column" {
   var draft = opened(in_columns([shore, "<ul><li>|Tea</li></ul>"]))
-  keys(edit draft, "\n")
+  press(edit draft, "\n")
   draft.select(caret(1, 0))
-  keys(edit draft, "Rice")
+  press(edit draft, "Rice")
   expect tight(text_of(draft)) == in_columns([shore, "<ul><li>Rice</li><li>Tea</li></ul>"])
 }
 
@@ -90,10 +91,10 @@ test "whatever is repaired, each word stays in its column, or out of them all" (
   if typed_after is some(chosen) {
     line = Int(chosen) % draft.blocks.size
     draft.select(caret(line, draft.blocks[line].letters.size))
-    keys(edit draft, "\nAnd.\n- wool")
+    press(edit draft, "\nAnd.\n- wool")
 
     // Just above a real list, it couldn't be told from that list's new first item.
-    if draft.blocks.get(line + 3)?.kind.is_item() == true { keys(edit draft, "\nAnd.") }
+    if draft.blocks.get(line + 3)?.kind.is_item() == true { press(edit draft, "\nAnd.") }
   }
 
   before = columns_of_words(text_of(draft))

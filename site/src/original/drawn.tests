@@ -3,17 +3,17 @@ import ../editing/deleting
 import ../editing/describing
 import ../editing/draft { Draft }
 import ../editing/formatting
+import ../editing/helpers as editing { press }
 import ../editing/inserting
 import ../editing/mending
 import ../editing/selection { Point, Selection }
 import ../editing/splitting
-import ../formats/parsing
 import ../formats/writing
 import ../helpers as shared { parsed_post }
 import ../rules/links
 import ../rules/outline
 import ../rules/post { Block, plainly_numbered }
-import ./helpers { Part, keys, source_of, text_of }
+import ./helpers { Part, source_of, text_of }
 import ./origins
 import ./pieces { Original }
 
@@ -38,7 +38,7 @@ type Deed =
 
 data Act { deed: Deed, line: u8, offset: u8, more_lines: u8?, is_at_end: Bool }
 
-fn after(source: Str, acts: [Act]) -> Draft {
+fn draft_after(source: Str, acts: [Act]) -> Draft {
   var draft = Draft.of(origins.open_post(source)), cut = List<Block>()
   for act in acts {
     line = Int(act.line) % draft.blocks.size
@@ -51,10 +51,10 @@ fn after(source: Str, acts: [Act]) -> Draft {
 
     draft.select(Selection { anchor, focus })
     match act.deed {
-      :type_word => keys(edit draft, "x")
-      :enter => keys(edit draft, "\ny")
+      :type_word => press(edit draft, "x")
+      :enter => press(edit draft, "\ny")
       :line_break => splitting.split(edit draft, is_line_break: true)
-      :backspace => keys(edit draft, "⌫")
+      :backspace => press(edit draft, "⌫")
       :repair => mending.repair_all(edit draft, 0)
       :heading => formatting.set_heading(edit draft, 2 + act.offset % 2)
       :item =>
@@ -108,7 +108,7 @@ test "opening either export gives the same words, destinations, levels and descr
   acts: List<Act>,
 ) {
   set_time_limit(3m)
-  draft = after("{source_of(parts)}<p>End.</p>", acts)
+  draft = draft_after("{source_of(parts)}<p>End.</p>", acts)
   (own, clean) = (text_of(draft), writing.to_document(draft.post()))
   expect body_of(own) == body_of(clean) and destinations(own) == destinations(clean)
   for html in [own, clean] {
@@ -121,7 +121,7 @@ test "describing every picture changes nothing in the export but their tags" (
   acts: List<Act>,
 ) {
   set_time_limit(3m)
-  var draft = after(
+  var draft = draft_after(
     "{source_of(parts)}<p>End.</p>",
     acts.filter(it => it.deed is not :describe | :call_decoration),
   )
@@ -151,7 +151,7 @@ test "whatever is done, each script and comment between the pieces comes back" (
     done = piece.span.to
   }
 
-  text = text_of(after(source, acts))
+  text = text_of(draft_after(source, acts))
   expect text.count("<!-- note -->") >= between.count("<!-- note -->")
   for rest in between.split_text("<script>")[1..] {
     expect text.contains("<script>{rest.cut('>').0}>")
@@ -164,7 +164,7 @@ test "with no edit, any HTML whose levels are right comes back character for cha
   parts: List<Part>,
 ) {
   source = "{source_of(parts)}<p>End.</p>"
-  draft = after(source, [])
+  draft = draft_after(source, [])
   levels = outline.levels(draft.blocks)
   if every at, block in draft.blocks {
     block.kind is not :heading(_) or block.kind == :heading(levels[at])
@@ -197,13 +197,13 @@ test "typing in one piece changes no character outside it" (
   at = Int(chosen) % wholes.size
   source = wrapped.join("")
   (before, some(rest)) = source.cut_text(texts[at]) else panic("it's there")
-  var draft = after(source, [])
+  var draft = draft_after(source, [])
   draft.select(selection.caret(at, 0))
-  keys(edit draft, "y")
+  press(edit draft, "y")
   text = text_of(draft)
   expect text.starts_with(before)
     and text.ends_with(rest)
     and text[before.size..text.size - rest.size].contains("yw{at}")
-  keys(edit draft, "⌫")
+  press(edit draft, "⌫")
   expect text_of(draft) == source
 }

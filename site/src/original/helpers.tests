@@ -1,43 +1,26 @@
 import ../editing/deleting
 import ../editing/draft { Draft }
+import ../editing/helpers as editing { marked_selection, press }
 import ../editing/inserting
-import ../editing/selection { Point, Selection }
 import ../editing/mending
-import ../editing/splitting
+import ../editing/selection { caret }
 import ./as_it_came
 import ./origins
 
 // Opens some HTML in which one | marks the cursor, or two mark a selection.
 pub fn opened(marked: Str) -> Draft {
-  var draft = Draft.of(origins.open_post(marked.replace("|", ""))), points = List<Point>()
-  for index, block in origins.open_post(marked).blocks {
-    parts = block.letters.split_where(it => it.char == '|')
-    for at in 1..parts.size {
-      points.push(Point { block: index, offset: parts[..at].sum(it => it.size) })
-    }
-  }
-
-  if points.first() is some(anchor) {
-    draft.select(Selection { anchor, focus: points[points.size - 1] })
-  }
-
+  var draft = Draft.of(origins.open_post(marked.replace("|", "")))
+  if marked_selection(origins.open_post(marked).blocks) is some(found) { draft.select(found) }
   draft
 }
 
-// A newline is Enter, and ⌫ is Backspace.
-pub fn keys(edit draft: Draft, typed: Str) {
-  for key in typed.chars {
-    if key == '\n' {
-      splitting.split(edit draft)
-    } else if key != '⌫' {
-      inserting.type_text(edit draft, "{key}")
-    } else if draft.selection.is_caret() and draft.selection.focus.offset == 0 {
-      deleting.backspace_at_start(edit draft)
-    } else {
-      if draft.selection.is_caret() { draft.selection.anchor.offset -= 1 }
-      deleting.delete_selection(edit draft)
-    }
-  }
+// Cuts what's selected, and pastes it on a new last line.
+pub fn move_to_end(edit draft: Draft) {
+  cut = origins.as_pasted(draft.selected(), true)
+  deleting.delete_selection(edit draft)
+  draft.select(caret(99, 99))
+  press(edit draft, "\n")
+  inserting.insert(edit draft, cut)
 }
 
 // What drawn HTML is made of. Each @ becomes a number of its own.
@@ -96,7 +79,7 @@ pub fn changed(marked: Str, change: fn(edit Draft)) -> Text {
   text_of(draft)
 }
 
-pub fn typed(marked: Str, text: Str) -> Text { changed(marked, it => keys(edit it, text)) }
+pub fn typed(marked: Str, text: Str) -> Text { changed(marked, it => press(edit it, text)) }
 
 pub fn repaired(source: Str) -> Text { changed(source, it => mending.repair_all(edit it, 0)) }
 

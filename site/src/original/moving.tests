@@ -1,20 +1,7 @@
-import ../editing/deleting
-import ../editing/inserting
-import ../editing/selection { caret }
-import ./helpers { changed, keys, tight }
-import ./origins
+import ../editing/helpers as editing { press }
+import ./helpers { changed, move_to_end, tight }
 
-// Cuts what's marked, and pastes it on a new last line.
-fn moved(marked: Str, typed: Str = "") -> Text {
-  tight(changed(marked, it => {
-    cut = origins.as_pasted(it.selected(), true)
-    deleting.delete_selection(edit it)
-    it.select(caret(99, 99))
-    keys(edit it, "\n")
-    inserting.insert(edit it, cut)
-    keys(edit it, typed)
-  }))
-}
+fn moved(marked: Str) -> Text { tight(changed(marked, move_to_end)) }
 
 test "a piece that's moved comes back as it came, with its pair" {
   piece = "<!-- wp:paragraph \{} --><p class=a><abbr>b</abbr></p><!-- /wp:paragraph -->"
@@ -28,7 +15,11 @@ test "so does a figure" {
 }
 
 test "one that's also changed, or that leaves its language behind, is written anew" {
-  expect moved("<p class=a>|b|</p><p>c</p>", typed: "x") == `<p>c</p><p class="a">bx</p>`
+  expect tight(changed("<p class=a>|b|</p><p>c</p>", it => {
+    move_to_end(edit it)
+    press(edit it, "x")
+  })) == `<p>c</p><p class="a">bx</p>`
+
   expect moved("<div lang=fr><p>|b|</p></div><p>c</p>")
     == `<div lang=fr></div><p>c</p><p lang="fr">b</p>`
 }

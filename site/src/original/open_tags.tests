@@ -1,4 +1,5 @@
 import ../editing/formatting
+import ../editing/helpers as editing { press }
 import ../editing/selection
 import ../helpers as shared { parsed_post }
 import ./helpers { changed, opened, shore, text_of, tight, typed }
@@ -53,7 +54,7 @@ test "a new piece isn't swallowed by one that was left open" {
   expect tight(typed("<h2>a|", "\nb")) == "<h2>a</h2><p>b</p>"
   expect tight(changed("<table><td>a", it => {
     it.select(selection.caret(0, 1))
-    helpers.keys(edit it, "\nb")
+    press(edit it, "\nb")
   })) == "<div><table><td>a</table></div><p>b</p>"
 
   expect typed("<p>a|<!-- open", "\nb") == "<p>a\n<p>b</p><!-- open"
@@ -113,7 +114,7 @@ test "a link that's left open in hidden text takes in no words" {
 test "a quotation that's left open with only a more mark in it swallows nothing either" {
   expect tight(changed("<p>a</p><!-- b --><blockquote><!--more-->", it => {
     it.select(selection.caret(1, 1))
-    helpers.keys(edit it, "\nc")
+    press(edit it, "\nc")
   })) == "<p>a</p><!-- b --><!--more--><p>c</p>"
 }
 

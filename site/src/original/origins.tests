@@ -1,8 +1,9 @@
 import json
 import ../editing/draft { Draft }
+import ../editing/helpers as editing { press }
 import ../editing/inserting
 import ../formats/saved { SavedPost }
-import ./helpers { keys, opened }
+import ./helpers { opened }
 
 // Each line, with the number of the one that it came from.
 fn origins_of(draft: Draft) -> Text {
@@ -12,9 +13,9 @@ fn origins_of(draft: Draft) -> Text {
     .replace("\u{fffc}", "img")
 }
 
-fn after(source: Str, typed: Str) -> Text {
+fn origins_after(source: Str, typed: Str) -> Text {
   var draft = opened(source)
-  keys(edit draft, typed)
+  press(edit draft, typed)
   origins_of(draft)
 }
 
@@ -26,11 +27,11 @@ test "only a post that's HTML remembers its source, and saving keeps it" {
 }
 
 test "a line's origin goes with its words" {
-  expect after("<p>a|b<p>c", "\n") == "a:0 b:0 c:1"
-  expect after("<p>a|<p>c", "\nb") == "a:0 b:-1 c:1"
-  expect after("<p>a<p>|c", "\n") == "a:0 :-1 c:1"
-  expect after("<p>a<p>|b", "⌫") == "ab:0"
-  expect after("<ul><li>|a<li>|b", "⌫") == "b:1"
+  expect origins_after("<p>a|b<p>c", "\n") == "a:0 b:0 c:1"
+  expect origins_after("<p>a|<p>c", "\nb") == "a:0 b:-1 c:1"
+  expect origins_after("<p>a<p>|c", "\n") == "a:0 :-1 c:1"
+  expect origins_after("<p>a<p>|b", "⌫") == "ab:0"
+  expect origins_after("<ul><li>|a<li>|b", "⌫") == "b:1"
 }
 
 test "and stays with them through a paste" {
@@ -40,5 +41,5 @@ test "and stays with them through a paste" {
 }
 
 test "Enter after a picture starts a line below its figure" {
-  expect after("<figure><img>|<figcaption>a</figure><p>c", "\nb") == "img:0 a:1 b:-1 c:2"
+  expect origins_after("<figure><img>|<figcaption>a</figure><p>c", "\nb") == "img:0 a:1 b:-1 c:2"
 }

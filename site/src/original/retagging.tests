@@ -1,12 +1,8 @@
-import ../editing/deleting
 import ../editing/describing { set_alt }
-import ../editing/draft { Draft }
-import ../editing/inserting
-import ../editing/selection { Point, caret }
-import ../editing/splitting
+import ../editing/helpers as editing { press }
+import ../editing/selection { Point }
 import ./as_it_came
-import ./helpers { changed, keys, opened, shore, text_of }
-import ./origins
+import ./helpers { changed, move_to_end, opened, shore, text_of }
 
 // Gives each of these alts to the picture that's at the start of the selection.
 fn described(marked: Str, alts: [Str]) -> Text {
@@ -51,18 +47,10 @@ test "the last choice counts, and a role that was removed doesn't come back" {
 test "a piece that's changed some other way too is written anew, with the description" {
   var draft = opened("<p title=a><abbr>b</abbr>|<img src=c></p>")
   set_alt(edit draft, draft.selection.focus, "Bay")
-  keys(edit draft, "x")
+  press(edit draft, "x")
   expect text_of(draft) == `<p>b<img alt="Bay" src=c>x</p>`
-  keys(edit draft, "⌫")
+  press(edit draft, "⌫")
   expect text_of(draft) == `<p title=a><abbr>b</abbr><img alt="Bay" src=c></p>`
-}
-
-fn move_to_end(edit draft: Draft) {
-  cut = origins.as_pasted(draft.selected(), true)
-  deleting.delete_selection(edit draft)
-  draft.select(caret(draft.blocks.size - 1, 99))
-  splitting.split(edit draft)
-  inserting.insert(edit draft, cut)
 }
 
 test "a figure that's moved and described keeps the rest of its HTML" {
@@ -78,6 +66,6 @@ test "decoration in a link that has a label costs nothing else, though Open woul
   expect described(source, [""]) == source_after
   expect changed(source, it => {
     set_alt(edit it, Point {}, "")
-    keys(edit it, "x")
+    press(edit it, "x")
   }) == source_after.replace(" title=b", "").replace("</a>", "</a>x")
 }

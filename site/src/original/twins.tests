@@ -1,6 +1,7 @@
 // Links that a browser finds with one name and different destinations are flagged.
 import html
 import ../editing/formatting
+import ../editing/helpers as editing { press }
 import ../editing/inserting
 import ../editing/mending
 import ../editing/selection { caret }
@@ -8,7 +9,7 @@ import ../formats/parsing
 import ../formats/writing
 import ../rules/findings
 import ../rules/links
-import ./helpers { changed, keys, opened, text_of, typed }
+import ./helpers { changed, opened, text_of, typed }
 
 fn flagged(source: Str) -> List<Text> {
   links.check(opened(source).blocks).filter(it => it.is_flagged()).map(it => it.link.text)
@@ -29,7 +30,7 @@ test "it's moved, typed in and given another address as one" {
   expect text_of(draft) == `<p>Rye. Click<br>here for the <a href="/f">ferry timetable</a>.</p>`
 
   draft = opened(each("<p><a href=/a>dark|<br>rye</a>", "<p><a href=/a>dark<br>|rye</a>"))
-  keys(edit draft, "x")
+  press(edit draft, "x")
   draft.select(formatting.words_to_link(draft) else panic("the cursor is in a link"))
   formatting.set_link(edit draft, "/b")
   expect links.all_in(draft.blocks).map(it => (it.text.size, it.destination)) == [(9, "/b")]
@@ -146,7 +147,7 @@ test "Clean has just the links that the page finds, and twins in either export a
   var draft = opened("<p>Links.</p>{source_of(passages.first_items(3))}")
   if typed_in is some(line) {
     draft.select(caret(Int(line) % draft.blocks.size, 0))
-    keys(edit draft, "x ")
+    press(edit draft, "x ")
   }
 
   if is_repaired { mending.repair_all(edit draft, 0) }

@@ -1,8 +1,9 @@
 import ../editing/formatting
+import ../editing/helpers as editing { press }
 import ../editing/mending
 import ../editing/selection { caret }
 import ../rules/post { plainly_numbered }
-import ./helpers { changed, keys, opened, repaired, shore, text_of, tight, typed }
+import ./helpers { changed, opened, repaired, shore, text_of, tight, typed }
 
 fn block(opener: Str, inner: Str) -> Text {
   "<!-- wp:{opener} -->{inner}<!-- /wp:{opener.cut(' ').0} -->"
@@ -30,7 +31,7 @@ test "a piece of a new kind changes its pair, a merged one loses it, and a new o
     + block(`list {"ordered":true}`, "<ol><li>Mix</li><li>Bake</li></ol>")
     + last
   expect tight(text_of(draft)) == first + rest
-  keys(edit draft, "\nThen we ate.")
+  press(edit draft, "\nThen we ate.")
   expect tight(text_of(draft)) == first + paragraph("Then we ate.") + rest
 }
 
@@ -67,9 +68,9 @@ test "a new piece goes outside its neighbor's pair" {
   picture = block("image", "<figure><img></figure>")
   expect tight(typed(picture.replace("<img>", "<img>|"), "\nx")) == picture + paragraph("x")
   expect tight(changed(picture, it => {
-    keys(edit it, "\n")
+    press(edit it, "\n")
     it.select(caret(0, 0))
-    keys(edit it, "x")
+    press(edit it, "x")
   })) == paragraph("x") + picture
 }
 
