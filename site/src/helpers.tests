@@ -2,6 +2,10 @@ import ./formats/parsing
 import ./formats/source { Source }
 import ./rules/post { Block, Post }
 
+// An ordinary sentence, to stand beside the line that a test is about.
+pub const shore = "We walked along the shore for an hour."
+pub const shore_html = "<p>{shore}</p>"
+
 pub fn parsed_post(text: Str) -> Post { parsing.post_from(Source.of(text)) }
 
 // Makes one block of each line, which may have tags in it.

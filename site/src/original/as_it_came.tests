@@ -2,7 +2,8 @@ import ../editing/formatting
 import ../editing/helpers as editing { press }
 import ../editing/mending
 import ../editing/selection
-import ./helpers { changed, opened, repaired, shore, text_of, tight, typed }
+import ../helpers as shared { shore, shore_html }
+import ./helpers { changed, opened, repaired, text_of, tight, typed }
 import ./origins
 
 test "a changed line keeps its class, language, direction and alignment, and loses the rest" {
@@ -76,11 +77,12 @@ test "one at the top goes after the title, if there's one" {
 }
 
 test "a deleted piece leaves its wrappers, except a figure that's left empty" {
-  expect typed("<div class=a><p>|b|</p></div>{shore}", "⌫") == "<div class=a></div>{shore}"
+  expect typed("<div class=a><p>|b|</p></div>{shore_html}", "⌫")
+    == "<div class=a></div>{shore_html}"
   expect typed(
-    "<figure><div>|<a href=/a><img></a></div><!-- b --><figcaption>c|</figure>{shore}",
+    "<figure><div>|<a href=/a><img></a></div><!-- b --><figcaption>c|</figure>{shore_html}",
     "⌫",
-  ) == "<!-- b -->{shore}"
+  ) == "<!-- b -->{shore_html}"
   expect typed("<figure><img><figcaption>|a|</figcaption></figure>", "⌫")
     == "<figure><img></figure>"
   expect typed("<figure><script>a</script><figcaption>|b|</figcaption></figure>", "⌫")
@@ -102,7 +104,7 @@ test "the title follows the typing where it came, and a post that had none gets 
   expect changed(source, it => it.title = "Muile 2")
     == `<header><h1 class="t"><span id="a"></span><span lang="gd">Muile</span> 2</h1></header><p>b</p>`
   expect changed(source, it => it.title = "") == "<header></header><p>b</p>"
-  expect changed(shore, it => it.title = "Skye") == shore
+  expect changed(shore_html, it => it.title = "Skye") == shore_html
 }
 
 test "no anchor is lost from a changed piece, or written twice" {
@@ -125,7 +127,7 @@ test "a list that's changed back is as it came" {
 }
 
 test "the pieces that were written anew are listed by their first words" {
-  var draft = opened("<p><b>Method</b><br>We walked along the shore for an hour.</p>{shore}")
+  var draft = opened("<p><b>Method</b><br>{shore}</p>{shore_html}")
   mending.repair_all(edit draft, 0)
   expect export(draft.post())?.rewritten.join("|") == "Method|We walked along the shore for…"
 }

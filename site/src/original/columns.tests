@@ -4,7 +4,8 @@ import ../editing/helpers as editing { press }
 import ../editing/mending
 import ../editing/selection { caret }
 import ../formats/writing
-import ./helpers { opened, repaired, shore, text_of, tight }
+import ../helpers as shared { shore_html }
+import ./helpers { opened, repaired, text_of, tight }
 
 fn in_columns(columns: [Str]) -> Text {
   inside = columns.map(it => `<div class="wp-block-column">` + "{it}</div>")
@@ -13,15 +14,15 @@ fn in_columns(columns: [Str]) -> Text {
 
 test "a typed list in each of two columns becomes a list in each" {
   expect tight(
-    repaired(shore + in_columns(["<p>- Tent</p><p>- Stove</p>", "<p>- Rice</p><p>- Tea</p>"]))
+    repaired(shore_html + in_columns(["<p>- Tent</p><p>- Stove</p>", "<p>- Rice</p><p>- Tea</p>"]))
   )
-    == shore
+    == shore_html
       + in_columns(["<ul><li>Tent</li><li>Stove</li></ul>", "<ul><li>Rice</li><li>Tea</li></ul>"])
 }
 
 test "lines in other wrappers still become one list" {
-  expect tight(repaired("{shore}<div>- Tent</div><div>- Stove</div>"))
-    == "{shore}<div><ul><li>Tent</li><li>Stove</li></ul></div><div></div>"
+  expect tight(repaired("{shore_html}<div>- Tent</div><div>- Stove</div>"))
+    == "{shore_html}<div><ul><li>Tent</li><li>Stove</li></ul></div><div></div>"
 }
 
 test "numbers count on into the next column" {
@@ -41,11 +42,11 @@ test "a list that runs across columns has a pair of comments in each, and is one
 }
 
 test "a new first item goes in its list's column" {
-  var draft = opened(in_columns([shore, "<ul><li>|Tea</li></ul>"]))
+  var draft = opened(in_columns([shore_html, "<ul><li>|Tea</li></ul>"]))
   press(edit draft, "\n")
   draft.select(caret(1, 0))
   press(edit draft, "Rice")
-  expect tight(text_of(draft)) == in_columns([shore, "<ul><li>Rice</li><li>Tea</li></ul>"])
+  expect tight(text_of(draft)) == in_columns([shore_html, "<ul><li>Rice</li><li>Tea</li></ul>"])
 }
 
 // Each @ becomes a number of its own.
@@ -87,7 +88,7 @@ test "whatever is repaired, each word stays in its column, or out of them all" (
 ) {
   set_time_limit(3m)
   parts = List.filled_by(contents.size, at => contents[at].source.replace("@", "{at}"))
-  var draft = opened(shore + parts.join(""))
+  var draft = opened(shore_html + parts.join(""))
   if typed_after is some(chosen) {
     line = Int(chosen) % draft.blocks.size
     draft.select(caret(line, draft.blocks[line].letters.size))

@@ -85,5 +85,3 @@ pub fn repaired(source: Str) -> Text { changed(source, it => mending.repair_all(
 
 // HTML without the spacing that Clean lays it out with.
 pub fn tight(text: Str) -> Text { text.lines().map(line => "{line.trim_start()}").join("") }
-
-pub const shore = "<p>We walked along the shore for an hour.</p>"

@@ -1,10 +1,10 @@
 // Text that's outside every block, as WordPress's classic editor writes it.
 import ../editing/mending
 import ../formats/parsing
-import ../helpers as shared { parsed_post }
+import ../helpers as shared { parsed_post, shore_html }
 import ../rules/findings
 import ../rules/links
-import ./helpers { opened, repaired, shore, text_of }
+import ./helpers { opened, repaired, text_of }
 
 const classic = """
   We took the ferry from Oban.
@@ -56,7 +56,7 @@ test "a list that's typed in loose text is repaired, and the paragraphs after it
 }
 
 test "a newline is still a space in a paragraph, a whole page or a paste" {
-  expect paragraphs("{shore}<p>It was\n\nlate.</p>")[1..] == ["It was late."]
+  expect paragraphs("{shore_html}<p>It was\n\nlate.</p>")[1..] == ["It was late."]
   page = each("<!DOCTYPE html>", "<!-- saved -->\n<!doctype html>", "<html lang=en>", "<body>")
   expect paragraphs("{page}a\n\nb<p>c") == ["a b", "c"]
   expect parsing.from_pasted("a\n\n<b>b</b>").map(it => it.text()) == ["a b"]

@@ -1,8 +1,8 @@
 import ../editing/formatting
 import ../editing/helpers as editing { press }
 import ../editing/selection
-import ../helpers as shared { parsed_post }
-import ./helpers { changed, opened, shore, text_of, tight, typed }
+import ../helpers as shared { parsed_post, shore_html }
+import ./helpers { changed, opened, text_of, tight, typed }
 
 test "a link that's left open keeps just its own words" {
   expect typed(`<p><a href="/x">One.|<p>Two.|</a><p>Three.`, "⌫")
@@ -21,9 +21,9 @@ test "a link round several pieces stays while it's still theirs" {
   expect typed(card.replace(">b<", ">b|<"), "\nc") == card.replace("h4", "h2") + "\n<p>c</p>"
   expect changed(card.replace(">b<", ">|b|<"), it => formatting.set_link(edit it, none))
     == `<h2><a href="/x" class="card">a</a></h2><p>b</p>`
-  expect typed("<a href=/x><p>|a|</p></a>{shore}", "⌫") == shore
-  expect typed("<a href=/x><p>|a|</p><!--more--></a><!-- b -->{shore}", "⌫")
-    == "<!--more--><!-- b -->{shore}"
+  expect typed("<a href=/x><p>|a|</p></a>{shore_html}", "⌫") == shore_html
+  expect typed("<a href=/x><p>|a|</p><!--more--></a><!-- b -->{shore_html}", "⌫")
+    == "<!--more--><!-- b -->{shore_html}"
 }
 
 test "formatting that's open across pieces still ends where it did" {
@@ -39,8 +39,9 @@ test "what's left open in something sealed is closed, but only if it would take 
     ("<a href=/x>code", "<a href=/x>code</a>"),
     ("code<!-- note", "code<!-- note-->"),
   ] {
-    expect text_of(opened("<pre>{inner}</pre>{shore}")) == "<div><pre>{closed}</pre></div>{shore}"
-    expect text_of(opened("{shore}<pre>{inner}</pre>")) == "{shore}<pre>{inner}</pre>"
+    expect text_of(opened("<pre>{inner}</pre>{shore_html}"))
+      == "<div><pre>{closed}</pre></div>{shore_html}"
+    expect text_of(opened("{shore_html}<pre>{inner}</pre>")) == "{shore_html}<pre>{inner}</pre>"
   }
 }
 
@@ -107,8 +108,8 @@ test "no hidden word comes out if the export's newlines are taken another way" {
 }
 
 test "a link that's left open in hidden text takes in no words" {
-  expect text_of(opened("<p hidden><a href=/x>a</p>{shore}"))
-    == "<p hidden><a href=/x>a</p></a>{shore}"
+  expect text_of(opened("<p hidden><a href=/x>a</p>{shore_html}"))
+    == "<p hidden><a href=/x>a</p></a>{shore_html}"
 }
 
 test "a quotation that's left open with only a more mark in it swallows nothing either" {

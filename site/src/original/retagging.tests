@@ -1,8 +1,9 @@
 import ../editing/describing { set_alt }
 import ../editing/helpers as editing { press }
 import ../editing/selection { Point }
+import ../helpers as shared { shore_html }
 import ./as_it_came
-import ./helpers { changed, move_to_end, opened, shore, text_of }
+import ./helpers { changed, move_to_end, opened, text_of }
 
 // Gives each of these alts to the picture that's at the start of the selection.
 fn described(marked: Str, alts: [Str]) -> Text {
@@ -16,7 +17,7 @@ fn described(marked: Str, alts: [Str]) -> Text {
 test "only the picture's tag changes, whatever it's in" {
   for around in [
     "@",
-    "\u{feff}@{shore}",
+    "\u{feff}@{shore_html}",
     "<P title=a><abbr>b</abbr><!-- c --> <img src=a alt=''><svg></svg>@<img src=a alt=''>",
     "<p hidden><img></p><table><td><img></table><ol><li>a<li><figure>@<figcaption>b</figure></ol>",
     "<h1>a</h1><ol><li><h2 title=b>c @</h2></ol>",
@@ -61,7 +62,8 @@ test "a figure that's moved and described keeps the rest of its HTML" {
 }
 
 test "decoration in a link that has a label costs nothing else, though Open would seal the two" {
-  source = `<!-- a --><p title=b><a href="/c" aria-label="Home">|<img alt=d.png></a></p>` + shore
+  source =
+    `<!-- a --><p title=b><a href="/c" aria-label="Home">|<img alt=d.png></a></p>` + shore_html
   source_after = source.replace("|<img alt=d.png>", `<img alt="">`)
   expect described(source, [""]) == source_after
   expect changed(source, it => {

@@ -5,11 +5,12 @@ import ../editing/formatting
 import ../editing/mending
 import ../formats/saved { SavedPost }
 import ../formats/writing
+import ../helpers as shared { shore_html }
 import ../rules/findings
 import ../rules/links
 import ../rules/speech { Frame }
 import ./as_it_came
-import ./helpers { opened, shore, text_of, typed }
+import ./helpers { opened, text_of, typed }
 
 // What a browser shows of some well-formed HTML in English, with "[word^reading]" for a ruby. It
 // leaves out the spaces and the typed markers.
@@ -54,7 +55,7 @@ fn move_first_link(edit draft: Draft) {
 
 test "a repaired heading keeps its quotation marks and its reading" {
   var draft = opened(
-    "{shore}<p><b>Why I said <q>never</q></b></p>{shore}<p><b><ruby>東京<rt>とうきょう</rt></ruby>の旅</b></p>{shore}"
+    "{shore_html}<p><b>Why I said <q>never</q></b></p>{shore_html}<p><b><ruby>東京<rt>とうきょう</rt></ruby>の旅</b></p>{shore_html}"
   )
   mending.repair_all(edit draft, 0)
   for text in exports(draft) {
@@ -66,11 +67,11 @@ test "a repaired heading keeps its quotation marks and its reading" {
 }
 
 test "a repaired heading keeps the quotation marks of its language" {
-  var draft = opened("{shore}<p lang=\"fr\"><b>Il a dit <q>non</q></b></p>{shore}")
+  var draft = opened("{shore_html}<p lang=\"fr\"><b>Il a dit <q>non</q></b></p>{shore_html}")
   mending.repair_all(edit draft, 0)
   expect exports(draft) == [
-    "{shore}<h2 lang=\"fr\">Il a dit «non»</h2>{shore}",
-    "{shore}\n<h2>Il a dit «non»</h2>\n{shore}",
+    "{shore_html}<h2 lang=\"fr\">Il a dit «non»</h2>{shore_html}",
+    "{shore_html}\n<h2>Il a dit «non»</h2>\n{shore_html}",
   ]
 }
 
@@ -91,7 +92,7 @@ test "a <q> has the marks of the language round it, and one that's left open is 
 }
 
 test "its marks take no offer from a line, and give none to a phrase in mid-sentence" {
-  expect findings.offers_in(opened("<p><b><q>Why not?</q></b></p>{shore}").blocks).size == 1
+  expect findings.offers_in(opened("<p><b><q>Why not?</q></b></p>{shore_html}").blocks).size == 1
   expect findings.offers_in(
     opened("<p lang=ja>彼は<q>はい</q><br><b>と小声で</b><br>言った。").blocks
   ) == []
@@ -134,7 +135,7 @@ test "the link dialog links the whole of such a word" {
 }
 
 test "the title has its marks and its reading in both exports" {
-  var draft = opened("<h1><q>{tokyo}</q></h1>{shore}")
+  var draft = opened("<h1><q>{tokyo}</q></h1>{shore_html}")
   expect draft.title == "“東京”"
   draft.title.add("!")
   download = writing.to_document(draft.post(), as_it_came.title_readings(draft.post()))
@@ -177,7 +178,7 @@ test "whatever is repaired or moved, a reader of either export sees the same wor
     line.dress.opening + line.phrases.map(it => "{it.source}").join("") + line.dress.closing
   })
 
-  source = "{shore}<!-- a -->{written.join("")}{shore}"
+  source = "{shore_html}<!-- a -->{written.join("")}{shore_html}"
   var draft = opened(source)
   expect text_of(draft) == source
   mending.repair_all(edit draft, 0)

@@ -2,8 +2,9 @@ import ../editing/formatting
 import ../editing/helpers as editing { press }
 import ../editing/mending
 import ../editing/selection { caret }
+import ../helpers as shared { shore_html }
 import ../rules/post { plainly_numbered }
-import ./helpers { changed, opened, repaired, shore, text_of, tight, typed }
+import ./helpers { changed, opened, repaired, text_of, tight, typed }
 
 fn block(opener: Str, inner: Str) -> Text {
   "<!-- wp:{opener} -->{inner}<!-- /wp:{opener.cut(' ').0} -->"
@@ -23,7 +24,7 @@ test "a level is put right, and no other setting changes" {
 }
 
 test "a piece of a new kind changes its pair, a merged one loses it, and a new one gets its own" {
-  (first, last) = (block("paragraph", shore), "<!-- wp:latest-posts /-->")
+  (first, last) = (block("paragraph", shore_html), "<!-- wp:latest-posts /-->")
   var draft =
     opened(first + ["<b>Method</b>", "1. Mix", "2. Bake"].map(it => paragraph(it)).join("") + last)
   mending.repair_all(edit draft, 0)
@@ -75,9 +76,10 @@ test "a new piece goes outside its neighbor's pair" {
 }
 
 test "levels are closed up with no edit, and the title follows the typing" {
-  top = "<h1 class=t>Mull</h1><h2 class=a>Getting there</h2>{shore}"
-  var draft = opened(top + block(`heading {"level":5}`, `<h5 class="b">By bus</h5>`) + shore)
-  expect text_of(draft) == top + block(`heading {"level":3}`, `<h3 class="b">By bus</h3>`) + shore
+  top = "<h1 class=t>Mull</h1><h2 class=a>Getting there</h2>{shore_html}"
+  var draft = opened(top + block(`heading {"level":5}`, `<h5 class="b">By bus</h5>`) + shore_html)
+  expect text_of(draft)
+    == top + block(`heading {"level":3}`, `<h3 class="b">By bus</h3>`) + shore_html
   draft.title = "Skye"
   expect text_of(draft).starts_with(`<h1 class="t">Skye</h1><h2 class=a>`)
   expect text_of(opened(block(`heading {"level":4}`, "<div><h4>a</h4></div>")))

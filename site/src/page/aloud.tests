@@ -1,5 +1,5 @@
 import test_tabs { css, open_tab, wait }
-import ./helpers { open_with, write }
+import ./helpers { paste_html, write }
 
 data FakeSpeaker { has_voice: Bool }
 
@@ -13,7 +13,7 @@ FakeSpeaker is Speaker {
 
 test "the voice is given each sentence with its cues, once"
     with test_tabs, Speaker = FakeSpeaker { has_voice: true } {
-  tab = open_with("<blockquote>Wait. Then eat.</blockquote><p>- See <a href=/a>here</a>.</p>")
+  tab = paste_html("<blockquote>Wait. Then eat.</blockquote><p>- See <a href=/a>here</a>.</p>")
   tab.type("Title", "Rye")
   tab.click("Listen")
   wait(1s)
@@ -28,7 +28,7 @@ test "the voice is given each sentence with its cues, once"
 
 test "with no voice the reading is shown, until it's stopped or the post is edited"
     with test_tabs, Speaker = FakeSpeaker { has_voice: false } {
-  tab = open_with("<p>One.</p><p>Two.</p><p>Three.</p>")
+  tab = paste_html("<p>One.</p><p>Two.</p><p>Three.</p>")
   tab.type("Title", "")
   tab.click("Listen")
   expect tab.texts(css(".transcript .current")) == ["One."]
@@ -52,7 +52,7 @@ test "a real browser with no voices says so, and doesn't hang" with test_tabs {
 
 test "decoration has its own label, and is in neither the strip, the transcript nor the voice"
     with test_tabs, Speaker = FakeSpeaker { has_voice: true } {
-  tab = open_with(`<p>One.</p><p><img src="rule.png" alt="" role="presentation"></p>`)
+  tab = paste_html(`<p>One.</p><p><img src="rule.png" alt="" role="presentation"></p>`)
   tab.type("Title", "")
   expect tab.attribute(css("[data-embed]"), "data-embed") == "Decoration"
   expect tab.texts(css(".strip")) == ["blank"] and tab.texts(css(".transcript li")) == ["One."]

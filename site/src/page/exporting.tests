@@ -1,12 +1,13 @@
 import test_tabs { BrowserTab, css, open_tab }
+import ../helpers as shared { shore_html }
 import ./helpers {
-  click_line, exported, lines, open_html, open_in, open_with, shore, transcript, write,
+  as_it_came, click_line, exported, lines, open_html, open_in, paste_html, transcript, write,
 }
 
 with test_tabs
 
 test "what's copied and downloaded has the repairs, and the destinations that it came with" {
-  tab = open_with("<p><b>Ferries</b></p><p>Times are <a href='/t?a=1&b=2'>here</a>.</p>")
+  tab = paste_html("<p><b>Ferries</b></p><p>Times are <a href='/t?a=1&b=2'>here</a>.</p>")
   tab.type("Title", "Mull & Iona")
   tab.click("Repair all")
   tab.click("Export")
@@ -22,7 +23,7 @@ test "what's copied and downloaded has the repairs, and the destinations that it
 }
 
 test "words that are cut and pasted keep their link" {
-  tab = open_with("<p>dark <a href=/rye>rye</a></p>")
+  tab = paste_html("<p>dark <a href=/rye>rye</a></p>")
   tab.press("ctrl+shift+left")
   tab.press("ctrl+x")
   tab.press("home")
@@ -32,14 +33,14 @@ test "words that are cut and pasted keep their link" {
 }
 
 test "a section that's cut and pasted keeps its level, and so do the others" {
-  tab = open_with("<p><b>Dough</b><p>Mix.<p><b>Oven</b><p>Bake.")
+  tab = paste_html("<p><b>Dough</b><p>Mix.<p><b>Oven</b><p>Bake.")
   tab.click("Repair all")
   for key in ["ctrl+home", "shift+down", "shift+end", "ctrl+x", "ctrl+v"] { tab.press(key) }
   expect tab.texts(css("#post h2")) == ["Dough", "Oven"]
 }
 
 test "words that are cut across two lines are pasted with their spaces" {
-  tab = open_with("<p>a b<p>c d")
+  tab = paste_html("<p>a b<p>c d")
   for key in ["ctrl+home", "right", "ctrl+shift+end", "shift+left", "ctrl+x", "ctrl+v"] {
     tab.press(key)
   }
@@ -49,7 +50,7 @@ test "words that are cut across two lines are pasted with their spaces" {
 
 test "whichever lines are cut and pasted back, a listener gets the same post" {
   set_time_limit(3m)
-  tab = open_with("<h3>A</h3><h5>B</h5><ol start=3><li>C<ul><li>D</ul></ol><h5>E</h5>")
+  tab = paste_html("<h3>A</h3><h5>B</h5><ol start=3><li>C<ul><li>D</ul></ol><h5>E</h5>")
   heard = tab.texts(css(".transcript li"))
   for first in 0..4 {
     for last in first + 1..5 {
@@ -66,7 +67,7 @@ test "whichever lines are cut and pasted back, a listener gets the same post" {
 
 test "she gets the same post if the lines are cut with a break at either end" {
   set_time_limit(3m)
-  tab = open_with("<h3>A</h3><p>B</p><ol reversed><li>C<li>D<li>E</ol><h5>F</h5>")
+  tab = paste_html("<h3>A</h3><p>B</p><ol reversed><li>C<li>D<li>E</ol><h5>F</h5>")
   heard = tab.texts(css(".transcript li"))
   for first in 0..5 {
     for count in 1..=min(2, 5 - first) {
@@ -83,8 +84,6 @@ test "she gets the same post if the lines are cut with a break at either end" {
     }
   }
 }
-
-fn own(tab: BrowserTab) -> Text { exported(tab, choice: "As it came") }
 
 fn choices(tab: BrowserTab) -> List<Text> {
   tab.click("Export")
@@ -114,7 +113,7 @@ test "a post comes back as it came, with only its repair, and that outlasts a re
   expect tab.downloads()[0].text() == mended
   expect tab.count(css("script[src$='a.js'], .box")) == 0
   tab.click("Done")
-  expect own(tab) == mended
+  expect as_it_came(tab) == mended
   expect exported(tab)
     == "<p>We were told fàilte.</p>\n<h2>Getting there</h2>\n<p>It’s c. an hour.</p>"
 }
@@ -125,17 +124,17 @@ test "a file's line endings come back too" {
   tab.add_file("post.html", "text/html", source.bytes)
   tab.click("Open")
   tab.type(css("input[type=file]"), "post.html")
-  expect own(tab) == source
+  expect as_it_came(tab) == source
 }
 
 test "a link that's moved keeps its attributes, and Undo gives back what was opened" {
   source = `<p>Book the ferry to Mull <a href="/f" rel="sponsored nofollow" target="_blank">here</a>. Say <span lang="fr">merci</span>. [gallery ids="1,2"]</p>`
   tab = open_html(source)
   tab.click("Link “Book the ferry to Mull” instead")
-  expect own(tab)
+  expect as_it_came(tab)
     == `<p><a href="/f" rel="sponsored nofollow" target="_blank">Book the ferry to Mull</a> here. Say <span lang="fr">merci</span>. [gallery ids="1,2"]</p>`
   tab.click("Undo")
-  expect own(tab) == source
+  expect as_it_came(tab) == source
 }
 
 test "so does one that's cut, pasted and readdressed, and it's still judged by its words" {
@@ -148,7 +147,7 @@ test "so does one that's cut, pasted and readdressed, and it's still judged by i
   tab.type("Address", "/g")
   tab.click("Save link")
   expect tab.texts(css("#post .flagged")) == ["here"]
-  expect own(tab)
+  expect as_it_came(tab)
     == `<p>Go:<a href="/g" style="color:red" aria-label="Ferries" lang="en">here</a></p><p>See </p>`
 }
 
@@ -157,22 +156,22 @@ test "lines that are pasted in another post take nothing from its HTML" {
   for key in ["ctrl+a", "ctrl+c"] { tab.press(key) }
   open_in(tab, "<p class=c>c</p><p class=c>d</p>")
   for key in ["ctrl+end", "enter", "ctrl+v"] { tab.press(key) }
-  expect own(tab) == "<p class=c>c</p><p class=c>d</p>\n<p>a</p>\n<p>b</p>"
+  expect as_it_came(tab) == "<p class=c>c</p><p class=c>d</p>\n<p>a</p>\n<p>b</p>"
 }
 
 test "a caption is announced, edited in its figure, and deleted with it" {
   picture = `<figure class="wide"><img src="a.jpg" alt="A bay">`
-  rest = "<p><b>Where to eat</b></p><p>{shore}</p>"
+  rest = "<p><b>Where to eat</b></p>{shore_html}"
   tab = open_html("{picture}<figcaption><b>The bay</b></figcaption></figure>{rest}")
   expect transcript(tab)[1] == "caption The bay"
     and tab.texts(css("#post .offered")) == ["Where to eat"]
   click_line(tab, "The bay")
   write(tab, " at dusk")
-  expect own(tab)
+  expect as_it_came(tab)
     == "{picture}<figcaption><strong>The bay at dusk</strong></figcaption></figure>{rest}"
   click_line(tab, "The bay at dusk")
   for key in ["ctrl+shift+home", "backspace"] { tab.press(key) }
-  expect own(tab) == rest
+  expect as_it_came(tab) == rest
 }
 
 test "plain text has only Clean, and Undo brings back the HTML that was open" {
@@ -180,7 +179,7 @@ test "plain text has only Clean, and Undo brings back the HTML that was open" {
   open_in(tab, "Hello there.")
   expect choices(tab) == ["Clean"]
   tab.click("Undo")
-  expect choices(tab) == ["As it came", "Clean"] and own(tab) == welcome
+  expect choices(tab) == ["As it came", "Clean"] and as_it_came(tab) == welcome
 }
 
 test "a post that was saved earlier has only Clean" {

@@ -1,7 +1,5 @@
 import test_tabs { BrowserTab, css, open_tab }
 
-pub const shore = "We walked along the shore for an hour."
-
 pub fn lines(tab: BrowserTab) -> List<Text> { tab.texts(css("#post > *")) }
 
 // Puts the cursor at the end of the line with this text.
@@ -41,13 +39,15 @@ pub fn exported(tab: BrowserTab, choice: Str = "Clean") -> Text {
   tab.copied() else ""
 }
 
+pub fn as_it_came(tab: BrowserTab) -> Text { exported(tab, choice: "As it came") }
+
 // What's heard after the title.
 pub fn transcript(tab: BrowserTab) -> List<Text> {
   tab.texts(css(".transcript li")).filter(line => not line.starts_with("heading level 1"))
 }
 
 // Opens the page, and pastes over the whole of the sample.
-pub fn open_with(html: Str) -> BrowserTab {
+pub fn paste_html(html: Str) -> BrowserTab {
   tab = open_tab("/")
   tab.press_in(css("#post"), "ctrl+a")
   tab.paste(css("#post"), "", html: html)

@@ -1,5 +1,5 @@
 import test_tabs { css, open_tab }
-import ./helpers { lines, open_with, write }
+import ./helpers { lines, paste_html, write }
 
 with test_tabs
 
@@ -10,7 +10,7 @@ const mixed = """
   """
 
 test "the tally and the transcript count only what's real" {
-  tab = open_with(mixed)
+  tab = paste_html(mixed)
   expect tab.texts(css(".tally dt")) == ["Headings", "Lists", "Quotations", "Clear links"]
   expect tab.texts(css(".tally dd")) == ["3", "2", "1", "1 of 3"]
   tab.type("Title", "Rye")
@@ -30,14 +30,14 @@ test "the tally and the transcript count only what's real" {
 }
 
 test "a line of the transcript leads to its place in the post, from the keyboard too" {
-  tab = open_with(mixed)
+  tab = paste_html(mixed)
   tab.press_in(css(".transcript button", text: "Heat"), "enter")
   write(tab, "Re")
   expect lines(tab)[5] == "ReHeat"
 }
 
 test "the headings are nested, and lead to their lines" {
-  tab = open_with(mixed)
+  tab = paste_html(mixed)
   tab.click("By heading")
   expect tab.texts(css("[role=treeitem][aria-level='1']")) == ["Dough level 2", "Oven level 2"]
   expect tab.texts(css("[role=treeitem][aria-level='2']")) == ["Flour level 3"]
@@ -47,7 +47,7 @@ test "the headings are nested, and lead to their lines" {
 }
 
 test "the links are listed with their troubles, and lead to their words" {
-  tab = open_with(mixed)
+  tab = paste_html(mixed)
   tab.click("By link")
   expect tab.texts(css(".links li")) == [
     "Here vague same words, different place /a",

@@ -1,5 +1,5 @@
 import test_tabs { BrowserTab, css, open_tab }
-import ./helpers { click_line, exported, lines, open_html, open_with, transcript, write }
+import ./helpers { click_line, exported, lines, open_html, paste_html, transcript, write }
 
 with test_tabs
 
@@ -22,14 +22,14 @@ test "the sample's notes say what's wrong, in the order of the post" {
 }
 
 test "a note stays level with its line when lines are added above it" {
-  tab = open_with("<p>Intro.</p><p><b>Method</b></p><p>Mix it.</p>")
+  tab = paste_html("<p>Intro.</p><p><b>Method</b></p><p>Mix it.</p>")
   click_line(tab, "Intro.")
   write(tab, "\nA.\nB.")
   expect tab.bounding_box(css(".note")).y == tab.bounding_box(css(".offered", text: "Method")).y
 }
 
 test "each repair changes just its own lines, and can be undone" {
-  tab = open_with("<p><b>Method</b></p><p>3. Mix<br>4. Bake</p><p><i>“Wait.”</i></p>")
+  tab = paste_html("<p><b>Method</b></p><p>3. Mix<br>4. Bake</p><p><i>“Wait.”</i></p>")
   expect tab.texts(css(".offered")) == ["Method", "3. Mix", "4. Bake", "“Wait.”"]
   tab.click("Make a list")
   expect lines(tab) == ["Method", "Mix", "Bake", "“Wait.”"]
@@ -43,7 +43,7 @@ test "each repair changes just its own lines, and can be undone" {
 }
 
 test "a list is offered as its second dash is typed, and can be turned down" {
-  tab = open_with("<p>- a</p>")
+  tab = paste_html("<p>- a</p>")
   expect tab.count(css(".note")) == 0
   write(tab, "\n- b")
   tab.click("Leave it")
@@ -62,7 +62,7 @@ test "a vague link moves to the proposed words, with its destination" {
 }
 
 test "a link with nothing better in its sentence can be typed over" {
-  tab = open_with("<p>Click <a href=/rye>here</a>.</p>")
+  tab = paste_html("<p>Click <a href=/rye>here</a>.</p>")
   tab.click("Type over it")
   write(tab, "for rye")
   expect tab.attribute(css("#post [role=link]", text: "for rye"), "title") == "/rye"
@@ -70,7 +70,7 @@ test "a link with nothing better in its sentence can be typed over" {
 }
 
 test "a twin whose sentence adds nothing to it stays flagged, and can be typed over" {
-  tab = open_with(
+  tab = paste_html(
     "<p>Try <a href=/a>this recipe</a> for plum jam.<p>Or <a href=/b>this recipe</a>."
   )
   expect tab.texts(css(".note p")) == [
@@ -95,7 +95,7 @@ test "the flags on broken and touching links, and a word's reading, are drawn af
 }
 
 test "a double click on a proposal doesn't accept the next link's" {
-  tab = open_with(
+  tab = paste_html(
     `<p>Book the ferry to Mull <a href="/f">here</a>. See the tide table for Oban <a href="/t">here</a>.</p>`
   )
   tab.double_click("Link “Book the ferry to Mull” instead")

@@ -1,5 +1,6 @@
 import test_tabs { BrowserTab, css, open_tab }
-import ./helpers { click_line, exported, lines, open_html, open_with, shore, transcript, write }
+import ../helpers as shared { shore, shore_html }
+import ./helpers { click_line, exported, lines, open_html, paste_html, transcript, write }
 
 with test_tabs
 
@@ -29,13 +30,13 @@ test "a file with no post in it is refused, and leaves the post as it was" {
 
 // Opening some HTML and pasting it come to the same.
 fn open_or_paste(html: Str) -> BrowserTab {
-  if each(true, false) { open_html(html) } else { open_with(html) }
+  if each(true, false) { open_html(html) } else { paste_html(html) }
 }
 
 test "letters and a countdown are shown, heard, saved and exported, and a new item follows" {
   tab = open_or_paste(
     `<ol type="a"><li>Bus</li><li>Ferry</li></ol>`
-      + "<p>{shore}</p>"
+      + shore_html
       + "<ol reversed><li>Mull</li><li>Skye</li><li>Harris</li></ol>"
   )
   click_line(tab, "Ferry")
@@ -52,7 +53,7 @@ test "letters and a countdown are shown, heard, saved and exported, and a new it
       <li>Ferry</li>
       <li>Taxi</li>
     </ol>
-    <p>{shore}</p>
+    {shore_html}
     <ol start="3" reversed>
       <li>Mull</li>
       <li>Skye</li>

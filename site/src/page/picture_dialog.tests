@@ -1,22 +1,19 @@
 import test_tabs { BrowserTab, css, open_tab }
-import ./helpers { exported, open_html, open_in, shore, transcript, write }
+import ../helpers as shared { shore, shore_html }
+import ./helpers { as_it_came, exported, open_html, open_in, transcript, write }
 
 with test_tabs
-
-const prose = "<p>{shore}</p>"
 
 fn save(tab: BrowserTab, description: Str) {
   tab.type("Description", description)
   tab.click("Save")
 }
 
-fn both_exports(tab: BrowserTab) -> List<Text> { [own(tab), exported(tab)] }
-
-fn own(tab: BrowserTab) -> Text { exported(tab, choice: "As it came") }
+fn both_exports(tab: BrowserTab) -> List<Text> { [as_it_came(tab), exported(tab)] }
 
 test "a picture with an empty alt is described from its note, in one step of Undo" {
   set_time_limit(3m)
-  source = prose
+  source = shore_html
     + `<figure class="wide"><img class=x src="up/a.jpg" alt="" width=300><figcaption>The bay</figcaption></figure>`
   tab = open_html(source)
   expect tab.texts(css(".note p")) == ["a.jpg has no description."]
@@ -29,9 +26,9 @@ test "a picture with an empty alt is described from its note, in one step of Und
   save(tab, "  Boats at   low tide ")
   expect tab.count(css(".note")) == 0 and tab.is_visible("Nothing left to mend")
   expect transcript(tab)[1] == "graphic Boats at low tide"
-  expect own(tab) == source.replace(`alt=""`, `alt="Boats at low tide"`)
+  expect as_it_came(tab) == source.replace(`alt=""`, `alt="Boats at low tide"`)
   tab.click("Undo")
-  expect tab.count(css(".note")) == 1 and own(tab) == source
+  expect tab.count(css(".note")) == 1 and as_it_came(tab) == source
 }
 
 test "an empty description and a file name get notes, which Repair all leaves" {
@@ -46,7 +43,7 @@ test "an empty description and a file name get notes, which Repair all leaves" {
   ]
   tab = open_html(seven)
   expect tab.texts(css(".note p")) == notes
-  open_in(tab, "{seven}{prose}<p><b>Method</b></p>{prose}")
+  open_in(tab, "{seven}{shore_html}<p><b>Method</b></p>{shore_html}")
   expect tab.texts(css(".to-do p")) == ["1 repair 4 pictures"]
   tab.click("Repair all")
   expect tab.texts(css("#post h2")) == ["Method"] and tab.texts(css(".note p")) == notes
@@ -68,13 +65,13 @@ test "a description's signs are escaped in both exports, and the rest of its lin
 
 test "decoration outlasts a reload, but reopening an export asks again" {
   set_time_limit(3m)
-  tab = open_html(prose + `<p><img src="swirl.png" alt="swirl.png"></p>` + prose)
+  tab = open_html(shore_html + `<p><img src="swirl.png" alt="swirl.png"></p>` + shore_html)
   tab.click("It's decoration")
   tab.reload()
   expect tab.attribute(css("[data-embed]"), "data-embed") == "Decoration"
   expect tab.count(css(".note")) == 0 and transcript(tab) == [shore, shore]
   for html in both_exports(tab) {
-    expect html.replace("\n", "") == prose + `<p><img src="swirl.png" alt=""></p>` + prose
+    expect html.replace("\n", "") == shore_html + `<p><img src="swirl.png" alt=""></p>` + shore_html
     open_in(tab, html)
     expect tab.texts(css(".note p")) == ["swirl.png has no description."]
   }
@@ -82,14 +79,14 @@ test "decoration outlasts a reload, but reopening an export asks again" {
 
 test "a link that's only a picture is mended by describing it" {
   set_time_limit(3m)
-  source = prose
+  source = shore_html
     + `<div class="separator"><a href="big.jpg" imageanchor="1"><img border="0" src="s.jpg" /></a></div>`
   tab = open_html(source)
   expect tab.count(css(".note")) == 1 and tab.texts(css(".note button")) == ["Describe it"]
   tab.click("Describe it")
   save(tab, "Tobermory at dusk")
   expect tab.count(css(".note")) == 0 and transcript(tab)[1] == "link graphic Tobermory at dusk"
-  expect own(tab) == source.replace("<img", `<img alt="Tobermory at dusk"`)
+  expect as_it_came(tab) == source.replace("<img", `<img alt="Tobermory at dusk"`)
 }
 
 test "a link whose picture is decoration stays flagged, and can still be described" {
@@ -106,7 +103,7 @@ test "a link whose picture is decoration stays flagged, and can still be describ
 
 test "describing it mends the link" {
   set_time_limit(3m)
-  tab = open_html(prose + `<p><a href="big.jpg"><img src="a.jpg" alt="IMG_1"></a></p>`)
+  tab = open_html(shore_html + `<p><a href="big.jpg"><img src="a.jpg" alt="IMG_1"></a></p>`)
   tab.click("It's decoration")
   expect tab.count(css(".note")) == 1 and tab.texts(css(".note.flag button")) == ["Describe it"]
   tab.click("Describe it")
@@ -143,7 +140,7 @@ test "a double click on a picture's note acts once, wherever the dialog comes up
 
 test "decoration that's described from the toolbar is heard, and loses its role" {
   set_time_limit(3m)
-  tab = open_html(prose + `<p><img src="rule.png" alt="" role="presentation"></p>`)
+  tab = open_html(shore_html + `<p><img src="rule.png" alt="" role="presentation"></p>`)
   expect tab.count(css(".note")) == 0 and transcript(tab) == [shore]
   tab.click("Describe picture")
   expect tab.is_visible("Select a picture first.")
@@ -152,7 +149,7 @@ test "decoration that's described from the toolbar is heard, and loses its role"
   save(tab, "A row of shells")
   expect transcript(tab) == [shore, "graphic A row of shells"]
   picture = `<p><img src="rule.png" alt="A row of shells"></p>`
-  expect both_exports(tab) == [prose + picture, "{prose}\n{picture}"]
+  expect both_exports(tab) == [shore_html + picture, "{shore_html}\n{picture}"]
 }
 
 test "a click on either of two pictures that touch chooses that one" {

@@ -1,5 +1,6 @@
 import test_tabs { css, open_tab }
-import ./helpers { lines, open_with, shore }
+import ../helpers as shared { shore }
+import ./helpers { lines, paste_html }
 
 with test_tabs
 
@@ -23,7 +24,7 @@ test "repairing all of the sample leaves just its links, and the bold phrases as
 }
 
 test "a repair that was turned down is left out of Repair all, until it's reviewed" {
-  tab = open_with("<p><b>Method</b></p><p>1. Mix<br>2. Bake</p>")
+  tab = paste_html("<p><b>Method</b></p><p>1. Mix<br>2. Bake</p>")
   tab.click(css("[aria-label='Repair for Method'] button", text: "Leave it"))
   tab.click("Repair all")
   expect tab.count(css("#post h2")) == 0 and tab.is_visible("Nothing left to mend")
@@ -32,7 +33,7 @@ test "a repair that was turned down is left out of Repair all, until it's review
 }
 
 test "numbered titles all become headings, and the last step keeps its dashes" {
-  tab = open_with("""
+  tab = paste_html("""
     <p><b>1. Clothes</b><p>- socks<p>- hat
     <p><b>2. Food</b><p>1. Mix<p>- flour<p>2. Add<p>- water<p>- oil
     """)
@@ -48,7 +49,7 @@ test "numbered titles all become headings, and the last step keeps its dashes" {
 test "Repair all leaves a list whose markers are all unclear, and its note still works" {
   source = "P/-ing/-ed/P/— Where are you going?/— Home./P/1.e4 e5/2.Nf3 Nc6/P/- socks/-hat/P"
   typed = source.replace("P", shore).split('/').list().map(line => "{line}")
-  tab = open_with("<p>{typed.join("<p>")}")
+  tab = paste_html("<p>{typed.join("<p>")}")
   expect tab.count(css(".note")) == 4
   tab.click("Repair all")
   expect tab.is_visible("Made 1 repair, without changing a word.")
@@ -61,7 +62,7 @@ test "Repair all leaves a list whose markers are all unclear, and its note still
 }
 
 test "Next link passes over the lists that Repair all has left" {
-  tab = open_with("<p>-ing<p>-ed<p>Times are <a href=/t>here</a>.")
+  tab = paste_html("<p>-ing<p>-ed<p>Times are <a href=/t>here</a>.")
   tab.click("Next link")
   expect tab.has_text(css(".strip"), "link here")
 }

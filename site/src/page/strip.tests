@@ -1,12 +1,12 @@
 import test_tabs { BrowserTab, css }
-import ./helpers { click_line, open_with, write }
+import ./helpers { click_line, paste_html, write }
 
 with test_tabs
 
 fn announced(tab: BrowserTab) -> Text { tab.texts(css(".strip"))[0] }
 
 test "the strip follows the cursor from sentence to sentence" {
-  tab = open_with("<p>It rose. See <a href=/a>here</a>.</p>")
+  tab = paste_html("<p>It rose. See <a href=/a>here</a>.</p>")
   expect announced(tab) == "See link here."
   tab.press("home")
   expect announced(tab) == "It rose."
@@ -16,7 +16,7 @@ test "the strip follows the cursor from sentence to sentence" {
 }
 
 test "the strip shows what a repair changes" {
-  tab = open_with("<p><b>Flour</b></p><p>- rye<br>- spelt</p>")
+  tab = paste_html("<p><b>Flour</b></p><p>- rye<br>- spelt</p>")
   click_line(tab, "- rye")
   expect announced(tab) == "dash rye"
   tab.click("Make a list")
@@ -28,7 +28,7 @@ test "the strip shows what a repair changes" {
 }
 
 test "the strip is just under the cursor's line, and covers no words" {
-  tab = open_with("<p>One.</p><p>Two.</p><p>Three.</p>")
+  tab = paste_html("<p>One.</p><p>Two.</p><p>Three.</p>")
   click_line(tab, "Two.")
   strip = tab.bounding_box(css(".strip"))
   boxes = tab.bounding_boxes(css("#post > p"))
@@ -36,13 +36,13 @@ test "the strip is just under the cursor's line, and covers no words" {
 }
 
 test "in a list the strip goes under the last item, but never out of the window" {
-  short = open_with("<ul><li>rye<li>spelt<li>oats</ul><p>The end.</p>")
+  short = paste_html("<ul><li>rye<li>spelt<li>oats</ul><p>The end.</p>")
   click_line(short, "rye")
   strip = short.bounding_box(css(".strip"))
   expect not short.bounding_boxes(css("#post > *")).any(box => box.overlaps(strip))
   short.close()
 
-  long = open_with("<ul><li>rye{"<li>spelt".repeat(60)}</ul>")
+  long = paste_html("<ul><li>rye{"<li>spelt".repeat(60)}</ul>")
   click_line(long, "rye")
   expect 0.0 < long.bounding_box(css(".strip")).y < 800.0 - strip.height
 }

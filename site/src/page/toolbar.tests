@@ -1,5 +1,5 @@
 import test_tabs { BrowserTab, css, role }
-import ./helpers { click_line, open_with, write }
+import ./helpers { click_line, paste_html, write }
 
 with test_tabs
 
@@ -9,7 +9,7 @@ fn choose(tab: BrowserTab, select: Str, option: Str) {
 }
 
 test "bolding one word offers nothing, and bolding the whole line offers a heading" {
-  tab = open_with("<p>The dough</p><p>Mix it.</p>")
+  tab = paste_html("<p>The dough</p><p>Mix it.</p>")
   click_line(tab, "The dough")
   tab.press("ctrl+shift+left")
   tab.click("Bold")
@@ -22,7 +22,7 @@ test "bolding one word offers nothing, and bolding the whole line offers a headi
 }
 
 test "a style that's chosen with nothing selected goes on what's typed next" {
-  tab = open_with("<p>a</p>")
+  tab = paste_html("<p>a</p>")
   tab.click("Italic")
   write(tab, "bc")
   tab.press("ctrl+i")
@@ -31,7 +31,7 @@ test "a style that's chosen with nothing selected goes on what's typed next" {
 }
 
 test "a heading level that would skip isn't listed" {
-  tab = open_with("<h2>Dough</h2><p>Flour</p>")
+  tab = paste_html("<h2>Dough</h2><p>Flour</p>")
   tab.click("Kind of line")
   expect tab.texts(css("[role=option]", showing: "Heading")) == ["Heading 2", "Heading 3"]
   tab.click(role(:option, "Heading 3"))
@@ -40,7 +40,7 @@ test "a heading level that would skip isn't listed" {
 }
 
 test "a numbered list counts on round a nested one" {
-  tab = open_with("<p>a</p>")
+  tab = paste_html("<p>a</p>")
   choose(tab, "Kind of line", "Numbered list")
   write(tab, "\nb")
   tab.click("More indent")
@@ -51,7 +51,7 @@ test "a numbered list counts on round a nested one" {
 }
 
 test "a link needs words and a safe address, and can be taken off again" {
-  tab = open_with("<p>Dark rye</p>")
+  tab = paste_html("<p>Dark rye</p>")
   tab.click("Link")
   expect tab.is_visible("Select the words to link first.")
   click_line(tab, "Dark rye")

@@ -1,10 +1,10 @@
 import test_tabs { css }
-import ./helpers { click_line, exported, lines, open_html, open_with, transcript, write }
+import ./helpers { click_line, exported, lines, open_html, paste_html, transcript, write }
 
 with test_tabs
 
 test "typing, Enter and Backspace edit the post" {
-  tab = open_with("<p>One</p><p>Two</p>")
+  tab = paste_html("<p>One</p><p>Two</p>")
   click_line(tab, "One")
   write(tab, " a\nb")
   expect lines(tab) == ["One a", "b", "Two"]
@@ -16,7 +16,7 @@ test "typing, Enter and Backspace edit the post" {
 }
 
 test "a word and an emoji are each deleted whole" {
-  tab = open_with("<p>🍞 rye 👩‍👩‍👧 flour</p>")
+  tab = paste_html("<p>🍞 rye 👩‍👩‍👧 flour</p>")
   tab.press("ctrl+backspace")
   tab.press("backspace")
   tab.press("backspace")
@@ -25,7 +25,7 @@ test "a word and an emoji are each deleted whole" {
 }
 
 test "undo takes back a word at a time, and puts the cursor back" {
-  tab = open_with("<p>A</p>")
+  tab = paste_html("<p>A</p>")
   write(tab, " bc de")
   tab.press("ctrl+z")
   expect lines(tab) == ["A bc"]
@@ -35,7 +35,7 @@ test "undo takes back a word at a time, and puts the cursor back" {
 }
 
 test "a picture is one letter, which can be typed beside and deleted" {
-  tab = open_with("<p>a<img alt=Loaf src=/loaf.png></p>")
+  tab = paste_html("<p>a<img alt=Loaf src=/loaf.png></p>")
   write(tab, "b")
   expect tab.attribute(css("[data-embed]"), "data-description") == "Loaf"
   tab.press("left")
@@ -44,7 +44,7 @@ test "a picture is one letter, which can be typed beside and deleted" {
 }
 
 test "pasting something that isn't text leaves the selected words" {
-  tab = open_with("<p>rye</p>")
+  tab = paste_html("<p>rye</p>")
   tab.press("ctrl+a")
   tab.paste(css("#post"), "")
   expect lines(tab) == ["rye"]
@@ -53,7 +53,7 @@ test "pasting something that isn't text leaves the selected words" {
 }
 
 test "a pasted line break is kept at either end" {
-  tab = open_with("<p>socks</p>")
+  tab = paste_html("<p>socks</p>")
   tab.paste(css("#post"), "\nboots")
   expect lines(tab) == ["socks", "boots"]
   tab.press("ctrl+a")
@@ -79,7 +79,7 @@ test "a line that's pasted at the end of a Roman countdown makes it grow at the 
 
 test "wherever plain text is pasted, its breaks part the lines, and the cursor ends up after it" {
   set_time_limit(3m)
-  tab = open_with("<p>ab</p>")
+  tab = paste_html("<p>ab</p>")
   for offset in 0..=2 {
     for text in ["\n", "\nx", "x\n", "\r\nx\r\ny\r\n", "x\ny"] {
       tab.press("home")

@@ -1,10 +1,10 @@
 import test_tabs { css, open_tab }
-import ./helpers { click_line, exported, lines, open_with, transcript, write }
+import ./helpers { click_line, exported, lines, paste_html, transcript, write }
 
 with test_tabs
 
 test "the post outlasts a reload, as it was after the last undo" {
-  tab = open_with("<p><b>Method</b></p><p>- a<br>- b</p>")
+  tab = paste_html("<p><b>Method</b></p><p>- a<br>- b</p>")
   tab.type("Title", "Dark rye")
   tab.click("Make a heading")
   tab.click("Make a list")
@@ -42,7 +42,7 @@ test "a post that the fourth edition saved opens as it was, and is saved in the 
 }
 
 test "two tabs share the post, and neither can undo the other's work" {
-  first = open_with("<p>a</p><p>long last line</p>")
+  first = paste_html("<p>a</p><p>long last line</p>")
   second = open_tab("/")
   second.press_in(css("#post"), "ctrl+a")
   write(second, "b")
@@ -62,7 +62,7 @@ test "a saved post with no blocks still has a line to type on" {
 }
 
 test "typing in the body and then in the title is two steps" {
-  tab = open_with("<p>One.</p>")
+  tab = paste_html("<p>One.</p>")
   write(tab, "abc")
   tab.type("Title", "xyz")
   tab.click("Undo")
@@ -73,7 +73,7 @@ type Key = letter | backspace
 
 test "whichever keys are pressed in the title and the body by turns, each is its own step" {
   set_time_limit(2m)
-  tab = open_with("<p>Mull</p>")
+  tab = paste_html("<p>Mull</p>")
   var states = List<(Text, List<Text>)>()
   for in_title in Key.all {
     for in_body in Key.all {

@@ -1,4 +1,4 @@
-import ../helpers { blocks_of }
+import ../helpers { blocks_of, shore }
 import ./repairs
 import ./structure
 
@@ -17,7 +17,7 @@ type Row = prose | blank | dash | real_bullet | typed(Number, Dress) | real(Numb
 
 fn Row.source(self) -> Text {
   match self {
-    :prose => "We walked along the shore for an hour."
+    :prose => shore
     :blank => ""
     :dash => "- flour"
     :real_bullet => "<ul><li>salt"

@@ -1,4 +1,4 @@
-import ../helpers { blocks_of }
+import ../helpers { blocks_of, shore }
 import ./outline
 
 // Repairs everything, and writes each block with its kind, and a dot for each step of its indent.
@@ -197,9 +197,8 @@ test "a repaired heading loses its bold and its size, and keeps its italics and 
 
 // Like `mended`, for a longer post. A slash parts its lines, and P stands for a paragraph.
 fn mended_post(source: Str) -> Text {
-  paragraph = "We walked along the shore for an hour."
-  lines = source.split_text(" / ").list().map(line => if line == "P" { paragraph } else { line })
-  mended(lines).join(" / ").replace(paragraph, "P")
+  lines = source.split_text(" / ").list().map(line => if line == "P" { shore } else { line })
+  mended(lines).join(" / ").replace(shore, "P")
 }
 
 test "a bold or large numbered title is a heading, under a typed list or a real one" {
