@@ -1,8 +1,9 @@
 import ../formats/writing
 import ../helpers as shared
-import ../rules/post { Block, Span }
+import ../rules/post { Block, Kind, Run, Span, plainly_numbered }
 import ./deleting
 import ./draft { Draft }
+import ./formatting
 import ./inserting
 import ./selection { Point, Selection, across }
 import ./splitting
@@ -52,3 +53,28 @@ pub fn clean_after(lines: [Str], change: fn(edit Draft)) -> Text {
   change(edit changed)
   writing.to_html(changed.blocks).lines().map(line => "{line.trim()}").join("")
 }
+
+pub fn clean_after_keys(lines: [Str], keys: Str) -> Text {
+  clean_after(lines, it => press(edit it, keys))
+}
+
+// The edits that generated tests make.
+pub type Edit = enter | backspace | delete | paste | indent | outdent | make_item | make_paragraph
+
+pub fn block_of(kind: Kind) -> Block { Block { kind, letters: Run { text: "rye" }.letters() } }
+
+pub fn make(edit draft: Draft, change: Edit) {
+  match change {
+    :enter => splitting.split(edit draft)
+    :backspace => deleting.backspace_at_start(edit draft)
+    :delete => deleting.delete_selection(edit draft)
+    :paste => inserting.insert(edit draft, [block_of(:paragraph), block_of(plainly_numbered(7))])
+    :indent => formatting.indent(edit draft, 1)
+    :outdent => formatting.indent(edit draft, -1)
+    :make_item => formatting.set_kind(edit draft, plainly_numbered(1))
+    :make_paragraph => formatting.set_kind(edit draft, :paragraph)
+  }
+}
+
+// One of four lines, or a place in a line of three letters.
+pub type Place = Int where 0 <= it <= 3
