@@ -12,7 +12,7 @@ test "a word that's composed over several lines replaces them" {
   expect clean_after(["<h2>a|b", "c", "d|e"], it => catch_up(edit it, ["a麦e"])) == "<h2>a麦e</h2>"
 }
 
-test "the draft ends up with whatever is shown" (
+test "after a composition, the draft has whatever text the browser shows" (
   before: List<Line>,
   shown: List<Line>,
   block: u8,

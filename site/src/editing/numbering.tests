@@ -99,7 +99,7 @@ test "a countdown to 1 grows and shrinks at the top" {
   expect labels_after("<p>|x<p>y|<ol reversed><li>z", [:make_item]) == "3 2 1"
 }
 
-test "no other numbers change with it" {
+test "a countdown keeps its start unless it ends at 1, and editing it changes no other list" {
   expect labels_after("<ol reversed start=2><li>x|<li>y<li>z", [:enter]) == "2 1 0 -1"
   expect labels_after("<ol reversed><li>x<li>|y<li>z", [:make_paragraph]) == "3 - 1"
   (short, long) = ("<ol reversed><li>x<li>y</ol>", "<ol reversed start=9><li>z|</ol>")

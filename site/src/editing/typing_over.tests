@@ -39,7 +39,7 @@ fn after_rye(change: fn(edit Draft)) -> Text {
     .replace("\n", "")
 }
 
-test "an accent from a dead key is in the link, and so is what follows" {
+test "in a link that's typed over, an accent from a dead key is linked, and so is what follows" {
   expect after_rye(it => {
     inserting.type_text(edit it, " caf")
     compose(edit it, "é")
@@ -47,7 +47,7 @@ test "an accent from a dead key is in the link, and so is what follows" {
   }) == "<p>Click [rye café guide].</p>"
 }
 
-test "so is a word that the browser corrects" {
+test "in a link that's typed over, a word that the browser corrects is linked" {
   expect after_rye(it => {
     it.aim(across(0, Span { from: 6, to: 9 }))
     inserting.type_text(edit it, "Rye")
@@ -56,7 +56,7 @@ test "so is a word that the browser corrects" {
   }) == "<p>Click [Rye].</p>"
 }
 
-test "a new line ends it, but a paste's first line is in the link" {
+test "a new line ends typing over a link, but a paste's first line is in the link" {
   expect after_rye(it => {
     splitting.split(edit it, is_line_break: true)
     inserting.type_text(edit it, "x")
@@ -73,7 +73,7 @@ test "a new line ends it, but a paste's first line is in the link" {
   }) == "<p>Click [ryes]</p><p>x.</p>"
 }
 
-test "so does deleting on either side of the link" {
+test "deleting on either side of a link ends typing over it" {
   expect after_rye(it => {
     deleting.delete(edit it, across(0, Span { from: 9, to: 10 }), false)
     inserting.type_text(edit it, "x")
@@ -85,7 +85,7 @@ test "so does deleting on either side of the link" {
   }) == "<p>Clickx.</p>"
 }
 
-test "an address that's given meanwhile isn't typed away" {
+test "an address that's given to a link while it's typed over isn't typed away" {
   var draft = begun(click)
   formatting.set_link(edit draft, "/spelt")
   inserting.type_text(edit draft, "spelt")

@@ -28,7 +28,7 @@ test "a post with no paragraph tags is divided at its newlines" {
   expect blocks.map(it => it.follows_break) == [false, false, true, false]
 }
 
-test "real structure is kept" {
+test "real headings, lists and quotations are kept when HTML is parsed" {
   blocks =
     from_html(`<h3 id="top">H</h3><ol start="4"><li>a<ul><li>b</ul><li>c</ol><blockquote><p>q`)
   expect blocks.map(it => it.kind)
@@ -244,7 +244,7 @@ test "a numbered item that starts with a heading gives it its label, and its oth
   expect linked(source)[1..3] == ["b. ", "Mull/m"]
 }
 
-test "so does one that's nested, or laid out with newlines and tabs" {
+test "an item gives its heading its label when it's nested, or laid out with newlines and tabs" {
   nested = from_html("<ol><li>x<ol reversed><li><h4>Mull</h4>wet<li><h4>Skye</h4>")
   expect nested.map(it => (it.text(), Int(it.indent)))
     == [("x", 0), ("2. Mull", 0), ("wet", 0), ("1. Skye", 0)]
@@ -253,7 +253,7 @@ test "so does one that's nested, or laid out with newlines and tabs" {
     == [(:heading(3), "1. Mull")]
 }
 
-test "no other item's label becomes wording" {
+test "an item's label only becomes wording if the item is numbered and starts with a heading" {
   expect texts("<div><ol><li></div><h3>Mull") == ["Mull"]
   expect texts("<ul><li><h3>Mull</h3>wet") == ["Mull", "wet"]
   expect texts("<ol><li>On <h3>Mull</h3><li><h3> </h3>Skye<li></ol><h3>Harris")

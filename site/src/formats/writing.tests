@@ -275,7 +275,7 @@ test "a link with no words is exported as it came" {
   expect rewritten("a<a href=/a><div></div></a>") == "<div>a<a href=/a><div></div></a></div>"
 }
 
-test "one that's left open is closed, and takes nothing with it" {
+test "a link with no words that's left open is closed, and takes nothing with it" {
   expect rewritten("<p><a href=/a><i class=icon/></a>b")
     == "<p><a href=/a><i class=icon/></i></a>b</p>"
   expect rewritten("<ul><li><a href=/a><i></i>{each("", "</li>")}<li><a href=/b>b</ul>")
@@ -389,7 +389,7 @@ test "whatever is left open in something sealed, the paragraph after it is shown
     .ends_with("Shore.")
 }
 
-test "so is a link between a table's cells, and a comment that a later one would end" {
+test "an open link between cells is closed, and so is a comment that a later one would end" {
   expect rewritten("<table><a href=/x>a<td>b</table>")
     == "<div><table><a href=/x>a<td>b</table></a></div>"
   expect rewritten("<pre><!-- note</PRE><p>Shore.</p><!--more-->")
@@ -401,7 +401,7 @@ test "so is a link between a table's cells, and a comment that a later one would
   expect parsed_post("<pre><!-- note</pre><p>Shore.</p>").blocks.size == 2
 }
 
-test "what was closed already is left as it came" {
+test "something sealed whose links and comments are all closed is left as it came" {
   for source in [
     "<pre><!-- </pre> --><a href=/x>a</a></pre>",
     "<table><!-- <table></table> <!-- old --></table>",
@@ -427,7 +427,7 @@ test "a piece keeps its words' languages, its links' attributes and its quotatio
   expect to_bare_lines(parsing.from_html("<p lang=en>a"), "fr") == `<span lang="en">a</span>`
 }
 
-test "its lines, lists and quotations have the attributes that they're given" {
+test "a piece's lines, lists and quotations have the attributes that they're given" {
   kept = [OwnAttributes {}, OwnAttributes { line: classed("a"), holder: classed("b") }]
   expect to_piece(parsing.from_html("<ol start=2><li>x<li>y"), kept, "")
     == "<ol start=\"2\" class=\"b\">\n  <li>x</li>\n  <li class=\"a\">y</li>\n</ol>"

@@ -30,7 +30,7 @@ test "a changed line keeps its class, language, direction and alignment, and los
     == `<blockquote class="a"><p class="c">dx</p></blockquote>`
 }
 
-test "and keeps them through a repair or a split, and when it leaves what gave them" {
+test "a line keeps its attributes through a repair or a split, and when it leaves what gave them" {
   expect tight(repaired("<p class=a dir=rtl>- b<br>- c</p>"))
     == `<ul><li class="a" dir="rtl">b</li><li class="a" dir="rtl">c</li></ul>`
   expect tight(repaired("<div>- a</div><center lang=gd>- b</center>"))
@@ -45,7 +45,7 @@ test "words keep their language when their lines are joined" {
   expect typed("<html lang=en><p>a|</p>", "x") == "<html lang=en><p>ax</p>"
 }
 
-test "a size or an indent isn't doubled" {
+test "a changed piece doesn't double the size or the indent that's round it" {
   expect typed("<p class=has-large-font-size>a|</p>", "x")
     == `<p class="has-large-font-size">ax</p>`
   expect typed("<div style=margin-left:2em><big>a|<br><br>b</big></div>", "x")
@@ -63,7 +63,7 @@ test "a new piece goes after the one above it, in its wrapper, but outside any f
   expect typed("<div><figure><img>|</div>", "\nx") == "<div><figure><img></figure>\n<p>x</p></div>"
 }
 
-test "one at the top goes after the title, if there's one" {
+test "a new piece at the top goes after the title, if there's one" {
   for (source, expected) in [
     ("<h1>a</h1><p>b</p>", "<h1>a</h1>\n<p>x</p><p>b</p>"),
     ("<figure><img></figure>", "<p>x</p>\n<figure><img></figure>"),
@@ -132,7 +132,7 @@ test "the pieces that were written anew are listed by their first words" {
   expect export(draft.post())?.rewritten.join("|") == "Method|We walked along the shore for…"
 }
 
-test "the last resort has every piece, and nothing else" {
+test "an export that's all written anew has every piece, and nothing else" {
   post = origins.open_post("<h1>a</h1><!-- b --><div><p class=c>d</p></div>")
   original = Original.of(post.source else "")
   expect all_anew(planning.plan_for(post, original), original)

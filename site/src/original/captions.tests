@@ -20,12 +20,12 @@ test "a picture has its own figure's caption, above or below it, and not its nei
   expect captions(origins.open_post(source)) == ["", "Mull 1990", "", "Iona", "Iona"]
 }
 
-test "in a gallery, one that has no caption of its own has the gallery's" {
+test "in a gallery, a picture that has no caption of its own has the gallery's" {
   gallery = figure(figure("<img>") + figure("<img>" + caption("Mull")) + caption("Islands"))
   expect captions(origins.open_post(gallery)) == ["Islands", "Mull"]
 }
 
-test "the caption is as it's been edited" {
+test "a picture's caption is found as it's been edited" {
   var draft = opened(figure("<img>" + caption("The bay|")))
   press(edit draft, " at dusk")
   expect captions(draft.post()) == ["The bay at dusk"]

@@ -20,12 +20,12 @@ test "a typed list in each of two columns becomes a list in each" {
       + in_columns(["<ul><li>Tent</li><li>Stove</li></ul>", "<ul><li>Rice</li><li>Tea</li></ul>"])
 }
 
-test "lines in other wrappers still become one list" {
+test "typed items in wrappers that aren't columns become one list" {
   expect tight(repaired("{shore_html}<div>- Tent</div><div>- Stove</div>"))
     == "{shore_html}<div><ul><li>Tent</li><li>Stove</li></ul></div><div></div>"
 }
 
-test "numbers count on into the next column" {
+test "a repaired list's numbers count on into the next column" {
   expect tight(repaired(in_columns(["<p>1. Mix</p>", "<p>2. Bake</p>"])))
     == in_columns(["<ol><li>Mix</li></ol>", `<ol start="2"><li>Bake</li></ol>`])
 }

@@ -8,13 +8,13 @@ test "a piece that's moved comes back as it came, with its pair" {
   expect moved(piece.replace(">b<", ">|b|<") + "<p>c</p>") == "<p>c</p>{piece}"
 }
 
-test "so does a figure" {
+test "a figure that's moved comes back as it came" {
   figure = "<figure id=a><img><!-- b --><figcaption>c</figcaption></figure>"
   expect moved(figure.replace("<img>", "|<img>").replace(">c<", ">c|<") + "<p>d</p>")
     == "<p>d</p>{figure}"
 }
 
-test "one that's also changed, or that leaves its language behind, is written anew" {
+test "a piece that's moved and changed, or that leaves its language behind, is written anew" {
   expect tight(changed("<p class=a>|b|</p><p>c</p>", it => {
     move_to_end(edit it)
     press(edit it, "x")

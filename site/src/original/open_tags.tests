@@ -45,7 +45,7 @@ test "what's left open in something sealed is closed, but only if it would take 
   }
 }
 
-test "so is a comment that would hide the rest of a table" {
+test "a comment that's left open, and would hide the rest of a table, is closed" {
   expect text_of(opened("<table><td><pre><!-- a</pre>b</table>"))
     == "<div><table><td><pre><!-- a--></pre>b</table></div>"
 }
@@ -71,7 +71,7 @@ test "a <q> that's left open among crossed links costs nothing from between the 
   expect text_of(opened(source)).starts_with("<!-- a -->")
 }
 
-test "nor does a list with a stray </div>, in a WordPress post that has gained many blank lines" {
+test "a list with a stray </div> loses nothing between pieces, in a post that gains blank lines" {
   source =
     "<p><p></p><a href=/a><p>a<a href=/b><p><h4>b<div lang=fr></a><h4><figure>c<h2>d</div></h2>"
       + "<!-- /wp:paragraph --><ol><ol><h1>e<figcaption>f<ul>g</ol><img><figcaption>h</figure>i<figure><img>"
@@ -93,7 +93,7 @@ test "a link ends where it did, though the next one's start tag has gone" {
   expect typed("<p><a href=/x>a<p>b</a>|</p>", "c") == `<p><a href=/x>a<p><a href="/x">b</a>c</p>`
 }
 
-test "what's left is still taken for HTML" {
+test "an export that has lost most of its tags is still taken for HTML" {
   expect typed("<!-- a --><p>|b|</p>", "⌫") == "<p></p><!-- a -->"
   expect typed("<p>|b|</p><!-- a", "⌫") == "<p></p><!-- a"
 }
@@ -112,7 +112,7 @@ test "a link that's left open in hidden text takes in no words" {
     == "<p hidden><a href=/x>a</p></a>{shore_html}"
 }
 
-test "a quotation that's left open with only a more mark in it swallows nothing either" {
+test "a quotation that's left open with only a more mark in it swallows nothing" {
   expect tight(changed("<p>a</p><!-- b --><blockquote><!--more-->", it => {
     it.select(selection.caret(1, 1))
     press(edit it, "\nc")

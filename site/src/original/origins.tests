@@ -34,7 +34,7 @@ test "a line's origin goes with its words" {
   expect origins_after("<ul><li>|a<li>|b", "⌫") == "b:1"
 }
 
-test "and stays with them through a paste" {
+test "a line's origin stays with its words through a paste" {
   var draft = opened("<p>a<p>|b")
   inserting.insert(edit draft, as_pasted(opened("<p>x<p>y|").blocks, false))
   expect origins_of(draft) == "a:0 x:-1 yb:1"

@@ -25,7 +25,7 @@ test "a piece is a whole element, and wrappers, comments and scripts are between
   expect is_cut_as("<a href=/a>[<h4>b</h4>]<div>[c]</div></a>")
 }
 
-test "one with no end tag stops after its last words" {
+test "a piece with no end tag stops after its last words" {
   expect is_cut_as("[<p><a href=/x>a] [<p>b]</a><!-- c -->[<p><b>d</b>]\n[<hr>][<ul><li>e</li>] ")
 }
 

@@ -14,7 +14,7 @@ fn described(marked: Str, alts: [Str]) -> Text {
   text_of(draft)
 }
 
-test "only the picture's tag changes, whatever it's in" {
+test "describing a picture changes only its tag, whatever it's in" {
   for around in [
     "@",
     "\u{feff}@{shore_html}",
@@ -38,14 +38,14 @@ test "only the picture's tag changes, whatever it's in" {
   }
 }
 
-test "the last choice counts, and a role that was removed doesn't come back" {
+test "a picture's last description counts, and a role that was removed doesn't come back" {
   expect described("<p title=a>|<img alt='b'>", ["c", "b"]) == "<p title=a><img alt='b'>"
   expect described("<p title=a>|<img alt=''>", [""]) == "<p title=a><img alt=''>"
   expect described("<p title=a>|<img alt=b role=none>", [""]) == `<p title=a><img alt="" role=none>`
   expect described("<p title=a>|<img alt='' role=none>", ["b", ""]) == "<p title=a><img alt=''>"
 }
 
-test "a piece that's changed some other way too is written anew, with the description" {
+test "a piece with a new description and new words is written anew, with the description" {
   var draft = opened("<p title=a><abbr>b</abbr>|<img src=c></p>")
   set_alt(edit draft, draft.selection.focus, "Bay")
   press(edit draft, "x")

@@ -24,7 +24,7 @@ test "a link with a line break in it is one link" {
   }
 }
 
-test "it's moved, typed in and given another address as one" {
+test "a link with a line break is moved, typed in and given another address as one" {
   var draft = opened("<p>Rye. <a href=/f>Click<br>here</a> for the ferry timetable.</p>")
   mending.accept(edit draft, :flag(findings.flags_in(draft.blocks, links.check(draft.blocks))[0]))
   expect text_of(draft) == `<p>Rye. Click<br>here for the <a href="/f">ferry timetable</a>.</p>`
@@ -48,7 +48,7 @@ test "two links that touch are two, even with one destination" {
   expect flagged(rye.replace("Recipe", "here")) == ["here"]
 }
 
-test "typing between them is in neither, and only the link dialog makes them one" {
+test "typing between two links that touch is in neither, and only the link dialog makes them one" {
   pair = "<p>|<a href=/a>rye</a><a href=/a>loaf</a>|</p>"
   expect typed(pair.replace("|", "").replace("rye", "rye|"), " ")
     == `<p><a href="/a">rye</a> <a href="/a">loaf</a></p>`

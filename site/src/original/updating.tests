@@ -61,11 +61,11 @@ fn is_as_if_opened_now(source: Str) -> Bool {
     and text_of(Draft.of(afresh)) == text_of(Draft.of(opened))
 }
 
-test "marks that are a line of their own don't take after the line beside them" {
+test "when an old post is read afresh, a line of <q> marks doesn't take after the line beside it" {
   expect is_as_if_opened_now("<figure><img><figcaption>a</figcaption></figure><q>")
 }
 
-test "any that wasn't changed is exported as it would be if it were opened now" (
+test "any unchanged post that the third edition saved is exported as if it were opened now" (
   parts: List<Part>,
 ) {
   set_time_limit(3m)

@@ -75,7 +75,7 @@ test "a repaired heading keeps the quotation marks of its language" {
   ]
 }
 
-test "so does a line whose link is moved" {
+test "a line whose link is moved keeps its quotation marks" {
   var draft = opened(`<p>She said <q>go</q> and the timetable is <a href="/f">here</a>.</p>`)
   move_first_link(edit draft)
   for text in exports(draft) {
@@ -91,7 +91,7 @@ test "a <q> has the marks of the language round it, and one that's left open is 
     == ["“a”", "“b”c", "“d”", "\u{fffc}"]
 }
 
-test "its marks take no offer from a line, and give none to a phrase in mid-sentence" {
+test "a <q>'s marks take no offer from a line, and give none to a phrase in mid-sentence" {
   expect findings.offers_in(opened("<p><b><q>Why not?</q></b></p>{shore_html}").blocks).size == 1
   expect findings.offers_in(
     opened("<p lang=ja>彼は<q>はい</q><br><b>と小声で</b><br>言った。").blocks
@@ -127,14 +127,14 @@ test "typing in a word stays under its reading, and cutting it in two doesn't do
   expect typed("<p>{tokyo}|</p>", "x") == "<p>{tokyo}x</p>"
 }
 
-test "the link dialog links the whole of such a word" {
+test "the link dialog links the whole of a word that has a reading" {
   var draft = opened("<p>{tokyo.replace("東", "東|")}x|</p>")
   draft.select(formatting.words_to_link(draft) else panic("words are selected"))
   formatting.set_link(edit draft, "/a")
   expect text_of(draft) == `<p><a href="/a">` + "{tokyo}x</a></p>"
 }
 
-test "the title has its marks and its reading in both exports" {
+test "the title has its quotation marks and its reading in both exports" {
   var draft = opened("<h1><q>{tokyo}</q></h1>{shore_html}")
   expect draft.title == "“東京”"
   draft.title.add("!")

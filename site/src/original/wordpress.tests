@@ -12,7 +12,7 @@ fn block(opener: Str, inner: Str) -> Text {
 
 fn paragraph(words: Str) -> Text { block("paragraph", "<p>{words}</p>") }
 
-test "a level is put right, and no other setting changes" {
+test "the level in a heading's pair of comments is put right, and no other setting changes" {
   expect with_level(`<!-- wp:heading {"a":{"level":1,"b":",}"},"level":5,"c":1} -->`, 3)
     == `<!-- wp:heading {"a":{"level":1,"b":",}"},"level":3,"c":1} -->`
   expect with_level(`<!-- wp:heading {"level":5} -->`, 2) == "<!-- wp:heading -->"

@@ -26,7 +26,7 @@ test "the voice is given each sentence with its cues, once"
   expect tab.is_visible("Listen")
 }
 
-test "with no voice the reading is shown, until it's stopped or the post is edited"
+test "with no voice, what would be read aloud is shown, until it's stopped or the post is edited"
     with test_tabs, Speaker = FakeSpeaker { has_voice: false } {
   tab = paste_html("<p>One.</p><p>Two.</p><p>Three.</p>")
   tab.type("Title", "")

@@ -46,7 +46,7 @@ test "whichever lines are cut and pasted back, a listener gets the same post" {
   }
 }
 
-test "she gets the same post if the lines are cut with a break at either end" {
+test "a listener gets the same post if lines are cut with a break at either end, and pasted back" {
   set_time_limit(3m)
   tab = paste_html("<h3>A</h3><p>B</p><ol reversed><li>C<li>D<li>E</ol><h5>F</h5>")
   heard = tab.texts(css(".transcript li"))
@@ -66,7 +66,7 @@ test "she gets the same post if the lines are cut with a break at either end" {
   }
 }
 
-test "so does one that's cut, pasted and readdressed, and it's still judged by its words" {
+test "a link that's cut, pasted and readdressed keeps its attributes, and is judged by its words" {
   tab = open_html(
     `<p>Go:</p><p>See <a href=/f style="color:red" aria-label=Ferries lang=en>here</a></p>`
   )

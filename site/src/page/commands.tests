@@ -20,7 +20,7 @@ test "the whole sample can be mended from the keyboard" {
   expect tab.value("Address") == "https://example.com/spelt"
 }
 
-test "the same keys start and stop a reading" {
+test "the same keys start and stop reading aloud" {
   tab = open_tab("/")
   tab.press("ctrl+shift+enter")
   expect tab.is_visible("Stop")

@@ -55,7 +55,7 @@ test "a post comes back as it came, with only its repair, and that outlasts a re
     == "<p>We were told fàilte.</p>\n<h2>Getting there</h2>\n<p>It’s c. an hour.</p>"
 }
 
-test "a file's line endings come back too" {
+test "a file's line endings come back as they came" {
   source = "\r\n<p>a\r\nb</p>\r\n\t\r\n"
   tab = open_tab("/")
   tab.add_file("post.html", "text/html", source.bytes)

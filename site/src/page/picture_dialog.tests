@@ -101,7 +101,7 @@ test "a link whose picture is decoration stays flagged, and can still be describ
   expect tab.count(css(".note")) == 2 and tab.texts(css(".note button")) == buttons
 }
 
-test "describing it mends the link" {
+test "describing a link's picture that was decoration mends the link" {
   set_time_limit(3m)
   tab = open_html(shore_html + `<p><a href="big.jpg"><img src="a.jpg" alt="IMG_1"></a></p>`)
   tab.click("It's decoration")
@@ -173,7 +173,7 @@ test "a click on either of two pictures that touch chooses that one" {
   expect tab.count(css("#post .selected")) == 0
 }
 
-test "the dialog offers decoration, and typing then goes on after the picture" {
+test "the picture dialog offers decoration, and typing then goes on after the picture" {
   set_time_limit(3m)
   tab = open_html("<p><img src=a.png alt=Mull>b</p>")
   tab.press("shift+right")
@@ -183,7 +183,7 @@ test "the dialog offers decoration, and typing then goes on after the picture" {
   expect exported(tab) == `<p><img src=a.png alt="">ab</p>` and transcript(tab) == ["ab"]
 }
 
-test "canceling, or saving what it had, makes no step to undo" {
+test "canceling the picture dialog, or saving the description that it had, makes no step to undo" {
   set_time_limit(3m)
   tab = open_html("<p><img src=a.png alt=Mull></p>")
   tab.reload()

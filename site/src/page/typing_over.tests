@@ -15,7 +15,7 @@ fn has_link(tab: BrowserTab, words: Str, rest: Str = "") -> Bool {
     == `<p>Click <a href="/rye" rel="sponsored">` + "{words}</a>{rest}.</p>"
 }
 
-test "a Backspace doesn't lose the link, or cut it short" {
+test "a Backspace doesn't lose a link that's typed over, or cut it short" {
   set_time_limit(3m)
   for (first, backspaces, rest) in [
     ("x", 1, "rye guide"), ("", 1, "rye guide"), ("rye gide", 3, "uide"),
@@ -29,7 +29,7 @@ test "a Backspace doesn't lose the link, or cut it short" {
   }
 }
 
-test "nor does pasting formatted words" {
+test "pasting formatted words doesn't lose a link that's typed over" {
   set_time_limit(3m)
   tab = begun()
   tab.paste(css("#post"), "rye guide", html: `<span style="color:red">rye guide</span>`)
@@ -52,7 +52,7 @@ test "what's typed over a link after Undo or Bold is still in the link" {
 }
 
 // Chromium drops what's composed over a selection that starts on a label.
-test "a picture in the link makes way before a composition begins" {
+test "a picture in a link that's typed over makes way before a composition begins" {
   set_time_limit(3m)
   tab = open_html(`<p>Click <a href="/rye" rel="sponsored"><img alt=link> here</a>.</p>`)
   tab.click("Type over it")
@@ -63,7 +63,7 @@ test "a picture in the link makes way before a composition begins" {
   expect has_link(tab, "rye")
 }
 
-test "moving the cursor ends it, even if that comes back" {
+test "moving the cursor ends typing over a link, even if the cursor comes back" {
   set_time_limit(3m)
   tab = begun()
   write(tab, "rye guide")

@@ -98,7 +98,7 @@ test "a more mark stays in a line that loses its marker, and doesn't part a list
     == "<ul>\n  <li>{more}a</li>\n  {more}\n  <li>{more}b {more}c</li>\n</ul>"
 }
 
-test "nor does it change a proposal, or become a link" {
+test "a more mark doesn't change a proposal, or become a link" {
   expect summary(blocks_of(["Book the {more}ferry to Mull <a href=/f>here</a>."]))
     == summary(blocks_of(["Book the ferry to Mull <a href=/f>here</a>."]))
   expect links.check(parsing.from_html("<a href=/a><p>rye</p>{more}</a>")).size == 1

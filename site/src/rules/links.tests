@@ -95,6 +95,6 @@ test "a link with no words goes by its label, in a table or out of one" {
   expect rivals([icons, "<a href=/c>my rye</a>"]) == ["/c", "", "/a"]
 }
 
-test "so does an area of a picture" {
+test "an area of an image map is a link that goes by its alt" {
   expect rivals(["<map><area href=/a alt=Mull></map> <a href=/b>Mull</a>"]) == ["/b", "/a"]
 }

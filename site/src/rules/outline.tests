@@ -26,7 +26,7 @@ test "a listener has heard every level above a heading's before reaching it" (ra
   }
 }
 
-test "a chosen level is given, unless it would skip" (
+test "a heading is given the level that was chosen, unless that would skip one" (
   above: List<Rank>,
   below: List<Rank>,
   level: Level,

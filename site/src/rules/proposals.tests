@@ -25,7 +25,7 @@ test "nothing is proposed from another sentence" {
     == ["rye study", "Okafor"]
 }
 
-test "nor from one that ends in a footnote or a capital" {
+test "nothing is proposed from an earlier sentence that ends in a footnote or a capital" {
   expect proposed(["Rye is best.<sup>1</sup> Click <a href=/a>here</a>."]) == []
   expect proposed(["Rye has vitamin B. Click <a href=/a>here</a>."]) == []
 }
@@ -86,7 +86,7 @@ test "a link isn't offered the words that it already has" {
   expect proposed([other, jam]) == []
 }
 
-test "nor the same words in another case or order, or with a vague one joined on" {
+test "a link isn't offered its own words in another case or order, or with a vague one joined on" {
   expect proposed(["Jam of plum, or <a href=/a>plum jam</a>."]) == []
   expect proposed(["The recipe-page is <a href=/a>this recipe</a>."]) == []
   expect proposed(["Or <a href=/a>this C++ guide</a>."]) == []

@@ -45,7 +45,7 @@ test "signs and numbers that are part of the wording aren't markers" {
   expect is_untouched(["<a href=#r1>1.</a> A note", "<a href=#r2>2.</a> Another"])
 }
 
-test "nor is a sign that means more than, or is part of a name" {
+test "a sign that means more than, or is part of a name, isn't a marker" {
   expect is_untouched(["> 50% of the loaves failed."])
   expect is_untouched(["<code>-name</code> finds it", "<code>-print</code> shows it"])
   expect is_untouched(["-v says more", "-h gives help"])
@@ -130,7 +130,7 @@ test "a bold phrase inside a sentence is never made a heading" {
   expect is_untouched(["<font size=5>Use <b>cold</b> water</font>", prose])
 }
 
-test "nor is one that a line break has left on a line of its own" {
+test "a bold phrase that a line break has left on a line of its own isn't made a heading" {
   expect is_untouched(["I bought it from", "<b>Marriage’s Mill</b>", prose])
   expect is_untouched([prose, "<b>Marriage’s Mill</b>", "", "sells the best."])
   expect is_untouched([prose, "<b>Marriage’s Mill</b>", "(in Essex) sells the best."])
@@ -139,28 +139,28 @@ test "nor is one that a line break has left on a line of its own" {
   expect is_untouched(["And the winner is:", "<b>Marriage’s Mill</b>", prose])
 }
 
-test "nor is the second line of a bold phrase that was wrapped" {
+test "the second line of a bold phrase that was wrapped isn't made a heading" {
   expect is_untouched(["I bought it from", "<b>Marriage’s", "<b>Flour Mill", "Chelmsford, in May."])
   expect is_untouched(["I bought it from", "<b>Marriage’s", "", "<b>Flour", "<b>Mill", "Essex."])
   expect is_untouched(["<b>Strong flour,", "<b>Maldon salt and", "Essex water are all you need."])
 }
 
-test "nor is one after an abbreviation, or before the rest of its sentence in any form" {
+test "a bold phrase after an abbreviation, or before the rest of its sentence, is no heading" {
   expect is_untouched(["I bought it from Mr.", "<b>Sam Marriage", "Junior, last week."])
   rest = each("“sells the best”, they say.", "’s flour is best.", "?", "!", ", in Essex, is best.")
   expect is_untouched([prose, "<b>Marriage’s Mill", rest])
 }
 
-test "nor is the first line of a wrapped phrase that begins its sentence" {
+test "the first line of a wrapped bold phrase that begins its sentence isn't made a heading" {
   expect is_untouched([prose, "<b>Marriage’s", "<b>Flour Mill", "sells the best."])
   expect is_untouched([prose, "<b>Maldon salt and", "Essex water are all you need."])
 }
 
-test "nor is one whose sentence goes on after a dash" {
+test "a bold phrase whose sentence goes on after a dash isn't made a heading" {
   expect is_untouched([prose, "<b>Marriage’s Mill", "— the one in Essex — sells the best."])
 }
 
-test "nor is one after a sign, a vowel mark, or a link that stops short" {
+test "a bold phrase after a sign, a vowel mark, or a link that stops short isn't made a heading" {
   above = each("The loaf is 100%", "मैंने आटा खरीदा", "It rained. <a href=/s>Sam and</a>")
   expect is_untouched([above, "<b>Essex Rye", "Flour, and no more."])
 }

@@ -31,7 +31,7 @@ test "a link is announced once, however it's styled" {
     == ["See, link, the rye. graphic, A loaf"]
 }
 
-test "one with a line break is announced once too, and two that touch are announced twice" {
+test "a link with a line break is announced once, and two that touch are announced twice" {
   expect heard(parsing.from_html("<a href=/a>dark<br>rye</a><a href=/a>loaf</a>"))
     == ["link, dark", "rye, link, loaf"]
 }
