@@ -25,3 +25,31 @@ test "the counts fit a phone when there's some of everything left" {
   expect tab.texts(css(".to-do p")) == ["1 repair 1 link 1 picture"]
   expect not tab.overflows_horizontally(css("html"))
 }
+
+test "README.md's example runs as it's shown" {
+  tab = open_html("""
+    <p>We spent a week on Mull.</p>
+    <p><b>What to pack</b></p>
+    <p>- A tent<br>- A stove</p>
+    <p class="tip">The ferry timetable is <a href="/ferry">here</a>.</p>
+    """)
+  expect tab.texts(css(".note p")) == [
+    "It’s bold, but sounds plain.",
+    "2 typed items, but no list is heard.",
+    "“here” could lead anywhere. Link these words instead:",
+  ]
+  tab.click("Repair all")
+  tab.click(css(".note button", text: "ferry timetable"))
+  expect tab.is_visible("Nothing left to mend")
+  tab.click("Export")
+  tab.click("Copy code")
+  expect tab.copied() == """
+    <p>We spent a week on Mull.</p>
+    <h2>What to pack</h2>
+    <ul>
+      <li>A tent</li>
+      <li>A stove</li>
+    </ul>
+    <p class="tip">The <a href="/ferry">ferry timetable</a> is here.</p>
+    """
+}
