@@ -59,17 +59,25 @@ fn SavedRun.run(self) -> Run {
   Run { text, style, link: whole, embed, lang, is_from_q, ruby }
 }
 
-fn packed(letters: [Letter]) -> List<SavedRun> {
-  claim unpacked(result) == letters
+spec fn spelled_out(runs: [SavedRun]) -> [Letter] { runs.flat_map(it => it.run().spelled_out()) }
 
-  runs = runs_of(letters)
-  saved = runs.map(run => SavedRun.of(run))
-  prove saved.map(it => it.run()) == runs
+fn packed(take runs: List<Run>) -> List<SavedRun> {
+  claim spelled_out(result) == (old runs).flat_map(run => run.spelled_out())
+
+  var saved = List<SavedRun>()
+  for at, run in take runs {
+    invariant spelled_out(saved) == (old runs)[..at].flat_map(it => it.spelled_out())
+
+    saved.push(SavedRun.of(run))
+  }
+
   saved
 }
 
 fn unpacked(runs: [SavedRun]) -> List<Letter> {
-  runs.map(it => it.run()).flat_map(run => run.letters())
+  claim result == spelled_out(runs)
+
+  runs.flat_map(it => it.run().letters())
 }
 
 pub fn SavedPost.of(post: Post) -> SavedPost {
@@ -89,7 +97,7 @@ pub fn SavedPost.of(post: Post) -> SavedPost {
     SavedBlock {
       kind,
       counting,
-      runs: packed(letters),
+      runs: packed(runs_of(letters)),
       indent,
       follows_break,
       is_left_alone,
