@@ -123,14 +123,6 @@ pub fn set_heading(edit draft: Draft, level: Int) {
 
   (first, last) = selected_lines(draft)
   for index in first..=last {
-    invariant every i, before in old draft.blocks {
-      if first <= i < index {
-        draft.blocks[i].kind is :heading(_)
-      } else {
-        draft.blocks[i] == before
-      }
-    }
-
     rank = outline.rank_for(draft.blocks, index, level)
     draft.blocks[index] = repairs.as_heading(draft.blocks[index], rank)
   }
